@@ -1,0 +1,89 @@
+// The yard's places, and the belts between them. Both are known by their positions in its lists.
+import graph
+
+pub table Kind | is_pile: Bool {
+  feed         | false
+  junction     | false
+  product      | true
+  waste        | true
+}
+
+pub data Place { name: Text, kind: Kind }
+
+// A scale weighs material as it's loaded onto its belt. In good order, its average is right to
+// within `tolerance`, which is a fraction of the flow.
+pub data Scale { name: Text, tolerance: F64 }
+
+pub data Belt { name: Text, from: Size, to: Size, travel_seconds: Size, scale: Scale? = none }
+
+pub type Flaw =
+  | no_product
+  | leaves_pile(belt: Text)
+  | enters_feed(belt: Text)
+  | never_fed(place: Text)
+  | dead_end(place: Text)
+
+pub fn Flaw.message(self) -> Text {
+  match self {
+    :no_product => "the yard needs at least one product"
+    :leaves_pile(belt) => "belt {belt} starts at a pile, so its material could be counted twice"
+    :enters_feed(belt) => "belt {belt} ends at a feed, but a return belt has to end at a junction"
+    :never_fed(place) => "no belts lead from a feed to {place}"
+    :dead_end(place) => "no belts lead from {place} to a product or to waste"
+  }
+}
+
+pub type Yard {
+  pub readonly places: List<Place>,
+  pub readonly belts: List<Belt>,
+  // The places in the order that material first meets them. Only return belts lead backward in it.
+  pub readonly flow_order: List<Size>,
+}
+  claim every belt in @belts { belt.from < @places.size and belt.to < @places.size }
+  // What has reached a pile can never ride another belt.
+  claim every belt in @belts { not @places[belt.from].kind.is_pile }
+
+pub fn Yard.new(take places: List<Place>, take belts: List<Belt>) -> Yard {
+  require belts.all(belt => belt.from < places.size and belt.to < places.size)
+
+  if not places.any(place => place.kind is :product) { fail Flaw.no_product }
+  if belts.first_where(belt => places[belt.from].kind.is_pile) is some(wrong) {
+    fail Flaw.leaves_pile(wrong.name)
+  }
+
+  if belts.first_where(belt => places[belt.to].kind is :feed) is some(wrong) {
+    fail Flaw.enters_feed(wrong.name)
+  }
+
+  flow_order = order_places(places, belts)
+  Yard { places, belts, flow_order }
+}
+
+// Fails unless every place is on a route from a feed to a pile.
+fn order_places(places: [Place], belts: [Belt]) -> List<Size> {
+  routes = graph.Graph.from_edges(places.size, belts.map(belt => (Int(belt.from), Int(belt.to))))
+    else panic("every belt joins two places")
+  var feeds = List<Int>(), piles = List<Int>()
+  for at, place in places {
+    if place.kind is :feed { feeds.push(at) }
+    if place.kind.is_pile { piles.push(at) }
+  }
+
+  is_fed = routes.reached(feeds)
+  is_drained = routes.reversed().reached(piles)
+  for at, place in places {
+    if not is_fed[at] { fail Flaw.never_fed(place.name) }
+    if not is_drained[at] { fail Flaw.dead_end(place.name) }
+  }
+
+  routes.postorder(feeds.reversed()).reversed().map(place => Size(place))
+}
+
+pub fn Yard.is_saleable(self, belt: Belt) -> Bool { @places[belt.to].kind is :product }
+
+// Whether this belt closes a loop. If the way back takes several belts, only the last of them does.
+pub fn Yard.is_return(self, belt: Belt) -> Bool { @rank(belt.to) <= @rank(belt.from) }
+
+fn Yard.rank(self, place: Size) -> Size {
+  @flow_order.find(place) else panic("every place is reached from a feed")
+}

@@ -1,0 +1,95 @@
+// Reads the foreman's description of the yard. examples/yard.txt shows the format.
+import time
+import ./yard { Belt, Kind, Place, Scale, Yard }
+
+const default_tolerance = 0.02
+
+pub data Mistake { message: Text }
+
+type Draft { places: List<Place> = [], belts: List<Belt> = [] }
+
+pub fn parse(text: Str) -> Yard {
+  var draft = Draft {}
+  for index, line in text.trim_prefix("\u{feff}").lines() {
+    (content, _) = line.cut('#')
+    draft.add_line(content.words().list()) catch mistake {
+      fail Mistake { message: "line {index + 1}: {mistake.message}" }
+    }
+  }
+
+  Yard.new(draft.places, draft.belts) catch flaw { fail Mistake { message: flaw.message() } }
+}
+
+fn Draft.add_line(edit self, words: [Str]) {
+  keyword = words.first() else return
+  if keyword == "belt" { return @add_belt(words[1..]) }
+
+  kind = Kind.from_name(keyword)
+    else fail Mistake { message: "a line starts with feed, junction, product, waste or belt" }
+  if words.size == 1 { fail Mistake { message: "expected a name after {keyword}" } }
+  for name in words[1..] {
+    if @places.any(place => place.name == name) {
+      fail Mistake { message: "there's already a place called {name}" }
+    }
+
+    @places.push(Place { name, kind })
+  }
+}
+
+fn Draft.add_belt(edit self, words: [Str]) {
+  [name, "from", from, "to", to, "takes", travel, ..] = words
+    else fail Mistake { message: "expected belt NAME from PLACE to PLACE takes TIME" }
+  if @belts.any(belt => belt.name == name) {
+    fail Mistake { message: "there's already a belt called {name}" }
+  }
+
+  scale = parse_scale(words[7..])
+  if scale is some(new) and @belts.any(belt => belt.scale?.name == new.name) {
+    fail Mistake { message: "scale {new.name} is already on another belt" }
+  }
+
+  belt = Belt {
+    name,
+    from: @find_place(from),
+    to: @find_place(to),
+    travel_seconds: parse_travel(travel),
+    scale,
+  }
+
+  @belts.push(belt)
+}
+
+fn Draft.find_place(self, name: Str) -> Size {
+  @places.find_where(place => place.name == name) else fail Mistake {
+    message: "no line above says whether {name} is a feed, junction, product or waste",
+  }
+}
+
+fn parse_travel(word: Str) -> Size {
+  if time.parse_duration(word) is some(travel)
+      and travel >= 0s
+      and travel.micros() % 1_000_000 == 0 {
+    return Size(travel.seconds())
+  }
+
+  fail Mistake { message: "expected a travel time in whole seconds, such as 40s or 1m30s" }
+}
+
+fn parse_scale(words: [Str]) -> Scale? {
+  match words {
+    [] => none
+    ["scale", name] => Scale { name, tolerance: default_tolerance }
+    ["scale", name, "within", percent] => Scale { name, tolerance: parse_tolerance(percent) }
+    else => fail Mistake {
+      message: "after the travel time, expected scale NAME or scale NAME within 2%",
+    }
+  }
+}
+
+fn parse_tolerance(word: Str) -> F64 {
+  if word.strip_suffix("%")?.to_float() is some(percent) and 0.0 < percent <= 100.0 {
+    return percent / 100.0
+  }
+
+  fail Mistake { message: "expected a tolerance above 0% and up to 100%" }
+}

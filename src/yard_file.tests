@@ -1,0 +1,80 @@
+const example: Str = embed "../examples/yard.txt"
+const places = "feed in\njunction mill\nproduct out\n"
+const line = places + "belt a from in to mill takes 5s scale A\nbelt b from mill to out takes 5s\n"
+
+fn mistake_in(text: Str) -> Text {
+  _ = parse(text) catch mistake { return mistake.message }
+  "no mistake"
+}
+
+fn return_belts(text: Str) -> List<Text> {
+  parsed = parse(text)
+  parsed.belts.filter(belt => parsed.is_return(belt)).map(belt => belt.name)
+}
+
+test "a belt has its ends, its travel time and its scale" {
+  parsed = parse(line + "belt c from mill to out takes 1m30s scale C within 50% # worn\r\n")
+  expect parsed.belts == [
+    Belt {
+      name: "a",
+      from: 0,
+      to: 1,
+      travel_seconds: 5,
+      scale: Scale { name: "A", tolerance: 0.02 },
+    },
+    Belt { name: "b", from: 1, to: 2, travel_seconds: 5 },
+    Belt {
+      name: "c",
+      from: 1,
+      to: 2,
+      travel_seconds: 90,
+      scale: Scale { name: "C", tolerance: 0.5 },
+    },
+  ]
+}
+
+test "each loop has one return belt, however many belts lead back" {
+  expect return_belts(line).is_empty()
+  expect return_belts(example) == ["oversize"]
+  expect return_belts(line + "belt again from mill to mill takes 9s") == ["again"]
+  long_way = """
+    junction sieve corner
+    belt c from mill to sieve takes 1s
+    belt d from sieve to corner takes 1s
+    belt e from corner to mill takes 1s
+    """
+  expect return_belts(line + long_way) == ["e"]
+}
+
+test "a bypass isn't a return belt" {
+  bypass = "junction side\nbelt c from in to side takes 1s\nbelt d from side to mill takes 1s"
+  expect return_belts(line + bypass).is_empty()
+}
+
+test "a mistake on a line is reported with its number" {
+  (text, message) = each(
+    ("hopper x", "a line starts with"),
+    ("waste", "expected a name"),
+    ("waste mill", "there's already a place called mill"),
+    ("belt c mill out", "expected belt NAME"),
+    ("belt a from mill to out takes 1s", "there's already a belt called a"),
+    ("belt c from mill to heap takes 1s", "no line above says whether heap"),
+    ("belt c from mill to out takes -1s", "expected a travel time"),
+    ("belt c from mill to out takes 1.5s", "expected a travel time"),
+    ("belt c from mill to out takes 1s scale", "after the travel time"),
+    ("belt c from mill to out takes 1s scale A", "scale A is already"),
+    ("belt c from mill to out takes 1s scale C within 0%", "expected a tolerance"),
+    ("belt c from mill to out takes 1s scale C within nan%", "expected a tolerance"),
+  )
+  expect mistake_in(line + text).starts_with("line 6: {message}")
+}
+
+test "a yard that couldn't balance, or could count a ton twice, is refused" {
+  expect mistake_in("") == "the yard needs at least one product"
+  expect mistake_in(line + "belt c from out to mill takes 1s")
+    .starts_with("belt c starts at a pile")
+  expect mistake_in(line + "belt c from mill to in takes 1s").starts_with("belt c ends at a feed")
+  expect mistake_in(line + "waste heap") == "no belts lead from a feed to heap"
+  expect mistake_in(line + "junction pit\nbelt c from mill to pit takes 1s")
+    == "no belts lead from pit to a product or to waste"
+}
