@@ -1,0 +1,141 @@
+// The belt scales' log, whose lines look like `2027-01-08 06:00:10,S1,203.4`.
+import time
+
+// A flow, in kilograms per hour. An empty belt can read a little below zero, and the largest belts
+// ever built carry 40,000 t/h. Anything beyond is a scale's error code.
+pub type Rate = Int where -5_000 <= it <= 50_000_000
+
+// Times are whole seconds since 1970.
+pub data Reading { second: Int, rate: Rate }
+
+pub table Damage | message: Str {
+  fields         | "expected a time, a scale and tons per hour"
+  time           | "expected a time such as 2027-01-08 06:00:10"
+  rate           | "that's no possible number of tons per hour"
+  future         | "it's dated after tomorrow"
+}
+
+pub data Skipped { count: Int, line_number: Int, damage: Damage }
+
+data Entry { scale: Str, reading: Reading, utc_offset: Duration }
+
+// A time with no zone is taken as UTC, so an honest one can be some hours ahead of the clock.
+const clock_slack = 48h
+
+pub type ScaleLog {
+  // Each scale's readings, in order of time.
+  pub readonly readings: Map<Text, List<Reading>> = Map(),
+  // How many lines were damaged, and the last of them.
+  pub readonly skipped: Skipped? = none,
+  line_count: Int = 0,
+  utc_offset: Duration = 0s,
+}
+
+pub fn ScaleLog.new() -> ScaleLog { ScaleLog {} }
+
+// Adds each line that has its line end, and returns how many bytes those take. The rest may be half
+// written, and "20" could be the start of "203.4".
+pub fn ScaleLog.add_lines(edit self, bytes: [u8], now: Moment) -> Size {
+  end = bytes.find_last('\n') else return 0
+  for line in bytes[..end].split('\n') { @add_line(line.strip_prefix("\u{feff}") else line, now) }
+  for _, edit readings in @readings {
+    if any at in 1..readings.size { readings[at - 1].second > readings[at].second } {
+      readings.sort_by_int(reading => reading.second)
+    }
+  }
+
+  end + 1
+}
+
+fn ScaleLog.add_line(edit self, line: [u8], now: Moment) {
+  @line_count += 1
+  is_heading = @line_count == 1 and not line.any(byte => byte.is_digit())
+  if is_heading or line.trim().is_empty() { return }
+
+  entry = parse_entry(line, now) catch damage {
+    @skipped = Skipped { count: (@skipped?.count else 0) + 1, line_number: @line_count, damage }
+    return
+  }
+
+  @readings.get_or_insert(entry.scale, []).push(entry.reading)
+  @utc_offset = entry.utc_offset
+}
+
+fn parse_entry(line: [u8], now: Moment) -> Entry {
+  text = line.utf8() else fail Damage.fields
+  fields = text.split(',').list()
+  [stamp, scale, amount] = fields else fail Damage.fields
+  (moment, utc_offset) = parse_time(unquoted(stamp)) else fail Damage.time
+
+  // One such line would otherwise be the end of the log for good.
+  if moment > now + clock_slack { fail Damage.future }
+  rate = parse_rate(unquoted(amount)) else fail Damage.rate
+  Entry { scale: unquoted(scale), reading: Reading { second: moment.seconds(), rate }, utc_offset }
+}
+
+fn unquoted(field: Str) -> Str { field.trim().trim_chars("\"") }
+
+fn parse_time(text: Str) -> (Moment, Duration)? {
+  (day, rest) = text.cut(if text.has('T') { 'T' } else { ' ' })
+  clock = try rest
+  if time.TimeOfDay.parse(clock) is some(plain) {
+    return ((try time.Date.parse(day)).at(plain), 0s)
+  }
+
+  (stamp, offset) = time.Timestamp.parse_zoned("{day}T{clock}") catch _ { return none }
+  (stamp.moment(), 1m * offset)
+}
+
+fn parse_rate(tons_per_hour: Str) -> Rate? {
+  Rate.of(try ((try tons_per_hour.to_float()) * 1000.0).round().to_int())
+}
+
+// A scale's readings from the second `from` up to, but not including, `to`.
+pub fn ScaleLog.between(self, scale: Str, from: Int, to: Int) -> [Reading] {
+  all = @readings.get(scale) else return []
+  all[
+    all.partition_point(each => each.second < from)..all.partition_point(each => each.second < to)
+  ]
+}
+
+// A scale's rate in each second from `from` to `last`, going by what was logged by then. Readings
+// are joined by straight lines, and the latest stands until the next is overdue. A gap longer than
+// `timeout` is left empty.
+pub fn ScaleLog.rates(self, scale: Str, from: Int, last: Int, timeout: Size) -> List<Int?> {
+  var rates: List<Int?> = List.filled(last + 1 - from, none)
+  readings = @between(scale, from - timeout, last + 1)
+  for at, reading in readings {
+    next = readings.get(at + 1) else Reading { second: last, rate: reading.rate }
+    gap = next.second - reading.second
+    if reading.second >= from { rates[reading.second - from] = reading.rate }
+    if gap > timeout { continue }
+    for second in max(reading.second + 1, from)..=next.second {
+      rates[second - from] =
+        reading.rate + (next.rate - reading.rate) * (second - reading.second) / gap
+    }
+  }
+
+  rates
+}
+
+// The time of the last reading that's no later than `second`.
+pub fn ScaleLog.last_by(self, second: Int) -> Int? {
+  @readings
+    .filter_map((_, all) => all.get(all.partition_point(each => each.second <= second) - 1)?.second)
+    .max()
+}
+
+// The time of the first reading that's no earlier than `second`.
+pub fn ScaleLog.first_from(self, second: Int) -> Int? {
+  @readings
+    .filter_map((_, all) => all.get(all.partition_point(each => each.second < second))?.second)
+    .min()
+}
+
+pub fn ScaleLog.start(self) -> Int? { @first_from(Int.min_value()) }
+pub fn ScaleLog.end(self) -> Int? { @last_by(Int.max_value()) }
+
+// What the yard's clock showed, in the zone of the log's last line.
+pub fn ScaleLog.local_time(self, second: Int) -> Moment {
+  Moment.from_seconds(second) + @utc_offset
+}
