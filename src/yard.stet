@@ -42,6 +42,7 @@ pub type Yard {
   claim every belt in @belts { belt.from < @places.size and belt.to < @places.size }
   // What has reached a pile can never ride another belt.
   claim every belt in @belts { not @places[belt.from].kind.is_pile }
+  claim every belt in @belts { @places[belt.to].kind is not :feed }
 
 pub fn Yard.new(take places: List<Place>, take belts: List<Belt>) -> Yard {
   require belts.all(belt => belt.from < places.size and belt.to < places.size)
