@@ -1,0 +1,43 @@
+import ./simulation
+
+// Judges the example yard's belts by these readings in t/h, each good to 2 t/h.
+fn judge_readings(readings: [Int?], crushed_build_up: Int = 0) -> List<Verdict> {
+  averages = List.filled_by(readings.size, at => Average {
+    loaded: readings[at].map(tons => Weighing { flow: tons * 1000, variance: 4e6 }),
+    build_up: Weighing { flow: if at == 3 { crushed_build_up * 1000 } else { 0 }, variance: 1.0 },
+  })
+
+  judge(simulation.example_yard(), averages)
+}
+
+test "small disagreements are nobody's fault" {
+  expect judge_readings([202, 20, 178, 261, 79, 181, 119, 60]).all(verdict => verdict is :agrees)
+}
+
+test "a scale that nothing else bears on is unchecked" {
+  expect judge_readings([900, none, 180, 260, 80, none, 120, 60])[0] is :unchecked
+}
+
+test "a scale that the others outvote is named, with what it should read" {
+  verdicts = judge_readings([200, 20, 210, 260, 80, 180, 120, 60])
+  expect verdicts[2] == :off(210_000, 180_000)
+  expect verdicts.count(verdict => verdict is :agrees) == 7
+}
+
+test "scales that can't be told apart are all suspects" {
+  (fines, is_gross) = each((45, false), (0, true))
+  verdicts = judge_readings([200, 20, 180, 260, 80, 180, 120, fines])
+  expect verdicts[..6].all(verdict => verdict is :agrees)
+  expect verdicts[6] == :suspect(is_gross) and verdicts[7] == :suspect(is_gross)
+}
+
+test "one fault doesn't hide another" {
+  verdicts = judge_readings([200, 20, 90, 260, 80, 200, 120, 60])
+  expect verdicts[2] is :off(_, _) and verdicts[5] == :off(200_000, 180_000)
+  expect verdicts.count(verdict => verdict is :agrees) == 6
+}
+
+test "material that's still on a belt isn't missing" {
+  expect judge_readings([200, 20, 180, 260, 80, 150, 100, 50], 30)
+    .all(verdict => verdict is :agrees)
+}
