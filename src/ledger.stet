@@ -76,7 +76,7 @@ pub fn Ledger.new(site: Yard, flows: Flows, start: Int, end: Int) -> Ledger {
   Ledger { seconds: end - start, entries, kinds, products: total(flows.products, start, end) }
 }
 
-fn total(rates: [Int?], start: Int, end: Int) -> Int? {
+pub fn total(rates: [Int?], start: Int, end: Int) -> Int? {
   require start < end
 
   // An unknown second is never passed over, or counted as an empty belt.

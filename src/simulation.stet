@@ -1,9 +1,16 @@
 // A made-up morning at the yard of examples/yard.txt, for the demo and for tests.
 import math { tau }
+import random
+import time
+import ./scale_log { ScaleLog }
 import ./yard { Yard }
 import ./yard_file
 
 const example_text: Str = embed "../examples/yard.txt"
+
+// 06:00 on 4 January 2027.
+pub const start_second = 1_799_042_400
+const logging_interval = 10
 
 pub fn example_yard() -> Yard {
   yard_file.parse(example_text) catch _ { panic("the example is a valid yard") }
@@ -49,4 +56,35 @@ pub fn example_setting(belt: Str, feed: F64, oversize: F64) -> F64 {
 // About 200 t/h, which rises and falls as the loader fills the hopper.
 pub fn surging_feed(second: Int) -> F64 {
   200.0 + 22.0 * (tau * F64(second) / 97.0).sin() + 14.0 * (tau * F64(second) / 1130.0).sin()
+}
+
+// Writes the log of scales that are each a little out of true, with 2% noise. `fault` is given a
+// scale's name, the second and its reading in t/h, and returns what's logged, if anything.
+pub fn write_log(
+  site: Yard,
+  truth: [List<Int>],
+  seed: Int,
+  fault: fn(Str, Int, F64) -> F64?,
+) -> Text {
+  var rng = random.new(seed), text = "time,scale,t/h\n"
+  calibration = site.belts.map(_ => rng.float() - 0.5)
+  for second in 0..truth[0].size by logging_interval {
+    moment = Moment.from_seconds(start_second + second)
+    for at, belt in site.belts {
+      scale = belt.scale else continue
+      gain = 1.0 + calibration[at] * scale.tolerance + 0.02 * rng.normal()
+      reading = fault(scale.name, second, F64(truth[at][second]) / 1000.0 * gain) else continue
+      text.add(
+        "{time.date(moment)} {time.time_of_day(moment)},{scale.name},{reading.to_fixed(1)}\n"
+      )
+    }
+  }
+
+  text
+}
+
+pub fn read_log(text: Str) -> ScaleLog {
+  var log = ScaleLog.new()
+  _ = log.add_lines(text, Moment.from_seconds(start_second))
+  log
 }

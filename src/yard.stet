@@ -38,13 +38,15 @@ pub type Yard {
   pub readonly belts: List<Belt>,
   // The places in the order that material first meets them. Only return belts lead backward in it.
   pub readonly flow_order: List<Size>,
+  // A scale that gives no reading for longer than this is silent.
+  pub readonly timeout_seconds: Size,
 }
   claim every belt in @belts { belt.from < @places.size and belt.to < @places.size }
   // What has reached a pile can never ride another belt.
   claim every belt in @belts { not @places[belt.from].kind.is_pile }
   claim every belt in @belts { @places[belt.to].kind is not :feed }
 
-pub fn Yard.new(take places: List<Place>, take belts: List<Belt>) -> Yard {
+pub fn Yard.new(take places: List<Place>, take belts: List<Belt>, timeout_seconds: Size) -> Yard {
   require belts.all(belt => belt.from < places.size and belt.to < places.size)
 
   if not places.any(place => place.kind is :product) { fail Flaw.no_product }
@@ -57,7 +59,7 @@ pub fn Yard.new(take places: List<Place>, take belts: List<Belt>) -> Yard {
   }
 
   flow_order = order_places(places, belts)
-  Yard { places, belts, flow_order }
+  Yard { places, belts, flow_order, timeout_seconds }
 }
 
 // Fails unless every place is on a route from a feed to a pile.

@@ -6,7 +6,7 @@ const default_tolerance = 0.02
 
 pub data Mistake { message: Text }
 
-type Draft { places: List<Place> = [], belts: List<Belt> = [] }
+type Draft { places: List<Place> = [], belts: List<Belt> = [], timeout_seconds: Size = 90 }
 
 pub fn parse(text: Str) -> Yard {
   var draft = Draft {}
@@ -17,15 +17,23 @@ pub fn parse(text: Str) -> Yard {
     }
   }
 
-  Yard.new(draft.places, draft.belts) catch flaw { fail Mistake { message: flaw.message() } }
+  Yard.new(draft.places, draft.belts, draft.timeout_seconds) catch flaw {
+    fail Mistake { message: flaw.message() }
+  }
 }
 
 fn Draft.add_line(edit self, words: [Str]) {
   keyword = words.first() else return
   if keyword == "belt" { return @add_belt(words[1..]) }
+  if keyword == "timeout" {
+    @timeout_seconds = parse_seconds(words[1..].join(" "))
+    return
+  }
 
-  kind = Kind.from_name(keyword)
-    else fail Mistake { message: "a line starts with feed, junction, product, waste or belt" }
+  kind = Kind.from_name(keyword) else fail Mistake {
+    message: "a line starts with feed, junction, product, waste, belt or timeout",
+  }
+
   if words.size == 1 { fail Mistake { message: "expected a name after {keyword}" } }
   for name in words[1..] {
     if @places.any(place => place.name == name) {
@@ -52,7 +60,7 @@ fn Draft.add_belt(edit self, words: [Str]) {
     name,
     from: @find_place(from),
     to: @find_place(to),
-    travel_seconds: parse_travel(travel),
+    travel_seconds: parse_seconds(travel),
     scale,
   }
 
@@ -65,14 +73,14 @@ fn Draft.find_place(self, name: Str) -> Size {
   }
 }
 
-fn parse_travel(word: Str) -> Size {
-  if time.parse_duration(word) is some(travel)
-      and travel >= 0s
-      and travel.micros() % 1_000_000 == 0 {
-    return Size(travel.seconds())
+fn parse_seconds(word: Str) -> Size {
+  if time.parse_duration(word) is some(length)
+      and length >= 0s
+      and length.micros() % 1_000_000 == 0 {
+    return Size(length.seconds())
   }
 
-  fail Mistake { message: "expected a travel time in whole seconds, such as 40s or 1m30s" }
+  fail Mistake { message: "expected a time in whole seconds, such as 40s or 1m30s" }
 }
 
 fn parse_scale(words: [Str]) -> Scale? {

@@ -33,6 +33,10 @@ test "a belt has its ends, its travel time and its scale" {
   ]
 }
 
+test "a slow logger can be given longer" {
+  expect parse(line).timeout_seconds == 90 and parse(line + "timeout 6m").timeout_seconds == 360
+}
+
 test "each loop has one return belt, however many belts lead back" {
   expect return_belts(line).is_empty()
   expect return_belts(example) == ["oversize"]
@@ -54,13 +58,14 @@ test "a bypass isn't a return belt" {
 test "a mistake on a line is reported with its number" {
   (text, message) = each(
     ("hopper x", "a line starts with"),
+    ("timeout", "expected a time in whole seconds"),
     ("waste", "expected a name"),
     ("waste mill", "there's already a place called mill"),
     ("belt c mill out", "expected belt NAME"),
     ("belt a from mill to out takes 1s", "there's already a belt called a"),
     ("belt c from mill to heap takes 1s", "no line above says whether heap"),
-    ("belt c from mill to out takes -1s", "expected a travel time"),
-    ("belt c from mill to out takes 1.5s", "expected a travel time"),
+    ("belt c from mill to out takes -1s", "expected a time in whole seconds"),
+    ("belt c from mill to out takes 1.5s", "expected a time in whole seconds"),
     ("belt c from mill to out takes 1s scale", "after the travel time"),
     ("belt c from mill to out takes 1s scale A", "scale A is already"),
     ("belt c from mill to out takes 1s scale C within 0%", "expected a tolerance"),
