@@ -1,0 +1,109 @@
+import ./simulation { start_second }
+
+const last = 4000
+
+fn true_rates(oversize: F64) -> List<List<Int>> {
+  simulation.run(simulation.example_yard(), last + 1, (belt, second) => {
+    simulation.example_setting(belt, simulation.surging_feed(second), oversize)
+  })
+}
+
+fn report_of(truth: [List<Int>], second: Int, fault: fn(Str, Int, F64) -> F64?) -> Report {
+  site = simulation.example_yard()
+  Report.new(
+    site,
+    simulation.read_log(simulation.write_log(site, truth, 1, fault)),
+    start_second + second,
+  )
+}
+
+// A belt's true average in t/h, over the seconds of the current ledger.
+fn Report.true_flow(self, rates: [Int]) -> F64 {
+  end = @settled_at - start_second + 1
+  F64(rates[end - @current.seconds..end].sum()) / F64(@current.seconds) / 1000.0
+}
+
+fn is_within(value: F64?, fraction: F64, truth: F64) -> Bool {
+  value is some(known) and (known - truth).abs() <= fraction * truth
+}
+
+test "noisy readings are adjusted to balance exactly, near the true flows" {
+  truth = true_rates(0.3)
+  made = report_of(truth, last, (_, _, tons) => tons)
+  for junction in 1..=4 {
+    came = ledger.arriving(made.current.entries, junction)
+    expect came is not none and came == ledger.leaving(made.current.entries, junction)
+  }
+
+  for belt, rates in truth {
+    expect made.flow(belt) is some(flow) and (flow - made.true_flow(rates)).abs() < 2.5
+  }
+}
+
+test "production is the same however much goes around" {
+  truth = true_rates(each(0.0, 0.3, 0.8))
+  made = report_of(truth, last, (_, _, tons) => tons)
+  expect is_within(made.saleable(), 0.01, made.true_flow(truth[6]) + made.true_flow(truth[7]))
+  expect is_within(made.saleable(), 0.07, 180.0)
+}
+
+test "nothing is produced while everything goes around" {
+  made = report_of(true_rates(1.0), 900, (_, _, tons) => tons)
+  expect made.flow(4) is some(returned) and returned > 1000.0
+  expect made.saleable() is some(sold) and sold.abs() < 0.05
+}
+
+test "a scale that's set aside has no say" {
+  truth = true_rates(0.3)
+  without = report_of(truth, last, (scale, _, tons) => if scale == "S2" { none } else { tons })
+  (gain, offset) = each((0.0, 0.0), (1.3, 0.0), (0.0, 177.0))
+  faulty = report_of(truth, last, (scale, _, tons) => if scale == "S2" {
+    tons * gain + offset
+  } else {
+    tons
+  })
+
+  expect faulty.scales[1].condition().is_set_aside()
+  expect faulty.current.entries == without.current.entries and faulty.flow(2) is not none
+}
+
+test "belts that the working scales don't determine are unknown" {
+  (silent, unknown) = each(
+    ("S1", "infeed dirt"),
+    ("S3", ""),
+    ("S3 S4", "crushed oversize"),
+    ("S5 S6", "coarse fines"),
+    ("S2 S3 S4 S5 S6", "dirt lumps crushed oversize through coarse fines"),
+  )
+  made = report_of(true_rates(0.3), last, (scale, second, tons) => {
+    if second > last - 100 and silent.contains(scale) { none } else { tons }
+  })
+
+  for at, belt in simulation.example_yard().belts {
+    expect (made.flow(at) is none) == unknown.words().has(belt.name)
+  }
+
+  expect (made.saleable() is none) == unknown.contains("through")
+}
+
+test "a short log is averaged over the minutes that it has" {
+  truth = true_rates(0.3)
+  expect report_of(truth, 0, (_, _, tons) => tons).saleable() is none
+  early = report_of(truth, 200, (_, _, tons) => tons)
+  expect early.current.seconds == 120 and early.saleable() is not none
+}
+
+test "readings that make no sense still balance" {
+  wild = [-5.0, 0.0, 50_000.0, 0.001, 200.0]
+  stride = each(10, 70, 600, 5000)
+  made = report_of(
+    true_rates(0.3),
+    last,
+    (scale, second, _) => wild.get((Int(scale[1]) + second / stride) % 6),
+  )
+  for junction in 1..=4 {
+    came = ledger.arriving(made.current.entries, junction)
+    went = ledger.leaving(made.current.entries, junction)
+    expect came is none or went is none or came == went
+  }
+}
