@@ -1,0 +1,37 @@
+import ./simulation
+
+// The example yard's loop, after the feed and the share of oversize that `settings` gives.
+fn loop_at(last: Size, settings: fn(Int) -> (F64, F64)) -> Loop {
+  site = simulation.example_yard()
+  truth = simulation.run(site, last + 1, (belt, second) => {
+    (feed, oversize) = settings(second)
+    simulation.example_setting(belt, feed, oversize)
+  })
+
+  log = simulation.read_log(simulation.write_log(site, truth, 1, (_, _, tons) => tons))
+  found = loops(site, Report.new(site, log, simulation.start_second + last))
+  expect found.size == 1 and site.places[found[0].junction].name == "crusher"
+  found[0]
+}
+
+test "the share going around is the share that the sieve rejects" {
+  steady = loop_at(3600, _ => (200.0, 0.25))
+  expect steady.mix is some(mix) and (mix.share() - 0.25).abs() < 0.01
+  expect steady.flow is some(tons) and (tons - 60.0).abs() < 2.0
+}
+
+test "a sieve that's clogging swells the loop" {
+  clogging = loop_at(3600, second => (200.0, 0.25 + F64(max(second - 2400, 0)) / 10_000.0))
+  expect clogging.swollen_from is some(usual) and (usual - 0.25).abs() < 0.01
+}
+
+test "starting up, feeding more or stopping isn't swelling" {
+  later_feed = each(0.0, 100.0, 400.0)
+  found = loop_at(
+    each(300, 1000, 3100, 3250, 3600),
+    second => (if second < 3000 { 200.0 } else { later_feed }, 0.25),
+  )
+  expect found.swollen_from is none
+}
+
+test "an idle crusher has no share" { expect loop_at(900, _ => (0.0, 0.25)).mix is none }
