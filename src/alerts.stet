@@ -1,0 +1,82 @@
+// What the foreman should look into, in his words.
+import ./inspection { Condition, trickle }
+import ./report { Report }
+import ./scale_log { ScaleLog }
+import ./yard { Yard }
+
+pub data Alert { is_serious: Bool, text: Text }
+
+pub fn is_serious(condition: Condition) -> Bool { condition is :silent or condition.is_set_aside() }
+
+// These words follow a scale's name.
+pub fn describe(condition: Condition) -> Text {
+  match condition {
+    :silent => "is silent"
+    :stuck(rate) => "is stuck at {(F64(rate) / 1000.0).to_fixed(1)} t/h, and is set aside"
+    :jumpy => "jumps about far more than the others"
+    :checked(:agrees) => "agrees with the others"
+    :checked(:unchecked) => "can't be checked against the others"
+    :checked(:off(reading, expected)) => "reads {discrepancy(reading, expected)}, and is set aside"
+    :checked(:suspect(false)) => "may be off"
+    :checked(:suspect(true)) => "may be far off, and is set aside"
+  }
+}
+
+fn discrepancy(reading: Int, expected: Int) -> Text {
+  gap = F64((reading - expected).abs())
+  direction = if reading > expected { "high" } else { "low" }
+  if F64(expected) <= trickle { return "{(gap / 1000.0).to_fixed(0)} t/h {direction}" }
+  "{(100.0 * gap / F64(expected)).to_fixed(0)}% {direction}"
+}
+
+// The serious ones come first.
+pub fn about_yard(site: Yard, latest: Report) -> List<Alert> {
+  var found = List<Alert>()
+  for scale in latest.scales {
+    condition = scale.condition()
+    if not condition.needs_attention() or condition is :checked(:suspect(_)) { continue }
+    text = "{scale.name} on {site.belts[scale.belt].name} {describe(condition)}"
+    found.push(Alert { is_serious: is_serious(condition), text })
+  }
+
+  for is_gross in [true, false] {
+    suspects = latest.scales.filter(scale => scale.condition() == :checked(:suspect(is_gross)))
+    if suspects.is_empty() { continue }
+    names = suspects.map(scale => scale.name).join(" or ")
+    outcome = if is_gross {
+      "far off, so they're set aside"
+    } else {
+      "off, so the figures are a compromise"
+    }
+
+    found.push(Alert { is_serious: is_gross, text: "{names} is {outcome}" })
+  }
+
+  for at, belt in site.belts {
+    if latest.flow(at) is some(flow) and flow * 1000.0 < -trickle {
+      found.push(Alert {
+        is_serious: false,
+        text: "{belt.name} works out below zero: check the scales around it",
+      })
+    }
+  }
+
+  found.sorted_by(alert => not alert.is_serious)
+}
+
+pub fn about_log(site: Yard, log: ScaleLog) -> List<Alert> {
+  var texts = List<Text>()
+  if log.skipped is some(skipped) {
+    texts.push(
+      "Skipped {skipped.count.with_noun("log line", "log lines")}. Line {skipped.line_number}: {skipped.damage.message}"
+    )
+  }
+
+  strangers =
+    log.readings.keys().filter(name => not site.belts.any(belt => belt.scale?.name == name))
+  if not strangers.is_empty() {
+    texts.push("In the log, but on no belt: {strangers.join(", ")}")
+  }
+
+  texts.map(text => Alert { is_serious: false, text })
+}
