@@ -1,0 +1,91 @@
+// The moment of the log that's on the screen, and all that's worked out for it.
+import ./alerts { Alert }
+import ./ledger { Ledger }
+import ./recirculation { Loop }
+import ./report { Report }
+import ./scale_log { ScaleLog }
+import ./yard { Yard }
+
+const replay_step_seconds = 10
+
+pub type Mode = following | paused | replaying
+
+pub data Snapshot {
+  second: Int,
+  latest: Report,
+  // The hour's minutes, oldest first.
+  minutes: List<Ledger>,
+  loops: List<Loop>,
+}
+
+fn Snapshot.new(site: Yard, log: ScaleLog, second: Int) -> Snapshot {
+  latest = Report.new(site, log, second)
+  minutes = latest.history(site, 60)
+  loops = recirculation.loops(site, latest)
+  Snapshot { second, latest, minutes, loops }
+}
+
+pub type Timeline {
+  pub readonly site: Yard,
+  pub readonly log: ScaleLog,
+  pub readonly mode: Mode = :following,
+  // This is none while the log has no readings.
+  pub readonly shown: Snapshot? = none,
+}
+
+pub fn Timeline.new(take site: Yard, take log: ScaleLog) -> Timeline {
+  var timeline = Timeline { site, log }
+  timeline.follow()
+  timeline
+}
+
+fn Timeline.show(edit self, second: Int?, mode: Mode) {
+  @shown = second.map(at => Snapshot.new(@site, @log, at))
+  @mode = mode
+}
+
+pub fn Timeline.follow(edit self) { @show(@log.end(), :following) }
+pub fn Timeline.rewind(edit self) { @show(@log.start(), :paused) }
+pub fn Timeline.replay_from(edit self, second: Int) { @show(second, :replaying) }
+
+// Moves forward or back, skipping times when nothing was logged. At the end it follows the log.
+pub fn Timeline.step(edit self, seconds: Int) {
+  target = (@shown?.second else return) + seconds
+  next = @log.first_from(target + 1) else return @follow()
+  mode: Mode = if @mode is :replaying { :replaying } else { :paused }
+  previous = @log.last_by(target) else return @show(next, mode)
+  is_logging = next - previous <= @site.timeout_seconds or previous == target
+  @show(if is_logging { target } else if seconds > 0 { next } else { previous }, mode)
+}
+
+pub fn Timeline.toggle_replay(edit self) {
+  match @mode {
+    :following => @show(@log.start(), :replaying)
+    :paused => @mode = :replaying
+    :replaying => @mode = :paused
+  }
+}
+
+pub fn Timeline.advance_replay(edit self) { @step(replay_step_seconds) }
+
+// `update` returns whether it changed the log, and so does this.
+pub fn Timeline.update_log<E>(edit self, update: fn(edit ScaleLog) -> Bool fails E) -> Bool {
+  if not update(edit @log) { return false }
+
+  if @mode is not :following
+      and @shown?.second is some(second)
+      and @log.last_by(second) is not none
+      and @log.first_from(second) is not none {
+    @show(second, @mode)
+  } else {
+    @follow()
+  }
+
+  true
+}
+
+pub fn Timeline.alerts(self) -> List<Alert> {
+  about_log = alerts.about_log(@site, @log)
+  snapshot = @shown else return about_log
+  alerts.about_yard(@site, snapshot.latest) + about_log
+}

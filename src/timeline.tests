@@ -1,0 +1,70 @@
+import ./demo
+import ./simulation { start_second }
+
+fn lines_at(minutes: [Int]) -> Text {
+  minutes.map(minute => "2027-01-04 06:{minute.zero_pad(2)}:00,S1,200\n").join("")
+}
+
+fn timeline_of(text: Str) -> Timeline {
+  Timeline.new(simulation.example_yard(), simulation.read_log(text))
+}
+
+fn Timeline.position(self) -> (Int?, Mode) {
+  (@shown.map(snapshot => (snapshot.second - start_second) / 60), @mode)
+}
+
+fn Timeline.replace_log(edit self, minutes: [Int]) {
+  _ = @update_log((edit log) => {
+    log = simulation.read_log(lines_at(minutes))
+    true
+  })
+}
+
+test "stepping skips a gap in the log, and stops at its ends" {
+  var timeline = timeline_of(lines_at([0, 1, 40, 41]))
+  for (seconds, minute) in [(-60, 40), (-60, 1), (-900, 0), (60, 1), (60, 40)] {
+    timeline.step(seconds)
+    expect timeline.position() == (minute, :paused)
+  }
+
+  timeline.step(60)
+  expect timeline.position() == (41, :following)
+}
+
+test "a replay runs from the start to the end, and can be paused" {
+  var timeline = timeline_of(lines_at([0, 1]))
+  for mode in [Mode.replaying, Mode.paused, Mode.replaying] {
+    timeline.toggle_replay()
+    expect timeline.position() == (0, mode)
+  }
+
+  for _ in 0..6 { timeline.advance_replay() }
+  expect timeline.position() == (1, :following)
+}
+
+test "new readings move the screen on, unless it's paused at a time that's still in the log" {
+  var timeline = timeline_of("")
+  timeline.step(60)
+  expect timeline.position() == (none, :following)
+  timeline.replace_log([0, 1])
+  expect timeline.position() == (1, :following)
+  timeline.rewind()
+  timeline.replace_log([0, 1, 2])
+  expect timeline.position() == (0, :paused)
+  timeline.replace_log([7, 8])
+  expect timeline.position() == (8, :following)
+}
+
+test "the demo's troubles are each found in their turn" {
+  (minute, alert, is_swelling) = each(
+    (60, "", false),
+    (90, "S6 on fines is stuck at 61.5 t/h, and is set aside", true),
+    (135, "S1 on infeed is silent", false),
+    (180, "S2 on lumps reads 18% high, and is set aside", true),
+  )
+  var timeline = timeline_of(demo.log_text())
+  timeline.replay_from(start_second + 60 * minute)
+  expect timeline.alerts().map(found => found.text).join("\n") == alert
+  expect timeline.shown is some(snapshot)
+    and (snapshot.loops[0].swollen_from is not none) == is_swelling
+}
