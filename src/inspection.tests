@@ -1,6 +1,5 @@
 import random
 import ./simulation
-import ./yard_file
 
 fn log_with(seed: Int, fault: fn(Str, Int, F64) -> F64?) -> ScaleLog {
   site = simulation.example_yard()
