@@ -1,9 +1,11 @@
 // The colors, number formats and bar charts that the pages share.
 import time
+import unicode
 import extra/term_ui as ui
 import extra/tui { Run, Style }
 import ./alerts
-import ./inspection { Condition }
+import ./inspection { Condition, trickle }
+import ./recirculation { Loop }
 
 pub const plain = Style {}
 pub const muted = Style { dim: true }
@@ -17,6 +19,12 @@ pub fn condition_style(condition: Condition) -> Style {
   if alerts.is_serious(condition) { return serious }
   if condition.needs_attention() { warning } else { muted }
 }
+
+pub fn loop_style(found: Loop) -> Style {
+  if found.swollen_from is none { returning } else { warning }
+}
+
+pub fn widest(names: [Text]) -> Size { names.map(name => unicode.display_width(name)).max() else 0 }
 
 pub type Line = List<Run>
 
@@ -41,20 +49,20 @@ pub fn clock(moment: Moment) -> Text { "{time.time_of_day(moment)}" }
 
 const blocks = [" ", "▁", "▂", "▃", "▄", "▅", "▆", "▇", "█"]
 
-// Draws the values across the columns, top row first. A value of `top` fills the height.
+// Draws flows in t/h across the columns, top row first. A flow of `top` fills the height, and any
+// that's more than a trickle can be seen.
 pub fn bars(values: [F64?], top: F64, columns: Size, rows: Size) -> List<Text> {
-  List.filled_by(
-    rows,
-    row => List
-      .filled_by(columns, column => {
-        rows_below = rows - 1 - row
-        value = values[((column + 1) * values.size - 1) / columns]
-          else return if rows_below == 0 { "?" } else { " " }
-        eighths = 8.0 * (value / top * F64(rows) - F64(rows_below))
-        blocks[eighths.round().to_int_clamped(0, 8)]
-      })
-      .join(""),
-  )
+  sampled = List.filled_by(columns, column => values[((column + 1) * values.size - 1) / columns])
+  List.filled_by(rows, row => {
+    sampled.map(value => bar_cell(value, top / F64(rows), rows - 1 - row)).join("")
+  })
+}
+
+fn bar_cell(value: F64?, tons_per_row: F64, rows_below: Int) -> Str {
+  flow = value else return if rows_below == 0 { "?" } else { " " }
+  eighths = 8.0 * (flow / tons_per_row - F64(rows_below))
+  lowest = if rows_below == 0 and flow * 1000.0 > trickle { 1 } else { 0 }
+  blocks[eighths.round().to_int_clamped(lowest, 8)]
 }
 
 // The top of a chart of flows. It's never so low that an empty belt's noise looks like a load.
@@ -69,4 +77,5 @@ pub fn chart_top(values: [F64?]) -> F64 {
 
 expect bars([0.0, 1.0, none, 4.0], 4.0, 4, 2) == ["   █", " ▄?█"]
 expect bars([0.0, 1.0, none, 4.0], 4.0, 1, 1) == ["█"]
+expect bars([0.3, 9.0], 900.0, 2, 1) == [" ▁"]
 expect tons(-0.01) == "0.0" and tons(-3.0) == "-3.0" and tons_per_hour(none) == "unknown"

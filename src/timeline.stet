@@ -25,6 +25,10 @@ fn Snapshot.new(site: Yard, log: ScaleLog, second: Int) -> Snapshot {
   Snapshot { second, latest, minutes, loops }
 }
 
+pub fn Snapshot.loop_at(self, junction: Size) -> Loop? {
+  @loops.first_where(each => each.junction == junction)
+}
+
 pub type Timeline {
   pub readonly site: Yard,
   pub readonly log: ScaleLog,

@@ -2,6 +2,7 @@
 import time
 import extra/term_ui as ui
 import extra/tui { Run, Style }
+import ./flow_page
 import ./look { run }
 import ./recirculation
 import ./timeline { Mode, Snapshot, Timeline }
@@ -30,6 +31,8 @@ pub fn show(edit app: App) {
         production_tile(app.timeline, snapshot)
         loop_tile(app.timeline, snapshot)
       })
+
+      page(app, snapshot)
     } else {
       ui.text(
         "The log has no readings yet. Its lines should look like 2027-01-08 06:00:10,S1,203.4"
@@ -40,6 +43,13 @@ pub fn show(edit app: App) {
   alert_list(app)
   handle_keys(edit app)
   ui.key_help()
+}
+
+fn page(app: App, snapshot: Snapshot) {
+  ui.with_size((columns, rows) => {
+    lines = flow_page.lines(app.timeline.site, snapshot, columns, rows)
+    ui.scroll_list("page", lines.size, item: at => look.show_line(lines[at]))
+  })
 }
 
 fn handle_keys(edit app: App) {
@@ -82,7 +92,7 @@ fn production_tile(position: Timeline, snapshot: Snapshot) {
 
 fn loop_tile(position: Timeline, snapshot: Snapshot) {
   main_loop = snapshot.loops.first() else return
-  style = if main_loop.swollen_from is none { look.returning } else { look.warning }
+  style = look.loop_style(main_loop)
   var summary: look.Line = [run(look.tons_per_hour(main_loop.flow), style)]
   if main_loop.mix is some(mix) {
     summary.push(run("  {look.percent(mix.share())}"))
