@@ -18,7 +18,8 @@ const scale_width = 25
 // In columns. `top` is the flow that fills a side view.
 data Measures { name: Size, side_view: Size, destination: Size, top: F64 }
 
-pub fn lines(site: Yard, snapshot: Snapshot, columns: Size, rows: Size) -> List<Line> {
+// The diagram is spaced out if it would still fit in `rows`.
+pub fn lines(site: Yard, snapshot: Snapshot, columns: Size, rows: Int) -> List<Line> {
   roomy = Diagram.new(site, true)
   drawn = if roomy.rows.size < rows { roomy } else { Diagram.new(site, false) }
   gutter = drawn.cells[0].size + 3
@@ -34,8 +35,7 @@ pub fn lines(site: Yard, snapshot: Snapshot, columns: Size, rows: Size) -> List<
       :belt(belt) => line.append(belt_details(site, snapshot, belt, measures))
       :place(place) => {
         if cells[cells.size - 2].links != 0 { line[cells.size - 2].text = "▶" }
-        line[cells.size - 1] =
-          run(" {site.places[place].name} ", Style { reverse: true, bold: true })
+        line[cells.size - 1] = look.place(site.places[place].name)
       }
     }
 

@@ -1,9 +1,8 @@
 // The colors, number formats and bar charts that the pages share.
 import time
 import unicode
-import extra/term_ui as ui
 import extra/tui { Run, Style }
-import ./alerts
+import ./alerts { Alert }
 import ./inspection { Condition, trickle }
 import ./recirculation { Loop }
 
@@ -30,7 +29,18 @@ pub type Line = List<Run>
 
 pub fn run(take text: Text, style: Style = plain) -> Run { Run { text, style } }
 
-pub fn show_line(take line: Line) { ui.styled_text(line, wraps: false) }
+pub fn place(name: Str) -> Run { run(" {name} ", Style { reverse: true, bold: true }) }
+
+pub fn alert(found: Alert) -> Line {
+  [if found.is_serious { run("✗ {found.text}", serious) } else { run("! {found.text}", warning) }]
+}
+
+pub fn loop_summary(found: Loop) -> Line {
+  flow = run(tons_per_hour(found.flow), loop_style(found))
+  mix = found.mix else return [flow]
+  usual = found.swollen_from else return [flow, run("  {percent(mix.share())} of its load")]
+  [flow, run("  {percent(mix.share())} ▲ SWELLING from {percent(usual)}", warning)]
+}
 
 pub fn tons(value: F64?) -> Text {
   known = value else return "unknown"

@@ -1,17 +1,42 @@
 // What the screen shows, and what each key does.
 import time
 import extra/term_ui as ui
-import extra/tui { Run, Style }
+import extra/tui { Style }
 import ./flow_page
-import ./look { run }
+import ./junction_page
+import ./look { Line, run }
 import ./recirculation
+import ./scale_page
 import ./timeline { Mode, Snapshot, Timeline }
 
 const replay_tick = 150ms
-const max_alert_rows = 4
+const max_alerts = 3
+
+const help_text = """
+  ← →    a minute back or on        1  the flow diagram
+  [ ]    a quarter of an hour       2  each junction's balance
+  b      the beginning of the log   3  the scales, and every alert
+  l      the latest readings        q  quit
+  space  replay or pause
+  ↑ ↓    scroll
+
+  A belt's t/h is what was loaded onto it, adjusted so that junctions balance.
+  Beside that is what's riding on it now, from its tail to its head.
+  "deduced" means that it has no scale, and its flow follows from the others.
+  "unknown" and ? mean that the working scales don't say.
+  The charts at the top cover the last hour.
+  """
+
+pub table Page | key: Char {
+  flow         | '1'
+  junctions    | '2'
+  scales       | '3'
+  help         | '?'
+}
 
 pub data App {
   timeline: Timeline,
+  page: Page = :flow,
   // Why the log on the screen may be out of date.
   log_trouble: Text? = none,
 }
@@ -23,46 +48,69 @@ table mode_label(mode: Mode) -> Str {
 }
 
 pub fn show(edit app: App) {
-  title_bar(app)
-  ui.with_size((_, rows) => {
+  ui.with_size((columns, rows) => {
+    title_bar(app)
     if app.timeline.shown is some(snapshot) {
-      chart_rows = if rows >= 32 { 4 } else { 1 }
-      ui.row(height: :fixed(chart_rows + 3), () => {
+      tile_rows = if rows >= 32 { 7 } else { 5 }
+      ui.row(height: :fixed(tile_rows), () => {
         production_tile(app.timeline, snapshot)
         loop_tile(app.timeline, snapshot)
       })
 
-      page(app, snapshot)
+      // Room is kept for alerts, so that the diagram doesn't change shape when one comes.
+      page(app, snapshot, columns, rows - tile_rows - max_alerts - 2)
     } else {
-      ui.text(
-        "The log has no readings yet. Its lines should look like 2027-01-08 06:00:10,S1,203.4"
-      )
+      ui.text("The log has no readings yet. A line should look like 2027-01-08 06:00:10,S1,203.4")
+      ui.spacer()
     }
+
+    alert_list(app)
+    footer(app.page)
   })
 
-  alert_list(app)
   handle_keys(edit app)
-  ui.key_help()
 }
 
-fn page(app: App, snapshot: Snapshot) {
-  ui.with_size((columns, rows) => {
-    lines = flow_page.lines(app.timeline.site, snapshot, columns, rows)
-    ui.scroll_list("page", lines.size, item: at => look.show_line(lines[at]))
+fn page(app: App, snapshot: Snapshot, columns: Size, rows: Int) {
+  site = app.timeline.site
+  lines: List<Line> = match app.page {
+    :flow => flow_page.lines(site, snapshot, columns, rows)
+    :junctions => junction_page.lines(site, snapshot)
+    :scales => scale_page.lines(site, snapshot.latest, app.timeline.alerts())
+    :help => help_text.lines().map(help_line)
+  }
+
+  ui.scroll_list(app.page.name, lines.size, at => {
+    ui.styled_text(lines[at], wraps: app.page is not :flow)
   })
+}
+
+fn help_line(text: Str) -> Line { [run(" {text}")] }
+
+fn footer(current: Page) {
+  var line =
+    Page.all.map(each => run(" {each.key} {each.name} ", Style { reverse: each == current }))
+  line.push(run(" ←→ time  space replay  q quit", look.muted))
+  ui.styled_text(line, wraps: false)
 }
 
 fn handle_keys(edit app: App) {
+  for each in Page.all {
+    if ui.is_pressed(:char(each.key)) { app.page = each }
+  }
+
+  if ui.is_pressed(:escape) { app.page = :flow }
+
   edit position = app.timeline
   if ui.is_pressed(:left) { position.step(-60) }
   if ui.is_pressed(:right) { position.step(60) }
   if ui.is_pressed(:char('[')) { position.step(-900) }
   if ui.is_pressed(:char(']')) { position.step(900) }
   if ui.is_pressed(:char('b')) { position.rewind() }
-  if ui.is_pressed(:char('l'), help: "latest") { position.follow() }
-  if ui.is_pressed(:char(' '), help: "replay") { position.toggle_replay() }
+  if ui.is_pressed(:char('l')) { position.follow() }
+  if ui.is_pressed(:char(' ')) { position.toggle_replay() }
   if position.mode is :replaying and ui.every("replay", replay_tick) { position.advance_replay() }
-  if ui.is_pressed(:char('q'), help: "quit") { ui.quit() }
+  if ui.is_pressed(:char('q')) { ui.quit() }
 }
 
 fn title_bar(app: App) {
@@ -82,9 +130,9 @@ fn title_bar(app: App) {
 fn production_tile(position: Timeline, snapshot: Snapshot) {
   latest = snapshot.latest
   until = look.clock(position.log.local_time(latest.settled_at))
-  summary = [
+  summary: Line = [
     run(look.tons_per_hour(latest.saleable()), look.saleable),
-    run("  over {latest.current.seconds / 60} min to {until}", look.muted),
+    run("  {latest.current.seconds / 60} min average to {until}", look.muted),
   ]
   trend = snapshot.minutes.map(minute => minute.tons_per_hour(minute.saleable()))
   tile("Saleable", summary, trend, look.saleable)
@@ -92,29 +140,21 @@ fn production_tile(position: Timeline, snapshot: Snapshot) {
 
 fn loop_tile(position: Timeline, snapshot: Snapshot) {
   main_loop = snapshot.loops.first() else return
-  style = look.loop_style(main_loop)
-  var summary: look.Line = [run(look.tons_per_hour(main_loop.flow), style)]
-  if main_loop.mix is some(mix) {
-    summary.push(run("  {look.percent(mix.share())}"))
-    summary.push(
-      if main_loop.swollen_from is some(usual) {
-        run(" ▲ SWELLING from {look.percent(usual)}", style)
-      } else {
-        run(" of its load")
-      }
-    )
-  }
-
   trend = snapshot.minutes.map(
     minute => recirculation.return_flow(position.site, minute, main_loop.junction)
   )
-  tile("Going around {position.site.places[main_loop.junction].name} again", summary, trend, style)
+  tile(
+    "Going around {position.site.places[main_loop.junction].name} again",
+    look.loop_summary(main_loop),
+    trend,
+    look.loop_style(main_loop),
+  )
 }
 
 // A figure above a chart of its last hour.
-fn tile(title: Str, summary: [Run], trend: [F64?], style: Style) {
+fn tile(title: Str, take summary: Line, trend: [F64?], style: Style) {
   ui.panel(title, width: :fill, () => {
-    look.show_line(summary)
+    ui.styled_text(summary, wraps: false)
     ui.canvas((edit frame) => {
       for row, text in look.bars(trend, look.chart_top(trend), frame.columns, frame.rows) {
         frame.put(0, row, text, Style { color: style.color })
@@ -126,14 +166,12 @@ fn tile(title: Str, summary: [Run], trend: [F64?], style: Style) {
 fn alert_list(app: App) {
   if app.log_trouble is some(trouble) { ui.label("✗ {trouble}", style: look.serious) }
 
-  all = app.timeline.alerts()
-  listed = if all.size > max_alert_rows { max_alert_rows - 1 } else { all.size }
-  for alert in all[..listed] {
-    (mark, style) = if alert.is_serious { ("✗", look.serious) } else { ("!", look.warning) }
-    ui.text("{mark} {alert.text}", style: style)
-  }
+  if app.page is :scales and app.timeline.shown is not none { return }  // That page has them all.
 
+  all = app.timeline.alerts()
+  listed = if all.size > max_alerts { max_alerts - 1 } else { all.size }
+  for alert in all[..listed] { ui.styled_text(look.alert(alert), wraps: false) }
   if listed < all.size {
-    ui.label("  and {all.size - listed} more", style: look.warning)
+    ui.label("  and {all.size - listed} more: press 3", style: look.warning)
   }
 }

@@ -39,6 +39,36 @@ test "keys move through the log" {
   expect screen_after(keys).contains(title)
 }
 
+test "each junction's sheet shows the same total in and out" {
+  totals = screen_after(each("2", "[[[[[2")).lines().filter_map(line => {
+    words = line.words().list()
+    if words is ["in" | "out", total, "=", ..] { total.to_float() } else { none }
+  })
+
+  expect totals.size == 8 and totals.chunks(2).all(pair => pair[0] == pair[1])
+}
+
+test "the scales' page shows when a scale went wrong" {
+  expect screen_after("3").contains("✗✗  reads 18% high, and is set aside")
+  expect screen_after("3").contains("✓✓✓✓✓✓  agrees with the others")
+}
+
+test "alerts that don't fit are on the scales' page, with nothing that a terminal would obey" {
+  var app = app_with("2027-01-04 06:00:00,S9\x1b[2J,1\n"), session = ui.Session.new((80, 24))
+  expect render(edit session, edit app).contains("and 5 more: press 3")
+  session.send_keys("3")
+  screen = render(edit session, edit app)
+  expect screen.contains("In the log, but on no belt: S9") and not screen.contains("\x1b")
+}
+
+test "help can be shown, and a page that doesn't fit scrolls" {
+  expect screen_after("?").contains("replay or pause")
+  var app = app_with(demo.log_text()), session = ui.Session.new((80, 14))
+  expect not render(edit session, edit app).contains("fines")
+  session.send_keys("21" + "\x1b[B".repeat(12))
+  expect render(edit session, edit app).contains("fines")
+}
+
 test "an empty log says what it should hold" {
   var app = app_with(""), session = ui.Session.new((80, 24))
   session.send_keys(" b[]l")
@@ -47,6 +77,7 @@ test "an empty log says what it should hold" {
 
 test "a screen of any size can be drawn" {
   var app = app_with(demo.log_text())
+  app.page = each(Page.all)
   for columns in [0, 1, 7, 40, 80, 300] {
     for rows in [0, 1, 6, 24, 90] {
       var session = ui.Session.new((columns, rows))

@@ -1,0 +1,41 @@
+// Each scale's reading and its last hour, and then every alert.
+import unicode
+import ./alerts { Alert }
+import ./inspection { Condition }
+import ./look { Line, run }
+import ./report { Report }
+import ./yard { Yard }
+
+const legend = "A mark for each 10 min:  ✓ agreed  · unchecked  ! doubtful  ✗ not used"
+
+pub fn lines(site: Yard, latest: Report, all: [Alert]) -> List<Line> {
+  names = latest.scales.map(scale => "{scale.name} on {site.belts[scale.belt].name}")
+  width = look.widest(names)
+  var page: List<Line> = [[run("{" ".repeat(width)}   reads adjusted  hour", look.muted)]]
+  for at, scale in latest.scales {
+    var line: Line = [
+      run(unicode.pad_end(names[at], width)),
+      run(look.tons(scale.reading).pad_start(8)),
+      run("{look.tons(latest.flow(scale.belt)).pad_start(9)}  ", look.strong),
+    ]
+    for condition in scale.history {
+      line.push(run(mark(condition), look.condition_style(condition)))
+    }
+
+    now = scale.condition()
+    line.push(run("  {alerts.describe(now)}", look.condition_style(now)))
+    page.push(line)
+  }
+
+  page.push([run(legend, look.muted)])
+  page.push([run(" ")])
+  page + all.map(look.alert)
+}
+
+fn mark(condition: Condition) -> Str {
+  match condition {
+    :checked(:agrees) => "✓"
+    :checked(:unchecked) => "·"
+    else => if alerts.is_serious(condition) { "✗" } else { "!" }
+  }
+}
