@@ -6,8 +6,6 @@ import ./yard { Yard }
 
 pub data Alert { is_serious: Bool, text: Text }
 
-pub fn is_serious(condition: Condition) -> Bool { condition is :silent or condition.is_set_aside() }
-
 // These words follow a scale's name.
 pub fn describe(condition: Condition) -> Text {
   match condition {
@@ -36,7 +34,7 @@ pub fn about_yard(site: Yard, latest: Report) -> List<Alert> {
     condition = scale.condition()
     if not condition.needs_attention() or condition is :checked(:suspect(_)) { continue }
     text = "{scale.name} on {site.belts[scale.belt].name} {describe(condition)}"
-    found.push(Alert { is_serious: is_serious(condition), text })
+    found.push(Alert { is_serious: condition.is_set_aside(), text })
   }
 
   for is_gross in [true, false] {

@@ -7,6 +7,7 @@ import ./scale_log { ScaleLog }
 import ./yard { Belt, Scale, Yard }
 
 pub const period_seconds = 600
+const trace_seconds = 2 * period_seconds
 
 // The standard deviation of what a scale reads for an empty belt, in kg/h.
 const zero_error = 300.0
@@ -25,7 +26,7 @@ const jumpy_factor = 4.0
 pub type Condition = silent | stuck(Int) | jumpy | checked(Verdict)
 
 pub fn Condition.is_set_aside(self) -> Bool {
-  self is :stuck(_) | :checked(:off(_, _) | :suspect(true))
+  self is :silent | :stuck(_) | :checked(:off(_, _) | :suspect(true))
 }
 
 pub fn Condition.needs_attention(self) -> Bool { self is not :checked(:agrees | :unchecked) }
@@ -40,7 +41,7 @@ data Trace {
   rates: List<Int?>,
   level: F64,
   usual_step: F64,
-  variance: F64,
+  tolerance: F64,
 }
 
 // Inspects the period that ends with the second `last`. Returns none for a belt with no scale.
@@ -49,36 +50,40 @@ pub fn inspect(site: Yard, log: ScaleLog, last: Int) -> List<Finding?> {
     belt => belt.scale.map(scale => Trace.new(log, scale, last, site.timeout_seconds))
   )
   faults = List.filled_by(traces.size, at => own_fault(traces, at))
-  working = List.filled_by(traces.size, at => if faults[at] is some(:silent | :stuck(_)) {
-    none
-  } else {
-    traces[at]
+  working = List.filled_by(traces.size, at => {
+    is_broken = faults[at] is some(fault) and fault.is_set_aside()
+    if is_broken { none } else { traces[at] }
   })
 
-  verdicts = cross_check.judge(site, averages(site, working))
-
+  verdicts = compare(site, working)
   List.filled_by(traces.size, at => {
     checked = Condition.checked(verdicts[at])
     condition = if checked.needs_attention() { checked } else { faults[at] else checked }
-    traces[at].map(seen => Finding { condition, variance: seen.variance })
+    traces[at].map(seen => Finding { condition, variance: seen.variance(F64(seen.readings.size)) })
   })
 }
 
 fn Trace.new(log: ScaleLog, scale: Scale, last: Int, timeout: Size) -> Trace {
-  readings =
-    log.between(scale.name, last + 1 - period_seconds, last + 1).map(each => Int(each.rate))
-  count = F64(max(readings.size, 1))
-  level = F64(readings.sum()) / count
+  // The last reading before the period bears on its first seconds.
+  first = last + 1 - period_seconds
+  before = log.between(scale.name, first - timeout, first).last_items(1)
+  readings = (before + log.between(scale.name, first, last + 1)).map(each => Int(each.rate))
 
   var steps = List<F64>()
   for at in 1..readings.size { steps.push(F64((readings[at] - readings[at - 1]).abs())) }
-  usual_step = median(steps) else 0.0
+  Trace {
+    rates: log.rates(scale.name, first - period_seconds, last, timeout),
+    level: F64(readings.sum()) / F64(max(readings.size, 1)),
+    usual_step: median(steps) else 0.0,
+    tolerance: scale.tolerance,
+    readings,
+  }
+}
 
-  // A tolerance is two standard deviations, and the usual step is about one of the noise's.
-  variance =
-    (scale.tolerance / 2.0 * level).powi(2) + usual_step.powi(2) / count + zero_error.powi(2)
-  rates = log.rates(scale.name, last + 1 - 2 * period_seconds, last, timeout)
-  Trace { readings, rates, level, usual_step, variance }
+// The variance of an average of so many readings. A tolerance is two standard deviations, and the
+// usual step is about one of the noise's.
+fn Trace.variance(self, count: F64) -> F64 {
+  (@tolerance / 2.0 * @level).powi(2) + @usual_step.powi(2) / max(count, 1.0) + zero_error.powi(2)
 }
 
 fn median(values: [F64]) -> F64? { (try sorted.quantiles(values, [0.5]))[0] }
@@ -109,54 +114,94 @@ fn Trace.jumpiness(self) -> F64 { @usual_step / @level }
 fn Trace.swing(self) -> F64 {
   var smooth = copy @readings
   for at in 1..@readings.size - 1 { smooth[at] = @readings[at - 1..at + 2].sorted()[1] }
-  smooth.sort()
-  if smooth.is_empty() { 0.0 } else { F64(smooth[smooth.size - 1] - smooth[0]) }
+  range(smooth)
 }
 
-fn averages(site: Yard, working: [Trace?]) -> List<Average> {
-  start = common_start(working, site.timeout_seconds)
-  swing = largest_swing(site, working)
-  List.filled_by(site.belts.size, at => average(site.belts[at], working[at], start, swing))
+fn range(rates: [Int]) -> F64 {
+  (some(lowest), some(highest)) = (rates.min(), rates.max()) else return 0.0
+  F64(highest - lowest)
 }
 
-// The largest swing of any one belt, of all the feeds together, or of all the piles together.
-fn largest_swing(site: Yard, working: [Trace?]) -> F64 {
+// Scales can only be compared over seconds that they all cover. So those that have been logging the
+// longest are judged first, and then again with each that has come back from a silence.
+fn compare(site: Yard, take working: List<Trace?>) -> List<Verdict> {
+  var verdicts = List.filled(working.size, Verdict.unchecked)
+  logged_since = working.filter_map(each => each?.resumed()).min() else return verdicts
+  swing = largest(site, working.map(each => each?.swing()))
+  level = largest(site, working.map(each => each?.level))
+  for start in comparison_starts(site, working) {
+    averages = List.filled_by(working.size, at => {
+      // With no scale to say so, a belt's flow may have changed as much as any in the yard did. And
+      // while nothing was being logged, it may have been empty.
+      belt = site.belts[at]
+      change = if start - belt.travel_seconds < logged_since { max(swing, level) } else { swing }
+      average(belt, working[at], start, change)
+    })
+
+    for at, verdict in cross_check.judge(site, averages) {
+      if verdict is not :unchecked { verdicts[at] = verdict }
+      if verdict is :off(_, _) | :suspect(_) { working[at] = none }
+    }
+  }
+
+  verdicts
+}
+
+// The positions from which a belt's delivery is known without a break, as well as its loading. It's
+// worth giving up half of the seconds to compare more scales at once.
+fn comparison_starts(site: Yard, working: [Trace?]) -> List<Int> {
+  var waiting = List<Int>(), starts = List<Int>()
+  for at, belt in site.belts {
+    resumed = working[at]?.resumed() else continue
+    delivering = resumed + belt.travel_seconds
+    waiting.push(max(if delivering < trace_seconds { delivering } else { resumed }, period_seconds))
+  }
+
+  var limit = 0
+  for start in waiting.sorted() {
+    if start <= limit { _ = starts.pop() } else { limit = (start + trace_seconds) / 2 }
+    starts.push(start)
+  }
+
+  starts
+}
+
+// The position after the last gap in the rates.
+fn Trace.resumed(self) -> Int {
+  @rates.find_last_where(rate => rate is none).map(gap => gap + 1) else 0
+}
+
+// The largest amount of any one belt, of all the feeds together, or of all the piles together.
+fn largest(site: Yard, amounts: [F64?]) -> F64 {
   var single = 0.0, feeds = 0.0, piles = 0.0
   for at, belt in site.belts {
-    swing = working[at]?.swing() else continue
-    single = max(single, swing)
-    if site.places[belt.from].kind is :feed { feeds += swing }
-    if site.places[belt.to].kind.is_pile { piles += swing }
+    amount = amounts[at] else continue
+    single = max(single, amount)
+    if site.places[belt.from].kind is :feed { feeds += amount }
+    if site.places[belt.to].kind.is_pile { piles += amount }
   }
 
   max(single, max(feeds, piles))
 }
 
-// Where averages begin in a trace's rates. That's the start of the period, unless the logger was
-// switched on during it.
-fn common_start(working: [Trace?], timeout: Size) -> Size {
-  starts = working.filter_map(
-    each => (try each).rates[period_seconds..].find_where(rate => rate is not none)
-  )
-  earliest = starts.min() else return period_seconds
-  period_seconds + (starts.filter(start => start <= earliest + timeout).max() else earliest)
-}
-
-fn average(belt: Belt, working: Trace?, start: Size, yard_swing: F64) -> Average {
-  end = 2 * period_seconds
-
-  // With no scale to say so, a belt's load may have changed by as much as any flow in the yard did.
-  unseen = yard_swing * min(F64(belt.travel_seconds) / F64(end - start), 1.0)
+fn average(belt: Belt, working: Trace?, start: Size, yard_change: F64) -> Average {
+  end = trace_seconds
+  unseen = yard_change * min(F64(belt.travel_seconds) / F64(end - start), 1.0)
   var build_up = Weighing { flow: 0, variance: unseen.powi(2) + zero_error.powi(2) }
   seen = working else return Average { loaded: none, build_up }
   loaded = seen.mean(start, end) else return Average { loaded: none, build_up }
+
+  // The flow may have changed at any time between two readings. A lone spike is taken for a real
+  // change only as far as the yard's flows really did change.
+  covered = seen.rates[period_seconds..].count(rate => rate is not none)
+  count = max(F64(seen.readings.size) * F64(end - start) / F64(covered), 1.0)
+  timing = min(range(seen.readings), yard_change) / (2.0 * count)
   if seen.mean(start - belt.travel_seconds, end - belt.travel_seconds) is some(delivered) {
-    build_up = Weighing { flow: loaded - delivered, variance: zero_error.powi(2) }
+    build_up = Weighing { flow: loaded - delivered, variance: timing.powi(2) + zero_error.powi(2) }
   }
 
-  // The flow may have changed at any time between two readings.
-  timing = seen.swing() / F64(2 * max(seen.readings.size, 1))
-  Average { loaded: Weighing { flow: loaded, variance: seen.variance + timing.powi(2) }, build_up }
+  variance = seen.variance(count) + timing.powi(2)
+  Average { loaded: Weighing { flow: loaded, variance }, build_up }
 }
 
 fn Trace.mean(self, start: Int, end: Int) -> Int? {

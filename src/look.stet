@@ -15,7 +15,7 @@ pub const warning = Style { color: :yellow, bold: true }
 pub const serious = Style { color: :red, bold: true }
 
 pub fn condition_style(condition: Condition) -> Style {
-  if alerts.is_serious(condition) { return serious }
+  if condition.is_set_aside() { return serious }
   if condition.needs_attention() { warning } else { muted }
 }
 

@@ -107,3 +107,18 @@ test "readings that make no sense still balance" {
     expect came is none or went is none or came == went
   }
 }
+
+test "a gap in the log doesn't let a dead scale back into the figures" {
+  truth = true_rates(0.3)
+  (missing, gap_end) = each(("S2", last - 180), ("S2", last + 1), ("S1 S2 S3 S4 S5 S6", last - 180))
+  s2_readings: List<F64?> = [0.0, none]
+  reports = s2_readings.map(s2 => report_of(truth, last, (scale, second, tons) => {
+    if missing.contains(scale) and gap_end - 120 <= second < gap_end { return none }
+    if scale == "S2" { s2 } else { tons }
+  }))
+
+  expect reports[0].current.entries == reports[1].current.entries and reports[0].flow(2) is not none
+  for scale in reports[0].scales {
+    expect scale.condition().needs_attention() == (scale.name == "S2")
+  }
+}

@@ -36,6 +36,6 @@ fn mark(condition: Condition) -> Str {
   match condition {
     :checked(:agrees) => "✓"
     :checked(:unchecked) => "·"
-    else => if alerts.is_serious(condition) { "✗" } else { "!" }
+    else => if condition.is_set_aside() { "✗" } else { "!" }
   }
 }
