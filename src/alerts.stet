@@ -1,7 +1,7 @@
 // What the foreman should look into, in his words.
 import ./inspection { Condition, trickle }
 import ./report { Report }
-import ./scale_log { ScaleLog }
+import ./scale_log { Reading, ScaleLog }
 import ./yard { Yard }
 
 pub data Alert { is_serious: Bool, text: Text }
@@ -76,5 +76,17 @@ pub fn about_log(site: Yard, log: ScaleLog) -> List<Alert> {
     texts.push("In the log, but on no belt: {strangers.join(", ")}")
   }
 
+  timeout = site.timeout_seconds
+  if log.readings.any((_, readings) => is_too_sparse(readings, timeout)) {
+    texts.push(
+      "Readings come over {timeout}s apart. If that's usual, give the yard a longer timeout"
+    )
+  }
+
   texts.map(text => Alert { is_serious: false, text })
+}
+
+fn is_too_sparse(readings: [Reading], timeout: Size) -> Bool {
+  [oldest, middle, newest] = readings.last_items(3) else return false
+  middle.second - oldest.second > timeout and newest.second - middle.second > timeout
 }

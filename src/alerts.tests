@@ -38,3 +38,20 @@ test "nothing in the log is ignored without a word" {
     "In the log, but on no belt: s1",
   ]
 }
+
+test "a slow logger is pointed out, and works once the timeout allows for it" {
+  site = simulation.example_yard()
+  truth = simulation.run(site, 3601, (belt, _) => simulation.example_setting(belt, 200.0, 0.3))
+  interval = each(300, 900)
+  text = simulation.write_log(site, truth, 1, (_, second, tons) => {
+    if second % interval == 0 { tons } else { none }
+  })
+
+  log = simulation.read_log(text)
+  expect about_log(site, log)[0].text.starts_with("Readings come over 90s apart")
+
+  patient = Yard.new(site.places, site.belts, 1000)
+  latest = Report.new(patient, log, simulation.start_second + 3600)
+  expect about_log(patient, log).is_empty() and about_yard(patient, latest).is_empty()
+  expect latest.saleable() is some(tons) and (tons - 180.0).abs() < 5.0
+}
