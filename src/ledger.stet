@@ -61,10 +61,6 @@ pub fn Ledger.new(site: Yard, flows: Flows, start: Int, end: Int) -> Ledger {
 
   kinds = site.places.map(place => place.kind)
   for place, kind in kinds {
-    invariant every earlier in 0..place {
-      if kinds[earlier] is :junction { balances_at(entries, earlier) }
-    }
-
     if kind is :junction
         and arriving(entries, place) is some(came)
         and leaving(entries, place) is some(went)

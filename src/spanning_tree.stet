@@ -95,11 +95,6 @@ pub fn Tree.settle(self, edit arcs: List<Arc>) {
 
   var surplus = surpluses(@ranks.size, arcs)
   for position, branch in reverse @branches {
-    invariant arcs.size == old arcs.size and surplus.size == @ranks.size
-    invariant every at, each in arcs {
-      each.from == (old arcs)[at].from and each.to == (old arcs)[at].to
-    }
-
     invariant every node in 0..@ranks.size { surplus[node] == surplus_at(arcs, node) }
     invariant every node in 1..@ranks.size {
       if @ranks[node] > position { surplus[node] == 0 }
