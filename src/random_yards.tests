@@ -40,15 +40,13 @@ fn true_rates(site: Yard, seconds: Size, stop: Int) -> List<List<Int>> {
   })
 }
 
-fn check_yard(seed: Int) {
-  var rng = random.new(seed)
-  site = random_yard(edit rng)
-  truth = true_rates(site, rng.between(1, 2000), rng.below(3000))
+// `edges` is how many starts and stops can add to one average's error.
+fn check_good_scales(site: Yard, truth: [List<Int>], seed: Int, edges: Int) -> Timeline {
   log = simulation.read_log(simulation.write_log(site, truth, seed, (_, _, tons) => tons))
-  var app = App { timeline: Timeline.new(site, log) }
-  expect app.timeline.alerts() == []
+  position = Timeline.new(site, log)
+  expect position.alerts() == []
 
-  latest = app.timeline.shown?.latest else panic("the log has readings")
+  latest = position.shown?.latest else panic("the log has readings")
   end = latest.settled_at - simulation.start_second + 1
   peak = F64(truth.filter_map(rates => rates.max()).max() else 0) / 1000.0
   for belt, rates in truth {
@@ -57,9 +55,17 @@ fn check_yard(seed: Int) {
     actual = F64(rates[end - seconds..end].sum()) / F64(seconds) / 1000.0
 
     // Scales are good to 2%, and a start or a stop can fall anywhere in the 10 s between readings.
-    expect (flow - actual).abs() <= (0.02 + 5.0 / F64(seconds)) * peak
+    expect (flow - actual).abs() <= (0.02 + 5.0 * F64(edges) / F64(seconds)) * peak
   }
 
+  position
+}
+
+fn check_yard(seed: Int) {
+  var rng = random.new(seed)
+  site = random_yard(edit rng)
+  truth = true_rates(site, rng.between(1, 2000), rng.below(3000))
+  var app = App { timeline: check_good_scales(site, truth, seed, 1) }
   for page in Page.all {
     app.page = page
     var session = ui.Session.new((80, 60))
@@ -73,3 +79,47 @@ test "with good scales, every flow that's shown is near the truth, and there are
 }
 
 test "short logs and lone pulses raise no false alerts" { check_yard(each(18, 121, 175, 302)) }
+
+// Every belt stands for so many seconds from `at`, and then carries on from where it was.
+fn with_stop(truth: [List<Int>], at: Size, seconds: Size) -> List<List<Int>> {
+  truth.map(rates => rates[..at] + List.filled(seconds, 0) + rates[at..])
+}
+
+// Whether readings 10 s apart can tell a stop from running empty: material takes at least that
+// long from the first feed's scale to another.
+fn shows_stops(site: Yard) -> Bool {
+  site.belts[0].travel_seconds >= 10
+    and site.belts.any(belt => belt.scale is not none and site.places[belt.from].kind is :junction)
+}
+
+fn check_stops(seed: Int) {
+  var rng = random.new(seed)
+  var site = random_yard(edit rng)
+  while not shows_stops(site) { site = random_yard(edit rng) }
+
+  // The log ends in the last stop or within ten minutes of it. Each stop is a quarter of a minute
+  // to two hours long, and the later ones may follow a mere jog of the belts.
+  moving = true_rates(site, 3000, 3000)
+  var truth = copy moving, at = rng.between(900, 1500), end = 0
+  stops = rng.between(1, 3)
+  for _ in 0..stops {
+    length = rng.between(15, [60, 600, 7200][rng.below(3)])
+    truth = with_stop(truth, at, length)
+    end = at + if rng.chance(0.4) { rng.between(1, length) } else { length + rng.below(600) }
+    at += length + rng.between(20, [60, 400][rng.below(2)])
+  }
+
+  position = check_good_scales(site, truth.map(rates => copy rates[..end]), seed, 2 * stops)
+  seen = position.shown else panic("the log has readings")
+  expect seen.loops.all(each => each.swollen_from is none)
+
+  // A stop hides nothing that the same scales show of a yard that never stops.
+  unstopped = check_good_scales(site, moving, seed, 0).shown else panic("the log has readings")
+  for belt in 0..site.belts.size {
+    expect (seen.latest.flow(belt) is none) == (unstopped.latest.flow(belt) is none)
+  }
+}
+
+test "whenever the belts stand, and for however long, the flows are true and there are no alerts" {
+  check_stops(each(0..120))
+}
