@@ -1,7 +1,7 @@
 // What the foreman should look into, in his words.
-import ./inspection { Condition, trickle }
+import ./inspection { Condition }
 import ./report { Report }
-import ./scale_log { Reading, ScaleLog }
+import ./scale_log { Reading, ScaleLog, trickle }
 import ./yard { Yard }
 
 pub data Alert { is_serious: Bool, text: Text }

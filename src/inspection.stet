@@ -3,7 +3,7 @@ import sorted
 import ./cross_check { Average, Verdict }
 import ./ledger
 import ./network { Weighing }
-import ./scale_log { ScaleLog }
+import ./scale_log { ScaleLog, trickle }
 import ./yard { Belt, Scale, Yard }
 
 pub const period_seconds = 600
@@ -11,9 +11,6 @@ const trace_seconds = 2 * period_seconds
 
 // The standard deviation of what a scale reads for an empty belt, in kg/h.
 const zero_error = 300.0
-
-// A belt that carries less than this, in kg/h, may well be empty.
-pub const trickle = 2000.0
 
 // It takes this many readings to call a scale stuck or jumpy.
 const enough_readings = 5

@@ -3,8 +3,9 @@ import time
 import unicode
 import extra/tui { Run, Style }
 import ./alerts { Alert }
-import ./inspection { Condition, trickle }
+import ./inspection { Condition }
 import ./recirculation { Loop }
+import ./scale_log { trickle }
 
 pub const plain = Style {}
 pub const muted = Style { dim: true }

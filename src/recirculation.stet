@@ -1,7 +1,7 @@
 // How much is going around each loop again, and whether that's swelling.
-import ./inspection { trickle }
 import ./ledger { Ledger }
 import ./report { Report }
+import ./scale_log { trickle }
 import ./yard { Yard }
 
 // A loop is swelling if its share is this far above the hour's usual one, and its tons have grown

@@ -5,6 +5,9 @@ import time
 // ever built carry 40,000 t/h. Anything beyond is a scale's error code.
 pub type Rate = Int where -5_000 <= it <= 50_000_000
 
+// A belt that carries less than this, in kg/h, may well be empty.
+pub const trickle = 2000.0
+
 // Times are whole seconds since 1970.
 pub data Reading { second: Int, rate: Rate }
 

@@ -90,3 +90,21 @@ pub fn Yard.is_return(self, belt: Belt) -> Bool { @rank(belt.to) <= @rank(belt.f
 fn Yard.rank(self, place: Size) -> Size {
   @flow_order.find(place) else panic("every place is reached from a feed")
 }
+
+// For each place, the least time that material takes to get there from a belt's loading end.
+pub fn Yard.travel_from(self, first: Size) -> List<Int?> {
+  var seconds: List<Int?> = List.filled(@places.size, none)
+  var waiting: List<(Size, Int)> = [(first, 0)]
+  while waiting.find_min_by(((belt, loaded)) => loaded + @belts[belt].travel_seconds) is some(next) {
+    (belt, loaded) = waiting.swap_remove(next)
+    place = @belts[belt].to
+    if seconds[place] is not none { continue }
+    arrived = loaded + @belts[belt].travel_seconds
+    seconds[place] = arrived
+    for at, onward in @belts {
+      if onward.from == place { waiting.push((at, arrived)) }
+    }
+  }
+
+  seconds
+}

@@ -1,0 +1,216 @@
+// When the whole yard stood still, and the scales' log with those times taken out.
+//
+// A standing belt keeps its load, so only running seconds are travel time. README.md gives the rule
+// that tells a standing yard from an empty one.
+import ./scale_log { Reading, ScaleLog, trickle }
+import ./yard { Yard }
+
+// It takes this much missing from a scale, in kg/h, to show that the belts are standing.
+const clear_load = 5000.0
+
+// Seconds of the clock, from `start` up to, but not including, `end`.
+pub data Span { start: Int, end: Int }
+
+pub fn Span.seconds(self) -> List<Int> { List.filled_by(@end - @start, at => @start + at) }
+
+// The spans are in order, and don't overlap.
+pub type Stops { pub readonly spans: List<Span> }
+
+// Going by what was logged by `last`, finds the stops among its last `count` running seconds.
+pub fn find(site: Yard, log: ScaleLog, last: Int, count: Size) -> Stops {
+  // Only its beginning shows whether a lull is a stop, however long ago that was.
+  margin = 2 * site.timeout_seconds
+  var from = last - count - 2 * margin
+  loop {
+    changes = changes_between(site, log, from, last)
+    lulls = find_lulls(site, changes, last)
+    var stops = Stops { spans: [] }
+    for lull in lulls { stops.consider(site, log, changes, lull) }
+
+    needed = stops.runs(last, count)[0].start
+    earliest = min(needed, lulls.first_where(lull => lull.end >= needed)?.start else needed)
+    if earliest - margin > from or log.last_by(from - 1) is none { return stops }
+    from -= last - from
+  }
+}
+
+type Signal = silent | empty | loaded
+
+// A scale's signal changed at `second`. `previous` is when it last gave the old one.
+data Change { belt: Size, previous: Int, second: Int, was: Signal, now: Signal }
+
+fn Change.gap(self) -> Size { @second - @previous }
+
+fn Change.scale(self, site: Yard) -> Str {
+  site.belts[@belt].scale?.name else panic("only a scale has changes")
+}
+
+// Every scale's changes, in order of time.
+fn changes_between(site: Yard, log: ScaleLog, from: Int, last: Int) -> List<Change> {
+  var changes = List<Change>()
+  for at, belt in site.belts {
+    scale = belt.scale else continue
+    readings = log.between(scale.name, from, last + 1)
+    var was = Signal.silent, previous = from
+    for position, reading in readings {
+      now: Signal = if F64(reading.rate) > trickle { :loaded } else { :empty }
+      if now != was {
+        changes.push(Change { belt: at, previous, second: reading.second, was, now })
+      }
+
+      was = now
+      previous = reading.second
+
+      overdue = previous + site.timeout_seconds + 1
+      if overdue <= (readings.get(position + 1)?.second else last) {
+        changes.push(Change { belt: at, previous, second: overdue, was, now: :silent })
+        was = :silent
+      }
+    }
+  }
+
+  changes.sort_by_int(change => change.second)
+  changes
+}
+
+// The times when the scales showed nothing moving, whether the yard was standing or empty.
+fn find_lulls(site: Yard, changes: [Change], last: Int) -> List<Span> {
+  var signals = List.filled(site.belts.size, Signal.silent), lulls = List<Span>()
+  var since: Int? = none
+  for batch in changes.chunks_by(change => change.second) {
+    for change in batch { signals[change.belt] = change.now }
+    if signals.has(:empty) and not signals.has(:loaded) {
+      since = since else batch[0].second
+    } else if since.take() is some(start) {
+      lulls.push(Span { start, end: batch[0].second })
+    }
+  }
+
+  if since is some(start) { lulls.push(Span { start, end: last + 1 }) }
+  lulls
+}
+
+// Adds a lull if it's a stop. Those before it have been considered.
+fn Stops.consider(edit self, site: Yard, log: ScaleLog, changes: [Change], lull: Span) {
+  falls = together(site, changes, lull.start, :loaded, :empty)
+  if not @shows_standing(site, log, falls) { return }
+
+  // Nothing says that the yard went on standing once the scales had gone silent.
+  rises = together(site, changes, lull.end, :empty, :loaded)
+  silence = during(changes, lull.end, lull.end).first_where(change => change.now is :silent)
+  start = max(midway(falls) else lull.start, @spans.last()?.end else Int.min_value())
+  end = midway(rises) else silence.map(change => change.previous + 1) else lull.end
+  if start < end { @spans.push(Span { start, end }) }
+}
+
+fn during(changes: [Change], first: Int, last: Int) -> [Change] {
+  start = changes.partition_point(change => change.second < first)
+  changes[start..changes.partition_point(change => change.second <= last)]
+}
+
+// The changes of one kind that may have happened at the same moment as one logged in `second`.
+fn together(site: Yard, changes: [Change], second: Int, was: Signal, now: Signal) -> List<Change> {
+  nearby = during(changes, second - site.timeout_seconds, second + site.timeout_seconds)
+    .filter(change => change.was == was and change.now == now)
+  logged = nearby.first_where(change => change.second == second) else return []
+  nearby.filter(change => change.previous < second and change.second > logged.previous)
+}
+
+// The best guess at when that moment was.
+fn midway(changes: [Change]) -> Int? {
+  before = try changes.map(change => change.previous).max()
+  after = try changes.map(change => change.second).filter(second => second > before).min()
+  after - (after - before) / 2
+}
+
+// On moving belts, a scale only falls because those before it fell a travel time earlier.
+fn Stops.shows_standing(self, site: Yard, log: ScaleLog, falls: [Change]) -> Bool {
+  falls.any(upstream => {
+    later_on(site, upstream, falls).any(((fall, travel)) => {
+      // The last reading before a stop may cover some of it.
+      carried = log.between(
+        fall.scale(site),
+        fall.previous - site.timeout_seconds,
+        fall.previous + 1,
+      ).last_items(2)
+
+      // The readings upstream that are either side of the load that was due.
+      due = @runs(fall.second - 1, travel)[0].start
+      reach = upstream.gap()
+      weighed = @readings(log, upstream.scale(site), due + reach - 1, 2 * reach + fall.gap())
+      carried.any(reading => F64(reading.rate) * steadiness(weighed) > clear_load)
+    })
+  })
+}
+
+// The changes that came too soon for material to have brought them from `upstream`, each with the
+// time that it would take.
+fn later_on(site: Yard, upstream: Change, changes: [Change]) -> List<(Change, Size)> {
+  travel = site.travel_from(upstream.belt)
+  changes.filter_map(change => {
+    seconds = try travel[site.belts[change.belt].from]
+    if change.belt == upstream.belt or upstream.previous + seconds < change.second { return none }
+    some((change, Size(seconds)))
+  })
+}
+
+// The lowest reading, as a fraction of the highest.
+fn steadiness(readings: [Reading]) -> F64 {
+  rates = readings.map(reading => Int(reading.rate))
+  (some(lowest), some(highest)) = (rates.min(), rates.max()) else return 1.0
+  if lowest > 0 { F64(lowest) / F64(highest) } else { 0.0 }
+}
+
+pub fn Stops.has(self, second: Int) -> Bool { @spans.any(stop => stop.start <= second < stop.end) }
+
+// The spans that make up the last `count` running seconds by `last`, oldest first.
+pub fn Stops.runs(self, last: Int, count: Size) -> List<Span> {
+  var runs = List<Span>(), end = last + 1, left: Int = count
+  for stop in reverse @spans {
+    if stop.start >= end { continue }
+    if end - stop.end >= left { break }
+    if stop.end < end {
+      runs.push(Span { start: stop.end, end })
+      left -= end - stop.end
+    }
+
+    end = stop.start
+  }
+
+  runs.push(Span { start: end - left, end })
+  runs.reversed()
+}
+
+// What a scale logged in the last `count` running seconds by `last`.
+pub fn Stops.readings(self, log: ScaleLog, scale: Str, last: Int, count: Size) -> List<Reading> {
+  @runs(last, count).flat_map(run => copy log.between(scale, run.start, run.end))
+}
+
+// A scale's rate in each of the last `count` running seconds by `last`. Belts stop and start at
+// once, so the readings on either side of a stop aren't joined to its zeros.
+pub fn Stops.rates(
+  self,
+  log: ScaleLog,
+  scale: Str,
+  last: Int,
+  count: Size,
+  timeout: Size,
+) -> List<Int?> {
+  var rates = List<Int?>()
+  for run in @runs(last, count) {
+    var joined = log.rates(scale, run.start, run.end - 1, timeout)
+    if log.between(scale, run.start - timeout, run.start).last() is some(before)
+        and @has(before.second) {
+      // Until the scale's next reading is in, it has the load that it stopped with.
+      next = log.between(scale, run.start, run.end).first()
+      resumed = next.map(reading => Int(reading.rate)) else rates.last() else none
+      for edit rate in joined[..(next?.second else run.end) - run.start] {
+        if rate is not none { rate = resumed }
+      }
+    }
+
+    rates.append(joined)
+  }
+
+  rates
+}
