@@ -2,6 +2,7 @@
 //
 // The yard is unrolled into a network that has a node for each junction in each second. What's
 // loaded onto a belt in one second is an edge to the second in which it falls off the other end.
+// These are running seconds, since nothing travels while the yard stands.
 import ./network { Edge, Weighing, outside }
 import ./yard { Yard }
 
@@ -89,6 +90,9 @@ fn Layout.deducible(self, is_weighed: [Bool]) -> List<Bool> {
   flows.map(flow => flow[0] is not none)
 }
 
+// Seconds in which the yard stood, and which of its flows the working scales show to have been nil.
+pub data Standstill { seconds: Size, is_belt_known: List<Bool>, are_products_known: Bool }
+
 // `weighings` has a list for each belt, with an item for each of the seconds.
 pub fn reconcile(site: Yard, seconds: Size, weighings: [List<Weighing?>]) -> Flows {
   require seconds > 0
@@ -121,4 +125,25 @@ pub fn reconcile(site: Yard, seconds: Size, weighings: [List<Weighing?>]) -> Flo
 
   products = rates.pop() else panic("the last route carries the products")
   Flows { loaded: rates, products, settled }
+}
+
+// The yard stood for so many seconds after `ran` of these, with working scales on these belts.
+pub fn Flows.standstill(
+  self,
+  site: Yard,
+  ran: Size,
+  seconds: Size,
+  is_weighed: [Bool],
+) -> Standstill {
+  is_deducible = Layout.new(site).deducible(is_weighed)
+
+  // A loop with no scale isn't assumed steady here either, so what it hid before stays hidden.
+  before = min(ran, @settled) - 1
+  Standstill {
+    seconds,
+    is_belt_known: List.filled_by(@loaded.size, at => {
+      is_weighed[at] or (is_deducible[at] and @loaded[at].get(before) is some(some(_)))
+    }),
+    are_products_known: is_deducible[@loaded.size] and @products.get(before) is some(some(_)),
+  }
 }

@@ -1,9 +1,10 @@
-// Decides how far each scale can be trusted, ten minutes at a time.
+// Decides how far each scale can be trusted, ten minutes of running at a time.
 import sorted
 import ./cross_check { Average, Verdict }
 import ./ledger
 import ./network { Weighing }
 import ./scale_log { ScaleLog, trickle }
+import ./stops { Stops }
 import ./yard { Belt, Scale, Yard }
 
 pub const period_seconds = 600
@@ -34,22 +35,26 @@ pub data Finding { condition: Condition, variance: F64 }
 // What one scale did in a period. Amounts are in kg/h.
 data Trace {
   readings: List<Int>,
-  // The rate in each second. It begins a period early, for what was already on the belt.
+  // The rate in each running second. It begins a period early, for what was already on the belt.
   rates: List<Int?>,
+  // This goes by the clock, since a scale logs while the yard stands too.
+  is_silent: Bool,
   level: F64,
   usual_step: F64,
   tolerance: F64,
 }
 
 // Inspects the period that ends with the second `last`. Returns none for a belt with no scale.
-pub fn inspect(site: Yard, log: ScaleLog, last: Int) -> List<Finding?> {
+pub fn inspect(site: Yard, log: ScaleLog, standing: Stops, last: Int) -> List<Finding?> {
   traces = site.belts.map(
-    belt => belt.scale.map(scale => Trace.new(log, scale, last, site.timeout_seconds))
+    belt => belt.scale.map(scale => Trace.new(log, standing, scale, last, site.timeout_seconds))
   )
   faults = List.filled_by(traces.size, at => own_fault(traces, at))
   working = List.filled_by(traces.size, at => {
     is_broken = faults[at] is some(fault) and fault.is_set_aside()
-    if is_broken { none } else { traces[at] }
+
+    // One that came back during a stop has nothing to compare until the belts move.
+    if is_broken or traces[at]?.resumed() == trace_seconds { none } else { traces[at] }
   })
 
   verdicts = compare(site, working)
@@ -60,16 +65,18 @@ pub fn inspect(site: Yard, log: ScaleLog, last: Int) -> List<Finding?> {
   })
 }
 
-fn Trace.new(log: ScaleLog, scale: Scale, last: Int, timeout: Size) -> Trace {
+fn Trace.new(log: ScaleLog, standing: Stops, scale: Scale, last: Int, timeout: Size) -> Trace {
   // The last reading before the period bears on its first seconds.
-  first = last + 1 - period_seconds
-  before = log.between(scale.name, first - timeout, first).last_items(1)
-  readings = (before + log.between(scale.name, first, last + 1)).map(each => Int(each.rate))
+  first = standing.runs(last, period_seconds)[0].start
+  before = standing.readings(log, scale.name, first - 1, timeout)
+  within = standing.readings(log, scale.name, last, period_seconds)
+  readings = (before.last_items(1) + within).map(each => Int(each.rate))
 
   var steps = List<F64>()
   for at in 1..readings.size { steps.push(F64((readings[at] - readings[at - 1]).abs())) }
   Trace {
-    rates: log.rates(scale.name, first - period_seconds, last, timeout),
+    rates: standing.rates(log, scale.name, last, trace_seconds, timeout),
+    is_silent: log.between(scale.name, last - timeout, last + 1).is_empty(),
     level: F64(readings.sum()) / F64(max(readings.size, 1)),
     usual_step: median(steps) else 0.0,
     tolerance: scale.tolerance,
@@ -88,7 +95,7 @@ fn median(values: [F64]) -> F64? { (try sorted.quantiles(values, [0.5]))[0] }
 // A fault that shows without any balancing.
 fn own_fault(traces: [Trace?], belt: Size) -> Condition? {
   own = try traces[belt]
-  if own.rates[own.rates.size - 1] is none { return :silent }
+  if own.is_silent { return :silent }
   if not own.is_running() { return none }
 
   var others = List<F64>()

@@ -13,7 +13,8 @@ fn log_with(seed: Int, fault: fn(Str, Int, F64) -> F64?) -> ScaleLog {
 // The belts whose scales need attention, and why.
 fn troubles(site: Yard, log: ScaleLog, second: Int) -> List<(Text, Condition)> {
   var found = List<(Text, Condition)>()
-  for at, finding in inspect(site, log, simulation.start_second + second) {
+  last = simulation.start_second + second
+  for at, finding in inspect(site, log, stops.find(site, log, last, trace_seconds), last) {
     if finding?.condition is some(condition) and condition.needs_attention() {
       found.push((site.belts[at].name, condition))
     }

@@ -1,5 +1,5 @@
 // What each belt carried over some seconds. Every adjusted flow on the screen comes from a Ledger.
-import ./flows { Flows }
+import ./flows { Flows, Standstill }
 import ./yard { Kind, Yard }
 
 // Amounts are sums of a rate in kg/h over the seconds, so that they add up exactly. An amount is
@@ -7,6 +7,7 @@ import ./yard { Kind, Yard }
 pub data Entry { from: Size, to: Size, loaded: Int?, delivered: Int? }
 
 pub type Ledger {
+  // By the clock, whether the belts ran or stood.
   pub readonly seconds: Size,
   // An entry for each belt.
   pub readonly entries: List<Entry>,
@@ -40,9 +41,16 @@ spec fn loaded_at(entries: [Entry], place: Int) -> Int {
   entries.sum(entry => if entry.from == place { entry.loaded else 0 } else { 0 })
 }
 
-// Covers the seconds from `start` up to, but not including, `end`.
-pub fn Ledger.new(site: Yard, flows: Flows, start: Int, end: Int) -> Ledger {
-  require start < end
+// Covers the running seconds from `start` up to, but not including, `end`, and any that the yard
+// stood for in that time.
+pub fn Ledger.new(
+  site: Yard,
+  flows: Flows,
+  start: Int,
+  end: Int,
+  stood: Standstill? = none,
+) -> Ledger {
+  require start <= end, end - start + (stood?.seconds else 0) > 0
   claim result.entries.size == site.belts.size
   claim every at, belt in site.belts {
     entry = result.entries[at]
@@ -51,6 +59,10 @@ pub fn Ledger.new(site: Yard, flows: Flows, start: Int, end: Int) -> Ledger {
 
   entries = List.filled_by(site.belts.size, at => {
     belt = site.belts[at]
+    if stood is some(still) and not still.is_belt_known[at] {
+      return Entry { from: belt.from, to: belt.to, loaded: none, delivered: none }
+    }
+
     Entry {
       from: belt.from,
       to: belt.to,
@@ -69,11 +81,17 @@ pub fn Ledger.new(site: Yard, flows: Flows, start: Int, end: Int) -> Ledger {
     }
   }
 
-  Ledger { seconds: end - start, entries, kinds, products: total(flows.products, start, end) }
+  products = if stood?.are_products_known == false {
+    none
+  } else {
+    total(flows.products, start, end)
+  }
+
+  Ledger { seconds: end - start + (stood?.seconds else 0), entries, kinds, products }
 }
 
 pub fn total(rates: [Int?], start: Int, end: Int) -> Int? {
-  require start < end
+  require start <= end
 
   // An unknown second is never passed over, or counted as an empty belt.
   claim (result is not none)

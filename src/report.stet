@@ -4,6 +4,7 @@ import ./inspection { Condition, Finding, period_seconds }
 import ./ledger { Ledger }
 import ./network { Weighing }
 import ./scale_log { ScaleLog }
+import ./stops { Stops }
 import ./yard { Yard }
 
 const periods = 6
@@ -26,30 +27,58 @@ pub type Report {
   pub readonly current: Ledger,
   pub readonly settled_at: Int,
   pub readonly scales: List<ScaleReport>,
+  // The flows of the last hour of running, which reaches further back than an hour of the clock if
+  // the yard has stood.
   adjusted: Flows,
+  clock: ClockHour,
+}
+
+// The last hour of the clock. Its seconds count from its first.
+data ClockHour {
+  // How many of the flows' running seconds had gone by at the start of each second, and at the end.
+  run_by: List<Int>,
+  // For each belt, whether it had a working scale in each second.
+  is_weighed: List<List<Bool>>,
+  // How many seconds are complete.
+  settled: Size,
 }
 
 pub fn Report.new(site: Yard, log: ScaleLog, last: Int) -> Report {
-  first = last + 1 - hour
-  findings = List.filled_by(
-    periods,
-    period => inspection.inspect(site, log, first + (period + 1) * period_seconds - 1),
-  )
-  readings = site.belts.map(belt => {
-    scale = belt.scale else return List<Int?>.filled(hour, none)
-    log.rates(scale.name, first, last, site.timeout_seconds)
+  timeout = site.timeout_seconds
+  standing = stops.find(site, log, last, hour + period_seconds + timeout)
+  period_ends = List.filled_by(periods, period => {
+    later = (periods - 1 - period) * period_seconds
+    standing.runs(last, later)[0].start - 1
   })
 
-  weighings = List.filled_by(site.belts.size, belt => List.filled_by(hour, second => {
-    trusted(readings[belt][second], findings[second / period_seconds][belt])
+  findings = period_ends.map(end => inspection.inspect(site, log, standing, end))
+  running = standing.runs(last, hour).flat_map(run => run.seconds())
+  weighings = List.filled_by(site.belts.size, belt => {
+    scale = site.belts[belt].scale else return List<Weighing?>.filled(hour, none)
+    rates = standing.rates(log, scale.name, last, hour, timeout)
+    List.filled_by(hour, at => trusted(rates[at], findings[at / period_seconds][belt]))
+  })
+
+  first = last + 1 - hour
+  readings = site.belts.map(belt => {
+    scale = belt.scale else return List<Int?>.filled(hour, none)
+    log.rates(scale.name, first, last, timeout)
+  })
+
+  period_of = List.filled_by(hour, at => period_ends.partition_point(end => end < first + at))
+  is_weighed = List.filled_by(site.belts.size, belt => List.filled_by(hour, at => {
+    trusted(readings[belt][at], findings[period_of[at]][belt]) is not none
   }))
 
   adjusted = flows.reconcile(site, hour, weighings)
-  current = current_ledger(site, adjusted)
+  run_by =
+    List.filled_by(hour + 1, at => Int(running.partition_point(second => second < first + at)))
+  clock = ClockHour { run_by, is_weighed, settled: settled_seconds(run_by, adjusted) }
+  current = current_ledger(site, adjusted, clock)
   var scales = List<ScaleReport>()
   for at, belt in site.belts {
     scale = belt.scale else continue
-    amount = ledger.total(readings[at], adjusted.settled - current.seconds, adjusted.settled)
+    amount = ledger.total(readings[at], clock.settled - current.seconds, clock.settled)
     history = findings.filter_map(period => period[at]?.condition)
     scales.push(ScaleReport {
       belt: at,
@@ -59,7 +88,33 @@ pub fn Report.new(site: Yard, log: ScaleLog, last: Int) -> Report {
     })
   }
 
-  Report { current, settled_at: first + adjusted.settled - 1, scales, adjusted }
+  Report { current, settled_at: first + clock.settled - 1, scales, adjusted, clock }
+}
+
+// What stands on a belt may not be known until it has moved on to a scale. A whole minute of
+// standing needn't wait for that.
+fn settled_seconds(run_by: [Int], adjusted: Flows) -> Size {
+  for end in reverse 1..=hour {
+    if run_by[end] <= adjusted.settled or (end >= 60 and run_by[end - 60] == run_by[end]) {
+      return end
+    }
+  }
+
+  0
+}
+
+// Covers the clock's seconds from `start` up to, but not including, `end`.
+fn ClockHour.ledger(self, site: Yard, adjusted: Flows, start: Int, end: Int) -> Ledger {
+  // Nothing is known from before the hour.
+  if start < 0 { return Ledger.new(site, adjusted, start - end, 0) }
+
+  still = List.filled_by(end - start, at => start + at).filter(at => @run_by[at] == @run_by[at + 1])
+  stood = still.first().map(stopped => {
+    is_weighed = @is_weighed.map(belt => still.all(at => belt[at]))
+    adjusted.standstill(site, @run_by[stopped], still.size, is_weighed)
+  })
+
+  Ledger.new(site, adjusted, @run_by[start], @run_by[end], stood)
 }
 
 fn trusted(rate: Int?, finding: Finding?) -> Weighing? {
@@ -69,14 +124,9 @@ fn trusted(rate: Int?, finding: Finding?) -> Weighing? {
 }
 
 // Averages over fewer minutes if that makes more known, as when a scale has just come back.
-fn current_ledger(site: Yard, adjusted: Flows) -> Ledger {
+fn current_ledger(site: Yard, adjusted: Flows, clock: ClockHour) -> Ledger {
   longest_first = List.filled_by(average_minutes, dropped => {
-    Ledger.new(
-      site,
-      adjusted,
-      adjusted.settled - 60 * (average_minutes - dropped),
-      adjusted.settled,
-    )
+    clock.ledger(site, adjusted, clock.settled - 60 * (average_minutes - dropped), clock.settled)
   })
 
   longest_first.min_by(unknown_count) else panic("there's at least one minute")
@@ -91,8 +141,8 @@ fn unknown_count(totals: Ledger) -> Int {
 pub fn Report.history(self, site: Yard, seconds: Size) -> List<Ledger> {
   count = hour / seconds
   List.filled_by(count, at => {
-    start = @adjusted.settled - (count - at) * seconds
-    Ledger.new(site, @adjusted, start, start + seconds)
+    start = @clock.settled - (count - at) * seconds
+    @clock.ledger(site, @adjusted, start, start + seconds)
   })
 }
 
@@ -103,7 +153,7 @@ pub fn Report.flow(self, belt: Size) -> F64? {
   @current.tons_per_hour(@current.entries[belt].loaded)
 }
 
-// The flow that was loaded this many seconds before `settled_at`.
+// The flow that was loaded this many running seconds before the last that's complete.
 pub fn Report.flow_at_age(self, belt: Size, age: Size) -> F64? {
   rate = try @adjusted.loaded[belt].get(@adjusted.settled - 1 - age)
   F64(try rate) / 1000.0

@@ -115,6 +115,55 @@ test "a loop with no working scale is unknown across a stop" {
   expect stop.is_right(seen, seen.latest.saleable(), 180.0)
 }
 
+test "a stop makes nothing known that the working scales don't determine" {
+  (silent, unknown) = each(
+    ("S1", "infeed dirt"),
+    ("S3 S4", "crushed oversize"),
+    ("S5 S6", "coarse fines"),
+    ("S3 S4 S5 S6", "crushed oversize through coarse fines"),
+  )
+  position = Stop { minutes: 30 }.timeline(each(0, 1, 15, 30, 31), silent)
+  latest = snapshot(position).latest
+  for at, belt in position.site.belts {
+    expect (latest.flow(at) is none) == unknown.words().has(belt.name)
+  }
+
+  expect (latest.saleable() is none) == unknown.contains("through")
+}
+
+test "a bad scale is remembered through a long stop" {
+  stop = Stop { minutes: 150 }
+  position = timeline_at(each(0, 1, 20, 149, 150, 151, 155), (_, belt, second) => {
+    (if belt == lumps { 234.0 } else { running[belt] }) * stop.share(second)
+  })
+
+  expect alerts(position) == ["S2 on lumps reads 30% high, and is set aside"]
+  check_figures(stop, position)
+}
+
+test "a scale can go silent, and come back, while the yard stands" {
+  stop = Stop { minutes: 30 }
+  (from, to, minute) = each((5, 20, 10), (5, 20, 25), (5, 20, 32), (-30, 20, 25), (5, 99, 32))
+  position = timeline_at(minute, (scale, belt, second) => {
+    if scale == "S1" and seven + 60 * from <= second < seven + 60 * to { return none }
+    running[belt] * stop.share(second)
+  })
+
+  is_silent = minute < to
+  expect alerts(position) == if is_silent { ["S1 on infeed is silent"] } else { List<Text>() }
+  expect (snapshot(position).latest.flow(0) is none) == is_silent
+}
+
+test "what stood on the belts is neither lost nor counted twice" {
+  stop = Stop { minutes: each(4, 30) }
+  minutes = snapshot(stop.timeline(45)).minutes.last_items(50)
+  for belt, tons in running {
+    carried = 1000.0 * tons * 60.0 * F64(minutes.size - stop.minutes)
+    expect F64(minutes.sum(minute => minute.entries[belt].loaded else 0)) == carried
+    expect F64(minutes.sum(minute => minute.entries[belt].delivered else 0)) == carried
+  }
+}
+
 test "one scale that drops to zero is no stop" {
   position = timeline_at(10, (_, belt, second) => {
     if belt == lumps and second >= seven { 0.0 } else { running[belt] }

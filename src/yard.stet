@@ -95,7 +95,8 @@ fn Yard.rank(self, place: Size) -> Size {
 pub fn Yard.travel_from(self, first: Size) -> List<Int?> {
   var seconds: List<Int?> = List.filled(@places.size, none)
   var waiting: List<(Size, Int)> = [(first, 0)]
-  while waiting.find_min_by(((belt, loaded)) => loaded + @belts[belt].travel_seconds) is some(next) {
+  while waiting.find_min_by(((belt, loaded)) => loaded + @belts[belt].travel_seconds)
+      is some(next) {
     (belt, loaded) = waiting.swap_remove(next)
     place = @belts[belt].to
     if seconds[place] is not none { continue }
