@@ -80,16 +80,24 @@ test "with good scales, every flow that's shown is near the truth, and there are
 
 test "short logs and lone pulses raise no false alerts" { check_yard(each(18, 121, 175, 302)) }
 
-// Every belt stands for so many seconds from `at`, and then carries on from where it was.
-fn with_stop(truth: [List<Int>], at: Size, seconds: Size) -> List<List<Int>> {
-  truth.map(rates => rates[..at] + List.filled(seconds, 0) + rates[at..])
-}
-
 // Whether readings 10 s apart can tell a stop from running empty: material takes at least that
 // long from the first feed's scale to another.
 fn shows_stops(site: Yard) -> Bool {
   site.belts[0].travel_seconds >= 10
     and site.belts.any(belt => belt.scale is not none and site.places[belt.from].kind is :junction)
+}
+
+// How much of what was sent to a junction in the five minutes before `end` was going around again.
+fn true_share(site: Yard, truth: [List<Int>], junction: Size, end: Size) -> F64 {
+  var returned = 0, all = 0
+  for at, belt in site.belts {
+    if belt.to != junction { continue }
+    amount = truth[at][end - 300..end].sum()
+    all += amount
+    if site.is_return(belt) { returned += amount }
+  }
+
+  F64(returned) / F64(all)
 }
 
 fn check_stops(seed: Int) {
@@ -104,14 +112,21 @@ fn check_stops(seed: Int) {
   stops = rng.between(1, 3)
   for _ in 0..stops {
     length = rng.between(15, [60, 600, 7200][rng.below(3)])
-    truth = with_stop(truth, at, length)
+    truth = simulation.with_stop(truth, at, length)
     end = at + if rng.chance(0.4) { rng.between(1, length) } else { length + rng.below(600) }
     at += length + rng.between(20, [60, 400][rng.below(2)])
   }
 
   position = check_good_scales(site, truth.map(rates => copy rates[..end]), seed, 2 * stops)
   seen = position.shown else panic("the log has readings")
-  expect seen.loops.all(each => each.swollen_from is none)
+
+  // A slow loop really does swell as it first fills.
+  ran = truth[0][..end].count(rate => rate > 0)
+  for found in seen.loops {
+    growth = true_share(site, moving, found.junction, ran)
+      - true_share(site, moving, found.junction, ran / 2)
+    expect found.swollen_from is none or growth > 0.03
+  }
 
   // A stop hides nothing that the same scales show of a yard that never stops.
   unstopped = check_good_scales(site, moving, seed, 0).shown else panic("the log has readings")

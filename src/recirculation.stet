@@ -30,7 +30,10 @@ pub data Loop {
 // A loop for each junction that has a return belt. Swelling ones come first, and then the largest.
 pub fn loops(site: Yard, latest: Report) -> List<Loop> {
   junctions = Set.of(site.belts.filter(belt => site.is_return(belt)).map(belt => belt.to))
-  spans = latest.history(site, span_seconds)
+
+  // A stop lowers the tons of any span that it's in, so swelling is judged on running time.
+  recent = latest.running_current(site)
+  spans = latest.running_history(site, span_seconds)
   found = junctions.map(junction => {
     mix = mix_at(site, latest.current, junction)
     earlier = spans.filter_map(span => mix_at(site, span, junction))
@@ -38,7 +41,11 @@ pub fn loops(site: Yard, latest: Report) -> List<Loop> {
       junction,
       flow: return_flow(site, latest.current, junction),
       mix,
-      swollen_from: swelling(mix, earlier),
+      swollen_from: if mix is none {
+        none
+      } else {
+        swelling(mix_at(site, recent, junction), earlier)
+      },
     }
   })
 

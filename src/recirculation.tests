@@ -1,13 +1,15 @@
 import ./simulation
 
-// The example yard's loop, after the feed and the share of oversize that `settings` gives.
-fn loop_at(last: Size, settings: fn(Int) -> (F64, F64)) -> Loop {
+// The example yard's loop, after the feed and the share of oversize that `settings` gives. `stop`
+// is when every belt stood, and for how long.
+fn loop_at(last: Size, settings: fn(Int) -> (F64, F64), stop: (Size, Size) = (0, 0)) -> Loop {
   site = simulation.example_yard()
-  truth = simulation.run(site, last + 1, (belt, second) => {
+  moving = simulation.run(site, last + 1, (belt, second) => {
     (feed, oversize) = settings(second)
     simulation.example_setting(belt, feed, oversize)
   })
 
+  truth = simulation.with_stop(moving, stop.0, stop.1)
   log = simulation.read_log(simulation.write_log(site, truth, 1, (_, _, tons) => tons))
   found = loops(site, Report.new(site, log, simulation.start_second + last))
   expect found.size == 1 and site.places[found[0].junction].name == "crusher"
@@ -35,3 +37,21 @@ test "starting up, feeding more or stopping isn't swelling" {
 }
 
 test "an idle crusher has no share" { expect loop_at(900, _ => (0.0, 0.25)).mix is none }
+
+test "a stop doesn't hide a swelling loop" {
+  clogging = loop_at(
+    each(3060, 3180, 3300, 3420),
+    second => (200.0, 0.25 + F64(max(second - 1800, 0)) / 10_000.0),
+    stop: (3000, 240),
+  )
+  expect clogging.swollen_from is some(usual) and (usual - 0.25).abs() < 0.01
+}
+
+test "less feed isn't swelling, even if a stop has lowered the hour's tons" {
+  found = loop_at(
+    each(1150, 1200, 1250, 1300),
+    second => (if second < 900 { 200.0 } else { 0.0 }, 0.25),
+    stop: (each(400, 500, 600, 700), 200),
+  )
+  expect found.swollen_from is none
+}

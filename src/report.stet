@@ -74,7 +74,8 @@ pub fn Report.new(site: Yard, log: ScaleLog, last: Int) -> Report {
   run_by =
     List.filled_by(hour + 1, at => Int(running.partition_point(second => second < first + at)))
   clock = ClockHour { run_by, is_weighed, settled: settled_seconds(run_by, adjusted) }
-  current = current_ledger(site, adjusted, clock)
+  current =
+    best_known(seconds => clock.ledger(site, adjusted, clock.settled - seconds, clock.settled))
   var scales = List<ScaleReport>()
   for at, belt in site.belts {
     scale = belt.scale else continue
@@ -124,11 +125,9 @@ fn trusted(rate: Int?, finding: Finding?) -> Weighing? {
 }
 
 // Averages over fewer minutes if that makes more known, as when a scale has just come back.
-fn current_ledger(site: Yard, adjusted: Flows, clock: ClockHour) -> Ledger {
-  longest_first = List.filled_by(average_minutes, dropped => {
-    clock.ledger(site, adjusted, clock.settled - 60 * (average_minutes - dropped), clock.settled)
-  })
-
+fn best_known(latest: fn(Size) -> Ledger) -> Ledger {
+  longest_first =
+    List.filled_by(average_minutes, dropped => latest(60 * (average_minutes - dropped)))
   longest_first.min_by(unknown_count) else panic("there's at least one minute")
 }
 
@@ -143,6 +142,19 @@ pub fn Report.history(self, site: Yard, seconds: Size) -> List<Ledger> {
   List.filled_by(count, at => {
     start = @clock.settled - (count - at) * seconds
     @clock.ledger(site, @adjusted, start, start + seconds)
+  })
+}
+
+// These two are like `current` and `history`, but as if the yard had never stood.
+pub fn Report.running_current(self, site: Yard) -> Ledger {
+  best_known(seconds => Ledger.new(site, @adjusted, @adjusted.settled - seconds, @adjusted.settled))
+}
+
+pub fn Report.running_history(self, site: Yard, seconds: Size) -> List<Ledger> {
+  count = hour / seconds
+  List.filled_by(count, at => {
+    start = @adjusted.settled - (count - at) * seconds
+    Ledger.new(site, @adjusted, start, start + seconds)
   })
 }
 

@@ -38,6 +38,11 @@ pub fn run(site: Yard, seconds: Size, setting: fn(Str, Int) -> F64) -> List<List
   loaded.map(rates => rates.map(rate => rate.round().to_int() else panic("settings are finite")))
 }
 
+// Every belt stands for so many seconds from `at`, and then carries on from where it was.
+pub fn with_stop(truth: [List<Int>], at: Size, seconds: Size) -> List<List<Int>> {
+  truth.map(rates => rates[..at] + List.filled(seconds, 0) + rates[at..])
+}
+
 // The example yard's setting for a belt, given its feed and the share that the top sieve rejects.
 pub fn example_setting(belt: Str, feed: F64, oversize: F64) -> F64 {
   match belt {
