@@ -11,6 +11,7 @@ pub fn describe(condition: Condition) -> Text {
   match condition {
     :silent => "is silent"
     :stuck(rate) => "is stuck at {(F64(rate) / 1000.0).to_fixed(1)} t/h, and is set aside"
+    :phantom(rate) => "read {(F64(rate) / 1000.0).to_fixed(1)} t/h in a stop, and is set aside"
     :jumpy => "jumps about far more than the others"
     :checked(:agrees) => "agrees with the others"
     :checked(:unchecked) => "can't be checked against the others"

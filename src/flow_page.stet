@@ -120,6 +120,7 @@ fn belt_details(site: Yard, snapshot: Snapshot, at: Size, measures: Measures) ->
 table tag(condition: Condition) -> Str {
   :silent                                   => " ✗ silent"
   :stuck(_)                                 => " ✗ stuck"
+  :phantom(_)                               => " ✗ off"
   :jumpy                                    => " ! jumpy"
   :checked(:off(_, _))                      => " ✗ off"
   :checked(:suspect(true))                  => " ✗ suspect"

@@ -13,7 +13,7 @@ const trace_seconds = 2 * period_seconds
 // The standard deviation of what a scale reads for an empty belt, in kg/h.
 const zero_error = 300.0
 
-// It takes this many readings to call a scale stuck or jumpy.
+// It takes this many readings to call a scale stuck or jumpy, or its load a phantom.
 const enough_readings = 5
 
 // A scale is jumpy if its usual step between readings is this fraction of its average, and this
@@ -21,10 +21,11 @@ const enough_readings = 5
 const jumpy_fraction = 0.2
 const jumpy_factor = 4.0
 
-pub type Condition = silent | stuck(Int) | jumpy | checked(Verdict)
+// A phantom load is one that a scale went on reading while the yard stood.
+pub type Condition = silent | stuck(Int) | phantom(Int) | jumpy | checked(Verdict)
 
 pub fn Condition.is_set_aside(self) -> Bool {
-  self is :silent | :stuck(_) | :checked(:off(_, _) | :suspect(true))
+  self is :silent | :stuck(_) | :phantom(_) | :checked(:off(_, _) | :suspect(true))
 }
 
 pub fn Condition.needs_attention(self) -> Bool { self is not :checked(:agrees | :unchecked) }
@@ -39,6 +40,7 @@ data Trace {
   rates: List<Int?>,
   // This goes by the clock, since a scale logs while the yard stands too.
   is_silent: Bool,
+  phantom_load: Int?,
   level: F64,
   usual_step: F64,
   tolerance: F64,
@@ -77,11 +79,26 @@ fn Trace.new(log: ScaleLog, standing: Stops, scale: Scale, last: Int, timeout: S
   Trace {
     rates: standing.rates(log, scale.name, last, trace_seconds, timeout),
     is_silent: log.between(scale.name, last - timeout, last + 1).is_empty(),
+    phantom_load: phantom_load(log, standing, scale, first, last),
     level: F64(readings.sum()) / F64(max(readings.size, 1)),
     usual_step: median(steps) else 0.0,
     tolerance: scale.tolerance,
     readings,
   }
+}
+
+// The load that a scale usually read toward the end of a stop between these seconds, if any.
+fn phantom_load(log: ScaleLog, standing: Stops, scale: Scale, first: Int, last: Int) -> Int? {
+  for stop in reverse standing.spans {
+    if stop.end <= first or stop.start > last { continue }
+    end = min(stop.end, last + 1)
+    readings = log.between(scale.name, max(stop.start, end - period_seconds), end)
+    if readings.size < enough_readings { continue }
+    usual = readings.map(each => Int(each.rate)).sorted()[(readings.size - 1) / 2]
+    if F64(usual) > trickle { return usual }
+  }
+
+  none
 }
 
 // The variance of an average of so many readings. A tolerance is two standard deviations, and the
@@ -96,6 +113,16 @@ fn median(values: [F64]) -> F64? { (try sorted.quantiles(values, [0.5]))[0] }
 fn own_fault(traces: [Trace?], belt: Size) -> Condition? {
   own = try traces[belt]
   if own.is_silent { return :silent }
+  fault = running_fault(traces, belt)
+  if fault is not some(:stuck(_)) and own.phantom_load is some(rate) {
+    :phantom(rate)
+  } else {
+    fault
+  }
+}
+
+fn running_fault(traces: [Trace?], belt: Size) -> Condition? {
+  own = try traces[belt]
   if not own.is_running() { return none }
 
   var others = List<F64>()

@@ -54,6 +54,24 @@ test "a scale that's silent, stuck or jumpy is found" {
     is :jumpy
 }
 
+test "a bad scale is found, and no other, before, during and after a stop" {
+  site = simulation.example_yard()
+  moving = simulation.run(site, 1501, (belt, second) => {
+    simulation.example_setting(belt, simulation.surging_feed(second), 0.3)
+  })
+
+  // It's dead, low, high, stuck, or high by a fixed amount.
+  (gain, offset) = each((0.0, 0.0), (0.8, 0.0), (1.2, 0.0), (0.0, 177.0), (1.0, 40.0))
+  truth = simulation.with_stop(moving, 903, each(25, 240, 1000))
+  log = simulation.read_log(simulation.write_log(site, truth, each(0..3), (scale, _, tons) => {
+    if scale == "S2" { tons * gain + offset } else { tons }
+  }))
+
+  for second in 880..truth[0].size by 47 {
+    expect (second, troubles(site, log, second).map(((belt, _)) => belt)) == (second, ["lumps"])
+  }
+}
+
 test "one wild reading doesn't pass for a surge" {
   expect diagnosis(1, (second, tons) => if second == 1200 { 9999.0 } else { tons }).is_set_aside()
 }

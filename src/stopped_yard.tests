@@ -141,6 +141,30 @@ test "a bad scale is remembered through a long stop" {
   check_figures(stop, position)
 }
 
+test "a scale that doesn't fall with the others is the one that's blamed" {
+  stop = Stop { minutes: 4 }
+  position = timeline_at(each(1, 3, 5, 8), (_, belt, second) => {
+    if belt == crushed { 240.0 } else { running[belt] * stop.share(second) }
+  })
+
+  expect alerts(position) == ["S3 on crushed read 240.0 t/h in a stop, and is set aside"]
+  check_figures(stop, position)
+}
+
+test "a knock on one scale during a stop is nothing" {
+  stop = Stop { minutes: 30 }
+  position = timeline_at(each(10, 11, 15, 32), (_, belt, second) => {
+    if belt == lumps and second - seven is 600..=620 {
+      90.0
+    } else {
+      running[belt] * stop.share(second)
+    }
+  })
+
+  expect alerts(position) == []
+  check_figures(stop, position)
+}
+
 test "a scale can go silent, and come back, while the yard stands" {
   stop = Stop { minutes: 30 }
   (from, to, minute) = each((5, 20, 10), (5, 20, 25), (5, 20, 32), (-30, 20, 25), (5, 99, 32))

@@ -79,7 +79,10 @@ fn find_lulls(site: Yard, changes: [Change], last: Int) -> List<Span> {
   var since: Int? = none
   for batch in changes.chunks_by(change => change.second) {
     for change in batch { signals[change.belt] = change.now }
-    if signals.has(:empty) and not signals.has(:loaded) {
+
+    // One scale can be outvoted, so that a stuck one can't hide a stop, or a knock end one.
+    loaded = signals.count(signal => signal is :loaded)
+    if loaded <= 1 and signals.count(signal => signal is :empty) > loaded {
       since = since else batch[0].second
     } else if since.take() is some(start) {
       lulls.push(Span { start, end: batch[0].second })

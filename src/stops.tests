@@ -61,6 +61,18 @@ test "two lumps that pass two scales at once are no stop" {
   expect found(["008000008000000", "000008000008000", "000000008000008"]) == []
 }
 
+test "one scale can't hide a stop or end it, but two can" {
+  row = "8888000088"
+  expect found([row, row, "4444444444", row]) == [(35, 75)]
+  expect found(["8888080088", "8888000888", row, row]) == [(35, 75)]
+  expect found([row, row, "4444444444", "4444444444"]) == []
+  expect found([row, "8888000000", row]) == [(35, 75)]
+}
+
+test "of just two scales, one that comes back ends the stop" {
+  expect found(["8888000088", "8888000000"]) == [(35, 75)]
+}
+
 test "a stop lasts while any scale is logging, and no longer" {
   gap = " ".repeat(12)
   expect found(["888800{"0".repeat(12)}08", "888800{gap}08"]) == [(35, 185)]
