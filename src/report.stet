@@ -43,36 +43,60 @@ data ClockHour {
   settled: Size,
 }
 
-pub fn Report.new(site: Yard, log: ScaleLog, last: Int) -> Report {
-  timeout = site.timeout_seconds
-  standing = stops.find(site, log, last, hour + period_seconds + timeout)
+// What was found of each belt's scale in each period of running, and each period's last second.
+data Trust { findings: List<List<Finding?>>, period_ends: List<Int> }
+
+fn Trust.new(site: Yard, log: ScaleLog, last: Int) -> Trust {
+  standing =
+    stops.find(site, log, last, hour + period_seconds + site.timeout_seconds, (_, _) => true)
   period_ends = List.filled_by(periods, period => {
-    later = (periods - 1 - period) * period_seconds
-    standing.runs(last, later)[0].start - 1
+    standing.runs(last, (periods - 1 - period) * period_seconds)[0].start - 1
   })
 
-  findings = period_ends.map(end => inspection.inspect(site, log, standing, end))
+  Trust {
+    findings: period_ends.map(end => inspection.inspect(site, log, standing, end)),
+    period_ends,
+  }
+}
+
+// This is none if the belt had no scale in use in that second.
+fn Trust.variance(self, belt: Size, second: Int) -> F64? {
+  found = try @findings[@period_ends.partition_point(end => end < second)][belt]
+  if found.condition.is_set_aside() { none } else { found.variance }
+}
+
+fn Trust.weighing(self, belt: Size, second: Int, rate: Int?) -> Weighing? {
+  Weighing { flow: try rate, variance: try @variance(belt, second) }
+}
+
+pub fn Report.new(site: Yard, log: ScaleLog, last: Int) -> Report {
+  first = last + 1 - hour
+  timeout = site.timeout_seconds
+  trust = Trust.new(site, log, last)
+
+  // The stops are found again, since the scales that have been set aside have no say in the
+  // figures.
+  standing =
+    stops.find(site, log, last, hour, (belt, second) => trust.variance(belt, second) is not none)
   running = standing.runs(last, hour).flat_map(run => run.seconds())
   weighings = List.filled_by(site.belts.size, belt => {
     scale = site.belts[belt].scale else return List<Weighing?>.filled(hour, none)
     rates = standing.rates(log, scale.name, last, hour, timeout)
-    List.filled_by(hour, at => trusted(rates[at], findings[at / period_seconds][belt]))
+    List.filled_by(hour, at => trust.weighing(belt, running[at], rates[at]))
   })
 
-  first = last + 1 - hour
   readings = site.belts.map(belt => {
     scale = belt.scale else return List<Int?>.filled(hour, none)
     log.rates(scale.name, first, last, timeout)
   })
 
-  period_of = List.filled_by(hour, at => period_ends.partition_point(end => end < first + at))
-  is_weighed = List.filled_by(site.belts.size, belt => List.filled_by(hour, at => {
-    trusted(readings[belt][at], findings[period_of[at]][belt]) is not none
-  }))
-
   adjusted = flows.reconcile(site, hour, weighings)
   run_by =
     List.filled_by(hour + 1, at => Int(running.partition_point(second => second < first + at)))
+  is_weighed = List.filled_by(site.belts.size, belt => List.filled_by(hour, at => {
+    trust.weighing(belt, first + at, readings[belt][at]) is not none
+  }))
+
   clock = ClockHour { run_by, is_weighed, settled: settled_seconds(run_by, adjusted) }
   current =
     best_known(seconds => clock.ledger(site, adjusted, clock.settled - seconds, clock.settled))
@@ -80,7 +104,7 @@ pub fn Report.new(site: Yard, log: ScaleLog, last: Int) -> Report {
   for at, belt in site.belts {
     scale = belt.scale else continue
     amount = ledger.total(readings[at], clock.settled - current.seconds, clock.settled)
-    history = findings.filter_map(period => period[at]?.condition)
+    history = trust.findings.filter_map(period => period[at]?.condition)
     scales.push(ScaleReport {
       belt: at,
       name: scale.name,
@@ -116,12 +140,6 @@ fn ClockHour.ledger(self, site: Yard, adjusted: Flows, start: Int, end: Int) -> 
   })
 
   Ledger.new(site, adjusted, @run_by[start], @run_by[end], stood)
-}
-
-fn trusted(rate: Int?, finding: Finding?) -> Weighing? {
-  found = try finding
-  if found.condition.is_set_aside() { return none }
-  Weighing { flow: try rate, variance: found.variance }
 }
 
 // Averages over fewer minutes if that makes more known, as when a scale has just come back.

@@ -67,6 +67,28 @@ test "a scale that's set aside has no say" {
   expect faulty.current.entries == without.current.entries and faulty.flow(2) is not none
 }
 
+test "nor has it a say in when the yard stood" {
+  truth = simulation.with_stop(true_rates(0.3), last - 400, 240)
+  without = report_of(truth, last, (scale, _, tons) => if scale == "S2" { none } else { tons })
+
+  // It reads high. Its readings are also the only ones just before and just after the stop.
+  site = simulation.example_yard()
+  text = simulation.write_log(site, truth, 1, (scale, _, tons) => if scale == "S2" {
+    tons * 1.3
+  } else {
+    tons
+  })
+
+  faulty = Report.new(
+    site,
+    simulation.read_log("{text}2027-01-04 06:59:58,S2,234\n2027-01-04 07:03:58,S2,0\n"),
+    start_second + last,
+  )
+
+  expect faulty.scales[1].condition().is_set_aside()
+  expect faulty.current.entries == without.current.entries and faulty.flow(2) is not none
+}
+
 test "belts that the working scales don't determine are unknown" {
   (silent, unknown) = each(
     ("S1", "infeed dirt"),

@@ -17,12 +17,19 @@ pub fn Span.seconds(self) -> List<Int> { List.filled_by(@end - @start, at => @st
 pub type Stops { pub readonly spans: List<Span> }
 
 // Going by what was logged by `last`, finds the stops among its last `count` running seconds.
-pub fn find(site: Yard, log: ScaleLog, last: Int, count: Size) -> Stops {
+// `has_say` is given a belt and the second of one of its scale's readings.
+pub fn find(
+  site: Yard,
+  log: ScaleLog,
+  last: Int,
+  count: Size,
+  has_say: fn(Size, Int) -> Bool,
+) -> Stops {
   // Only its beginning shows whether a lull is a stop, however long ago that was.
   margin = 2 * site.timeout_seconds
   var from = last - count - 2 * margin
   loop {
-    changes = changes_between(site, log, from, last)
+    changes = changes_between(site, log, from, last, has_say)
     lulls = find_lulls(site, changes, last)
     var stops = Stops { spans: [] }
     for lull in lulls { stops.consider(site, log, changes, lull) }
@@ -46,14 +53,27 @@ fn Change.scale(self, site: Yard) -> Str {
 }
 
 // Every scale's changes, in order of time.
-fn changes_between(site: Yard, log: ScaleLog, from: Int, last: Int) -> List<Change> {
+fn changes_between(
+  site: Yard,
+  log: ScaleLog,
+  from: Int,
+  last: Int,
+  has_say: fn(Size, Int) -> Bool,
+) -> List<Change> {
   var changes = List<Change>()
   for at, belt in site.belts {
     scale = belt.scale else continue
     readings = log.between(scale.name, from, last + 1)
     var was = Signal.silent, previous = from
     for position, reading in readings {
-      now: Signal = if F64(reading.rate) > trickle { :loaded } else { :empty }
+      now: Signal = if not has_say(at, reading.second) {
+        :silent
+      } else if F64(reading.rate) > trickle {
+        :loaded
+      } else {
+        :empty
+      }
+
       if now != was {
         changes.push(Change { belt: at, previous, second: reading.second, was, now })
       }

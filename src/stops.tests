@@ -32,7 +32,7 @@ fn log_of(rows: [Str], lag: Int = 0) -> ScaleLog {
 
 fn found(rows: [Str], lag: Int = 0) -> List<(Int, Int)> {
   log = log_of(rows, lag)
-  find(line(), log, log.end() else 0, 600).spans.map(stop => (stop.start, stop.end))
+  find(line(), log, log.end() else 0, 600, (_, _) => true).spans.map(stop => (stop.start, stop.end))
 }
 
 test "scales that fall together show a stop, which begins and ends between readings" {
@@ -86,7 +86,7 @@ test "a stop is found however long ago it began" {
 
 test "in running time, a scale's readings meet across a stop" {
   log = log_of(["88880006", "8888000 "])
-  standing = find(line(), log, 70, 600)
+  standing = find(line(), log, 70, 600, (_, _) => true)
   expect standing.readings(log, "A", 70, 12).map(reading => reading.second) == [30, 70]
   expect standing.rates(log, "A", 70, 8, 90).map(rate => rate else -1)
     == List.filled(2, 80_000) + List.filled(6, 60_000)
