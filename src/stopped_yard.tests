@@ -44,12 +44,12 @@ fn Stop.timeline(self, minute: Int, silent: Str = "") -> Timeline {
   })
 }
 
-// Whether a figure is within 8 t/h of the true average of something that runs at `tons`.
-fn Stop.is_right(self, seen: Snapshot, figure: F64?, tons: F64) -> Bool {
+// Whether a figure is within `slack` of the true average of something that runs at `tons`.
+fn Stop.is_right(self, seen: Snapshot, figure: F64?, tons: F64, slack: F64 = 8.0) -> Bool {
   seconds = seen.latest.current.seconds
   last = seen.latest.settled_at - start_second
   moved = List.filled_by(seconds, age => @share(last - age)).sum()
-  figure is some(known) and (known - tons * moved / F64(seconds)).abs() <= 8.0
+  figure is some(known) and (known - tons * moved / F64(seconds)).abs() <= slack
 }
 
 fn snapshot(position: Timeline) -> Snapshot { position.shown else panic("the log has readings") }
@@ -176,6 +176,29 @@ test "a scale can go silent, and come back, while the yard stands" {
   is_silent = minute < to
   expect alerts(position) == if is_silent { ["S1 on infeed is silent"] } else { List<Text>() }
   expect (snapshot(position).latest.flow(0) is none) == is_silent
+}
+
+test "a log may begin, or have a gap, while the yard stands" {
+  stop = Stop { minutes: 30 }
+  (from, to) = each((-60, 10), (-60, 29), (5, 7), (5, 25), (5, 30))
+  minute = each(29, 30, 31, 32, 34, 36, 41)
+  position = timeline_at(minute, (_, belt, second) => {
+    if seven + 60 * from <= second < seven + 60 * to {
+      none
+    } else {
+      running[belt] * stop.share(second)
+    }
+  })
+
+  // Nothing is known of what was on the belts when the log began again.
+  expect alerts(position) == []
+  seen = snapshot(position)
+  for belt, tons in running {
+    // The restart can only be placed to within 5 s, and the average may be of a single minute.
+    slack = 0.01 + tons * 5.0 / F64(seen.latest.current.seconds)
+    flow = seen.latest.flow(belt)
+    expect stop.is_right(seen, flow, tons, slack) or (flow is none and minute < 32)
+  }
 }
 
 test "what stood on the belts is neither lost nor counted twice" {

@@ -93,33 +93,45 @@ fn changes_between(
   changes
 }
 
-// The times when the scales showed nothing moving, whether the yard was standing or empty.
-fn find_lulls(site: Yard, changes: [Change], last: Int) -> List<Span> {
-  var signals = List.filled(site.belts.size, Signal.silent), lulls = List<Span>()
-  var since: Int? = none
+// A time when the scales showed nothing moving, whether the yard was standing or empty.
+// `first_load` is when one of them first said otherwise.
+data Lull { start: Int, end: Int, first_load: Int? = none }
+
+fn find_lulls(site: Yard, changes: [Change], last: Int) -> List<Lull> {
+  var signals = List.filled(site.belts.size, Signal.silent), lulls = List<Lull>()
+  var open: Lull? = none
   for batch in changes.chunks_by(change => change.second) {
+    second = batch[0].second
     for change in batch { signals[change.belt] = change.now }
 
     // One scale can be outvoted, so that a stuck one can't hide a stop, or a knock end one.
     loaded = signals.count(signal => signal is :loaded)
     if loaded <= 1 and signals.count(signal => signal is :empty) > loaded {
-      since = since else batch[0].second
-    } else if since.take() is some(start) {
-      lulls.push(Span { start, end: batch[0].second })
+      var lull = open else Lull { start: second, end: last + 1 }
+      if loaded > 0 { lull.first_load = lull.first_load else second }
+      open = lull
+    } else if open.take() is some(lull) {
+      lulls.push(Lull { ..lull, end: second })
     }
   }
 
-  if since is some(start) { lulls.push(Span { start, end: last + 1 }) }
+  if open is some(lull) { lulls.push(lull) }
   lulls
 }
 
 // Adds a lull if it's a stop. Those before it have been considered.
-fn Stops.consider(edit self, site: Yard, log: ScaleLog, changes: [Change], lull: Span) {
+fn Stops.consider(edit self, site: Yard, log: ScaleLog, changes: [Change], lull: Lull) {
   falls = together(site, changes, lull.start, :loaded, :empty)
-  if not @shows_standing(site, log, falls) { return }
+  rises = together(site, changes, lull.end, :empty, :loaded)
+  is_stop = if falls.is_empty() {
+    starts_loaded(site, lull, rises)
+  } else {
+    @stops_loaded(site, log, falls)
+  }
+
+  if not is_stop { return }
 
   // Nothing says that the yard went on standing once the scales had gone silent.
-  rises = together(site, changes, lull.end, :empty, :loaded)
   silence = during(changes, lull.end, lull.end).first_where(change => change.now is :silent)
   start = max(midway(falls) else lull.start, @spans.last()?.end else Int.min_value())
   end = midway(rises) else silence.map(change => change.previous + 1) else lull.end
@@ -147,7 +159,7 @@ fn midway(changes: [Change]) -> Int? {
 }
 
 // On moving belts, a scale only falls because those before it fell a travel time earlier.
-fn Stops.shows_standing(self, site: Yard, log: ScaleLog, falls: [Change]) -> Bool {
+fn Stops.stops_loaded(self, site: Yard, log: ScaleLog, falls: [Change]) -> Bool {
   falls.any(upstream => {
     later_on(site, upstream, falls).any(((fall, travel)) => {
       // The last reading before a stop may cover some of it.
@@ -164,6 +176,15 @@ fn Stops.shows_standing(self, site: Yard, log: ScaleLog, falls: [Change]) -> Boo
       carried.any(reading => F64(reading.rate) * steadiness(weighed) > clear_load)
     })
   })
+}
+
+// For a lull whose beginning wasn't logged. In an empty yard, a scale only rises a travel time
+// after those before it. No scale is outvoted here, since its load could be what reached the
+// others.
+fn starts_loaded(site: Yard, lull: Lull, rises: [Change]) -> Bool {
+  rises.first() is some(earliest)
+    and earliest.second <= (lull.first_load else lull.end)
+    and rises.any(upstream => not later_on(site, upstream, rises).is_empty())
 }
 
 // The changes that came too soon for material to have brought them from `upstream`, each with the

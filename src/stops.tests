@@ -79,6 +79,16 @@ test "a stop lasts while any scale is logging, and no longer" {
   expect found(["888800{gap}88", "888800{gap}88"]) == [(35, 51)]
 }
 
+test "if the scales' fall wasn't logged, their rising together shows a stop" {
+  expect found(["00088", "00088", "00044", "00044"]) == [(0, 25)]
+  expect found(["0008888888", "0000008888", "0000000004", "0000000004"]) == []
+  expect found(["0800808", "0000808", "0000000", "0000000"]) == []
+  expect found(["8888888", "0000088", "0000044", "0000000"]) == []
+
+  row = "888800{" ".repeat(12)}0088"
+  expect found([row, row]) == [(35, 51), (180, 195)]
+}
+
 test "a stop is found however long ago it began" {
   row = "8888{"0".repeat(5000)}8"
   expect found([row, row]) == [(35, 50_035)]
