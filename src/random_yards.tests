@@ -2,6 +2,7 @@
 import random
 import extra/term_ui as ui
 import ./simulation
+import ./stops
 import ./timeline { Timeline }
 import ./view { App, Page }
 import ./yard { Yard }
@@ -80,6 +81,30 @@ test "with good scales, every flow that's shown is near the truth, and there are
 
 test "short logs and lone pulses raise no false alerts" { check_yard(each(18, 121, 175, 302)) }
 
+// The scales' noise on empty belts, and a thin stream that fades as it goes around, have both
+// passed for a load that was standing.
+test "a yard that runs empty and fills again is never taken to be standing" {
+  var rng = random.new(each(0..300))
+  is_example = rng.chance(0.5)
+  site = if is_example { simulation.example_yard() } else { random_yard(edit rng) }
+  pause = rng.between(200, 900)
+  oversize = rng.float().powi(3)
+  truth = if is_example {
+    simulation.run(site, 1500, (belt, second) => {
+      feed = if pause <= second < pause + 500 { 0.0 } else { simulation.surging_feed(second) }
+      simulation.example_setting(belt, feed, oversize)
+    })
+  } else {
+    true_rates(site, 1500, pause)
+  }
+
+  log = simulation.read_log(simulation.write_log(site, truth, 1, (_, second, tons) => {
+    if is_example and second % 30 != 0 { none } else { tons + 0.2 * rng.normal() }
+  }))
+
+  expect stops.find(site, log, simulation.start_second + 1499, 1500, (_, _) => true).spans == []
+}
+
 // Whether readings 10 s apart can tell a stop from running empty: material takes at least that
 // long from the first feed's scale to another.
 fn shows_stops(site: Yard) -> Bool {
@@ -109,15 +134,15 @@ fn check_stops(seed: Int) {
   // to two hours long, and the later ones may follow a mere jog of the belts.
   moving = true_rates(site, 3000, 3000)
   var truth = copy moving, at = rng.between(900, 1500), end = 0
-  stops = rng.between(1, 3)
-  for _ in 0..stops {
+  count = rng.between(1, 3)
+  for _ in 0..count {
     length = rng.between(15, [60, 600, 7200][rng.below(3)])
     truth = simulation.with_stop(truth, at, length)
     end = at + if rng.chance(0.4) { rng.between(1, length) } else { length + rng.below(600) }
     at += length + rng.between(20, [60, 400][rng.below(2)])
   }
 
-  position = check_good_scales(site, truth.map(rates => copy rates[..end]), seed, 2 * stops)
+  position = check_good_scales(site, truth.map(rates => copy rates[..end]), seed, 2 * count)
   seen = position.shown else panic("the log has readings")
 
   // A slow loop really does swell as it first fills.

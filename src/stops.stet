@@ -32,7 +32,7 @@ pub fn find(
     changes = changes_between(site, log, from, last, has_say)
     lulls = find_lulls(site, changes, last)
     var stops = Stops { spans: [] }
-    for lull in lulls { stops.consider(site, log, changes, lull) }
+    for lull in lulls { stops.consider(site, log, changes, lull, has_say) }
 
     needed = stops.runs(last, count)[0].start
     earliest = min(needed, lulls.first_where(lull => lull.end >= needed)?.start else needed)
@@ -120,13 +120,25 @@ fn find_lulls(site: Yard, changes: [Change], last: Int) -> List<Lull> {
 }
 
 // Adds a lull if it's a stop. Those before it have been considered.
-fn Stops.consider(edit self, site: Yard, log: ScaleLog, changes: [Change], lull: Lull) {
+fn Stops.consider(
+  edit self,
+  site: Yard,
+  log: ScaleLog,
+  changes: [Change],
+  lull: Lull,
+  has_say: fn(Size, Int) -> Bool,
+) {
   falls = together(site, changes, lull.start, :loaded, :empty)
   rises = together(site, changes, lull.end, :empty, :loaded)
   is_stop = if falls.is_empty() {
-    starts_loaded(site, lull, rises)
+    // The lull's beginning wasn't logged. No scale is outvoted here, since its load could be what
+    // reached the others.
+    rises.first() is some(earliest)
+      and earliest.second <= (lull.first_load else lull.end)
+      and not too_soon(site, rises).is_empty()
   } else {
-    @stops_loaded(site, log, falls)
+    reach = falls.map(fall => fall.gap()).max() else 0
+    too_soon(site, falls).any(fall => @load_due(site, log, fall, reach, has_say) > clear_load)
   }
 
   if not is_stop { return }
@@ -158,51 +170,49 @@ fn midway(changes: [Change]) -> Int? {
   after - (after - before) / 2
 }
 
-// On moving belts, a scale only falls because those before it fell a travel time earlier.
-fn Stops.stops_loaded(self, site: Yard, log: ScaleLog, falls: [Change]) -> Bool {
-  falls.any(upstream => {
-    later_on(site, upstream, falls).any(((fall, travel)) => {
-      // The last reading before a stop may cover some of it.
-      carried = log.between(
-        fall.scale(site),
-        fall.previous - site.timeout_seconds,
-        fall.previous + 1,
-      ).last_items(2)
-
-      // The readings upstream that are either side of the load that was due.
-      due = @runs(fall.second - 1, travel)[0].start
-      reach = upstream.gap()
-      weighed = @readings(log, upstream.scale(site), due + reach - 1, 2 * reach + fall.gap())
-      carried.any(reading => F64(reading.rate) * steadiness(weighed) > clear_load)
-    })
+// On moving belts, a change takes a travel time to get from one scale to the next. These came
+// sooner than that after another of them.
+fn too_soon(site: Yard, changes: [Change]) -> List<Change> {
+  travel = changes.map(change => site.travel_from(change.belt))
+  changes.filter(change => any at, upstream in changes {
+    upstream.belt != change.belt
+      and travel[at][site.belts[change.belt].from] is some(seconds)
+      and change.second <= upstream.previous + seconds
   })
 }
 
-// For a lull whose beginning wasn't logged. In an empty yard, a scale only rises a travel time
-// after those before it. No scale is outvoted here, since its load could be what reached the
-// others.
-fn starts_loaded(site: Yard, lull: Lull, rises: [Change]) -> Bool {
-  rises.first() is some(earliest)
-    and earliest.second <= (lull.first_load else lull.end)
-    and rises.any(upstream => not later_on(site, upstream, rises).is_empty())
-}
+// In kg/h, what a scale should have read when it fell, had the belts been moving. That's its
+// earlier load, less whatever fraction the scales before it had lost one travel time earlier.
+// `reach` is the time between readings.
+fn Stops.load_due(
+  self,
+  site: Yard,
+  log: ScaleLog,
+  fall: Change,
+  reach: Size,
+  has_say: fn(Size, Int) -> Bool,
+) -> F64 {
+  var earlier = 0, due = 0, was_logged = false
+  for at, belt in site.belts {
+    if at == fall.belt { continue }
+    scale = belt.scale else continue
+    travel = site.travel_from(at)[site.belts[fall.belt].from] else continue
+    loaded_at = @runs(fall.second - 1, travel)[0].start
+    weighed = @readings(log, scale.name, loaded_at + reach - 1, 4 * reach)
+      .filter(reading => has_say(at, reading.second))
+      .map(reading => max(Int(reading.rate), 0))
+    if not weighed.is_empty() { was_logged = true }
+    earlier += weighed.max() else 0
+    due += weighed.last_items(2).min() else 0
+  }
 
-// The changes that came too soon for material to have brought them from `upstream`, each with the
-// time that it would take.
-fn later_on(site: Yard, upstream: Change, changes: [Change]) -> List<(Change, Size)> {
-  travel = site.travel_from(upstream.belt)
-  changes.filter_map(change => {
-    seconds = try travel[site.belts[change.belt].from]
-    if change.belt == upstream.belt or upstream.previous + seconds < change.second { return none }
-    some((change, Size(seconds)))
-  })
-}
-
-// The lowest reading, as a fraction of the highest.
-fn steadiness(readings: [Reading]) -> F64 {
-  rates = readings.map(reading => Int(reading.rate))
-  (some(lowest), some(highest)) = (rates.min(), rates.max()) else return 1.0
-  if lowest > 0 { F64(lowest) / F64(highest) } else { 0.0 }
+  // The last reading before a stop may cover some of it.
+  carried = log.between(fall.scale(site), fall.previous - reach, fall.previous + 1)
+      .map(reading => Int(reading.rate))
+      .max()
+    else panic("it fell from a reading")
+  if not was_logged { return F64(carried) }
+  if earlier == 0 { 0.0 } else { F64(due) * min(F64(carried) / F64(earlier), 1.0) }
 }
 
 pub fn Stops.has(self, second: Int) -> Bool { @spans.any(stop => stop.start <= second < stop.end) }

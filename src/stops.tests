@@ -61,6 +61,8 @@ test "two lumps that pass two scales at once are no stop" {
   expect found(["008000008000000", "000008000008000", "000000008000008"]) == []
 }
 
+test "a log can begin just before a stop" { expect found(["80008", "80008"]) == [(5, 35)] }
+
 test "one scale can't hide a stop or end it, but two can" {
   row = "8888000088"
   expect found([row, row, "4444444444", row]) == [(35, 75)]
