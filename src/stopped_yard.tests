@@ -14,15 +14,17 @@ const oversize = 4
 const half_past_six = 1800
 const seven = 3600
 
-// The log ends so many minutes past seven. `logged` is given a scale, its belt and the second.
-fn timeline_at(minute: Int, logged: fn(Str, Size, Int) -> F64?) -> Timeline {
+// The log ends so many minutes past seven. `logged` is given a scale, its belt and the second. Each
+// belt's readings come `lag` seconds before those of the one above it, within their 10 s.
+fn timeline_at(minute: Int, logged: fn(Str, Size, Int) -> F64?, lag: Int = 0) -> Timeline {
   site = simulation.example_yard()
   var text = ""
-  for second in 0..=seven + 60 * minute by 10 {
-    moment = Moment.from_seconds(start_second + second)
+  for tick in 0..=seven + 60 * minute by 10 {
     for at, belt in site.belts {
       scale = belt.scale else continue
+      second = tick - lag * at % 10
       tons = logged(scale.name, at, second) else continue
+      moment = Moment.from_seconds(start_second + second)
       text.add("{time.date(moment)} {time.time_of_day(moment)},{scale.name},{tons.to_fixed(1)}\n")
     }
   }
@@ -176,6 +178,14 @@ test "a scale can go silent, and come back, while the yard stands" {
   is_silent = minute < to
   expect alerts(position) == if is_silent { ["S1 on infeed is silent"] } else { List<Text>() }
   expect (snapshot(position).latest.flow(0) is none) == is_silent
+}
+
+test "the scales needn't log at the same moments" {
+  stop = Stop { minutes: 4 }
+  lag = each(1, 3, 7)
+  position = timeline_at(each(0..=10), (_, belt, second) => running[belt] * stop.share(second), lag)
+  expect alerts(position) == []
+  check_figures(stop, position)
 }
 
 test "a log may begin, or have a gap, while the yard stands" {
