@@ -188,6 +188,17 @@ test "the scales needn't log at the same moments" {
   check_figures(stop, position)
 }
 
+test "two scales that go silent as the yard stops don't hide the stop" {
+  stop = Stop { minutes: 4 }
+  position = timeline_at(each(2, 3, 8), (scale, belt, second) => {
+    if scale is "S3" | "S4" and second >= seven { none } else { running[belt] * stop.share(second) }
+  })
+
+  expect alerts(position) == ["S3 on crushed is silent", "S4 on oversize is silent"]
+  seen = snapshot(position)
+  expect stop.is_right(seen, seen.latest.flow(1), running[1])
+}
+
 test "a log may begin, or have a gap, while the yard stands" {
   stop = Stop { minutes: 30 }
   (from, to) = each((-60, 10), (-60, 29), (5, 7), (5, 25), (5, 30))

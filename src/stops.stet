@@ -81,9 +81,10 @@ fn changes_between(
       was = now
       previous = reading.second
 
+      // A scale that turns out to have gone silent says nothing of the time since its last reading.
       overdue = previous + site.timeout_seconds + 1
-      if overdue <= (readings.get(position + 1)?.second else last) {
-        changes.push(Change { belt: at, previous, second: overdue, was, now: :silent })
+      if overdue < (readings.get(position + 1)?.second else last + 1) {
+        changes.push(Change { belt: at, previous, second: previous + 1, was, now: :silent })
         was = :silent
       }
     }
@@ -143,10 +144,8 @@ fn Stops.consider(
 
   if not is_stop { return }
 
-  // Nothing says that the yard went on standing once the scales had gone silent.
-  silence = during(changes, lull.end, lull.end).first_where(change => change.now is :silent)
   start = max(midway(falls) else lull.start, @spans.last()?.end else Int.min_value())
-  end = midway(rises) else silence.map(change => change.previous + 1) else lull.end
+  end = midway(rises) else lull.end
   if start < end { @spans.push(Span { start, end }) }
 }
 
