@@ -57,6 +57,15 @@ pub fn Ledger.new(
     entry.from == belt.from and entry.to == belt.to
   }
 
+  // Standing adds time but no tons, and never makes a belt known.
+  claim result.seconds == end - start + (stood?.seconds else 0)
+  claim every at, entry in result.entries {
+    (entry.loaded is none or entry.loaded == total(flows.loaded[at], start, end))
+      and if stood is some(still) and not still.is_belt_known[at] {
+        entry.loaded is none and entry.delivered is none
+      }
+  }
+
   entries = List.filled_by(site.belts.size, at => {
     belt = site.belts[at]
     if stood is some(still) and not still.is_belt_known[at] {

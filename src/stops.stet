@@ -218,8 +218,13 @@ pub fn Stops.has(self, second: Int) -> Bool { @spans.any(stop => stop.start <= s
 
 // The spans that make up the last `count` running seconds by `last`, oldest first.
 pub fn Stops.runs(self, last: Int, count: Size) -> List<Span> {
+  // However long the stops, no running second is lost or added.
+  claim result.sum(run => run.end - run.start) == count
+
   var runs = List<Span>(), end = last + 1, left: Int = count
   for stop in reverse @spans {
+    invariant runs.sum(run => run.end - run.start) + left == count
+
     if stop.start >= end { continue }
     if end - stop.end >= left { break }
     if stop.end < end {
