@@ -1,36 +1,43 @@
 # Notes
 
 ## Open questions
-- The spec gives no format for the scales' log. This reads CSV lines of time, scale and tons per
-  hour. A logger that writes running totals, or a column for each scale, would need another reader.
-- Does any junction store material, as a surge bin does? This assumes that none does, so a bin that's
-  filling looks like scales that disagree.
-- Should a loop with no working scale be assumed steady? This doesn't, since it could be swelling
-  unseen. So an unweighed belt after it is unknown even if the feed is weighed, and the scales on its
-  two sides are checked against each other but not adjusted to match.
+None.
 
 ## Rules that must always hold
 1. What arrives at a junction is what leaves it, once each belt's travel time is allowed for.
+   Standing isn't travel time, and what stood on the belts is neither lost nor counted twice.
 2. Material that goes around again is never counted twice as production.
 3. A belt whose flow can't be worked out from the working scales shows as unknown, never as a guess.
 4. A scale that's been set aside has no say in the figures, and I'm told about it.
-5. I'm not sent to mend a good scale just because the yard started, stopped or surged.
+5. I'm not sent to mend a good scale just because the yard started, stopped or surged, whether
+   loaded or empty, and a bad scale is still found.
 6. A half-written or unreadable line of the log never becomes a reading.
+7. The log is CSV lines of time, scale and tons per hour.
+8. Junctions store nothing, so a surge bin that's filling looks like scales that disagree.
+9. A loop with no working scale isn't assumed steady. So an unweighed belt after it is unknown even
+   if the feed is weighed or the yard is standing, and the scales on its two sides are checked
+   against each other but not adjusted to match.
 
 ## Other rules
 - Figures are averages over five minutes, or over as little as one if that makes more of them known.
-- They end a little before the latest reading if a belt is deduced from scales further on.
+- They end a little before the latest reading if a belt is deduced from scales further on. Once
+  such a yard has stood for a minute, they cover just the stop until they can cover more.
 - Product counts from when it's loaded onto its last belt. Its total can be known when the split isn't.
 - Each figure is rounded by itself, so the parts of a sum can seem to be out in the last digit.
 - A flow that works out below zero is shown as it is, with an alert below -2 t/h.
-- Scales are judged on the last ten minutes, so a fault or a repair takes some minutes to show.
+- Scales are judged on the last ten minutes of running, so a fault or a repair takes some minutes to
+  show, and a verdict outlasts a stop. The marks on page 3 count running time too. Silence goes by
+  the clock.
 - A scale is set aside if it's silent, if it disagrees with the others by 3.5 standard deviations, or
   if it's stuck: at one reading above 2 t/h for ten minutes while the others' readings vary.
+- So is one that reads above 2 t/h for most of a stop's last ten minutes, out of five readings or more.
 - If the fault could be in any of several scales, all are named. They stay in use unless each would
   have to be 20% out.
 - A jumpy scale is reported, and counts for less.
 - A return belt is the one that closes a loop. A loop's share is of all that enters its junction.
 - A loop is swelling if its share is 4 points above the hour's median and its tons are up by 10%.
+  Both go by running time, and an idle loop is never shown as swelling.
+- While the yard stands, the diagram still shows the load that's on each belt.
 - With several loops, the top of the screen shows a swelling one, or else the largest. Page 2 has all.
 - A log line is skipped and reported if it reads below -5 or above 50,000 t/h, or is dated more than
   two days ahead of the computer's clock.
