@@ -9,7 +9,7 @@ import ./yard { Yard }
 import ./yard_file
 
 // A chain of junctions, with extra feeds, bypasses, return belts and piles anywhere along it.
-fn random_yard(edit rng: random.Rng) -> Yard {
+pub fn random_yard(edit rng: random.Rng) -> Yard {
   count = rng.between(1, 5)
   junctions = List.filled_by(count, at => "j{at}")
   var ends: List<(Text, Text)> = [("in", "j0"), (junctions[count - 1], "out"), ("j0", "tip")]

@@ -1,0 +1,116 @@
+// Made-up yards of every shape, whose feeds come and go while the belts run on.
+import random
+import ./alerts
+import ./random_yards
+import ./report { Report }
+import ./scale_log { ScaleLog }
+import ./scales
+import ./simulation { start_second }
+import ./yard { Yard }
+
+// A shift's last second.
+const shift_end = 3000
+
+data Shift {
+  site: Yard,
+  // For each belt, how much it takes of what leaves its junction, beside the others there.
+  weights: List<F64>,
+  // For each belt from a feed, its t/h in each second. Each feed goes its own way.
+  feeds: List<List<F64>>,
+  // For each belt, the seconds between its scale's readings, and the second of the first.
+  timing: List<(Int, Int)>,
+  // The standard deviation of a reading, as a fraction of the load.
+  noise: F64 = 0.0,
+}
+
+fn Shift.new(edit rng: random.Rng, take site: Yard) -> Shift {
+  usual = random_interval(edit rng)
+  is_staggered = rng.chance(0.4)
+  Shift {
+    weights: site.belts.map(_ => 0.01 + rng.float().powi(3)),
+    feeds: site.belts.map(_ => random_feed(edit rng)),
+    timing: site.belts.map(_ => {
+      interval = if is_staggered and rng.chance(0.2) { random_interval(edit rng) } else { usual }
+      (interval, if is_staggered { rng.below(interval) } else { 0 })
+    }),
+    site,
+  }
+}
+
+fn any_yard(edit rng: random.Rng) -> Yard {
+  if rng.chance(0.3) { simulation.example_yard() } else { random_yards.random_yard(edit rng) }
+}
+
+fn random_interval(edit rng: random.Rng) -> Int { [5, 10, 15, 30, 30, 60][rng.below(6)] }
+
+// It pauses, or takes a new rate, every one to ten minutes.
+fn random_feed(edit rng: random.Rng) -> List<F64> {
+  var feed = List<F64>()
+  while feed.size <= shift_end {
+    tons = if rng.chance(0.35) { 0.0 } else { 40.0 + 260.0 * rng.float() }
+    feed.grow_by(rng.between(60, 600), tons)
+  }
+
+  feed
+}
+
+// Each belt's true rate in each second.
+fn Shift.run(self) -> List<List<Int>> {
+  belts = @site.belts
+  var totals = List.filled(@site.places.size, 0.0)
+  for at, belt in belts { totals[belt.from] += @weights[at] }
+  simulation.run(@site, shift_end + 1, (name, second) => {
+    at = belts.find_where(belt => belt.name == name) else panic("it's one of the belts")
+    from = belts[at].from
+    if @site.places[from].kind is :feed { @feeds[at][second] } else { @weights[at] / totals[from] }
+  })
+}
+
+// What had been logged by the second `last`.
+fn Shift.log(self, truth: [List<Int>], last: Size) -> ScaleLog {
+  var rng = random.new(1)
+  scales.log_of(@site, last, (belt, second) => {
+    (interval, first) = @timing[belt]
+    if second % interval != first { return none }
+    F64(truth[belt][second]) / 1000.0 * (1.0 + @noise * rng.normal())
+  })
+}
+
+fn Shift.report(self, truth: [List<Int>], last: Size) -> Report {
+  Report.new(@site, @log(truth, last), start_second + last)
+}
+
+// The belts that the foreman is told work out below zero.
+fn said_below_zero(site: Yard, latest: Report) -> List<Text> {
+  texts = alerts.about_yard(site, latest).map(alert => alert.text)
+  names = site.belts.map(belt => belt.name)
+  names.filter(name => texts.any(text => text.starts_with("{name} works out below zero")))
+}
+
+test "however the feed changes, no belt between exact scales is said to be below zero" {
+  var rng = random.new(each(0..150))
+  site = any_yard(edit rng)
+  shift = Shift.new(edit rng, site)
+  truth = shift.run()
+  for _ in 0..3 {
+    expect said_below_zero(site, shift.report(truth, rng.between(100, shift_end))) == []
+  }
+}
+
+test "while the feed is steady, every flow that's below -2 t/h gets the alert" {
+  var rng = random.new(each(0..60))
+  site = simulation.example_yard()
+  shift = Shift {
+    ..Shift.new(edit rng, site),
+    weights: site.belts.map(belt => simulation.example_setting(belt.name, 0.0, 0.25)),
+    feeds: site.belts.map(_ => List.filled(shift_end + 1, 200.0)),
+    noise: 0.04 * rng.float(),
+  }
+
+  // The feed's scale reads 8% to 20% low, and dirt is a tenth of the feed.
+  gain = rng.between(80, 92)
+  var weighed = shift.run()
+  for edit rate in weighed[0] { rate = rate * gain / 100 }
+  latest = shift.report(weighed, rng.between(900, shift_end))
+  expect latest.flow(1) is some(dirt) and said_below_zero(site, latest).has("dirt") == (dirt < -2.0)
+}
