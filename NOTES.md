@@ -1,7 +1,9 @@
 # Notes
 
 ## Open questions
-None.
+- Should the other alerts allow for a change in the feed too? One that changes every few minutes can
+  get a good scale called jumpy, stuck or off, against rule 5. They were to stay as they are, so
+  they do.
 
 ## Rules that must always hold
 1. What arrives at a junction is what leaves it, once each belt's travel time is allowed for.
@@ -24,7 +26,8 @@ None.
   such a yard has stood for a minute, they cover just the stop until they can cover more.
 - Product counts from when it's loaded onto its last belt. Its total can be known when the split isn't.
 - Each figure is rounded by itself, so the parts of a sum can seem to be out in the last digit.
-- A flow that works out below zero is shown as it is, with an alert below -2 t/h.
+- A flow that works out below zero is shown as it is, with an alert if it's still below -2 t/h
+  after allowing for when the loads jumped between readings. README.md has that rule.
 - Scales are judged on the last ten minutes of running, so a fault or a repair takes some minutes to
   show, and a verdict outlasts a stop. The marks on page 3 count running time too. Silence goes by
   the clock.

@@ -17,6 +17,8 @@ data Morning {
   feed: List<(Int, F64)> = [],
   interval: Int = 10,
   s1_gain: F64 = 1.0,
+  // S1 reads this fraction high and low by turns.
+  s1_wobble: F64 = 0.0,
 }
 
 fn Morning.until(self, end: Int) -> Timeline {
@@ -28,7 +30,9 @@ fn Morning.until(self, end: Int) -> Timeline {
 
   log = scales.log_of(site, seven + end, (belt, second) => {
     if second % @interval != 0 { return none }
-    F64(truth[belt][second]) / 1000.0 * (if belt == infeed { @s1_gain } else { 1.0 })
+    wobble = if second / @interval % 2 == 0 { @s1_wobble } else { -@s1_wobble }
+    gain = if belt == infeed { @s1_gain * (1.0 + wobble) } else { 1.0 }
+    F64(truth[belt][second]) / 1000.0 * gain
   })
 
   Timeline.new(site, log)
@@ -55,4 +59,14 @@ test "a flow that stays below zero in a steady yard gets the alert" {
 
 test "a scale that reads low is found before a pause, and again after it" {
   expect alerts(Morning { ..paused, s1_gain: 0.85 }.until(each(0, 900))) == [dirt_alert]
+}
+
+test "a shortfall too large for a pause to explain gets the alert all through it" {
+  morning = Morning { feed: [(5, 0.0), (65, 200.0)], interval: each(10, 30), s1_gain: 0.5 }
+  expect alerts(morning.until(60 * each(0..=8))) == [dirt_alert]
+}
+
+test "a scale's own unsteadiness doesn't pass for a change in the feed" {
+  morning = Morning { interval: 30, s1_gain: 0.85, s1_wobble: each(0.08, 0.3) }
+  expect alerts(morning.until(0)).has(dirt_alert)
 }

@@ -114,3 +114,23 @@ test "while the feed is steady, every flow that's below -2 t/h gets the alert" {
   latest = shift.report(weighed, rng.between(900, shift_end))
   expect latest.flow(1) is some(dirt) and said_below_zero(site, latest).has("dirt") == (dirt < -2.0)
 }
+
+test "a thin belt gets no alert from a small change in the feed, or one near a stop" {
+  var rng = random.new(each(0..60))
+  site = simulation.example_yard()
+  (before, after) = [(0.0, 300.0), (300.0, 0.0), (300.0, 260.0), (260.0, 300.0)][rng.below(4)]
+  change = rng.between(900, 960)
+  var shift = Shift {
+    ..Shift.new(edit rng, site),
+    weights: site.belts.map(belt => simulation.example_setting(belt.name, 0.0, 0.25)),
+    feeds: site.belts.map(_ => List.filled(change, before) + List.filled(shift_end, after)),
+  }
+
+  // There's no dirt. The stop comes while enough is on the belts for it to be seen.
+  shift.weights[1] = 0.0
+  stop = change + if after == 0.0 { -rng.between(60, 120) } else { rng.between(180, 240) }
+  truth = simulation.with_stop(shift.run(), stop, 240 * rng.below(2))
+  for last in 900..1500 by 70 {
+    expect said_below_zero(site, shift.report(truth, last)) == []
+  }
+}

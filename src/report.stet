@@ -1,9 +1,10 @@
 // How the yard stood at one moment, going by the hour of the log before it.
 import ./flows { Flows }
 import ./inspection { Condition, Finding, period_seconds }
+import ./jumps { Jumps, Steps }
 import ./ledger { Ledger }
 import ./network { Weighing }
-import ./scale_log { ScaleLog }
+import ./scale_log { Reading, ScaleLog }
 import ./stops { Stops }
 import ./yard { Yard }
 
@@ -30,6 +31,7 @@ pub type Report {
   // The flows of the last hour of running, which reaches further back than an hour of the clock if
   // the yard has stood.
   adjusted: Flows,
+  jumps: Jumps,
   clock: ClockHour,
 }
 
@@ -85,6 +87,19 @@ pub fn Report.new(site: Yard, log: ScaleLog, last: Int) -> Report {
     List.filled_by(hour, at => trust.weighing(belt, running[at], rates[at]))
   })
 
+  steps = List.filled_by(site.belts.size, belt => {
+    var used = List<Reading>()
+    if site.belts[belt].scale is some(scale) {
+      for reading in standing.readings(log, scale.name, last, hour) {
+        ran = running.partition_point(second => second < reading.second)
+        if weighings[belt][ran] is not none { used.push(Reading { ..reading, second: ran }) }
+      }
+    }
+
+    is_jumpy = trust.findings[periods - 1][belt]?.condition == :jumpy
+    Steps.new(used, weighings[belt], timeout, is_jumpy)
+  })
+
   readings = site.belts.map(belt => {
     scale = belt.scale else return List<Int?>.filled(hour, none)
     log.rates(scale.name, first, last, timeout)
@@ -113,7 +128,14 @@ pub fn Report.new(site: Yard, log: ScaleLog, last: Int) -> Report {
     })
   }
 
-  Report { current, settled_at: first + clock.settled - 1, scales, adjusted, clock }
+  Report {
+    current,
+    settled_at: first + clock.settled - 1,
+    scales,
+    adjusted,
+    jumps: Jumps { belts: steps },
+    clock,
+  }
 }
 
 // What stands on a belt may not be known until it has moved on to a scale. A whole minute of
@@ -176,11 +198,20 @@ pub fn Report.running_history(self, site: Yard, seconds: Size) -> List<Ledger> {
   })
 }
 
-// In t/h, like the next two.
+// In t/h, like the next three.
 pub fn Report.saleable(self) -> F64? { @current.tons_per_hour(@current.saleable()) }
 
 pub fn Report.flow(self, belt: Size) -> F64? {
   @current.tons_per_hour(@current.entries[belt].loaded)
+}
+
+// The most that a belt's flow may have been, for all the log says of when the loads around it
+// jumped.
+pub fn Report.highest_flow(self, site: Yard, belt: Size) -> F64? {
+  amount = try @current.entries[belt].loaded
+  start = @clock.run_by[@clock.settled - @current.seconds]
+  end = @clock.run_by[@clock.settled]
+  @current.tons_per_hour(amount + @jumps.allowance(site, belt, start, end))
 }
 
 // The flow that was loaded this many running seconds before the last that's complete.
