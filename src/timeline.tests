@@ -1,5 +1,7 @@
 import ./demo
+import ./scales
 import ./simulation { start_second }
+import ./yard_file
 
 fn lines_at(minutes: [Int]) -> Text {
   minutes.map(minute => "2027-01-04 06:{minute.zero_pad(2)}:00,S1,200\n").join("")
@@ -67,4 +69,22 @@ test "the demo's troubles are each found in their turn" {
   expect timeline.alerts().map(found => found.text).join("\n") == alert
   expect timeline.shown is some(snapshot)
     and (snapshot.loops[0].swollen_from is not none) == is_swelling
+}
+
+test "looking back to just after a stop works with a belt that's shorter than the readings' gap" {
+  site = yard_file.parse("""
+    feed in
+    junction j k
+    product out
+    belt a from in to j takes 60s scale A
+    belt b from j to k takes 5s scale B
+    belt c from k to out takes 5s scale C
+    """)
+  log = scales.log_of(site, 700, (belt, second) => {
+    if second % 30 != [0, 20, 10][belt] { none } else if second < 600 { 200.0 } else { 0.0 }
+  })
+
+  var timeline = Timeline.new(site, log)
+  timeline.replay_from(start_second + each(600..640))
+  expect timeline.alerts() == []
 }
