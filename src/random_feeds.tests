@@ -134,3 +134,18 @@ test "a thin belt gets no alert from a small change in the feed, or one near a s
     expect said_below_zero(site, shift.report(truth, last)) == []
   }
 }
+
+test "looking back gives just what was known at the time" {
+  var rng = random.new(each(0..60))
+  site = any_yard(edit rng)
+
+  // Scales that are slow and take turns leave the most to be learned later.
+  shift = Shift { ..Shift.new(edit rng, site), timing: site.belts.map(_ => (60, rng.below(60))) }
+  stop = rng.between(300, 1000)
+  truth = simulation.with_stop(shift.run(), stop, rng.below(200))
+  whole = shift.log(truth, stop + 300)
+  for last in [rng.below(stop + 300), stop + rng.between(30, 60), stop + rng.between(45, 90)] {
+    is_same = Report.new(site, whole, start_second + last) == shift.report(truth, last)
+    expect is_same
+  }
+}
