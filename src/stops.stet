@@ -32,7 +32,10 @@ pub fn find(
     changes = changes_between(site, log, from, last, has_say)
     lulls = find_lulls(site, changes, last)
     var stops = Stops { spans: [] }
-    for lull in lulls { stops.consider(site, log, changes, lull, has_say) }
+    for lull in lulls {
+      // Looking back, the log goes on after `last`.
+      stops.consider(site, log, changes, lull, (belt, at) => at <= last and has_say(belt, at))
+    }
 
     needed = stops.runs(last, count)[0].start
     earliest = min(needed, lulls.first_where(lull => lull.end >= needed)?.start else needed)
