@@ -2,6 +2,7 @@
 import random
 import ./alerts
 import ./random_yards
+import ./recirculation
 import ./report { Report }
 import ./scale_log { ScaleLog }
 import ./scales
@@ -147,5 +148,16 @@ test "looking back gives just what was known at the time" {
   for last in [rng.below(stop + 300), stop + rng.between(30, 60), stop + rng.between(45, 90)] {
     is_same = Report.new(site, whole, start_second + last) == shift.report(truth, last)
     expect is_same
+  }
+}
+
+test "however the feed changes, no loop is shown as swelling" {
+  var rng = random.new(each(0..150))
+  site = any_yard(edit rng)
+  shift = Shift { ..Shift.new(edit rng, site), noise: 0.02 * F64(rng.below(2)) }
+  truth = shift.run()
+  for _ in 0..3 {
+    latest = shift.report(truth, rng.between(900, shift_end))
+    expect recirculation.loops(site, latest).all(found => found.swollen_from is none)
   }
 }
