@@ -12,13 +12,14 @@
 3. A belt whose flow can't be worked out from the working scales shows as unknown, never as a guess.
 4. A scale that's been set aside has no say in the figures, and I'm told about it.
 5. I'm not sent to mend a good scale just because the yard started, stopped or surged, whether
-   loaded or empty, and a bad scale is still found.
+   loaded or empty, or because the feed paused or started. A bad scale is still found.
 6. A half-written or unreadable line of the log never becomes a reading.
 7. The log is CSV lines of time, scale and tons per hour.
 8. Junctions store nothing, so a surge bin that's filling looks like scales that disagree.
 9. A loop with no working scale isn't assumed steady. So an unweighed belt after it is unknown even
    if the feed is weighed or the yard is standing, and the scales on its two sides are checked
    against each other but not adjusted to match.
+10. A change in the feed alone never shows a loop as swelling, and a real swelling is still shown.
 
 ## Other rules
 - Figures are averages over five minutes, or over as little as one if that makes more of them known.
@@ -38,8 +39,13 @@
   have to be 20% out.
 - A jumpy scale is reported, and counts for less.
 - A return belt is the one that closes a loop. A loop's share is of all that enters its junction.
-- A loop is swelling if its share is 4 points above the hour's median and its tons are up by 10%.
-  Both go by running time, and an idle loop is never shown as swelling.
+- A loop is swelling if the share that it would settle at, going by how its junctions divide their
+  loads now, is 4 points above the hour's median. The rise also has to be more than the loads' jumps
+  between readings could explain. An idle loop is never shown as swelling.
+- That's judged on five minutes of running, or on as much more as it takes to cover four minutes of
+  full load. So a swelling outlasts a pause, until some minutes of new feed say otherwise.
+- "From 25%" is the hour's median of the share that's shown. Just after the feed starts, a swelling
+  loop's share can be below it.
 - While the yard stands, the diagram still shows the load that's on each belt.
 - With several loops, the top of the screen shows a swelling one, or else the largest. Page 2 has all.
 - A log line is skipped and reported if it reads below -5 or above 50,000 t/h, or is dated more than

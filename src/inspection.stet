@@ -11,7 +11,7 @@ pub const period_seconds = 600
 const trace_seconds = 2 * period_seconds
 
 // The standard deviation of what a scale reads for an empty belt, in kg/h.
-const zero_error = 300.0
+pub const zero_error = 300.0
 
 // It takes this many readings to call a scale stuck or jumpy, or its load a phantom.
 const enough_readings = 5

@@ -5,7 +5,7 @@
 import sorted
 import ./network { Weighing }
 import ./scale_log { Reading, trickle }
-import ./yard { Yard }
+import ./yard { Belt, Yard }
 
 // A step between readings is a jump if it's over this fraction of the load, or this many times the
 // scale's usual step. Any other may well be noise.
@@ -28,6 +28,8 @@ pub type Steps {
   noise: F64,
   // It's been in use without a break from this second. That's none if it isn't in use now.
   since: Int?,
+  // How many seconds the flows have.
+  seconds: Size,
   is_jumpy: Bool,
 }
 
@@ -51,6 +53,7 @@ pub fn Steps.new(
     steps,
     noise: min(jump_fraction, jump_factor * usual),
     since: if since < weighings.size { since } else { none },
+    seconds: weighings.size,
     is_jumpy,
   }
 }
@@ -74,10 +77,11 @@ fn Steps.jumped(self, start: Int, end: Int) -> Int {
   max(steps.sum(step => @jump(step)), @jump(whole))
 }
 
-// For how many seconds before `end` its latest reading is all there is to go by.
+// For how many seconds before `end` its latest reading is all there is to go by. Seconds that are
+// still to come have no bearing on any figure.
 fn Steps.overrun(self, end: Int) -> Int {
   if @since is not none and @steps.last() is some(latest) {
-    max(end - 1 - latest.after.second, 0)
+    max(min(end, @seconds) - 1 - latest.after.second, 0)
   } else {
     0
   }
@@ -91,7 +95,7 @@ data Source { belt: Size, delay: Int }
 
 // The most that jumps could have taken from what a belt was loaded with in these seconds.
 pub fn Jumps.allowance(self, site: Yard, belt: Size, start: Int, end: Int) -> Int {
-  sources = @sources_around(site, belt, start)
+  (sources, _) = @sources_around(site, belt, ends(site.belts[belt]), start)
 
   // A jumpy scale's steps are no sign that the feed changed, unless another bears them out.
   is_borne_out = @jumped(sources.filter(source => not @belts[source.belt].is_jumpy), start, end) > 0
@@ -101,35 +105,72 @@ pub fn Jumps.allowance(self, site: Yard, belt: Size, start: Int, end: Int) -> In
   (near + anywhere / far_divisor) * @leeway(sources, start, end)
 }
 
+// How far out those tons could be either way, going only by the belt's own scale. A belt that's
+// deduced goes by the scales at whichever of its ends tells more.
+pub fn Jumps.doubt(self, site: Yard, belt: Size, start: Int, end: Int) -> Int {
+  if @is_weighed(belt, start) { return @doubt_from([Source { belt, delay: 0 }], start, end) }
+
+  sides = ends(site.belts[belt]).filter_map(side => {
+    (sources, is_enclosed) = @sources_around(site, belt, [side], start)
+    if is_enclosed { @doubt_from(sources, start, end) } else { none }
+  })
+
+  sides.min()
+    else @doubt_from(@sources_around(site, belt, ends(site.belts[belt]), start).0, start, end)
+}
+
+fn Jumps.doubt_from(self, sources: [Source], start: Int, end: Int) -> Int {
+  @jumped(sources, start, end) * @leeway(sources, start, end)
+}
+
 // Whether a belt has had a scale in use ever since `start`.
-fn Jumps.is_weighed(self, belt: Size, start: Int) -> Bool {
+pub fn Jumps.is_weighed(self, belt: Size, start: Int) -> Bool {
   @belts[belt].since is some(since) and since <= start
 }
 
-// The belts that meet this one's ends, and those beyond any of them that wasn't weighed.
-fn Jumps.sources_around(self, site: Yard, belt: Size, start: Int) -> List<Source> {
-  own = site.belts[belt]
-  var sources = List<Source>(), seen = Set<Size>()
-  var waiting: List<(Size, Int)> = [(own.from, 0), (own.to, own.travel_seconds)]
-  while waiting.pop() is some((place, delay)) {
-    if site.places[place].kind is not :junction or not seen.add(place) { continue }
+// A place, and the seconds that a load takes to get there from the belt in question.
+data End { place: Size, delay: Int }
+
+fn ends(belt: Belt) -> List<End> {
+  [End { place: belt.from, delay: 0 }, End { place: belt.to, delay: belt.travel_seconds }]
+}
+
+// The belts that meet these ends of one, and those beyond any of them that wasn't weighed. Also
+// returns whether scales cover every other way in or out.
+fn Jumps.sources_around(
+  self,
+  site: Yard,
+  belt: Size,
+  take waiting: List<End>,
+  start: Int,
+) -> (List<Source>, Bool) {
+  var sources = List<Source>(), seen = Set<Size>(), is_enclosed = true
+  while waiting.pop() is some(End { place, delay }) {
+    if site.places[place].kind is not :junction {
+      is_enclosed = false
+      continue
+    }
+
+    if not seen.add(place) { continue }
     for at, other in site.belts {
       if other.from == place {
         sources.push(Source { belt: at, delay })
-        if not @is_weighed(at, start + delay) {
-          waiting.push((other.to, delay + other.travel_seconds))
+        if at != belt and not @is_weighed(at, start + delay) {
+          waiting.push(End { place: other.to, delay: delay + other.travel_seconds })
         }
       }
 
       if other.to == place {
         earlier = delay - other.travel_seconds
         sources.push(Source { belt: at, delay: earlier })
-        if not @is_weighed(at, start + earlier) { waiting.push((other.from, earlier)) }
+        if at != belt and not @is_weighed(at, start + earlier) {
+          waiting.push(End { place: other.from, delay: earlier })
+        }
       }
     }
   }
 
-  sources
+  (sources, is_enclosed)
 }
 
 fn Jumps.jumped(self, sources: [Source], start: Int, end: Int) -> Int {

@@ -112,19 +112,6 @@ fn shows_stops(site: Yard) -> Bool {
     and site.belts.any(belt => belt.scale is not none and site.places[belt.from].kind is :junction)
 }
 
-// How much of what was sent to a junction in the five minutes before `end` was going around again.
-fn true_share(site: Yard, truth: [List<Int>], junction: Size, end: Size) -> F64 {
-  var returned = 0, all = 0
-  for at, belt in site.belts {
-    if belt.to != junction { continue }
-    amount = truth[at][end - 300..end].sum()
-    all += amount
-    if site.is_return(belt) { returned += amount }
-  }
-
-  F64(returned) / F64(all)
-}
-
 fn check_stops(seed: Int) {
   var rng = random.new(seed)
   var site = random_yard(edit rng)
@@ -144,14 +131,7 @@ fn check_stops(seed: Int) {
 
   position = check_good_scales(site, truth.map(rates => copy rates[..end]), seed, 2 * count)
   seen = position.shown else panic("the log has readings")
-
-  // A slow loop really does swell as it first fills.
-  ran = truth[0][..end].count(rate => rate > 0)
-  for found in seen.loops {
-    growth = true_share(site, moving, found.junction, ran)
-      - true_share(site, moving, found.junction, ran / 2)
-    expect found.swollen_from is none or growth > 0.03
-  }
+  expect seen.loops.all(found => found.swollen_from is none)
 
   // A stop hides nothing that the same scales show of a yard that never stops.
   unstopped = check_good_scales(site, moving, seed, 0).shown else panic("the log has readings")

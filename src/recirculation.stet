@@ -2,12 +2,13 @@
 import ./ledger { Ledger }
 import ./report { Report }
 import ./scale_log { trickle }
+import ./splits { Lean, Splits }
+import ./stops { Span }
 import ./yard { Yard }
 
-// A loop is swelling if its share is this far above the hour's usual one, and its tons have grown
-// by this factor. More feed raises only the tons, and less feed raises only the share.
+// A loop is swelling if the share that it would settle at is this far above the hour's usual one.
+// The share that's shown won't do, since what comes back now belongs to an earlier feed.
 const swollen_share = 0.04
-const swollen_factor = 1.1
 
 // What's usual is the median of the hour's five-minute spans, of which it takes three.
 const span_seconds = 300
@@ -31,21 +32,16 @@ pub data Loop {
 pub fn loops(site: Yard, latest: Report) -> List<Loop> {
   junctions = Set.of(site.belts.filter(belt => site.is_return(belt)).map(belt => belt.to))
 
-  // A stop lowers the tons of any span that it's in, so swelling is judged on running time.
-  recent = latest.running_current(site)
+  // Swelling is judged on running time.
   spans = latest.running_history(site, span_seconds)
+  parts = Splits.new(site, latest)
   found = junctions.map(junction => {
     mix = mix_at(site, latest.current, junction)
-    earlier = spans.filter_map(span => mix_at(site, span, junction))
     Loop {
       junction,
       flow: return_flow(site, latest.current, junction),
       mix,
-      swollen_from: if mix is none {
-        none
-      } else {
-        swelling(mix_at(site, recent, junction), earlier)
-      },
+      swollen_from: if mix is none { none } else { swelling(site, latest, parts, spans, junction) },
     }
   })
 
@@ -75,13 +71,35 @@ pub fn mix_at(site: Yard, totals: Ledger, junction: Size) -> Mix? {
 
 fn is_flowing(tons_per_hour: F64) -> Bool { tons_per_hour * 1000.0 > trickle }
 
-fn swelling(current: Mix?, earlier: [Mix]) -> F64? {
-  now = try current
-  running = earlier.filter(mix => is_flowing(mix.fresh)).sorted_by(mix => mix.share())
-  if running.size < enough_spans { return none }
+fn swelling(site: Yard, latest: Report, parts: Splits, spans: [Ledger], junction: Size) -> F64? {
+  end = latest.adjusted.settled
+  var shares = List<F64>(), earlier = List<Span>()
+  for at, totals in spans {
+    if mix_at(site, totals, junction) is some(mix) and is_flowing(mix.fresh) {
+      shares.push(mix.share())
+      earlier.push(parts.span(junction, end - (spans.size - 1 - at) * span_seconds))
+    }
+  }
 
-  usual = running[(running.size - 1) / 2]
-  is_swollen =
-    now.share() >= usual.share() + swollen_share and now.returned >= usual.returned * swollen_factor
-  if is_swollen { usual.share() } else { none }
+  circuit = parts.circuit(site, junction)
+  is_swollen = has_risen(parts.span(junction, end), earlier, (span, lean) => {
+    parts.settled_share(site, latest, circuit, span, lean)
+  })
+
+  if is_swollen { median(shares) } else { none }
+}
+
+// The rise also has to be more than the scales leave in doubt.
+fn has_risen(now: Span, earlier: [Span], share: fn(Span, Lean) -> F64?) -> Bool {
+  share(now, :likely) is some(likely)
+    and median(earlier.filter_map(span => share(span, :likely))) is some(usual)
+    and likely >= usual + swollen_share
+    and share(now, :low) is some(least)
+    and median(earlier.filter_map(span => share(span, :high))) is some(usual_at_most)
+    and least > usual_at_most
+}
+
+fn median(shares: [F64]) -> F64? {
+  if shares.size < enough_spans { return none }
+  shares.sorted_by(share => share)[(shares.size - 1) / 2]
 }

@@ -30,8 +30,8 @@ pub type Report {
   pub readonly scales: List<ScaleReport>,
   // The flows of the last hour of running, which reaches further back than an hour of the clock if
   // the yard has stood.
-  adjusted: Flows,
-  jumps: Jumps,
+  pub readonly adjusted: Flows,
+  pub readonly jumps: Jumps,
   clock: ClockHour,
 }
 
@@ -185,11 +185,7 @@ pub fn Report.history(self, site: Yard, seconds: Size) -> List<Ledger> {
   })
 }
 
-// These two are like `current` and `history`, but as if the yard had never stood.
-pub fn Report.running_current(self, site: Yard) -> Ledger {
-  best_known(seconds => Ledger.new(site, @adjusted, @adjusted.settled - seconds, @adjusted.settled))
-}
-
+// Like `history`, but as if the yard had never stood.
 pub fn Report.running_history(self, site: Yard, seconds: Size) -> List<Ledger> {
   count = hour / seconds
   List.filled_by(count, at => {
