@@ -42,8 +42,8 @@
 - A loop is swelling if the share that it would settle at, going by how its junctions divide their
   loads now, is 4 points above the hour's median. The rise also has to be more than the loads' jumps
   between readings could explain. An idle loop is never shown as swelling.
-- That's judged on five minutes of running, or on as much more as it takes to cover four minutes of
-  full load. So a swelling outlasts a pause, until some minutes of new feed say otherwise.
+- That's judged on five minutes of running, or on as much more as covers four minutes of full load,
+  so a swelling outlasts a pause. If that's over ten minutes, the last five have to show it too.
 - "From 25%" is the hour's median of the share that's shown. Just after the feed starts, a swelling
   loop's share can be below it.
 - While the yard stands, the diagram still shows the load that's on each belt.

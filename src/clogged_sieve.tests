@@ -137,3 +137,21 @@ test "while the feed comes and goes, swelling is shown if the sieve clogs, and o
     expect loop_at(site, truth, interval, last).swollen_from is not none
   }
 }
+
+test "after a long pause, swelling is shown only if the sieve wasn't cleaned in it" {
+  site = yard_of(shapes[0])
+  (pause, restart) = (clogs_at, clogs_at + 600)
+  was_cleaned = each(false, true)
+  truth = true_rates(
+    site,
+    second => if pause <= second < restart { 0.0 } else { 200.0 },
+    second => {
+      if second < pause - 400 or (was_cleaned and second >= pause + 180) { 0.25 } else { 0.4 }
+    },
+  )
+
+  interval = each(10, 30)
+  for last in restart + (if was_cleaned { 0 } else { 150 })..shift_end by 30 {
+    expect (loop_at(site, truth, interval, last).swollen_from is none) == was_cleaned
+  }
+}

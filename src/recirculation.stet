@@ -14,6 +14,9 @@ const swollen_share = 0.04
 const span_seconds = 300
 const enough_spans = 3
 
+// What went around longer ago than this can't show a swelling by itself.
+const stale_seconds = 600
+
 // In t/h, what return belts bring to a junction, and what its other belts do.
 pub data Mix { returned: F64, fresh: F64 }
 
@@ -81,10 +84,14 @@ fn swelling(site: Yard, latest: Report, parts: Splits, spans: [Ledger], junction
     }
   }
 
+  // A sieve may have been cleaned in a long pause, so the last five minutes then have to agree.
+  var recent: List<Span> = [parts.span(junction, end)]
+  if end - recent[0].start > stale_seconds { recent.push(Span { start: end - span_seconds, end }) }
+
   circuit = parts.circuit(site, junction)
-  is_swollen = has_risen(parts.span(junction, end), earlier, (span, lean) => {
+  is_swollen = recent.all(now => has_risen(now, earlier, (span, lean) => {
     parts.settled_share(site, latest, circuit, span, lean)
-  })
+  }))
 
   if is_swollen { median(shares) } else { none }
 }
