@@ -155,3 +155,13 @@ test "after a long pause, swelling is shown only if the sieve wasn't cleaned in 
     expect (loop_at(site, truth, interval, last).swollen_from is none) == was_cleaned
   }
 }
+
+// Until the load gets to the scale on `back`, the oversize is only a difference of larger flows.
+test "a pause at the very end of the log isn't swelling on a belt that's deduced" {
+  site = yard_of(shapes[1])
+  (feed, pause) = each((176.0, 1810), (243.0, 1951), (157.0, 1565), (279.0, 2110))
+  truth = true_rates(site, second => if second < pause { feed } else { 0.0 }, _ => 0.25)
+  for last in pause.round_up(30)..pause + 150 by 30 {
+    expect loop_at(site, truth, 30, last).swollen_from is none
+  }
+}

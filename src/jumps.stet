@@ -110,13 +110,19 @@ pub fn Jumps.allowance(self, site: Yard, belt: Size, start: Int, end: Int) -> In
 pub fn Jumps.doubt(self, site: Yard, belt: Size, start: Int, end: Int) -> Int {
   if @is_weighed(belt, start) { return @doubt_from([Source { belt, delay: 0 }], start, end) }
 
-  sides = ends(site.belts[belt]).filter_map(side => {
+  both = ends(site.belts[belt])
+  (around, _) = @sources_around(site, belt, both, start)
+  sides = both.filter_map(side => {
     (sources, is_enclosed) = @sources_around(site, belt, [side], start)
-    if is_enclosed { @doubt_from(sources, start, end) } else { none }
+    if not is_enclosed { return none }
+
+    // The latest load may not have got to these scales yet.
+    seen_by = @belts[belt].seconds - (sources.map(source => source.delay).max() else 0)
+    unseen = if seen_by < end { @doubt_from(around, seen_by, end) } else { 0 }
+    @doubt_from(sources, start, end) + unseen
   })
 
-  sides.min()
-    else @doubt_from(@sources_around(site, belt, ends(site.belts[belt]), start).0, start, end)
+  sides.min() else @doubt_from(around, start, end)
 }
 
 fn Jumps.doubt_from(self, sources: [Source], start: Int, end: Int) -> Int {
