@@ -15,8 +15,8 @@ const tied_misfit = 4.0
 const gross_error = 0.2
 
 // A belt's averages over some minutes. `build_up` is the rate at which it was loaded, less the rate
-// at which it delivered.
-pub data Average { loaded: Weighing?, build_up: Weighing }
+// at which it delivered. `unseen` is how far out that could be if the belt's scale is bad.
+pub data Average { loaded: Weighing?, build_up: Weighing, unseen: F64 = 0.0 }
 
 pub type Verdict =
   | agrees
@@ -54,7 +54,11 @@ pub fn judge(site: Yard, take averages: List<Average>) -> List<Verdict> {
     }
 
     // Go on without them, in case there's another fault.
-    for trial in suspects { averages[trial.belt].loaded = none }
+    for trial in suspects {
+      edit average = averages[trial.belt]
+      average.loaded = none
+      average.build_up.variance += average.unseen.powi(2)
+    }
   }
 }
 

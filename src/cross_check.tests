@@ -41,3 +41,15 @@ test "material that's still on a belt isn't missing" {
   expect judge_readings([200, 20, 180, 260, 80, 150, 100, 50], 30)
     .all(verdict => verdict is :agrees)
 }
+
+test "a bad scale's word on what has built up on its belt gets no other scale blamed" {
+  // The dead scale on the lumps missed that its belt was filling, by 30 t/h.
+  var averages = [200, 20, 0, 230, 80, 150, 100, 50].map(tons => Average {
+    loaded: Weighing { flow: tons * 1000, variance: 4e6 },
+    build_up: Weighing { flow: 0, variance: 1.0 },
+  })
+
+  averages[2].unseen = 30_000.0
+  verdicts = judge(simulation.example_yard(), averages)
+  expect verdicts[2] is :off(_, _) and verdicts.count(verdict => verdict is :agrees) == 7
+}

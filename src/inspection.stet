@@ -5,7 +5,8 @@ import ./ledger
 import ./network { Weighing }
 import ./scale_log { ScaleLog, trickle }
 import ./stops { Stops }
-import ./yard { Belt, Scale, Yard }
+import ./windows { Leads, Window }
+import ./yard { Scale, Yard }
 
 pub const period_seconds = 600
 const trace_seconds = 2 * period_seconds
@@ -20,6 +21,16 @@ const enough_readings = 5
 // many times as large as the others'.
 const jumpy_fraction = 0.2
 const jumpy_factor = 4.0
+
+// The scales get a closer look if the yard's flows changed by over this fraction of their level.
+const unsteady_fraction = 0.2
+
+// They're then also compared over the clearest stretch of this length, out of one at each step.
+const stretch_seconds = 150
+const stretch_step = 30
+
+// A loop that returns 95% of its load carries this many times its feed.
+const loop_factor = 20.0
 
 // A phantom load is one that a scale went on reading while the yard stood.
 pub type Condition = silent | stuck(Int) | phantom(Int) | jumpy | checked(Verdict)
@@ -38,6 +49,10 @@ data Trace {
   readings: List<Int>,
   // The rate in each running second. It begins a period early, for what was already on the belt.
   rates: List<Int?>,
+  // How many of the period's seconds have a rate.
+  covered: Size,
+  // For how many of those seconds, at the end, its latest reading is all there is to go by.
+  overrun: Int,
   // This goes by the clock, since a scale logs while the yard stands too.
   is_silent: Bool,
   phantom_load: Int?,
@@ -63,21 +78,29 @@ pub fn inspect(site: Yard, log: ScaleLog, standing: Stops, last: Int) -> List<Fi
   List.filled_by(traces.size, at => {
     checked = Condition.checked(verdicts[at])
     condition = if checked.needs_attention() { checked } else { faults[at] else checked }
-    traces[at].map(seen => Finding { condition, variance: seen.variance(F64(seen.readings.size)) })
+    traces[at].map(seen => Finding {
+      condition,
+      variance: seen.variance(seen.level, F64(seen.readings.size)),
+    })
   })
 }
 
 fn Trace.new(log: ScaleLog, standing: Stops, scale: Scale, last: Int, timeout: Size) -> Trace {
   // The last reading before the period bears on its first seconds.
-  first = standing.runs(last, period_seconds)[0].start
+  runs = standing.runs(last, period_seconds)
+  first = runs[0].start
   before = standing.readings(log, scale.name, first - 1, timeout)
   within = standing.readings(log, scale.name, last, period_seconds)
   readings = (before.last_items(1) + within).map(each => Int(each.rate))
+  unread_from = within.last().map(latest => latest.second + 1) else first
 
   var steps = List<F64>()
   for at in 1..readings.size { steps.push(F64((readings[at] - readings[at - 1]).abs())) }
+  rates = standing.rates(log, scale.name, last, trace_seconds, timeout)
   Trace {
-    rates: standing.rates(log, scale.name, last, trace_seconds, timeout),
+    covered: rates[period_seconds..].count(rate => rate is not none),
+    rates,
+    overrun: runs.sum(run => max(run.end - max(run.start, unread_from), 0)),
     is_silent: log.between(scale.name, last - timeout, last + 1).is_empty(),
     phantom_load: phantom_load(log, standing, scale, first, last),
     level: F64(readings.sum()) / F64(max(readings.size, 1)),
@@ -103,8 +126,8 @@ fn phantom_load(log: ScaleLog, standing: Stops, scale: Scale, first: Int, last: 
 
 // The variance of an average of so many readings. A tolerance is two standard deviations, and the
 // usual step is about one of the noise's.
-fn Trace.variance(self, count: F64) -> F64 {
-  (@tolerance / 2.0 * @level).powi(2) + @usual_step.powi(2) / max(count, 1.0) + zero_error.powi(2)
+fn Trace.variance(self, level: F64, count: F64) -> F64 {
+  (@tolerance / 2.0 * level).powi(2) + @usual_step.powi(2) / max(count, 1.0) + zero_error.powi(2)
 }
 
 fn median(values: [F64]) -> F64? { (try sorted.quantiles(values, [0.5]))[0] }
@@ -153,38 +176,105 @@ fn range(rates: [Int]) -> F64 {
   F64(highest - lowest)
 }
 
+// The scales that are still trusted, and what's been found so far. Each has an item for every belt.
+type Comparison { working: List<Trace?>, verdicts: List<Verdict> }
+
+fn Comparison.judge(edit self, site: Yard, take averages: List<Average>) {
+  for at, verdict in cross_check.judge(site, averages) {
+    if verdict is not :unchecked { @verdicts[at] = verdict }
+    if verdict is :off(_, _) | :suspect(_) { @working[at] = none }
+  }
+}
+
 // Scales can only be compared over seconds that they all cover. So those that have been logging the
 // longest are judged first, and then again with each that has come back from a silence.
 fn compare(site: Yard, take working: List<Trace?>) -> List<Verdict> {
-  var verdicts = List.filled(working.size, Verdict.unchecked)
+  verdicts = List.filled(working.size, Verdict.unchecked)
   logged_since = working.filter_map(each => each?.resumed()).min() else return verdicts
   swing = largest(site, working.map(each => each?.swing()))
   level = largest(site, working.map(each => each?.level))
-  for start in comparison_starts(site, working) {
-    averages = List.filled_by(working.size, at => {
+  is_unsteady = swing > unsteady_fraction * level
+  var comparison = Comparison { working, verdicts }
+  if is_unsteady { comparison.follow_material(site, max(swing, level)) }
+
+  // Only the same seconds everywhere can take in every scale's latest reading.
+  leads = Leads.zero(site)
+  for start in comparison_starts(site, comparison.working, leads) {
+    averages = List.filled_by(site.belts.size, at => {
       // With no scale to say so, a belt's flow may have changed as much as any in the yard did. And
       // while nothing was being logged, it may have been empty.
-      belt = site.belts[at]
-      change = if start - belt.travel_seconds < logged_since { max(swing, level) } else { swing }
-      average(belt, working[at], start, change)
+      window = leads.window(site.belts[at], start, trace_seconds)
+      change = if window.delivery < logged_since { max(swing, level) } else { swing }
+      average(comparison.working[at], window, change)
     })
 
-    for at, verdict in cross_check.judge(site, averages) {
-      if verdict is not :unchecked { verdicts[at] = verdict }
-      if verdict is :off(_, _) | :suspect(_) { working[at] = none }
-    }
+    comparison.judge(site, averages)
   }
 
-  verdicts
+  if is_unsteady { comparison.look_between_jumps(site, max(swing, level)) }
+  comparison.verdicts
+}
+
+// While the feed changes, what may have built up on an unweighed belt can hide a fault, or spread
+// the blame for it. Following the material along such belts leaves no such doubt.
+fn Comparison.follow_material(edit self, site: Yard, yard_change: F64) {
+  leads = @leads(site)
+  if leads == Leads.zero(site) { return }
+  for start in comparison_starts(site, @working, leads) {
+    @judge(site, @averages(site, leads, start, trace_seconds, yard_change))
+  }
+}
+
+// With slow readings, the jumps themselves leave too much in doubt, but the time between doesn't.
+fn Comparison.look_between_jumps(edit self, site: Yard, yard_change: F64) {
+  leads = @leads(site)
+  stretches = List.filled_by((period_seconds - stretch_seconds) / stretch_step + 1, steps => {
+    end = trace_seconds - steps * stretch_step
+    @averages(site, leads, end - stretch_seconds, end, yard_change)
+  })
+
+  if stretches.max_by(each => clarity(each)) is some(clearest) { @judge(site, clearest) }
+}
+
+// How many standard deviations the scales' loads come to.
+fn clarity(averages: [Average]) -> F64 {
+  var load = 0.0, variance = zero_error.powi(2)
+  for each in averages {
+    loaded = each.loaded else continue
+    load += F64(loaded.flow)
+    variance += loaded.variance + each.build_up.variance
+  }
+
+  load / variance.sqrt()
+}
+
+fn Comparison.leads(self, site: Yard) -> Leads {
+  Leads.along_unweighed(site, @working.map(each => each is not none))
+}
+
+fn Comparison.averages(
+  self,
+  site: Yard,
+  leads: Leads,
+  start: Int,
+  end: Int,
+  yard_change: F64,
+) -> List<Average> {
+  List.filled_by(site.belts.size, at => {
+    belt = site.belts[at]
+    is_unseen_loop = @working[at] is none and site.is_return(belt)
+    change = if is_unseen_loop { loop_factor * yard_change } else { yard_change }
+    average(@working[at], leads.window(belt, start, end), change)
+  })
 }
 
 // The positions from which a belt's delivery is known without a break, as well as its loading. It's
 // worth giving up half of the seconds to compare more scales at once.
-fn comparison_starts(site: Yard, working: [Trace?]) -> List<Int> {
+fn comparison_starts(site: Yard, working: [Trace?], leads: Leads) -> List<Int> {
   var waiting = List<Int>(), starts = List<Int>()
   for at, belt in site.belts {
     resumed = working[at]?.resumed() else continue
-    delivering = resumed + belt.travel_seconds
+    delivering = resumed - leads.window(belt, 0, 0).earlier_start()
     waiting.push(max(if delivering < trace_seconds { delivering } else { resumed }, period_seconds))
   }
 
@@ -215,24 +305,50 @@ fn largest(site: Yard, amounts: [F64?]) -> F64 {
   max(single, max(feeds, piles))
 }
 
-fn average(belt: Belt, working: Trace?, start: Size, yard_change: F64) -> Average {
-  end = trace_seconds
-  unseen = yard_change * min(F64(belt.travel_seconds) / F64(end - start), 1.0)
+fn average(working: Trace?, window: Window, yard_change: F64) -> Average {
+  Window { loading, delivery, seconds } = window
+  (early, late) = (window.earlier_start(), window.later_start())
+  on_belt = min(F64(late - early) / F64(seconds), 1.0)
+  unseen = yard_change * on_belt
   var build_up = Weighing { flow: 0, variance: unseen.powi(2) + zero_error.powi(2) }
   seen = working else return Average { loaded: none, build_up }
-  loaded = seen.mean(start, end) else return Average { loaded: none, build_up }
+  loaded = seen.mean(loading, loading + seconds) else return Average { loaded: none, build_up }
 
-  // The flow may have changed at any time between two readings. A lone spike is taken for a real
-  // change only as far as the yard's flows really did change.
-  covered = seen.rates[period_seconds..].count(rate => rate is not none)
-  count = max(F64(seen.readings.size) * F64(end - start) / F64(covered), 1.0)
-  timing = min(range(seen.readings), yard_change) / (2.0 * count)
-  if seen.mean(start - belt.travel_seconds, end - belt.travel_seconds) is some(delivered) {
-    build_up = Weighing { flow: loaded - delivered, variance: timing.powi(2) + zero_error.powi(2) }
+  // A stretch between pauses carries more than the period's level, and so can be further out.
+  load = max(seen.level, F64(loaded))
+  count = max(F64(seen.readings.size) * F64(seconds) / F64(seen.covered), 1.0)
+  squared_seconds = F64(seconds).powi(2)
+  if seen.mean(delivery, delivery + seconds) is some(delivered) {
+    // Only what was on the belt at the start and at the end makes the difference.
+    at_ends = seen.timing_variance(early, late, yard_change)
+      + seen.timing_variance(early + seconds, late + seconds, yard_change)
+    noise = 2.0 * on_belt * max(seen.usual_step, seen.tolerance * load).powi(2) / count
+    build_up = Weighing {
+      flow: loaded - delivered,
+      variance: at_ends / squared_seconds + noise + zero_error.powi(2),
+    }
   }
 
-  variance = seen.variance(count) + timing.powi(2)
-  Average { loaded: Weighing { flow: loaded, variance }, build_up }
+  timing = seen.timing_variance(loading, loading + seconds, yard_change)
+  variance = seen.variance(load, count) + timing / squared_seconds
+  Average { loaded: Weighing { flow: loaded, variance }, build_up, unseen }
+}
+
+// The variance of the sum of these seconds' rates, given that the flow may have changed at any time
+// between two readings. A lone spike is taken for a real change only as far as the
+// yard's flows really did change.
+fn Trace.timing_variance(self, start: Int, end: Int, yard_change: F64) -> F64 {
+  gap = @covered.ceil_div(max(@readings.size - 1, 1))
+  var squares = 0.0
+  for second in max(start, gap)..min(end + gap, trace_seconds) {
+    (some(before), some(after)) = (@rates[second - gap], @rates[second]) else continue
+    squares += min(F64((after - before).abs()), yard_change).powi(2)
+  }
+
+  // A jump at a random moment of a gap has a variance of (jump × gap)² / 12, and adds two thirds of
+  // jump² × gap to the squares. One since the latest reading counts as three standard deviations.
+  missed = min(range(@readings), yard_change) * F64(max(end - (trace_seconds - @overrun), 0))
+  squares * F64(gap) / 8.0 + (missed / 3.0).powi(2)
 }
 
 fn Trace.mean(self, start: Int, end: Int) -> Int? {

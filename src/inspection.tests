@@ -1,5 +1,6 @@
 import random
 import ./simulation
+import ./yard { Belt }
 
 fn log_with(seed: Int, fault: fn(Str, Int, F64) -> F64?) -> ScaleLog {
   site = simulation.example_yard()

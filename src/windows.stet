@@ -1,0 +1,42 @@
+// Which seconds of each belt's load are set against each other, when scales are compared.
+//
+// A junction balances over any seconds, so each may have its own. If they follow the material along
+// a belt, that belt delivers just what it was loaded with, however the feed has changed.
+import ./yard { Belt, Yard }
+
+// For each place, how many seconds early its balance is taken.
+pub type Leads { seconds: List<Int> }
+
+pub fn Leads.zero(site: Yard) -> Leads { Leads { seconds: List.filled(site.places.size, 0) } }
+
+// These follow the unweighed belts from one junction on to another. Of several that leave a
+// junction, they follow the longest way.
+pub fn Leads.along_unweighed(site: Yard, is_weighed: [Bool]) -> Leads {
+  var seconds = List.filled(site.places.size, 0)
+  for place in reverse site.flow_order {
+    if site.places[place].kind is not :junction { continue }
+    for at, belt in site.belts {
+      if belt.from != place or is_weighed[at] { continue }
+      if site.places[belt.to].kind is :junction and not site.is_return(belt) {
+        seconds[place] = max(seconds[place], seconds[belt.to] + belt.travel_seconds)
+      }
+    }
+  }
+
+  Leads { seconds }
+}
+
+// So many seconds of one belt. What its near end gave out was loaded from the second `loading`, and
+// what its far end took in was loaded from the second `delivery`.
+pub data Window { loading: Int, delivery: Int, seconds: Int }
+
+pub fn Leads.window(self, belt: Belt, start: Int, end: Int) -> Window {
+  Window {
+    loading: start - @seconds[belt.from],
+    delivery: start - @seconds[belt.to] - belt.travel_seconds,
+    seconds: end - start,
+  }
+}
+
+pub fn Window.earlier_start(self) -> Int { min(@loading, @delivery) }
+pub fn Window.later_start(self) -> Int { max(@loading, @delivery) }
