@@ -158,18 +158,33 @@ fn running_fault(traces: [Trace?], belt: Size) -> Condition? {
     return :stuck(own.readings[0])
   }
 
-  if own.jumpiness() > max(jumpy_fraction, jumpy_factor * usual) { :jumpy } else { none }
+  is_jumpy = own.jumpiness() > max(jumpy_fraction, jumpy_factor * usual) and own.zigzags()
+  if is_jumpy { :jumpy } else { none }
+}
+
+// Whether a third of the readings stick out from both of their neighbors. A load that fills or
+// fades takes large steps too, between slow readings, but they lead one way.
+fn Trace.zigzags(self) -> Bool {
+  var turns = 0
+  for at, smooth in @smoothed() {
+    if F64((@readings[at] - smooth).abs()) > jumpy_fraction / 2.0 * @level { turns += 1 }
+  }
+
+  3 * turns >= @readings.size
 }
 
 fn Trace.is_running(self) -> Bool { @readings.size >= enough_readings and @level > trickle }
 fn Trace.jumpiness(self) -> F64 { @usual_step / @level }
 
-// The distance from the lowest reading to the highest, apart from lone spikes.
-fn Trace.swing(self) -> F64 {
+// The readings without their lone spikes.
+fn Trace.smoothed(self) -> List<Int> {
   var smooth = copy @readings
   for at in 1..@readings.size - 1 { smooth[at] = @readings[at - 1..at + 2].sorted()[1] }
-  range(smooth)
+  smooth
 }
+
+// The distance from the lowest of those to the highest.
+fn Trace.swing(self) -> F64 { range(@smoothed()) }
 
 fn range(rates: [Int]) -> F64 {
   (some(lowest), some(highest)) = (rates.min(), rates.max()) else return 0.0

@@ -60,6 +60,12 @@ test "a scale that's silent, stuck or jumpy is found" {
     is :jumpy
 }
 
+test "a scale that jumps about at random is named" {
+  seed = each(0..10)
+  var rng = random.new(seed)
+  expect diagnosis(seed, (_, tons) => tons * (0.4 + 1.2 * rng.float())) is :jumpy
+}
+
 test "a bad scale is found, and no other, before, during and after a stop" {
   site = simulation.example_yard()
   moving = simulation.run(site, 1501, (belt, second) => {

@@ -161,3 +161,66 @@ test "however the feed changes, no loop is shown as swelling" {
     expect recirculation.loops(site, latest).all(found => found.swollen_from is none)
   }
 }
+
+fn named_scales(latest: Report) -> List<Size> {
+  latest.scales.filter(scale => scale.condition().needs_attention()).map(scale => scale.belt)
+}
+
+// A shift within the limits that README.md gives for judging scales: readings have some noise and
+// are at most 30 s apart, and no belt takes over three times as much as another at its junction.
+fn Shift.ordinary(edit rng: random.Rng, interval: Int) -> Shift {
+  site = any_yard(edit rng)
+  is_staggered = rng.chance(0.4)
+  Shift {
+    weights: site.belts.map(_ => 0.5 + rng.float()),
+    feeds: site.belts.map(_ => random_feed(edit rng)),
+    timing: site.belts.map(_ => (interval, if is_staggered { rng.below(interval) } else { 0 })),
+    noise: 0.01,
+    site,
+  }
+}
+
+test "however the feed changes, no good scale is named" {
+  var rng = random.new(each(0..150))
+  shift = Shift.ordinary(edit rng, [10, 15, 30, 30][rng.below(4)])
+  truth = shift.run()
+  for _ in 0..4 {
+    expect named_scales(shift.report(truth, rng.between(300, shift_end))) == []
+  }
+}
+
+test "a bad scale that a steady feed gives away is also named while the feed keeps pausing" {
+  var rng = random.new(each(0..100))
+  drawn = Shift.ordinary(edit rng, 10)
+  steady = Shift { ..drawn, feeds: drawn.feeds.map(_ => List.filled(shift_end + 1, 200.0)) }
+  weighed =
+    List.filled_by(drawn.feeds.size, at => at).filter(at => drawn.site.belts[at].scale is not none)
+  bad = weighed[rng.below(weighed.size)]
+  percent = [-100, -30, 30, 100][rng.below(4)]
+
+  // Pauses take away up to a third of the evidence, so half of the fault has to show without them.
+  if not named_scales(steady.report(steady.misread(bad, percent / 2), shift_end)).has(bad) {
+    return
+  }
+
+  (cycle, pause) = (rng.between(450, 900), rng.between(30, 150))
+  feed = List.filled_by(shift_end + 1, second => if second % cycle < pause { 0.0 } else { 200.0 })
+  paused = Shift { ..drawn, feeds: drawn.feeds.map(_ => feed) }
+  readings = paused.misread(bad, percent)
+  for _ in 0..4 {
+    latest = paused.report(readings, rng.between(1200, shift_end))
+    expect named_scales(latest).has(bad)
+
+    // A good scale is only ever named beside it, as one that can't be told from it.
+    for scale in latest.scales {
+      expect scale.belt == bad or scale.condition() is :checked(:agrees | :unchecked | :suspect(_))
+    }
+  }
+}
+
+// What the scales weigh, if one is out by this percentage.
+fn Shift.misread(self, belt: Size, percent: Int) -> List<List<Int>> {
+  var weighed = @run()
+  for edit rate in weighed[belt] { rate += rate * percent / 100 }
+  weighed
+}
