@@ -13,8 +13,19 @@ pub data Span { start: Int, end: Int }
 
 pub fn Span.seconds(self) -> List<Int> { List.filled_by(@end - @start, at => @start + at) }
 
-// The spans are in order, and don't overlap.
+// Each span ends before any later one starts.
+spec fn is_in_order(spans: [Span]) -> Bool {
+  every at, span in spans {
+    span.start <= span.end and every earlier in 0..at { spans[earlier].end <= span.start }
+  }
+}
+
+spec fn covers(spans: [Span], second: Int) -> Bool {
+  any span in spans { span.start <= second < span.end }
+}
+
 pub type Stops { pub readonly spans: List<Span> }
+  claim is_in_order(@spans)
 
 // Going by what was logged by `last`, finds the stops among its last `count` running seconds.
 // `has_say` is given a belt and the second of one of its scale's readings.
@@ -223,10 +234,26 @@ pub fn Stops.has(self, second: Int) -> Bool { @spans.any(stop => stop.start <= s
 pub fn Stops.runs(self, last: Int, count: Size) -> List<Span> {
   // However long the stops, no running second is lost or added.
   claim result.sum(run => run.end - run.start) == count
+  claim result.size > 0 and is_in_order(result)
+
+  // From their start up to `last`, they have every second that's in no stop, and they have no
+  // other.
+  claim every second: Int {
+    covers(result, second) == (result[0].start <= second <= last and not covers(@spans, second))
+  }
 
   var runs = List<Span>(), end = last + 1, left: Int = count
-  for stop in reverse @spans {
+  for at, stop in reverse @spans {
     invariant runs.sum(run => run.end - run.start) + left == count
+    invariant left >= 0 and end <= last + 1
+    invariant every later in at..@spans.size { end <= @spans[later].start }
+    invariant every position, run in runs {
+      end <= run.start <= run.end and every later in 0..position { run.end <= runs[later].start }
+    }
+
+    invariant every second: Int {
+      covers(runs, second) == (end <= second <= last and not covers(@spans, second))
+    }
 
     if stop.start >= end { continue }
     if end - stop.end >= left { break }
