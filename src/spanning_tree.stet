@@ -12,6 +12,8 @@ pub type Tree { pub readonly ranks: List<Size>, branches: List<Branch> }
 // Any nodes that preferred arcs connect are joined by preferred arcs alone, depth first. So a
 // preferred arc that's left out always joins a node to one of its ancestors, or to itself.
 pub fn Tree.new(node_count: Size, arcs: [Arc], is_preferred: [Bool]) -> Tree {
+  claim result.ranks.size == node_count
+
   var neighbors = List.filled_by(node_count, _ => List<Branch>())
   for at, arc in arcs {
     neighbors[arc.from].push(Branch { node: arc.to, arc: at })
@@ -45,11 +47,25 @@ pub fn Tree.members(self, arc_count: Size) -> List<Bool> {
   is_member
 }
 
-spec fn gain(arc: Arc, node: Int) -> Int {
+// The arc that joins the node of this rank to the tree. The root has none.
+pub fn Tree.arc_to(self, rank: Size) -> Size? { @branches.get(rank - 1)?.arc }
+
+// Cuts the tree at each arc that has no flow. Returns for each node the lowest rank in its piece.
+pub fn Tree.pieces(self, arcs: [Arc]) -> List<Size> {
+  var pieces = copy @ranks
+  for branch in @branches {
+    arc = arcs[branch.arc]
+    if arc.flow != 0 { pieces[branch.node] = min(pieces[arc.from], pieces[arc.to]) }
+  }
+
+  pieces
+}
+
+pub spec fn gain(arc: Arc, node: Int) -> Int {
   (if arc.to == node { arc.flow } else { 0 }) - (if arc.from == node { arc.flow } else { 0 })
 }
 
-spec fn surplus_at(arcs: [Arc], node: Int) -> Int { arcs.sum(arc => gain(arc, node)) }
+pub spec fn surplus_at(arcs: [Arc], node: Int) -> Int { arcs.sum(arc => gain(arc, node)) }
 
 fn surpluses(node_count: Size, arcs: [Arc]) -> List<Int> {
   claim result.size == node_count
