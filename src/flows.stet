@@ -1,8 +1,7 @@
 // Works out every belt's flow, second by second, allowing for travel time.
 //
-// The yard is unrolled into a network that has a node for each junction in each second. What's
-// loaded onto a belt in one second is an edge to the second in which it falls off the other end.
 // These are running seconds, since nothing travels while the yard stands.
+import ./layout
 import ./network { Edge, Weighing, outside }
 import ./yard { Yard }
 
@@ -17,77 +16,14 @@ pub data Flows {
   settled: Size,
 }
 
-// A belt, as the network sees it. Its ends are stations, or none for the outside.
-data Route { from: Size?, to: Size?, delay: Size }
-
-// Each junction is a station. One more stands for all the products, and the last route leaves it.
-data Layout { station_count: Size, routes: List<Route> }
-
-fn Layout.new(site: Yard) -> Layout {
-  products: Size = 0
-  var stations = List<Size?>(), station_count: Size = 1
-  for place in site.places {
-    match place.kind {
-      :feed | :waste => stations.push(none)
-      :product => stations.push(products)
-      :junction => {
-        stations.push(station_count)
-        station_count += 1
-      }
-    }
-  }
-
-  // Product counts from when it's loaded onto its last belt.
-  var routes = site.belts.map(belt => Route {
-    from: stations[belt.from],
-    to: stations[belt.to],
-    delay: if site.is_saleable(belt) { 0 } else { belt.travel_seconds },
+// Whether each belt, and then the products' total, follows from scales on these belts if every flow
+// is steady.
+fn deducible(site: Yard, is_weighed: [Bool]) -> List<Bool> {
+  weighings = is_weighed.map(has_scale => {
+    List<Weighing?>.filled(1, if has_scale { Weighing { flow: 0, variance: 1.0 } } else { none })
   })
 
-  routes.push(Route { from: products, to: none, delay: 0 })
-  Layout { station_count, routes }
-}
-
-// Whatever happens after the last second is outside too.
-fn Layout.node(self, station: Size?, second: Size, seconds: Size) -> Size {
-  if station is some(at) and second < seconds { 1 + second * @station_count + at } else { outside }
-}
-
-// Returns each route's flow in each second.
-fn Layout.reconcile(self, seconds: Size, weigh: fn(Size, Size) -> Weighing?) -> List<List<Int?>> {
-  var edges = List<Edge>()
-  for at, route in @routes {
-    is_belt = at < @routes.size - 1
-    for second in 0..seconds {
-      edges.push(Edge {
-        from: @node(route.from, second, seconds),
-        to: @node(route.to, second + route.delay, seconds),
-        weighing: if is_belt { weigh(at, second) } else { none },
-      })
-    }
-  }
-
-  // Nothing is known of what was already on the belts in the first second.
-  for route in @routes {
-    for second in 0..min(route.delay, seconds) {
-      edges.push(Edge { from: outside, to: @node(route.to, second, seconds), weighing: none })
-    }
-  }
-
-  flows = network.reconcile(1 + seconds * @station_count, edges)
-  List.filled_by(@routes.size, at => copy flows[at * seconds..(at + 1) * seconds])
-}
-
-// Which routes follow from scales on these belts, if every flow is steady.
-fn Layout.deducible(self, is_weighed: [Bool]) -> List<Bool> {
-  steady = Layout { ..self, routes: @routes.map(route => Route { ..route, delay: 0 }) }
-  flows = steady.reconcile(1, (belt, _) => if is_weighed[belt] {
-    Weighing { flow: 0, variance: 1.0 }
-  } else {
-    none
-  })
-
-  flows.map(flow => flow[0] is not none)
+  layout.reconcile(site, :instant, 1, weighings).map(rates => rates[0] is not none)
 }
 
 // Seconds in which the yard stood, and which of its flows the working scales show to have been nil.
@@ -97,8 +33,7 @@ pub data Standstill { seconds: Size, is_belt_known: List<Bool>, are_products_kno
 pub fn reconcile(site: Yard, seconds: Size, weighings: [List<Weighing?>]) -> Flows {
   require seconds > 0
 
-  layout = Layout.new(site)
-  var rates = layout.reconcile(seconds, (belt, second) => weighings[belt][second])
+  var rates = layout.reconcile(site, :timed, seconds, weighings)
 
   // When the last scale in a loop fails, the loop's flow can still be carried forward lap by lap,
   // but each lap adds the other scales' errors. So it has to follow from those that work right
@@ -106,7 +41,7 @@ pub fn reconcile(site: Yard, seconds: Size, weighings: [List<Weighing?>]) -> Flo
   var is_deducible = List<Bool>()
   for second in 0..seconds {
     if second == 0 or weighings.any(belt => (belt[second] is none) != (belt[second - 1] is none)) {
-      is_deducible = layout.deducible(weighings.map(belt => belt[second] is not none))
+      is_deducible = deducible(site, weighings.map(belt => belt[second] is not none))
     }
 
     for at, edit route in rates {
@@ -135,7 +70,7 @@ pub fn Flows.standstill(
   seconds: Size,
   is_weighed: [Bool],
 ) -> Standstill {
-  is_deducible = Layout.new(site).deducible(is_weighed)
+  is_deducible = deducible(site, is_weighed)
 
   // A loop with no scale isn't assumed steady here either, so what it hid before stays hidden.
   before = min(ran, @settled) - 1

@@ -20,14 +20,14 @@ pub spec fn Edge.gain(self, flow: Int, node: Int) -> Int {
   (if @to == node { flow } else { 0 }) - (if @from == node { flow } else { 0 })
 }
 
-// What the edges from `first` up to, but not including, `end` bring to a node, less what they take.
-pub spec fn Amounts.surplus(self, edges: [Edge], first: Int, end: Int, node: Int) -> Int {
-  range_list(first, end)
+// What the first so many edges bring to a node, less what they take.
+pub spec fn Amounts.surplus(self, edges: [Edge], count: Int, node: Int) -> Int {
+  range_list(0, count)
     .sum(at => if edges.get(at) is some(edge) { edge.gain(@on(at), node) } else { 0 })
 }
 
 pub spec fn Amounts.balances(self, node_count: Int, edges: [Edge]) -> Bool {
-  every node in 1..node_count { @surplus(edges, 0, edges.size, node) == 0 }
+  every node in 1..node_count { @surplus(edges, edges.size, node) == 0 }
 }
 
 // Whether this could be added to the flows with no scale noticing, and no node out of balance.

@@ -13,16 +13,14 @@ proof fn settled_arcs_balance(node_count: Int, edges: [Edge], arcs: [Arc]) {
   require every node in 1..node_count { spanning_tree.surplus_at(arcs, node) == 0 }
   claim amounts_of(arcs).balances(node_count, edges)
 
-  prove every node in 1..node_count {
-    amounts_of(arcs).surplus(edges, 0, edges.size, node) == 0
-  } by {
+  prove every node in 1..node_count { amounts_of(arcs).surplus(edges, edges.size, node) == 0 } by {
     surpluses_agree(edges, arcs, edges.size, node)
   }
 }
 
 proof fn surpluses_agree(edges: [Edge], arcs: [Arc], count: Int, node: Int) {
   require has_same_ends(arcs, edges), 0 <= count <= arcs.size
-  claim amounts_of(arcs).surplus(edges, 0, count, node)
+  claim amounts_of(arcs).surplus(edges, count, node)
     == spanning_tree.surplus_at(arcs[..count], node)
 
   if count > 0 { surpluses_agree(edges, arcs, count - 1, node) }
@@ -63,7 +61,7 @@ proof fn one_more_node(
 ) {
   claim inflow(edges, extra, pieces, piece, node + 1, end)
       - inflow(edges, extra, pieces, piece, node, end)
-    == if pieces.get(node) == piece { extra.surplus(edges, 0, end, node) } else { 0 }
+    == if pieces.get(node) == piece { extra.surplus(edges, end, node) } else { 0 }
 
   if end > 0 { one_more_node(edges, extra, pieces, piece, node, end - 1) }
 }
