@@ -2,26 +2,60 @@
 //
 // These are running seconds, since nothing travels while the yard stands.
 import ./layout
+import ./loads { Loads }
 import ./network { Edge, Weighing, outside }
 import ./yard { Yard }
 
 // Seconds count from the first that was reconciled. Rates are in kg/h, and none is unknown.
-pub data Flows {
+pub type Flows {
+  pub readonly site: Yard,
   // The rate at which each belt was loaded in each second.
-  loaded: List<List<Int?>>,
+  pub readonly loaded: List<List<Int?>>,
   // The same for all the product belts together, which can be known when they singly aren't.
-  products: List<Int?>,
+  pub readonly products: List<Int?>,
   // How many seconds are complete. A belt that's deduced from scales further on isn't known until
   // its material has reached them.
-  settled: Size,
+  pub readonly settled: Size,
+}
+  claim @loaded.size == @site.belts.size and every rates in @loaded { rates.size == @products.size }
+  // The known rates all belong to one way that the yard could have run, in balance.
+  claim any all: Loads { is_part_of(all, @site, @loaded, @products) }
+
+pub spec fn is_part_of(all: Loads, site: Yard, loaded: [List<Int?>], products: [Int?]) -> Bool {
+  all.balances(site, :timed, products.size)
+    and all.fills_in(site.belts.size, products)
+    and every at, rates in loaded { all.fills_in(at, rates) }
+}
+
+// The rows are the belts, and then all the products together.
+pub spec fn Flows.is_known(self, row: Int, second: Int) -> Bool {
+  if @loaded.get(row) is some(rates) {
+    rates.get(second) is some(some(_))
+  } else {
+    @products.get(second) is some(some(_))
+  }
+}
+
+// Which belts had a working scale in a second.
+spec fn weighed_belts(weighings: [List<Weighing?>], second: Int) -> [Bool] {
+  weighings.map(belt => belt.get(second) is some(some(_)))
 }
 
 // Whether each belt, and then the products' total, follows from scales on these belts if every flow
 // is steady.
 fn deducible(site: Yard, is_weighed: [Bool]) -> List<Bool> {
+  claim result.size == site.belts.size + 1
+  claim every row, follows in result {
+    follows == loads.is_determined_if_steady(site, is_weighed, row)
+  }
+
   weighings = is_weighed.map(has_scale => {
     List<Weighing?>.filled(1, if has_scale { Weighing { flow: 0, variance: 1.0 } } else { none })
   })
+
+  prove every at in 0..site.belts.size {
+    loads.is_weighed_in(weighings, at, 0) == (is_weighed.get(at) == true)
+  }
 
   layout.reconcile(site, :instant, 1, weighings).map(rates => rates[0] is not none)
 }
@@ -32,20 +66,31 @@ pub data Standstill { seconds: Size, is_belt_known: List<Bool>, are_products_kno
 // `weighings` has a list for each belt, with an item for each of the seconds.
 pub fn reconcile(site: Yard, seconds: Size, weighings: [List<Weighing?>]) -> Flows {
   require seconds > 0
+  claim identical(result.site, site) and result.products.size == seconds
+
+  // A rate is known just if the scales determine it, and those that worked right then would
+  // determine a steady flow too.
+  claim every row in 0..site.belts.size + 1 {
+    every second in 0..seconds {
+      result.is_known(row, second)
+        == (loads.is_determined(site, :timed, seconds, weighings, row, second)
+          and loads.is_determined_if_steady(site, weighed_belts(weighings, second), row))
+    }
+  }
+
+  // So a belt is known whenever its own scale works.
+  claim every at in 0..site.belts.size {
+    every second in 0..seconds {
+      not loads.is_weighed_in(weighings, at, second) or result.is_known(at, second)
+    }
+  }
 
   var rates = layout.reconcile(site, :timed, seconds, weighings)
-
-  // When the last scale in a loop fails, the loop's flow can still be carried forward lap by lap,
-  // but each lap adds the other scales' errors. So it has to follow from those that work right
-  // then.
-  var is_deducible = List<Bool>()
-  for second in 0..seconds {
-    if second == 0 or weighings.any(belt => (belt[second] is none) != (belt[second - 1] is none)) {
-      is_deducible = deducible(site, weighings.map(belt => belt[second] is not none))
-    }
-
-    for at, edit route in rates {
-      if not is_deducible[at] { route[second] = none }
+  spec unrolled = rates
+  is_deducible = forget_carried_rates(site, seconds, weighings, edit rates)
+  prove every all: Loads {
+    every row, route in rates {
+      if all.fills_in(row, unrolled[row]) { all.fills_in(row, route) }
     }
   }
 
@@ -59,18 +104,102 @@ pub fn reconcile(site: Yard, seconds: Size, weighings: [List<Weighing?>]) -> Flo
   }
 
   products = rates.pop() else panic("the last route carries the products")
-  Flows { loaded: rates, products, settled }
+  Flows { site, loaded: rates, products, settled }
+}
+
+// When the last scale in a loop fails, the loop's flow can still be carried forward lap by lap, but
+// each lap adds the other scales' errors. So it has to follow from those that work right then.
+// Returns which rows do in the last second.
+fn forget_carried_rates(
+  site: Yard,
+  seconds: Size,
+  weighings: [List<Weighing?>],
+  edit rates: List<List<Int?>>,
+) -> List<Bool> {
+  proved require every route in rates { route.size == seconds }
+  claim are_kept_until(site, weighings, old rates, rates, seconds)
+
+  var is_deducible = List<Bool>()
+  for second in 0..seconds {
+    invariant are_kept_until(site, weighings, old rates, rates, second)
+    invariant every row, follows in is_deducible {
+      follows == loads.is_determined_if_steady(site, weighed_belts(weighings, second - 1), row)
+    }
+
+    if second == 0 or weighings.any(belt => (belt[second] is none) != (belt[second - 1] is none)) {
+      is_weighed = weighings.map(belt => belt[second] is not none)
+      prove is_weighed == weighed_belts(weighings, second)
+      is_deducible = deducible(site, is_weighed)
+    } else {
+      prove weighed_belts(weighings, second) == weighed_belts(weighings, second - 1)
+    }
+
+    for at in 0..rates.size {
+      invariant rates.size == old rates.size
+      invariant every row, route in rates {
+        is_kept_until(
+          site,
+          weighings,
+          row,
+          (old rates)[row],
+          route,
+          if row < at { second + 1 } else { second },
+        )
+      }
+
+      if not is_deducible[at] { rates[at][second] = none }
+    }
+  }
+
+  is_deducible
+}
+
+spec fn are_kept_until(
+  site: Yard,
+  weighings: [List<Weighing?>],
+  before: [List<Int?>],
+  after: [List<Int?>],
+  end: Int,
+) -> Bool {
+  after.size == before.size
+    and every row, route in after { is_kept_until(site, weighings, row, before[row], route, end) }
+}
+
+// Whether a row has lost just those of its rates before `end` that a steady flow leaves open.
+spec fn is_kept_until(
+  site: Yard,
+  weighings: [List<Weighing?>],
+  row: Int,
+  before: [Int?],
+  after: [Int?],
+  end: Int,
+) -> Bool {
+  after.size == before.size and every second, rate in after {
+    if second >= end or loads.is_determined_if_steady(site, weighed_belts(weighings, second), row) {
+      rate == before[second]
+    } else {
+      rate is none
+    }
+  }
 }
 
 // The yard stood for so many seconds after `ran` of these, with working scales on these belts.
-pub fn Flows.standstill(
-  self,
-  site: Yard,
-  ran: Size,
-  seconds: Size,
-  is_weighed: [Bool],
-) -> Standstill {
-  is_deducible = deducible(site, is_weighed)
+pub fn Flows.standstill(self, ran: Size, seconds: Size, is_weighed: [Bool]) -> Standstill {
+  claim result.seconds == seconds and result.is_belt_known.size == @loaded.size
+
+  // A stop makes no unweighed belt known that wasn't, or that the working scales leave open.
+  claim every at, is_known in result.is_belt_known {
+    is_known
+      == (is_weighed.get(at) == true
+        or (loads.is_determined_if_steady(@site, is_weighed, at)
+          and @is_known(at, min(ran, @settled) - 1)))
+  }
+
+  claim result.are_products_known
+    == (loads.is_determined_if_steady(@site, is_weighed, @loaded.size)
+      and @is_known(@loaded.size, min(ran, @settled) - 1))
+
+  is_deducible = deducible(@site, is_weighed)
 
   // A loop with no scale isn't assumed steady here either, so what it hid before stays hidden.
   before = min(ran, @settled) - 1

@@ -72,5 +72,5 @@ test "a chute may take no time, and a belt may take longer than the log" {
     belt last from far to out takes 1s
     """)
   flows = reconcile(site, 1, [[Weighing { flow: 7, variance: 1.0 }], [none], [none]])
-  expect flows == Flows { loaded: [[7], [7], [none]], products: [none], settled: 1 }
+  expect flows.loaded == [[7], [7], [none]] and flows.products == [none] and flows.settled == 1
 }

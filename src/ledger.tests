@@ -1,3 +1,4 @@
+import ./network { Weighing }
 import ./yard_file
 
 fn mill() -> Yard {
@@ -8,15 +9,21 @@ fn mill() -> Yard {
     belt fresh from in to mill takes 1s
     belt again from mill to mill takes 2s
     belt done from mill to out takes 1s
+    belt spare from mill to out takes 1s
     """)
 }
 
-fn mill_flows(take done: List<Int?>) -> Flows {
-  Flows {
-    loaded: [[0, 10, 20, 30], [500, 600, 504, 611], done],
-    products: [0, 0, 6, 9],
-    settled: 4,
-  }
+// The spare belt is empty, and its scale works whenever that of `done` does.
+fn mill_flows(done: [Int?]) -> Flows {
+  readings: List<List<Int?>> = [
+    [0, 10, 20, 30],
+    [500, 600, 504, 611],
+    done,
+    done.map(rate => rate.map(_ => 0)),
+  ]
+  weighings =
+    readings.map(rates => rates.map(rate => rate.map(flow => Weighing { flow, variance: 1.0 })))
+  flows.reconcile(mill(), 4, weighings)
 }
 
 test "a belt delivers what it was loaded with earlier, and the loop isn't production" {

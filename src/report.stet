@@ -158,7 +158,7 @@ fn ClockHour.ledger(self, site: Yard, adjusted: Flows, start: Int, end: Int) -> 
   still = List.filled_by(end - start, at => start + at).filter(at => @run_by[at] == @run_by[at + 1])
   stood = still.first().map(stopped => {
     is_weighed = @is_weighed.map(belt => still.all(at => belt[at]))
-    adjusted.standstill(site, @run_by[stopped], still.size, is_weighed)
+    adjusted.standstill(@run_by[stopped], still.size, is_weighed)
   })
 
   Ledger.new(site, adjusted, @run_by[start], @run_by[end], stood)
