@@ -1,5 +1,8 @@
 // What each belt carried over some seconds. Every adjusted flow on the screen comes from a Ledger.
+part proofs/ledger
+
 import ./flows { Flows, Standstill }
+import ./loads { Loads }
 import ./yard { Kind, Yard }
 
 // Amounts are sums of a rate in kg/h over the seconds, so that they add up exactly. An amount is
@@ -23,14 +26,18 @@ pub type Ledger {
   claim every place, kind in @kinds {
     if kind is :junction { balances_at(@entries, place) }
   }
+  // Whatever is unknown, what's known and the products' total fit one set of books that balance.
+  claim any books: Books { books.fill_in(@entries, @kinds, @products) }
 
 spec fn balances_at(entries: [Entry], place: Int) -> Bool {
-  is_known = every entry in entries {
+  not is_known_at(entries, place) or delivered_to(entries, place) == loaded_at(entries, place)
+}
+
+spec fn is_known_at(entries: [Entry], place: Int) -> Bool {
+  every entry in entries {
     (entry.to != place or entry.delivered is not none)
       and (entry.from != place or entry.loaded is not none)
   }
-
-  not is_known or delivered_to(entries, place) == loaded_at(entries, place)
 }
 
 spec fn delivered_to(entries: [Entry], place: Int) -> Int {
@@ -43,29 +50,34 @@ spec fn loaded_at(entries: [Entry], place: Int) -> Int {
 
 // Covers the running seconds from `start` up to, but not including, `end`, and any that the yard
 // stood for in that time.
-pub fn Ledger.new(
-  site: Yard,
-  flows: Flows,
-  start: Int,
-  end: Int,
-  stood: Standstill? = none,
-) -> Ledger {
-  require start <= end, end - start + (stood?.seconds else 0) > 0
-  claim result.entries.size == site.belts.size
-  claim every at, belt in site.belts {
-    entry = result.entries[at]
-    entry.from == belt.from and entry.to == belt.to
-  }
+pub fn Ledger.new(flows: Flows, start: Int, end: Int, stood: Standstill? = none) -> Ledger {
+  require start <= end <= flows.products.size, end - start + (stood?.seconds else 0) > 0
+  claim result.kinds == flows.site.places.map(place => place.kind)
+  claim result.entries.size == flows.site.belts.size
 
-  // Standing adds time but no tons, and never makes a belt known.
+  // A belt delivers what it was loaded with one travel time earlier. Standing adds time but no
+  // tons, and never makes a belt known.
   claim result.seconds == end - start + (stood?.seconds else 0)
-  claim every at, entry in result.entries {
-    (entry.loaded is none or entry.loaded == total(flows.loaded[at], start, end))
+  claim every at, belt in flows.site.belts {
+    entry = result.entries[at]
+    travel = belt.travel_seconds
+    entry.from == belt.from
+      and entry.to == belt.to
       and if stood is some(still) and not still.is_belt_known[at] {
         entry.loaded is none and entry.delivered is none
+      } else {
+        is_total(entry.loaded, flows.loaded[at], start, end)
+          and is_total(entry.delivered, flows.loaded[at], start - travel, end - travel)
       }
   }
 
+  claim if stood?.are_products_known == false {
+    result.products is none
+  } else {
+    is_total(result.products, flows.products, start, end)
+  }
+
+  site = flows.site
   entries = List.filled_by(site.belts.size, at => {
     belt = site.belts[at]
     if stood is some(still) and not still.is_belt_known[at] {
@@ -81,31 +93,28 @@ pub fn Ledger.new(
   })
 
   kinds = site.places.map(place => place.kind)
-  for place, kind in kinds {
-    if kind is :junction
-        and arriving(entries, place) is some(came)
-        and leaving(entries, place) is some(went)
-        and came != went {
-      panic("reconciled flows balance at every junction")
-    }
-  }
-
   products = if stood?.are_products_known == false {
     none
   } else {
     total(flows.products, start, end)
   }
 
+  proof totals_balance(flows, start, end, entries, kinds, products)
   Ledger { seconds: end - start + (stood?.seconds else 0), entries, kinds, products }
+}
+
+// An unknown second is never passed over, or counted as an empty belt.
+spec fn is_total(amount: Int?, rates: [Int?], start: Int, end: Int) -> Bool {
+  if 0 <= start <= end <= rates.size and (every rate in rates[start..end] { rate is not none }) {
+    amount is some(known) and known == rates[start..end].sum(rate => rate else 0)
+  } else {
+    amount is none
+  }
 }
 
 pub fn total(rates: [Int?], start: Int, end: Int) -> Int? {
   require start <= end
-
-  // An unknown second is never passed over, or counted as an empty belt.
-  claim (result is not none)
-    == (0 <= start and end <= rates.size and every rate in rates[start..end] { rate is not none })
-  claim if result is some(amount) { amount == rates[start..end].sum(rate => rate else 0) }
+  claim is_total(result, rates, start, end)
 
   if start < 0 or end > rates.size { return none }
   var amount = 0
@@ -139,8 +148,16 @@ pub fn leaving(entries: [Entry], place: Size) -> Int? {
 
 // What was loaded onto the belts that end at a product.
 pub fn Ledger.saleable(self) -> Int? {
-  claim if @is_complete() {
-    result is some(amount) and amount == sent_to(@entries, @kinds, :product)
+  // Their total stands in if any of them is unknown. No other belt has a bearing.
+  claim if @entries.any(entry => @kinds[entry.to] is :product and entry.loaded is none) {
+    result == @products
+  } else {
+    result is some(amount)
+      and amount == @entries.sum(entry => if @kinds.get(entry.to) == :product {
+        entry.loaded else 0
+      } else {
+        0
+      })
   }
 
   var amount = 0
@@ -158,82 +175,65 @@ pub fn Ledger.tons_per_hour(self, amount: Int?) -> F64? {
 }
 
 // However much goes around, and however often, production is the fresh feed, less the waste and
-// less what has built up on the belts.
-pub proof fn nothing_is_counted_twice(ledger: Ledger) {
-  require ledger.is_complete()
-  claim ledger.saleable() is some(amount)
-    and amount
-      == fed(ledger.entries, ledger.kinds)
-        - sent_to(ledger.entries, ledger.kinds, :waste)
-        - built_up(ledger.entries, ledger.kinds)
+// less what has built up on the belts. That holds whatever the unknown belts carried.
+pub proof fn nothing_is_counted_twice(ledger: Ledger, books: Books) {
+  require books.fill_in(ledger.entries, ledger.kinds, ledger.products)
+  claim if ledger.saleable() is some(amount) {
+    amount
+      == fed(books.tallies, ledger.kinds)
+        - sent_to(books.tallies, ledger.kinds, :waste)
+        - built_up(books.tallies, ledger.kinds)
+  }
 
-  junctions_keep_nothing(ledger, ledger.kinds.size)
-  every_belt_has_two_ends(ledger.entries, ledger.kinds)
+  junctions_keep_nothing(books, ledger.kinds, ledger.kinds.size)
+  every_belt_has_two_ends(books.tallies, ledger.kinds)
+  known_products_agree(ledger.entries, books.tallies, ledger.kinds)
 }
 
-spec fn Ledger.is_complete(self) -> Bool {
-  every entry in @entries { entry.loaded is not none and entry.delivered is not none }
+// Entries with nothing unknown.
+pub spec data Tally { from: Int, to: Int, loaded: Int, delivered: Int }
+pub spec data Books { tallies: List<Tally> }
+
+spec fn Books.fill_in(self, entries: [Entry], kinds: [Kind], products: Int?) -> Bool {
+  agree(entries, @tallies)
+    and @balance(kinds)
+    and if products is some(amount) { amount == sent_to(@tallies, kinds, :product) } else { true }
 }
 
-spec fn fed(entries: [Entry], kinds: [Kind]) -> Int {
-  entries.sum(entry => if kinds.get(entry.from) == :feed { entry.loaded else 0 } else { 0 })
+spec fn agree(entries: [Entry], tallies: [Tally]) -> Bool {
+  entries.size == tallies.size and every at, entry in entries {
+    tally = tallies[at]
+    entry.from == tally.from
+      and entry.to == tally.to
+      and (entry.loaded is none or entry.loaded == tally.loaded)
+      and (entry.delivered is none or entry.delivered == tally.delivered)
+  }
 }
 
-spec fn sent_to(entries: [Entry], kinds: [Kind], kind: Kind) -> Int {
-  entries.sum(entry => if kinds.get(entry.to) == kind { entry.loaded else 0 } else { 0 })
+spec fn Books.balance(self, kinds: [Kind]) -> Bool {
+  every place, kind in kinds { kind is not :junction or surplus(@tallies, place) == 0 }
+}
+
+spec fn surplus(tallies: [Tally], place: Int) -> Int {
+  tallies.sum(
+    tally => (if tally.to == place { tally.delivered } else { 0 })
+      - (if tally.from == place { tally.loaded } else { 0 })
+  )
+}
+
+spec fn fed(tallies: [Tally], kinds: [Kind]) -> Int {
+  tallies.sum(tally => if kinds.get(tally.from) == :feed { tally.loaded } else { 0 })
+}
+
+spec fn sent_to(tallies: [Tally], kinds: [Kind], kind: Kind) -> Int {
+  tallies.sum(tally => if kinds.get(tally.to) == kind { tally.loaded } else { 0 })
 }
 
 // How much more is on its way to a junction at the end than was at the start.
-spec fn built_up(entries: [Entry], kinds: [Kind]) -> Int {
-  entries.sum(entry => if kinds.get(entry.to) == :junction {
-    (entry.loaded else 0) - (entry.delivered else 0)
+spec fn built_up(tallies: [Tally], kinds: [Kind]) -> Int {
+  tallies.sum(tally => if kinds.get(tally.to) == :junction {
+    tally.loaded - tally.delivered
   } else {
     0
   })
-}
-
-// What the junctions among the first `count` places took in, less what they gave out.
-spec fn kept(entries: [Entry], kinds: [Kind], count: Int) -> Int {
-  entries.sum(entry => {
-    arrives = entry.to < count and kinds.get(entry.to) == :junction
-    leaves = entry.from < count and kinds.get(entry.from) == :junction
-    (if arrives { entry.delivered else 0 } else { 0 })
-      - (if leaves { entry.loaded else 0 } else { 0 })
-  })
-}
-
-proof fn junctions_keep_nothing(ledger: Ledger, count: Int) {
-  require ledger.is_complete(), 0 <= count <= ledger.kinds.size
-  claim kept(ledger.entries, ledger.kinds, count) == 0
-
-  if count > 0 {
-    junctions_keep_nothing(ledger, count - 1)
-    one_more_place(ledger.entries, ledger.kinds, count - 1)
-  }
-}
-
-proof fn one_more_place(entries: [Entry], kinds: [Kind], place: Int) {
-  claim kept(entries, kinds, place + 1) - kept(entries, kinds, place)
-    == if kinds.get(place) == :junction {
-      delivered_to(entries, place) - loaded_at(entries, place)
-    } else {
-      0
-    }
-
-  if entries.size > 0 { one_more_place(entries[..entries.size - 1], kinds, place) }
-}
-
-proof fn every_belt_has_two_ends(entries: [Entry], kinds: [Kind]) {
-  require every entry in entries {
-    kinds.get(entry.from) is some(:feed | :junction)
-      and kinds.get(entry.to) is some(:junction | :product | :waste)
-  }
-
-  claim fed(entries, kinds)
-    == sent_to(entries, kinds, :product)
-      + sent_to(entries, kinds, :waste)
-      + built_up(entries, kinds)
-      + kept(entries, kinds, kinds.size)
-
-  if entries.size > 0 { every_belt_has_two_ends(entries[..entries.size - 1], kinds) }
 }

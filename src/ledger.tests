@@ -27,18 +27,18 @@ fn mill_flows(done: [Int?]) -> Flows {
 }
 
 test "a belt delivers what it was loaded with earlier, and the loop isn't production" {
-  ledger = Ledger.new(mill(), mill_flows([0, 0, 6, 9]), 2, 4)
+  ledger = Ledger.new(mill_flows([0, 0, 6, 9]), 2, 4)
   expect ledger.entries[0] == Entry { from: 0, to: 1, loaded: 50, delivered: 30 }
   expect arriving(ledger.entries, 1) == 1130 and leaving(ledger.entries, 1) == 1130
   expect ledger.saleable() == 15 and ledger.tons_per_hour(3000) == 1.5
 }
 
 test "one unknown second makes a belt's total unknown" {
-  ledger = Ledger.new(mill(), mill_flows([0, 0, none, 9]), 2, 4)
+  ledger = Ledger.new(mill_flows([0, 0, none, 9]), 2, 4)
   expect ledger.entries[2].loaded is none and leaving(ledger.entries, 1) is none
   expect ledger.saleable() == 15
 }
 
 test "what was loaded before the first second is unknown" {
-  expect arriving(Ledger.new(mill(), mill_flows([0, 0, 6, 9]), 1, 4).entries, 1) is none
+  expect arriving(Ledger.new(mill_flows([0, 0, 6, 9]), 1, 4).entries, 1) is none
 }

@@ -36,7 +36,7 @@ pub fn loops(site: Yard, latest: Report) -> List<Loop> {
   junctions = Set.of(site.belts.filter(belt => site.is_return(belt)).map(belt => belt.to))
 
   // Swelling is judged on running time.
-  spans = latest.running_history(site, span_seconds)
+  spans = latest.running_history(span_seconds)
   parts = Splits.new(site, latest)
   found = junctions.map(junction => {
     mix = mix_at(site, latest.current, junction)

@@ -113,8 +113,7 @@ pub fn Report.new(site: Yard, log: ScaleLog, last: Int) -> Report {
   }))
 
   clock = ClockHour { run_by, is_weighed, settled: settled_seconds(run_by, adjusted) }
-  current =
-    best_known(seconds => clock.ledger(site, adjusted, clock.settled - seconds, clock.settled))
+  current = best_known(seconds => clock.ledger(adjusted, clock.settled - seconds, clock.settled))
   var scales = List<ScaleReport>()
   for at, belt in site.belts {
     scale = belt.scale else continue
@@ -151,9 +150,9 @@ fn settled_seconds(run_by: [Int], adjusted: Flows) -> Size {
 }
 
 // Covers the clock's seconds from `start` up to, but not including, `end`.
-fn ClockHour.ledger(self, site: Yard, adjusted: Flows, start: Int, end: Int) -> Ledger {
+fn ClockHour.ledger(self, adjusted: Flows, start: Int, end: Int) -> Ledger {
   // Nothing is known from before the hour.
-  if start < 0 { return Ledger.new(site, adjusted, start - end, 0) }
+  if start < 0 { return Ledger.new(adjusted, start - end, 0) }
 
   still = List.filled_by(end - start, at => start + at).filter(at => @run_by[at] == @run_by[at + 1])
   stood = still.first().map(stopped => {
@@ -161,7 +160,7 @@ fn ClockHour.ledger(self, site: Yard, adjusted: Flows, start: Int, end: Int) -> 
     adjusted.standstill(@run_by[stopped], still.size, is_weighed)
   })
 
-  Ledger.new(site, adjusted, @run_by[start], @run_by[end], stood)
+  Ledger.new(adjusted, @run_by[start], @run_by[end], stood)
 }
 
 // Averages over fewer minutes if that makes more known, as when a scale has just come back.
@@ -177,20 +176,20 @@ fn unknown_count(totals: Ledger) -> Int {
 }
 
 // Cuts the hour into ledgers of this many seconds each, oldest first.
-pub fn Report.history(self, site: Yard, seconds: Size) -> List<Ledger> {
+pub fn Report.history(self, seconds: Size) -> List<Ledger> {
   count = hour / seconds
   List.filled_by(count, at => {
     start = @clock.settled - (count - at) * seconds
-    @clock.ledger(site, @adjusted, start, start + seconds)
+    @clock.ledger(@adjusted, start, start + seconds)
   })
 }
 
 // Like `history`, but as if the yard had never stood.
-pub fn Report.running_history(self, site: Yard, seconds: Size) -> List<Ledger> {
+pub fn Report.running_history(self, seconds: Size) -> List<Ledger> {
   count = hour / seconds
   List.filled_by(count, at => {
     start = @adjusted.settled - (count - at) * seconds
-    Ledger.new(site, @adjusted, start, start + seconds)
+    Ledger.new(@adjusted, start, start + seconds)
   })
 }
 

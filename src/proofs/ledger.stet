@@ -1,0 +1,210 @@
+// Why totals of balanced flows balance, and why what goes around cancels out of production.
+part of ledger
+
+spec fn carried(all: Loads, row: Int, start: Int, end: Int) -> Int {
+  range_list(start, end).sum(second => all.rate(row, second))
+}
+
+spec fn tally_of(all: Loads, site: Yard, at: Int, start: Int, end: Int) -> Tally {
+  belt = site.belts.get(at) else return Tally { from: 0, to: 0, loaded: 0, delivered: 0 }
+  Tally {
+    from: belt.from,
+    to: belt.to,
+    loaded: carried(all, at, start, end),
+    delivered: carried(all, at, start - belt.travel_seconds, end - belt.travel_seconds),
+  }
+}
+
+// The books of the first so many belts.
+spec fn books_of(all: Loads, site: Yard, count: Int, start: Int, end: Int) -> Books {
+  Books { tallies: range_list(0, count).map(at => tally_of(all, site, at, start, end)) }
+}
+
+proof fn one_more_second(
+  all: Loads,
+  site: Yard,
+  kinds: [Kind],
+  count: Int,
+  place: Int,
+  start: Int,
+  end: Int,
+) {
+  require 0 <= count <= site.belts.size, start <= end, kinds == site.places.map(each => each.kind)
+
+  spec before = books_of(all, site, count, start, end).tallies
+  spec after = books_of(all, site, count, start, end + 1).tallies
+  claim surplus(after, place) - surplus(before, place)
+    == range_list(0, count).sum(at => all.gain(site, :timed, at, place, end))
+  claim sent_to(after, kinds, :product) - sent_to(before, kinds, :product)
+    == range_list(0, count)
+      .sum(at => if loads.ends_at_product(site, at) { all.rate(at, end) } else { 0 })
+
+  if count > 0 {
+    one_more_second(all, site, kinds, count - 1, place, start, end)
+    prove before
+      == books_of(all, site, count - 1, start, end).tallies
+        + [tally_of(all, site, count - 1, start, end)]
+    prove after
+      == books_of(all, site, count - 1, start, end + 1).tallies
+        + [tally_of(all, site, count - 1, start, end + 1)]
+  }
+}
+
+proof fn seconds_add_up(
+  all: Loads,
+  site: Yard,
+  kinds: [Kind],
+  seconds: Int,
+  place: Int,
+  start: Int,
+  end: Int,
+) {
+  require all.balances(site, :timed, seconds), 0 <= start <= end <= seconds
+  require kinds == site.places.map(each => each.kind)
+  decreases end - start
+
+  spec tallies = books_of(all, site, site.belts.size, start, end).tallies
+  claim if kinds.get(place) == :junction { surplus(tallies, place) == 0 }
+  claim sent_to(tallies, kinds, :product) == carried(all, site.belts.size, start, end)
+
+  if end > start {
+    seconds_add_up(all, site, kinds, seconds, place, start, end - 1)
+    one_more_second(all, site, kinds, site.belts.size, place, start, end - 1)
+  } else {
+    prove every tally in tallies { tally.loaded == 0 and tally.delivered == 0 }
+  }
+}
+
+proof fn known_rates_add_up(all: Loads, row: Int, rates: [Int?], start: Int, end: Int) {
+  require all.fills_in(row, rates)
+  decreases max(end - start, 0)
+  claim if 0 <= start <= end <= rates.size
+      and (every rate in rates[start..end] { rate is not none }) {
+    rates[start..end].sum(rate => rate else 0) == carried(all, row, start, end)
+  }
+
+  if end > start { known_rates_add_up(all, row, rates, start, end - 1) }
+}
+
+proof fn known_sides_agree(entries: [Entry], tallies: [Tally], place: Int) {
+  require agree(entries, tallies)
+  claim if is_known_at(entries, place) {
+    delivered_to(entries, place) - loaded_at(entries, place) == surplus(tallies, place)
+  }
+
+  if entries.size > 0 {
+    known_sides_agree(entries[..entries.size - 1], tallies[..tallies.size - 1], place)
+  }
+}
+
+proof fn known_products_agree(entries: [Entry], tallies: [Tally], kinds: [Kind]) {
+  require agree(entries, tallies)
+  claim if (every entry in entries {
+    kinds.get(entry.to) != :product or entry.loaded is not none
+  }) {
+    entries.sum(entry => if kinds.get(entry.to) == :product { entry.loaded else 0 } else { 0 })
+      == sent_to(tallies, kinds, :product)
+  }
+
+  if entries.size > 0 {
+    known_products_agree(entries[..entries.size - 1], tallies[..tallies.size - 1], kinds)
+  }
+}
+
+proof fn totals_balance(
+  adjusted: Flows,
+  start: Int,
+  end: Int,
+  entries: [Entry],
+  kinds: [Kind],
+  products: Int?,
+) {
+  spec site = adjusted.site
+
+  require start <= end <= adjusted.products.size, kinds == site.places.map(place => place.kind)
+  require entries.size == site.belts.size
+  require every at, belt in site.belts {
+    entry = entries[at]
+    travel = belt.travel_seconds
+    entry.from == belt.from
+      and entry.to == belt.to
+      and (entry.loaded is none or is_total(entry.loaded, adjusted.loaded[at], start, end))
+      and (entry.delivered is none
+        or is_total(entry.delivered, adjusted.loaded[at], start - travel, end - travel))
+  }
+
+  require products is none or is_total(products, adjusted.products, start, end)
+
+  spec holds = (any books: Books { books.fill_in(entries, kinds, products) })
+    and every place, kind in kinds { kind is not :junction or balances_at(entries, place) }
+  claim holds
+
+  prove every all: Loads {
+    if flows.is_part_of(all, site, adjusted.loaded, adjusted.products) { holds }
+  } by {
+    // Nothing is known of a time that starts before the first second, so any books will do for it.
+    (first, last) = (max(start, 0), max(end, 0))
+    books = books_of(all, site, site.belts.size, first, last)
+    prove every at, entry in entries {
+      (entry.loaded is none or entry.loaded == books.tallies[at].loaded)
+        and (entry.delivered is none or entry.delivered == books.tallies[at].delivered)
+    } by {
+      travel = site.belts[at].travel_seconds
+      known_rates_add_up(all, at, adjusted.loaded[at], start, end)
+      known_rates_add_up(all, at, adjusted.loaded[at], start - travel, end - travel)
+    }
+
+    prove agree(entries, books.tallies)
+    prove every place, kind in kinds {
+      kind is not :junction or (surplus(books.tallies, place) == 0 and balances_at(entries, place))
+    } by {
+      seconds_add_up(all, site, kinds, adjusted.products.size, place, first, last)
+      known_sides_agree(entries, books.tallies, place)
+    }
+
+    seconds_add_up(all, site, kinds, adjusted.products.size, 0, first, last)
+    known_rates_add_up(all, site.belts.size, adjusted.products, start, end)
+    prove books.fill_in(entries, kinds, products)
+  }
+}
+
+// What the junctions among the first `count` places took in, less what they gave out.
+spec fn kept(tallies: [Tally], kinds: [Kind], count: Int) -> Int {
+  tallies.sum(tally => {
+    arrives = tally.to < count and kinds.get(tally.to) == :junction
+    leaves = tally.from < count and kinds.get(tally.from) == :junction
+    (if arrives { tally.delivered } else { 0 }) - (if leaves { tally.loaded } else { 0 })
+  })
+}
+
+proof fn junctions_keep_nothing(books: Books, kinds: [Kind], count: Int) {
+  require books.balance(kinds), 0 <= count <= kinds.size
+  claim kept(books.tallies, kinds, count) == 0
+
+  if count > 0 {
+    junctions_keep_nothing(books, kinds, count - 1)
+    one_more_place(books.tallies, kinds, count - 1)
+  }
+}
+
+proof fn one_more_place(tallies: [Tally], kinds: [Kind], place: Int) {
+  claim kept(tallies, kinds, place + 1) - kept(tallies, kinds, place)
+    == if kinds.get(place) == :junction { surplus(tallies, place) } else { 0 }
+
+  if tallies.size > 0 { one_more_place(tallies[..tallies.size - 1], kinds, place) }
+}
+
+proof fn every_belt_has_two_ends(tallies: [Tally], kinds: [Kind]) {
+  require every tally in tallies {
+    kinds.get(tally.from) is some(:feed | :junction)
+      and kinds.get(tally.to) is some(:junction | :product | :waste)
+  }
+
+  claim fed(tallies, kinds)
+    == sent_to(tallies, kinds, :product)
+      + sent_to(tallies, kinds, :waste)
+      + built_up(tallies, kinds)
+      + kept(tallies, kinds, kinds.size)
+
+  if tallies.size > 0 { every_belt_has_two_ends(tallies[..tallies.size - 1], kinds) }
+}
