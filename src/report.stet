@@ -6,7 +6,7 @@ import ./ledger { Ledger }
 import ./network { Weighing }
 import ./scale_log { Reading, ScaleLog }
 import ./stops { Stops }
-import ./yard { Yard }
+import ./yard { Belt, Yard }
 
 const periods = 6
 const hour = periods * period_seconds
@@ -68,18 +68,107 @@ fn Trust.variance(self, belt: Size, second: Int) -> F64? {
 }
 
 fn Trust.weighing(self, belt: Size, second: Int, rate: Int?) -> Weighing? {
+  // A belt counts as unweighed while its scale is set aside.
+  claim if result is some(weighing) { @is_in_use(belt, second) and rate == weighing.flow }
+
   Weighing { flow: try rate, variance: try @variance(belt, second) }
 }
 
+fn Trust.has_say(self, belt: Size, second: Int) -> Bool {
+  claim if result { @is_in_use(belt, second) }
+
+  @variance(belt, second) is not none
+}
+
+// Whether a second is in a period in which a belt's scale wasn't set aside.
+spec fn Trust.is_in_use(self, belt: Size, second: Int) -> Bool {
+  any period, found in @findings {
+    (period == 0 or (@period_ends.get(period - 1) is some(before) and before < second))
+      and second <= (@period_ends.get(period) else second)
+      and found.get(belt) is some(some(finding))
+      and not finding.condition.is_set_aside()
+  }
+}
+
+// The stops are found again, since the scales that have been set aside have no say in the figures.
+fn Trust.stops(self, site: Yard, log: ScaleLog, last: Int) -> Stops {
+  claim before stops.changes_between(_, heeded, _, _) {
+    heeded.has_only(site, (belt, second) => @is_in_use(belt, second))
+  }
+
+  stops.find(site, log, last, hour, (belt, second) => @has_say(belt, second))
+}
+
 pub fn Report.new(site: Yard, log: ScaleLog, last: Int) -> Report {
+  // The figures come from a log that has nothing of a scale while it was set aside, going by the
+  // same findings that the foreman is shown.
+  claim any Figures.new(_, heeded, trust, _, _) returned figures {
+    heeded.has_only(site, (belt, second) => trust.is_in_use(belt, second))
+      and identical(result.adjusted, figures.adjusted)
+      and identical(result.current, figures.current)
+      and trust.is_shown_by(site, result.scales)
+  }
+
+  trust = Trust.new(site, log, last)
+  standing = trust.stops(site, log, last)
+  from = standing.runs(last, hour)[0].start - site.timeout_seconds
+  heeded = log.excerpt(site, from, last, (belt, second) => trust.has_say(belt, second))
+  figures = Figures.new(site, heeded, trust, standing, last)
+  settled_at = last - hour + figures.clock.settled
+  scales = trust.scale_reports(site, log, last, figures)
+  Figures { current, adjusted, jumps: steps, clock } = take figures
+  Report { current, settled_at, scales, adjusted, jumps: steps, clock }
+}
+
+// Whether every scale has a report, with what was found of it in each period.
+spec fn Trust.is_shown_by(self, site: Yard, scales: [ScaleReport]) -> Bool {
+  every at, belt in site.belts {
+    belt.scale is none or any shown in scales { @is_report_of(shown, at, belt) }
+  }
+}
+
+spec fn Trust.is_report_of(self, shown: ScaleReport, at: Int, belt: Belt) -> Bool {
+  shown.belt == at
+    and belt.scale?.name == shown.name
+    and shown.history == @findings.filter_map(period => (period.get(at) else none)?.condition)
+}
+
+fn Trust.scale_reports(
+  self,
+  site: Yard,
+  log: ScaleLog,
+  last: Int,
+  figures: Figures,
+) -> List<ScaleReport> {
+  claim @is_shown_by(site, result)
+
+  (current, settled) = (figures.current, figures.clock.settled)
+  var scales = List<ScaleReport>()
+  for at, belt in site.belts {
+    invariant every done in 0..at {
+      site.belts[done].scale is none
+        or any shown in scales { @is_report_of(shown, done, site.belts[done]) }
+    }
+
+    scale = belt.scale else continue
+    rates = log.rates(scale.name, last + 1 - hour, last, site.timeout_seconds)
+    scales.push(ScaleReport {
+      belt: at,
+      name: scale.name,
+      reading: current.tons_per_hour(ledger.total(rates, settled - current.seconds, settled)),
+      history: @findings.filter_map(period => period[at]?.condition),
+    })
+  }
+
+  scales
+}
+
+// All of a report that's worked out by balancing.
+data Figures { current: Ledger, adjusted: Flows, jumps: Jumps, clock: ClockHour }
+
+fn Figures.new(site: Yard, log: ScaleLog, trust: Trust, standing: Stops, last: Int) -> Figures {
   first = last + 1 - hour
   timeout = site.timeout_seconds
-  trust = Trust.new(site, log, last)
-
-  // The stops are found again, since the scales that have been set aside have no say in the
-  // figures.
-  standing =
-    stops.find(site, log, last, hour, (belt, second) => trust.variance(belt, second) is not none)
   running = standing.runs(last, hour).flat_map(run => run.seconds())
   weighings = List.filled_by(site.belts.size, belt => {
     scale = site.belts[belt].scale else return List<Weighing?>.filled(hour, none)
@@ -114,27 +203,7 @@ pub fn Report.new(site: Yard, log: ScaleLog, last: Int) -> Report {
 
   clock = ClockHour { run_by, is_weighed, settled: settled_seconds(run_by, adjusted) }
   current = best_known(seconds => clock.ledger(adjusted, clock.settled - seconds, clock.settled))
-  var scales = List<ScaleReport>()
-  for at, belt in site.belts {
-    scale = belt.scale else continue
-    amount = ledger.total(readings[at], clock.settled - current.seconds, clock.settled)
-    history = trust.findings.filter_map(period => period[at]?.condition)
-    scales.push(ScaleReport {
-      belt: at,
-      name: scale.name,
-      reading: current.tons_per_hour(amount),
-      history,
-    })
-  }
-
-  Report {
-    current,
-    settled_at: first + clock.settled - 1,
-    scales,
-    adjusted,
-    jumps: Jumps { belts: steps },
-    clock,
-  }
+  Figures { current, adjusted, jumps: Jumps { belts: steps }, clock }
 }
 
 // What stands on a belt may not be known until it has moved on to a scale. A whole minute of

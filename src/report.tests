@@ -144,3 +144,34 @@ test "a gap in the log doesn't let a dead scale back into the figures" {
     expect scale.condition().needs_attention() == (scale.name == "S2")
   }
 }
+
+// The hour's flows, if S2 is set aside for just one period. In that, it reads so many times too
+// high, and its last reading has a gain of its own.
+fn flows_around_fault(second: Int, period: Size, gain: F64, last_gain: F64) -> Flows {
+  end = second - (periods - 1 - period) * period_seconds
+  made = report_of(true_rates(0.3), second, (scale, at, tons) => {
+    if scale != "S2" or not (end - period_seconds < at <= end) { return tons }
+    tons * if at > end - 10 { last_gain } else { gain }
+  })
+
+  expect every at, found in made.scales[1].history { found.is_set_aside() == (at == period) }
+  made.adjusted
+}
+
+test "what a scale logs while it's set aside has no say in any second of the hour" {
+  (second, period) = (last - each(0, 5), each(3, 4, 5))
+  is_same =
+    flows_around_fault(second, period, 1.3, 1.3) == flows_around_fault(second, period, 1.6, 1.3)
+  expect is_same
+}
+
+// It's also one of the 61 readings that the next period is judged by, which sets the scale's
+// weight.
+test "its last such reading isn't joined to its next" {
+  rates = [1.3, 1.6].map(last_gain => flows_around_fault(last - 5, 4, 1.3, last_gain).loaded[2])
+  for second in hour - 2 * period_seconds..hour {
+    expect rates[0][second] is some(one)
+      and rates[1][second] is some(other)
+      and (one - other).abs() < 100
+  }
+}

@@ -1,5 +1,6 @@
 // The belt scales' log, whose lines look like `2027-01-08 06:00:10,S1,203.4`.
 import time
+import ./yard { Yard }
 
 // A flow, in kilograms per hour. An empty belt can read a little below zero, and the largest belts
 // ever built carry 40,000 t/h. Anything beyond is a scale's error code.
@@ -99,6 +100,38 @@ pub fn ScaleLog.between(self, scale: Str, from: Int, to: Int) -> [Reading] {
   all[
     all.partition_point(each => each.second < from)..all.partition_point(each => each.second < to)
   ]
+}
+
+// Those readings of the yard's scales from `from` to `last` that have a say. `has_say` is given a
+// belt and the second of one of its scale's readings.
+pub fn ScaleLog.excerpt(
+  self,
+  site: Yard,
+  from: Int,
+  last: Int,
+  has_say: fn(Size, Int) -> Bool,
+) -> ScaleLog {
+  claim result.has_only(site, has_say)
+
+  var heeded = ScaleLog.new()
+  for at, belt in site.belts {
+    invariant heeded.has_only(site, has_say)
+
+    scale = belt.scale else continue
+    heeded.readings[scale.name] =
+      @between(scale.name, from, last + 1).filter(reading => has_say(at, reading.second))
+  }
+
+  heeded
+}
+
+// Whether every reading was logged by a scale that had a say then.
+pub spec fn ScaleLog.has_only(self, site: Yard, has_say: fn(Size, Int) -> Bool) -> Bool {
+  every name, readings in @readings {
+    any at, belt in site.belts {
+      belt.scale?.name == name and every reading in readings { has_say(at, reading.second) }
+    }
+  }
 }
 
 // A scale's rate in each second from `from` to `last`, going by what was logged by then. Readings

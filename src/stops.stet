@@ -36,17 +36,22 @@ pub fn find(
   count: Size,
   has_say: fn(Size, Int) -> Bool,
 ) -> Stops {
+  // A reading that has no say is never looked at.
+  claim before changes_between(_, heeded, _, _) { heeded.has_only(site, has_say) }
+  claim before Stops.consider(_, _, heeded, _, _) { heeded.has_only(site, has_say) }
+
   // Only its beginning shows whether a lull is a stop, however long ago that was.
   margin = 2 * site.timeout_seconds
   var from = last - count - 2 * margin
+
+  // That's judged by a few readings of the scales further back, from one travel time earlier.
+  lead = site.belts.sum(belt => belt.travel_seconds) + 4 * site.timeout_seconds
   loop {
-    changes = changes_between(site, log, from, last, has_say)
+    heeded = log.excerpt(site, from - lead, last, has_say)
+    changes = changes_between(site, heeded, from, last)
     lulls = find_lulls(site, changes, last)
     var stops = Stops { spans: [] }
-    for lull in lulls {
-      // Looking back, the log goes on after `last`.
-      stops.consider(site, log, changes, lull, (belt, at) => at <= last and has_say(belt, at))
-    }
+    for lull in lulls { stops.consider(site, heeded, changes, lull) }
 
     needed = stops.runs(last, count)[0].start
     earliest = min(needed, lulls.first_where(lull => lull.end >= needed)?.start else needed)
@@ -67,27 +72,14 @@ fn Change.scale(self, site: Yard) -> Str {
 }
 
 // Every scale's changes, in order of time.
-fn changes_between(
-  site: Yard,
-  log: ScaleLog,
-  from: Int,
-  last: Int,
-  has_say: fn(Size, Int) -> Bool,
-) -> List<Change> {
+fn changes_between(site: Yard, log: ScaleLog, from: Int, last: Int) -> List<Change> {
   var changes = List<Change>()
   for at, belt in site.belts {
     scale = belt.scale else continue
     readings = log.between(scale.name, from, last + 1)
     var was = Signal.silent, previous = from
     for position, reading in readings {
-      now: Signal = if not has_say(at, reading.second) {
-        :silent
-      } else if F64(reading.rate) > trickle {
-        :loaded
-      } else {
-        :empty
-      }
-
+      now: Signal = if F64(reading.rate) > trickle { :loaded } else { :empty }
       if now != was {
         changes.push(Change { belt: at, previous, second: reading.second, was, now })
       }
@@ -135,14 +127,7 @@ fn find_lulls(site: Yard, changes: [Change], last: Int) -> List<Lull> {
 }
 
 // Adds a lull if it's a stop. Those before it have been considered.
-fn Stops.consider(
-  edit self,
-  site: Yard,
-  log: ScaleLog,
-  changes: [Change],
-  lull: Lull,
-  has_say: fn(Size, Int) -> Bool,
-) {
+fn Stops.consider(edit self, site: Yard, log: ScaleLog, changes: [Change], lull: Lull) {
   falls = together(site, changes, lull.start, :loaded, :empty)
   rises = together(site, changes, lull.end, :empty, :loaded)
   is_stop = if falls.is_empty() {
@@ -153,7 +138,7 @@ fn Stops.consider(
       and not too_soon(site, rises).is_empty()
   } else {
     reach = falls.map(fall => fall.gap()).max() else 0
-    too_soon(site, falls).any(fall => @load_due(site, log, fall, reach, has_say) > clear_load)
+    too_soon(site, falls).any(fall => @load_due(site, log, fall, reach) > clear_load)
   }
 
   if not is_stop { return }
@@ -197,14 +182,7 @@ fn too_soon(site: Yard, changes: [Change]) -> List<Change> {
 // In kg/h, what a scale should have read when it fell, had the belts been moving. That's its
 // earlier load, less whatever fraction the scales before it had lost one travel time earlier.
 // `reach` is the time between readings.
-fn Stops.load_due(
-  self,
-  site: Yard,
-  log: ScaleLog,
-  fall: Change,
-  reach: Size,
-  has_say: fn(Size, Int) -> Bool,
-) -> F64 {
+fn Stops.load_due(self, site: Yard, log: ScaleLog, fall: Change, reach: Size) -> F64 {
   var earlier = 0, due = 0, was_logged = false
   for at, belt in site.belts {
     if at == fall.belt { continue }
@@ -212,7 +190,6 @@ fn Stops.load_due(
     travel = site.travel_from(at)[site.belts[fall.belt].from] else continue
     loaded_at = @runs(fall.second - 1, travel)[0].start
     weighed = @readings(log, scale.name, loaded_at + reach - 1, 4 * reach)
-      .filter(reading => has_say(at, reading.second))
       .map(reading => max(Int(reading.rate), 0))
     if not weighed.is_empty() { was_logged = true }
     earlier += weighed.max() else 0
