@@ -1,6 +1,6 @@
 // What the foreman should look into, in his words.
 import ./inspection { Condition }
-import ./report { Report }
+import ./report { Report, ScaleReport }
 import ./scale_log { Reading, ScaleLog, trickle }
 import ./yard { Yard }
 
@@ -30,28 +30,12 @@ fn discrepancy(reading: Int, expected: Int) -> Text {
 
 // The serious ones come first.
 pub fn about_yard(site: Yard, latest: Report) -> List<Alert> {
-  var found = List<Alert>()
-  for scale in latest.scales {
-    condition = scale.condition()
-    if not condition.needs_attention() or condition is :checked(:suspect(_)) { continue }
-    text = "{scale.name} on {site.belts[scale.belt].name} {describe(condition)}"
-    found.push(Alert { is_serious: condition.is_set_aside(), text })
-  }
+  claim every scale in latest.scales { is_told(result, scale) }
 
-  for is_gross in [true, false] {
-    suspects = latest.scales.filter(scale => scale.condition() == :checked(:suspect(is_gross)))
-    if suspects.is_empty() { continue }
-    names = suspects.map(scale => scale.name).join(" or ")
-    outcome = if is_gross {
-      "far off, so they're set aside"
-    } else {
-      "off, so the figures are a compromise"
-    }
-
-    found.push(Alert { is_serious: is_gross, text: "{names} is {outcome}" })
-  }
-
+  var found = about_scales(site, latest.scales)
   for at, belt in site.belts {
+    invariant every scale in latest.scales { is_told(found, scale) }
+
     if latest.highest_flow(site, at) is some(flow) and flow * 1000.0 < -trickle {
       found.push(Alert {
         is_serious: false,
@@ -61,6 +45,56 @@ pub fn about_yard(site: Yard, latest: Report) -> List<Alert> {
   }
 
   found.sorted_by(alert => not alert.is_serious)
+}
+
+// Whether a scale that's set aside now is named by a serious alert.
+spec fn is_told(found: [Alert], scale: ScaleReport) -> Bool {
+  now = scale.history.last() else return true
+  not now.is_set_aside()
+    or any alert in found { alert.is_serious and alert.text.contains(scale.name) }
+}
+
+fn about_scales(site: Yard, scales: [ScaleReport]) -> List<Alert> {
+  claim every scale in scales { is_told(result, scale) }
+
+  var found = List<Alert>()
+  for at, scale in scales {
+    invariant every done in scales[..at] {
+      done.history.last() == :checked(:suspect(true)) or is_told(found, done)
+    }
+
+    condition = scale.condition()
+    if not condition.needs_attention() or condition is :checked(:suspect(_)) { continue }
+    text = "{scale.name} on {site.belts[scale.belt].name} {describe(condition)}"
+    prove appears_at(text, scale.name, 0)
+    found.push(Alert { is_serious: condition.is_set_aside(), text })
+  }
+
+  if about_suspects(scales, true) is some(alert) { found.push(alert) }
+  if about_suspects(scales, false) is some(alert) { found.push(alert) }
+  found
+}
+
+fn about_suspects(scales: [ScaleReport], is_gross: Bool) -> Alert? {
+  claim every scale in scales {
+    if scale.history.last() == :checked(:suspect(is_gross)) {
+      result is some(alert) and alert.is_serious == is_gross and alert.text.contains(scale.name)
+    }
+  }
+
+  suspects = scales.filter(scale => scale.history.last() == :checked(:suspect(is_gross)))
+  if suspects.is_empty() { return none }
+  names = suspects.map(scale => scale.name)
+  outcome = if is_gross {
+    "far off, so they're set aside"
+  } else {
+    "off, so the figures are a compromise"
+  }
+
+  text = "{names.join(" or ")} is {outcome}"
+  prove every name in names { names.join(" or ").contains(name) }
+  prove every name in names { text.contains(name) }
+  Alert { is_serious: is_gross, text }
 }
 
 pub fn about_log(site: Yard, log: ScaleLog) -> List<Alert> {
