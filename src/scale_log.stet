@@ -40,21 +40,87 @@ pub fn ScaleLog.new() -> ScaleLog { ScaleLog {} }
 // Adds each line that has its line end, and returns how many bytes those take. The rest may be half
 // written, and "20" could be the start of "203.4".
 pub fn ScaleLog.add_lines(edit self, bytes: [u8], now: Moment) -> Size {
+  claim result <= bytes.size and not bytes[result..].has('\n')
+  claim result == 0 or bytes[result - 1] == '\n'
+
+  // No reading is lost, and each new one is what a whole, readable line says.
+  claim every name: Text {
+    every reading: Reading {
+      if (old self).holds(name, reading) {
+        @holds(name, reading)
+      } else if @holds(name, reading) {
+        result > 0
+          and any line in bytes[..result - 1].parts('\n') { says(line, now, name, reading) }
+      }
+    }
+  }
+
   end = bytes.find_last('\n') else return 0
-  for line in bytes[..end].split('\n') { @add_line(line.strip_prefix("\u{feff}") else line, now) }
+  spec lines = bytes[..end].parts('\n')
+  for line in bytes[..end].split('\n') {
+    invariant every later in _rest.remaining() { lines.has(later) }
+    invariant every name: Text {
+      every reading: Reading {
+        if (old self).holds(name, reading) {
+          @holds(name, reading)
+        } else if @holds(name, reading) {
+          any whole in lines { says(whole, now, name, reading) }
+        }
+      }
+    }
+
+    @add_line(line, now)
+  }
+
+  @put_in_order()
+  end + 1
+}
+
+spec fn ScaleLog.holds(self, name: Str, reading: Reading) -> Bool {
+  @readings.get(name) is some(all) and all.has(reading)
+}
+
+spec fn says(line: [u8], now: Moment, name: Str, reading: Reading) -> Bool {
+  line.size <= 1 << 48
+    and parse_entry(line, now) returns entry
+    and entry.scale == name
+    and entry.reading == reading
+}
+
+fn ScaleLog.put_in_order(edit self) {
+  claim every name: Text {
+    every reading: Reading { @holds(name, reading) == (old self).holds(name, reading) }
+  }
+
+  claim every _, readings in @readings {
+    every at in 1..readings.size { readings[at - 1].second <= readings[at].second }
+  }
+
   for _, edit readings in @readings {
     if any at in 1..readings.size { readings[at - 1].second > readings[at].second } {
       readings.sort_by_int(reading => reading.second)
     }
   }
-
-  end + 1
 }
 
 fn ScaleLog.add_line(edit self, line: [u8], now: Moment) {
+  claim every name: Text {
+    every reading: Reading {
+      @holds(name, reading)
+        == ((old self).holds(name, reading)
+          or (not is_ignored(line, @line_count) and says(line, now, name, reading)))
+    }
+  }
+
+  // An unreadable line is counted, to be reported.
+  claim if not is_ignored(line, @line_count) and parse_entry(line, now) fails _ {
+    @skipped is some(skipped)
+      and skipped.count == (old @skipped?.count else 0) + 1
+      and skipped.line_number == @line_count
+  }
+
   @line_count += 1
-  is_heading = @line_count == 1 and not line.any(byte => byte.is_digit())
-  if is_heading or line.trim().is_empty() { return }
+  if is_ignored(line, @line_count) { return }
 
   entry = parse_entry(line, now) catch damage {
     @skipped = Skipped { count: (@skipped?.count else 0) + 1, line_number: @line_count, damage }
@@ -65,19 +131,33 @@ fn ScaleLog.add_line(edit self, line: [u8], now: Moment) {
   @utc_offset = entry.utc_offset
 }
 
+// Whether a line is blank, or is the heading.
+fn is_ignored(line: [u8], line_number: Int) -> Bool {
+  without_byte_order_mark(line).trim().is_empty()
+    or (line_number == 1 and not line.any(byte => byte.is_digit()))
+}
+
+fn without_byte_order_mark(line: [u8]) -> [u8] { line.strip_prefix("\u{feff}") else line }
+
 fn parse_entry(line: [u8], now: Moment) -> Entry {
-  text = line.utf8() else fail Damage.fields
+  text = without_byte_order_mark(line).utf8() else fail Damage.fields
   fields = text.split(',').list()
   [stamp, scale, amount] = fields else fail Damage.fields
+  name = unquoted(scale)
+  if name.is_empty() { fail Damage.fields }
   (moment, utc_offset) = parse_time(unquoted(stamp)) else fail Damage.time
 
   // One such line would otherwise be the end of the log for good.
   if moment > now + clock_slack { fail Damage.future }
   rate = parse_rate(unquoted(amount)) else fail Damage.rate
-  Entry { scale: unquoted(scale), reading: Reading { second: moment.seconds(), rate }, utc_offset }
+  Entry { scale: name, reading: Reading { second: moment.seconds(), rate }, utc_offset }
 }
 
-fn unquoted(field: Str) -> Str { field.trim().trim_chars("\"") }
+// A lone quote is left in, since the field may have been cut short.
+fn unquoted(field: Str) -> Str {
+  trimmed = field.trim()
+  trimmed.strip_prefix("\"")?.strip_suffix("\"") else trimmed
+}
 
 fn parse_time(text: Str) -> (Moment, Duration)? {
   (day, rest) = text.cut(if text.has('T') { 'T' } else { ' ' })

@@ -23,6 +23,8 @@ test "a damaged line is counted, and gives no reading" {
   (line, damage) = each(
     ("1970-01-01 00:00:10,A", Damage.fields),
     ("1970-01-01 00:00:10,A,203,4", Damage.fields),
+    ("1970-01-01 00:00:10,,1", Damage.fields),
+    ("\"1970-01-01 00:00:10\",\"A\",\"20", Damage.rate),
     ("1970-02-30 00:00:10,A,1", Damage.time),
     ("1970-01-01 00:00:10,A,", Damage.rate),
     ("1970-01-01 00:00:10,A,NaN", Damage.rate),
@@ -42,6 +44,12 @@ test "a half-written line waits for its end" {
   expect log == log_of(text)
 }
 
+test "a line that was cut short gives no reading, even if the logger starts again right after it" {
+  line = each("1970-01-01 00:00:10,A,203.4", "\"1970-01-01T00:00:10Z\",\"A\",\"203.4\"")
+  log = log_of("{line.first_bytes(each(1..=line.size))}{line}\n")
+  expect log.end() is none and log.skipped?.count == 1
+}
+
 test "readings are joined, but not across a silence" {
   log = log_of("1970-01-01 00:00:01,A,1\n1970-01-01 00:00:03,A,2\n1970-01-01 00:00:06,A,5\n")
   expect log.rates("A", 0, 8, 2) == [none, 1000, 1500, 2000, none, none, 5000, 5000, 5000]
@@ -59,4 +67,20 @@ test "any bytes can follow the start of a line" (bytes: List<u8>, kept: u8) {
   var log = ScaleLog.new()
   text = concat(["1970-01-01T00:00:01+01:00,A,1".first_bytes(kept), bytes, "\n"])
   expect log.add_lines(text, Moment.epoch()) == text.size
+}
+
+test "whatever a logger writes is read back, however far it had got" (
+  written: List<(u16, Rate)>,
+  cut: u16,
+) {
+  readings = written.map(((second, rate)) => Reading { second, rate })
+  lines = readings.map(each => {
+    "{time.format(Moment.from_seconds(each.second))},A,{(F64(each.rate) / 1000.0).to_fixed(3)}\n"
+  })
+
+  whole = lines.join("")
+  text = whole.first_bytes(Int(cut) % (whole.size + 1))
+  log = log_of(text)
+  expect log.between("A", 0, 1 << 16) == readings[..text.count("\n")].sorted_by(each => each.second)
+  expect log.skipped is none
 }
