@@ -79,6 +79,35 @@ test "with good scales, every flow that's shown is near the truth, and there are
   check_yard(each(0..120))
 }
 
+// The claims say what the flows make known, and this checks that the report passes it all on.
+test "every weighed belt has a figure, and saleable is near the truth whatever is unknown" {
+  var totals_alone = 0
+  for seed in 0..150 {
+    var rng = random.new(seed)
+    site = random_yard(edit rng)
+    truth = true_rates(site, 1500, rng.below(3000))
+    latest =
+      check_good_scales(site, truth, seed, 1).shown?.latest else panic("the log has readings")
+    end = latest.settled_at - simulation.start_second + 1
+    var sold = 0, is_split_known = true
+    for at, belt in site.belts {
+      expect belt.scale is none or latest.flow(at) is not none
+      if not site.is_saleable(belt) { continue }
+      sold += truth[at][end - latest.current.seconds..end].sum()
+      if latest.flow(at) is none { is_split_known = false }
+    }
+
+    expect latest.saleable() is not none or not is_split_known
+    saleable = latest.saleable() else continue
+    seconds = F64(latest.current.seconds)
+    peak = F64(truth.filter_map(rates => rates.max()).max() else 0)
+    expect (1000.0 * saleable - F64(sold) / seconds).abs() <= (0.02 + 5.0 / seconds) * peak
+    if not is_split_known { totals_alone += 1 }
+  }
+
+  expect totals_alone > 0
+}
+
 test "short logs and lone pulses raise no false alerts" { check_yard(each(18, 121, 175, 302)) }
 
 // The scales' noise on empty belts, and a thin stream that fades as it goes around, have both
