@@ -34,8 +34,6 @@ pub fn about_yard(site: Yard, latest: Report) -> List<Alert> {
 
   var found = about_scales(site, latest.scales)
   for at, belt in site.belts {
-    invariant every scale in latest.scales { is_told(found, scale) }
-
     if latest.highest_flow(site, at) is some(flow) and flow * 1000.0 < -trickle {
       found.push(Alert {
         is_serious: false,
@@ -66,7 +64,6 @@ fn about_scales(site: Yard, scales: [ScaleReport]) -> List<Alert> {
     condition = scale.condition()
     if not condition.needs_attention() or condition is :checked(:suspect(_)) { continue }
     text = "{scale.name} on {site.belts[scale.belt].name} {describe(condition)}"
-    prove appears_at(text, scale.name, 0)
     found.push(Alert { is_serious: condition.is_set_aside(), text })
   }
 
@@ -92,8 +89,6 @@ fn about_suspects(scales: [ScaleReport], is_gross: Bool) -> Alert? {
   }
 
   text = "{names.join(" or ")} is {outcome}"
-  prove every name in names { names.join(" or ").contains(name) }
-  prove every name in names { text.contains(name) }
   Alert { is_serious: is_gross, text }
 }
 

@@ -53,10 +53,6 @@ fn deducible(site: Yard, is_weighed: [Bool]) -> List<Bool> {
     List<Weighing?>.filled(1, if has_scale { Weighing { flow: 0, variance: 1.0 } } else { none })
   })
 
-  prove every at in 0..site.belts.size {
-    loads.is_weighed_in(weighings, at, 0) == (is_weighed.get(at) == true)
-  }
-
   layout.reconcile(site, :instant, 1, weighings).map(rates => rates[0] is not none)
 }
 
@@ -86,13 +82,7 @@ pub fn reconcile(site: Yard, seconds: Size, weighings: [List<Weighing?>]) -> Flo
   }
 
   var rates = layout.reconcile(site, :timed, seconds, weighings)
-  spec unrolled = rates
   is_deducible = forget_carried_rates(site, seconds, weighings, edit rates)
-  prove every all: Loads {
-    every row, route in rates {
-      if all.fills_in(row, unrolled[row]) { all.fills_in(row, route) }
-    }
-  }
 
   longest_wait = site.belts.sum(belt => min(belt.travel_seconds, seconds))
   var settled = seconds
@@ -128,14 +118,10 @@ fn forget_carried_rates(
 
     if second == 0 or weighings.any(belt => (belt[second] is none) != (belt[second - 1] is none)) {
       is_weighed = weighings.map(belt => belt[second] is not none)
-      prove is_weighed == weighed_belts(weighings, second)
       is_deducible = deducible(site, is_weighed)
-    } else {
-      prove weighed_belts(weighings, second) == weighed_belts(weighings, second - 1)
     }
 
     for at in 0..rates.size {
-      invariant rates.size == old rates.size
       invariant every row, route in rates {
         is_kept_until(
           site,

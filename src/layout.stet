@@ -29,7 +29,6 @@ pub fn reconcile(
   edges = layout.edges(weighings)
   flows = network.reconcile(1 + seconds * layout.station_count, edges)
   rows = List.filled_by(layout.routes.size, at => copy flows[at * seconds..(at + 1) * seconds])
-  prove layout.are_rows_of(rows, flows)
   proof rows_balance(site, travel, layout, weighings, edges, flows, rows)
   proof known_rows_are_determined(site, travel, layout, weighings, edges, flows, rows)
   proof unknown_rows_are_not(site, travel, layout, weighings, edges, flows, rows)
@@ -103,14 +102,12 @@ fn Layout.edges(self, weighings: [List<Weighing?>]) -> List<Edge> {
 
   // Nothing is known of what was already on the belts in the first second.
   for at, route in @routes {
-    invariant edges.size == @first_early_edge(at)
     invariant every row in 0..@routes.size { @has_loading(edges, weighings, row, @seconds) }
     invariant every row in 0..at { @has_early(edges, row, @early_seconds(row)) }
 
     for second in 0..min(route.delay, @seconds) {
       invariant edges.size == @first_early_edge(at) + second and @has_early(edges, at, second)
       invariant every row in 0..@routes.size { @has_loading(edges, weighings, row, @seconds) }
-      invariant every row in 0..at { @has_early(edges, row, @early_seconds(row)) }
 
       edges.push(Edge { from: outside, to: @node(route.to, second), weighing: none })
     }

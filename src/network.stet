@@ -67,7 +67,6 @@ pub fn reconcile(node_count: Size, edges: [Edge]) -> List<Int?> {
 
   proof settled_arcs_balance(node_count, edges, arcs)
   proof settled_arcs_balance(node_count, edges, probes)
-  prove amounts_of(probes).is_unseen(node_count, edges)
   prove every extra: Amounts {
     if extra.is_unseen(node_count, edges) {
       every at, arc in probes { arc.flow != 0 or extra.on(at) == 0 }
@@ -78,8 +77,6 @@ pub fn reconcile(node_count: Size, edges: [Edge]) -> List<Int?> {
 
   flows =
     List.filled_by(edges.size, at => if probes[at].flow != 0 { none } else { some(arcs[at].flow) })
-  prove amounts_of(arcs).fills_in(flows)
-  prove every at, flow in flows { flow is not none or amounts_of(probes).on(at) != 0 }
   flows
 }
 

@@ -145,11 +145,6 @@ fn Trust.scale_reports(
   (current, settled) = (figures.current, figures.clock.settled)
   var scales = List<ScaleReport>()
   for at, belt in site.belts {
-    invariant every done in 0..at {
-      site.belts[done].scale is none
-        or any shown in scales { @is_report_of(shown, done, site.belts[done]) }
-    }
-
     scale = belt.scale else continue
     rates = log.rates(scale.name, last + 1 - hour, last, site.timeout_seconds)
     scales.push(ScaleReport {

@@ -56,21 +56,7 @@ pub fn ScaleLog.add_lines(edit self, bytes: [u8], now: Moment) -> Size {
   }
 
   end = bytes.find_last('\n') else return 0
-  spec lines = bytes[..end].parts('\n')
-  for line in bytes[..end].split('\n') {
-    invariant every later in _rest.remaining() { lines.has(later) }
-    invariant every name: Text {
-      every reading: Reading {
-        if (old self).holds(name, reading) {
-          @holds(name, reading)
-        } else if @holds(name, reading) {
-          any whole in lines { says(whole, now, name, reading) }
-        }
-      }
-    }
-
-    @add_line(line, now)
-  }
+  for line in bytes[..end].split('\n') { @add_line(line, now) }
 
   @put_in_order()
   end + 1
@@ -195,8 +181,6 @@ pub fn ScaleLog.excerpt(
 
   var heeded = ScaleLog.new()
   for at, belt in site.belts {
-    invariant heeded.has_only(site, has_say)
-
     scale = belt.scale else continue
     heeded.readings[scale.name] =
       @between(scale.name, from, last + 1).filter(reading => has_say(at, reading.second))

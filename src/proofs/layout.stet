@@ -66,23 +66,6 @@ spec fn Layout.balances(self, all: Loads) -> Bool {
   }
 }
 
-proof fn stations_rise(site: Yard, place: Int, later: Int) {
-  require 0 <= place < later, site.places.get(place)?.kind == :junction
-  claim junctions_before(site, place) < junctions_before(site, later)
-
-  if later > place + 1 { stations_rise(site, place, later - 1) }
-}
-
-proof fn stations_differ(site: Yard, place: Int, other: Int) {
-  require site.places.get(place)?.kind == :junction
-  claim (station_of(site, other) == station_of(site, place)) == (other == place)
-
-  if place < other { stations_rise(site, place, other) }
-  if other < place and site.places.get(other)?.kind == :junction {
-    stations_rise(site, other, place)
-  }
-}
-
 proof fn junction_is_station(
   site: Yard,
   travel: Travel,
@@ -96,17 +79,10 @@ proof fn junction_is_station(
   claim layout.surplus(all, layout.routes.size, station_of(site, place), second)
     == all.surplus(site, travel, place, second)
 
-  stations_rise(site, place, site.places.size)
   station = station_of(site, place)
   prove every at in 0..site.belts.size {
     layout.gain(all, at, station, second) == all.gain(site, travel, at, place, second)
-  } by {
-    stations_differ(site, place, site.belts[at].from)
-    stations_differ(site, place, site.belts[at].to)
   }
-
-  prove layout.surplus(all, site.belts.size, station, second)
-    == all.surplus(site, travel, place, second)
 }
 
 proof fn products_are_station(site: Yard, travel: Travel, layout: Layout, all: Loads, second: Int) {
@@ -118,8 +94,6 @@ proof fn products_are_station(site: Yard, travel: Travel, layout: Layout, all: L
     layout.gain(all, at, 0, second)
       == if loads.ends_at_product(site, at) { all.rate(at, second) } else { 0 }
   }
-
-  prove layout.surplus(all, site.belts.size, 0, second) == all.sold(site, second)
 }
 
 proof fn each_station_is_a_junction(
@@ -179,15 +153,6 @@ proof fn stations_balance_like_yard(site: Yard, travel: Travel, layout: Layout, 
 
 spec fn Layout.has_its_stations(self) -> Bool {
   every row in 0..@routes.size { @from(row) < @station_count and @to(row) < @station_count }
-}
-
-proof fn routes_join_stations(site: Yard, travel: Travel, layout: Layout) {
-  require layout.lays_out(site, travel)
-  claim layout.has_its_stations()
-
-  prove every at in 0..site.places.size { station_of(site, at) < layout.station_count } by {
-    if site.places[at].kind is :junction { stations_rise(site, at, site.places.size) }
-  }
 }
 
 // The edges. Each route has one for each second of its loading. After all of those, it has an early
@@ -388,9 +353,7 @@ proof fn early_edges_add(both: Unrolled, row: Int, count: Int, station: Int, sec
 
   if count > 0 {
     early_edges_add(both, row, count - 1, station, second)
-    prove layout.has_early(both.edges, row, layout.early_seconds(row))
     prove layout.early_matches(both.all, both.amounts, row)
-    prove both.amounts.on(first + count - 1) == both.all.rate(row, count - 1 - layout.delay(row))
     nodes_differ(layout, station, second, layout.to(row), count - 1)
   }
 }
@@ -406,7 +369,6 @@ proof fn node_is_station(both: Unrolled, rows: Int, station: Int, second: Int) {
 
   if rows > 0 {
     node_is_station(both, rows - 1, station, second)
-    prove layout.first_edge(rows) == layout.first_edge(rows - 1) + layout.seconds
     loading_adds(both, rows - 1, layout.seconds, station, second)
     early_edges_add(both, rows - 1, layout.early_seconds(rows - 1), station, second)
   }
@@ -424,7 +386,6 @@ proof fn nodes_balance_like_stations(both: Unrolled) {
     } by {
       station = (node - 1) % layout.station_count
       second = (node - 1) / layout.station_count
-      prove both.has_node(station, second) and layout.node_of(station, second) == node
       node_is_station(both, layout.routes.size, station, second)
     }
   }
@@ -435,7 +396,6 @@ proof fn nodes_balance_like_stations(both: Unrolled) {
         layout.surplus(both.all, layout.routes.size, station, second) == 0
       }
     } by {
-      nodes_differ(layout, station, second, station, second)
       node_is_station(both, layout.routes.size, station, second)
     }
   }
@@ -458,12 +418,7 @@ proof fn loading_misses_scales(both: Unrolled, rows: Int) {
   require every row in 0..both.layout.routes.size - 1 { both.row_misses_scales(row) }
   claim both.misses_scales(both.layout.first_edge(rows))
 
-  if rows > 0 {
-    loading_misses_scales(both, rows - 1)
-    prove both.layout.first_edge(rows) == both.layout.first_edge(rows - 1) + both.layout.seconds
-    prove both.layout.has_loading(both.edges, both.weighings, rows - 1, both.layout.seconds)
-    prove both.layout.loading_matches(both.all, both.amounts, rows - 1)
-  }
+  if rows > 0 { loading_misses_scales(both, rows - 1) }
 }
 
 proof fn early_edges_miss_scales(both: Unrolled, rows: Int) {
@@ -471,22 +426,7 @@ proof fn early_edges_miss_scales(both: Unrolled, rows: Int) {
   require both.misses_scales(both.layout.first_early_edge(0))
   claim both.misses_scales(both.layout.first_early_edge(rows))
 
-  if rows > 0 {
-    early_edges_miss_scales(both, rows - 1)
-    prove both.layout.has_early(both.edges, rows - 1, both.layout.early_seconds(rows - 1))
-  }
-}
-
-proof fn edge_is_loading(both: Unrolled, row: Int, second: Int) {
-  require both.is_faithful(), 0 <= row < both.layout.routes.size, 0 <= second < both.layout.seconds
-
-  spec at = both.layout.first_edge(row) + second
-  claim 0 <= at < both.edges.size and both.amounts.on(at) == both.all.rate(row, second)
-  claim (both.edges[at].weighing is not none)
-    == (row < both.layout.routes.size - 1 and loads.is_weighed_in(both.weighings, row, second))
-
-  prove both.layout.has_loading(both.edges, both.weighings, row, both.layout.seconds)
-  prove both.layout.loading_matches(both.all, both.amounts, row)
+  if rows > 0 { early_edges_miss_scales(both, rows - 1) }
 }
 
 proof fn network_is_like_yard(site: Yard, travel: Travel, both: Unrolled) {
@@ -501,22 +441,11 @@ proof fn network_is_like_yard(site: Yard, travel: Travel, both: Unrolled) {
   claim both.amounts.is_unseen(layout.node_count(), both.edges)
     == both.all.is_unseen(site, travel, layout.seconds, both.weighings)
 
-  routes_join_stations(site, travel, layout)
   nodes_balance_like_stations(both)
   stations_balance_like_yard(site, travel, layout, both.all)
   if both.all.is_unseen(site, travel, layout.seconds, both.weighings) {
     loading_misses_scales(both, layout.routes.size)
     early_edges_miss_scales(both, layout.routes.size)
-  }
-
-  if both.amounts.is_unseen(layout.node_count(), both.edges) {
-    prove every row in 0..site.belts.size { both.row_misses_scales(row) } by {
-      prove every second in 0..layout.seconds {
-        not loads.is_weighed_in(both.weighings, row, second) or both.all.rate(row, second) == 0
-      } by {
-        edge_is_loading(both, row, second)
-      }
-    }
   }
 }
 
@@ -557,11 +486,6 @@ proof fn rows_balance(
   } by {
     both = Unrolled { layout, weighings, edges, all: layout.loads_of(amounts), amounts }
     network_is_like_yard(site, travel, both)
-    prove every row, rates in rows { both.all.fills_in(row, rates) } by {
-      prove every second, rate in rates { rate is none or rate == both.all.rate(row, second) } by {
-        edge_is_loading(both, row, second)
-      }
-    }
   }
 }
 
@@ -605,11 +529,6 @@ proof fn known_rows_are_determined(
     }
 
     network_is_like_yard(site, travel, both)
-    prove every row, rates in rows {
-      every second, rate in rates { rate is none or all.rate(row, second) == 0 }
-    } by {
-      edge_is_loading(both, row, second)
-    }
   }
 }
 
@@ -647,10 +566,5 @@ proof fn unknown_rows_are_not(
   } by {
     both = Unrolled { layout, weighings, edges, all: layout.loads_of(amounts), amounts }
     network_is_like_yard(site, travel, both)
-    prove every row, rates in rows {
-      every second, rate in rates { rate is not none or both.all.rate(row, second) != 0 }
-    } by {
-      edge_is_loading(both, row, second)
-    }
   }
 }

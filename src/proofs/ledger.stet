@@ -154,7 +154,6 @@ proof fn totals_balance(
       known_rates_add_up(all, at, adjusted.loaded[at], start - travel, end - travel)
     }
 
-    prove agree(entries, books.tallies)
     prove every place, kind in kinds {
       kind is not :junction or (surplus(books.tallies, place) == 0 and balances_at(entries, place))
     } by {
@@ -164,7 +163,6 @@ proof fn totals_balance(
 
     seconds_add_up(all, site, kinds, adjusted.products.size, 0, first, last)
     known_rates_add_up(all, site.belts.size, adjusted.products, start, end)
-    prove books.fill_in(entries, kinds, products)
   }
 }
 

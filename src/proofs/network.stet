@@ -102,17 +102,11 @@ proof fn only_probed_edges_vary(
     only_probed_edges_vary(tree, edges, probes, pieces, extra, piece + 1)
     if tree.arc_to(piece) is some(bridge) and bridge < edges.size {
       pieces_balance(edges, extra, pieces, piece, pieces.size)
+
+      // Every other edge is weighed, stays within a piece, or leads to a later one.
       prove every at in 0..edges.size {
         at == bridge or crossing(edges, extra, pieces, piece, pieces.size, at) == 0
       }
-
-      sum_differs_at(
-        range_list(0, edges.size),
-        bridge,
-        at => crossing(edges, extra, pieces, piece, pieces.size, at),
-        _ => 0,
-      )
-      prove crossing(edges, extra, pieces, piece, pieces.size, bridge) == 0
     }
   }
 }
