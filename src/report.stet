@@ -109,6 +109,11 @@ pub fn Report.new(site: Yard, log: ScaleLog, last: Int) -> Report {
       and trust.is_shown_by(site, result.scales)
   }
 
+  // So do the stops that they allow for.
+  claim before Figures.new(_, _, trust, standing, _) {
+    any Trust.stops(asked, _, _, _) returned found { identical(asked, trust) and found == standing }
+  }
+
   trust = Trust.new(site, log, last)
   standing = trust.stops(site, log, last)
   from = standing.runs(last, hour)[0].start - site.timeout_seconds
