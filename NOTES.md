@@ -1,9 +1,13 @@
 # Notes
 
 ## Open questions
-- Should the other alerts allow for a change in the feed too? One that changes every few minutes can
-  get a good scale called jumpy, stuck or off, against rule 5. They were to stay as they are, so
-  they do.
+- Should scales that can't be told apart be set aside for less than 20%? With S5 15% high in the
+  example yard, the alert is "S5 or S6 is off", and saleable is a compromise that's some 8% high,
+  with or without pauses. Setting both aside would put it right, but make their two belts unknown.
+  The 20% stays for now.
+- Should a scale whose reading never changes be called stuck even if it agrees with the others? On a
+  feed that's exactly steady, that's against rule 5. Real scales have some noise, so it still is.
+  README.md lists the other cases in which rule 5 can fail.
 
 ## Rules that must always hold
 1. What arrives at a junction is what leaves it, once each belt's travel time is allowed for.
@@ -37,7 +41,9 @@
 - So is one that reads above 2 t/h for most of a stop's last ten minutes, out of five readings or more.
 - If the fault could be in any of several scales, all are named. They stay in use unless each would
   have to be 20% out.
-- A jumpy scale is reported, and counts for less.
+- While the flows change by over a fifth, a disagreement in the clearest two and a half minutes of the
+  ten is enough.
+- A jumpy scale is reported, and counts for less. Its readings have to go up and down by turns.
 - A return belt is the one that closes a loop. A loop's share is of all that enters its junction.
 - A loop is swelling if the share that it would settle at, going by how its junctions divide their
   loads now, is 4 points above the hour's median. The rise also has to be more than the loads' jumps
@@ -49,5 +55,5 @@
 - While the yard stands, the diagram still shows the load that's on each belt.
 - With several loops, the top of the screen shows a swelling one, or else the largest. Page 2 has all.
 - A log line is skipped and reported if it reads below -5 or above 50,000 t/h, or is dated more than
-  two days ahead of the computer's clock.
+  two days ahead of the computer's clock, or names no scale, or its time or tons have a lone quote.
 - Looking back uses only what had been logged by then, and skips times when nothing was logged.
