@@ -2,7 +2,7 @@
 
 ## Open questions
 - Should scales that can't be told apart be set aside for less than 20%? With S5 15% high in the
-  example yard, the alert is "S5 or S6 is off", and saleable is a compromise that's some 8% high,
+  example yard, the alert is "S5 or S6 is off", and saleable is a compromise that's up to 10% high,
   with or without pauses. Setting both aside would put it right, but make their two belts unknown.
   The 20% stays for now.
 - Should a scale whose reading never changes be called stuck even if it agrees with the others? On a
