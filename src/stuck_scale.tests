@@ -1,6 +1,9 @@
 // A scale that keeps giving one reading, in a yard where nothing else says what it should read.
+import random
 import ./alerts
+import ./random_yards
 import ./report { Report }
+import ./scales
 import ./simulation { start_second }
 import ./yard { Yard }
 import ./yard_file
@@ -48,5 +51,55 @@ test "a yard that has run empty doesn't sell what a stuck scale reads" {
     latest = Report.new(site, log, start_second + second)
     expect (second, latest.saleable()) == (second, none)
     expect alert_texts(site, latest) == ["S3 on sold is stuck at 190.0 t/h, and is set aside"]
+  }
+}
+
+// A yard of any shape with two scales or more, and its true rates. Its feed goes on and off for
+// anything from a minute to half an hour, and its junctions split their loads evenly.
+fn drawn_morning(edit rng: random.Rng, seconds: Size) -> (Yard, List<List<Int>>) {
+  var site = random_yards.random_yard(edit rng), is_fed = List<Bool>()
+  while site.belts.count(belt => belt.scale is not none) < 2 {
+    site = random_yards.random_yard(edit rng)
+  }
+
+  while is_fed.size < seconds {
+    is_fed.grow_by(rng.between(60, [300, 1800][rng.below(2)]), rng.chance(0.5))
+  }
+
+  truth = simulation.run(site, seconds, (name, second) => {
+    belt = site.belts.first_where(each => each.name == name) else panic("it's one of the belts")
+    if site.places[belt.from].kind is :junction {
+      return 1.0 / F64(site.belts.count(other => other.from == belt.from))
+    }
+
+    if is_fed[second] { simulation.surging_feed(second) } else { 0.0 }
+  })
+
+  (site, truth)
+}
+
+test "a stuck scale is set aside whatever the feed does, even if the logger repeats readings" {
+  var rng = random.new(each(0..100))
+  (site, truth) = drawn_morning(edit rng, 3000)
+  weighed = List.filled_by(truth.size, at => at).filter(at => site.belts[at].scale is not none)
+  bad = weighed[rng.below(weighed.size)]
+  stuck_at = 50.0 + 250.0 * rng.float()
+
+  // The scales take a new reading every 10 s, and the logger may ask more often than that.
+  interval = [2, 5, 10][rng.below(3)]
+  var shown = List.filled(truth.size, 0.0)
+  log = scales.log_of(site, 2999, (belt, second) => {
+    if second % 10 == 0 {
+      shown[belt] = F64(truth[belt][second]) / 1000.0 * (1.0 + 0.01 * rng.normal())
+    }
+
+    if second % interval != 0 { none } else if belt == bad { stuck_at } else { shown[belt] }
+  })
+
+  for _ in 0..6 {
+    second = rng.between(600, 2999)
+    for scale in Report.new(site, log, start_second + second).scales {
+      expect scale.belt != bad or (second, scale.condition().is_set_aside()) == (second, true)
+    }
   }
 }
