@@ -37,7 +37,8 @@
   show, and a verdict outlasts a stop. The marks on page 3 count running time too. Silence goes by
   the clock.
 - A scale is set aside if it's silent, if it disagrees with the others by 3.5 standard deviations, or
-  if it's stuck: at one reading above 2 t/h for ten minutes while the others' readings vary.
+  if it's stuck: at one reading above 2 t/h for ten minutes while the others' readings keep
+  going up and down, or their belts are mostly empty.
 - So is one that reads above 2 t/h for most of a stop's last ten minutes, out of five readings or more.
 - If the fault could be in any of several scales, all are named. They stay in use unless each would
   have to be 20% out.

@@ -4,6 +4,7 @@ import ./cross_check { Average, Verdict }
 import ./ledger
 import ./network { Weighing }
 import ./scale_log { ScaleLog, trickle }
+import ./sticking
 import ./stops { Stops }
 import ./windows { Leads, Window }
 import ./yard { Scale, Yard }
@@ -148,16 +149,19 @@ fn running_fault(traces: [Trace?], belt: Size) -> Condition? {
   own = try traces[belt]
   if not own.is_running() { return none }
 
-  var others = List<F64>()
+  var others = List<List<Int>>(), jumpiness = List<F64>()
   for at, other in traces {
-    if at != belt and other is some(seen) and seen.is_running() { others.push(seen.jumpiness()) }
+    seen = other else continue
+    if at == belt or seen.readings.size < enough_readings { continue }
+    others.push(seen.readings)
+    if seen.is_running() { jumpiness.push(seen.jumpiness()) }
   }
 
-  usual = try median(others)
-  if usual > 0.0 and own.readings.all(rate => rate == own.readings[0]) {
+  if sticking.is_stuck(own.readings, others, own.covered == period_seconds) {
     return :stuck(own.readings[0])
   }
 
+  usual = try median(jumpiness)
   is_jumpy = own.jumpiness() > max(jumpy_fraction, jumpy_factor * usual) and own.zigzags()
   if is_jumpy { :jumpy } else { none }
 }
