@@ -103,3 +103,23 @@ test "a stuck scale is set aside whatever the feed does, even if the logger repe
     }
   }
 }
+
+test "a good scale on a thin belt isn't called stuck for logging whole tons" {
+  site = yard_file.parse("""
+    feed rubble
+    junction crusher
+    product gravel
+    waste scrap
+    belt infeed from rubble to crusher takes 20s scale S1
+    belt sold from crusher to gravel takes 30s scale S2
+    belt steel from crusher to scrap takes 5s scale S3
+    """)
+  truth = simulation.run(site, 1500, (belt, second) => match belt {
+    "infeed" => 200.0 + 8.0 * (F64(second) / 20.0).sin()
+    "sold" => 0.98
+    else => 0.02
+  })
+
+  log = simulation.read_log(simulation.write_log(site, truth, 1, (_, _, tons) => tons.round()))
+  expect alert_texts(site, Report.new(site, log, start_second + 1490)) == []
+}
