@@ -123,3 +123,31 @@ test "a good scale on a thin belt isn't called stuck for logging whole tons" {
   log = simulation.read_log(simulation.write_log(site, truth, 1, (_, _, tons) => tons.round()))
   expect alert_texts(site, Report.new(site, log, start_second + 1490)) == []
 }
+
+test "no good scale is called stuck, however thin its belt and however its readings are rounded" {
+  var rng = random.new(each(0..150))
+  site = random_yards.random_yard(edit rng)
+  weights = site.belts.map(_ => 0.01 + rng.float().powi(3))
+  var totals = List.filled(site.places.size, 0.0)
+  for at, belt in site.belts { totals[belt.from] += weights[at] }
+
+  (feed, surge, noise) = (20.0 + 280.0 * rng.float(), 0.1 * rng.float(), 0.02 * rng.float())
+  truth = simulation.run(site, 3000, (name, second) => {
+    at = site.belts.find_where(belt => belt.name == name) else panic("it's one of the belts")
+    from = site.belts[at].from
+    if site.places[from].kind is :junction { return weights[at] / totals[from] }
+    feed * (1.0 + surge * (F64(second) / 20.0).sin())
+  })
+
+  steps = site.belts.map(_ => [0.1, 0.5, 1.0, 1.0][rng.below(4)])
+  log = scales.log_of(site, 2999, (belt, second) => {
+    if second % 10 != 0 { return none }
+    tons = F64(truth[belt][second]) / 1000.0 * (1.0 + noise * rng.normal())
+    (tons / steps[belt]).round() * steps[belt]
+  })
+
+  for _ in 0..3 {
+    latest = Report.new(site, log, start_second + rng.between(40, 2999))
+    expect latest.scales.all(scale => scale.condition() is not :stuck(_))
+  }
+}
