@@ -38,7 +38,7 @@
   the clock.
 - A scale is set aside if it's silent, if it disagrees with the others by 3.5 standard deviations, or
   if it's stuck: at one reading above 2 t/h for ten minutes while the others' readings keep
-  going up and down, or their belts are mostly empty.
+  going up and down by enough to move its last digit twice, or their belts are running empty.
 - So is one that reads above 2 t/h for most of a stop's last ten minutes, out of five readings or more.
 - If the fault could be in any of several scales, all are named. They stay in use unless each would
   have to be 20% out.

@@ -125,7 +125,7 @@ test "a good scale on a thin belt isn't called stuck for logging whole tons" {
 }
 
 test "no good scale is called stuck, however thin its belt and however its readings are rounded" {
-  var rng = random.new(each(0..150))
+  var rng = random.new(each(0..350))
   site = random_yards.random_yard(edit rng)
   weights = site.belts.map(_ => 0.01 + rng.float().powi(3))
   var totals = List.filled(site.places.size, 0.0)
