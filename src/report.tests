@@ -1,4 +1,5 @@
 import ./simulation { start_second }
+import ./yard_file
 
 const last = 4000
 
@@ -174,4 +175,32 @@ test "its last such reading isn't joined to its next" {
       and rates[1][second] is some(other)
       and (one - other).abs() < 100
   }
+}
+
+test "when a loop loses its scale, a yard with long belts doesn't go on showing old figures" {
+  site = yard_file.parse("""
+    feed rubble
+    junction crusher sieve
+    product gravel
+    belt infeed from rubble to crusher takes 2m scale S1
+    belt crushed from crusher to sieve takes 90s
+    belt oversize from sieve to crusher takes 100s scale S2
+    belt sold from sieve to gravel takes 5m
+    """)
+
+  // The feed halves as S2 goes silent.
+  truth = simulation.run(site, 3601, (belt, second) => match belt {
+    "infeed" => if second < 3000 { 200.0 } else { 100.0 }
+    "crushed" => 1.0
+    "oversize" => 0.2
+    else => 0.8
+  })
+
+  log = simulation.read_log(simulation.write_log(site, truth, 1, (scale, second, tons) => {
+    if scale == "S2" and second > 3000 { none } else { tons }
+  }))
+
+  made = Report.new(site, log, start_second + each(3400, 3600))
+  expect made.saleable() is none and made.flow(1) is none and made.flow(2) is none
+  expect is_within(made.flow(0), 0.02, 100.0)
 }
