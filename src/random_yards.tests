@@ -1,6 +1,7 @@
 // Runs made-up yards of every shape from their descriptions to the screen.
 import random
 import extra/term_ui as ui
+import ./report { Report }
 import ./simulation
 import ./stops
 import ./timeline { Timeline }
@@ -9,7 +10,7 @@ import ./yard { Yard }
 import ./yard_file
 
 // A chain of junctions, with extra feeds, bypasses, return belts and piles anywhere along it.
-pub fn random_yard(edit rng: random.Rng) -> Yard {
+pub fn random_yard(edit rng: random.Rng, longest_travel: Int = 90) -> Yard {
   count = rng.between(1, 5)
   junctions = List.filled_by(count, at => "j{at}")
   var ends: List<(Text, Text)> = [("in", "j0"), (junctions[count - 1], "out"), ("j0", "tip")]
@@ -23,7 +24,7 @@ pub fn random_yard(edit rng: random.Rng) -> Yard {
   var text = "feed in\nproduct out\nwaste tip\njunction {junctions.join(" ")}\n"
   for at, (from, to) in ends {
     scale = if at == 0 or rng.chance(0.65) { "scale S{at}" } else { "" }
-    text.add("belt b{at} from {from} to {to} takes {rng.between(1, 90)}s {scale}\n")
+    text.add("belt b{at} from {from} to {to} takes {rng.between(1, longest_travel)}s {scale}\n")
   }
 
   yard_file.parse(text)
@@ -171,4 +172,20 @@ fn check_stops(seed: Int) {
 
 test "whenever the belts stand, and for however long, the flows are true and there are no alerts" {
   check_stops(each(0..120))
+}
+
+test "when scales fail, the figures are as recent as if the yard had never had them" {
+  var rng = random.new(each(0..120))
+  site = random_yard(edit rng, longest_travel: 300)
+  truth = true_rates(site, 3601, 3601)
+  failing = site.belts.filter_map(belt => belt.scale?.name).filter(_ => rng.chance(0.4))
+  ends = [0, rng.between(2400, 3500)].map(failed_at => {
+    text = simulation.write_log(site, truth, 1, (scale, second, tons) => {
+      if second >= failed_at and failing.has(scale) { none } else { tons }
+    })
+
+    Report.new(site, simulation.read_log(text), simulation.start_second + 3600).settled_at
+  })
+
+  expect ends[1] == ends[0]
 }
