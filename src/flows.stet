@@ -49,11 +49,18 @@ fn deducible(site: Yard, is_weighed: [Bool]) -> List<Bool> {
     follows == loads.is_determined_if_steady(site, is_weighed, row)
   }
 
-  weighings = is_weighed.map(has_scale => {
-    List<Weighing?>.filled(1, if has_scale { Weighing { flow: 0, variance: 1.0 } } else { none })
-  })
+  layout.reconcile(site, :instant, 1, nil_weighings(is_weighed, 1))
+    .map(rates => rates[0] is not none)
+}
 
-  layout.reconcile(site, :instant, 1, weighings).map(rates => rates[0] is not none)
+// What's known depends only on which belts are weighed, and not on what their scales read.
+fn nil_weighings(is_weighed: [Bool], seconds: Size) -> List<List<Weighing?>> {
+  is_weighed.map(has_scale => {
+    List<Weighing?>.filled(
+      seconds,
+      if has_scale { Weighing { flow: 0, variance: 1.0 } } else { none },
+    )
+  })
 }
 
 // Seconds in which the yard stood, and which of its flows the working scales show to have been nil.
@@ -82,30 +89,36 @@ pub fn reconcile(site: Yard, seconds: Size, weighings: [List<Weighing?>]) -> Flo
   }
 
   var rates = layout.reconcile(site, :timed, seconds, weighings)
-  is_deducible = forget_carried_rates(site, seconds, weighings, edit rates)
-
-  longest_wait = site.belts.sum(belt => min(belt.travel_seconds, seconds))
-  var settled = seconds
-  for at, route in rates {
-    last_known = route.find_last_where(rate => rate is not none) else continue
-    if is_deducible[at] and last_known + 1 >= seconds - longest_wait {
-      settled = min(settled, last_known + 1)
-    }
-  }
-
+  forget_carried_rates(site, seconds, weighings, edit rates)
+  settled =
+    complete_seconds(site, seconds, weighings.map(belt => belt[seconds - 1] is not none), rates)
   products = rates.pop() else panic("the last route carries the products")
   Flows { site, loaded: rates, products, settled }
 }
 
+// It's only worth waiting for a rate that the scales which are working now will make known. How
+// long that takes shows in a yard that has always had just those scales.
+fn complete_seconds(site: Yard, seconds: Size, is_weighed: [Bool], rates: [List<Int?>]) -> Size {
+  if rates.all(route => route[seconds - 1] is not none) { return seconds }
+
+  span = min(1 + site.belts.sum(belt => min(belt.travel_seconds, seconds)), seconds)
+  var complete = seconds
+  for at, route in layout.reconcile(site, :timed, span, nil_weighings(is_weighed, span)) {
+    last_known = seconds - span + (route.find_last_where(rate => rate is not none) else continue)
+    if rates[at][last_known] is not none { complete = min(complete, last_known + 1) }
+  }
+
+  complete
+}
+
 // When the last scale in a loop fails, the loop's flow can still be carried forward lap by lap, but
 // each lap adds the other scales' errors. So it has to follow from those that work right then.
-// Returns which rows do in the last second.
 fn forget_carried_rates(
   site: Yard,
   seconds: Size,
   weighings: [List<Weighing?>],
   edit rates: List<List<Int?>>,
-) -> List<Bool> {
+) {
   proved require every route in rates { route.size == seconds }
   claim are_kept_until(site, weighings, old rates, rates, seconds)
 
@@ -136,8 +149,6 @@ fn forget_carried_rates(
       if not is_deducible[at] { rates[at][second] = none }
     }
   }
-
-  is_deducible
 }
 
 spec fn are_kept_until(
