@@ -1,4 +1,5 @@
 import ./simulation
+import ./yard_file
 
 // The example yard's loop, after the feed and the share of oversize that `settings` gives. `stop`
 // is when every belt stood, and for how long.
@@ -54,4 +55,32 @@ test "less feed isn't swelling, even if a stop has lowered the hour's tons" {
     stop: (each(400, 500, 600, 700), 200),
   )
   expect found.swollen_from is none
+}
+
+test "fresh rubble isn't shown as going around again, if some goes straight to the sieve" {
+  lumps = "belt lumps from grizzly to crusher takes 25s scale S2"
+  bypass = "belt bypass from grizzly to sieve takes 20s"
+  (first, second) = each((lumps, bypass), (bypass, lumps))
+  site = yard_file.parse("""
+    feed rubble
+    junction grizzly crusher sieve
+    product gravel
+    belt infeed from rubble to grizzly takes 20s scale S1
+    {first}
+    {second}
+    belt crushed from crusher to sieve takes 40s scale S3
+    belt oversize from sieve to crusher takes 50s scale S4
+    belt sold from sieve to gravel takes 30s scale S5
+    """)
+  truth = simulation.run(site, 1501, (belt, _) => match belt {
+    "infeed" => 200.0
+    "crushed" => 1.0
+    "bypass" | "oversize" => 0.2
+    else => 0.8
+  })
+
+  log = simulation.read_log(simulation.write_log(site, truth, 1, (_, _, tons) => tons))
+  found = loops(site, Report.new(site, log, simulation.start_second + 1500))
+  expect found.map(each => site.places[each.junction].name) == ["crusher"]
+  expect found[0].flow is some(tons) and (tons - 50.0).abs() < 2.0
 }
