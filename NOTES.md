@@ -46,6 +46,8 @@
   ten is enough.
 - A jumpy scale is reported, and counts for less. Its readings have to go up and down by turns.
 - A return belt is the one that closes a loop. A loop's share is of all that enters its junction.
+- If fresh material joins a loop at several junctions, the loop starts at the one that's furthest
+  from its way out to a product. In a tie, that's the one that the description names first.
 - A loop is swelling if the share that it would settle at, going by how its junctions divide their
   loads now, is 4 points above the hour's median. The rise also has to be more than the loads' jumps
   between readings could explain. An idle loop is never shown as swelling.

@@ -66,10 +66,11 @@ pub fn Yard.new(take places: List<Place>, take belts: List<Belt>, timeout_second
 fn order_places(places: [Place], belts: [Belt]) -> List<Size> {
   routes = graph.Graph.from_edges(places.size, belts.map(belt => (Int(belt.from), Int(belt.to))))
     else panic("every belt joins two places")
-  var feeds = List<Int>(), piles = List<Int>()
+  var feeds = List<Int>(), piles = List<Int>(), products = List<Int>()
   for at, place in places {
     if place.kind is :feed { feeds.push(at) }
     if place.kind.is_pile { piles.push(at) }
+    if place.kind is :product { products.push(at) }
   }
 
   is_fed = routes.reached(feeds)
@@ -79,7 +80,42 @@ fn order_places(places: [Place], belts: [Belt]) -> List<Size> {
     if not is_drained[at] { fail Flaw.dead_end(place.name) }
   }
 
-  routes.postorder(feeds.reversed()).reversed().map(place => Size(place))
+  var onward = copy routes
+  all = List.filled_by(places.size, at => Int(at))
+  open_loops(edit onward, all, routes, routes.reversed().reached(products))
+  onward.postorder(feeds.reversed()).reversed().map(place => Size(place))
+}
+
+// Cuts each loop among these places where it gets back to its start, and then the loops within it.
+fn open_loops(
+  edit onward: graph.Graph,
+  among: [Int],
+  routes: graph.Graph,
+  leads_to_product: [Bool],
+) {
+  inner = onward.filter_edges((from, edge) => among.has(from) and among.has(edge.target))
+  for ring in inner.strongly_connected_components().to_lists() {
+    if ring.size == 1 { continue }
+
+    // Fresh material may join it at several places. If it starts at the one that's furthest from a
+    // way out to a product, its return belt carries none.
+    outsiders = among.filter(place => not ring.has(place))
+    joins = ring.filter(place => outsiders.any(from => inner.successors(from).has(u32(place))))
+    exits = ring.filter(place => {
+      routes.successors(place).any(to => leads_to_product[to] and not ring.has(to))
+    })
+
+    start = joins.min_by(place => (-steps_to(inner, place, exits), place))
+      else panic("every place is reached from a feed")
+    onward = onward.filter_edges((from, edge) => edge.target != start or not ring.has(from))
+    open_loops(edit onward, ring, routes, leads_to_product)
+  }
+}
+
+// The fewest belts that lead from a place to one of these, or 0 if none do.
+fn steps_to(routes: graph.Graph, from: Size, goals: [Int]) -> Int {
+  if goals.has(from) { return 0 }
+  routes.shortest_path(from, place => goals.has(place)).map(path => path.size - 1) else 0
 }
 
 pub fn Yard.is_saleable(self, belt: Belt) -> Bool { @places[belt.to].kind is :product }
