@@ -268,3 +268,24 @@ test figures_without_feed {
   20, 8  => "7.01 0.00 0.05 -0.05 4.47 1.83 5.27 4.57 2.44"
   20, 22 => "11.28 83.67 8.38 61.95 46.47 4.59 16.68 7.36 3.92"
 }
+
+test "a stop is seen by a logger that writes twice a second" {
+  // It stops and starts between the two readings of a second.
+  stop = Stop { minutes: 4 }
+  site = simulation.example_yard()
+  var text = ""
+  for second in half_past_six..=seven + 60 * each(1, 3, 6) {
+    moment = Moment.from_seconds(start_second + second)
+    for (fraction, share) in [(".0", stop.share(second - 1)), (".5", stop.share(second))] {
+      for at, belt in site.belts {
+        scale = belt.scale else continue
+        stamp = "{time.date(moment)} {time.time_of_day(moment)}{fraction}"
+        text.add("{stamp},{scale.name},{running[at] * share}\n")
+      }
+    }
+  }
+
+  position = Timeline.new(site, simulation.read_log(text))
+  expect alerts(position) == []
+  check_figures(stop, position)
+}
