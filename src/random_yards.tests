@@ -189,3 +189,21 @@ test "when scales fail, the figures are as recent as if the yard had never had t
 
   expect ends[1] == ends[0]
 }
+
+// As if the scales were read several times a second, or the times had lost their seconds.
+test "only a scale's last reading in each second counts" {
+  var rng = random.new(each(0..40))
+  site = random_yard(edit rng)
+  truth = simulation.with_stop(true_rates(site, 1200, rng.below(1200)), rng.between(600, 1100), 120)
+  plain = simulation.write_log(site, truth, 1, (_, _, tons) => tons)
+  var crowded = ""
+  for line in plain.lines()[1..] {
+    (stamp_and_scale, _) = line.cut_last(',')
+    for _ in 0..rng.below(4) { crowded.add("{stamp_and_scale},{100 * rng.below(3)}\n") }
+    crowded.add("{line}\n")
+  }
+
+  seen = [plain, crowded].map(text => Timeline.new(site, simulation.read_log(text)))
+  is_same = seen[0].shown == seen[1].shown and seen[0].alerts() == seen[1].alerts()
+  expect is_same
+}
