@@ -59,4 +59,5 @@
 - With several loops, the top of the screen shows a swelling one, or else the largest. Page 2 has all.
 - A log line is skipped and reported if it reads below -5 or above 50,000 t/h, or is dated more than
   two days ahead of the computer's clock, or names no scale, or its time or tons have a lone quote.
+- Of a scale's readings in the same second, only the last one written counts.
 - Looking back uses only what had been logged by then, and skips times when nothing was logged.

@@ -117,6 +117,8 @@ pub fn about_log(site: Yard, log: ScaleLog) -> List<Alert> {
 }
 
 fn is_too_sparse(readings: [Reading], timeout: Size) -> Bool {
-  [oldest, middle, newest] = readings.last_items(3) else return false
+  newest = readings.last() else return false
+  middle = readings.last_where(each => each.second < newest.second) else return false
+  oldest = readings.last_where(each => each.second < middle.second) else return false
   middle.second - oldest.second > timeout and newest.second - middle.second > timeout
 }

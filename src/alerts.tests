@@ -47,7 +47,8 @@ test "a slow logger is pointed out, and works once the timeout allows for it" {
     if second % interval == 0 { tons } else { none }
   })
 
-  log = simulation.read_log(text)
+  // It may have written everything twice.
+  log = simulation.read_log(text + each("", text.trim_prefix("time,scale,t/h\n")))
   expect about_log(site, log)[0].text.starts_with("Readings come over 90s apart")
 
   patient = Yard.new(site.places, site.belts, 1000)

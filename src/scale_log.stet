@@ -160,12 +160,14 @@ fn parse_rate(tons_per_hour: Str) -> Rate? {
   Rate.of(try ((try tons_per_hour.to_float()) * 1000.0).round().to_int())
 }
 
-// A scale's readings from the second `from` up to, but not including, `to`.
-pub fn ScaleLog.between(self, scale: Str, from: Int, to: Int) -> [Reading] {
+// A scale's readings from the second `from` up to, but not including, `to`. Of several in one
+// second, only the last counts, so that there's always some time between two.
+pub fn ScaleLog.between(self, scale: Str, from: Int, to: Int) -> List<Reading> {
   all = @readings.get(scale) else return []
-  all[
-    all.partition_point(each => each.second < from)..all.partition_point(each => each.second < to)
-  ]
+  start = all.partition_point(each => each.second < from)
+  all[start..all.partition_point(each => each.second < to)]
+    .chunks_by(each => each.second)
+    .map(together => together[together.size - 1])
 }
 
 // Those readings of the yard's scales from `from` to `last` that have a say. `has_say` is given a

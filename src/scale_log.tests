@@ -81,6 +81,7 @@ test "whatever a logger writes is read back, however far it had got" (
   whole = lines.join("")
   text = whole.first_bytes(Int(cut) % (whole.size + 1))
   log = log_of(text)
-  expect log.between("A", 0, 1 << 16) == readings[..text.count("\n")].sorted_by(each => each.second)
+  expect (log.readings.get("A") else [])
+    == readings[..text.count("\n")].sorted_by(each => each.second)
   expect log.skipped is none
 }

@@ -248,7 +248,7 @@ pub fn Stops.runs(self, last: Int, count: Size) -> List<Span> {
 
 // What a scale logged in the last `count` running seconds by `last`.
 pub fn Stops.readings(self, log: ScaleLog, scale: Str, last: Int, count: Size) -> List<Reading> {
-  @runs(last, count).flat_map(run => copy log.between(scale, run.start, run.end))
+  @runs(last, count).flat_map(run => log.between(scale, run.start, run.end))
 }
 
 // A scale's rate in each of the last `count` running seconds by `last`. Belts stop and start at
