@@ -46,6 +46,29 @@ test "the screen keeps up with a logger that writes, stalls and loses its file" 
   expect Terminal.mode is :normal
 }
 
+// The screen after the logger has added a line in each of so many minutes.
+fn screen_after_lines(minutes: Int, line: fn(Int) -> Text) -> Text {
+  run_as_written()
+  Stdin.after(1m * minutes + 1m, "q")
+  (_, screen) = tasks.all(
+    () => { expect main() == 0 },
+    () => {
+      for minute in 0..minutes {
+        _ = tasks.sleep(1m)
+        io.append_lines("log", "{line(minute)}\n")
+      }
+
+      screen_after(2s)
+    },
+  )
+  screen
+}
+
+test "old figures aren't passed off as the latest while the logger writes only errors" {
+  screen = screen_after_lines(5, minute => "1970-01-01 00:0{minute + 2}:00,A,ERR")
+  expect screen.contains("Nothing new in the log for 5 min")
+}
+
 test "the demo replays by itself" {
   run_as_written()
   Env.arguments = ["--demo"]
