@@ -69,6 +69,21 @@ test "old figures aren't passed off as the latest while the logger writes only e
   expect screen.contains("Nothing new in the log for 5 min")
 }
 
+test "whatever the logger writes, either the screen moves on or it says that it hasn't" {
+  line = each(
+    "",
+    "time,scale,t/h",
+    "1970-01-01 00:0N:00,A,50",
+    "1970-01-01 00:0N:00,B,50",
+    "1970-01-01 00:0N:00;A;50",
+    "1970-01-01 00:01:00,A,N",
+    "1970-01-01 00:00:00,A,123",
+    "2999-01-01 00:0N:00,A,50",
+  )
+  screen = screen_after_lines(3, minute => line.replace("N", "{minute + 2}"))
+  expect screen.contains("00:04:00 latest") != screen.contains("Nothing new in the log for 3 min")
+}
+
 test "the demo replays by itself" {
   run_as_written()
   Env.arguments = ["--demo"]
