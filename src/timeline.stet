@@ -72,9 +72,9 @@ pub fn Timeline.toggle_replay(edit self) {
 
 pub fn Timeline.advance_replay(edit self) { @step(replay_step_seconds) }
 
-// `update` returns whether it changed the log, and so does this.
-pub fn Timeline.update_log<E>(edit self, update: fn(edit ScaleLog) -> Bool fails E) -> Bool {
-  if not update(edit @log) { return false }
+// `update` returns whether it changed the log.
+pub fn Timeline.update_log<E>(edit self, update: fn(edit ScaleLog) -> Bool fails E) {
+  if not update(edit @log) { return }
 
   if @mode is not :following
       and @shown?.second is some(second)
@@ -84,8 +84,6 @@ pub fn Timeline.update_log<E>(edit self, update: fn(edit ScaleLog) -> Bool fails
   } else {
     @follow()
   }
-
-  true
 }
 
 pub fn Timeline.alerts(self) -> List<Alert> {

@@ -16,7 +16,7 @@ fn Timeline.position(self) -> (Int?, Mode) {
 }
 
 fn Timeline.replace_log(edit self, minutes: [Int]) {
-  _ = @update_log((edit log) => {
+  @update_log((edit log) => {
     log = simulation.read_log(lines_at(minutes))
     true
   })
