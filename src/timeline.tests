@@ -88,3 +88,12 @@ test "looking back to just after a stop works with a belt that's shorter than th
   timeline.replay_from(start_second + each(600..640))
   expect timeline.alerts() == []
 }
+
+test "one line with tomorrow's date doesn't blank the screen for a day" {
+  text = demo.log_text()
+  (morning, rest) = text.cut_text("2027-01-04 08:00:00")
+  timeline = timeline_of("{morning}2027-01-05 08:00:00,S1,200\n2027-01-04 08:00:00{rest else ""}")
+  expect timeline.position() == (180, :following)
+  is_same = timeline.shown == timeline_of(text).shown
+  expect is_same
+}
