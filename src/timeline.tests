@@ -1,3 +1,5 @@
+import random
+import time
 import ./demo
 import ./scales
 import ./simulation { start_second }
@@ -96,4 +98,58 @@ test "one line with tomorrow's date doesn't blank the screen for a day" {
   expect timeline.position() == (180, :following)
   is_same = timeline.shown == timeline_of(text).shown
   expect is_same
+}
+
+fn line_at(second: Int, scale: Str) -> Text {
+  "{time.format(Moment.from_seconds(start_second + second))},{scale},200\n"
+}
+
+const names = ["S1", "S2", "S3"]
+
+fn is_told_of_later_readings(timeline: Timeline) -> Bool {
+  timeline.alerts().any(alert => alert.text.starts_with("The log's clock went back"))
+}
+
+test "once a clock that was ahead has been put right, the screen keeps up with the logger" {
+  var rng = random.new(each(0..60))
+  ahead = rng.between(700, [4000, 40 * 3600][rng.below(2)])
+  wrong_from = 10 * rng.below(20)
+  wrong_until = wrong_from + 10 * rng.between(1, [1, 20][rng.below(2)])
+  only = names.get(rng.below(6))
+  var timeline = timeline_of("")
+  for second in 0..500 by 10 {
+    lines = names.map(scale => {
+      is_wrong = wrong_from <= second < wrong_until and (only else scale) == scale
+      line_at(second + if is_wrong { ahead } else { 0 }, scale)
+    })
+
+    timeline.update_log(
+      (edit log) => log.add_lines(lines.join(""), Moment.from_seconds(start_second)) > 0
+    )
+
+    // It takes two readings to show that the logger has carried on from the earlier time.
+    if second > wrong_until {
+      expect timeline.shown?.second == start_second + second and is_told_of_later_readings(timeline)
+    }
+  }
+
+  // A replay ends there too.
+  timeline.toggle_replay()
+  for _ in 0..60 {
+    if timeline.mode is :replaying { timeline.advance_replay() }
+  }
+
+  expect timeline.mode is :following and timeline.shown?.second == start_second + 490
+}
+
+test "a log that's sorted by scale, or newest first, still ends at its latest reading" {
+  var readings = List<(Int, Str)>()
+  for at, scale in names {
+    for second in 0..=600 - 300 * at by 10 { readings.push((second, scale)) }
+  }
+
+  if each(false, true) { readings.sort() }
+  if each(false, true) { readings.reverse() }
+  timeline = timeline_of(readings.map(((second, scale)) => line_at(second, scale)).join(""))
+  expect timeline.position() == (10, :following) and not is_told_of_later_readings(timeline)
 }
