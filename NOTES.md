@@ -60,4 +60,6 @@
 - A log line is skipped and reported if it reads below -5 or above 50,000 t/h, or is dated more than
   two days ahead of the computer's clock, or names no scale, or its time or tons have a lone quote.
 - Of a scale's readings in the same second, only the last one written counts.
+- "Latest" is the time that the logger has got to. If its clock goes back, the screen follows after
+  two readings, and there's an alert until the clock has caught up.
 - Looking back uses only what had been logged by then, and skips times when nothing was logged.

@@ -1,4 +1,5 @@
 // What the foreman should look into, in his words.
+import time
 import ./inspection { Condition }
 import ./report { Report, ScaleReport }
 import ./scale_log { Reading, ScaleLog, trickle }
@@ -94,6 +95,14 @@ fn about_suspects(scales: [ScaleReport], is_gross: Bool) -> Alert? {
 
 pub fn about_log(site: Yard, log: ScaleLog) -> List<Alert> {
   var texts = List<Text>()
+  timeout = site.timeout_seconds
+  if log.end() is some(end) and log.latest() is some(latest) and end - latest > timeout {
+    moment = log.local_time(end)
+    texts.push(
+      "The log's clock went back from {time.date(moment)} {time.time_of_day(moment)}, so figures may be mixed"
+    )
+  }
+
   if log.skipped is some(skipped) {
     texts.push(
       "Skipped {skipped.count.with_noun("log line", "log lines")}. Line {skipped.line_number}: {skipped.damage.message}"
@@ -106,7 +115,6 @@ pub fn about_log(site: Yard, log: ScaleLog) -> List<Alert> {
     texts.push("In the log, but on no belt: {strangers.join(", ")}")
   }
 
-  timeout = site.timeout_seconds
   if log.readings.any((_, readings) => is_too_sparse(readings, timeout)) {
     texts.push(
       "Readings come over {timeout}s apart. If that's usual, give the yard a longer timeout"

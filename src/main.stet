@@ -78,14 +78,14 @@ fn watch(yard_path: Path, log_path: Path) -> u8 {
 }
 
 fn poll(path: Path, edit follower: Follower, edit changed_at: MonotonicTime, edit app: App) {
-  reached = app.timeline.log.end()
+  reached = app.timeline.log.latest()
   app.timeline.update_log((edit log) => follower.catch_up(path, edit log, Clock.now())) catch e {
     app.log_trouble = "Can't read the log: {e}"
     return
   }
 
   // Lines that are damaged or repeated leave the figures as old as they were.
-  if app.timeline.log.end() != reached { changed_at = Clock.monotonic() }
+  if app.timeline.log.latest() != reached { changed_at = Clock.monotonic() }
   quiet_seconds = (Clock.monotonic() - changed_at).seconds()
   is_stale = app.timeline.mode is :following and quiet_seconds > app.timeline.site.timeout_seconds
   app.log_trouble = if is_stale {

@@ -23,6 +23,14 @@ pub data Skipped { count: Int, line_number: Int, damage: Damage }
 
 data Entry { scale: Str, reading: Reading, utc_offset: Duration }
 
+// The second of a scale's last line, and of its last that was later than the one before.
+data Progress { written: Int, reached: Int }
+
+fn Progress.add(edit self, second: Int) {
+  if second > @written { @reached = second }
+  @written = second
+}
+
 // A time with no zone is taken as UTC, so an honest one can be some hours ahead of the clock.
 const clock_slack = 48h
 
@@ -31,6 +39,7 @@ pub type ScaleLog {
   pub readonly readings: Map<Text, List<Reading>> = Map(),
   // How many lines were damaged, and the last of them.
   pub readonly skipped: Skipped? = none,
+  progress: Map<Text, Progress> = Map(),
   line_count: Int = 0,
   utc_offset: Duration = 0s,
 }
@@ -114,6 +123,8 @@ fn ScaleLog.add_line(edit self, line: [u8], now: Moment) {
   }
 
   @readings.get_or_insert(entry.scale, []).push(entry.reading)
+  second = entry.reading.second
+  @progress.get_or_insert(entry.scale, Progress { written: second, reached: second }).add(second)
   @utc_offset = entry.utc_offset
 }
 
@@ -132,8 +143,6 @@ fn parse_entry(line: [u8], now: Moment) -> Entry {
   name = unquoted(scale)
   if name.is_empty() { fail Damage.fields }
   (moment, utc_offset) = parse_time(unquoted(stamp)) else fail Damage.time
-
-  // One such line would otherwise be the end of the log for good.
   if moment > now + clock_slack { fail Damage.future }
   rate = parse_rate(unquoted(amount)) else fail Damage.rate
   Entry { scale: name, reading: Reading { second: moment.seconds(), rate }, utc_offset }
@@ -236,6 +245,9 @@ pub fn ScaleLog.first_from(self, second: Int) -> Int? {
 
 pub fn ScaleLog.start(self) -> Int? { @first_from(Int.min_value()) }
 pub fn ScaleLog.end(self) -> Int? { @last_by(Int.max_value()) }
+
+// The time that the logger has got to. That's the end, unless its clock has gone back.
+pub fn ScaleLog.latest(self) -> Int? { @progress.map((_, scale) => scale.reached).max() }
 
 // What the yard's clock showed, in the zone of the log's last line.
 pub fn ScaleLog.local_time(self, second: Int) -> Moment {

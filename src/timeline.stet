@@ -48,13 +48,15 @@ fn Timeline.show(edit self, second: Int?, mode: Mode) {
   @mode = mode
 }
 
-pub fn Timeline.follow(edit self) { @show(@log.end(), :following) }
+pub fn Timeline.follow(edit self) { @show(@log.latest(), :following) }
 pub fn Timeline.rewind(edit self) { @show(@log.start(), :paused) }
 pub fn Timeline.replay_from(edit self, second: Int) { @show(second, :replaying) }
 
 // Moves forward or back, skipping times when nothing was logged. At the end it follows the log.
 pub fn Timeline.step(edit self, seconds: Int) {
-  target = (@shown?.second else return) + seconds
+  current = @shown?.second else return
+  target = current + seconds
+  if @log.latest() is some(latest) and current < latest <= target { return @follow() }
   next = @log.first_from(target + 1) else return @follow()
   mode: Mode = if @mode is :replaying { :replaying } else { :paused }
   previous = @log.last_by(target) else return @show(next, mode)

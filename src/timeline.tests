@@ -116,7 +116,8 @@ test "once a clock that was ahead has been put right, the screen keeps up with t
   wrong_from = 10 * rng.below(20)
   wrong_until = wrong_from + 10 * rng.between(1, [1, 20][rng.below(2)])
   only = names.get(rng.below(6))
-  var timeline = timeline_of("")
+  site = yard_file.parse("feed in\nproduct out\nbelt a from in to out takes 5s scale S1")
+  var timeline = Timeline.new(site, ScaleLog.new())
   for second in 0..500 by 10 {
     lines = names.map(scale => {
       is_wrong = wrong_from <= second < wrong_until and (only else scale) == scale
