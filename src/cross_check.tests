@@ -31,6 +31,11 @@ test "scales that can't be told apart are all suspects" {
   expect verdicts[6] == :suspect(is_gross) and verdicts[7] == :suspect(is_gross)
 }
 
+test "suspects are set aside if one would be 24% high, or the other 94% high" {
+  verdicts = judge_readings([200, 20, 180, 260, 80, 180, 149, 60])
+  expect verdicts[6] == :suspect(true) and verdicts[7] == :suspect(true)
+}
+
 test "one fault doesn't hide another" {
   verdicts = judge_readings([200, 20, 90, 260, 80, 200, 120, 60])
   expect verdicts[2] is :off(_, _) and verdicts[5] == :off(200_000, 180_000)
