@@ -36,6 +36,17 @@ test "suspects are set aside if one would be 24% high, or the other 94% high" {
   expect verdicts[6] == :suspect(true) and verdicts[7] == :suspect(true)
 }
 
+test "suspects stay in use just if one of them could be less than 20% from what it should read" {
+  coarse = each(0..300)
+  gap = (coarse - 120).abs()
+  if gap < 15 { return }
+
+  // If the other is right, coarse should read 120, or fines should read 60 less the excess.
+  is_gross = [120, 60 - (coarse - 120)].all(should_read => 5 * gap >= should_read)
+  verdicts = judge_readings([200, 20, 180, 260, 80, 180, coarse, 60])
+  expect verdicts[6..] == [Verdict.suspect(is_gross), Verdict.suspect(is_gross)]
+}
+
 test "one fault doesn't hide another" {
   verdicts = judge_readings([200, 20, 90, 260, 80, 200, 120, 60])
   expect verdicts[2] is :off(_, _) and verdicts[5] == :off(200_000, 180_000)
