@@ -63,7 +63,7 @@ pub fn judge(site: Yard, take averages: List<Average>) -> List<Verdict> {
 }
 
 fn Trial.is_gross(self) -> Bool {
-  F64((@reading - @expected).abs()) >= gross_error * F64(max(@reading, @expected))
+  F64((@reading - @expected).abs()) >= gross_error * F64(@expected)
 }
 
 fn leave_each_out(site: Yard, averages: [Average]) -> List<Trial> {
