@@ -83,6 +83,8 @@ fn order_places(places: [Place], belts: [Belt]) -> List<Size> {
   var onward = copy routes
   all = List.filled_by(places.size, at => Int(at))
   open_loops(edit onward, all, routes, routes.reversed().reached(products))
+
+  // allow(slow-guard): it only looks at the feeds, once for each yard.
   onward.postorder(feeds.reversed()).reversed().map(place => Size(place))
 }
 
