@@ -64,6 +64,11 @@ pub fn ScaleLog.add_lines(edit self, bytes: [u8], now: Moment) -> Size {
     }
   }
 
+  // An unreadable line is left to be reported, unless it could be blank or the heading.
+  claim if result > 0 and (any line in bytes[..result - 1].parts('\n') { is_damaged(line, now) }) {
+    @skipped is not none
+  }
+
   end = bytes.find_last('\n') else return 0
   for line in bytes[..end].split('\n') { @add_line(line, now) }
 
@@ -80,6 +85,10 @@ spec fn says(line: [u8], now: Moment, name: Str, reading: Reading) -> Bool {
     and parse_entry(line, now) returns entry
     and entry.scale == name
     and entry.reading == reading
+}
+
+spec fn is_damaged(line: [u8], now: Moment) -> Bool {
+  line.size <= 1 << 48 and not is_ignored(line, 1) and parse_entry(line, now) fails _
 }
 
 fn ScaleLog.put_in_order(edit self) {
@@ -113,6 +122,8 @@ fn ScaleLog.add_line(edit self, line: [u8], now: Moment) {
       and skipped.count == (old @skipped?.count else 0) + 1
       and skipped.line_number == @line_count
   }
+
+  claim old @skipped is none or @skipped is not none
 
   @line_count += 1
   if is_ignored(line, @line_count) { return }
