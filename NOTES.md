@@ -5,9 +5,21 @@
   example yard, the alert is "S5 or S6 is off", and saleable is a compromise that's up to 10% high,
   with or without pauses. Setting both aside would put it right, but make their two belts unknown.
   The 20% stays for now.
-- Should a scale whose reading never changes be called stuck even if it agrees with the others? On a
-  feed that's exactly steady, that's against rule 5. Real scales have some noise, so it still is.
-  README.md lists the other cases in which rule 5 can fail.
+- Should swelling also be judged against more than the last hour? A sieve that clogs from 20% to 50%
+  over five hours is never shown as swelling, and a sudden clog stops being shown after half an hour,
+  though it's still there. A usual share in the yard's description would catch both.
+- Should separate lines stand separately? If the crushing line stands loaded while another belt with
+  one scale runs on, that good scale is set aside and saleable is unknown, for the whole stop. That's
+  against rule 5. For now, describe such a line as a yard of its own.
+- Should a scale that nothing can check be doubted when it reads zero, or gives one wild reading? In
+  README.md's gravel yard, a dead S3 shows no saleable and 199 t/h of steel, with no alert. One 9999
+  from the example's S1 puts infeed at 530 t/h for five minutes. Only page 3 says they're unchecked.
+- When the log's clock goes back, should the new readings replace the old ones for those times? Both
+  are kept, so the figures are a mix until it has caught up, with an alert. And should a scale be
+  allowed a clock of its own? One that's over the timeout ahead makes all the others look silent.
+- Should a scale whose reading never changes be called stuck even if it agrees with the others? With
+  no noise and a feed that's exactly steady, that's against rule 5. Real scales have some noise, so
+  it still is. README.md lists the other cases in which rule 5 can fail.
 
 ## Rules that must always hold
 1. What arrives at a junction is what leaves it, once each belt's travel time is allowed for.
@@ -29,7 +41,8 @@
 - Figures are averages over five minutes, or over as little as one if that makes more of them known.
 - They end a little before the latest reading if a belt is deduced from scales further on. Once
   such a yard has stood for a minute, they cover just the stop until they can cover more.
-- Product counts from when it's loaded onto its last belt. Its total can be known when the split isn't.
+- Product counts from when it's loaded onto its last belt. Its total can be known when the split
+  isn't.
 - Each figure is rounded by itself, so the parts of a sum can seem to be out in the last digit.
 - A flow that works out below zero is shown as it is, with an alert if it's still below -2 t/h
   after allowing for when the loads jumped between readings. README.md has that rule.
@@ -39,11 +52,12 @@
 - A scale is set aside if it's silent, if it disagrees with the others by 3.5 standard deviations, or
   if it's stuck: at one reading above 2 t/h for ten minutes while the others' readings keep
   going up and down by enough to move its last digit twice, or their belts are running empty.
-- So is one that reads above 2 t/h for most of a stop's last ten minutes, out of five readings or more.
+- So is one that reads above 2 t/h for most of a stop's last ten minutes, out of five readings or
+  more.
 - If the fault could be in any of several scales, all are named. They stay in use unless each would
-  have to be 20% out.
-- While the flows change by over a fifth, a disagreement in the clearest two and a half minutes of the
-  ten is enough.
+  have to be out by 20% of what it should read.
+- While the flows change by over a fifth, a disagreement in the clearest two and a half minutes of
+  the ten is enough.
 - A jumpy scale is reported, and counts for less. Its readings have to go up and down by turns.
 - A return belt is the one that closes a loop. A loop's share is of all that enters its junction.
 - If fresh material joins a loop at several junctions, the loop starts at the one that's furthest
@@ -56,9 +70,12 @@
 - "From 25%" is the hour's median of the share that's shown. Just after the feed starts, a swelling
   loop's share can be below it.
 - While the yard stands, the diagram still shows the load that's on each belt.
-- With several loops, the top of the screen shows a swelling one, or else the largest. Page 2 has all.
+- With several loops, the top of the screen shows a swelling one, or else the largest. Page 2 has
+  all.
 - A log line is skipped and reported if it reads below -5 or above 50,000 t/h, or is dated more than
   two days ahead of the computer's clock, or names no scale, or its time or tons have a lone quote.
+- "Nothing new in the log" is shown once the latest time hasn't moved for the timeout, even if lines
+  are still being added.
 - Of a scale's readings in the same second, only the last one written counts.
 - "Latest" is the time that the logger has got to. If its clock goes back, the screen follows after
   two readings, and there's an alert until the clock has caught up.
