@@ -19,3 +19,18 @@ pub fn log_of(site: Yard, last: Size, reading: fn(Size, Int) -> F64?) -> ScaleLo
 
   simulation.read_log(text)
 }
+
+// Every scale logs its true load at this interval, 0.5% high and 0.5% low by turns. `gain` is given
+// a scale's name and the second, and returns what to multiply that by.
+pub fn wavering_log(
+  site: Yard,
+  truth: [List<Int>],
+  interval: Int,
+  gain: fn(Str, Int) -> F64,
+) -> ScaleLog {
+  log_of(site, truth[0].size - 1, (belt, second) => {
+    if second % interval != 0 { return none }
+    waver = if second / interval % 2 == 0 { 1.005 } else { 0.995 }
+    F64(truth[belt][second]) / 1000.0 * waver * gain(try site.belts[belt].scale?.name, second)
+  })
+}
