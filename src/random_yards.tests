@@ -31,7 +31,7 @@ pub fn random_yard(edit rng: random.Rng, longest_travel: Int = 90) -> Yard {
 }
 
 // Each junction splits its load evenly, and the feed stops for five minutes.
-fn true_rates(site: Yard, seconds: Size, stop: Int) -> List<List<Int>> {
+pub fn true_rates(site: Yard, seconds: Size, stop: Int) -> List<List<Int>> {
   simulation.run(site, seconds, (name, second) => {
     belt = site.belts.first_where(each => each.name == name) else panic("it's one of the belts")
     if site.places[belt.from].kind is :junction {
@@ -43,7 +43,7 @@ fn true_rates(site: Yard, seconds: Size, stop: Int) -> List<List<Int>> {
 }
 
 // `edges` is how many starts and stops can add to one average's error.
-fn check_good_scales(site: Yard, truth: [List<Int>], seed: Int, edges: Int) -> Timeline {
+pub fn check_good_scales(site: Yard, truth: [List<Int>], seed: Int, edges: Int) -> Timeline {
   log = simulation.read_log(simulation.write_log(site, truth, seed, (_, _, tons) => tons))
   position = Timeline.new(site, log)
   expect position.alerts() == []
@@ -137,7 +137,7 @@ test "a yard that runs empty and fills again is never taken to be standing" {
 
 // Whether readings 10 s apart can tell a stop from running empty: material takes at least that
 // long from the first feed's scale to another.
-fn shows_stops(site: Yard) -> Bool {
+pub fn shows_stops(site: Yard) -> Bool {
   site.belts[0].travel_seconds >= 10
     and site.belts.any(belt => belt.scale is not none and site.places[belt.from].kind is :junction)
 }

@@ -1,7 +1,12 @@
 // A yard has several lines, and some stand loaded while the others run on.
+import random
+import ./ledger { Ledger }
+import ./random_yards
+import ./report { Report }
 import ./simulation { start_second }
 import ./scales
 import ./timeline { Snapshot, Timeline }
+import ./yard { Belt, Place, Scale, Yard }
 import ./yard_file
 
 const example: Str = embed "../examples/yard.txt"
@@ -61,5 +66,108 @@ test "one line stands for twenty minutes, and the other's tons are still sold" {
     sold = seen.latest.saleable() else panic("the products are weighed")
     expect minute != 15 or (sold - sold_in_stop).abs() <= 1.0
     expect minute != 30 or (sold - 260.0).abs() <= 1.0
+  }
+}
+
+// Made-up yards side by side, which share their feed and their piles. Each belt's name starts with
+// the number of the part that it came from, and they're described in any order.
+fn drawn_yard(edit rng: random.Rng, parts: Int) -> Yard {
+  var places = List<Place>(), belts = List<Belt>()
+  for number in 0..parts {
+    var part = random_yards.random_yard(edit rng)
+    while not random_yards.shows_stops(part) { part = random_yards.random_yard(edit rng) }
+
+    positions = part.places.map(place => {
+      name = if place.kind is :junction { "{number}{place.name}" } else { place.name }
+      places.push_unique(Place { ..place, name })
+      places.find_where(each => each.name == name) else panic("it was just added")
+    })
+
+    belts.append(part.belts.map(belt => Belt {
+      ..belt,
+      name: "{number}{belt.name}",
+      from: positions[belt.from],
+      to: positions[belt.to],
+      scale: belt.scale.map(scale => Scale { ..scale, name: "{number}{scale.name}" }),
+    }))
+  }
+
+  rng.shuffle(edit belts)
+  Yard.new(places, belts, 90)
+}
+
+// One part's belts stand for a quarter of a minute to half an hour. The log ends in that stop, or
+// within a quarter of an hour of it.
+fn with_drawn_stop(
+  edit rng: random.Rng,
+  site: Yard,
+  truth: [List<Int>],
+  part: Int,
+) -> List<List<Int>> {
+  seconds = truth[0].size
+  length = rng.between(15, [60, 600, 1800][rng.below(3)])
+  stopped = simulation.with_stop(truth, seconds - rng.between(1, length + 900), length)
+  List.filled_by(truth.size, at => {
+    if site.belts[at].name.starts_with("{part}") { copy stopped[at][..seconds] } else { truth[at] }
+  })
+}
+
+test "whichever lines stand, and whenever, the figures are true and there are no alerts" {
+  seed = each(0..60)
+  var rng = random.new(seed)
+  parts = rng.between(2, 3)
+  site = drawn_yard(edit rng, parts)
+  var truth = random_yards.true_rates(site, 3600, 3600)
+  for part in 0..parts {
+    if part == 0 or rng.chance(0.5) { truth = with_drawn_stop(edit rng, site, truth, part) }
+  }
+
+  seen = snapshot(random_yards.check_good_scales(site, truth, seed, 2))
+  expect seen.loops.all(found => found.swollen_from is none)
+
+  // Saleable is what all the lines sold in the same seconds of the clock.
+  (end, seconds) = (seen.latest.settled_at - start_second + 1, seen.latest.current.seconds)
+  var sold = 0
+  for at, belt in site.belts {
+    if site.is_saleable(belt) { sold += truth[at][end - seconds..end].sum() }
+  }
+
+  peak = F64(truth.filter_map(rates => rates.max()).max() else 0)
+  slack = (0.02 + 10.0 / F64(seconds)) * peak * F64(parts)
+  saleable = seen.latest.saleable() else return
+  expect (1000.0 * saleable - F64(sold) / F64(seconds)).abs() <= slack
+}
+
+// What a belt was loaded with in each of the ten minutes' seconds that end with `last`.
+fn loads_until(made: Report, seconds: [Ledger], belt: Size, last: Int) -> List<Int?> {
+  seconds[..seconds.size - (made.settled_at - last)].last_items(600)
+    .map(second => second.entries[belt].loaded)
+}
+
+test "one line's stop changes nothing of another's flows, or of what's found of its scales" {
+  var rng = random.new(each(0..40))
+  site = drawn_yard(edit rng, 2)
+  moving = random_yards.true_rates(site, 3600, rng.below(6000))
+  stopped = with_drawn_stop(edit rng, site, moving, 0)
+
+  // The line that runs on may have a bad scale.
+  bad = "1S{rng.below(8)}"
+  reports = [moving, stopped].map(truth => {
+    text = simulation.write_log(site, truth, 1, (scale, _, tons) => {
+      if scale == bad { 1.5 * tons } else { tons }
+    })
+
+    Report.new(site, simulation.read_log(text), start_second + 3599)
+  })
+
+  last = min(reports[0].settled_at, reports[1].settled_at)
+  seconds = reports.map(made => made.history(1))
+  for at, belt in site.belts {
+    if belt.name.starts_with("0") { continue }
+    found = reports.map(made => made.scales.first_where(scale => scale.belt == at)?.history)
+    expect found[1] == found[0]
+    is_same =
+      loads_until(reports[1], seconds[1], at, last) == loads_until(reports[0], seconds[0], at, last)
+    expect is_same
   }
 }
