@@ -23,20 +23,24 @@
 ## Other rules
 - Figures are averages over five minutes, or over as little as one if that makes more of them known.
 - They end a little before the latest reading if a belt is deduced from scales further on. Once
-  such a yard has stood for a minute, they cover just the stop until they can cover more.
+  such a line has stood for a minute, they cover just the stop until they can cover more.
+- Every line's figures cover the same minutes. So one line's stop can change which minutes are
+  averaged, as above, but never what another line carried in them.
 - Product counts from when it's loaded onto its last belt. Its total can be known when the split
   isn't.
 - Each figure is rounded by itself, so the parts of a sum can seem to be out in the last digit.
 - A flow that works out below zero is shown as it is, with an alert if it's still below -2 t/h
   after allowing for when the loads jumped between readings. README.md has that rule.
-- Scales are judged on the last ten minutes of running, so a fault or a repair takes some minutes to
-  show, and a verdict outlasts a stop. The marks on page 3 count running time too. Silence goes by
-  the clock.
+- Scales are judged on their line's last ten minutes of running, so a fault or a repair takes some
+  minutes to show, and a verdict outlasts a stop. The marks on page 3 count running time too. Silence
+  goes by the clock.
 - A scale is set aside if it's silent, if it disagrees with the others by 3.5 standard deviations, or
   if it's stuck: at one reading above 2 t/h for ten minutes while the others' readings keep
   going up and down by enough to move its last digit twice, or their belts are running empty.
-- So is one that reads above 2 t/h for most of a stop's last ten minutes, out of five readings or
-  more.
+- For stuck and jumpy scales, "the others" include other lines' scales, each in its own running time.
+  One of those that has read zero counts only for a scale that's alone on its line.
+- A scale is also set aside if it reads above 2 t/h for most of the last ten minutes of its line's
+  stop, out of five readings or more.
 - If the fault could be in any of several scales, all are named. They're set aside if saleable and
   every loop's share can be worked out without them. They're also set aside, and called "far off",
   if each would have to be out by 20% of what it should read. Otherwise they stay in use.
@@ -55,7 +59,7 @@
   so a swelling outlasts a pause. If that's over ten minutes, the last five have to show it too.
 - "From 25%" is the stated share, or else the hour's median of the share that's shown, to a whole
   percent. Just after the feed starts, a swelling loop's share can be below it.
-- While the yard stands, the diagram still shows the load that's on each belt.
+- While a line stands, the diagram still shows the load that's on each belt.
 - With several loops, the top of the screen shows a swelling one, or else the largest. Page 2 has
   all.
 - A log line is skipped and reported if it reads below -5 or above 50,000 t/h, or is dated more than

@@ -35,7 +35,7 @@ pub fn about_yard(site: Yard, latest: Report) -> List<Alert> {
 
   var found = about_scales(site, latest.scales)
   for at, belt in site.belts {
-    if latest.highest_flow(site, at) is some(flow) and flow * 1000.0 < -trickle {
+    if latest.highest_flow(at) is some(flow) and flow * 1000.0 < -trickle {
       found.push(Alert {
         is_serious: false,
         text: "{belt.name} works out below zero: check the scales around it",

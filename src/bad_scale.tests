@@ -1,5 +1,5 @@
 // The example yard has one bad scale all morning, while its feed of 200 t/h keeps pausing.
-import ./inspection
+import ./inspection { Period }
 import ./scale_log { ScaleLog }
 import ./scales
 import ./simulation { start_second }
@@ -30,12 +30,12 @@ fn Morning.log(self) -> ScaleLog {
 // Expects just these scales to be named, in every minute from 07:00 to 08:00.
 fn Morning.check(self, names: Str) {
   site = simulation.example_yard()
-  log = @log()
+  (line, log) = (site.lines()[0], @log())
   for second in seven..eight by 60 {
     last = start_second + second
     standing = stops.find(site, log, last, 1200, (_, _) => true)
     var named = List<Text>()
-    for at, finding in inspection.inspect(site, log, standing, last) {
+    for at, finding in inspection.inspect(site, log, [Period { line, standing, last }]) {
       scale = site.belts[at].scale else continue
       if finding is some(found) and found.condition.needs_attention() { named.push(scale.name) }
     }

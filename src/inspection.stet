@@ -7,7 +7,7 @@ import ./scale_log { ScaleLog, trickle }
 import ./sticking
 import ./stops { Stops }
 import ./windows { Leads, Window }
-import ./yard { Scale, Yard }
+import ./yard { Line, Scale, Yard }
 
 pub const period_seconds = 600
 const trace_seconds = 2 * period_seconds
@@ -62,24 +62,45 @@ data Trace {
   tolerance: F64,
 }
 
-// Inspects the period that ends with the second `last`. Returns none for a belt with no scale.
-pub fn inspect(site: Yard, log: ScaleLog, standing: Stops, last: Int) -> List<Finding?> {
-  traces = site.belts.map(
-    belt => belt.scale.map(scale => Trace.new(log, standing, scale, last, site.timeout_seconds))
-  )
-  faults = List.filled_by(traces.size, at => own_fault(traces, at))
-  working = List.filled_by(traces.size, at => {
+// Ten minutes of one line's running, which end with the second `last`.
+pub data Period { line: read Line, standing: read Stops, last: Int }
+
+// Inspects a period of each of the yard's lines. Returns none for a belt with no scale.
+pub fn inspect(site: Yard, log: ScaleLog, periods: [Period]) -> List<Finding?> {
+  var traces: List<Trace?> = List.filled(site.belts.size, none)
+  for period in periods {
+    for at in period.line.belts {
+      scale = site.belts[at].scale else continue
+      traces[at] = Trace.new(log, period.standing, scale, period.last, site.timeout_seconds)
+    }
+  }
+
+  var findings: List<Finding?> = List.filled(traces.size, none)
+  for period in periods {
+    for at, finding in inspect_line(period.line, traces) {
+      findings[period.line.belts[at]] = finding
+    }
+  }
+
+  findings
+}
+
+// Takes the whole yard's traces, and returns a finding for each of the line's belts.
+fn inspect_line(line: Line, traces: [Trace?]) -> List<Finding?> {
+  faults = line.belts.map(belt => own_fault(line, traces, belt))
+  working = List.filled_by(faults.size, at => {
     is_broken = faults[at] is some(fault) and fault.is_set_aside()
 
     // One that came back during a stop has nothing to compare until the belts move.
-    if is_broken or traces[at]?.resumed() == trace_seconds { none } else { traces[at] }
+    own = traces[line.belts[at]]
+    if is_broken or own?.resumed() == trace_seconds { none } else { own }
   })
 
-  verdicts = compare(site, working)
-  List.filled_by(traces.size, at => {
+  verdicts = compare(line.site, working)
+  List.filled_by(faults.size, at => {
     checked = Condition.checked(verdicts[at])
     condition = if checked.needs_attention() { checked } else { faults[at] else checked }
-    traces[at].map(seen => Finding {
+    traces[line.belts[at]].map(seen => Finding {
       condition,
       variance: seen.variance(seen.level, F64(seen.readings.size)),
     })
@@ -134,10 +155,10 @@ fn Trace.variance(self, level: F64, count: F64) -> F64 {
 fn median(values: [F64]) -> F64? { (try sorted.quantiles(values, [0.5]))[0] }
 
 // A fault that shows without any balancing.
-fn own_fault(traces: [Trace?], belt: Size) -> Condition? {
+fn own_fault(line: Line, traces: [Trace?], belt: Size) -> Condition? {
   own = try traces[belt]
   if own.is_silent { return :silent }
-  fault = running_fault(traces, belt)
+  fault = running_fault(line, traces, belt)
   if fault is not some(:stuck(_)) and own.phantom_load is some(rate) {
     :phantom(rate)
   } else {
@@ -145,14 +166,19 @@ fn own_fault(traces: [Trace?], belt: Size) -> Condition? {
   }
 }
 
-fn running_fault(traces: [Trace?], belt: Size) -> Condition? {
+fn running_fault(line: Line, traces: [Trace?], belt: Size) -> Condition? {
   own = try traces[belt]
   if not own.is_running() { return none }
 
+  // Another line's scale shows how a working one behaves. But if it read zero, that may have been a
+  // stop that was never found, so it only counts when this line has nothing better.
+  is_alone = line.belts.all(at => at == belt or not has_enough_readings(traces[at]))
   var others = List<List<Int>>(), jumpiness = List<F64>()
   for at, other in traces {
     seen = other else continue
-    if at == belt or seen.readings.size < enough_readings { continue }
+    if at == belt or not has_enough_readings(other) { continue }
+    was_empty = seen.readings.any(rate => F64(rate) <= trickle)
+    if was_empty and not is_alone and not line.belts.has(at) { continue }
     others.push(seen.readings)
     if seen.is_running() { jumpiness.push(seen.jumpiness()) }
   }
@@ -164,6 +190,10 @@ fn running_fault(traces: [Trace?], belt: Size) -> Condition? {
   usual = try median(jumpiness)
   is_jumpy = own.jumpiness() > max(jumpy_fraction, jumpy_factor * usual) and own.zigzags()
   if is_jumpy { :jumpy } else { none }
+}
+
+fn has_enough_readings(seen: Trace?) -> Bool {
+  seen is some(logged) and logged.readings.size >= enough_readings
 }
 
 // Whether a third of the readings stick out from both of their neighbors. A load that fills or

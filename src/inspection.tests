@@ -15,12 +15,9 @@ fn log_with(seed: Int, fault: fn(Str, Int, F64) -> F64?) -> ScaleLog {
 fn troubles(site: Yard, log: ScaleLog, second: Int) -> List<(Text, Condition)> {
   var found = List<(Text, Condition)>()
   last = simulation.start_second + second
-  for at, finding in inspect(
-    site,
-    log,
-    stops.find(site, log, last, trace_seconds, (_, _) => true),
-    last,
-  ) {
+  lines = site.lines()
+  standing = stops.find(site, log, last, trace_seconds, (_, _) => true)
+  for at, finding in inspect(site, log, [Period { line: lines[0], standing, last }]) {
     if finding?.condition is some(condition) and condition.needs_attention() {
       found.push((site.belts[at].name, condition))
     }

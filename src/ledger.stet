@@ -3,7 +3,7 @@ part proofs/ledger
 
 import ./flows { Flows, Standstill }
 import ./loads { Loads }
-import ./yard { Kind, Yard }
+import ./yard { Kind, Line, Yard }
 
 // Amounts are sums of a rate in kg/h over the seconds, so that they add up exactly. An amount is
 // none if any of those seconds is unknown.
@@ -102,6 +102,36 @@ pub fn Ledger.new(flows: Flows, start: Int, end: Int, stood: Standstill? = none)
   proof totals_balance(flows, start, end, entries, kinds, products)
   Ledger { seconds: end - start + (stood?.seconds else 0), entries, kinds, products }
 }
+
+// A yard that has carried nothing in so many seconds, to which each of its lines can be added.
+pub fn Ledger.empty(site: Yard, seconds: Size) -> Ledger {
+  Ledger {
+    seconds,
+    entries: site.belts.map(belt => Entry {
+      from: belt.from,
+      to: belt.to,
+      loaded: 0,
+      delivered: 0,
+    }),
+    kinds: site.places.map(place => place.kind),
+    products: 0,
+  }
+}
+
+// Adds what one line carried in the same seconds of the clock.
+pub fn Ledger.add(edit self, line: Line, part: Ledger) {
+  require part.seconds == @seconds
+
+  for at, belt in line.belts {
+    edit entry = @entries[belt]
+    entry.loaded = plus(entry.loaded, part.entries[at].loaded)
+    entry.delivered = plus(entry.delivered, part.entries[at].delivered)
+  }
+
+  @products = plus(@products, part.saleable())
+}
+
+fn plus(one: Int?, other: Int?) -> Int? { (try one) + (try other) }
 
 // An unknown second is never passed over, or counted as an empty belt.
 spec fn is_total(amount: Int?, rates: [Int?], start: Int, end: Int) -> Bool {

@@ -1,6 +1,6 @@
 // How much is going around each loop again, and whether that's swelling.
 import ./ledger { Ledger }
-import ./report { Report }
+import ./report { LineReport, Report }
 import ./scale_log { trickle }
 import ./splits { Lean, Splits }
 import ./stops { Span }
@@ -33,22 +33,28 @@ pub data Loop {
 
 // A loop for each junction that has a return belt. Swelling ones come first, and then the largest.
 pub fn loops(site: Yard, latest: Report) -> List<Loop> {
-  junctions = Set.of(site.belts.filter(belt => site.is_return(belt)).map(belt => belt.to))
+  found = latest.lines.flat_map(line => loops_on(site, line, latest.current))
+  found.sorted_by(each => (each.swollen_from is none, -(each.flow else 0.0)))
+}
+
+// `current` is the whole yard's.
+fn loops_on(site: Yard, latest: LineReport, current: Ledger) -> List<Loop> {
+  line = latest.line.site
+  junctions = Set.of(line.belts.filter(belt => line.is_return(belt)).map(belt => belt.to))
+  if junctions.is_empty() { return [] }
 
   // Swelling is judged on running time.
   spans = latest.running_history(span_seconds)
-  parts = Splits.new(site, latest)
-  found = junctions.map(junction => {
-    mix = mix_at(site, latest.current, junction)
+  parts = Splits.new(line, latest)
+  junctions.map(junction => {
+    mix = mix_at(site, current, junction)
     Loop {
       junction,
-      flow: return_flow(site, latest.current, junction),
+      flow: return_flow(site, current, junction),
       mix,
-      swollen_from: if mix is none { none } else { swelling(site, latest, parts, spans, junction) },
+      swollen_from: if mix is none { none } else { swelling(line, latest, parts, spans, junction) },
     }
   })
-
-  found.sorted_by(each => (each.swollen_from is none, -(each.flow else 0.0)))
 }
 
 pub fn return_flow(site: Yard, totals: Ledger, junction: Size) -> F64? {
@@ -74,7 +80,13 @@ pub fn mix_at(site: Yard, totals: Ledger, junction: Size) -> Mix? {
 
 fn is_flowing(tons_per_hour: F64) -> Bool { tons_per_hour * 1000.0 > trickle }
 
-fn swelling(site: Yard, latest: Report, parts: Splits, spans: [Ledger], junction: Size) -> F64? {
+fn swelling(
+  site: Yard,
+  latest: LineReport,
+  parts: Splits,
+  spans: [Ledger],
+  junction: Size,
+) -> F64? {
   end = latest.adjusted.settled
   var shares = List<F64>(), earlier = List<Span>()
   for at, totals in spans {

@@ -1,12 +1,12 @@
 // How the yard stood at one moment, going by the hour of the log before it.
 import ./flows { Flows }
-import ./inspection { Condition, Finding, period_seconds }
+import ./inspection { Condition, Finding, Period, period_seconds }
 import ./jumps { Jumps, Steps }
 import ./ledger { Ledger }
 import ./network { Weighing }
 import ./scale_log { Reading, ScaleLog }
 import ./stops { Stops }
-import ./yard { Belt, Yard }
+import ./yard { Belt, Line, Yard }
 
 const periods = 6
 const hour = periods * period_seconds
@@ -28,42 +28,53 @@ pub type Report {
   pub readonly current: Ledger,
   pub readonly settled_at: Int,
   pub readonly scales: List<ScaleReport>,
-  // The flows of the last hour of running, which reaches further back than an hour of the clock if
-  // the yard has stood.
-  pub readonly adjusted: Flows,
-  pub readonly jumps: Jumps,
-  clock: ClockHour,
-}
-
-// The last hour of the clock. Its seconds count from its first.
-data ClockHour {
-  // How many of the flows' running seconds had gone by at the start of each second, and at the end.
-  run_by: List<Int>,
-  // For each belt, whether it had a working scale in each second.
-  is_weighed: List<List<Bool>>,
-  // How many seconds are complete.
+  pub readonly lines: List<LineReport>,
+  // How many of the hour's seconds are complete on every line.
   settled: Size,
 }
 
-// What was found of each belt's scale in each period of running, and each period's last second.
-data Trust { findings: List<List<Finding?>>, period_ends: List<Int> }
+// Each line stands by itself, and so has running seconds of its own. Belts are known here by their
+// positions in `line.site`.
+pub type LineReport {
+  pub readonly line: Line,
+  // The flows of the last hour of running, which reaches further back than an hour of the clock if
+  // the line has stood.
+  pub readonly adjusted: Flows,
+  pub readonly jumps: Jumps,
+  // How many of those running seconds had gone by at the start of each second of the clock's last
+  // hour, and at its end.
+  run_by: List<Int>,
+  // For each belt, whether it had a working scale in each second of that hour.
+  is_weighed: List<List<Bool>>,
+}
 
-fn Trust.new(site: Yard, log: ScaleLog, last: Int) -> Trust {
-  standing =
-    stops.find(site, log, last, hour + period_seconds + site.timeout_seconds, (_, _) => true)
-  period_ends = List.filled_by(periods, period => {
-    standing.runs(last, (periods - 1 - period) * period_seconds)[0].start - 1
+// What was found of each belt's scale in each period of running, and for each belt, the last second
+// of each of its line's periods.
+data Trust { findings: List<List<Finding?>>, period_ends: List<List<Int>> }
+
+fn Trust.new(site: Yard, lines: [Line], log: ScaleLog, last: Int) -> Trust {
+  standing = lines.map(line => {
+    stops.find(line.site, log, last, hour + period_seconds + site.timeout_seconds, (_, _) => true)
   })
 
-  Trust {
-    findings: period_ends.map(end => inspection.inspect(site, log, standing, end)),
-    period_ends,
+  var findings = List<List<Finding?>>(), period_ends = List.filled(site.belts.size, List<Int>())
+  for periods_ago in reverse 0..periods {
+    var each_line = List<Period>()
+    for at, line in lines {
+      end = standing[at].runs(last, periods_ago * period_seconds)[0].start - 1
+      each_line.push(Period { line, standing: standing[at], last: end })
+      for belt in line.belts { period_ends[belt].push(end) }
+    }
+
+    findings.push(inspection.inspect(site, log, each_line))
   }
+
+  Trust { findings, period_ends }
 }
 
 // This is none if the belt had no scale in use in that second.
 fn Trust.variance(self, belt: Size, second: Int) -> F64? {
-  found = try @findings[@period_ends.partition_point(end => end < second)][belt]
+  found = try @findings[@period_ends[belt].partition_point(end => end < second)][belt]
   if found.condition.is_set_aside() { none } else { found.variance }
 }
 
@@ -82,47 +93,57 @@ fn Trust.has_say(self, belt: Size, second: Int) -> Bool {
 
 // Whether a second is in a period in which a belt's scale wasn't set aside.
 spec fn Trust.is_in_use(self, belt: Size, second: Int) -> Bool {
+  ends = @period_ends.get(belt) else return false
   any period, found in @findings {
-    (period == 0 or (@period_ends.get(period - 1) is some(before) and before < second))
-      and second <= (@period_ends.get(period) else second)
+    (period == 0 or (ends.get(period - 1) is some(before) and before < second))
+      and second <= (ends.get(period) else second)
       and found.get(belt) is some(some(finding))
       and not finding.condition.is_set_aside()
   }
 }
 
 // The stops are found again, since the scales that have been set aside have no say in the figures.
-fn Trust.stops(self, site: Yard, log: ScaleLog, last: Int) -> Stops {
+fn Trust.stops(self, lines: [Line], log: ScaleLog, last: Int) -> List<Stops> {
+  lines.map(line => @line_stops(line, log, last))
+}
+
+fn Trust.line_stops(self, line: Line, log: ScaleLog, last: Int) -> Stops {
   claim before stops.changes_between(_, heeded, _, _) {
-    heeded.has_only(site, (belt, second) => @is_in_use(belt, second))
+    heeded.has_only(
+      line.site,
+      (at, second) => line.belts.get(at) is some(belt) and @is_in_use(belt, second),
+    )
   }
 
-  stops.find(site, log, last, hour, (belt, second) => @has_say(belt, second))
+  stops.find(line.site, log, last, hour, (at, second) => @has_say(line.belts[at], second))
 }
 
 pub fn Report.new(site: Yard, log: ScaleLog, last: Int) -> Report {
   // The figures come from a log that has nothing of a scale while it was set aside, going by the
   // same findings that the foreman is shown.
-  claim any Figures.new(_, heeded, trust, _, _) returned figures {
+  claim any Figures.new(_, _, heeded, trust, _, _) returned figures {
     heeded.has_only(site, (belt, second) => trust.is_in_use(belt, second))
-      and identical(result.adjusted, figures.adjusted)
+      and identical(result.lines, figures.lines)
       and identical(result.current, figures.current)
       and trust.is_shown_by(site, result.scales)
   }
 
   // So do the stops that they allow for.
-  claim before Figures.new(_, _, trust, standing, _) {
+  claim before Figures.new(_, _, _, trust, standing, _) {
     any Trust.stops(asked, _, _, _) returned found { identical(asked, trust) and found == standing }
   }
 
-  trust = Trust.new(site, log, last)
-  standing = trust.stops(site, log, last)
-  from = standing.runs(last, hour)[0].start - site.timeout_seconds
+  lines = site.lines()
+  trust = Trust.new(site, lines, log, last)
+  standing = trust.stops(lines, log, last)
+  first_run =
+    standing.map(each => each.runs(last, hour)[0].start).min() else panic("a yard has belts")
+  from = first_run - site.timeout_seconds
   heeded = log.excerpt(site, from, last, (belt, second) => trust.has_say(belt, second))
-  figures = Figures.new(site, heeded, trust, standing, last)
-  settled_at = last - hour + figures.clock.settled
+  figures = Figures.new(site, lines, heeded, trust, standing, last)
   scales = trust.scale_reports(site, log, last, figures)
-  Figures { current, adjusted, jumps: steps, clock } = take figures
-  Report { current, settled_at, scales, adjusted, jumps: steps, clock }
+  Figures { current, lines: by_line, settled } = take figures
+  Report { current, settled_at: last - hour + settled, scales, lines: by_line, settled }
 }
 
 // Whether every scale has a report, with what was found of it in each period.
@@ -147,7 +168,7 @@ fn Trust.scale_reports(
 ) -> List<ScaleReport> {
   claim @is_shown_by(site, result)
 
-  (current, settled) = (figures.current, figures.clock.settled)
+  (current, settled) = (figures.current, figures.settled)
   var scales = List<ScaleReport>()
   for at, belt in site.belts {
     scale = belt.scale else continue
@@ -164,16 +185,38 @@ fn Trust.scale_reports(
 }
 
 // All of a report that's worked out by balancing.
-data Figures { current: Ledger, adjusted: Flows, jumps: Jumps, clock: ClockHour }
+data Figures { current: Ledger, lines: List<LineReport>, settled: Size }
 
-fn Figures.new(site: Yard, log: ScaleLog, trust: Trust, standing: Stops, last: Int) -> Figures {
+fn Figures.new(
+  site: Yard,
+  lines: [Line],
+  log: ScaleLog,
+  trust: Trust,
+  standing: [Stops],
+  last: Int,
+) -> Figures {
+  by_line =
+    List.filled_by(lines.size, at => LineReport.new(lines[at], log, trust, standing[at], last))
+  settled = settled_seconds(by_line)
+  current = best_known(seconds => clock_ledger(site, by_line, settled - seconds, settled))
+  Figures { current, lines: by_line, settled }
+}
+
+fn LineReport.new(
+  line: Line,
+  log: ScaleLog,
+  trust: Trust,
+  standing: Stops,
+  last: Int,
+) -> LineReport {
+  site = line.site
   first = last + 1 - hour
   timeout = site.timeout_seconds
   running = standing.runs(last, hour).flat_map(run => run.seconds())
   weighings = List.filled_by(site.belts.size, belt => {
     scale = site.belts[belt].scale else return List<Weighing?>.filled(hour, none)
     rates = standing.rates(log, scale.name, last, hour, timeout)
-    List.filled_by(hour, at => trust.weighing(belt, running[at], rates[at]))
+    List.filled_by(hour, at => trust.weighing(line.belts[belt], running[at], rates[at]))
   })
 
   steps = List.filled_by(site.belts.size, belt => {
@@ -185,7 +228,7 @@ fn Figures.new(site: Yard, log: ScaleLog, trust: Trust, standing: Stops, last: I
       }
     }
 
-    is_jumpy = trust.findings[periods - 1][belt]?.condition == :jumpy
+    is_jumpy = trust.findings[periods - 1][line.belts[belt]]?.condition == :jumpy
     Steps.new(used, weighings[belt], timeout, is_jumpy)
   })
 
@@ -198,38 +241,44 @@ fn Figures.new(site: Yard, log: ScaleLog, trust: Trust, standing: Stops, last: I
   run_by =
     List.filled_by(hour + 1, at => Int(running.partition_point(second => second < first + at)))
   is_weighed = List.filled_by(site.belts.size, belt => List.filled_by(hour, at => {
-    trust.weighing(belt, first + at, readings[belt][at]) is not none
+    trust.weighing(line.belts[belt], first + at, readings[belt][at]) is not none
   }))
 
-  clock = ClockHour { run_by, is_weighed, settled: settled_seconds(run_by, adjusted) }
-  current = best_known(seconds => clock.ledger(adjusted, clock.settled - seconds, clock.settled))
-  Figures { current, adjusted, jumps: Jumps { belts: steps }, clock }
+  LineReport { line, adjusted, jumps: Jumps { belts: steps }, run_by, is_weighed }
 }
 
-// What stands on a belt may not be known until it has moved on to a scale. A whole minute of
-// standing needn't wait for that.
-fn settled_seconds(run_by: [Int], adjusted: Flows) -> Size {
+fn settled_seconds(lines: [LineReport]) -> Size {
   for end in reverse 1..=hour {
-    if run_by[end] <= adjusted.settled or (end >= 60 and run_by[end - 60] == run_by[end]) {
-      return end
-    }
+    if lines.all(each => each.is_complete_by(end)) { return end }
   }
 
   0
 }
 
-// Covers the clock's seconds from `start` up to, but not including, `end`.
-fn ClockHour.ledger(self, adjusted: Flows, start: Int, end: Int) -> Ledger {
+// What stands on a belt may not be known until it has moved on to a scale. A whole minute of
+// standing needn't wait for that.
+fn LineReport.is_complete_by(self, end: Size) -> Bool {
+  @run_by[end] <= @adjusted.settled or (end >= 60 and @run_by[end - 60] == @run_by[end])
+}
+
+// Covers the seconds of the clock's hour from `start` up to, but not including, `end`.
+fn clock_ledger(site: Yard, lines: [LineReport], start: Int, end: Int) -> Ledger {
+  var totals = Ledger.empty(site, end - start)
+  for each in lines { totals.add(each.line, each.ledger(start, end)) }
+  totals
+}
+
+fn LineReport.ledger(self, start: Int, end: Int) -> Ledger {
   // Nothing is known from before the hour.
-  if start < 0 { return Ledger.new(adjusted, start - end, 0) }
+  if start < 0 { return Ledger.new(@adjusted, start - end, 0) }
 
   still = List.filled_by(end - start, at => start + at).filter(at => @run_by[at] == @run_by[at + 1])
   stood = still.first().map(stopped => {
     is_weighed = @is_weighed.map(belt => still.all(at => belt[at]))
-    adjusted.standstill(@run_by[stopped], still.size, is_weighed)
+    @adjusted.standstill(@run_by[stopped], still.size, is_weighed)
   })
 
-  Ledger.new(adjusted, @run_by[start], @run_by[end], stood)
+  Ledger.new(@adjusted, @run_by[start], @run_by[end], stood)
 }
 
 // Averages over fewer minutes if that makes more known, as when a scale has just come back.
@@ -245,16 +294,16 @@ fn unknown_count(totals: Ledger) -> Int {
 }
 
 // Cuts the hour into ledgers of this many seconds each, oldest first.
-pub fn Report.history(self, seconds: Size) -> List<Ledger> {
+pub fn Report.history(self, site: Yard, seconds: Size) -> List<Ledger> {
   count = hour / seconds
   List.filled_by(count, at => {
-    start = @clock.settled - (count - at) * seconds
-    @clock.ledger(@adjusted, start, start + seconds)
+    start = @settled - (count - at) * seconds
+    clock_ledger(site, @lines, start, start + seconds)
   })
 }
 
-// Like `history`, but as if the yard had never stood.
-pub fn Report.running_history(self, seconds: Size) -> List<Ledger> {
+// Like `history`, but for one line, as if it had never stood.
+pub fn LineReport.running_history(self, seconds: Size) -> List<Ledger> {
   count = hour / seconds
   List.filled_by(count, at => {
     start = @adjusted.settled - (count - at) * seconds
@@ -271,15 +320,27 @@ pub fn Report.flow(self, belt: Size) -> F64? {
 
 // The most that a belt's flow may have been, for all the log says of when the loads around it
 // jumped.
-pub fn Report.highest_flow(self, site: Yard, belt: Size) -> F64? {
+pub fn Report.highest_flow(self, belt: Size) -> F64? {
   amount = try @current.entries[belt].loaded
-  start = @clock.run_by[@clock.settled - @current.seconds]
-  end = @clock.run_by[@clock.settled]
-  @current.tons_per_hour(amount + @jumps.allowance(site, belt, start, end))
+  (line, at) = @locate(belt)
+  own = @lines[line]
+  (start, end) = (own.run_by[@settled - @current.seconds], own.run_by[@settled])
+  @current.tons_per_hour(amount + own.jumps.allowance(own.line.site, at, start, end))
 }
 
 // The flow that was loaded this many running seconds before the last that's complete.
 pub fn Report.flow_at_age(self, belt: Size, age: Size) -> F64? {
-  rate = try @adjusted.loaded[belt].get(@adjusted.settled - 1 - age)
+  (line, at) = @locate(belt)
+  adjusted = @lines[line].adjusted
+  rate = try adjusted.loaded[at].get(adjusted.settled - 1 - age)
   F64(try rate) / 1000.0
+}
+
+// Which line a belt is on, and its position there.
+fn Report.locate(self, belt: Size) -> (Size, Size) {
+  for number, each in @lines {
+    if each.line.belts.find(belt) is some(at) { return (number, at) }
+  }
+
+  panic("every belt is on a line")
 }

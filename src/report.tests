@@ -156,7 +156,7 @@ fn flows_around_fault(second: Int, period: Size, gain: F64, last_gain: F64) -> F
   })
 
   expect every at, found in made.scales[1].history { found.is_set_aside() == (at == period) }
-  made.adjusted
+  made.lines[0].adjusted
 }
 
 test "what a scale logs while it's set aside has no say in any second of the hour" {

@@ -69,6 +69,30 @@ test "one line stands for twenty minutes, and the other's tons are still sold" {
   }
 }
 
+test "a stuck scale that's alone on its line is found, whether the other line runs or stands" {
+  site = yard_file.parse("{example}{loadout}\n")
+  moving = simulation.run(site, seven, (belt, _) => {
+    if belt == "loadout" { 80.0 } else { simulation.example_setting(belt, 200.0, 0.25) }
+  })
+
+  truth = simulation.with_stop(moving, seven - 905, each(0, 1200))
+  log = simulation.read_log(simulation.write_log(site, truth, 1, (scale, second, tons) => {
+    if second >= seven { none } else if scale == "S7" { 80.3 } else { tons }
+  }))
+
+  expect alerts(Timeline.new(site, log)) == ["S7 on loadout is stuck at 80.3 t/h, and is set aside"]
+}
+
+test "a belt that keeps stopping doesn't get another line's steady scales called stuck" {
+  site = yard_file.parse("{wash_line}\nbelt loadout from stock to washed takes 30s scale S9")
+  log = scales.log_of(site, seven, (belt, second) => {
+    is_standing = site.belts[belt].name == "loadout" and second % 200 < 60
+    if second % 10 != 0 { none } else if is_standing { 0.0 } else { 80.0 }
+  })
+
+  expect alerts(Timeline.new(site, log)) == []
+}
+
 // Made-up yards side by side, which share their feed and their piles. Each belt's name starts with
 // the number of the part that it came from, and they're described in any order.
 fn drawn_yard(edit rng: random.Rng, parts: Int) -> Yard {
@@ -161,7 +185,7 @@ test "one line's stop changes nothing of another's flows, or of what's found of 
   })
 
   last = min(reports[0].settled_at, reports[1].settled_at)
-  seconds = reports.map(made => made.history(1))
+  seconds = reports.map(made => made.history(site, 1))
   for at, belt in site.belts {
     if belt.name.starts_with("0") { continue }
     found = reports.map(made => made.scales.first_where(scale => scale.belt == at)?.history)

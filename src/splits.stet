@@ -3,7 +3,7 @@
 //
 // All that leaves a junction does so at once, so no change in the feed can alter the parts.
 import ./inspection { zero_error }
-import ./report { Report }
+import ./report { LineReport }
 import ./scale_log { trickle }
 import ./stops { Span }
 import ./yard { Yard }
@@ -36,7 +36,7 @@ fn Load.add(edit self, belt: Size, rates: [Int?], delay: Size) {
   }
 }
 
-pub fn Splits.new(site: Yard, latest: Report) -> Splits {
+pub fn Splits.new(site: Yard, latest: LineReport) -> Splits {
   seconds = latest.adjusted.settled
   empty = Load { rates: List.filled(seconds, 0) }
   var taken = latest.adjusted.loaded.map(rates => copy rates[..seconds])
@@ -87,7 +87,7 @@ pub fn Splits.span(self, junction: Size, end: Size) -> Span {
 // Which way to take what the scales leave in doubt.
 pub type Lean = low | likely | high
 
-fn Splits.part(self, site: Yard, latest: Report, belt: Size, span: Span, lean: Lean) -> F64? {
+fn Splits.part(self, site: Yard, latest: LineReport, belt: Size, span: Span, lean: Lean) -> F64? {
   // Material is taken to go on along an unknown belt, but never to come back on one.
   if not is_known(@taken[belt]) {
     return if site.is_return(site.belts[belt]) { 0.0 } else { 1.0 }
@@ -157,7 +157,7 @@ pub fn Splits.circuit(self, site: Yard, junction: Size) -> Circuit {
 pub fn Splits.settled_share(
   self,
   site: Yard,
-  latest: Report,
+  latest: LineReport,
   circuit: Circuit,
   span: Span,
   lean: Lean,

@@ -1,4 +1,5 @@
-// When the whole yard stood still, and the scales' log with those times taken out.
+// When a line stood still, and the scales' log with those times taken out. Each line stands by
+// itself, so `site` is just one of them.
 //
 // A standing belt keeps its load, so only running seconds are travel time. README.md gives the rule
 // that tells a standing yard from an empty one.

@@ -20,7 +20,7 @@ pub data Snapshot {
 
 fn Snapshot.new(site: Yard, log: ScaleLog, second: Int) -> Snapshot {
   latest = Report.new(site, log, second)
-  minutes = latest.history(60)
+  minutes = latest.history(site, 60)
   loops = recirculation.loops(site, latest)
   Snapshot { second, latest, minutes, loops }
 }

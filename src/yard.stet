@@ -147,3 +147,41 @@ pub fn Yard.travel_from(self, first: Size) -> List<Int?> {
 
   seconds
 }
+
+// Belts that meet at a junction are on the same line. Sharing a feed or a pile doesn't join them.
+pub type Line {
+  // The line as a yard of its own. So that places keep their positions, the other lines' junctions
+  // are left in as waste piles that nothing reaches.
+  pub readonly site: Yard,
+  // The position of each of its belts in the whole yard.
+  pub readonly belts: List<Size>,
+}
+
+pub fn Yard.lines(self) -> List<Line> {
+  // The belts are numbered first, and then the places.
+  var joined = graph.UnionFind.new()
+  for at, belt in @belts {
+    for end in [belt.from, belt.to] {
+      if @places[end].kind is :junction { _ = joined.union(at, @belts.size + end) }
+    }
+  }
+
+  labels = joined.labels(@belts.size)
+  all = List.filled_by(@belts.size, at => Size(at))
+  Set.of(labels).map(label => @line_of(all.filter(at => labels[at] == label)))
+}
+
+fn Yard.line_of(self, take positions: List<Size>) -> Line {
+  belts = positions.map(at => @belts[at])
+  places = List.filled_by(@places.size, at => {
+    place = @places[at]
+    is_elsewhere =
+      place.kind is :junction and not belts.any(belt => belt.from == at or belt.to == at)
+    if is_elsewhere { Place { name: place.name, kind: :waste } } else { place }
+  })
+
+  Line {
+    site: Yard { places, belts, flow_order: @flow_order, timeout_seconds: @timeout_seconds },
+    belts: positions,
+  }
+}
