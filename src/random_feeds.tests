@@ -224,3 +224,34 @@ fn Shift.misread(self, belt: Size, percent: Int) -> List<List<Int>> {
   for edit rate in weighed[belt] { rate += rate * percent / 100 }
   weighed
 }
+
+test "whenever a scale goes wrong or is mended, no good scale is named in its place" {
+  var rng = random.new(each(0..120))
+  drawn = Shift.ordinary(edit rng, [10, 15, 30][rng.below(3)])
+  (cycle, pause) = (rng.between(450, 900), rng.between(30, 150) * rng.below(2))
+  feed = List.filled_by(shift_end + 1, second => if second % cycle < pause { 0.0 } else { 200.0 })
+  shift = if rng.chance(0.3) { drawn } else { Shift { ..drawn, feeds: drawn.feeds.map(_ => feed) } }
+  weighed =
+    List.filled_by(drawn.feeds.size, at => at).filter(at => drawn.site.belts[at].scale is not none)
+  bad = weighed[rng.below(weighed.size)]
+
+  var readings = shift.run()
+  (good, wrong) =
+    (readings[bad], shift.misread(bad, [-100, -30, -15, 15, 30, 100][rng.below(6)])[bad])
+  change = rng.between(1300, 2200)
+  readings[bad] = if rng.chance(0.3) {
+    wrong[..change] + good[change..]
+  } else {
+    good[..change] + wrong[change..]
+  }
+
+  // The change is hardest to place as it comes into the ten minutes, and as it leaves them.
+  for age in [rng.below(70), rng.between(70, 140), rng.between(140, 540), rng.between(540, 660)] {
+    latest = shift.report(readings, change + age)
+    named = named_scales(latest)
+    expect named.is_empty() or named.has(bad)
+    for scale in latest.scales {
+      expect scale.belt == bad or scale.condition() is :checked(:agrees | :unchecked | :suspect(_))
+    }
+  }
+}
