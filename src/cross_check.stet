@@ -30,8 +30,13 @@ pub type Verdict =
 // How well the other scales agree without one, and what they say of its belt.
 data Trial { belt: Size, misfit: F64, reading: Int, expected: Int }
 
-// Returns a verdict for each belt.
-pub fn judge(site: Yard, take averages: List<Average>) -> List<Verdict> {
+// Returns a verdict for each belt. `following` is given a belt, and returns averages that follow
+// the material along it, if there are any.
+pub fn judge(
+  site: Yard,
+  take averages: List<Average>,
+  following: fn(Size) -> List<Average>?,
+) -> List<Verdict> {
   var verdicts = List.filled(averages.size, Verdict.unchecked)
   loop {
     (misfit, _) = fit(site, averages)
@@ -45,21 +50,53 @@ pub fn judge(site: Yard, take averages: List<Average>) -> List<Verdict> {
       return verdicts
     }
 
-    suspects = trials.filter(trial => trial.misfit <= best.misfit + tied_misfit)
+    tied = trials.filter(trial => trial.misfit <= best.misfit + tied_misfit)
+    var suspects = tied.map(trial => trial.belt)
+    for belt, average in averages {
+      if average.loaded is none or suspects.has(belt) { continue }
+      if could_be_instead(site, averages, belt, best, () => following(belt)) { suspects.push(belt) }
+    }
+
     if suspects.size == 1 {
       verdicts[best.belt] = :off(best.reading, best.expected)
     } else {
-      is_gross = suspects.all(trial => trial.is_gross())
-      for trial in suspects { verdicts[trial.belt] = :suspect(is_gross) }
+      is_gross = tied.all(trial => trial.is_gross())
+      for belt in suspects { verdicts[belt] = :suspect(is_gross) }
     }
 
     // Go on without them, in case there's another fault.
-    for trial in suspects {
-      edit average = averages[trial.belt]
-      average.loaded = none
-      average.build_up.variance += average.unseen.powi(2)
-    }
+    for belt in suspects { averages[belt].distrust() }
   }
+}
+
+fn Average.distrust(edit self) {
+  @loaded = none
+  @build_up.variance += @unseen.powi(2)
+}
+
+// A trial still believes what a scale says has built up on its belt. But one that has just gone
+// wrong, or been mended, gets that wrong too, and so only one end of its belt is out of balance.
+// It's cleared if the disagreement is still there with nothing of it believed.
+fn could_be_instead(
+  site: Yard,
+  averages: [Average],
+  belt: Size,
+  blamed: Trial,
+  following: fn() -> List<Average>?,
+) -> Bool {
+  var others = copy averages
+  others[belt].distrust()
+  if fit(site, others).0 > blamed.misfit + tied_misfit { return false }
+
+  // That leaves a lot in doubt while the feed changes, which following the material doesn't.
+  var followed = following() else return true
+  for at, edit average in followed {
+    if others[at].loaded is none and average.loaded is not none { average.distrust() }
+  }
+
+  (misfit, _) = fit(site, followed)
+  followed[blamed.belt].loaded = none
+  misfit - fit(site, followed).0 <= tied_misfit
 }
 
 fn Trial.is_gross(self) -> Bool {

@@ -7,7 +7,7 @@ fn judge_readings(readings: [Int?], crushed_build_up: Int = 0) -> List<Verdict> 
     build_up: Weighing { flow: if at == 3 { crushed_build_up * 1000 } else { 0 }, variance: 1.0 },
   })
 
-  judge(simulation.example_yard(), averages)
+  judge(simulation.example_yard(), averages, _ => none)
 }
 
 test "small disagreements are nobody's fault" {
@@ -66,6 +66,6 @@ test "a bad scale's word on what has built up on its belt gets no other scale bl
   })
 
   averages[2].unseen = 30_000.0
-  verdicts = judge(simulation.example_yard(), averages)
+  verdicts = judge(simulation.example_yard(), averages, _ => none)
   expect verdicts[2] is :off(_, _) and verdicts.count(verdict => verdict is :agrees) == 7
 }

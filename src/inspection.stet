@@ -228,8 +228,23 @@ fn range(rates: [Int]) -> F64 {
 // The scales that are still trusted, and what's been found so far. Each has an item for every belt.
 type Comparison { working: List<Trace?>, verdicts: List<Verdict> }
 
-fn Comparison.judge(edit self, site: Yard, take averages: List<Average>) {
-  for at, verdict in cross_check.judge(site, averages) {
+// Compares the seconds from `start` up to, but not including, `end`. `change` is given a belt and
+// its window, and returns how much its flow may have changed.
+fn Comparison.judge(
+  edit self,
+  site: Yard,
+  leads: Leads,
+  start: Int,
+  end: Int,
+  change: fn(Size, Window) -> F64,
+) {
+  verdicts = cross_check.judge(site, @averages(site, leads, start, end, change), belt => {
+    var following = copy leads
+    later = start + try following.follow(site, @is_weighed(), site.belts[belt])
+    if later < end { @averages(site, following, later, end, change) } else { none }
+  })
+
+  for at, verdict in verdicts {
     if verdict is not :unchecked { @verdicts[at] = verdict }
     if verdict is :off(_, _) | :suspect(_) { @working[at] = none }
   }
@@ -249,15 +264,11 @@ fn compare(site: Yard, take working: List<Trace?>) -> List<Verdict> {
   // Only the same seconds everywhere can take in every scale's latest reading.
   leads = Leads.zero(site)
   for start in comparison_starts(site, comparison.working, leads) {
-    averages = List.filled_by(site.belts.size, at => {
-      // With no scale to say so, a belt's flow may have changed as much as any in the yard did. And
-      // while nothing was being logged, it may have been empty.
-      window = leads.window(site.belts[at], start, trace_seconds)
-      change = if window.delivery < logged_since { max(swing, level) } else { swing }
-      average(comparison.working[at], window, change)
+    // With no scale to say so, a belt's flow may have changed as much as any in the yard did. And
+    // while nothing was being logged, it may have been empty.
+    comparison.judge(site, leads, start, trace_seconds, (_, window) => {
+      if window.delivery < logged_since { max(swing, level) } else { swing }
     })
-
-    comparison.judge(site, averages)
   }
 
   if is_unsteady { comparison.look_between_jumps(site, max(swing, level)) }
@@ -270,19 +281,24 @@ fn Comparison.follow_material(edit self, site: Yard, yard_change: F64) {
   leads = @leads(site)
   if leads == Leads.zero(site) { return }
   for start in comparison_starts(site, @working, leads) {
-    @judge(site, @averages(site, leads, start, trace_seconds, yard_change))
+    changes = @changes(site, yard_change)
+    @judge(site, leads, start, trace_seconds, (at, _) => changes[at])
   }
 }
 
 // With slow readings, the jumps themselves leave too much in doubt, but the time between doesn't.
 fn Comparison.look_between_jumps(edit self, site: Yard, yard_change: F64) {
   leads = @leads(site)
-  stretches = List.filled_by((period_seconds - stretch_seconds) / stretch_step + 1, steps => {
-    end = trace_seconds - steps * stretch_step
-    @averages(site, leads, end - stretch_seconds, end, yard_change)
+  changes = @changes(site, yard_change)
+  ends = List.filled_by((period_seconds - stretch_seconds) / stretch_step + 1, steps => {
+    trace_seconds - steps * stretch_step
   })
 
-  if stretches.max_by(each => clarity(each)) is some(clearest) { @judge(site, clearest) }
+  clearest = ends.max_by(end => {
+    clarity(@averages(site, leads, end - stretch_seconds, end, (at, _) => changes[at]))
+  }) else panic("a period has a stretch")
+
+  @judge(site, leads, clearest - stretch_seconds, clearest, (at, _) => changes[at])
 }
 
 // How many standard deviations the scales' loads come to.
@@ -297,8 +313,15 @@ fn clarity(averages: [Average]) -> F64 {
   load / variance.sqrt()
 }
 
-fn Comparison.leads(self, site: Yard) -> Leads {
-  Leads.along_unweighed(site, @working.map(each => each is not none))
+fn Comparison.is_weighed(self) -> List<Bool> { @working.map(each => each is not none) }
+fn Comparison.leads(self, site: Yard) -> Leads { Leads.along_unweighed(site, @is_weighed()) }
+
+// How much each belt's flow may have changed.
+fn Comparison.changes(self, site: Yard, yard_change: F64) -> List<F64> {
+  List.filled_by(site.belts.size, at => {
+    is_unseen_loop = @working[at] is none and site.is_return(site.belts[at])
+    if is_unseen_loop { loop_factor * yard_change } else { yard_change }
+  })
 }
 
 fn Comparison.averages(
@@ -307,13 +330,11 @@ fn Comparison.averages(
   leads: Leads,
   start: Int,
   end: Int,
-  yard_change: F64,
+  change: fn(Size, Window) -> F64,
 ) -> List<Average> {
   List.filled_by(site.belts.size, at => {
-    belt = site.belts[at]
-    is_unseen_loop = @working[at] is none and site.is_return(belt)
-    change = if is_unseen_loop { loop_factor * yard_change } else { yard_change }
-    average(@working[at], leads.window(belt, start, end), change)
+    window = leads.window(site.belts[at], start, end)
+    average(@working[at], window, change(at, window))
   })
 }
 
@@ -380,7 +401,13 @@ fn average(working: Trace?, window: Window, yard_change: F64) -> Average {
 
   timing = seen.timing_variance(loading, loading + seconds, yard_change)
   variance = seen.variance(load, count) + timing / squared_seconds
-  Average { loaded: Weighing { flow: loaded, variance }, build_up, unseen }
+
+  // A scale may have changed just before the period, where the yard's change doesn't take it in.
+  Average {
+    loaded: Weighing { flow: loaded, variance },
+    build_up,
+    unseen: max(unseen, F64(build_up.flow.abs())),
+  }
 }
 
 // The variance of the sum of these seconds' rates, given that the flow may have changed at any time

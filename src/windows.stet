@@ -26,6 +26,26 @@ pub fn Leads.along_unweighed(site: Yard, is_weighed: [Bool]) -> Leads {
   Leads { seconds }
 }
 
+// Makes these follow one more belt, by taking one of its ends earlier, along with the junctions
+// that unweighed belts join to that end. Returns by how many seconds, or none if it can't be done.
+pub fn Leads.follow(edit self, site: Yard, is_weighed: [Bool], belt: Belt) -> Int? {
+  short_by = @seconds[belt.to] + belt.travel_seconds - @seconds[belt.from]
+  (earlier, other) = if short_by > 0 { (belt.from, belt.to) } else { (belt.to, belt.from) }
+  var moved = Set<Size>(), waiting: List<Size> = [earlier]
+  while waiting.pop() is some(place) {
+    if site.places[place].kind is not :junction or not moved.add(place) { continue }
+    for at, joining in site.belts {
+      if is_weighed[at] { continue }
+      if joining.from == place { waiting.push(joining.to) }
+      if joining.to == place { waiting.push(joining.from) }
+    }
+  }
+
+  if moved.is_empty() or moved.has(other) { return none }
+  for place in moved { @seconds[place] += short_by.abs() }
+  short_by.abs()
+}
+
 // So many seconds of one belt. What its near end gave out was loaded from the second `loading`, and
 // what its far end took in was loaded from the second `delivery`.
 pub data Window { loading: Int, delivery: Int, seconds: Int }
