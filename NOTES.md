@@ -42,8 +42,9 @@
 - A scale is also set aside if it reads above 2 t/h for most of the last ten minutes of its line's
   stop, out of five readings or more.
 - If the fault could be in any of several scales, all are named. They're set aside if saleable and
-  every loop's share can be worked out without them. They're also set aside, and called "far off",
-  if each would have to be out by 20% of what it should read. Otherwise they stay in use.
+  every loop's share can be worked out without them. That means the whole yard's, so one that's
+  unknown anyway keeps them in use. They're also set aside, and called "far off", if each would have
+  to be out by 20% of what it should read.
 - A scale that nothing can check is believed. The diagram says "unchecked", which is no alert.
 - While the flows change by over a fifth, a disagreement in the clearest two and a half minutes of
   the ten is enough.

@@ -1,5 +1,6 @@
 // What the foreman should look into, in his words.
 import time
+import ./cross_check { Handling }
 import ./inspection { Condition }
 import ./report { Report, ScaleReport }
 import ./scale_log { Reading, ScaleLog, trickle }
@@ -17,8 +18,9 @@ pub fn describe(condition: Condition) -> Text {
     :checked(:agrees) => "agrees with the others"
     :checked(:unchecked) => "can't be checked against the others"
     :checked(:off(reading, expected)) => "reads {discrepancy(reading, expected)}, and is set aside"
-    :checked(:suspect(false)) => "may be off"
-    :checked(:suspect(true)) => "may be far off, and is set aside"
+    :checked(:suspect(:in_use)) => "may be off"
+    :checked(:suspect(:spared)) => "may be off, and is set aside"
+    :checked(:suspect(:far_off)) => "may be far off, and is set aside"
   }
 }
 
@@ -59,7 +61,7 @@ fn about_scales(site: Yard, scales: [ScaleReport]) -> List<Alert> {
   var found = List<Alert>()
   for at, scale in scales {
     invariant every done in scales[..at] {
-      done.history.last() == :checked(:suspect(true)) or is_told(found, done)
+      done.history.last() is some(:checked(:suspect(_))) or is_told(found, done)
     }
 
     condition = scale.condition()
@@ -68,29 +70,32 @@ fn about_scales(site: Yard, scales: [ScaleReport]) -> List<Alert> {
     found.push(Alert { is_serious: condition.is_set_aside(), text })
   }
 
-  if about_suspects(scales, true) is some(alert) { found.push(alert) }
-  if about_suspects(scales, false) is some(alert) { found.push(alert) }
+  if about_suspects(scales, :far_off) is some(alert) { found.push(alert) }
+  if about_suspects(scales, :spared) is some(alert) { found.push(alert) }
+  if about_suspects(scales, :in_use) is some(alert) { found.push(alert) }
   found
 }
 
-fn about_suspects(scales: [ScaleReport], is_gross: Bool) -> Alert? {
+fn about_suspects(scales: [ScaleReport], handling: Handling) -> Alert? {
   claim every scale in scales {
-    if scale.history.last() == :checked(:suspect(is_gross)) {
-      result is some(alert) and alert.is_serious == is_gross and alert.text.contains(scale.name)
+    if scale.history.last() == :checked(:suspect(handling)) {
+      result is some(alert)
+        and alert.is_serious == (handling != :in_use)
+        and alert.text.contains(scale.name)
     }
   }
 
-  suspects = scales.filter(scale => scale.history.last() == :checked(:suspect(is_gross)))
+  suspects = scales.filter(scale => scale.history.last() == :checked(:suspect(handling)))
   if suspects.is_empty() { return none }
   names = suspects.map(scale => scale.name)
-  outcome = if is_gross {
-    "far off, so they're set aside"
-  } else {
-    "off, so the figures are a compromise"
+  outcome = match handling {
+    :in_use => "off, so the figures are a compromise"
+    :spared => "off, so they're set aside"
+    :far_off => "far off, so they're set aside"
   }
 
   text = "{names.join(" or ")} is {outcome}"
-  Alert { is_serious: is_gross, text }
+  Alert { is_serious: handling != :in_use, text }
 }
 
 pub fn about_log(site: Yard, log: ScaleLog) -> List<Alert> {

@@ -17,7 +17,8 @@ test "a healthy yard has no alerts" { expect alerts_with((_, tons) => tons).is_e
 
 test "an alert names the scale, or all that it could be" {
   expect alerts_with_gain("S2", 0.0) == ["S2 on lumps reads 100% low, and is set aside"]
-  expect alerts_with_gain("S5", 1.1) == ["S5 or S6 is off, so the figures are a compromise"]
+  expect alerts_with_gain("S5", 1.1) == ["S5 or S6 is off, so they're set aside"]
+  expect alerts_with_gain("S3", 1.1) == ["S3 or S4 is off, so the figures are a compromise"]
   expect alerts_with_gain("S6", 0.0) == ["S5 or S6 is far off, so they're set aside"]
   expect alerts_with((scale, tons) => if scale == "S4" { none } else { tons })
     == ["S4 on oversize is silent"]

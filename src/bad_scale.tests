@@ -35,7 +35,7 @@ fn Morning.check(self, names: Str) {
     last = start_second + second
     standing = stops.find(site, log, last, 1200, (_, _) => true)
     var named = List<Text>()
-    for at, finding in inspection.inspect(site, log, [Period { line, standing, last }]) {
+    for at, finding in inspection.inspect(site, log, [Period { line, standing, last }]).findings {
       scale = site.belts[at].scale else continue
       if finding is some(found) and found.condition.needs_attention() { named.push(scale.name) }
     }
@@ -58,8 +58,7 @@ test "a product's scale that reads 15% high gets the same alert, whether or not 
   first = seven + 900 * each(0..4)
   for second in first..first + 900 by 60 {
     position.replay_from(start_second + second)
-    expect position.alerts().map(alert => alert.text)
-      == ["S5 or S6 is off, so the figures are a compromise"]
+    expect position.alerts().map(alert => alert.text) == ["S5 or S6 is off, so they're set aside"]
   }
 }
 

@@ -25,29 +25,35 @@ pub type Verdict =
   // In kg/h, what it read and what the others say.
   | off(reading: Int, expected: Int)
   // One of several scales is off, and nothing says which.
-  | suspect(is_gross: Bool)
+  | suspect(Handling)
+
+// Suspects stay in use unless they're far off, or the main figures can do without them.
+pub type Handling = in_use | spared | far_off
+
+// A verdict for each belt, and the belts of each group of suspects that's still in use.
+pub data Judgment { verdicts: List<Verdict>, ties: List<List<Size>> = [] }
 
 // How well the other scales agree without one, and what they say of its belt.
 data Trial { belt: Size, misfit: F64, reading: Int, expected: Int }
 
-// Returns a verdict for each belt. `following` is given a belt, and returns averages that follow
-// the material along it, if there are any.
+// `following` is given a belt, and returns averages that follow the material along it, if there are
+// any.
 pub fn judge(
   site: Yard,
   take averages: List<Average>,
   following: fn(Size) -> List<Average>?,
-) -> List<Verdict> {
-  var verdicts = List.filled(averages.size, Verdict.unchecked)
+) -> Judgment {
+  var verdicts = List.filled(averages.size, Verdict.unchecked), ties = List<List<Size>>()
   loop {
     (misfit, _) = fit(site, averages)
     trials = leave_each_out(site, averages)
-    best = trials.min_by(trial => trial.misfit) else return verdicts
+    best = trials.min_by(trial => trial.misfit) else return Judgment { verdicts, ties }
     if misfit - best.misfit < significant_misfit {
       for trial in trials {
         if verdicts[trial.belt] is :unchecked { verdicts[trial.belt] = :agrees }
       }
 
-      return verdicts
+      return Judgment { verdicts, ties }
     }
 
     tied = trials.filter(trial => trial.misfit <= best.misfit + tied_misfit)
@@ -59,9 +65,11 @@ pub fn judge(
 
     if suspects.size == 1 {
       verdicts[best.belt] = :off(best.reading, best.expected)
+    } else if tied.all(trial => trial.is_gross()) {
+      for belt in suspects { verdicts[belt] = :suspect(:far_off) }
     } else {
-      is_gross = tied.all(trial => trial.is_gross())
-      for belt in suspects { verdicts[belt] = :suspect(is_gross) }
+      for belt in suspects { verdicts[belt] = :suspect(:in_use) }
+      ties.push(suspects)
     }
 
     // Go on without them, in case there's another fault.

@@ -7,7 +7,7 @@ fn judge_readings(readings: [Int?], crushed_build_up: Int = 0) -> List<Verdict> 
     build_up: Weighing { flow: if at == 3 { crushed_build_up * 1000 } else { 0 }, variance: 1.0 },
   })
 
-  judge(simulation.example_yard(), averages, _ => none)
+  judge(simulation.example_yard(), averages, _ => none).verdicts
 }
 
 test "small disagreements are nobody's fault" {
@@ -25,26 +25,27 @@ test "a scale that the others outvote is named, with what it should read" {
 }
 
 test "scales that can't be told apart are all suspects" {
-  (fines, is_gross) = each((45, false), (0, true))
+  (fines, handling) = each((45, Handling.in_use), (0, Handling.far_off))
   verdicts = judge_readings([200, 20, 180, 260, 80, 180, 120, fines])
   expect verdicts[..6].all(verdict => verdict is :agrees)
-  expect verdicts[6] == :suspect(is_gross) and verdicts[7] == :suspect(is_gross)
+  expect verdicts[6] == :suspect(handling) and verdicts[7] == :suspect(handling)
 }
 
 test "suspects are set aside if one would be 24% high, or the other 94% high" {
   verdicts = judge_readings([200, 20, 180, 260, 80, 180, 149, 60])
-  expect verdicts[6] == :suspect(true) and verdicts[7] == :suspect(true)
+  expect verdicts[6] == :suspect(:far_off) and verdicts[7] == :suspect(:far_off)
 }
 
-test "suspects stay in use just if one of them could be less than 20% from what it should read" {
+test "suspects are far off unless one of them could be less than 20% from what it should read" {
   coarse = each(0..300)
   gap = (coarse - 120).abs()
   if gap < 15 { return }
 
   // If the other is right, coarse should read 120, or fines should read 60 less the excess.
   is_gross = [120, 60 - (coarse - 120)].all(should_read => 5 * gap >= should_read)
+  handling: Handling = if is_gross { :far_off } else { :in_use }
   verdicts = judge_readings([200, 20, 180, 260, 80, 180, coarse, 60])
-  expect verdicts[6..] == [Verdict.suspect(is_gross), Verdict.suspect(is_gross)]
+  expect verdicts[6..] == [Verdict.suspect(handling), Verdict.suspect(handling)]
 }
 
 test "one fault doesn't hide another" {
@@ -66,6 +67,6 @@ test "a bad scale's word on what has built up on its belt gets no other scale bl
   })
 
   averages[2].unseen = 30_000.0
-  verdicts = judge(simulation.example_yard(), averages, _ => none)
+  verdicts = judge(simulation.example_yard(), averages, _ => none).verdicts
   expect verdicts[2] is :off(_, _) and verdicts.count(verdict => verdict is :agrees) == 7
 }

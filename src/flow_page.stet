@@ -123,7 +123,8 @@ table tag(condition: Condition) -> Str {
   :phantom(_)                               => " ✗ off"
   :jumpy                                    => " ! jumpy"
   :checked(:off(_, _))                      => " ✗ off"
-  :checked(:suspect(true))                  => " ✗ suspect"
-  :checked(:suspect(false))                 => " ! suspect"
+  :checked(:suspect(:far_off))              => " ✗ suspect"
+  :checked(:suspect(:spared))               => " ✗ suspect"
+  :checked(:suspect(:in_use))               => " ! suspect"
   :checked(:agrees) or :checked(:unchecked) => ""
 }

@@ -101,14 +101,29 @@ pub fn reconcile(site: Yard, seconds: Size, weighings: [List<Weighing?>]) -> Flo
 fn complete_seconds(site: Yard, seconds: Size, is_weighed: [Bool], rates: [List<Int?>]) -> Size {
   if rates.all(route => route[seconds - 1] is not none) { return seconds }
 
-  span = min(1 + site.belts.sum(belt => min(belt.travel_seconds, seconds)), seconds)
   var complete = seconds
-  for at, route in layout.reconcile(site, :timed, span, nil_weighings(is_weighed, span)) {
-    last_known = seconds - span + (route.find_last_where(rate => rate is not none) else continue)
+  for at, route in rates_with(site, seconds, is_weighed) {
+    last_known =
+      seconds - route.size + (route.find_last_where(rate => rate is not none) else continue)
     if rates[at][last_known] is not none { complete = min(complete, last_known + 1) }
   }
 
   complete
+}
+
+// Each row's rates in an empty yard with scales on these belts, for as long as it takes to show
+// which are known, up to so many seconds.
+fn rates_with(site: Yard, seconds: Size, is_weighed: [Bool]) -> List<List<Int?>> {
+  span = min(1 + site.belts.sum(belt => min(belt.travel_seconds, seconds)), seconds)
+  layout.reconcile(site, :timed, span, nil_weighings(is_weighed, span))
+}
+
+// Whether scales on these belts make each belt known within so many seconds, and then the products'
+// total.
+pub fn knowable(site: Yard, seconds: Size, is_weighed: [Bool]) -> List<Bool> {
+  is_deducible = deducible(site, is_weighed)
+  rates = rates_with(site, seconds, is_weighed)
+  List.filled_by(rates.size, row => is_deducible[row] and rates[row].any(rate => rate is not none))
 }
 
 // When the last scale in a loop fails, the loop's flow can still be carried forward lap by lap, but

@@ -1,6 +1,6 @@
 // Decides how far each scale can be trusted, ten minutes of running at a time.
 import sorted
-import ./cross_check { Average, Verdict }
+import ./cross_check { Average, Judgment, Verdict }
 import ./ledger
 import ./network { Weighing }
 import ./scale_log { ScaleLog, trickle }
@@ -37,7 +37,7 @@ const loop_factor = 20.0
 pub type Condition = silent | stuck(Int) | phantom(Int) | jumpy | checked(Verdict)
 
 pub fn Condition.is_set_aside(self) -> Bool {
-  self is :silent | :stuck(_) | :phantom(_) | :checked(:off(_, _) | :suspect(true))
+  self is :silent | :stuck(_) | :phantom(_) | :checked(:off(_, _) | :suspect(:spared | :far_off))
 }
 
 pub fn Condition.needs_attention(self) -> Bool { self is not :checked(:agrees | :unchecked) }
@@ -65,8 +65,11 @@ data Trace {
 // Ten minutes of one line's running, which end with the second `last`.
 pub data Period { line: read Line, standing: read Stops, last: Int }
 
-// Inspects a period of each of the yard's lines. Returns none for a belt with no scale.
-pub fn inspect(site: Yard, log: ScaleLog, periods: [Period]) -> List<Finding?> {
+// A finding for each belt that has a scale, and the belts of each group of suspects that's in use.
+pub data Inspection { findings: List<Finding?>, ties: List<List<Size>> }
+
+// Inspects a period of each of the yard's lines.
+pub fn inspect(site: Yard, log: ScaleLog, periods: [Period]) -> Inspection {
   var traces: List<Trace?> = List.filled(site.belts.size, none)
   for period in periods {
     for at in period.line.belts {
@@ -75,18 +78,19 @@ pub fn inspect(site: Yard, log: ScaleLog, periods: [Period]) -> List<Finding?> {
     }
   }
 
-  var findings: List<Finding?> = List.filled(traces.size, none)
+  var findings: List<Finding?> = List.filled(traces.size, none), ties = List<List<Size>>()
   for period in periods {
-    for at, finding in inspect_line(period.line, traces) {
-      findings[period.line.belts[at]] = finding
-    }
+    belts = period.line.belts
+    own = inspect_line(period.line, traces)
+    for at, finding in own.findings { findings[belts[at]] = finding }
+    for tie in own.ties { ties.push(tie.map(at => belts[at])) }
   }
 
-  findings
+  Inspection { findings, ties }
 }
 
-// Takes the whole yard's traces, and returns a finding for each of the line's belts.
-fn inspect_line(line: Line, traces: [Trace?]) -> List<Finding?> {
+// Takes the whole yard's traces, and answers for the line's own belts.
+fn inspect_line(line: Line, traces: [Trace?]) -> Inspection {
   faults = line.belts.map(belt => own_fault(line, traces, belt))
   working = List.filled_by(faults.size, at => {
     is_broken = faults[at] is some(fault) and fault.is_set_aside()
@@ -96,8 +100,8 @@ fn inspect_line(line: Line, traces: [Trace?]) -> List<Finding?> {
     if is_broken or own?.resumed() == trace_seconds { none } else { own }
   })
 
-  verdicts = compare(line.site, working)
-  List.filled_by(faults.size, at => {
+  Judgment { verdicts, ties } = compare(line.site, working)
+  findings = List.filled_by(faults.size, at => {
     checked = Condition.checked(verdicts[at])
     condition = if checked.needs_attention() { checked } else { faults[at] else checked }
     traces[line.belts[at]].map(seen => Finding {
@@ -105,6 +109,8 @@ fn inspect_line(line: Line, traces: [Trace?]) -> List<Finding?> {
       variance: seen.variance(seen.level, F64(seen.readings.size)),
     })
   })
+
+  Inspection { findings, ties }
 }
 
 fn Trace.new(log: ScaleLog, standing: Stops, scale: Scale, last: Int, timeout: Size) -> Trace {
@@ -225,8 +231,8 @@ fn range(rates: [Int]) -> F64 {
   F64(highest - lowest)
 }
 
-// The scales that are still trusted, and what's been found so far. Each has an item for every belt.
-type Comparison { working: List<Trace?>, verdicts: List<Verdict> }
+// For each belt, its scale if that's still trusted, and what's been found so far.
+type Comparison { working: List<Trace?>, found: Judgment }
 
 // Compares the seconds from `start` up to, but not including, `end`. `change` is given a belt and
 // its window, and returns how much its flow may have changed.
@@ -238,27 +244,28 @@ fn Comparison.judge(
   end: Int,
   change: fn(Size, Window) -> F64,
 ) {
-  verdicts = cross_check.judge(site, @averages(site, leads, start, end, change), belt => {
+  judged = cross_check.judge(site, @averages(site, leads, start, end, change), belt => {
     var following = copy leads
     later = start + try following.follow(site, @is_weighed(), site.belts[belt])
     if later < end { @averages(site, following, later, end, change) } else { none }
   })
 
-  for at, verdict in verdicts {
-    if verdict is not :unchecked { @verdicts[at] = verdict }
+  @found.ties.append(judged.ties)
+  for at, verdict in judged.verdicts {
+    if verdict is not :unchecked { @found.verdicts[at] = verdict }
     if verdict is :off(_, _) | :suspect(_) { @working[at] = none }
   }
 }
 
 // Scales can only be compared over seconds that they all cover. So those that have been logging the
 // longest are judged first, and then again with each that has come back from a silence.
-fn compare(site: Yard, take working: List<Trace?>) -> List<Verdict> {
-  verdicts = List.filled(working.size, Verdict.unchecked)
-  logged_since = working.filter_map(each => each?.resumed()).min() else return verdicts
+fn compare(site: Yard, take working: List<Trace?>) -> Judgment {
+  found = Judgment { verdicts: List.filled(working.size, Verdict.unchecked) }
+  logged_since = working.filter_map(each => each?.resumed()).min() else return found
   swing = largest(site, working.map(each => each?.swing()))
   level = largest(site, working.map(each => each?.level))
   is_unsteady = swing > unsteady_fraction * level
-  var comparison = Comparison { working, verdicts }
+  var comparison = Comparison { working, found }
   if is_unsteady { comparison.follow_material(site, max(swing, level)) }
 
   // Only the same seconds everywhere can take in every scale's latest reading.
@@ -272,7 +279,7 @@ fn compare(site: Yard, take working: List<Trace?>) -> List<Verdict> {
   }
 
   if is_unsteady { comparison.look_between_jumps(site, max(swing, level)) }
-  comparison.verdicts
+  comparison.found
 }
 
 // While the feed changes, what may have built up on an unweighed belt can hide a fault, or spread

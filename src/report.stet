@@ -1,6 +1,6 @@
 // How the yard stood at one moment, going by the hour of the log before it.
 import ./flows { Flows }
-import ./inspection { Condition, Finding, Period, period_seconds }
+import ./inspection { Condition, Finding, Inspection, Period, period_seconds }
 import ./jumps { Jumps, Steps }
 import ./ledger { Ledger }
 import ./network { Weighing }
@@ -57,7 +57,7 @@ fn Trust.new(site: Yard, lines: [Line], log: ScaleLog, last: Int) -> Trust {
     stops.find(line.site, log, last, hour + period_seconds + site.timeout_seconds, (_, _) => true)
   })
 
-  var findings = List<List<Finding?>>(), period_ends = List.filled(site.belts.size, List<Int>())
+  var inspected = List<Inspection>(), period_ends = List.filled(site.belts.size, List<Int>())
   for periods_ago in reverse 0..periods {
     var each_line = List<Period>()
     for at, line in lines {
@@ -66,10 +66,35 @@ fn Trust.new(site: Yard, lines: [Line], log: ScaleLog, last: Int) -> Trust {
       for belt in line.belts { period_ends[belt].push(end) }
     }
 
-    findings.push(inspection.inspect(site, log, each_line))
+    inspected.push(inspection.inspect(site, log, each_line))
   }
 
-  Trust { findings, period_ends }
+  var trust = Trust { findings: inspected.map(each => each.findings), period_ends }
+  for period, each in inspected {
+    for tie in each.ties { trust.spare(lines, period, tie) }
+  }
+
+  trust
+}
+
+// Sets aside the suspects on these belts, if saleable and every loop's share can be worked out from
+// the other scales that were in use at the end of their period.
+fn Trust.spare(edit self, lines: [Line], period: Size, suspects: [Size]) {
+  end = @period_ends[suspects[0]][period]
+  for line in lines {
+    is_weighed = line.belts.map(belt => @has_say(belt, end) and not suspects.has(belt))
+    if not shows_main_figures(line.site, is_weighed) { return }
+  }
+
+  for belt in suspects {
+    if edit @findings[period][belt] is some(found) { found.condition = :checked(:suspect(:spared)) }
+  }
+}
+
+fn shows_main_figures(site: Yard, is_weighed: [Bool]) -> Bool {
+  is_known = flows.knowable(site, hour, is_weighed)
+  is_known[site.belts.size]
+    and every at, belt in site.belts { is_known[at] or not site.starts_loop(belt.to) }
 }
 
 // This is none if the belt had no scale in use in that second.

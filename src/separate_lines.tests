@@ -169,16 +169,16 @@ fn loads_until(made: Report, seconds: [Ledger], belt: Size, last: Int) -> List<I
 }
 
 test "one line's stop changes nothing of another's flows, or of what's found of its scales" {
-  var rng = random.new(each(0..40))
+  var rng = random.new(each(0..60))
   site = drawn_yard(edit rng, 2)
   moving = random_yards.true_rates(site, 3600, rng.below(6000))
   stopped = with_drawn_stop(edit rng, site, moving, 0)
 
   // The line that runs on may have a bad scale.
-  bad = "1S{rng.below(8)}"
+  (bad, gain) = ("1S{rng.below(8)}", [1.15, 1.5][rng.below(2)])
   reports = [moving, stopped].map(truth => {
     text = simulation.write_log(site, truth, 1, (scale, _, tons) => {
-      if scale == bad { 1.5 * tons } else { tons }
+      if scale == bad { gain * tons } else { tons }
     })
 
     Report.new(site, simulation.read_log(text), start_second + 3599)

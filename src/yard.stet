@@ -125,6 +125,10 @@ pub fn Yard.is_saleable(self, belt: Belt) -> Bool { @places[belt.to].kind is :pr
 // Whether this belt closes a loop. If the way back takes several belts, only the last of them does.
 pub fn Yard.is_return(self, belt: Belt) -> Bool { @rank(belt.to) <= @rank(belt.from) }
 
+pub fn Yard.starts_loop(self, place: Size) -> Bool {
+  @belts.any(belt => belt.to == place and @is_return(belt))
+}
+
 fn Yard.rank(self, place: Size) -> Size {
   @flow_order.find(place) else panic("every place is reached from a feed")
 }
