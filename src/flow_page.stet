@@ -11,9 +11,10 @@ import ./yard { Belt, Yard }
 const share_per_column = 0.125
 const eighths = ["", "▏", "▎", "▍", "▌", "▋", "▊", "▉"]
 
-// The room for a belt's flow, and for what its scale says.
+// The room for a belt's flow, for what follows its scale's name, and for that name at the least.
 const flow_width = 8
-const scale_width = 25
+const reading_width = 23
+const least_name_width = 2
 
 // In columns. `top` is the flow that fills a side view.
 data Measures { name: Size, side_view: Size, destination: Size, top: F64 }
@@ -48,6 +49,8 @@ pub fn lines(site: Yard, snapshot: Snapshot, columns: Size, rows: Int) -> List<L
 fn measure(site: Yard, snapshot: Snapshot, columns: Int) -> Measures {
   name = look.widest(site.belts.map(belt => belt.name))
   destination = look.widest(site.belts.map(belt => destination_label(site, belt)))
+  scale_name = max(look.widest(site.belts.filter_map(belt => belt.scale?.name)), least_name_width)
+  scale_width = scale_name + reading_width
   side_view = (columns - name - destination - flow_width - scale_width - 4).clamp(4, 40)
   busiest = look.chart_top(List.filled_by(site.belts.size, belt => snapshot.latest.flow(belt)))
 
@@ -118,13 +121,14 @@ fn belt_details(site: Yard, snapshot: Snapshot, at: Size, measures: Measures) ->
 }
 
 table tag(condition: Condition) -> Str {
-  :silent                                   => " ✗ silent"
-  :stuck(_)                                 => " ✗ stuck"
-  :phantom(_)                               => " ✗ off"
-  :jumpy                                    => " ! jumpy"
-  :checked(:off(_, _))                      => " ✗ off"
-  :checked(:suspect(:far_off))              => " ✗ suspect"
-  :checked(:suspect(:spared))               => " ✗ suspect"
-  :checked(:suspect(:in_use))               => " ! suspect"
-  :checked(:agrees) or :checked(:unchecked) => ""
+  :silent                      => " ✗ silent"
+  :stuck(_)                    => " ✗ stuck"
+  :phantom(_)                  => " ✗ off"
+  :jumpy                       => " ! jumpy"
+  :checked(:off(_, _))         => " ✗ off"
+  :checked(:suspect(:far_off)) => " ✗ suspect"
+  :checked(:suspect(:spared))  => " ✗ suspect"
+  :checked(:suspect(:in_use))  => " ! suspect"
+  :checked(:unchecked)         => " unchecked"
+  :checked(:agrees)            => ""
 }

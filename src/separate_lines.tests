@@ -3,13 +3,11 @@ import random
 import ./ledger { Ledger }
 import ./random_yards
 import ./report { Report }
-import ./simulation { start_second }
+import ./simulation { example_text, start_second }
 import ./scales
 import ./timeline { Snapshot, Timeline }
 import ./yard { Belt, Place, Scale, Yard }
 import ./yard_file
-
-const example: Str = embed "../examples/yard.txt"
 
 const loadout = """
   feed stock
@@ -30,7 +28,7 @@ const seven = 3600
 
 // The example yard and a second line, which carries 80 t/h. One stands from 07:00:05 to 07:20:05.
 fn morning(second_line: Str, is_crushing_stopped: Bool) -> Timeline {
-  site = yard_file.parse("{example}{second_line}\n")
+  site = yard_file.parse("{example_text}{second_line}\n")
   moving = simulation.run(site, seven + 1801, (belt, _) => match belt {
     "loadout" | "dirty" => 80.0
     "clean" => 1.0
@@ -70,7 +68,7 @@ test "one line stands for twenty minutes, and the other's tons are still sold" {
 }
 
 test "a stuck scale that's alone on its line is found, whether the other line runs or stands" {
-  site = yard_file.parse("{example}{loadout}\n")
+  site = yard_file.parse("{example_text}{loadout}\n")
   moving = simulation.run(site, seven, (belt, _) => {
     if belt == "loadout" { 80.0 } else { simulation.example_setting(belt, 200.0, 0.25) }
   })

@@ -6,7 +6,7 @@ import ./scale_log { ScaleLog }
 import ./yard { Yard }
 import ./yard_file
 
-const example_text: Str = embed "../examples/yard.txt"
+pub const example_text: Str = embed "../examples/yard.txt"
 
 // 06:00 on 4 January 2027.
 pub const start_second = 1_799_042_400

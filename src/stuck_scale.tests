@@ -9,7 +9,7 @@ import ./yard { Yard }
 import ./yard_file
 
 // Only S3 tells gravel from steel.
-fn gravel_yard() -> Yard {
+pub fn gravel_yard() -> Yard {
   yard_file.parse("""
     feed rubble
     junction crusher sieve
@@ -23,7 +23,7 @@ fn gravel_yard() -> Yard {
     """)
 }
 
-fn gravel_setting(belt: Str, feed: F64) -> F64 {
+pub fn gravel_setting(belt: Str, feed: F64) -> F64 {
   match belt {
     "infeed" => feed
     "crushed" => 0.98

@@ -4,12 +4,11 @@ import ./random_yards
 import ./recirculation
 import ./report { Report }
 import ./scales
-import ./simulation { start_second }
+import ./simulation { example_text, start_second }
 import ./timeline { Snapshot, Timeline }
 import ./yard { Belt, Yard }
 import ./yard_file
 
-const example: Str = embed "../examples/yard.txt"
 const coarse = 6
 const fines = 7
 
@@ -35,7 +34,7 @@ fn is_about(figure: F64?, tons: F64) -> Bool {
 }
 
 test "suspects are set aside if saleable and the loop can be worked out without them" {
-  position = morning(example, "S5")
+  position = morning(example_text, "S5")
   expect alerts(position) == ["S5 or S6 is off, so they're set aside"]
   expect position.alerts()[0].is_serious
 
@@ -45,7 +44,7 @@ test "suspects are set aside if saleable and the loop can be worked out without 
 }
 
 test "they stay in use if the loop can't be" {
-  position = morning(example, "S3")
+  position = morning(example_text, "S3")
   expect alerts(position) == ["S3 or S4 is off, so the figures are a compromise"]
   expect is_about(snapshot(position).latest.saleable(), 182.0)
 }
@@ -53,7 +52,7 @@ test "they stay in use if the loop can't be" {
 test "saleable is the whole yard's, so they stay in use if another line leaves it unknown" {
   (scale, outcome) = each(("scale S7", "they're set aside"), ("", "the figures are a compromise"))
   loadout = "feed stock\nbelt loadout from stock to sand takes 30s {scale}"
-  expect alerts(morning("{example}{loadout}", "S5")) == ["S5 or S6 is off, so {outcome}"]
+  expect alerts(morning("{example_text}{loadout}", "S5")) == ["S5 or S6 is off, so {outcome}"]
 }
 
 test "of two groups of suspects, only the one that isn't needed is set aside" {

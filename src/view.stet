@@ -23,6 +23,7 @@ const help_text = """
   A belt's t/h is what was loaded onto it, adjusted so that junctions balance.
   Beside that is what's riding on it now, from its tail to its head.
   "deduced" means that it has no scale, and its flow follows from the others.
+  "unchecked" means that no other scale says what this one should read.
   "unknown" and ? mean that the working scales don't say.
   The charts at the top cover the last hour.
   """

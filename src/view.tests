@@ -1,6 +1,10 @@
 // A Session runs the view with no terminal.
 import ./demo
+import ./scales
 import ./simulation
+import ./stuck_scale
+import ./yard { Yard }
+import ./yard_file
 
 const left = "\x1b[D"
 const right = "\x1b[C"
@@ -51,6 +55,35 @@ test "each junction's sheet shows the same total in and out" {
 test "the scales' page shows when a scale went wrong" {
   expect screen_after("3").contains("✗✗  reads 18% high, and is set aside")
   expect screen_after("3").contains("✓✓✓✓✓✓  agrees with the others")
+}
+
+// The rows of the screen at 07:15 that say "unchecked", after a steady morning with good scales.
+fn unchecked_rows(site: Yard, setting: fn(Str) -> F64) -> List<Text> {
+  truth = simulation.run(site, 4501, (belt, _) => setting(belt))
+  var app = App {
+    timeline: Timeline.new(site, scales.wavering_log(site, truth, 10, (_, _) => 1.0)),
+  }
+
+  var session = ui.Session.new((80, 24))
+  expect app.timeline.alerts() == []
+  render(edit session, edit app)
+    .lines()
+    .filter(line => line.contains("unchecked"))
+    .map(line => line.trim_end())
+}
+
+test "the diagram says which scale can't be checked, and makes room for a longer name" {
+  name = each("S1", "feed-scale")
+  rows = unchecked_rows(
+    yard_file.parse(simulation.example_text.replace("S1", name)),
+    belt => simulation.example_setting(belt, 200.0, 0.25),
+  )
+  expect rows.size == 1 and rows[0].ends_with("{name} reads 200.0 unchecked")
+}
+
+test "none of the gravel yard's scales can be checked" {
+  rows = unchecked_rows(stuck_scale.gravel_yard(), belt => stuck_scale.gravel_setting(belt, 200.0))
+  expect rows.size == 3 and ["S1", "S2", "S3"].all(name => rows.any(row => row.contains(name)))
 }
 
 test "alerts that don't fit are on the scales' page, with nothing that a terminal would obey" {
