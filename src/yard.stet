@@ -8,7 +8,9 @@ pub table Kind | is_pile: Bool {
   waste        | true
 }
 
-pub data Place { name: Text, kind: Kind }
+// `usual_share` is the fraction of its load that usually comes back to a junction that starts a
+// loop.
+pub data Place { name: Text, kind: Kind, usual_share: F64? = none }
 
 // A scale weighs material as it's loaded onto its belt. In good order, its average is right to
 // within `tolerance`, which is a fraction of the flow.

@@ -6,32 +6,56 @@ const default_tolerance = 0.02
 
 pub data Mistake { message: Text }
 
-type Draft { places: List<Place> = [], belts: List<Belt> = [], timeout_seconds: Size = 90 }
+fn Mistake.on_line(self, number: Int) -> Mistake {
+  Mistake { message: "line {number}: {@message}" }
+}
+
+type Draft {
+  places: List<Place> = [],
+  belts: List<Belt> = [],
+  timeout_seconds: Size = 90,
+  // For each place that has a usual share, the number of the line that gave it.
+  usual_lines: Map<Size, Int> = Map(),
+}
 
 pub fn parse(text: Str) -> Yard {
   var draft = Draft {}
   for index, line in text.trim_prefix("\u{feff}").lines() {
     (content, _) = line.cut('#')
-    draft.add_line(content.words().list()) catch mistake {
-      fail Mistake { message: "line {index + 1}: {mistake.message}" }
+    draft.add_line(content.words().list(), index + 1) catch mistake {
+      fail mistake.on_line(index + 1)
     }
   }
 
-  Yard.new(draft.places, draft.belts, draft.timeout_seconds) catch flaw {
+  site = Yard.new(draft.places, draft.belts, draft.timeout_seconds) catch flaw {
     fail Mistake { message: flaw.message() }
   }
+
+  // It takes all the belts to say where the loops start.
+  for place, number in draft.usual_lines {
+    if not site.starts_loop(place) { fail no_loop_at(site, place).on_line(number) }
+  }
+
+  site
 }
 
-fn Draft.add_line(edit self, words: [Str]) {
+fn no_loop_at(site: Yard, place: Size) -> Mistake {
+  starts = site.flow_order.filter(at => site.starts_loop(at)).map(at => site.places[at].name)
+  hint = if starts.is_empty() { "the yard has none" } else { "try {starts.join(" or ")}" }
+  Mistake { message: "no loop starts at {site.places[place].name}: {hint}" }
+}
+
+fn Draft.add_line(edit self, words: [Str], number: Int) {
   keyword = words.first() else return
   if keyword == "belt" { return @add_belt(words[1..]) }
+  if keyword == "usual" { return @add_usual_share(words[1..], number) }
   if keyword == "timeout" {
     @timeout_seconds = parse_seconds(words[1..].join(" "))
     return
   }
 
   kind = Kind.from_name(keyword) else fail Mistake {
-    message: "a line starts with feed, junction, product, waste, belt or timeout",
+    message: "a line starts with feed, junction, product, waste, belt, usual or timeout",
   }
 
   if words.size == 1 { fail Mistake { message: "expected a name after {keyword}" } }
@@ -67,6 +91,19 @@ fn Draft.add_belt(edit self, words: [Str]) {
   @belts.push(belt)
 }
 
+fn Draft.add_usual_share(edit self, words: [Str], number: Int) {
+  [name, percent] = words
+    else fail Mistake { message: "expected usual JUNCTION SHARE, such as usual crusher 20%" }
+  place = @find_place(name)
+  share = parse_share(percent)
+  if @usual_lines.get(place) is some(earlier) {
+    fail Mistake { message: "line {earlier} already gives {name} a usual share" }
+  }
+
+  @places[place].usual_share = share
+  @usual_lines[place] = number
+}
+
 fn Draft.find_place(self, name: Str) -> Size {
   @places.find_where(place => place.name == name) else fail Mistake {
     message: "no line above says whether {name} is a feed, junction, product or waste",
@@ -100,4 +137,15 @@ fn parse_tolerance(word: Str) -> F64 {
   }
 
   fail Mistake { message: "expected a tolerance above 0% and up to 100%" }
+}
+
+fn parse_share(word: Str) -> F64 {
+  if word.strip_suffix("%") is some(digits)
+      and digits.bytes.all(byte => byte.is_digit() or byte == '.')
+      and digits.to_float() is some(percent)
+      and percent < 100.0 {
+    return percent / 100.0
+  }
+
+  fail Mistake { message: "expected a share from 0% to below 100%, such as 22.5%" }
 }

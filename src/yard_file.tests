@@ -83,3 +83,33 @@ test "a yard that couldn't balance, or could count a ton twice, is refused" {
   expect mistake_in(line + "junction pit\nbelt c from mill to pit takes 1s")
     == "no belts lead from pit to a product or to waste"
 }
+
+test "a loop's usual share can be given anywhere below its junction's name" {
+  (word, share) = each(("22.5%", 0.225), ("0%", 0.0), ("99.5%", 0.995))
+  usual = "usual crusher {word} # dry weather\n"
+  parsed = parse(each(example + usual, example.replace("product ", "{usual}product ")))
+  expect parsed.places.filter_map(place => place.usual_share.map(given => (place.name, given)))
+    == [("crusher", share)]
+}
+
+test "a wrong usual share is refused with its line's number" {
+  (text, message) = each(
+    ("usual grizzly 25%", "no loop starts at grizzly: try crusher"),
+    ("usual top-sieve 25%", "no loop starts at top-sieve"),
+    ("usual sand 25%", "no loop starts at sand"),
+    ("usual mill 25%", "no line above says whether mill"),
+    ("usual crusher", "expected usual JUNCTION SHARE"),
+    ("usual crusher 25 %", "expected usual JUNCTION SHARE"),
+    (
+      "usual crusher {each("100%", "25", "-1%", "%", "nan%", "1e1%", "2.5.0%")}",
+      "expected a share",
+    ),
+  )
+  expect mistake_in("{example}{text}\n# the end\n").starts_with("line 15: {message}")
+}
+
+test "a loop has one usual share at most, and a yard with no loop has none" {
+  expect mistake_in("{example}usual crusher 25%\nusual crusher 25%")
+    == "line 16: line 15 already gives crusher a usual share"
+  expect mistake_in("{line}usual mill 5%") == "line 6: no loop starts at mill: the yard has none"
+}
