@@ -58,6 +58,8 @@
   An idle loop is never shown as swelling.
 - That's judged on five minutes of running, or on as much more as covers four minutes of full load,
   so a swelling outlasts a pause. If that's over ten minutes, the last five have to show it too.
+- Against a stated share, each junction of the loop has to have had two minutes of its load. Feeds
+  that join further on, and unknown belts, count for nothing unless the hour's median shows a rise too.
 - "From 25%" is the stated share, or else the hour's median of the share that's shown, to a whole
   percent. Just after the feed starts, a swelling loop's share can be below it.
 - While a line stands, the diagram still shows the load that's on each belt.

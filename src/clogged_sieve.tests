@@ -165,3 +165,41 @@ test "a pause at the very end of the log isn't swelling on a belt that's deduced
     expect loop_at(site, truth, 30, last).swollen_from is none
   }
 }
+
+// The same yard, with a usual share for the loop that its first belt feeds.
+fn with_usual(site: Yard, usual: F64) -> Yard {
+  var places = copy site.places
+  places[site.belts[0].to].usual_share = usual
+  Yard.new(places, site.belts, site.timeout_seconds)
+}
+
+test "a loop that has always been above its stated share is swelling just if that's by 4 points" {
+  // The shape with a second feed has a test of its own.
+  site = yard_of(shapes[each(0, 1, 2, 4)])
+  truth = true_rates(site, _ => 200.0, _ => 0.3)
+  above = each(0.03, 0.05)
+  usual = share(loop_at(site, truth, 10, shift_end)) - above
+  for last in 600..shift_end by 700 {
+    found = loop_at(with_usual(site, usual), truth, 10, last)
+    expect found.swollen_from == if above > 0.04 { some(usual) } else { none }
+  }
+}
+
+// Its share is usually a third, and would be a quarter with no second feed.
+test "with a second feed, a stated share shows a sudden clog or a bad one, and never more feed" {
+  site = with_usual(yard_of(shapes[3]), 0.333)
+  sudden = true_rates(site, _ => 200.0, second => if second < clogs_at { 0.25 } else { 0.31 })
+  expect loop_at(site, sudden, 10, shift_end).swollen_from == 0.333
+  expect loop_at(site, true_rates(site, _ => 200.0, _ => 0.39), 10, shift_end).swollen_from == 0.333
+
+  more_feed = simulation.run(site, shift_end + 1, (belt, second) => match belt {
+    "infeed" => 200.0
+    "small" => if second < 600 { 100.0 } else { 400.0 }
+    "crushed" => 1.0
+    "oversize" => 0.25
+    else => 0.75
+  })
+
+  found = loop_at(site, more_feed, 10, shift_end)
+  expect share(found) > 0.45 and found.swollen_from is none
+}

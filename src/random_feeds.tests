@@ -7,7 +7,7 @@ import ./report { Report }
 import ./scale_log { ScaleLog }
 import ./scales
 import ./simulation { start_second }
-import ./yard { Yard }
+import ./yard { Place, Yard }
 
 // A shift's last second.
 const shift_end = 3000
@@ -159,6 +159,56 @@ test "however the feed changes, no loop is shown as swelling" {
   for _ in 0..3 {
     latest = shift.report(truth, rng.between(900, shift_end))
     expect recirculation.loops(site, latest).all(found => found.swollen_from is none)
+  }
+}
+
+// The yard, with each loop's usual share stated as the screen gives it once these feeds have
+// settled.
+fn Shift.with_usual_shares(self, feeds: [F64]) -> Yard {
+  var totals = List.filled(@site.places.size, 0.0), loads = List.filled(feeds.size, 0.0)
+  for at, belt in @site.belts { totals[belt.from] += @weights[at] }
+  for _ in 0..2000 {
+    var arriving = List.filled(totals.size, 0.0)
+    for at, belt in @site.belts { arriving[belt.to] += loads[at] }
+    for at, belt in @site.belts {
+      is_fed = @site.places[belt.from].kind is :feed
+      loads[at] = if is_fed {
+        feeds[at]
+      } else {
+        arriving[belt.from] * @weights[at] / totals[belt.from]
+      }
+    }
+  }
+
+  places = List.filled_by(@site.places.size, place => {
+    var returned = 0.0, all = 0.0
+    for at, belt in @site.belts {
+      if belt.to == place { all += loads[at] }
+      if belt.to == place and @site.is_return(belt) { returned += loads[at] }
+    }
+
+    Place {
+      ..@site.places[place],
+      usual_share: if @site.starts_loop(place) { returned / all } else { none },
+    }
+  })
+
+  Yard.new(places, @site.belts, @site.timeout_seconds)
+}
+
+test "nor is one with a usual share, whatever the feeds were when that was taken" {
+  var rng = random.new(each(0..200))
+  site = any_yard(edit rng)
+  drawn = Shift { ..Shift.new(edit rng, site), noise: 0.02 * F64(rng.below(2)) }
+  shift = Shift {
+    ..drawn,
+    site: drawn.with_usual_shares(site.belts.map(_ => 10.0 + 290.0 * rng.float())),
+  }
+
+  truth = shift.run()
+  for last in [rng.between(60, 400), rng.between(400, shift_end), rng.between(400, shift_end)] {
+    latest = shift.report(truth, last)
+    expect recirculation.loops(shift.site, latest).all(found => found.swollen_from is none)
   }
 }
 

@@ -6,11 +6,12 @@ import ./splits { Lean, Splits }
 import ./stops { Span }
 import ./yard { Yard }
 
-// A loop is swelling if the share that it would settle at is this far above the hour's usual one.
+// A loop is swelling if the share that it would settle at is this far above its usual one.
 // The share that's shown won't do, since what comes back now belongs to an earlier feed.
 const swollen_share = 0.04
 
-// What's usual is the median of the hour's five-minute spans, of which it takes three.
+// Unless the description states it, what's usual is the median of the hour's five-minute spans, of
+// which it takes three.
 const span_seconds = 300
 const enough_spans = 3
 
@@ -52,7 +53,11 @@ fn loops_on(site: Yard, latest: LineReport, current: Ledger) -> List<Loop> {
       junction,
       flow: return_flow(site, current, junction),
       mix,
-      swollen_from: if mix is none { none } else { swelling(line, latest, parts, spans, junction) },
+      swollen_from: if mix is some(shown) {
+        swelling(line, latest, parts, spans, junction, shown)
+      } else {
+        none
+      },
     }
   })
 }
@@ -86,6 +91,7 @@ fn swelling(
   parts: Splits,
   spans: [Ledger],
   junction: Size,
+  shown: Mix,
 ) -> F64? {
   end = latest.adjusted.settled
   var shares = List<F64>(), earlier = List<Span>()
@@ -101,20 +107,36 @@ fn swelling(
   if end - recent[0].start > stale_seconds { recent.push(Span { start: end - span_seconds, end }) }
 
   circuit = parts.circuit(site, junction)
-  is_swollen = recent.all(now => has_risen(now, earlier, (span, lean) => {
+  has_risen = recent.all(now => is_above_median(now, earlier, (span, lean) => {
     parts.settled_share(site, latest, circuit, span, lean)
   }))
 
-  if is_swollen { median(shares) } else { none }
+  usual = site.places[junction].usual_share
+    else return if has_risen { median(shares) } else { none }
+
+  // A stated share doesn't say how the feeds were mixed, or what the unknown belts carried. So they
+  // only count once the hour has shown that the junctions really do send more back.
+  can_count_all = has_risen and shown.share() >= usual + swollen_share
+  is_swollen = recent.all(now => is_above(usual, usual, lean => if can_count_all {
+    parts.settled_share(site, latest, circuit, now, lean)
+  } else {
+    parts.least_share(site, latest, circuit, now, lean)
+  }))
+
+  if is_swollen { usual } else { none }
+}
+
+fn is_above_median(now: Span, earlier: [Span], share: fn(Span, Lean) -> F64?) -> Bool {
+  median(earlier.filter_map(span => share(span, :likely))) is some(usual)
+    and median(earlier.filter_map(span => share(span, :high))) is some(usual_at_most)
+    and is_above(usual, usual_at_most, lean => share(now, lean))
 }
 
 // The rise also has to be more than the scales leave in doubt.
-fn has_risen(now: Span, earlier: [Span], share: fn(Span, Lean) -> F64?) -> Bool {
-  share(now, :likely) is some(likely)
-    and median(earlier.filter_map(span => share(span, :likely))) is some(usual)
+fn is_above(usual: F64, usual_at_most: F64, share: fn(Lean) -> F64?) -> Bool {
+  share(:likely) is some(likely)
     and likely >= usual + swollen_share
-    and share(now, :low) is some(least)
-    and median(earlier.filter_map(span => share(span, :high))) is some(usual_at_most)
+    and share(:low) is some(least)
     and least > usual_at_most
 }
 

@@ -13,6 +13,10 @@ import ./yard { Yard }
 const least_seconds = 300
 const seconds_at_peak = 240
 
+// With no earlier parts to go by, each junction has to have had this many seconds' worth of its
+// peak.
+const ample_seconds = 120
+
 // Enough for a loop that returns 95% of its load to settle.
 const laps = 100
 
@@ -25,8 +29,9 @@ pub type Splits {
   loads: List<Load>,
 }
 
-// What a junction had to share out, and the belts that were added up to get that.
-data Load { rates: List<Int?>, belts: List<Size> = [] }
+// What a junction had to share out, and the belts that were added up to get that. It isn't whole
+// if some of it left on a belt that's unknown.
+data Load { rates: List<Int?>, belts: List<Size> = [], is_whole: Bool = true }
 
 fn Load.add(edit self, belt: Size, rates: [Int?], delay: Size) {
   @belts.push(belt)
@@ -34,6 +39,12 @@ fn Load.add(edit self, belt: Size, rates: [Int?], delay: Size) {
     rate = rates.get(second - delay) else none
     sum = if sum is some(so_far) { rate.map(known => so_far + known) } else { none }
   }
+}
+
+// A load that has only just begun to arrive is too little to show how it's shared out.
+fn Load.is_ample(self, span: Span) -> Bool {
+  known = @rates[span.start..span.end].filter_map(rate => rate)
+  known.max() is some(peak) and F64(peak) > trickle and known.sum() >= ample_seconds * peak
 }
 
 pub fn Splits.new(site: Yard, latest: LineReport) -> Splits {
@@ -59,7 +70,12 @@ pub fn Splits.new(site: Yard, latest: LineReport) -> Splits {
       // The known belts that leave can still be set against each other.
       load = empty
       for at, belt in site.belts {
-        if belt.from == place and is_known(taken[at]) { load.add(at, taken[at], 0) }
+        if belt.from != place { continue }
+        if is_known(taken[at]) {
+          load.add(at, taken[at], 0)
+        } else if belt.to != place {
+          load.is_whole = false
+        }
       }
     }
   }
@@ -126,7 +142,9 @@ fn Splits.part(self, site: Yard, latest: LineReport, belt: Size, span: Span, lea
 pub type Circuit {
   junction: Size,
   belts: List<Size>,
-  // For each place, the hour's average of what other belts bring to the circuit there, in kg/h.
+  // The other belts that lead onto it.
+  entries: List<Size>,
+  // For each place, the hour's average of what they bring there, in kg/h.
   feeds: List<F64>,
 }
 
@@ -134,7 +152,7 @@ pub fn Splits.circuit(self, site: Yard, junction: Size) -> Circuit {
   closing = site.belts.find_where(belt => belt.to == junction and site.is_return(belt))
     else panic("the junction has a return belt")
   onward = site.travel_from(closing)
-  var belts = List<Size>(), feeds = List.filled(site.places.size, 0.0)
+  var belts = List<Size>(), entries = List<Size>(), feeds = List.filled(site.places.size, 0.0)
   for place in site.flow_order {
     for at, belt in site.belts {
       if belt.from != place or onward[belt.to] is none or site.travel_from(at)[junction] is none {
@@ -144,13 +162,14 @@ pub fn Splits.circuit(self, site: Yard, junction: Size) -> Circuit {
       if onward[place] is not none {
         belts.push(at)
       } else {
+        entries.push(at)
         known = @taken[at].filter_map(rate => rate)
         feeds[belt.to] += F64(known.sum()) / F64(max(known.size, 1))
       }
     }
   }
 
-  Circuit { junction, belts, feeds }
+  Circuit { junction, belts, entries, feeds }
 }
 
 // The share that a loop would settle at with the parts of this span, on the hour's average feed.
@@ -164,10 +183,66 @@ pub fn Splits.settled_share(
 ) -> F64? {
   var parts = List<F64>()
   for belt in circuit.belts { parts.push(try @part(site, latest, belt, span, lean)) }
+  circuit.share(site, parts, circuit.feeds)
+}
 
-  var loads = copy circuit.feeds, carried = List.filled(parts.size, 0.0)
+// Like `settled_share`, which is only good for setting one span against another. This is the least
+// that the share could be, whichever feeds run and whatever the unknown belts carry.
+pub fn Splits.least_share(
+  self,
+  site: Yard,
+  latest: LineReport,
+  circuit: Circuit,
+  span: Span,
+  lean: Lean,
+) -> F64? {
+  var parts = List<F64>()
+  for belt in circuit.belts {
+    load = @loads[site.belts[belt].from]
+    is_sure = is_known(@taken[belt]) and load.is_whole and load.is_ample(span)
+    parts.push(if is_sure { try @part(site, latest, belt, span, lean) } else { 0.0 })
+  }
+
+  if @shared_out(site, latest, circuit, span, lean) is some(feeds)
+      and circuit.share(site, parts, feeds) is some(share) {
+    return share
+  }
+
+  // What joins further on comes back without having been fresh here, and so only adds to the share.
+  var feeds = List.filled(site.places.size, 0.0)
+  feeds[circuit.junction] = 1.0
+  circuit.share(site, parts, feeds)
+}
+
+// If one junction shares out all that enters a circuit, the part that it sends to each place. The
+// feed can't change those either.
+fn Splits.shared_out(
+  self,
+  site: Yard,
+  latest: LineReport,
+  circuit: Circuit,
+  span: Span,
+  lean: Lean,
+) -> List<F64>? {
+  source = site.belts[circuit.entries[0]].from
+  if site.places[source].kind is not :junction { return none }
+
+  var feeds = List.filled(site.places.size, 0.0)
+  for at in circuit.entries {
+    belt = site.belts[at]
+    if belt.from != source or not is_known(@taken[at]) { return none }
+    is_direct = belt.to == circuit.junction
+    feeds[belt.to] += try @part(site, latest, at, span, if is_direct { :likely } else { lean })
+  }
+
+  feeds
+}
+
+// The share that it settles at, given a part for each of its belts and a feed for each place.
+fn Circuit.share(self, site: Yard, parts: [F64], feeds: [F64]) -> F64? {
+  var loads = copy feeds, carried = List.filled(parts.size, 0.0)
   for _ in 0..laps {
-    for at, belt in circuit.belts {
+    for at, belt in @belts {
       rate = parts[at] * loads[site.belts[belt].from]
       loads[site.belts[belt].to] += rate - carried[at]
       carried[at] = rate
@@ -175,11 +250,11 @@ pub fn Splits.settled_share(
   }
 
   var returned = 0.0
-  for at, belt in circuit.belts {
-    if site.belts[belt].to == circuit.junction and site.is_return(site.belts[belt]) {
+  for at, belt in @belts {
+    if site.belts[belt].to == @junction and site.is_return(site.belts[belt]) {
       returned += carried[at]
     }
   }
 
-  if loads[circuit.junction] > 0.0 { returned / loads[circuit.junction] } else { none }
+  if loads[@junction] > 0.0 { returned / loads[@junction] } else { none }
 }
