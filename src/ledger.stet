@@ -3,7 +3,7 @@ part proofs/ledger
 
 import ./flows { Flows, Standstill }
 import ./loads { Loads }
-import ./yard { Kind, Line, Yard }
+import ./yard { Kind, Yard }
 
 // Amounts are sums of a rate in kg/h over the seconds, so that they add up exactly. An amount is
 // none if any of those seconds is unknown.
@@ -105,33 +105,85 @@ pub fn Ledger.new(flows: Flows, start: Int, end: Int, stood: Standstill? = none)
 
 // A yard that has carried nothing in so many seconds, to which each of its lines can be added.
 pub fn Ledger.empty(site: Yard, seconds: Size) -> Ledger {
-  Ledger {
-    seconds,
-    entries: site.belts.map(belt => Entry {
-      from: belt.from,
-      to: belt.to,
-      loaded: 0,
-      delivered: 0,
-    }),
-    kinds: site.places.map(place => place.kind),
-    products: 0,
-  }
+  claim result.seconds == seconds and result.entries.size == site.belts.size
+  claim result.products == 0
+    and every entry in result.entries { entry.loaded == 0 and entry.delivered == 0 }
+
+  entries = site.belts.map(belt => Entry { from: belt.from, to: belt.to, loaded: 0, delivered: 0 })
+  kinds = site.places.map(place => place.kind)
+  proof nothing_balances(entries, kinds)
+  Ledger { seconds, entries, kinds, products: 0 }
 }
 
-// Adds what one line carried in the same seconds of the clock.
-pub fn Ledger.add(edit self, line: Line, part: Ledger) {
-  require part.seconds == @seconds
+// Adds what one line carried in the same seconds of the clock. `belts` has the position in this
+// ledger of each of that one's entries.
+pub fn Ledger.add(edit self, belts: [Size], part: Ledger) {
+  require part.seconds == @seconds, @has_room_for(belts, part)
 
-  for at, belt in line.belts {
-    edit entry = @entries[belt]
+  // Standing or running, a line has no bearing on another's belts, and all that it sold is counted.
+  claim is_added(@entries, old @entries, belts, part.entries, belts.size)
+  claim is_sum(@products, old @products, part.saleable()) and @seconds == old @seconds
+
+  var entries = copy @entries
+  for at, belt in belts {
+    invariant is_added(entries, @entries, belts, part.entries, at)
+
+    edit entry = entries[belt]
     entry.loaded = plus(entry.loaded, part.entries[at].loaded)
     entry.delivered = plus(entry.delivered, part.entries[at].delivered)
   }
 
-  @products = plus(@products, part.saleable())
+  products = plus(@products, part.saleable())
+  proof sums_balance(self, belts, part, entries, products)
+  @entries = entries
+  @products = products
+}
+
+// Whether the belts are in order, and each of the part's joins the same places as it does here.
+fn Ledger.has_room_for(self, belts: [Size], part: Ledger) -> Bool {
+  belts.size == part.entries.size and every at, entry in part.entries {
+    (every earlier in 0..at { belts[earlier] < belts[at] })
+      and @entries.get(belts[at]) is some(own)
+      and own.from == entry.from
+      and own.to == entry.to
+      and @kinds[own.from] == part.kinds[entry.from]
+      and @kinds[own.to] == part.kinds[entry.to]
+  }
 }
 
 fn plus(one: Int?, other: Int?) -> Int? { (try one) + (try other) }
+
+spec fn is_sum(amount: Int?, one: Int?, other: Int?) -> Bool {
+  if one is some(first) and other is some(second) {
+    amount is some(known) and known == first + second
+  } else {
+    amount is none
+  }
+}
+
+// Whether the first so many entries of `part` have been added to those of `belts`, and no others
+// have changed.
+spec fn is_added(
+  after: [Entry],
+  before: [Entry],
+  belts: [Size],
+  part: [Entry],
+  count: Int,
+) -> Bool {
+  after.size == before.size
+    and (every belt, entry in after {
+      entry.from == before[belt].from
+        and entry.to == before[belt].to
+        and (entry == before[belt] or any at in 0..count { belts.get(at) == belt })
+    })
+    and every at in 0..count {
+      belts.get(at) is some(belt)
+        and belt < after.size
+        and part.get(at) is some(extra)
+        and is_sum(after[belt].loaded, before[belt].loaded, extra.loaded)
+        and is_sum(after[belt].delivered, before[belt].delivered, extra.delivered)
+    }
+}
 
 // An unknown second is never passed over, or counted as an empty belt.
 spec fn is_total(amount: Int?, rates: [Int?], start: Int, end: Int) -> Bool {

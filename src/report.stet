@@ -129,7 +129,13 @@ spec fn Trust.is_in_use(self, belt: Size, second: Int) -> Bool {
 
 // The stops are found again, since the scales that have been set aside have no say in the figures.
 fn Trust.stops(self, lines: [Line], log: ScaleLog, last: Int) -> List<Stops> {
-  lines.map(line => @line_stops(line, log, last))
+  claim every found in result {
+    any Trust.line_stops(asked, _, _, _) returned own { identical(asked, self) and own == found }
+  }
+
+  var standing = List<Stops>()
+  for line in lines { standing.push(@line_stops(line, log, last)) }
+  standing
 }
 
 fn Trust.line_stops(self, line: Line, log: ScaleLog, last: Int) -> Stops {
@@ -289,7 +295,7 @@ fn LineReport.is_complete_by(self, end: Size) -> Bool {
 // Covers the seconds of the clock's hour from `start` up to, but not including, `end`.
 fn clock_ledger(site: Yard, lines: [LineReport], start: Int, end: Int) -> Ledger {
   var totals = Ledger.empty(site, end - start)
-  for each in lines { totals.add(each.line, each.ledger(start, end)) }
+  for each in lines { totals.add(each.line.belts, each.ledger(start, end)) }
   totals
 }
 

@@ -164,6 +164,21 @@ pub type Line {
 }
 
 pub fn Yard.lines(self) -> List<Line> {
+  // Every belt is on just one line, as it is in the yard.
+  claim every belt in 0..@belts.size {
+    any line in result { line.belts.has(belt) }
+  }
+
+  claim every number, line in result {
+    every belt in line.belts {
+      every other in 0..number { not result[other].belts.has(belt) }
+    }
+  }
+
+  claim every line in result {
+    identical(line.site.belts, line.belts.map(belt => @belts[belt]))
+  }
+
   // The belts are numbered first, and then the places.
   var joined = graph.UnionFind.new()
   for at, belt in @belts {

@@ -113,3 +113,20 @@ test "a loop has one usual share at most, and a yard with no loop has none" {
     == "line 16: line 15 already gives crusher a usual share"
   expect mistake_in("{line}usual mill 5%") == "line 6: no loop starts at mill: the yard has none"
 }
+
+test "belts are on one line if they meet at a junction, and not if they share a feed or a pile" {
+  parsed = parse("""
+    feed in
+    junction one two three
+    product out
+    belt a from in to one takes 1s
+    belt b from in to two takes 1s
+    belt c from in to out takes 1s
+    belt d from three to out takes 1s
+    belt e from two to out takes 1s
+    belt f from one to three takes 1s
+    belt g from in to out takes 1s
+    """)
+  expect parsed.lines().map(each => each.site.belts.map(belt => belt.name).join(""))
+    == ["adf", "be", "c", "g"]
+}

@@ -111,6 +111,12 @@ proof fn known_products_agree(entries: [Entry], tallies: [Tally], kinds: [Kind])
   }
 }
 
+// What a Ledger claims of its totals.
+spec fn is_sound(entries: [Entry], kinds: [Kind], products: Int?) -> Bool {
+  (any books: Books { books.fill_in(entries, kinds, products) })
+    and every place, kind in kinds { kind is not :junction or balances_at(entries, place) }
+}
+
 proof fn totals_balance(
   adjusted: Flows,
   start: Int,
@@ -135,8 +141,7 @@ proof fn totals_balance(
 
   require products is none or is_total(products, adjusted.products, start, end)
 
-  spec holds = (any books: Books { books.fill_in(entries, kinds, products) })
-    and every place, kind in kinds { kind is not :junction or balances_at(entries, place) }
+  spec holds = is_sound(entries, kinds, products)
   claim holds
 
   prove every all: Loads {
@@ -163,6 +168,147 @@ proof fn totals_balance(
 
     seconds_add_up(all, site, kinds, adjusted.products.size, 0, first, last)
     known_rates_add_up(all, site.belts.size, adjusted.products, start, end)
+  }
+}
+
+proof fn books_show_balance(books: Books, entries: [Entry], kinds: [Kind], products: Int?) {
+  require books.fill_in(entries, kinds, products)
+  claim is_sound(entries, kinds, products)
+
+  prove every place, kind in kinds { kind is not :junction or balances_at(entries, place) } by {
+    known_sides_agree(entries, books.tallies, place)
+  }
+}
+
+proof fn nothing_balances(entries: [Entry], kinds: [Kind]) {
+  require every entry in entries { entry.loaded == 0 and entry.delivered == 0 }
+  claim is_sound(entries, kinds, 0)
+
+  tallies = entries.map(entry => Tally { from: entry.from, to: entry.to, loaded: 0, delivered: 0 })
+  books_show_balance(Books { tallies }, entries, kinds, 0)
+}
+
+// The tallies, with the first so many of `part` added to those of `belts`.
+spec fn merged(tallies: [Tally], belts: [Size], part: [Tally], count: Int) -> [Tally] {
+  claim result.size == tallies.size
+
+  if count <= 0 { return tallies }
+  before = merged(tallies, belts, part, count - 1)
+  belt = belts.get(count - 1) else return before
+  own = before.get(belt) else return before
+  extra = part.get(count - 1) else return before
+  sum = Tally {
+    ..own,
+    loaded: own.loaded + extra.loaded,
+    delivered: own.delivered + extra.delivered,
+  }
+
+  before[..belt] + [sum] + before[belt + 1..]
+}
+
+spec fn lines_up(tallies: [Tally], belts: [Size], part: [Tally]) -> Bool {
+  belts.size == part.size and every at, belt in belts {
+    (every earlier in 0..at { belts[earlier] < belt })
+      and belt < tallies.size
+      and tallies[belt].from == part[at].from
+      and tallies[belt].to == part[at].to
+  }
+}
+
+proof fn each_tally_adds_up(tallies: [Tally], belts: [Size], part: [Tally], count: Int) {
+  require lines_up(tallies, belts, part), 0 <= count <= belts.size
+
+  spec all = merged(tallies, belts, part, count)
+  claim every belt, tally in all {
+    tally.from == tallies[belt].from
+      and tally.to == tallies[belt].to
+      and (tally == tallies[belt] or any at in 0..count { belts[at] == belt })
+  }
+
+  claim every at in 0..count {
+    all[belts[at]].loaded == tallies[belts[at]].loaded + part[at].loaded
+      and all[belts[at]].delivered == tallies[belts[at]].delivered + part[at].delivered
+  }
+
+  if count > 0 { each_tally_adds_up(tallies, belts, part, count - 1) }
+}
+
+proof fn sums_add_up(
+  tallies: [Tally],
+  belts: [Size],
+  part: [Tally],
+  count: Int,
+  kinds: [Kind],
+  place: Int,
+) {
+  require lines_up(tallies, belts, part), 0 <= count <= belts.size
+
+  spec all = merged(tallies, belts, part, count)
+  claim surplus(all, place) == surplus(tallies, place) + surplus(part[..count], place)
+  claim sent_to(all, kinds, :product)
+    == sent_to(tallies, kinds, :product) + sent_to(part[..count], kinds, :product)
+
+  if count > 0 {
+    sums_add_up(tallies, belts, part, count - 1, kinds, place)
+    each_tally_adds_up(tallies, belts, part, count - 1)
+    before = merged(tallies, belts, part, count - 1)
+    belt = belts[count - 1]
+    prove before == before[..belt] + [before[belt]] + before[belt + 1..]
+    prove part[..count] == part[..count - 1] + [part[count - 1]]
+  }
+}
+
+// It doesn't matter what a line takes the places to be that its belts don't touch.
+proof fn only_ends_matter(tallies: [Tally], own: [Kind], kinds: [Kind], place: Int) {
+  require every tally in tallies {
+    own.get(tally.from) == kinds.get(tally.from) and own.get(tally.to) == kinds.get(tally.to)
+  }
+
+  claim own.get(place) == kinds.get(place) or surplus(tallies, place) == 0
+  claim sent_to(tallies, own, :product) == sent_to(tallies, kinds, :product)
+
+  if tallies.size > 0 {
+    only_ends_matter(tallies[..tallies.size - 1], own, kinds, place)
+  }
+}
+
+proof fn sums_balance(
+  whole: Ledger,
+  belts: [Size],
+  part: Ledger,
+  entries: [Entry],
+  products: Int?,
+) {
+  require whole.has_room_for(belts, part),
+    is_added(entries, whole.entries, belts, part.entries, belts.size)
+  require is_sum(products, whole.products, part.saleable())
+
+  spec kinds = whole.kinds
+  claim is_sound(entries, kinds, products)
+
+  prove every before: Books {
+    every extra: Books {
+      if before.fill_in(whole.entries, kinds, whole.products)
+          and extra.fill_in(part.entries, part.kinds, part.products) {
+        is_sound(entries, kinds, products)
+      }
+    }
+  } by {
+    prove lines_up(before.tallies, belts, extra.tallies)
+    books = Books { tallies: merged(before.tallies, belts, extra.tallies, belts.size) }
+    each_tally_adds_up(before.tallies, belts, extra.tallies, belts.size)
+    prove agree(entries, books.tallies)
+    prove every place, kind in kinds {
+      kind is not :junction or surplus(books.tallies, place) == 0
+    } by {
+      sums_add_up(before.tallies, belts, extra.tallies, belts.size, kinds, place)
+      only_ends_matter(extra.tallies, part.kinds, kinds, place)
+    }
+
+    sums_add_up(before.tallies, belts, extra.tallies, belts.size, kinds, 0)
+    only_ends_matter(extra.tallies, part.kinds, kinds, 0)
+    known_products_agree(part.entries, extra.tallies, part.kinds)
+    books_show_balance(books, entries, kinds, products)
   }
 }
 
