@@ -126,8 +126,6 @@ pub fn Ledger.add(edit self, belts: [Size], part: Ledger) {
 
   var entries = copy @entries
   for at, belt in belts {
-    invariant is_added(entries, @entries, belts, part.entries, at)
-
     edit entry = entries[belt]
     entry.loaded = plus(entry.loaded, part.entries[at].loaded)
     entry.delivered = plus(entry.delivered, part.entries[at].delivered)

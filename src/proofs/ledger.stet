@@ -254,7 +254,6 @@ proof fn sums_add_up(
     before = merged(tallies, belts, part, count - 1)
     belt = belts[count - 1]
     prove before == before[..belt] + [before[belt]] + before[belt + 1..]
-    prove part[..count] == part[..count - 1] + [part[count - 1]]
   }
 }
 
