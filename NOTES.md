@@ -32,20 +32,18 @@
 - A flow that works out below zero is shown as it is, with an alert if it's still below -2 t/h
   after allowing for when the loads jumped between readings. README.md has that rule.
 - Scales are judged on their line's last ten minutes of running, so a fault or a repair takes some
-  minutes to show, and a verdict outlasts a stop. The marks on page 3 count running time too. Silence
-  goes by the clock.
+  minutes to show, and a verdict outlasts a stop. The marks on page 3 count running time too.
+  Silence goes by the clock.
 - A scale is set aside if it's silent, if it disagrees with the others by 3.5 standard deviations, or
   if it's stuck: at one reading above 2 t/h for ten minutes while the others' readings keep
   going up and down by enough to move its last digit twice, or their belts are running empty.
-- For stuck and jumpy scales, "the others" include other lines' scales, each in its own running time.
-  One of those that has read zero counts only for a scale that's alone on its line.
+- For stuck and jumpy scales, "the others" include other lines' scales, each in its own running
+  time. One of those that has read zero counts only for a scale that's alone on its line.
 - A scale is also set aside if it reads above 2 t/h for most of the last ten minutes of its line's
   stop, out of five readings or more.
-- If the fault could be in any of several scales, all are named. They're set aside if saleable and
-  every loop's share can be worked out without them. That means the whole yard's, so one that's
-  unknown anyway keeps them in use. They're also set aside, and called "far off", if each would have
-  to be out by 20% of what it should read.
-- A scale that nothing can check is believed. The diagram says "unchecked", which is no alert.
+- Suspects are far off if each would have to be out by 20% of what it should read. For less, they're
+  set aside only if the whole yard's saleable and every loop's share can be worked out without them.
+  So if one of those is unknown anyway, they stay in use.
 - While the flows change by over a fifth, a disagreement in the clearest two and a half minutes of
   the ten is enough.
 - A jumpy scale is reported, and counts for less. Its readings have to go up and down by turns.
@@ -59,7 +57,8 @@
 - That's judged on five minutes of running, or on as much more as covers four minutes of full load,
   so a swelling outlasts a pause. If that's over ten minutes, the last five have to show it too.
 - Against a stated share, each junction of the loop has to have had two minutes of its load. Feeds
-  that join further on, and unknown belts, count for nothing unless the hour's median shows a rise too.
+  that join further on, and unknown belts, count for nothing unless the hour's median shows a rise
+  too.
 - "From 25%" is the stated share, or else the hour's median of the share that's shown, to a whole
   percent. Just after the feed starts, a swelling loop's share can be below it.
 - While a line stands, the diagram still shows the load that's on each belt.

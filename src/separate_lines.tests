@@ -67,6 +67,18 @@ test "one line stands for twenty minutes, and the other's tons are still sold" {
   }
 }
 
+test "a line that only takes out waste sells nothing, whether or not it's weighed" {
+  site = yard_file.parse("""
+    feed in
+    product out
+    waste tip
+    belt sold from in to out takes 30s scale A
+    belt tipped from in to tip takes 30s {each("", "scale B")}
+    """)
+  log = scales.wavering_log(site, List.filled(2, List.filled(601, 80_000)), 10, (_, _) => 1.0)
+  expect snapshot(Timeline.new(site, log)).latest.saleable()?.round() == 80.0
+}
+
 test "a stuck scale that's alone on its line is found, whether the other line runs or stands" {
   site = yard_file.parse("{example_text}{loadout}\n")
   moving = simulation.run(site, seven, (belt, _) => {
