@@ -19,6 +19,10 @@
 10. A change in the feed alone never shows a loop as swelling, with or without a usual share, and a
     real swelling is still shown.
 11. One line's stop never changes another line's flows, or gets its scales blamed.
+12. Every ton is counted in exactly one shift: however I divide the day, the shifts' tons add up to
+    the same, before rounding.
+13. Time whose flow is unknown is always shown as unknown, never filled in or passed off as nothing
+    made.
 
 ## Other rules
 - Figures are averages over five minutes, or over as little as one if that makes more of them known.
@@ -72,3 +76,17 @@
 - "Latest" is the time that the logger has got to. If its clock goes back, the screen follows after
   two readings, and there's an alert until the clock has caught up.
 - Looking back uses only what had been logged by then, and skips times when nothing was logged.
+
+## Shifts
+- A shift starts daily at its time on the screen's clock, and lasts until the next starts. With none
+  in the description, there's one, "day", from 00:00. No two have the same name or time.
+- Page 4 has the shift of the moment that's shown, up to where the figures end, and the one before.
+  The very moment of a change shows the shift that's ending.
+- Tons are the balanced flows, counted when they're loaded onto their belt. A scale has no say for
+  the time that it was set aside, and counts for the time that it was good.
+- Each figure has its own unknown minutes, rounded up. If none of it is known, it's "unknown".
+- A line has run without feed if it wasn't standing, and each of its belts from a feed was known to
+  carry 2 t/h or less. Time with no readings is neither that nor standing.
+- A stop across a change of shift gives each shift its own minutes, and counts only where it began.
+- Page 4 depends only on what had been logged by the moment that's shown. Once every line has run
+  for half an hour past a shift's end, later readings don't change that shift.
