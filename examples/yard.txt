@@ -12,3 +12,7 @@ belt oversize from top-sieve  to crusher    takes 55s  scale S4 within 3%
 belt through  from top-sieve  to fine-sieve takes 12s
 belt coarse   from fine-sieve to road-base  takes 30s  scale S5 within 1%
 belt fines    from fine-sieve to sand       takes 35s  scale S6 within 1%
+
+shift early 06:00
+shift late  14:00
+shift night 22:00

@@ -1,5 +1,6 @@
 // The yard's places, and the belts between them. Both are known by their positions in its lists.
 import graph
+import ./shifts { Shift, whole_day }
 
 pub table Kind | is_pile: Bool {
   feed         | false
@@ -42,13 +43,20 @@ pub type Yard {
   pub readonly flow_order: List<Size>,
   // A scale that gives no reading for longer than this is silent.
   pub readonly timeout_seconds: Size,
+  // There's at least one.
+  pub readonly shifts: List<Shift>,
 }
   claim every belt in @belts { belt.from < @places.size and belt.to < @places.size }
   // What has reached a pile can never ride another belt.
   claim every belt in @belts { not @places[belt.from].kind.is_pile }
   claim every belt in @belts { @places[belt.to].kind is not :feed }
 
-pub fn Yard.new(take places: List<Place>, take belts: List<Belt>, timeout_seconds: Size) -> Yard {
+pub fn Yard.new(
+  take places: List<Place>,
+  take belts: List<Belt>,
+  timeout_seconds: Size,
+  named: [Shift] = [],
+) -> Yard {
   require belts.all(belt => belt.from < places.size and belt.to < places.size)
 
   if not places.any(place => place.kind is :product) { fail Flaw.no_product }
@@ -61,7 +69,13 @@ pub fn Yard.new(take places: List<Place>, take belts: List<Belt>, timeout_second
   }
 
   flow_order = order_places(places, belts)
-  Yard { places, belts, flow_order, timeout_seconds }
+  Yard {
+    places,
+    belts,
+    flow_order,
+    timeout_seconds,
+    shifts: if named.is_empty() { whole_day } else { named },
+  }
 }
 
 // Fails unless every place is on a route from a feed to a pile.
@@ -201,8 +215,5 @@ fn Yard.line_of(self, take positions: List<Size>) -> Line {
     if is_elsewhere { Place { name: place.name, kind: :waste } } else { place }
   })
 
-  Line {
-    site: Yard { places, belts, flow_order: @flow_order, timeout_seconds: @timeout_seconds },
-    belts: positions,
-  }
+  Line { site: Yard { ..self, places, belts }, belts: positions }
 }

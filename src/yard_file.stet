@@ -1,5 +1,6 @@
 // Reads the foreman's description of the yard. examples/yard.txt shows the format.
 import time
+import ./shifts { Shift }
 import ./yard { Belt, Kind, Place, Scale, Yard }
 
 const default_tolerance = 0.02
@@ -14,6 +15,7 @@ type Draft {
   places: List<Place> = [],
   belts: List<Belt> = [],
   timeout_seconds: Size = 90,
+  shifts: List<Shift> = [],
   // For each place that has a usual share, the number of the line that gave it.
   usual_lines: Map<Size, Int> = Map(),
 }
@@ -27,7 +29,7 @@ pub fn parse(text: Str) -> Yard {
     }
   }
 
-  site = Yard.new(draft.places, draft.belts, draft.timeout_seconds) catch flaw {
+  site = Yard.new(draft.places, draft.belts, draft.timeout_seconds, draft.shifts) catch flaw {
     fail Mistake { message: flaw.message() }
   }
 
@@ -49,13 +51,14 @@ fn Draft.add_line(edit self, words: [Str], number: Int) {
   keyword = words.first() else return
   if keyword == "belt" { return @add_belt(words[1..]) }
   if keyword == "usual" { return @add_usual_share(words[1..], number) }
+  if keyword == "shift" { return @add_shift(words[1..]) }
   if keyword == "timeout" {
     @timeout_seconds = parse_seconds(words[1..].join(" "))
     return
   }
 
   kind = Kind.from_name(keyword) else fail Mistake {
-    message: "a line starts with feed, junction, product, waste, belt, usual or timeout",
+    message: "a line starts with feed, junction, product, waste, belt, usual, shift or timeout",
   }
 
   if words.size == 1 { fail Mistake { message: "expected a name after {keyword}" } }
@@ -104,6 +107,21 @@ fn Draft.add_usual_share(edit self, words: [Str], number: Int) {
   @usual_lines[place] = number
 }
 
+fn Draft.add_shift(edit self, words: [Str]) {
+  [name, clock] = words
+    else fail Mistake { message: "expected shift NAME HH:MM, such as shift early 06:00" }
+  starts_at = parse_time_of_day(clock)
+  if @shifts.any(shift => shift.name == name) {
+    fail Mistake { message: "there's already a shift called {name}" }
+  }
+
+  if @shifts.first_where(shift => shift.starts_at == starts_at) is some(other) {
+    fail Mistake { message: "shift {other.name} already starts at {clock}" }
+  }
+
+  @shifts.push(Shift { name, starts_at })
+}
+
 fn Draft.find_place(self, name: Str) -> Size {
   @places.find_where(place => place.name == name) else fail Mistake {
     message: "no line above says whether {name} is a feed, junction, product or waste",
@@ -118,6 +136,21 @@ fn parse_seconds(word: Str) -> Size {
   }
 
   fail Mistake { message: "expected a time in whole seconds, such as 40s or 1m30s" }
+}
+
+// In seconds from midnight.
+fn parse_time_of_day(word: Str) -> Int {
+  if word.cut(':') is (hh, some(mm))
+      and hh.size == 2
+      and mm.size == 2
+      and hh.parse_digits(10) is some(hours)
+      and mm.parse_digits(10) is some(minutes)
+      and hours < 24
+      and minutes < 60 {
+    return 3600 * Int(hours) + 60 * Int(minutes)
+  }
+
+  fail Mistake { message: "expected a time as HH:MM, from 00:00 to 23:59" }
 }
 
 fn parse_scale(words: [Str]) -> Scale? {

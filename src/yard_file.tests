@@ -105,13 +105,32 @@ test "a wrong usual share is refused with its line's number" {
       "expected a share",
     ),
   )
-  expect mistake_in("{example}{text}\n# the end\n").starts_with("line 15: {message}")
+  expect mistake_in("{example}{text}\n# the end\n").starts_with("line 19: {message}")
 }
 
 test "a loop has one usual share at most, and a yard with no loop has none" {
   expect mistake_in("{example}usual crusher 25%\nusual crusher 25%")
-    == "line 16: line 15 already gives crusher a usual share"
+    == "line 20: line 19 already gives crusher a usual share"
   expect mistake_in("{line}usual mill 5%") == "line 6: no loop starts at mill: the yard has none"
+}
+
+test "shifts are read in any order, and a yard with none has one for the whole day" {
+  expect parse(line).shifts == [Shift { name: "day", starts_at: 0 }]
+  expect parse("shift last 23:59 # a minute\n{line}shift first 00:00").shifts
+    == [Shift { name: "last", starts_at: 86_340 }, Shift { name: "first", starts_at: 0 }]
+}
+
+test "a wrong shift is refused with its line's number" {
+  (text, message) = each(
+    (
+      "shift extra {each("24:00", "6", "10:60", "6:00", "06:0", "06:00:00", "+6:00", "06.00")}",
+      "expected a time as HH:MM, from 00:00 to 23:59",
+    ),
+    (each("shift 10:00", "shift", "shift extra 10:00 18:00"), "expected shift NAME HH:MM"),
+    ("shift early 10:00", "there's already a shift called early"),
+    ("shift extra 14:00", "shift late already starts at 14:00"),
+  )
+  expect mistake_in("{example}{text}\n# the end\n").starts_with("line 19: {message}")
 }
 
 test "belts are on one line if they meet at a junction, and not if they share a feed or a pile" {
