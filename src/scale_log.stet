@@ -264,3 +264,6 @@ pub fn ScaleLog.latest(self) -> Int? { @progress.map((_, scale) => scale.reached
 pub fn ScaleLog.local_time(self, second: Int) -> Moment {
   Moment.from_seconds(second) + @utc_offset
 }
+
+// How far that clock is ahead of the log's seconds.
+pub fn ScaleLog.zone_seconds(self) -> Int { @utc_offset.seconds() }

@@ -18,20 +18,20 @@ test "a shift lasts until the next starts, in whatever order they're given" {
     (0, "night", -2, 6),
     (-1, "night", -2, 6),
   )
-  expect turn_at(shifts, second) == Turn { name, start: start * hour, end: end * hour }
+  expect turn_at(shifts, 0, second) == Turn { name, start: start * hour, end: end * hour }
 }
 
 test "a lone shift lasts all day" {
-  expect turn_at(whole_day, day + 5) == Turn { name: "day", start: day, end: 2 * day }
-  expect turn_at(three[1..2], day) == Turn { name: "late", start: 14 * hour, end: 38 * hour }
+  expect turn_at(whole_day, 0, day + 5) == Turn { name: "day", start: day, end: 2 * day }
+  expect turn_at(three[1..2], 0, day) == Turn { name: "late", start: 14 * hour, end: 38 * hour }
 }
 
 test "each shift starts where the one before it ends" {
   var rng = random.new(each(0..50))
   minutes = Set.of(List.filled_by(rng.between(1, 6), _ => rng.below(24 * 60)))
   shifts = minutes.map(minute => Shift { name: "{minute}", starts_at: 60 * minute })
-  turn = turn_at(shifts, rng.between(-3 * day, 3 * day))
-  expect turn_at(shifts, turn.start - 1).end == turn.start
-  expect turn_at(shifts, turn.end - 1) == turn and turn_at(shifts, turn.end).start == turn.end
+  turn = turn_at(shifts, 0, rng.between(-3 * day, 3 * day))
+  expect turn_at(shifts, 0, turn.start - 1).end == turn.start
+  expect turn_at(shifts, 0, turn.end - 1) == turn and turn_at(shifts, 0, turn.end).start == turn.end
   expect turn.name == "{turn.start.floor_mod(day) / 60}"
 }

@@ -4,6 +4,7 @@ import ./ledger { Ledger }
 import ./recirculation { Loop }
 import ./report { Report }
 import ./scale_log { ScaleLog }
+import ./shifts { Turn }
 import ./yard { Yard }
 
 const replay_step_seconds = 10
@@ -62,6 +63,20 @@ pub fn Timeline.step(edit self, seconds: Int) {
   previous = @log.last_by(target) else return @show(next, mode)
   is_logging = next - previous <= @site.timeout_seconds or previous == target
   @show(if is_logging { target } else if seconds > 0 { next } else { previous }, mode)
+}
+
+pub fn Timeline.previous_change(edit self) {
+  current = @shown?.second else return
+  @step(@turn_at(current - 1).start - current)
+}
+
+pub fn Timeline.next_change(edit self) {
+  current = @shown?.second else return
+  @step(@turn_at(current).end - current)
+}
+
+fn Timeline.turn_at(self, second: Int) -> Turn {
+  shifts.turn_at(@site.shifts, @log.zone_seconds(), second)
 }
 
 pub fn Timeline.toggle_replay(edit self) {

@@ -35,6 +35,43 @@ test "stepping skips a gap in the log, and stops at its ends" {
   expect timeline.position() == (41, :following)
 }
 
+// S1 logs every minute of these hours, which count from 06:00.
+fn timeline_of_hours(hours: [Int], zone: Str = "Z") -> Timeline {
+  seconds = hours.flat_map(hour => List.filled_by(60, minute => 3600 * hour + 60 * minute))
+  timeline_of(seconds.map(second => line_at(second, "S1").replace("Z", zone)).join(""))
+}
+
+test "changes of shift are stepped through, as far as the log's ends" {
+  var timeline = timeline_of_hours([1, 7, 8, 15, 16])
+  for minute in [16 * 60, 8 * 60, 60, 60] {
+    timeline.previous_change()
+    expect timeline.position() == (minute, :paused)
+  }
+
+  for minute in [8 * 60, 16 * 60] {
+    timeline.next_change()
+    expect timeline.position() == (minute, :paused)
+  }
+
+  timeline.next_change()
+  expect timeline.position() == (16 * 60 + 59, :following)
+}
+
+test "a change of shift that falls in a gap is stepped over" {
+  var timeline = timeline_of_hours([6, 9])
+  timeline.previous_change()
+  expect timeline.position() == (6 * 60 + 59, :paused)
+  timeline.next_change()
+  expect timeline.position() == (9 * 60, :paused)
+}
+
+test "shifts change by the screen's clock" {
+  var timeline = timeline_of_hours([7, 8], zone: each("+05:30", "-08:00"))
+  timeline.previous_change()
+  expect timeline.shown is some(snapshot)
+    and "{time.time_of_day(timeline.log.local_time(snapshot.second))}" == "14:00:00"
+}
+
 test "a replay runs from the start to the end, and can be paused" {
   var timeline = timeline_of(lines_at([0, 1]))
   for mode in [Mode.replaying, Mode.paused, Mode.replaying] {

@@ -15,8 +15,9 @@ const max_alerts = 3
 const help_text = """
   ← →    a minute back or on        1  the flow diagram
   [ ]    a quarter of an hour       2  each junction's balance
-  b      the beginning of the log   3  the scales, and every alert
-  l      the latest readings        q  quit
+  \{ }    a change of shift          3  the scales, and every alert
+  b      the beginning of the log   q  quit
+  l      the latest readings
   space  replay or pause
   ↑ ↓    scroll
 
@@ -107,6 +108,8 @@ fn handle_keys(edit app: App) {
   if ui.is_pressed(:right) { position.step(60) }
   if ui.is_pressed(:char('[')) { position.step(-900) }
   if ui.is_pressed(:char(']')) { position.step(900) }
+  if ui.is_pressed(:char('{')) { position.previous_change() }
+  if ui.is_pressed(:char('}')) { position.next_change() }
   if ui.is_pressed(:char('b')) { position.rewind() }
   if ui.is_pressed(:char('l')) { position.follow() }
   if ui.is_pressed(:char(' ')) { position.toggle_replay() }

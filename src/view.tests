@@ -35,6 +35,8 @@ test "keys move through the log" {
     ("", "2027-01-04 09:00:00 latest"),
     (left, "08:59:00 paused"),
     ("[[]", "08:45:00 paused"),
+    ("\{", "06:00:00 paused"),
+    ("3b}", "09:00:00 latest"),
     ("b", "06:00:00 paused"),
     ("bl", "09:00:00 latest"),
     (right, "09:00:00 latest"),
@@ -96,6 +98,7 @@ test "alerts that don't fit are on the scales' page, with nothing that a termina
 
 test "help can be shown, and a page that doesn't fit scrolls" {
   expect screen_after("?").contains("replay or pause")
+  expect screen_after("?").contains("\{ }    a change of shift")
   var app = app_with(demo.log_text()), session = ui.Session.new((80, 14))
   expect not render(edit session, edit app).contains("fines")
   session.send_keys("21" + "\x1b[B".repeat(12))
@@ -104,7 +107,7 @@ test "help can be shown, and a page that doesn't fit scrolls" {
 
 test "an empty log says what it should hold" {
   var app = app_with(""), session = ui.Session.new((80, 24))
-  session.send_keys(" b[]l")
+  session.send_keys(" b[]\{}l")
   expect render(edit session, edit app).contains("no readings yet")
 }
 
