@@ -57,8 +57,31 @@ fn Trust.new(site: Yard, lines: [Line], log: ScaleLog, last: Int) -> Trust {
     stops.find(line.site, log, last, hour + period_seconds + site.timeout_seconds, (_, _) => true)
   })
 
+  Trust.judge(site, lines, log, standing, last, periods)
+}
+
+// What the screen said of each belt's scale in the second `last`, given each line's stops by then.
+pub fn findings_at(
+  site: Yard,
+  lines: [Line],
+  log: ScaleLog,
+  standing: [Stops],
+  last: Int,
+) -> List<Finding?> {
+  Trust.judge(site, lines, log, standing, last, 1).findings[0]
+}
+
+// Covers so many periods.
+fn Trust.judge(
+  site: Yard,
+  lines: [Line],
+  log: ScaleLog,
+  standing: [Stops],
+  last: Int,
+  count: Size,
+) -> Trust {
   var inspected = List<Inspection>(), period_ends = List.filled(site.belts.size, List<Int>())
-  for periods_ago in reverse 0..periods {
+  for periods_ago in reverse 0..count {
     var each_line = List<Period>()
     for at, line in lines {
       end = standing[at].runs(last, periods_ago * period_seconds)[0].start - 1

@@ -208,6 +208,12 @@ fn Stops.load_due(self, site: Yard, log: ScaleLog, fall: Change, reach: Size) ->
 
 pub fn Stops.has(self, second: Int) -> Bool { @spans.any(stop => stop.start <= second < stop.end) }
 
+// The stops that reach the second `first`, as far as they had got by `last`.
+pub fn Stops.within(self, first: Int, last: Int) -> Stops {
+  kept = @spans.filter(stop => stop.end >= first and stop.start <= last)
+  Stops { spans: kept.map(stop => Span { ..stop, end: min(stop.end, last + 1) }) }
+}
+
 // The spans that make up the last `count` running seconds by `last`, oldest first.
 pub fn Stops.runs(self, last: Int, count: Size) -> List<Span> {
   // However long the stops, no running second is lost or added.

@@ -1,0 +1,77 @@
+import ./demo
+import ./report { Report }
+import ./scales
+import ./simulation { start_second }
+import ./stops
+
+const lumps = 2
+const coarse = 6
+
+// The marks of the example yard's log, up to so many minutes after 06:00.
+fn marks_of(log: ScaleLog, minutes: Int) -> List<Mark> {
+  site = simulation.example_yard()
+  last = start_second + 60 * minutes
+  standing = [stops.find(site, log, last, 60 * minutes + lead_seconds(site), (_, _) => true)]
+  spans(start_second, last)
+    .flat_map(span => Round.new(site, standing, span).marks(site, site.lines(), log))
+}
+
+fn steady_rates() -> List<List<Int>> {
+  site = simulation.example_yard()
+  simulation.run(site, 3601, (belt, _) => simulation.example_setting(belt, 200.0, 0.25))
+}
+
+// An hour's log. `gain` is given a belt and the minute, and is none while its scale is silent.
+fn log_with(gain: fn(Size, Int) -> F64?) -> ScaleLog {
+  truth = steady_rates()
+  scales.log_of(simulation.example_yard(), 3600, (belt, second) => {
+    if second % 10 != 0 { return none }
+    F64(truth[belt][second]) / 1000.0 * try gain(belt, second / 60)
+  })
+}
+
+fn minutes_without_say(marks: [Mark], belt: Size) -> List<Int> {
+  List
+    .filled_by(60, minute => Int(minute))
+    .filter(minute => variance(marks, belt, start_second + 60 * minute) is none)
+}
+
+fn minutes(first: Int, end: Int) -> List<Int> { List.filled_by(end - first, at => first + at) }
+
+test "each mark is what the screen said at the end of it" {
+  site = simulation.example_yard()
+  stopped = simulation.with_stop(steady_rates(), 1105, 1500)
+  log = each(
+    simulation.read_log(demo.log_text()),
+    scales.wavering_log(site, stopped, 10, (scale, _) => if scale == "S2" { 1.3 } else { 1.0 }),
+  )
+
+  var start = start_second
+  for mark in marks_of(log, 175) {
+    shown = Report.new(site, log, mark.span.end - 1).scales.map(scale => scale.condition())
+    expect mark.span.start == start and mark.findings.filter_map(found => found?.condition) == shown
+    start = mark.span.end
+  }
+
+  expect start == start_second + 175 * 60 + 1
+}
+
+test "a scale has no say in just the ten minutes in which it was bad" {
+  log = log_with((belt, minute) => if belt == lumps and 20 <= minute < 40 { 1.3 } else { 1.0 })
+  expect minutes_without_say(marks_of(log, 60), lumps) == minutes(20, 40)
+}
+
+test "a good scale has a say until it falls silent" {
+  log = log_with((belt, minute) => if belt == coarse and minute >= 25 { none } else { 1.0 })
+  expect minutes_without_say(marks_of(log, 60), coarse) == minutes(25, 60)
+}
+
+test "a bad scale isn't believed just because the log then has a gap" {
+  log = log_with((belt, minute) => {
+    if 25 <= minute < 30 { none } else if belt == lumps and 20 <= minute < 25 { 1.3 } else { 1.0 }
+  })
+
+  marks = marks_of(log, 60)
+  expect minutes_without_say(marks, lumps) == minutes(20, 30)
+  expect minutes_without_say(marks, coarse) == minutes(25, 30)
+}
