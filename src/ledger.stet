@@ -149,7 +149,7 @@ fn Ledger.has_room_for(self, belts: [Size], part: Ledger) -> Bool {
   }
 }
 
-fn plus(one: Int?, other: Int?) -> Int? { (try one) + (try other) }
+pub fn plus(one: Int?, other: Int?) -> Int? { (try one) + (try other) }
 
 spec fn is_sum(amount: Int?, one: Int?, other: Int?) -> Bool {
   if one is some(first) and other is some(second) {

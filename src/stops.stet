@@ -14,6 +14,10 @@ pub data Span { start: Int, end: Int }
 
 pub fn Span.seconds(self) -> List<Int> { List.filled_by(@end - @start, at => @start + at) }
 
+pub fn Span.overlap(self, other: Span) -> Size {
+  max(min(@end, other.end) - max(@start, other.start), 0)
+}
+
 // Each span ends before any later one starts.
 spec fn is_in_order(spans: [Span]) -> Bool {
   every at, span in spans {
@@ -41,9 +45,27 @@ pub fn find(
   claim before changes_between(_, heeded, _, _) { heeded.has_only(site, has_say) }
   claim before Stops.consider(_, _, heeded, _, _) { heeded.has_only(site, has_say) }
 
+  search(site, log, last + 1, last, count, has_say).standing
+}
+
+// No reading from before the second `reach` bears on the stops that were asked for.
+pub data Search { standing: Stops, reach: Int }
+
+// Like `find`, but for every second from `first`, and the last `count` running seconds before it.
+pub fn search(
+  site: Yard,
+  log: ScaleLog,
+  first: Int,
+  last: Int,
+  count: Size,
+  has_say: fn(Size, Int) -> Bool,
+) -> Search {
+  claim before changes_between(_, heeded, _, _) { heeded.has_only(site, has_say) }
+  claim before Stops.consider(_, _, heeded, _, _) { heeded.has_only(site, has_say) }
+
   // Only its beginning shows whether a lull is a stop, however long ago that was.
   margin = 2 * site.timeout_seconds
-  var from = last - count - 2 * margin
+  var from = first - 1 - count - 2 * margin
 
   // That's judged by a few readings of the scales further back, from one travel time earlier.
   lead = site.belts.sum(belt => belt.travel_seconds) + 4 * site.timeout_seconds
@@ -54,9 +76,12 @@ pub fn find(
     var stops = Stops { spans: [] }
     for lull in lulls { stops.consider(site, heeded, changes, lull) }
 
-    needed = stops.runs(last, count)[0].start
+    needed = stops.runs(first - 1, count)[0].start
     earliest = min(needed, lulls.first_where(lull => lull.end >= needed)?.start else needed)
-    if earliest - margin > from or log.last_by(from - 1) is none { return stops }
+    if earliest - margin > from or log.last_by(from - 1) is none {
+      return Search { standing: stops, reach: earliest - margin - lead }
+    }
+
     from -= last - from
   }
 }
@@ -207,6 +232,20 @@ fn Stops.load_due(self, site: Yard, log: ScaleLog, fall: Change, reach: Size) ->
 }
 
 pub fn Stops.has(self, second: Int) -> Bool { @spans.any(stop => stop.start <= second < stop.end) }
+
+pub fn Stops.running_seconds(self, span: Span) -> Size {
+  span.end - span.start - @spans.sum(stop => stop.overlap(span))
+}
+
+// The second by whose start the line had run for `count` seconds since the start of `first`.
+pub fn Stops.after(self, first: Int, count: Size) -> Int {
+  var end = first + count
+  for stop in @spans {
+    if stop.end > first and stop.start < end { end += stop.end - max(stop.start, first) }
+  }
+
+  end
+}
 
 // The stops that reach the second `first`, as far as they had got by `last`.
 pub fn Stops.within(self, first: Int, last: Int) -> Stops {

@@ -1,0 +1,156 @@
+// What happened in each second of one round of the clock.
+//
+// A second is always worked out in the same block, wherever the shifts change.
+import ./figures
+import ./flows { Standstill }
+import ./ledger
+import ./network { Weighing }
+import ./scale_log { ScaleLog }
+import ./stops { Span, Stops }
+import ./track_record { Mark, round_seconds }
+import ./yard { Line, Yard }
+
+// Once a line has run for this long from a block's start, no later reading bears on the block.
+const settling_seconds = 1800
+
+// The screen's figures don't look further back either.
+const longest_lead = 3600
+
+// An adjustment spreads along the belts and around the loops, and has faded after this long.
+const fading_seconds = 300
+
+// A line's last so many running seconds by `last`, which are balanced together.
+data Window { standing: Stops, last: Int, seconds: Size }
+
+// All that a block is worked out from, but for the log up to the second `last`.
+pub data Basis { span: Span, last: Int, windows: List<Window>, marks: List<Mark> }
+
+// `rates` has a list for each of the yard's figures, in kg/h, with an item for each second.
+pub data Block { span: Span, rates: List<List<Int?>> }
+
+// How many running seconds on either side of a block bear on its flows.
+pub fn margin_seconds(line: Yard) -> Size {
+  min(max(line.belts.sum(belt => belt.travel_seconds), fading_seconds), longest_lead)
+}
+
+// Goes by what was logged by the second `now`.
+pub fn Basis.new(lines: [Line], standing: [Stops], marks: [Mark], span: Span, now: Int) -> Basis {
+  windows = List.filled_by(lines.size, at => Window.new(lines[at].site, standing[at], span, now))
+  var used: List<Span> = [span], last = min(span.end - 1 + round_seconds, now)
+  for window in windows {
+    used.append(window.runs())
+    last = max(last, window.last)
+  }
+
+  // The reading before a run bears on it too.
+  timeout = lines[0].site.timeout_seconds
+  Basis {
+    span,
+    last,
+    windows,
+    marks: marks.filter(mark => {
+      used.any(run => mark.span.start < run.end and run.start - timeout < mark.span.end)
+    }),
+  }
+}
+
+fn Window.new(line: Yard, standing: Stops, span: Span, now: Int) -> Window {
+  margin = margin_seconds(line)
+  end = if standing.running_seconds(span) == 0 {
+    span.end
+  } else {
+    // What's found of the scales can change until the end of a round.
+    limit = track_record.round_start(standing.after(span.start, settling_seconds))
+    min(min(standing.after(span.end, margin), limit), now + 1)
+  }
+
+  seconds = margin + standing.running_seconds(Span { start: span.start, end })
+  runs = standing.runs(end - 1, seconds)
+  last = runs[runs.size - 1].end - 1
+  Window { standing: standing.within(runs[0].start - line.timeout_seconds, last), last, seconds }
+}
+
+fn Window.runs(self) -> List<Span> { @standing.runs(@last, @seconds) }
+
+pub fn Block.new(site: Yard, lines: [Line], log: ScaleLog, basis: Basis) -> Block {
+  span = basis.span
+  shown = figures.all(site)
+  var rates = List.filled(shown.size, List<Int?>.filled(span.end - span.start, 0))
+  for number, line in lines {
+    rows = basis.line_rates(line, log, basis.windows[number])
+    for at, figure in shown {
+      for second, part in figure.rates(line.site, rows) {
+        rates[at][second] = ledger.plus(rates[at][second], part)
+      }
+    }
+  }
+
+  Block { span, rates }
+}
+
+// The rate at which each of a line's belts was loaded in each second of the clock, and then that of
+// all its product belts together.
+fn Basis.line_rates(self, line: Line, log: ScaleLog, window: Window) -> List<List<Int?>> {
+  running = window.runs().flat_map(run => run.seconds())
+  weighings = @weighings(line, log, window, running)
+  adjusted = flows.reconcile(line.site, window.seconds, weighings)
+
+  var rows = List.filled(line.belts.size + 1, List<Int?>())
+  var stood: (Size, List<Bool>, Standstill)? = none
+  for at, is_weighed in @weighed_belts(line, log) {
+    second = @span.start + at
+    ran = running.partition_point(each => each < second)
+    if running.get(ran) == second {
+      for belt, rates in adjusted.loaded { rows[belt].push(rates[ran]) }
+      rows[line.belts.size].push(adjusted.products[ran])
+      continue
+    }
+
+    if not (stood is some((since, scales, _)) and since == ran and scales == is_weighed) {
+      stood = (ran, is_weighed, adjusted.standstill(ran, 1, is_weighed))
+    }
+
+    (_, _, still) = stood else panic("it was just set")
+    for row, is_known in still.is_belt_known + [still.are_products_known] {
+      rows[row].push(if is_known { 0 } else { none })
+    }
+  }
+
+  rows
+}
+
+fn Basis.weighings(
+  self,
+  line: Line,
+  log: ScaleLog,
+  window: Window,
+  running: [Int],
+) -> List<List<Weighing?>> {
+  site = line.site
+  timeout = site.timeout_seconds
+  heeded = log.excerpt(site, running[0] - timeout, window.last, (belt, second) => {
+    track_record.variance(@marks, line.belts[belt], second) is not none
+  })
+
+  List.filled_by(site.belts.size, belt => {
+    scale = site.belts[belt].scale else return List<Weighing?>.filled(window.seconds, none)
+    rates = window.standing.rates(heeded, scale.name, window.last, window.seconds, timeout)
+    List.filled_by(window.seconds, at => Weighing {
+      flow: try rates[at],
+      variance: try track_record.variance(@marks, line.belts[belt], running[at]),
+    })
+  })
+}
+
+// For each second of the clock, which of a line's belts had a working scale.
+fn Basis.weighed_belts(self, line: Line, log: ScaleLog) -> List<List<Bool>> {
+  logged = line.site.belts.map(belt => belt.scale.map(scale => {
+    log.rates(scale.name, @span.start, @last, line.site.timeout_seconds)
+  }))
+
+  List.filled_by(@span.end - @span.start, at => List.filled_by(logged.size, belt => {
+    logged[belt] is some(rates)
+      and rates[at] is not none
+      and track_record.variance(@marks, line.belts[belt], @span.start + at) is not none
+  }))
+}

@@ -1,0 +1,60 @@
+// The flows that are added up for a shift.
+import ./yard { Belt, Kind, Yard }
+
+// `ends` is what a feed gave, or what a pile got. `around` is what went back to a junction.
+pub type Figure = saleable | ends(place: Size) | around(junction: Size)
+
+// Saleable, then each product, waste and feed, and then each loop.
+pub fn all(site: Yard) -> List<Figure> {
+  var found: List<Figure> = [:saleable]
+  for kind in [Kind.product, Kind.waste, Kind.feed] {
+    for at, place in site.places {
+      if place.kind == kind { found.push(:ends(at)) }
+    }
+  }
+
+  for place in site.flow_order {
+    if site.starts_loop(place) { found.push(:around(place)) }
+  }
+
+  found
+}
+
+fn Figure.counts(self, site: Yard, belt: Belt) -> Bool {
+  match self {
+    :saleable => site.is_saleable(belt)
+    :ends(place) => belt.from == place or belt.to == place
+    :around(junction) => belt.to == junction and site.is_return(belt)
+  }
+}
+
+// One line's part of this figure in each second. `rows` has the rates at which each of the line's
+// belts was loaded, and then those of all its product belts together.
+pub fn Figure.rates(self, line: Yard, rows: [List<Int?>]) -> List<Int?> {
+  var own = List<Size>(), other_products = List<Size>()
+  for at, belt in line.belts {
+    if @counts(line, belt) {
+      own.push(at)
+    } else if line.is_saleable(belt) {
+      other_products.push(at)
+    }
+  }
+
+  // The products' total can be known when their split isn't.
+  is_sold = own.all(at => line.is_saleable(line.belts[at]))
+  products = rows[line.belts.size]
+  List.filled_by(products.size, second => {
+    if sum(rows, own, second) is some(rate) { return rate }
+    if is_sold {
+      (try products[second]) - (try sum(rows, other_products, second))
+    } else {
+      none
+    }
+  })
+}
+
+fn sum(rows: [List<Int?>], belts: [Size], second: Size) -> Int? {
+  var rate = 0
+  for belt in belts { rate += try rows[belt][second] }
+  rate
+}

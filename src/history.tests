@@ -1,0 +1,76 @@
+import random
+import ./ledger
+import ./random_yards
+import ./report { Report }
+import ./scales
+import ./simulation { start_second }
+import ./yard_file
+
+// A figure's rates from 06:00, in t/h.
+fn rates_of(site: Yard, log: ScaleLog, last: Int, figure: Size) -> List<F64?> {
+  History.new(site, log, start_second, start_second + last).blocks
+    .flat_map(each => each.rates[figure].map(rate => rate.map(known => F64(known) / 1000.0)))
+}
+
+fn steady_rates(seconds: Size) -> List<List<Int>> {
+  site = simulation.example_yard()
+  simulation.run(site, seconds, (belt, _) => simulation.example_setting(belt, 200.0, 0.25))
+}
+
+test "a steady yard's figures are the same in every second, with no seam between blocks" {
+  site = simulation.example_yard()
+  log = scales.wavering_log(site, steady_rates(3601), 10, (_, _) => 1.0)
+  for figure, tons in [180.0, 117.0, 63.0, 20.0, 200.0, 60.0] {
+    rates = rates_of(site, log, 3600, figure)
+    expect rates.size == 3601
+    expect rates[900..].all(rate => rate is some(known) and (known - tons).abs() < 2.0)
+  }
+}
+
+test "a belt that's deduced from further on is known across a stop, once the line has run again" {
+  site = yard_file.parse(simulation.example_text.replace("scale S2", ""))
+  length = each(100, 1000, 20_000)
+  truth = simulation.with_stop(steady_rates(2400), 1195, length)
+  log = scales.wavering_log(site, truth, 10, (_, _) => 1.0)
+  spoil = 3
+  waiting = rates_of(site, log, 1195 + length - 10, spoil)
+
+  // The log doesn't say what came back to the crusher at first, or yet what's standing on lumps.
+  expect waiting[30..].count(rate => rate is none) == 25
+  expect waiting[1195..].all(rate => rate == 0.0)
+  expect rates_of(site, log, 2000 + length, spoil)[30..1900 + length].all(rate => rate is not none)
+}
+
+test "a product is known if it's all that's left of a known total" {
+  site = yard_file.parse("""
+    feed in
+    junction sieve
+    product gravel sand
+    belt a from in to sieve takes 10s scale A
+    belt b from sieve to gravel takes 10s
+    belt c from sieve to gravel takes 10s
+    belt d from sieve to sand takes 10s {each("scale D", "")}
+    """)
+  log = scales.log_of(site, 600, (belt, _) => if belt == 0 { 100.0 } else { 30.0 })
+  rates = List.filled_by(4, figure => rates_of(site, log, 600, figure)[300])
+  if site.belts[3].scale is none {
+    expect rates == [100.0, none, none, 100.0]
+  } else {
+    expect rates == [100.0, 70.0, 30.0, 100.0]
+  }
+}
+
+test "in yards of every shape, just what the screen knows is known, and it's what the screen says" {
+  var rng = random.new(each(0..60))
+  site = random_yards.random_yard(edit rng)
+  moving = random_yards.true_rates(site, 3000, rng.below(3000))
+  truth = simulation.with_stop(moving, rng.between(900, 2000), 200 * rng.below(3))
+  log = simulation.read_log(simulation.write_log(site, truth, 1, (_, _, tons) => tons))
+  history = History.new(site, log, start_second, start_second + 2999)
+  latest = Report.new(site, log, start_second + 2999)
+  end = latest.settled_at + 1 - start_second
+  rates = history.blocks.flat_map(each => each.rates[0])
+  sold = latest.current.tons_per_hour(ledger.total(rates, end - latest.current.seconds, end))
+  expect (sold is none) == (latest.saleable() is none)
+  expect ((sold else 0.0) - (latest.saleable() else 0.0)).abs() < 0.5
+}
