@@ -1,0 +1,67 @@
+import random
+import ./random_yards
+import ./scale_log { ScaleLog }
+import ./simulation { start_second }
+
+const hours = 4
+const last_second = hours * 3600
+
+// A drawn yard that pauses and stands, with a scale that goes wrong, one that falls silent and a
+// gap in its log.
+data Day { site: Yard, truth: List<List<Int>>, log: ScaleLog, gap: Span }
+
+fn Day.new(edit rng: random.Rng) -> Day {
+  site = random_yards.random_yard(edit rng)
+  var truth = random_yards.true_rates(site, last_second + 1, rng.below(last_second))
+  for _ in 0..rng.below(4) {
+    length = rng.between(20, [300, 5000][rng.below(2)])
+    truth = simulation.with_stop(truth, rng.between(600, last_second), length)
+      .map(rates => copy rates[..last_second + 1])
+  }
+
+  (wrong, silent, gap) = (drawn_span(edit rng), drawn_span(edit rng), drawn_span(edit rng))
+  (bad, dead) = ("S{rng.below(site.belts.size)}", "S{rng.below(site.belts.size)}")
+  log = simulation.read_log(simulation.write_log(site, truth, 1, (scale, second, tons) => {
+    if gap.start <= second < gap.end { return none }
+    if scale == dead and silent.start <= second < silent.end { return none }
+    if scale == bad and wrong.start <= second < wrong.end { 1.4 * tons } else { tons }
+  }))
+
+  Day { site, truth, log, gap }
+}
+
+fn drawn_span(edit rng: random.Rng) -> Span {
+  start = rng.between(100, last_second - 3100)
+  Span { start, end: start + rng.between(120, 3000) }
+}
+
+// The seconds count from 06:00. Nothing is shared between sheets.
+fn Day.sheet(self, start: Int, end: Int, now: Int = last_second) -> Sheet {
+  turn = Turn { name: "any", start: start_second + start, end: start_second + end }
+  past = History.new(@site, @log, turn.start, start_second + now)
+  Sheet.new(@site, past, turn, start_second + now + 1)
+}
+
+test "however the day is divided, the shifts add up to exactly the same" {
+  var rng = random.new(each(0..40))
+  day = Day.new(edit rng)
+  changes = [-3600, last_second] + List.filled_by(3, _ => 60 * rng.below(60 * hours))
+  in_order = changes.sorted()
+  parts = List.filled_by(4, at => day.sheet(in_order[at], in_order[at + 1]))
+  for figure, whole in day.sheet(-3600, last_second).totals {
+    expect parts.sum(part => part.totals[figure].amount) == whole.amount
+    expect parts.sum(part => part.totals[figure].unknown_seconds) == whole.unknown_seconds
+    expect whole.known_seconds + whole.unknown_seconds == 3600 + last_second
+  }
+}
+
+test "nothing is made up for the time before the log, or in a gap" {
+  var rng = random.new(each(0..40))
+  day = Day.new(edit rng)
+
+  // A belt can be deduced from scales that are some travel times away.
+  travel = day.site.belts.sum(belt => belt.travel_seconds)
+  (start, end) = each((-3600, -travel), (day.gap.start + travel, day.gap.end - travel))
+  if start >= end { return }
+  expect day.sheet(start, end).totals.all(found => found == Total { unknown_seconds: end - start })
+}
