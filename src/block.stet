@@ -11,7 +11,7 @@ import ./track_record { Mark, round_seconds }
 import ./yard { Line, Yard }
 
 // Once a line has run for this long from a block's start, no later reading bears on the block.
-const settling_seconds = 1800
+pub const settling_seconds = 1800
 
 // The screen's figures don't look further back either.
 const longest_lead = 3600
@@ -111,12 +111,15 @@ fn Basis.line_rates(self, line: Line, log: ScaleLog, window: Window) -> List<Lis
     }
 
     (_, _, still) = stood else panic("it was just set")
-    for row, is_known in still.is_belt_known + [still.are_products_known] {
-      rows[row].push(if is_known { 0 } else { none })
-    }
+    for belt, is_known in still.is_belt_known { rows[belt].push(nil_if(is_known)) }
+    rows[line.belts.size].push(nil_if(still.are_products_known))
   }
 
   rows
+}
+
+fn nil_if(is_known: Bool) -> Int? {
+  if is_known { 0 } else { none }
 }
 
 fn Basis.weighings(

@@ -6,10 +6,12 @@ import ./stops { Stops }
 import ./track_record { Mark, Round }
 import ./yard { Line, Yard }
 
-// Each line's stops, and the blocks in order.
+// Each line's stops, and the blocks in order. Nothing is known of a second that's in no block.
 pub data History { standing: List<Stops>, blocks: List<Block> }
 
-pub fn History.new(site: Yard, log: ScaleLog, first: Int, last: Int) -> History {
+pub fn History.new(site: Yard, log: ScaleLog, since: Int, last: Int) -> History {
+  // Nothing can be deduced from further back than this.
+  first = max(since, (log.start() else last) - block.settling_seconds)
   lines = site.lines()
   (marks, standing) = judge(site, lines, log, track_record.round_start(first), last)
   bases = track_record.spans(first, last).map(span => Basis.new(lines, standing, marks, span, last))

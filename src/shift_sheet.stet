@@ -25,19 +25,15 @@ pub fn Sheet.new(site: Yard, past: History, take turn: Turn, end: Int) -> Sheet 
 }
 
 fn total(blocks: [Block], figure: Size, span: Span) -> Total {
-  var sum = Total {}
+  var amount = 0, known_seconds: Size = 0
   for each in blocks {
     for rate in during(each.rates[figure], each.span.start, span) {
-      if rate is some(known) {
-        sum.amount += known
-        sum.known_seconds += 1
-      } else {
-        sum.unknown_seconds += 1
-      }
+      amount += rate else continue
+      known_seconds += 1
     }
   }
 
-  sum
+  Total { amount, known_seconds, unknown_seconds: span.end - span.start - known_seconds }
 }
 
 // The items that fall in a span, out of one for each second from `first`.

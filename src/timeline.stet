@@ -1,9 +1,11 @@
 // The moment of the log that's on the screen, and all that's worked out for it.
 import ./alerts { Alert }
+import ./history { History }
 import ./ledger { Ledger }
 import ./recirculation { Loop }
 import ./report { Report }
 import ./scale_log { ScaleLog }
+import ./shift_sheet { Sheet }
 import ./shifts { Turn }
 import ./yard { Yard }
 
@@ -36,6 +38,8 @@ pub type Timeline {
   pub readonly mode: Mode = :following,
   // This is none while the log has no readings.
   pub readonly shown: Snapshot? = none,
+  // That moment's shift and the one before, once they've been added up.
+  pub readonly sheets: List<Sheet> = [],
 }
 
 pub fn Timeline.new(take site: Yard, take log: ScaleLog) -> Timeline {
@@ -46,7 +50,21 @@ pub fn Timeline.new(take site: Yard, take log: ScaleLog) -> Timeline {
 
 fn Timeline.show(edit self, second: Int?, mode: Mode) {
   @shown = second.map(at => Snapshot.new(@site, @log, at))
+  @sheets = []
   @mode = mode
+}
+
+// Only one page needs this, so it waits until it's asked for.
+pub fn Timeline.add_up_shifts(edit self) {
+  snapshot = @shown else return
+  if not @sheets.is_empty() { return }
+
+  // The very moment of a change belongs to the shift that's ending.
+  current = @turn_at(snapshot.second - 1)
+  previous = @turn_at(current.start - 1)
+  past = History.new(@site, @log, previous.start, snapshot.second)
+  end = snapshot.latest.settled_at + 1
+  @sheets = [current, previous].map(turn => Sheet.new(@site, past, turn, end))
 }
 
 pub fn Timeline.follow(edit self) { @show(@log.latest(), :following) }

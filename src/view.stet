@@ -7,6 +7,7 @@ import ./junction_page
 import ./look { Line, run }
 import ./recirculation
 import ./scale_page
+import ./shift_page
 import ./timeline { Mode, Snapshot, Timeline }
 
 const replay_tick = 150ms
@@ -16,8 +17,8 @@ const help_text = """
   ← →    a minute back or on        1  the flow diagram
   [ ]    a quarter of an hour       2  each junction's balance
   \{ }    a change of shift          3  the scales, and every alert
-  b      the beginning of the log   q  quit
-  l      the latest readings
+  b      the beginning of the log   4  each shift's tons and lost time
+  l      the latest readings        q  quit
   space  replay or pause
   ↑ ↓    scroll
 
@@ -33,6 +34,7 @@ pub table Page | key: Char {
   flow         | '1'
   junctions    | '2'
   scales       | '3'
+  shift        | '4'
   help         | '?'
 }
 
@@ -50,6 +52,7 @@ table mode_label(mode: Mode) -> Str {
 }
 
 pub fn show(edit app: App) {
+  if app.page is :shift { app.timeline.add_up_shifts() }
   ui.with_size((columns, rows) => {
     title_bar(app)
     if app.timeline.shown is some(snapshot) {
@@ -79,11 +82,21 @@ fn page(app: App, snapshot: Snapshot, columns: Size, rows: Int) {
     :flow => flow_page.lines(site, snapshot, columns, rows)
     :junctions => junction_page.lines(site, snapshot)
     :scales => scale_page.lines(site, snapshot.latest, app.timeline.alerts())
+    :shift => return shift_columns(app.timeline)
     :help => help_text.lines().map(help_line)
   }
 
   ui.scroll_list(app.page.name, lines.size, at => {
     ui.styled_text(lines[at], wraps: app.page is not :flow)
+  })
+}
+
+fn shift_columns(position: Timeline) {
+  columns = position.sheets.map(sheet => shift_page.lines(position.site, position.log, sheet))
+  ui.scroll_list(Page.shift.name, columns.map(column => column.size).max() else 0, at => {
+    ui.row(gap: 2, () => {
+      for column in columns { ui.styled_text(column.get(at) else [], width: :fill) }
+    })
   })
 }
 

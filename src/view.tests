@@ -98,6 +98,7 @@ test "alerts that don't fit are on the scales' page, with nothing that a termina
 
 test "help can be shown, and a page that doesn't fit scrolls" {
   expect screen_after("?").contains("replay or pause")
+  expect screen_after("?").contains("4  each shift's tons and lost time")
   expect screen_after("?").contains("\{ }    a change of shift")
   var app = app_with(demo.log_text()), session = ui.Session.new((80, 14))
   expect not render(edit session, edit app).contains("fines")
@@ -107,7 +108,7 @@ test "help can be shown, and a page that doesn't fit scrolls" {
 
 test "an empty log says what it should hold" {
   var app = app_with(""), session = ui.Session.new((80, 24))
-  session.send_keys(" b[]\{}l")
+  session.send_keys(" b[]\{}l4")
   expect render(edit session, edit app).contains("no readings yet")
 }
 

@@ -1,0 +1,87 @@
+// The example yard from 06:00 on 4 January 2027, and what page 4 says of it.
+import extra/term_ui as ui
+import ./scale_log { ScaleLog }
+import ./scales
+import ./simulation
+import ./timeline { Timeline }
+import ./view { App }
+import ./yard { Yard }
+
+// In seconds from 06:00.
+pub fn at(hour: Int, minute: Int = 0) -> Int { 3600 * (hour - 6) + 60 * minute }
+
+// The example's true rates up to the second `last`. A loadout belt carries 80 t/h.
+pub fn steady(site: Yard, last: Int) -> List<List<Int>> {
+  simulation.run(site, last + 1, (belt, _) => {
+    if belt == "loadout" { 80.0 } else { simulation.example_setting(belt, 200.0, 0.25) }
+  })
+}
+
+// Readings are 10 s apart, and 0.5% high and low by turns. `gain` is given a scale and the second,
+// and returns what to multiply that by, or none if nothing is logged.
+pub fn logged(site: Yard, truth: [List<Int>], gain: fn(Str, Int) -> F64?) -> ScaleLog {
+  scales.log_of(site, truth[0].size - 1, (belt, second) => {
+    if second % 10 != 0 { return none }
+    waver = if second % 20 == 0 { 1.005 } else { 0.995 }
+    F64(truth[belt][second]) / 1000.0 * waver * try gain(try site.belts[belt].scale?.name, second)
+  })
+}
+
+pub fn open(site: Yard, take log: ScaleLog) -> App {
+  App { timeline: Timeline.new(site, log), page: :shift }
+}
+
+// The example yard, running steadily until 15:00.
+pub fn steady_day(gain: fn(Str, Int) -> F64?) -> App {
+  site = simulation.example_yard()
+  open(site, logged(site, steady(site, at(15)), gain))
+}
+
+// What 80 columns by 24 rows show after these keys.
+pub fn screen(edit app: App, keys: Str = "") -> Text {
+  var session = ui.Session.new((80, 24))
+  session.send_keys(keys)
+  session.render((edit provider) => with ui.View = edit provider { view.show(edit app) }).text()
+}
+
+// A shift's rows, from its heading down, with single spaces between words.
+pub data Column { rows: List<Text> }
+
+// The shift of the moment that's shown, and the one before.
+pub fn columns(edit app: App, keys: Str = "") -> (Column, Column) {
+  all = screen(edit app, keys).lines().map(line => line.char_list())
+  first = all.find_where(line => line.has('–')) else panic("there's no heading")
+  end = all.size - 1 - min(app.timeline.alerts().size, 3)
+  (half(all[first..end], 0), half(all[first..end], 40))
+}
+
+fn half(lines: [List<Char>], first: Size) -> Column {
+  rows = lines.map(line => {
+    text = line[min(first, line.size)..min(first + 40, line.size)].map(char => "{char}").join("")
+    text.words().list().join(" ")
+  })
+
+  Column { rows: rows.filter(row => not row.is_empty()) }
+}
+
+// What follows these words on the row that starts with them.
+pub fn Column.after(self, words: Str) -> Text {
+  @rows.filter_map(row => row.strip_prefix("{words} ")).first() else panic("no {words} in {@rows}")
+}
+
+// A figure's tons, and its unknown minutes.
+pub fn Column.figure(self, name: Str) -> (Int, Int) {
+  (tons, minutes) = match @after(name).words().list() {
+    [tons, "t"] => (tons, "0")
+    [tons, "t", "+", minutes, "min", "unknown"] => (tons, minutes)
+    else => panic("{name} is {@after(name)}")
+  }
+
+  (tons.to_int() else panic("tons are whole"), minutes.to_int() else panic("so are minutes"))
+}
+
+// Tons may be out by 2.
+pub fn Column.check(self, name: Str, tons: Int, unknown_minutes: Int = 0) {
+  (shown, minutes) = @figure(name)
+  expect (shown - tons).abs() <= 2 and minutes == unknown_minutes
+}

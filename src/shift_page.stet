@@ -1,0 +1,63 @@
+// One shift's column of page 4.
+import time
+import unicode
+import ./figures { Figure }
+import ./look { Line, run }
+import ./scale_log { ScaleLog }
+import ./shift_sheet { Sheet, Total }
+import ./yard { Yard }
+
+// A ton is 1,000 kg/h for 3,600 seconds.
+const amount_per_ton = 3_600_000
+
+// The room for "unknown", or for 99,999 tons.
+const tons_width = 7
+
+pub fn lines(site: Yard, log: ScaleLog, sheet: Sheet) -> List<Line> {
+  (start, end) = (log.local_time(sheet.turn.start), log.local_time(sheet.turn.end))
+  times = " {time.date(start)} {hours_and_minutes(start)}–{hours_and_minutes(end)}"
+  column: List<Line> = [[look.place(sheet.turn.name), run(times, look.strong)]]
+  column + tons(site, log, sheet)
+}
+
+fn hours_and_minutes(moment: Moment) -> Text { look.clock(moment).first_bytes(5) }
+
+fn tons(site: Yard, log: ScaleLog, sheet: Sheet) -> List<Line> {
+  is_partial = sheet.span.start < sheet.span.end < sheet.turn.end
+  until = if is_partial { " to {look.clock(log.local_time(sheet.span.end - 1))}" } else { "" }
+  var column: List<Line> = [[run("Tons{until}", look.muted)]]
+
+  shown = figures.all(site)
+  names = shown.map(figure => name(site, figure))
+  width = look.widest(names)
+  for at, figure in shown {
+    if figure is :around(_) and shown[at - 1] is not :around(_) {
+      column.push([run("Went around again", look.muted)])
+    }
+
+    style = match figure {
+      :saleable => look.saleable
+      :ends(_) => look.plain
+      :around(_) => look.returning
+    }
+
+    column.push([run(" {unicode.pad_end(names[at], width)} {tons_text(sheet.totals[at])}", style)])
+  }
+
+  column
+}
+
+fn name(site: Yard, figure: Figure) -> Text {
+  match figure {
+    :saleable => "saleable"
+    :ends(place) | :around(place) => site.places[place].name
+  }
+}
+
+fn tons_text(total: Total) -> Text {
+  if total.known_seconds == 0 { return "unknown" }
+  whole = total.amount.mul_div(1, amount_per_ton, :half_even) else panic("dividing can't overflow")
+  known = "{whole} t".pad_start(tons_width)
+  if total.unknown_seconds == 0 { return known }
+  "{known} + {total.unknown_seconds.ceil_div(60)} min unknown"
+}
