@@ -5,7 +5,7 @@ import ./figures
 import ./flows { Standstill }
 import ./ledger
 import ./network { Weighing }
-import ./scale_log { ScaleLog }
+import ./scale_log { ScaleLog, trickle }
 import ./stops { Span, Stops }
 import ./track_record { Mark, round_seconds }
 import ./yard { Line, Yard }
@@ -25,8 +25,14 @@ data Window { standing: Stops, last: Int, seconds: Size }
 // All that a block is worked out from, but for the log up to the second `last`.
 pub data Basis { span: Span, last: Int, windows: List<Window>, marks: List<Mark> }
 
-// `rates` has a list for each of the yard's figures, in kg/h, with an item for each second.
-pub data Block { span: Span, rates: List<List<Int?>> }
+// Each inner list has an item for each second.
+pub data Block {
+  span: Span,
+  // For each of the yard's figures, in kg/h.
+  rates: List<List<Int?>>,
+  // For each line, whether it ran without feed.
+  is_unfed: List<List<Bool>>,
+}
 
 // How many running seconds on either side of a block bear on its flows.
 pub fn margin_seconds(line: Yard) -> Size {
@@ -76,8 +82,18 @@ pub fn Block.new(site: Yard, lines: [Line], log: ScaleLog, basis: Basis) -> Bloc
   span = basis.span
   shown = figures.all(site)
   var rates = List.filled(shown.size, List<Int?>.filled(span.end - span.start, 0))
+  var is_unfed = List<List<Bool>>()
   for number, line in lines {
-    rows = basis.line_rates(line, log, basis.windows[number])
+    window = basis.windows[number]
+    weighed = basis.weighed_belts(line, log)
+    rows = basis.line_rates(line, log, window, weighed)
+    runs = window.runs()
+    is_unfed.push(List.filled_by(weighed.size, at => {
+      runs.any(run => run.has(span.start + at))
+        and weighed[at].has(true)
+        and has_no_feed(line.site, rows, at)
+    }))
+
     for at, figure in shown {
       for second, part in figure.rates(line.site, rows) {
         rates[at][second] = ledger.plus(rates[at][second], part)
@@ -85,19 +101,32 @@ pub fn Block.new(site: Yard, lines: [Line], log: ScaleLog, basis: Basis) -> Bloc
     }
   }
 
-  Block { span, rates }
+  Block { span, rates, is_unfed }
+}
+
+fn has_no_feed(line: Yard, rows: [List<Int?>], second: Size) -> Bool {
+  every at, belt in line.belts {
+    line.places[belt.from].kind is not :feed
+      or (rows[at][second] is some(rate) and F64(rate) <= trickle)
+  }
 }
 
 // The rate at which each of a line's belts was loaded in each second of the clock, and then that of
 // all its product belts together.
-fn Basis.line_rates(self, line: Line, log: ScaleLog, window: Window) -> List<List<Int?>> {
+fn Basis.line_rates(
+  self,
+  line: Line,
+  log: ScaleLog,
+  window: Window,
+  weighed: [List<Bool>],
+) -> List<List<Int?>> {
   running = window.runs().flat_map(run => run.seconds())
   weighings = @weighings(line, log, window, running)
   adjusted = flows.reconcile(line.site, window.seconds, weighings)
 
   var rows = List.filled(line.belts.size + 1, List<Int?>())
   var stood: (Size, List<Bool>, Standstill)? = none
-  for at, is_weighed in @weighed_belts(line, log) {
+  for at, is_weighed in weighed {
     second = @span.start + at
     ran = running.partition_point(each => each < second)
     if running.get(ran) == second {

@@ -240,6 +240,12 @@ pub fn ScaleLog.rates(self, scale: Str, from: Int, last: Int, timeout: Size) -> 
   rates
 }
 
+// A scale's last reading that's no later than `second`.
+pub fn ScaleLog.reading_by(self, scale: Str, second: Int) -> Reading? {
+  all = try @readings.get(scale)
+  all.get(all.partition_point(each => each.second <= second) - 1)
+}
+
 // The time of the last reading that's no later than `second`.
 pub fn ScaleLog.last_by(self, second: Int) -> Int? {
   @readings

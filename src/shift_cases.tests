@@ -85,3 +85,8 @@ pub fn Column.check(self, name: Str, tons: Int, unknown_minutes: Int = 0) {
   (shown, minutes) = @figure(name)
   expect (shown - tons).abs() <= 2 and minutes == unknown_minutes
 }
+
+pub fn Column.check_lost(self, line: Str, stood: Str, unfed_minutes: Int = 0) {
+  expect @after("{line} stood") == stood
+  expect @after("{line} ran without feed") == "{unfed_minutes} min"
+}

@@ -17,7 +17,7 @@ pub fn lines(site: Yard, log: ScaleLog, sheet: Sheet) -> List<Line> {
   (start, end) = (log.local_time(sheet.turn.start), log.local_time(sheet.turn.end))
   times = " {time.date(start)} {hours_and_minutes(start)}–{hours_and_minutes(end)}"
   column: List<Line> = [[look.place(sheet.turn.name), run(times, look.strong)]]
-  column + tons(site, log, sheet)
+  column + tons(site, log, sheet) + lost_time(site, sheet)
 }
 
 fn hours_and_minutes(moment: Moment) -> Text { look.clock(moment).first_bytes(5) }
@@ -61,3 +61,18 @@ fn tons_text(total: Total) -> Text {
   if total.unknown_seconds == 0 { return known }
   "{known} + {total.unknown_seconds.ceil_div(60)} min unknown"
 }
+
+fn lost_time(site: Yard, sheet: Sheet) -> List<Line> {
+  var column: List<Line> = [[run("Lost time", look.muted)]]
+  for lost in sheet.lost {
+    line = site.belts[lost.first_belt].name
+    stops = lost.stops.with_noun("stop", "stops")
+    column.push([run(" {line} stood {minutes(lost.stood_seconds)} min, {stops}")])
+    column.push([run(" {line} ran without feed {minutes(lost.unfed_seconds)} min")])
+  }
+
+  column
+}
+
+// To the nearest.
+fn minutes(seconds: Size) -> Size { (seconds + 30) / 60 }

@@ -25,6 +25,8 @@ test "a steady day's tons are added up by shift, in whatever order the shifts ar
     early.check(name, [1433, 932, 502, 160, 1600, 478][figure], if name == "spoil" { 1 } else { 0 })
   }
 
+  for column in [early, late] { column.check_lost("infeed", "0 min, 0 stops") }
+
   // The very moment of a change shows the shift that's ending.
   (ending, night) = columns(edit app, "\{")
   expect screen(edit app).contains("14:00:00 paused") and ending == early
@@ -39,6 +41,7 @@ test "a gap in the log is unknown time, wherever it falls" {
   (_, early) = columns(edit app)
   (tons, minutes) = early.figure("saleable")
   expect 1342 <= tons <= 1350 and minutes == 30
+  early.check_lost("infeed", "0 min, 0 stops")
 }
 
 test "saleable is complete while its products aren't" {

@@ -2,6 +2,7 @@
 import ./block { Block }
 import ./figures
 import ./history { History }
+import ./scale_log { ScaleLog, trickle }
 import ./shifts { Turn }
 import ./stops { Span }
 import ./yard { Yard }
@@ -9,19 +10,48 @@ import ./yard { Yard }
 // `amount` is the sum of a figure's rates in kg/h, over the seconds in which it's known.
 pub data Total { amount: Int = 0, known_seconds: Size = 0, unknown_seconds: Size = 0 }
 
+pub data LostTime { first_belt: Size, stood_seconds: Size, stops: Size, unfed_seconds: Size }
+
 pub data Sheet {
   turn: Turn,
   // As much of the shift as the figures cover.
   span: Span,
   // One for each of the yard's figures.
   totals: List<Total>,
+  // One for each line.
+  lost: List<LostTime>,
 }
 
 // Covers the shift up to, but not including, the second `end`.
-pub fn Sheet.new(site: Yard, past: History, take turn: Turn, end: Int) -> Sheet {
+pub fn Sheet.new(site: Yard, log: ScaleLog, past: History, take turn: Turn, end: Int) -> Sheet {
   span = Span { start: turn.start, end: end.clamp(turn.start, turn.end) }
   totals = List.filled_by(figures.all(site).size, figure => total(past.blocks, figure, span))
-  Sheet { turn, span, totals }
+  lines = site.lines()
+  lost = List.filled_by(lines.size, at => {
+    stops = past.standing[at].spans
+    LostTime {
+      first_belt: lines[at].belts[0],
+      stood_seconds: stops.sum(stop => stop.overlap(span)),
+      stops: stops.count(
+        stop => span.has(stop.start) and was_loaded(lines[at].site, log, stop.start)
+      ),
+      unfed_seconds: past.blocks.sum(each => {
+        during(each.is_unfed[at], each.span.start, span).count(is_unfed => is_unfed)
+      }),
+    }
+  })
+
+  Sheet { turn, span, totals, lost }
+}
+
+// Whether a line's last readings before a second show a load. If not, a stop that's found from that
+// second had begun earlier, before a gap or before the log did.
+fn was_loaded(line: Yard, log: ScaleLog, second: Int) -> Bool {
+  latest = line.belts.filter_map(belt => log.reading_by(try belt.scale?.name, second - 1))
+  newest = latest.map(reading => reading.second).max() else return false
+  latest.any(
+    reading => newest - reading.second <= line.timeout_seconds and F64(reading.rate) > trickle
+  )
 }
 
 fn total(blocks: [Block], figure: Size, span: Span) -> Total {

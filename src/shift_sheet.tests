@@ -1,6 +1,5 @@
 import random
 import ./random_yards
-import ./scale_log { ScaleLog }
 import ./simulation { start_second }
 
 const hours = 4
@@ -39,7 +38,7 @@ fn drawn_span(edit rng: random.Rng) -> Span {
 fn Day.sheet(self, start: Int, end: Int, now: Int = last_second) -> Sheet {
   turn = Turn { name: "any", start: start_second + start, end: start_second + end }
   past = History.new(@site, @log, turn.start, start_second + now)
-  Sheet.new(@site, past, turn, start_second + now + 1)
+  Sheet.new(@site, @log, past, turn, start_second + now + 1)
 }
 
 test "however the day is divided, the shifts add up to exactly the same" {
@@ -48,7 +47,14 @@ test "however the day is divided, the shifts add up to exactly the same" {
   changes = [-3600, last_second] + List.filled_by(3, _ => 60 * rng.below(60 * hours))
   in_order = changes.sorted()
   parts = List.filled_by(4, at => day.sheet(in_order[at], in_order[at + 1]))
-  for figure, whole in day.sheet(-3600, last_second).totals {
+  all = day.sheet(-3600, last_second)
+  for line, whole in all.lost {
+    expect parts.sum(part => part.lost[line].stood_seconds) == whole.stood_seconds
+    expect parts.sum(part => part.lost[line].stops) == whole.stops
+    expect parts.sum(part => part.lost[line].unfed_seconds) == whole.unfed_seconds
+  }
+
+  for figure, whole in all.totals {
     expect parts.sum(part => part.totals[figure].amount) == whole.amount
     expect parts.sum(part => part.totals[figure].unknown_seconds) == whole.unknown_seconds
     expect whole.known_seconds + whole.unknown_seconds == 3600 + last_second
@@ -64,4 +70,12 @@ test "nothing is made up for the time before the log, or in a gap" {
   (start, end) = each((-3600, -travel), (day.gap.start + travel, day.gap.end - travel))
   if start >= end { return }
   expect day.sheet(start, end).totals.all(found => found == Total { unknown_seconds: end - start })
+}
+
+test "time with no readings isn't lost time" {
+  var rng = random.new(each(0..40))
+  day = Day.new(edit rng)
+  expect day.sheet(day.gap.start, day.gap.end).lost.all(lost => {
+    lost.stood_seconds == 0 and lost.stops == 0 and lost.unfed_seconds == 0
+  })
 }

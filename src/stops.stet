@@ -14,6 +14,8 @@ pub data Span { start: Int, end: Int }
 
 pub fn Span.seconds(self) -> List<Int> { List.filled_by(@end - @start, at => @start + at) }
 
+pub fn Span.has(self, second: Int) -> Bool { @start <= second < @end }
+
 pub fn Span.overlap(self, other: Span) -> Size {
   max(min(@end, other.end) - max(@start, other.start), 0)
 }

@@ -64,7 +64,7 @@ pub fn Timeline.add_up_shifts(edit self) {
   previous = @turn_at(current.start - 1)
   past = History.new(@site, @log, previous.start, snapshot.second)
   end = snapshot.latest.settled_at + 1
-  @sheets = [current, previous].map(turn => Sheet.new(@site, past, turn, end))
+  @sheets = [current, previous].map(turn => Sheet.new(@site, @log, past, turn, end))
 }
 
 pub fn Timeline.follow(edit self) { @show(@log.latest(), :following) }
