@@ -1,6 +1,7 @@
 // What happened in each second of one round of the clock.
 //
 // A second is always worked out in the same block, wherever the shifts change.
+import ./doubts { Coverage, Doubt }
 import ./figures
 import ./flows { Standstill }
 import ./ledger
@@ -32,6 +33,8 @@ pub data Block {
   rates: List<List<Int?>>,
   // For each line, whether it ran without feed.
   is_unfed: List<List<Bool>>,
+  // For each belt. One with no scale has an empty list.
+  doubts: List<List<Doubt?>>,
 }
 
 // How many running seconds on either side of a block bear on its flows.
@@ -80,12 +83,13 @@ fn Window.runs(self) -> List<Span> { @standing.runs(@last, @seconds) }
 
 pub fn Block.new(site: Yard, lines: [Line], log: ScaleLog, basis: Basis) -> Block {
   span = basis.span
+  logged = Coverage.new(site, log, span, basis.last)
   shown = figures.all(site)
   var rates = List.filled(shown.size, List<Int?>.filled(span.end - span.start, 0))
   var is_unfed = List<List<Bool>>()
   for number, line in lines {
     window = basis.windows[number]
-    weighed = basis.weighed_belts(line, log)
+    weighed = basis.weighed_belts(line, logged)
     rows = basis.line_rates(line, log, window, weighed)
     runs = window.runs()
     is_unfed.push(List.filled_by(weighed.size, at => {
@@ -101,7 +105,12 @@ pub fn Block.new(site: Yard, lines: [Line], log: ScaleLog, basis: Basis) -> Bloc
     }
   }
 
-  Block { span, rates, is_unfed }
+  doubts = List.filled_by(site.belts.size, belt => {
+    if site.belts[belt].scale is none { return List<Doubt?>() }
+    span.seconds().map(second => logged.doubt(basis.marks, belt, second))
+  })
+
+  Block { span, rates, is_unfed, doubts }
 }
 
 fn has_no_feed(line: Yard, rows: [List<Int?>], second: Size) -> Bool {
@@ -175,14 +184,8 @@ fn Basis.weighings(
 }
 
 // For each second of the clock, which of a line's belts had a working scale.
-fn Basis.weighed_belts(self, line: Line, log: ScaleLog) -> List<List<Bool>> {
-  logged = line.site.belts.map(belt => belt.scale.map(scale => {
-    log.rates(scale.name, @span.start, @last, line.site.timeout_seconds)
-  }))
-
-  List.filled_by(@span.end - @span.start, at => List.filled_by(logged.size, belt => {
-    logged[belt] is some(rates)
-      and rates[at] is not none
-      and track_record.variance(@marks, line.belts[belt], @span.start + at) is not none
+fn Basis.weighed_belts(self, line: Line, logged: Coverage) -> List<List<Bool>> {
+  @span.seconds().map(second => line.belts.map(belt => {
+    logged.has(belt, second) and track_record.variance(@marks, belt, second) is not none
   }))
 }

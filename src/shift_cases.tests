@@ -90,3 +90,6 @@ pub fn Column.check_lost(self, line: Str, stood: Str, unfed_minutes: Int = 0) {
   expect @after("{line} stood") == stood
   expect @after("{line} ran without feed") == "{unfed_minutes} min"
 }
+
+// The rows that name a scale.
+pub fn Column.scales(self) -> List<Text> { @rows.filter(row => row.starts_with("S")) }

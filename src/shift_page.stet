@@ -4,7 +4,7 @@ import unicode
 import ./figures { Figure }
 import ./look { Line, run }
 import ./scale_log { ScaleLog }
-import ./shift_sheet { Sheet, Total }
+import ./shift_sheet { DoubtedScale, Sheet, Total }
 import ./yard { Yard }
 
 // A ton is 1,000 kg/h for 3,600 seconds.
@@ -17,7 +17,7 @@ pub fn lines(site: Yard, log: ScaleLog, sheet: Sheet) -> List<Line> {
   (start, end) = (log.local_time(sheet.turn.start), log.local_time(sheet.turn.end))
   times = " {time.date(start)} {hours_and_minutes(start)}–{hours_and_minutes(end)}"
   column: List<Line> = [[look.place(sheet.turn.name), run(times, look.strong)]]
-  column + tons(site, log, sheet) + lost_time(site, sheet)
+  column + tons(site, log, sheet) + lost_time(site, sheet) + sheet.scales.map(doubted)
 }
 
 fn hours_and_minutes(moment: Moment) -> Text { look.clock(moment).first_bytes(5) }
@@ -72,6 +72,19 @@ fn lost_time(site: Yard, sheet: Sheet) -> List<Line> {
   }
 
   column
+}
+
+fn doubted(scale: DoubtedScale) -> Line {
+  var parts = List<Text>()
+  for (words, seconds) in [
+    ("set aside", scale.set_aside_seconds),
+    ("compromise", scale.compromise_seconds),
+  ] {
+    if seconds > 0 { parts.push("{words} {max(minutes(seconds), 1)} min") }
+  }
+
+  style = if scale.set_aside_seconds > 0 { look.serious } else { look.warning }
+  [run("{scale.name} {parts.join(", ")}", style)]
 }
 
 // To the nearest.

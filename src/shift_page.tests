@@ -25,13 +25,16 @@ test "a steady day's tons are added up by shift, in whatever order the shifts ar
     early.check(name, [1433, 932, 502, 160, 1600, 478][figure], if name == "spoil" { 1 } else { 0 })
   }
 
-  for column in [early, late] { column.check_lost("infeed", "0 min, 0 stops") }
+  for column in [early, late] {
+    column.check_lost("infeed", "0 min, 0 stops")
+    expect column.scales() == []
+  }
 
   // The very moment of a change shows the shift that's ending.
   (ending, night) = columns(edit app, "\{")
   expect screen(edit app).contains("14:00:00 paused") and ending == early
   expect night.rows[0] == "night 2027-01-03 22:00–06:00"
-  expect names.all(name => night.after(name) == "unknown")
+  expect names.all(name => night.after(name) == "unknown") and night.scales() == []
   expect screen(edit app, "}").contains("15:00:00 latest")
 }
 
@@ -54,6 +57,7 @@ test "saleable is complete while its products aren't" {
   early.check("saleable", 1433)
   early.check("road-base", 815, 60)
   early.check("sand", 439, 60)
+  expect early.scales() == ["S5 set aside 60 min", "S6 set aside 60 min"]
 }
 
 test "a shift can run past midnight, and with none there's one for the whole day" {

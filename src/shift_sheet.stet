@@ -1,5 +1,6 @@
 // What's reported of one shift.
 import ./block { Block }
+import ./doubts { Doubt }
 import ./figures
 import ./history { History }
 import ./scale_log { ScaleLog, trickle }
@@ -12,6 +13,8 @@ pub data Total { amount: Int = 0, known_seconds: Size = 0, unknown_seconds: Size
 
 pub data LostTime { first_belt: Size, stood_seconds: Size, stops: Size, unfed_seconds: Size }
 
+pub data DoubtedScale { name: Text, set_aside_seconds: Size, compromise_seconds: Size }
+
 pub data Sheet {
   turn: Turn,
   // As much of the shift as the figures cover.
@@ -20,6 +23,7 @@ pub data Sheet {
   totals: List<Total>,
   // One for each line.
   lost: List<LostTime>,
+  scales: List<DoubtedScale>,
 }
 
 // Covers the shift up to, but not including, the second `end`.
@@ -41,7 +45,25 @@ pub fn Sheet.new(site: Yard, log: ScaleLog, past: History, take turn: Turn, end:
     }
   })
 
-  Sheet { turn, span, totals, lost }
+  Sheet { turn, span, totals, lost, scales: doubted_scales(site, past.blocks, span) }
+}
+
+fn doubted_scales(site: Yard, blocks: [Block], span: Span) -> List<DoubtedScale> {
+  var found = List<DoubtedScale>()
+  for at, belt in site.belts {
+    scale = belt.scale else continue
+    set_aside_seconds = seconds_in_doubt(blocks, at, span, :set_aside)
+    compromise_seconds = seconds_in_doubt(blocks, at, span, :compromise)
+    if set_aside_seconds + compromise_seconds > 0 {
+      found.push(DoubtedScale { name: scale.name, set_aside_seconds, compromise_seconds })
+    }
+  }
+
+  found
+}
+
+fn seconds_in_doubt(blocks: [Block], belt: Size, span: Span, kind: Doubt) -> Size {
+  blocks.sum(each => during(each.doubts[belt], each.span.start, span).count(doubt => doubt == kind))
 }
 
 // Whether a line's last readings before a second show a load. If not, a stop that's found from that

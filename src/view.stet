@@ -57,13 +57,20 @@ pub fn show(edit app: App) {
     title_bar(app)
     if app.timeline.shown is some(snapshot) {
       tile_rows = if rows >= 32 { 7 } else { 5 }
-      ui.row(height: :fixed(tile_rows), () => {
-        production_tile(app.timeline, snapshot)
-        loop_tile(app.timeline, snapshot)
-      })
 
       // Room is kept for alerts, so that the diagram doesn't change shape when one comes.
-      page(app, snapshot, columns, rows - tile_rows - max_alerts - 2)
+      page_rows = rows - tile_rows - max_alerts - 2
+
+      // The tiles make way for a shift's column that needs their room.
+      if app.page is not :shift
+          or shift_lines(app.timeline).all(column => column.size <= page_rows) {
+        ui.row(height: :fixed(tile_rows), () => {
+          production_tile(app.timeline, snapshot)
+          loop_tile(app.timeline, snapshot)
+        })
+      }
+
+      page(app, snapshot, columns, page_rows)
     } else {
       ui.text("The log has no readings yet. A line should look like 2027-01-08 06:00:10,S1,203.4")
       ui.spacer()
@@ -82,7 +89,7 @@ fn page(app: App, snapshot: Snapshot, columns: Size, rows: Int) {
     :flow => flow_page.lines(site, snapshot, columns, rows)
     :junctions => junction_page.lines(site, snapshot)
     :scales => scale_page.lines(site, snapshot.latest, app.timeline.alerts())
-    :shift => return shift_columns(app.timeline)
+    :shift => return shift_columns(shift_lines(app.timeline))
     :help => help_text.lines().map(help_line)
   }
 
@@ -91,8 +98,11 @@ fn page(app: App, snapshot: Snapshot, columns: Size, rows: Int) {
   })
 }
 
-fn shift_columns(position: Timeline) {
-  columns = position.sheets.map(sheet => shift_page.lines(position.site, position.log, sheet))
+fn shift_lines(position: Timeline) -> List<List<Line>> {
+  position.sheets.map(sheet => shift_page.lines(position.site, position.log, sheet))
+}
+
+fn shift_columns(columns: [List<Line>]) {
   ui.scroll_list(Page.shift.name, columns.map(column => column.size).max() else 0, at => {
     ui.row(gap: 2, () => {
       for column in columns { ui.styled_text(column.get(at) else [], width: :fill) }
