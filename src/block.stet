@@ -17,8 +17,9 @@ pub const settling_seconds = 1800
 // The screen's figures don't look further back either.
 const longest_lead = 3600
 
-// An adjustment spreads along the belts and around the loops, and has faded after this long.
-const fading_seconds = 300
+// An adjustment spreads along the belts and around the loops, and has all but faded after this
+// long.
+const fading_seconds = 600
 
 // A line's last so many running seconds by `last`, which are balanced together.
 data Window { standing: Stops, last: Int, seconds: Size }
@@ -37,14 +38,51 @@ pub data Block {
   doubts: List<List<Doubt?>>,
 }
 
-// How many running seconds on either side of a block bear on its flows.
-pub fn margin_seconds(line: Yard) -> Size {
-  min(max(line.belts.sum(belt => belt.travel_seconds), fading_seconds), longest_lead)
+// How many running seconds on either side of a block bear on a line's flows. A belt is deduced by
+// way of the others that aren't weighed, and then one that is.
+pub fn margin_seconds(line: Yard, is_weighed: fn(Size) -> Bool) -> Size {
+  var unweighed = 0, longest = 0
+  for at, belt in line.belts {
+    if is_weighed(at) {
+      longest = max(longest, belt.travel_seconds)
+    } else {
+      unweighed += belt.travel_seconds
+    }
+  }
+
+  min(unweighed + longest + fading_seconds, longest_lead)
 }
 
 // Goes by what was logged by the second `now`.
 pub fn Basis.new(lines: [Line], standing: [Stops], marks: [Mark], span: Span, now: Int) -> Basis {
-  windows = List.filled_by(lines.size, at => Window.new(lines[at].site, standing[at], span, now))
+  widest = Basis.with_margins(
+    lines,
+    standing,
+    marks,
+    span,
+    now,
+    line => margin_seconds(line.site, _ => false),
+  )
+  Basis.with_margins(lines, standing, widest.marks, span, now, line => {
+    margin_seconds(
+      line.site,
+      at => widest.marks.all(mark => mark.variance(line.belts[at]) is not none),
+    )
+  })
+}
+
+fn Basis.with_margins(
+  lines: [Line],
+  standing: [Stops],
+  marks: [Mark],
+  span: Span,
+  now: Int,
+  margin: fn(Line) -> Size,
+) -> Basis {
+  windows = List.filled_by(
+    lines.size,
+    at => Window.new(lines[at].site, standing[at], span, margin(lines[at]), now),
+  )
   var used: List<Span> = [span], last = min(span.end - 1 + round_seconds, now)
   for window in windows {
     used.append(window.runs())
@@ -63,8 +101,7 @@ pub fn Basis.new(lines: [Line], standing: [Stops], marks: [Mark], span: Span, no
   }
 }
 
-fn Window.new(line: Yard, standing: Stops, span: Span, now: Int) -> Window {
-  margin = margin_seconds(line)
+fn Window.new(line: Yard, standing: Stops, span: Span, margin: Size, now: Int) -> Window {
   end = if standing.running_seconds(span) == 0 {
     span.end
   } else {

@@ -37,7 +37,8 @@ pub fn Coverage.doubt(self, marks: [Mark], belt: Size, second: Int) -> Doubt? {
     return if @is_logger_going(second) { :set_aside } else { none }
   }
 
-  found = track_record.finding(marks, belt, second) else panic("the marks cover the round")
+  mark = track_record.mark_at(marks, second) else panic("the marks cover the round")
+  found = mark.findings[belt] else panic("every scale is judged")
   if found.condition.is_set_aside() { return :set_aside }
   if found.condition is :checked(:suspect(:in_use)) { :compromise } else { none }
 }

@@ -35,7 +35,7 @@ fn judge(
     rounds = track_record.spans(from, last).map(span => Round.new(site, unjudged, span))
     marks = parallel.map(rounds, round => round.marks(site, lines, log)).flat_map(each => each)
     heeded = lines.map(line => {
-      count = block.margin_seconds(line.site) + site.timeout_seconds
+      count = block.margin_seconds(line.site, _ => false) + site.timeout_seconds
       stops.search(line.site, log, first, last, count, (belt, second) => {
         track_record.variance(marks, line.belts[belt], second) is not none
       })

@@ -74,3 +74,40 @@ test "in yards of every shape, just what the screen knows is known, and it's wha
   expect (sold is none) == (latest.saleable() is none)
   expect ((sold else 0.0) - (latest.saleable() else 0.0)).abs() < 0.5
 }
+
+test "a long way of unweighed belts is deduced across every seam, also when scales fall silent" {
+  site = yard_file.parse("""
+    feed in
+    junction one two three
+    product out
+    belt a from in to one takes 200s scale A
+    belt b from one to two takes 250s scale B
+    belt c from two to three takes 150s scale C
+    belt d from three to out takes 20s scale D
+    """)
+  truth = simulation.run(site, 7200, (belt, _) => if belt == "a" { 100.0 } else { 1.0 })
+  working = each("A", "D")
+  log = simulation.read_log(simulation.write_log(site, truth, 1, (scale, second, tons) => {
+    if second < 1000 or scale == working { tons } else { none }
+  }))
+
+  for figure in 0..3 {
+    expect rates_of(site, log, 7190, figure)[..6500].all(rate => rate is not none)
+  }
+}
+
+// Each block is balanced by itself, and a compromise is what that could upset the most.
+test "over many blocks, what's fed is what's sold or thrown away" {
+  site = simulation.example_yard()
+  oversize = each(0.25, 0.6)
+  truth =
+    simulation.run(site, 5 * 3600, (belt, _) => simulation.example_setting(belt, 200.0, oversize))
+  log = scales.wavering_log(site, truth, 10, (scale, _) => if scale == "S3" { 1.15 } else { 1.0 })
+  tons = [0, 3, 4].map(figure => {
+    rates_of(site, log, 5 * 3600 - 10, figure)[3600..4 * 3600]
+        .sum(rate => rate else panic("it's known"))
+      / 3600.0
+  })
+
+  expect (tons[2] - tons[1] - tons[0]).abs() < 0.1
+}

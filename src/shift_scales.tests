@@ -17,9 +17,9 @@ test "a scale has no say while it was bad, though it's good now" {
   early.check("saleable", 1433)
   expect (early.figure("spoil").0 - 160).abs() <= 10
   expect 110 <= minutes_of(early, "S2 set aside") <= 140
-  for row in early.scales().filter(row => not row.starts_with("S2")) {
-    expect row.words().filter_map(word => word.to_int()).sum() <= 20
-  }
+  expect early.scales().all(row => {
+    row.starts_with("S2") or row.words().filter_map(word => word.to_int()).sum() <= 20
+  })
 
   expect late.scales() == []
 }

@@ -75,14 +75,19 @@ fn Round.judged_at(self, site: Yard, log: ScaleLog) -> List<Int> {
   seconds.reversed()
 }
 
-// This is none if the belt has no scale, or the marks leave that second out. They're in order.
-pub fn finding(marks: [Mark], belt: Size, second: Int) -> Finding? {
+// This is none if the belt had no scale in use.
+pub fn Mark.variance(self, belt: Size) -> F64? {
+  found = try @findings[belt]
+  if found.condition.is_set_aside() { none } else { found.variance }
+}
+
+// The marks are in order, and may leave that second out.
+pub fn mark_at(marks: [Mark], second: Int) -> read Mark? {
   mark = try marks.get(marks.partition_point(each => each.span.end <= second))
-  if mark.span.start <= second { mark.findings[belt] } else { none }
+  if mark.span.has(second) { mark } else { none }
 }
 
 // This is none if the belt had no scale in use in that second.
 pub fn variance(marks: [Mark], belt: Size, second: Int) -> F64? {
-  found = try finding(marks, belt, second)
-  if found.condition.is_set_aside() { none } else { found.variance }
+  (try mark_at(marks, second)).variance(belt)
 }
