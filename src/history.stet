@@ -1,26 +1,51 @@
 // What happened in each second since some time, going by what had been logged by the last of them.
-import parallel
 import ./block { Basis, Block }
+import ./memo { Memo }
 import ./scale_log { ScaleLog }
-import ./stops { Stops }
+import ./stops { Span, Stops }
 import ./track_record { Mark, Round }
 import ./yard { Line, Yard }
 
 // Each line's stops, and the blocks in order. Nothing is known of a second that's in no block.
-pub data History { standing: List<Stops>, blocks: List<Block> }
+pub data History { standing: List<Stops>, blocks: List<Frozen<Block>> }
 
-pub fn History.new(site: Yard, log: ScaleLog, since: Int, last: Int) -> History {
+// Work is kept for this long on either side of what was last asked for.
+const kept_seconds = 24 * 3600
+
+// The work that's been done for one yard. It only saves time, and has no bearing on any answer.
+pub type Archive { marks: Memo<Round, List<Mark>>, blocks: Memo<Basis, Frozen<Block>> }
+
+pub fn Archive.new() -> Archive { Archive { marks: Memo.new(), blocks: Memo.new() } }
+
+// The log has changed from this second on.
+pub fn Archive.forget_from(edit self, second: Int) {
+  @keep_only(Span { start: Int.min_value(), end: second })
+}
+
+fn Archive.keep_only(edit self, kept: Span) {
+  @marks.keep_only(kept)
+  @blocks.keep_only(kept)
+}
+
+pub fn Archive.history(edit self, site: Yard, log: ScaleLog, since: Int, last: Int) -> History {
   // Nothing can be deduced from further back than this.
   first = max(since, (log.start() else last) - block.settling_seconds)
   lines = site.lines()
-  (marks, standing) = judge(site, lines, log, track_record.round_start(first), last)
+  (marks, standing) = @judge(site, lines, log, track_record.round_start(first), last)
   bases = track_record.spans(first, last).map(span => Basis.new(lines, standing, marks, span, last))
-  History { standing, blocks: parallel.map(bases, basis => Block.new(site, lines, log, basis)) }
+  blocks = @blocks.recall(
+    bases,
+    basis => Span { start: basis.span.start, end: basis.last + 1 },
+    basis => Frozen.of(Block.new(site, lines, log, basis)),
+  )
+  @keep_only(Span { start: marks[0].span.start - kept_seconds, end: last + kept_seconds })
+  History { standing, blocks }
 }
 
 // Returns what was found of the scales, and the stops that those in use show. Both go back as far
 // as the blocks from `first` need, and that includes the beginning of any stop that they reach.
-fn judge(
+fn Archive.judge(
+  edit self,
   site: Yard,
   lines: [Line],
   log: ScaleLog,
@@ -33,12 +58,14 @@ fn judge(
     logged = lines.map(line => stops.search(line.site, log, from, last, lead, (_, _) => true))
     unjudged = logged.map(found => found.standing)
     rounds = track_record.spans(from, last).map(span => Round.new(site, unjudged, span))
-    marks = parallel.map(rounds, round => round.marks(site, lines, log)).flat_map(each => each)
+    marks = @marks
+      .recall(rounds, round => round.span, round => round.marks(site, lines, log))
+      .flat_map(each => each)
     heeded = lines.map(line => {
       count = block.margin_seconds(line.site, _ => false) + site.timeout_seconds
       stops.search(line.site, log, first, last, count, (belt, second) => {
         track_record.variance(marks, line.belts[belt], second) is not none
-      })
+      }, oldest: from)
     })
 
     if heeded.all(found => found.reach >= from) or log.last_by(from - 1) is none {

@@ -6,9 +6,14 @@ import ./scales
 import ./simulation { start_second }
 import ./yard_file
 
+fn fresh(site: Yard, log: ScaleLog, since: Int, last: Int) -> History {
+  var archive = Archive.new()
+  archive.history(site, log, since, last)
+}
+
 // A figure's rates from 06:00, in t/h.
 fn rates_of(site: Yard, log: ScaleLog, last: Int, figure: Size) -> List<F64?> {
-  History.new(site, log, start_second, start_second + last).blocks
+  fresh(site, log, start_second, start_second + last).blocks
     .flat_map(each => each.rates[figure].map(rate => rate.map(known => F64(known) / 1000.0)))
 }
 
@@ -66,7 +71,7 @@ test "in yards of every shape, just what the screen knows is known, and it's wha
   moving = random_yards.true_rates(site, 3000, rng.below(3000))
   truth = simulation.with_stop(moving, rng.between(900, 2000), 200 * rng.below(3))
   log = simulation.read_log(simulation.write_log(site, truth, 1, (_, _, tons) => tons))
-  history = History.new(site, log, start_second, start_second + 2999)
+  history = fresh(site, log, start_second, start_second + 2999)
   latest = Report.new(site, log, start_second + 2999)
   end = latest.settled_at + 1 - start_second
   rates = history.blocks.flat_map(each => each.rates[0])

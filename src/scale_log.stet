@@ -42,6 +42,7 @@ pub type ScaleLog {
   progress: Map<Text, Progress> = Map(),
   line_count: Int = 0,
   utc_offset: Duration = 0s,
+  changed_from: Int = Int.min_value(),
 }
 
 pub fn ScaleLog.new() -> ScaleLog { ScaleLog {} }
@@ -137,7 +138,12 @@ fn ScaleLog.add_line(edit self, line: [u8], now: Moment) {
   second = entry.reading.second
   @progress.get_or_insert(entry.scale, Progress { written: second, reached: second }).add(second)
   @utc_offset = entry.utc_offset
+  @changed_from = min(@changed_from, second)
 }
+
+// The earliest second whose readings have changed since this was last called. A new log may differ
+// from the one that it replaces in every second.
+pub fn ScaleLog.take_change(edit self) -> Int { replace(edit @changed_from, Int.max_value()) }
 
 // Whether a line is blank, or is the heading.
 fn is_ignored(line: [u8], line_number: Int) -> Bool {

@@ -93,3 +93,12 @@ pub fn Column.check_lost(self, line: Str, stood: Str, unfed_minutes: Int = 0) {
 
 // The rows that name a scale.
 pub fn Column.scales(self) -> List<Text> { @rows.filter(row => row.starts_with("S")) }
+
+pub fn add_lines(edit app: App, lines: [Str]) {
+  app.timeline.update_log((edit log) => {
+    log.add_lines(
+      lines.map(line => "{line}\n").join(""),
+      Moment.from_seconds(simulation.start_second),
+    ) > 0
+  })
+}

@@ -48,7 +48,7 @@ pub fn Sheet.new(site: Yard, log: ScaleLog, past: History, take turn: Turn, end:
   Sheet { turn, span, totals, lost, scales: doubted_scales(site, past.blocks, span) }
 }
 
-fn doubted_scales(site: Yard, blocks: [Block], span: Span) -> List<DoubtedScale> {
+fn doubted_scales(site: Yard, blocks: [Frozen<Block>], span: Span) -> List<DoubtedScale> {
   var found = List<DoubtedScale>()
   for at, belt in site.belts {
     scale = belt.scale else continue
@@ -62,7 +62,7 @@ fn doubted_scales(site: Yard, blocks: [Block], span: Span) -> List<DoubtedScale>
   found
 }
 
-fn seconds_in_doubt(blocks: [Block], belt: Size, span: Span, kind: Doubt) -> Size {
+fn seconds_in_doubt(blocks: [Frozen<Block>], belt: Size, span: Span, kind: Doubt) -> Size {
   blocks.sum(each => during(each.doubts[belt], each.span.start, span).count(doubt => doubt == kind))
 }
 
@@ -76,7 +76,7 @@ fn was_loaded(line: Yard, log: ScaleLog, second: Int) -> Bool {
   )
 }
 
-fn total(blocks: [Block], figure: Size, span: Span) -> Total {
+fn total(blocks: [Frozen<Block>], figure: Size, span: Span) -> Total {
   var amount = 0, known_seconds: Size = 0
   for each in blocks {
     for rate in during(each.rates[figure], each.span.start, span) {

@@ -1,4 +1,5 @@
 import random
+import ./history { Archive }
 import ./random_yards
 import ./simulation { start_second }
 
@@ -37,7 +38,8 @@ fn drawn_span(edit rng: random.Rng) -> Span {
 // The seconds count from 06:00. Nothing is shared between sheets.
 fn Day.sheet(self, start: Int, end: Int, now: Int = last_second) -> Sheet {
   turn = Turn { name: "any", start: start_second + start, end: start_second + end }
-  past = History.new(@site, @log, turn.start, start_second + now)
+  var archive = Archive.new()
+  past = archive.history(@site, @log, turn.start, start_second + now)
   Sheet.new(@site, @log, past, turn, start_second + now + 1)
 }
 

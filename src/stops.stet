@@ -54,6 +54,7 @@ pub fn find(
 pub data Search { standing: Stops, reach: Int }
 
 // Like `find`, but for every second from `first`, and the last `count` running seconds before it.
+// Given `oldest`, it looks back just that far, and the caller has to check the reach.
 pub fn search(
   site: Yard,
   log: ScaleLog,
@@ -61,13 +62,14 @@ pub fn search(
   last: Int,
   count: Size,
   has_say: fn(Size, Int) -> Bool,
+  oldest: Int? = none,
 ) -> Search {
   claim before changes_between(_, heeded, _, _) { heeded.has_only(site, has_say) }
   claim before Stops.consider(_, _, heeded, _, _) { heeded.has_only(site, has_say) }
 
   // Only its beginning shows whether a lull is a stop, however long ago that was.
   margin = 2 * site.timeout_seconds
-  var from = first - 1 - count - 2 * margin
+  var from = oldest else (first - 1 - count - 2 * margin)
 
   // That's judged by a few readings of the scales further back, from one travel time earlier.
   lead = site.belts.sum(belt => belt.travel_seconds) + 4 * site.timeout_seconds
@@ -80,7 +82,7 @@ pub fn search(
 
     needed = stops.runs(first - 1, count)[0].start
     earliest = min(needed, lulls.first_where(lull => lull.end >= needed)?.start else needed)
-    if earliest - margin > from or log.last_by(from - 1) is none {
+    if earliest - margin > from or oldest is not none or log.last_by(from - 1) is none {
       return Search { standing: stops, reach: earliest - margin - lead }
     }
 

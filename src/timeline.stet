@@ -1,6 +1,6 @@
 // The moment of the log that's on the screen, and all that's worked out for it.
 import ./alerts { Alert }
-import ./history { History }
+import ./history { Archive }
 import ./ledger { Ledger }
 import ./recirculation { Loop }
 import ./report { Report }
@@ -40,6 +40,7 @@ pub type Timeline {
   pub readonly shown: Snapshot? = none,
   // That moment's shift and the one before, once they've been added up.
   pub readonly sheets: List<Sheet> = [],
+  archive: Archive = Archive.new(),
 }
 
 pub fn Timeline.new(take site: Yard, take log: ScaleLog) -> Timeline {
@@ -62,7 +63,8 @@ pub fn Timeline.add_up_shifts(edit self) {
   // The very moment of a change belongs to the shift that's ending.
   current = @turn_at(snapshot.second - 1)
   previous = @turn_at(current.start - 1)
-  past = History.new(@site, @log, previous.start, snapshot.second)
+  @archive.forget_from(@log.take_change())
+  past = @archive.history(@site, @log, previous.start, snapshot.second)
   end = snapshot.latest.settled_at + 1
   @sheets = [current, previous].map(turn => Sheet.new(@site, @log, past, turn, end))
 }
