@@ -1,6 +1,7 @@
 import random
 import ./history { Archive }
 import ./random_yards
+import ./report { Report }
 import ./simulation { start_second }
 
 const hours = 4
@@ -80,4 +81,40 @@ test "time with no readings isn't lost time" {
   expect day.sheet(day.gap.start, day.gap.end).lost.all(lost => {
     lost.stood_seconds == 0 and lost.stops == 0 and lost.unfed_seconds == 0
   })
+}
+
+test "with good scales, the tons and lost time are near the truth, and no scale is named" {
+  var rng = random.new(each(0..40))
+  var site = random_yards.random_yard(edit rng)
+  while not random_yards.shows_stops(site) { site = random_yards.random_yard(edit rng) }
+
+  // The feed pauses for five minutes, and later the yard stands a few times.
+  var truth = random_yards.true_rates(site, last_second + 1, rng.between(1800, 3000))
+  var stop = 4000, stood = 0
+  stops = rng.below(4)
+  for _ in 0..stops {
+    length = rng.between(30, 1800)
+    truth = simulation.with_stop(truth, stop, length).map(rates => copy rates[..last_second + 1])
+    stop += length + rng.between(60, 1000)
+    stood += length
+  }
+
+  log = simulation.read_log(simulation.write_log(site, truth, 1, (_, _, tons) => tons))
+  (start, end) = (1200, last_second - 1200)
+  sheet = Day { site, truth, log, gap: Span { start: 0, end: 0 } }.sheet(start, end)
+  expect sheet.scales == [] and sheet.lost[0].stops == stops
+  expect (sheet.lost[0].stood_seconds - stood).abs() <= 10 * stops
+
+  // What the screen knows of a running yard is known throughout, and the rest never is.
+  is_known = Report.new(site, log, start_second + 1500).saleable() is not none
+  sold = sheet.totals[0]
+  expect sold.known_seconds == if is_known { end - start } else { 0 }
+  var actual = 0
+  for at, belt in site.belts {
+    if site.is_saleable(belt) { actual += truth[at][start..end].sum() }
+  }
+
+  // Scales are good to 2%.
+  peak = truth.filter_map(rates => rates.max()).max() else 0
+  expect not is_known or (sold.amount - actual).abs() <= peak * (end - start - stood) / 50
 }
