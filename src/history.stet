@@ -28,8 +28,7 @@ fn Archive.keep_only(edit self, kept: Span) {
 }
 
 pub fn Archive.history(edit self, site: Yard, log: ScaleLog, since: Int, last: Int) -> History {
-  // Nothing can be deduced from further back than this.
-  first = max(since, (log.start() else last) - block.settling_seconds)
+  first = max(since, beginning(log, last))
   lines = site.lines()
   (marks, standing) = @judge(site, lines, log, track_record.round_start(first), last)
   bases = track_record.spans(first, last).map(span => Basis.new(lines, standing, marks, span, last))
@@ -40,6 +39,11 @@ pub fn Archive.history(edit self, site: Yard, log: ScaleLog, since: Int, last: I
   )
   @keep_only(Span { start: marks[0].span.start - kept_seconds, end: last + kept_seconds })
   History { standing, blocks }
+}
+
+// Nothing can be deduced from further back than this.
+fn beginning(log: ScaleLog, last: Int) -> Int {
+  track_record.round_start((log.start() else last) - block.settling_seconds)
 }
 
 // Returns what was found of the scales, and the stops that those in use show. Both go back as far
@@ -53,7 +57,8 @@ fn Archive.judge(
   last: Int,
 ) -> (List<Mark>, List<Stops>) {
   lead = track_record.lead_seconds(site)
-  var from = track_record.round_start(first - 2 * lead)
+  oldest = beginning(log, last)
+  var from = max(track_record.round_start(first - 2 * lead), oldest)
   loop {
     logged = lines.map(line => stops.search(line.site, log, from, last, lead, (_, _) => true))
     unjudged = logged.map(found => found.standing)
@@ -68,11 +73,11 @@ fn Archive.judge(
       }, oldest: from)
     })
 
-    if heeded.all(found => found.reach >= from) or log.last_by(from - 1) is none {
+    if heeded.all(found => found.reach >= from) or from == oldest {
       return (marks, heeded.map(found => found.standing))
     }
 
     further = (logged + heeded).map(found => found.reach).min() else panic("a yard has belts")
-    from = track_record.round_start(min(further, from - (first - from)))
+    from = max(track_record.round_start(min(further, from - (first - from))), oldest)
   }
 }

@@ -88,6 +88,39 @@ test "a shift ends where the figures do, and isn't said to have made nothing bef
   expect names.all(name => late.after(name) == "unknown")
 }
 
+test "a change of zone moves every shift to the new clock, and loses no tons" {
+  site = yard_file.parse("""
+    feed in
+    product out
+    belt a from in to out takes 5s scale A
+    shift early 06:00
+    shift late 14:00
+    shift night 22:00
+    """)
+  var app = open(site, logged(site, [List.filled(at(15) + 1, 60_000)], (_, _) => 1.0))
+  columns(edit app).1.check("saleable", 480)
+  shift_cases.add_lines(edit app, ["2027-01-04T16:00:10+01:00,A,60"])
+  (late, early) = columns(edit app)
+  expect late.rows[..2] == ["late 2027-01-04 14:00–22:00", "Tons to 16:00:10"]
+  late.check("saleable", 120)
+  early.check("saleable", 420, 60)
+}
+
+test "any timeout will do, and a belt may take no time, or hours" {
+  (timeout, travel) =
+    each(("0s", "5s"), ("5s", "5s"), ("1000h", "5s"), ("90s", "0s"), ("90s", "3h"))
+  site = yard_file.parse("""
+    feed in
+    junction mill
+    product out
+    belt a from in to mill takes {travel}
+    belt b from mill to out takes 5s scale B
+    timeout {timeout}
+    """)
+  var app = open(site, logged(site, List.filled(2, List.filled(3600, 60_000)), (_, _) => 1.0))
+  expect screen(edit app).contains("day  2027-01-04 00:00–00:00")
+}
+
 test "a larger yard's page scrolls" {
   belts = List.filled_by(30, number => {
     "product p{number}\nbelt b{number} from in to p{number} takes 5s scale S{number}\n"
