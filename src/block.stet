@@ -204,6 +204,20 @@ fn Basis.weighings(
   window: Window,
   running: [Int],
 ) -> List<List<Weighing?>> {
+  // A belt counts as unweighed while its scale is set aside.
+  claim every belt, row in result {
+    every at, weighing in row {
+      weighing is none or track_record.is_in_use(@marks, line.belts[belt], running[at])
+    }
+  }
+
+  // Nor is a reading from then joined to the others.
+  claim before Stops.rates(_, heeded, _, _, _, _) {
+    heeded.has_only(line.site, (at, second) => {
+      line.belts.get(at) is some(belt) and track_record.is_in_use(@marks, belt, second)
+    })
+  }
+
   site = line.site
   timeout = site.timeout_seconds
   heeded = log.excerpt(site, running[0] - timeout, window.last, (belt, second) => {

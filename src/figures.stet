@@ -31,8 +31,19 @@ fn Figure.counts(self, site: Yard, belt: Belt) -> Bool {
 // One line's part of this figure in each second. `rows` has the rates at which each of the line's
 // belts was loaded, and then those of all its product belts together.
 pub fn Figure.rates(self, line: Yard, rows: [List<Int?>]) -> List<Int?> {
+  // An unknown belt is never passed over. Only the products' total can stand in for one.
+  claim every second, rate in result {
+    rate is none or every at, belt in line.belts {
+      not @counts(line, belt)
+        or rows[at].get(second) is some(some(_))
+        or (line.is_saleable(belt) and rows[line.belts.size][second] is not none)
+    }
+  }
+
   var own = List<Size>(), other_products = List<Size>()
   for at, belt in line.belts {
+    invariant every done in 0..at { not @counts(line, line.belts[done]) or own.has(done) }
+
     if @counts(line, belt) {
       own.push(at)
     } else if line.is_saleable(belt) {
@@ -54,6 +65,8 @@ pub fn Figure.rates(self, line: Yard, rows: [List<Int?>]) -> List<Int?> {
 }
 
 fn sum(rows: [List<Int?>], belts: [Size], second: Size) -> Int? {
+  claim result is none or every belt in belts { rows[belt].get(second) is some(some(_)) }
+
   var rate = 0
   for belt in belts { rate += try rows[belt][second] }
   rate

@@ -9,6 +9,24 @@ import ./yard { Line, Yard }
 // Each line's stops, and the blocks in order. Nothing is known of a second that's in no block.
 pub data History { standing: List<Stops>, blocks: List<Frozen<Block>> }
 
+// A figure's rate in one second, in kg/h.
+pub fn History.rate(self, figure: Size, second: Int) -> Int? {
+  claim result == rate_in(self, figure, second)
+
+  first = try @blocks.first()?.span.start
+  if second < first { return none }
+  found = try @blocks.get((second - first) / track_record.round_seconds)
+  try (try found.rates.get(figure)).get(second - found.span.start)
+}
+
+pub spec fn rate_in(past: History, figure: Size, second: Int) -> Int? {
+  first = past.blocks.first() else return none
+  if second < first.span.start { return none }
+  found = past.blocks.get((second - first.span.start) / track_record.round_seconds) else return none
+  rates = found.rates.get(figure) else return none
+  rates.get(second - found.span.start) else none
+}
+
 // Work is kept for this long on either side of what was last asked for.
 const kept_seconds = 24 * 3600
 

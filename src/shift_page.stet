@@ -55,6 +55,10 @@ fn name(site: Yard, figure: Figure) -> Text {
 }
 
 fn tons_text(total: Total) -> Text {
+  // Even a second that's unknown is shown, and never as nothing made.
+  claim if total.unknown_seconds > 0 { result.contains("unknown") }
+  claim if total.known_seconds == 0 { result == "unknown" }
+
   if total.known_seconds == 0 { return "unknown" }
   whole = total.amount.mul_div(1, amount_per_ton, :half_even) else panic("dividing can't overflow")
   known = "{whole} t".pad_start(tons_width)

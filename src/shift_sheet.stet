@@ -28,8 +28,13 @@ pub data Sheet {
 
 // Covers the shift up to, but not including, the second `end`.
 pub fn Sheet.new(site: Yard, log: ScaleLog, past: History, take turn: Turn, end: Int) -> Sheet {
+  claim result.span.start == turn.start and result.span.end == max(min(end, turn.end), turn.start)
+  claim every figure, sum in result.totals {
+    is_total(sum, past, figure, result.span.start, result.span.end)
+  }
+
   span = Span { start: turn.start, end: end.clamp(turn.start, turn.end) }
-  totals = List.filled_by(figures.all(site).size, figure => total(past.blocks, figure, span))
+  totals = List.filled_by(figures.all(site).size, figure => total(past, figure, span))
   lines = site.lines()
   lost = List.filled_by(lines.size, at => {
     stops = past.standing[at].spans
@@ -76,16 +81,48 @@ fn was_loaded(line: Yard, log: ScaleLog, second: Int) -> Bool {
   )
 }
 
-fn total(blocks: [Frozen<Block>], figure: Size, span: Span) -> Total {
-  var amount = 0, known_seconds: Size = 0
-  for each in blocks {
-    for rate in during(each.rates[figure], each.span.start, span) {
-      amount += rate else continue
-      known_seconds += 1
+fn total(past: History, figure: Size, span: Span) -> Total {
+  require span.start <= span.end
+  claim is_total(result, past, figure, span.start, span.end)
+
+  var sum = Total {}
+  for second in span.start..span.end {
+    invariant is_total(sum, past, figure, span.start, second)
+
+    if past.rate(figure, second) is some(rate) {
+      sum.amount += rate
+      sum.known_seconds += 1
+    } else {
+      sum.unknown_seconds += 1
     }
   }
 
-  Total { amount, known_seconds, unknown_seconds: span.end - span.start - known_seconds }
+  sum
+}
+
+// Each second is either added up or counted as unknown, and just once.
+spec fn is_total(sum: Total, past: History, figure: Size, start: Int, end: Int) -> Bool {
+  sum.amount == amount_in(past, figure, start, end)
+    and sum.unknown_seconds == unknown_in(past, figure, start, end)
+    and sum.known_seconds + sum.unknown_seconds == end - start
+}
+
+spec fn amount_in(past: History, figure: Size, start: Int, end: Int) -> Int {
+  range_list(start, end).sum(second => history.rate_in(past, figure, second) else 0)
+}
+
+spec fn unknown_in(past: History, figure: Size, start: Int, end: Int) -> Int {
+  range_list(start, end).count(second => history.rate_in(past, figure, second) is none)
+}
+
+// A change of shift at any second moves tons and unknown time from one shift to the other, and
+// neither loses nor adds any.
+pub proof fn shifts_add_up(past: History, figure: Size, start: Int, change: Int, end: Int) {
+  require start <= change <= end
+  claim amount_in(past, figure, start, change) + amount_in(past, figure, change, end)
+    == amount_in(past, figure, start, end)
+  claim unknown_in(past, figure, start, change) + unknown_in(past, figure, change, end)
+    == unknown_in(past, figure, start, end)
 }
 
 // The items that fall in a span, out of one for each second from `first`.

@@ -15,6 +15,17 @@ pub data Turn { name: Text, start: Int, end: Int }
 pub fn turn_at(shifts: [Shift], zone: Int, second: Int) -> Turn {
   require not shifts.is_empty()
 
+  // It runs from one change of shift to the very next, so every second is in just one turn.
+  claim result.start <= second < result.end
+  claim any shift in shifts {
+    shift.name == result.name and shift.starts_in(zone, result.start)
+  }
+
+  claim any shift in shifts { shift.starts_in(zone, result.end) }
+  claim every shift in shifts {
+    every within in result.start + 1..result.end { not shift.starts_in(zone, within) }
+  }
+
   latest = shifts.max_by(shift => shift.last_start(zone, second)) else panic("there's a shift")
   next = shifts.min_by(shift => shift.last_start(zone, second)) else panic("there's a shift")
   Turn {
@@ -22,6 +33,10 @@ pub fn turn_at(shifts: [Shift], zone: Int, second: Int) -> Turn {
     start: latest.last_start(zone, second),
     end: next.last_start(zone, second) + day,
   }
+}
+
+spec fn Shift.starts_in(self, zone: Int, second: Int) -> Bool {
+  (second + zone - @starts_at).floor_mod(24 * 60 * 60) == 0
 }
 
 fn Shift.last_start(self, zone: Int, second: Int) -> Int {

@@ -89,5 +89,15 @@ pub fn mark_at(marks: [Mark], second: Int) -> read Mark? {
 
 // This is none if the belt had no scale in use in that second.
 pub fn variance(marks: [Mark], belt: Size, second: Int) -> F64? {
+  claim if result is not none { is_in_use(marks, belt, second) }
+
   (try mark_at(marks, second)).variance(belt)
+}
+
+pub spec fn is_in_use(marks: [Mark], belt: Size, second: Int) -> Bool {
+  any mark in marks {
+    mark.span.start <= second < mark.span.end
+      and mark.findings.get(belt) is some(some(found))
+      and not found.condition.is_set_aside()
+  }
 }
