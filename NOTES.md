@@ -1,5 +1,10 @@
 # Notes
 
+## Open question
+- Should a change of zone leave earlier shifts alone? Shifts go by the screen's clock, which is in the
+  zone of the log's last line. So a new zone moves shifts that are over, though nothing else that's
+  logged later can. README.md describes it.
+
 ## Rules that must always hold
 1. What arrives at a junction is what leaves it, once each belt's travel time is allowed for.
    Standing isn't travel time, and what stood on the belts is neither lost nor counted twice.
@@ -90,3 +95,12 @@
 - A stop across a change of shift gives each shift its own minutes, and counts only where it began.
 - Page 4 depends only on what had been logged by the moment that's shown. Once every line has run
   for half an hour past a shift's end, later readings don't change that shift.
+- The tiles at the top make way for page 4 when it needs their room.
+- Just after a change, the figures may not have reached the new shift. It's then "unknown", and the
+  one before says how far it goes.
+- A product is known if it's all that's left of its line's known total. If one line's part of a
+  figure is unknown, the whole figure is unknown for that time.
+- A silent scale counts as set aside, but not before the log begins or while no scale is logging.
+  Its minutes are to the nearest, and at least 1.
+- A stop whose beginning wasn't logged counts where it's first seen, if the line was last seen
+  loaded. So a gap doesn't make one stop two, and a log that begins in a stop has just its minutes.
