@@ -1,9 +1,9 @@
 # Notes
 
 ## Open question
-- Should a change of zone leave earlier shifts alone? Shifts go by the screen's clock, which is in the
-  zone of the log's last line. So a new zone moves shifts that are over, though nothing else that's
-  logged later can. README.md describes it.
+- How should a shift compare with its target when some of its saleable is unknown? A plain "257 t
+  behind" would pass that time off as nothing made, against rule 13. So the line gives only the worst
+  that it could be, as "up to 257 t behind" or "at least 30 t ahead", under the unknown minutes.
 
 ## Rules that must always hold
 1. What arrives at a junction is what leaves it, once each belt's travel time is allowed for.
@@ -28,6 +28,7 @@
     the same, before rounding.
 13. Time whose flow is unknown is always shown as unknown, never filled in or passed off as nothing
     made.
+14. A target changes no other figure or alert, on any page.
 
 ## Other rules
 - Figures are averages over five minutes, or over as little as one if that makes more of them known.
@@ -104,3 +105,11 @@
   Its minutes are to the nearest, and at least 1.
 - A stop whose beginning wasn't logged counts where it's first seen, if the line was last seen
   loaded. So a gap doesn't make one stop two, and a log that begins in a stop has just its minutes.
+
+## Targets
+- A shift may have a target for saleable, in whole tons from 1 to 999999, in digits.
+- What's due is the target spread evenly over the shift, up to where the figures end. That holds too
+  just after a change, while they haven't reached the old shift's end. Lost time doesn't lower it.
+- The difference is taken before rounding, and rounded as the tons are. If that's 0, it's "on target".
+- If none of a shift's saleable is known, how it compares is "unknown".
+- Behind is on red and ahead is in green. "Up to … behind" has no color, since it may not be behind.
