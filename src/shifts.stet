@@ -2,8 +2,11 @@
 
 const day = 24 * 3600
 
+// In saleable tons.
+pub type Target = Int where 1 <= it <= 999_999
+
 // `starts_at` is in seconds from midnight, on the screen's clock.
-pub data Shift { name: Text, starts_at: Int }
+pub data Shift { name: Text, starts_at: Int, target: Target? = none }
 
 // For a yard whose description names no shifts.
 pub const whole_day: List<Shift> = [Shift { name: "day", starts_at: 0 }]

@@ -1,6 +1,6 @@
 // Reads the foreman's description of the yard. examples/yard.txt shows the format.
 import time
-import ./shifts { Shift }
+import ./shifts { Shift, Target }
 import ./yard { Belt, Kind, Place, Scale, Yard }
 
 const default_tolerance = 0.02
@@ -108,9 +108,10 @@ fn Draft.add_usual_share(edit self, words: [Str], number: Int) {
 }
 
 fn Draft.add_shift(edit self, words: [Str]) {
-  [name, clock] = words
+  [name, clock, ..] = words
     else fail Mistake { message: "expected shift NAME HH:MM, such as shift early 06:00" }
   starts_at = parse_time_of_day(clock)
+  target = parse_target(words[2..])
   if @shifts.any(shift => shift.name == name) {
     fail Mistake { message: "there's already a shift called {name}" }
   }
@@ -119,7 +120,7 @@ fn Draft.add_shift(edit self, words: [Str]) {
     fail Mistake { message: "shift {other.name} already starts at {clock}" }
   }
 
-  @shifts.push(Shift { name, starts_at })
+  @shifts.push(Shift { name, starts_at, target })
 }
 
 fn Draft.find_place(self, name: Str) -> Size {
@@ -151,6 +152,16 @@ fn parse_time_of_day(word: Str) -> Int {
   }
 
   fail Mistake { message: "expected a time as HH:MM, from 00:00 to 23:59" }
+}
+
+fn parse_target(words: [Str]) -> Target? {
+  if words.is_empty() { return none }
+  ["target", digits] = words else fail Mistake {
+    message: "expected shift NAME HH:MM, and after that only target TONS, such as target 1600",
+  }
+
+  if digits.parse_digits(10) is some(tons) and Target.of(tons) is some(target) { return target }
+  fail Mistake { message: "expected a target in whole tons, in digits, from 1 to 999999" }
 }
 
 fn parse_scale(words: [Str]) -> Scale? {

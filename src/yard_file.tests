@@ -133,6 +133,26 @@ test "a wrong shift is refused with its line's number" {
   expect mistake_in("{example}{text}\n# the end\n").starts_with("line 19: {message}")
 }
 
+test "a shift may have a target, whether or not the others do" {
+  tons = each(1, 1600, 999_999)
+  parsed = parse(example.replace("22:00", "22:00 target {tons} # in summer"))
+  expect parsed.shifts.map(shift => shift.target) == [none, none, tons]
+}
+
+test "a wrong target is refused with its line's number" {
+  (ending, message) = each(
+    (
+      each("target", "1000", "target 900 target 900", "target 900 t", "goal 900"),
+      "expected shift NAME HH:MM, and after that only target TONS, such as target 1600",
+    ),
+    (
+      "target {each("0", "-5", "12.5", "1000000", "+5", "1e3", "1,600", "900t", "9".repeat(30))}",
+      "expected a target in whole tons, in digits, from 1 to 999999",
+    ),
+  )
+  expect mistake_in(example.replace("22:00", "22:00 {ending}")) == "line 18: {message}"
+}
+
 test "belts are on one line if they meet at a junction, and not if they share a feed or a pile" {
   parsed = parse("""
     feed in
