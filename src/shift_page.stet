@@ -4,11 +4,8 @@ import unicode
 import ./figures { Figure }
 import ./look { Line, run }
 import ./scale_log { ScaleLog }
-import ./shift_sheet { DoubtedScale, Sheet, Total }
+import ./shift_sheet { DoubtedScale, Sheet, Total, amount_per_ton }
 import ./yard { Yard }
-
-// A ton is 1,000 kg/h for 3,600 seconds.
-const amount_per_ton = 3_600_000
 
 // The room for "unknown", or for 99,999 tons.
 const tons_width = 7

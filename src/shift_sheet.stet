@@ -8,6 +8,9 @@ import ./shifts { Turn }
 import ./stops { Span }
 import ./yard { Yard }
 
+// A ton is 1,000 kg/h for 3,600 seconds.
+pub const amount_per_ton = 3_600_000
+
 // `amount` is the sum of a figure's rates in kg/h, over the seconds in which it's known.
 pub data Total { amount: Int = 0, known_seconds: Size = 0, unknown_seconds: Size = 0 }
 

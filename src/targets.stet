@@ -1,0 +1,20 @@
+// How a shift's saleable compares with its target.
+import ./shift_sheet { Total, amount_per_ton }
+import ./shifts { Target }
+
+// Whole tons ahead of what's due, or behind if they're negative. Whatever was sold in unknown time
+// would add to them, so then there's only a least that they could be.
+pub type Lead = exactly(Int) | at_least(Int) | unknown
+
+// `sold` covers as much of the shift as the figures do, and that much of the target is due.
+pub fn lead(target: Target, shift_seconds: Int, sold: Total) -> Lead {
+  require shift_seconds > 0
+
+  if sold.known_seconds == 0 { return :unknown }
+
+  // Both are multiplied by the shift's length, so that only their difference is rounded.
+  made = i128(sold.amount) * shift_seconds
+  due = i128(target) * amount_per_ton * (sold.known_seconds + sold.unknown_seconds)
+  tons = (made - due).div_round(i128(amount_per_ton) * shift_seconds, :half_even) else never
+  if sold.unknown_seconds == 0 { :exactly(Int(tons)) } else { :at_least(Int(tons)) }
+}
