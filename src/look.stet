@@ -14,6 +14,10 @@ pub const saleable = Style { color: :green, bold: true }
 pub const returning = Style { color: :cyan, bold: true }
 pub const warning = Style { color: :yellow, bold: true }
 pub const serious = Style { color: :red, bold: true }
+pub const ahead = Style { color: :green }
+
+// It's reversed so that it stands out without color too.
+pub const behind = Style { color: :red, bold: true, reverse: true }
 
 pub fn condition_style(condition: Condition) -> Style {
   if condition.is_set_aside() { return serious }

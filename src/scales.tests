@@ -17,7 +17,9 @@ pub fn log_of(site: Yard, last: Size, reading: fn(Size, Int) -> F64?) -> ScaleLo
     }
   }
 
-  simulation.read_log(text)
+  var log = ScaleLog.new()
+  _ = log.add_lines(text, Moment.from_seconds(start_second + last))
+  log
 }
 
 // Every scale logs its true load at this interval, 0.5% high and 0.5% low by turns. `gain` is given

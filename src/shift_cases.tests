@@ -6,9 +6,15 @@ import ./simulation
 import ./timeline { Timeline }
 import ./view { App }
 import ./yard { Yard }
+import ./yard_file
 
 // In seconds from 06:00.
 pub fn at(hour: Int, minute: Int = 0) -> Int { 3600 * (hour - 6) + 60 * minute }
+
+// The example yard, with these lines in place of its shifts.
+pub fn example_with(shift_lines: Str) -> Yard {
+  yard_file.parse("{simulation.example_text.cut_text("shift early").0}{shift_lines}")
+}
 
 // The example's true rates up to the second `last`. A loadout belt carries 80 t/h.
 pub fn steady(site: Yard, last: Int) -> List<List<Int>> {

@@ -1,10 +1,13 @@
 // One shift's column of page 4.
 import time
 import unicode
+import extra/tui { Style }
 import ./figures { Figure }
 import ./look { Line, run }
 import ./scale_log { ScaleLog }
 import ./shift_sheet { DoubtedScale, Sheet, Total, amount_per_ton }
+import ./shifts { Target }
+import ./targets { Lead }
 import ./yard { Yard }
 
 // The room for "unknown", or for 99,999 tons.
@@ -39,6 +42,10 @@ fn tons(site: Yard, log: ScaleLog, sheet: Sheet) -> List<Line> {
     }
 
     column.push([run(" {unicode.pad_end(names[at], width)} {tons_text(sheet.totals[at])}", style)])
+    if figure is :saleable and sheet.turn.target is some(target) {
+      lead = targets.lead(target, sheet.turn.end - sheet.turn.start, sheet.totals[at])
+      column.push(target_line(target, lead))
+    }
   }
 
   column
@@ -61,6 +68,30 @@ fn tons_text(total: Total) -> Text {
   known = "{whole} t".pad_start(tons_width)
   if total.unknown_seconds == 0 { return known }
   "{known} + {total.unknown_seconds.ceil_div(60)} min unknown"
+}
+
+fn target_line(target: Target, lead: Lead) -> Line {
+  [run(" target {target} t, "), run(lead_text(lead), lead_style(lead))]
+}
+
+fn lead_text(lead: Lead) -> Text {
+  match lead {
+    :exactly(0) => "on target"
+    :exactly(tons) if tons > 0 => "{tons} t ahead"
+    :exactly(tons) => "{-tons} t behind"
+    :at_least(0) => "at least on target"
+    :at_least(tons) if tons > 0 => "at least {tons} t ahead"
+    :at_least(tons) => "up to {-tons} t behind"
+    :unknown => "unknown"
+  }
+}
+
+fn lead_style(lead: Lead) -> Style {
+  match lead {
+    :exactly(tons) | :at_least(tons) if tons > 0 => look.ahead
+    :exactly(tons) if tons < 0 => look.behind
+    else => look.plain
+  }
 }
 
 fn lost_time(site: Yard, sheet: Sheet) -> List<Line> {

@@ -1,13 +1,8 @@
-import ./shift_cases { at, columns, logged, open, screen, steady, steady_day }
+import ./shift_cases { at, columns, example_with, logged, open, screen, steady, steady_day }
 import ./simulation { example_text }
 import ./yard_file
 
 const names = ["saleable", "road-base", "sand", "spoil", "rubble", "crusher"]
-
-// The example yard, with these lines in place of its shifts.
-fn example_with(shift_lines: Str) -> Yard {
-  yard_file.parse("{example_text.cut_text("shift early").0}{shift_lines}")
-}
 
 test "a steady day's tons are added up by shift, in whatever order the shifts are given" {
   site = each(
@@ -140,4 +135,17 @@ test "tons are whole, and even a second that's unknown is shown" {
     (0, 0, 60, "unknown"),
   )
   expect tons_text(Total { amount, known_seconds, unknown_seconds }).trim() == text
+}
+
+test "behind stands out from ahead even without color, and only if it's certain" {
+  (lead, text, style) = each(
+    (Lead.exactly(-1), "1 t behind", Style { color: :red, bold: true, reverse: true }),
+    (Lead.exactly(0), "on target", Style {}),
+    (Lead.exactly(1), "1 t ahead", Style { color: :green }),
+    (Lead.at_least(-1), "up to 1 t behind", Style {}),
+    (Lead.at_least(0), "at least on target", Style {}),
+    (Lead.at_least(1), "at least 1 t ahead", Style { color: :green }),
+    (Lead.unknown, "unknown", Style {}),
+  )
+  expect target_line(1600, lead) == [run(" target 1600 t, "), run(text, style)]
 }

@@ -12,7 +12,7 @@ pub data Shift { name: Text, starts_at: Int, target: Target? = none }
 pub const whole_day: List<Shift> = [Shift { name: "day", starts_at: 0 }]
 
 // One shift on one day, from the second `start` up to, but not including, `end`.
-pub data Turn { name: Text, start: Int, end: Int }
+pub data Turn { name: Text, start: Int, end: Int, target: Target? = none }
 
 // The shifts may be in any order. The screen's clock is `zone` seconds ahead of UTC.
 pub fn turn_at(shifts: [Shift], zone: Int, second: Int) -> Turn {
@@ -35,6 +35,7 @@ pub fn turn_at(shifts: [Shift], zone: Int, second: Int) -> Turn {
     name: latest.name,
     start: latest.last_start(zone, second),
     end: next.last_start(zone, second) + day,
+    target: latest.target,
   }
 }
 
