@@ -113,3 +113,5 @@
 - The difference is taken before rounding, and rounded as the tons are. If that's 0, it's "on target".
 - If none of a shift's saleable is known, how it compares is "unknown".
 - Behind is on red and ahead is in green. "Up to … behind" has no color, since it may not be behind.
+- The tiles make way for a target's line as for any other. If page 4 is then just one row short, so
+  does the row of keys at the bottom.

@@ -114,3 +114,51 @@ test "nothing is due for time that the figures haven't reached, even after a cha
   expect early.rows[1] == "Tons to 13:59:45" and late.rows[3] == "target 1200 t, unknown"
   check_target(early, "target 450000 t, N t behind", 125 * 3586 - 179)
 }
+
+// By turns, every scale is silent, and three end up so. S3 is in a compromise too.
+fn bad_day(shift_lines: Str) -> App {
+  site = example_with(shift_lines)
+  open(site, logged(site, steady(site, at(15)), (scale, second) => {
+    is_silent = second / 1800 == (scale[1..].to_int() else 0)
+      or (second > at(14, 50) and scale is "S1" | "S5" | "S6")
+      or at(11) < second < at(11, 5)
+    if is_silent { none } else if scale == "S3" and second > at(12, 30) { 1.15 } else { 1.0 }
+  }))
+}
+
+fn without_target(column: Column) -> List<Text> {
+  column.rows.filter(row => not row.starts_with("target "))
+}
+
+test "a target changes no other figure or alert, on any page" {
+  no_targets = "shift early 06:00\nshift late 14:00\nshift night 22:00"
+  is_bad = each(false, true)
+  apps = [two_targets, no_targets].map(shift_lines => {
+    if is_bad { bad_day(shift_lines) } else { running_until(at(15), shift_lines) }
+  })
+
+  var aiming = copy apps[0], plain = copy apps[1]
+  for keys in ["", "\{", "[".repeat(13), "b"] {
+    (current, previous) = columns(edit aiming, "4{keys}")
+    (plain_current, plain_previous) = columns(edit plain, "4{keys}")
+    expect without_target(current) == plain_current.rows
+    expect without_target(previous) == plain_previous.rows
+    expect aiming.timeline.alerts() == plain.timeline.alerts()
+    for page in ["1", "2", "3"] { expect screen(edit aiming, page) == screen(edit plain, page) }
+  }
+}
+
+test "with targets, the example's page fits 80 by 24 with every scale named, and alerts too" {
+  var app = bad_day(two_targets.replace("1600", each("1600", "999999")))
+  (_, early) = columns(edit app)
+  expect app.timeline.alerts().size >= 3 and early.scales().size == 6
+  expect early.rows[3].contains("up to") and early.rows[3].ends_with("t behind")
+  expect screen(edit app).contains("q quit")
+
+  // That's every row, so trouble with the log takes the footer's.
+  before = screen(edit app).lines().map(line => copy line)
+  app.log_trouble = "Nothing new in the log"
+  after = screen(edit app).lines().map(line => copy line)
+  expect after == before[..20] + ["✗ Nothing new in the log"] + before[20..23]
+  expect screen(edit app, "1").contains("q quit")
+}

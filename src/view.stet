@@ -77,7 +77,7 @@ pub fn show(edit app: App) {
     }
 
     alert_list(app)
-    footer(app.page)
+    if not needs_footer_row(app, rows) { footer(app.page) }
   })
 
   handle_keys(edit app)
@@ -100,6 +100,17 @@ fn page(app: App, snapshot: Snapshot, columns: Size, rows: Int) {
 
 fn shift_lines(position: Timeline) -> List<List<Line>> {
   position.sheets.map(sheet => shift_page.lines(position.site, position.log, sheet))
+}
+
+// Whether a target's row leaves page 4 just one short of fitting.
+fn needs_footer_row(app: App, rows: Size) -> Bool {
+  if app.page is not :shift or app.timeline.sheets.all(sheet => sheet.turn.target is none) {
+    return false
+  }
+
+  trouble_rows = if app.log_trouble is none { 0 } else { 1 }
+  below_title = rows - 1 - trouble_rows - min(app.timeline.alerts().size, max_alerts)
+  shift_lines(app.timeline).map(column => column.size).max() == below_title
 }
 
 fn shift_columns(columns: [List<Line>]) {
