@@ -75,6 +75,13 @@ fn target_line(target: Target, lead: Lead) -> Line {
 }
 
 fn lead_text(lead: Lead) -> Text {
+  // Unknown time is never passed off as nothing made.
+  claim if lead is :at_least(_) {
+    result.starts_with("at least ") or result.starts_with("up to ")
+  }
+
+  claim if lead is :unknown { result == "unknown" }
+
   match lead {
     :exactly(0) => "on target"
     :exactly(tons) if tons > 0 => "{tons} t ahead"

@@ -21,7 +21,9 @@ pub fn turn_at(shifts: [Shift], zone: Int, second: Int) -> Turn {
   // It runs from one change of shift to the very next, so every second is in just one turn.
   claim result.start <= second < result.end
   claim any shift in shifts {
-    shift.name == result.name and shift.starts_in(zone, result.start)
+    shift.name == result.name
+      and shift.target == result.target
+      and shift.starts_in(zone, result.start)
   }
 
   claim any shift in shifts { shift.starts_in(zone, result.end) }
