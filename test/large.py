@@ -24,7 +24,7 @@ def write_files(stages, days, bad_scale=None):
 
     with open("yard.txt", "w") as yard:
         print("feed in\nproduct out\njunction", *(f"j{stage}" for stage in range(stages)), file=yard)
-        print("shift early 06:00\nshift late 14:00\nshift night 22:00", file=yard)
+        print("shift early 06:00\nshift late 14:00 target 999999\nshift night 22:00", file=yard)
         for at, (start, end, _) in enumerate(belts):
             print(f"belt b{at} from {start} to {end} takes {5 + at % 40}s scale S{at}", file=yard)
 
@@ -69,11 +69,11 @@ write_files(stages=20, days=1, bad_scale=8)
 with running() as press:
     press(b"", rb"(209\.[5-9]|210\.[0-5]) t/h.*S8 on b8 reads 50% high")
     press(b"[", rb"23:44:50")
-    press(b"4", rb"16(79|80|81) t.*set aside 480 min")
+    press(b"4", rb"16(79|80|81) t.*9983(18|19|20) t behind.*set aside 480 min")
 
 write_files(stages=2, days=7)
 with running() as press:
     press(b"", rb"t/h")
-    press(b"4", rb"240 t", seconds=2)
+    press(b"4", rb"240 t.*999759 t behind", seconds=2)
     # Each arrow may take as long as a tick of the replay. Ctrl-L draws the whole title again.
     press(b"\x1b[D" * 30 + b"\x0c", rb"23:29:50", seconds=4.5)
