@@ -1,7 +1,9 @@
 // The log has lines from a scale that's on no belt.
+import random
+import time
 import ./logger
 import ./shift_cases { at, screen }
-import ./simulation
+import ./simulation { start_second }
 
 const named = "In the log, but on no belt: S9"
 
@@ -21,4 +23,37 @@ test "a later line from a scale that's on no belt doesn't move the screen" {
 test "a log with nothing else still names it" {
   var app = logger.open(simulation.example_yard(), "2027-01-05 08:00:00,S9,10\n")
   expect screen(edit app).contains(named)
+}
+
+// They may come at any time and in any zone, singly or as seldom as a weighbridge's.
+fn drawn_strays(edit rng: random.Rng) -> List<Text> {
+  var second = rng.between(-3000, [3000, 90_000][rng.below(2)])
+  zone = ["Z", "+02:00", "-08:00"][rng.below(3)]
+  List.filled_by(rng.between(1, 5), _ => {
+    second += rng.between(-200, 1000)
+    "{time.format(Moment.from_seconds(start_second + second)).replace("Z", zone)},S9,200\n"
+  })
+}
+
+test "wherever I look, such lines change nothing but the alert that names their scale" {
+  var rng = random.new(each(0..30))
+  site = simulation.example_yard()
+  gap = rng.between(100, 1500)
+  lines = logger.steady(1800)
+    .filter(entry => not (gap <= entry.second < gap + 200))
+    .map(entry => entry.line())
+  var mixed = copy lines
+  for stray in drawn_strays(edit rng) {
+    mixed.insert(if rng.chance(0.3) { mixed.size } else { rng.below(mixed.size) }, stray)
+  }
+
+  var plain = logger.open(site, lines.join("")), other = logger.open(site, mixed.join(""))
+  for key in ["l", "[", "[", "b", "]", "]", "]"] {
+    (expected, shown) = (screen(edit plain, key), screen(edit other, key))
+    expect shown.lines()[0] == expected.lines()[0]
+    expect logger.alerts(other) == logger.alerts(plain) + [named]
+    is_same = other.timeline.shown == plain.timeline.shown
+      and other.timeline.sheets == plain.timeline.sheets
+    expect is_same
+  }
 }
