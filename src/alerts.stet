@@ -114,10 +114,8 @@ pub fn about_log(site: Yard, log: ScaleLog) -> List<Alert> {
     )
   }
 
-  strangers =
-    log.readings.keys().filter(name => not site.belts.any(belt => belt.scale?.name == name))
-  if not strangers.is_empty() {
-    texts.push("In the log, but on no belt: {strangers.join(", ")}")
+  if not log.strangers.is_empty() {
+    texts.push("In the log, but on no belt: {log.strangers.keys().join(", ")}")
   }
 
   if log.readings.any((_, readings) => is_too_sparse(readings, timeout)) {

@@ -4,7 +4,8 @@ fn alerts_with(fault: fn(Str, F64) -> F64?) -> List<Text> {
   site = simulation.example_yard()
   truth = simulation.run(site, 1501, (belt, _) => simulation.example_setting(belt, 200.0, 0.3))
   log = simulation.read_log(
-    simulation.write_log(site, truth, 1, (scale, _, tons) => fault(scale, tons))
+    site,
+    simulation.write_log(site, truth, 1, (scale, _, tons) => fault(scale, tons)),
   )
   about_yard(site, Report.new(site, log, simulation.start_second + 1500)).map(alert => alert.text)
 }
@@ -33,8 +34,9 @@ test "a scale on an empty belt is off by tons, not by a percentage" {
 }
 
 test "nothing in the log is ignored without a word" {
-  log = simulation.read_log("2027-01-04 06:00:00,s1,5\n2027-01-04 06:00:00,S2,ERR\n")
-  expect about_log(simulation.example_yard(), log).map(alert => alert.text) == [
+  site = simulation.example_yard()
+  log = simulation.read_log(site, "2027-01-04 06:00:00,s1,5\n2027-01-04 06:00:00,S2,ERR\n")
+  expect about_log(site, log).map(alert => alert.text) == [
     "Skipped 1 log line. Line 2: that's no possible number of tons per hour",
     "In the log, but on no belt: s1",
   ]
@@ -49,7 +51,7 @@ test "a slow logger is pointed out, and works once the timeout allows for it" {
   })
 
   // It may have written everything twice.
-  log = simulation.read_log(text + each("", text.trim_prefix("time,scale,t/h\n")))
+  log = simulation.read_log(site, text + each("", text.trim_prefix("time,scale,t/h\n")))
   expect about_log(site, log)[0].text.starts_with("Readings come over 90s apart")
 
   patient = Yard.new(site.places, site.belts, 1000)

@@ -3,7 +3,8 @@ import ./simulation
 import ./timeline { Timeline }
 
 fn page_at(minute: Int) -> List<Text> {
-  var position = Timeline.new(simulation.example_yard(), simulation.read_log(demo.log_text()))
+  site = simulation.example_yard()
+  var position = Timeline.new(site, simulation.read_log(site, demo.log_text()))
   position.replay_from(simulation.start_second + 60 * minute)
   snapshot = position.shown else panic("the demo has readings")
   lines(position.site, snapshot, 80, 14).map(line => line.map(part => part.text).join(""))

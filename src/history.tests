@@ -70,7 +70,7 @@ test "in yards of every shape, just what the screen knows is known, and it's wha
   site = random_yards.random_yard(edit rng)
   moving = random_yards.true_rates(site, 3000, rng.below(3000))
   truth = simulation.with_stop(moving, rng.between(900, 2000), 200 * rng.below(3))
-  log = simulation.read_log(simulation.write_log(site, truth, 1, (_, _, tons) => tons))
+  log = simulation.read_log(site, simulation.write_log(site, truth, 1, (_, _, tons) => tons))
   history = fresh(site, log, start_second, start_second + 2999)
   latest = Report.new(site, log, start_second + 2999)
   end = latest.settled_at + 1 - start_second
@@ -92,7 +92,7 @@ test "a long way of unweighed belts is deduced across every seam, also when scal
     """)
   truth = simulation.run(site, 7200, (belt, _) => if belt == "a" { 100.0 } else { 1.0 })
   working = each("A", "D")
-  log = simulation.read_log(simulation.write_log(site, truth, 1, (scale, second, tons) => {
+  log = simulation.read_log(site, simulation.write_log(site, truth, 1, (scale, second, tons) => {
     if second < 1000 or scale == working { tons } else { none }
   }))
 

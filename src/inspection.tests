@@ -8,7 +8,7 @@ fn log_with(seed: Int, fault: fn(Str, Int, F64) -> F64?) -> ScaleLog {
     simulation.example_setting(belt, simulation.surging_feed(second), 0.3)
   })
 
-  simulation.read_log(simulation.write_log(site, truth, seed, fault))
+  simulation.read_log(site, simulation.write_log(site, truth, seed, fault))
 }
 
 // The belts whose scales need attention, and why.
@@ -72,9 +72,12 @@ test "a bad scale is found, and no other, before, during and after a stop" {
   // It's dead, low, high, stuck, or high by a fixed amount.
   (gain, offset) = each((0.0, 0.0), (0.8, 0.0), (1.2, 0.0), (0.0, 177.0), (1.0, 40.0))
   truth = simulation.with_stop(moving, 903, each(25, 240, 1000))
-  log = simulation.read_log(simulation.write_log(site, truth, each(0..3), (scale, _, tons) => {
-    if scale == "S2" { tons * gain + offset } else { tons }
-  }))
+  log = simulation.read_log(
+    site,
+    simulation.write_log(site, truth, each(0..3), (scale, _, tons) => {
+      if scale == "S2" { tons * gain + offset } else { tons }
+    }),
+  )
 
   for second in 880..truth[0].size by 47 {
     expect (second, troubles(site, log, second).map(((belt, _)) => belt)) == (second, ["lumps"])
@@ -118,6 +121,6 @@ test "good scales aren't blamed when the yard starts, stops or surges" {
     simulation.example_setting(belt, feed, 0.25 + F64(second) / 10_000.0)
   })
 
-  log = simulation.read_log(simulation.write_log(site, truth, seed, (_, _, tons) => tons))
+  log = simulation.read_log(site, simulation.write_log(site, truth, seed, (_, _, tons) => tons))
   for second in 0..2400 by 23 { expect (second, troubles(site, log, second)) == (second, []) }
 }

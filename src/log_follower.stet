@@ -18,7 +18,7 @@ pub fn Follower.catch_up(edit self, path: Path, edit log: ScaleLog, now: Moment)
   file.read_with(at: if is_same_log { @offset } else { 0 }, chunk => fresh.extend(chunk))
   if not is_same_log {
     self = Follower.new()
-    log = ScaleLog.new()
+    log.clear()
   }
 
   used = log.add_lines(fresh, now)

@@ -1,10 +1,12 @@
 import system { FakeDisk }
+import ./yard_file
 
 with Fs, Disk, FileInfo, FileControl = FakeDisk.new()
 
 // The rates that have been read, after the file has held each of these in turn.
 fn rates_after(versions: [Str]) -> List<Int> {
-  var follower = Follower.new(), log = ScaleLog.new()
+  site = yard_file.parse("feed in\nproduct out\nbelt a from in to out takes 5s scale A")
+  var follower = Follower.new(), log = ScaleLog.new(site)
   for text in versions {
     Fs.files["log"] = copy text.bytes
     _ = follower.catch_up("log", edit log, Moment.epoch())

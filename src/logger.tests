@@ -16,7 +16,12 @@ pub fn Entry.line(self) -> Text {
 pub fn text(entries: [Entry]) -> Text { entries.map(entry => entry.line()).join("") }
 
 // Every scale logs its true load at this interval, 0.5% high and 0.5% low by turns.
-pub fn entries(site: Yard, truth: [List<Int>], interval: Int = 10, noise: F64 = 0.005) -> List<Entry> {
+pub fn entries(
+  site: Yard,
+  truth: [List<Int>],
+  interval: Int = 10,
+  noise: F64 = 0.005,
+) -> List<Entry> {
   var all = List<Entry>()
   for second in 0..truth[0].size by interval {
     gain = if second / interval % 2 == 0 { 1.0 + noise } else { 1.0 - noise }
@@ -35,7 +40,7 @@ pub fn steady(last: Int) -> List<Entry> {
   entries(site, shift_cases.steady(site, last))
 }
 
-pub fn open(site: Yard, log: Str) -> App { shift_cases.open(site, simulation.read_log(log)) }
+pub fn open(site: Yard, log: Str) -> App { shift_cases.open(site, simulation.read_log(site, log)) }
 
 pub fn append(edit app: App, lines: Str) { shift_cases.add_lines(edit app, lines.lines()) }
 

@@ -48,10 +48,8 @@ fn run_on_screen(show: fn(edit ui.ViewProvider)) -> u8 {
 }
 
 fn play_demo() -> u8 {
-  var app = App {
-    timeline: Timeline.new(simulation.example_yard(), simulation.read_log(demo.log_text())),
-  }
-
+  site = simulation.example_yard()
+  var app = App { timeline: Timeline.new(site, simulation.read_log(site, demo.log_text())) }
   app.timeline.replay_from(demo.opening_second)
   run_on_screen((edit provider) => with ui.View = edit provider { view.show(edit app) })
 }
@@ -65,7 +63,7 @@ fn watch(yard_path: Path, log_path: Path) -> u8 {
     fail Failure { message: "in the yard's description, {system.unquoted_line(mistake.message)}" }
   }
 
-  var follower = Follower.new(), log = ScaleLog.new()
+  var follower = Follower.new(), log = ScaleLog.new(site)
   _ = follower.catch_up(log_path, edit log, Clock.now()) catch e {
     fail Failure { message: "can't read the log: {e}" }
   }

@@ -44,7 +44,7 @@ pub fn true_rates(site: Yard, seconds: Size, stop: Int) -> List<List<Int>> {
 
 // `edges` is how many starts and stops can add to one average's error.
 pub fn check_good_scales(site: Yard, truth: [List<Int>], seed: Int, edges: Int) -> Timeline {
-  log = simulation.read_log(simulation.write_log(site, truth, seed, (_, _, tons) => tons))
+  log = simulation.read_log(site, simulation.write_log(site, truth, seed, (_, _, tons) => tons))
   position = Timeline.new(site, log)
   expect position.alerts() == []
 
@@ -128,7 +128,7 @@ test "a yard that runs empty and fills again is never taken to be standing" {
     true_rates(site, 1500, pause)
   }
 
-  log = simulation.read_log(simulation.write_log(site, truth, 1, (_, second, tons) => {
+  log = simulation.read_log(site, simulation.write_log(site, truth, 1, (_, second, tons) => {
     if is_example and second % 30 != 0 { none } else { tons + 0.2 * rng.normal() }
   }))
 
@@ -184,7 +184,7 @@ test "when scales fail, the figures are as recent as if the yard had never had t
       if second >= failed_at and failing.has(scale) { none } else { tons }
     })
 
-    Report.new(site, simulation.read_log(text), simulation.start_second + 3600).settled_at
+    Report.new(site, simulation.read_log(site, text), simulation.start_second + 3600).settled_at
   })
 
   expect ends[1] == ends[0]
@@ -203,7 +203,7 @@ test "only a scale's last reading in each second counts" {
     crowded.add("{line}\n")
   }
 
-  seen = [plain, crowded].map(text => Timeline.new(site, simulation.read_log(text)))
+  seen = [plain, crowded].map(text => Timeline.new(site, simulation.read_log(site, text)))
   is_same = seen[0].shown == seen[1].shown and seen[0].alerts() == seen[1].alerts()
   expect is_same
 }

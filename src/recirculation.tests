@@ -11,7 +11,7 @@ fn loop_at(last: Size, settings: fn(Int) -> (F64, F64), stop: (Size, Size) = (0,
   })
 
   truth = simulation.with_stop(moving, stop.0, stop.1)
-  log = simulation.read_log(simulation.write_log(site, truth, 1, (_, _, tons) => tons))
+  log = simulation.read_log(site, simulation.write_log(site, truth, 1, (_, _, tons) => tons))
   found = loops(site, Report.new(site, log, simulation.start_second + last))
   expect found.size == 1 and site.places[found[0].junction].name == "crusher"
   found[0]
@@ -79,7 +79,7 @@ test "fresh rubble isn't shown as going around again, if some goes straight to t
     else => 0.8
   })
 
-  log = simulation.read_log(simulation.write_log(site, truth, 1, (_, _, tons) => tons))
+  log = simulation.read_log(site, simulation.write_log(site, truth, 1, (_, _, tons) => tons))
   found = loops(site, Report.new(site, log, simulation.start_second + 1500))
   expect found.map(each => site.places[each.junction].name) == ["crusher"]
   expect found[0].flow is some(tons) and (tons - 50.0).abs() < 2.0

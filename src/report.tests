@@ -13,7 +13,7 @@ fn report_of(truth: [List<Int>], second: Int, fault: fn(Str, Int, F64) -> F64?) 
   site = simulation.example_yard()
   Report.new(
     site,
-    simulation.read_log(simulation.write_log(site, truth, 1, fault)),
+    simulation.read_log(site, simulation.write_log(site, truth, 1, fault)),
     start_second + second,
   )
 }
@@ -82,7 +82,7 @@ test "nor has it a say in when the yard stood" {
 
   faulty = Report.new(
     site,
-    simulation.read_log("{text}2027-01-04 06:59:58,S2,234\n2027-01-04 07:03:58,S2,0\n"),
+    simulation.read_log(site, "{text}2027-01-04 06:59:58,S2,234\n2027-01-04 07:03:58,S2,0\n"),
     start_second + last,
   )
 
@@ -196,7 +196,7 @@ test "when a loop loses its scale, a yard with long belts doesn't go on showing 
     else => 0.8
   })
 
-  log = simulation.read_log(simulation.write_log(site, truth, 1, (scale, second, tons) => {
+  log = simulation.read_log(site, simulation.write_log(site, truth, 1, (scale, second, tons) => {
     if scale == "S2" and second > 3000 { none } else { tons }
   }))
 

@@ -35,8 +35,12 @@ fn Progress.add(edit self, second: Int) {
 const clock_slack = 48h
 
 pub type ScaleLog {
-  // Each scale's readings, in order of time.
+  // The yard's scales.
+  scales: Set<Text>,
+  // Each one's readings, in order of time.
   pub readonly readings: Map<Text, List<Reading>> = Map(),
+  // The scales that have logged but are on no belt. Nothing else is kept of their lines.
+  pub readonly strangers: Set<Text> = Set(),
   // How many lines were damaged, and the last of them.
   pub readonly skipped: Skipped? = none,
   progress: Map<Text, Progress> = Map(),
@@ -45,7 +49,12 @@ pub type ScaleLog {
   changed_from: Int = Int.min_value(),
 }
 
-pub fn ScaleLog.new() -> ScaleLog { ScaleLog {} }
+pub fn ScaleLog.new(site: Yard) -> ScaleLog {
+  ScaleLog { scales: Set.of(site.belts.filter_map(belt => belt.scale?.name)) }
+}
+
+// Forgets every line.
+pub fn ScaleLog.clear(edit self) { self = ScaleLog { scales: @scales } }
 
 // Adds each line that has its line end, and returns how many bytes those take. The rest may be half
 // written, and "20" could be the start of "203.4".
@@ -53,13 +62,15 @@ pub fn ScaleLog.add_lines(edit self, bytes: [u8], now: Moment) -> Size {
   claim result <= bytes.size and not bytes[result..].has('\n')
   claim result == 0 or bytes[result - 1] == '\n'
 
-  // No reading is lost, and each new one is what a whole, readable line says.
+  // No reading is lost, and each new one is what a whole, readable line says of one of the yard's
+  // scales.
   claim every name: Text {
     every reading: Reading {
       if (old self).holds(name, reading) {
         @holds(name, reading)
       } else if @holds(name, reading) {
         result > 0
+          and @scales.has(name)
           and any line in bytes[..result - 1].parts('\n') { says(line, now, name, reading) }
       }
     }
@@ -113,7 +124,9 @@ fn ScaleLog.add_line(edit self, line: [u8], now: Moment) {
     every reading: Reading {
       @holds(name, reading)
         == ((old self).holds(name, reading)
-          or (not is_ignored(line, @line_count) and says(line, now, name, reading)))
+          or (not is_ignored(line, @line_count)
+            and says(line, now, name, reading)
+            and @scales.has(name)))
     }
   }
 
@@ -131,6 +144,11 @@ fn ScaleLog.add_line(edit self, line: [u8], now: Moment) {
 
   entry = parse_entry(line, now) catch damage {
     @skipped = Skipped { count: (@skipped?.count else 0) + 1, line_number: @line_count, damage }
+    return
+  }
+
+  if not @scales.has(entry.scale) {
+    _ = @strangers.add(entry.scale)
     return
   }
 
@@ -207,7 +225,7 @@ pub fn ScaleLog.excerpt(
 ) -> ScaleLog {
   claim result.has_only(site, has_say)
 
-  var heeded = ScaleLog.new()
+  var heeded = ScaleLog.new(site)
   for at, belt in site.belts {
     scale = belt.scale else continue
     heeded.readings[scale.name] =
@@ -272,7 +290,7 @@ pub fn ScaleLog.end(self) -> Int? { @last_by(Int.max_value()) }
 // The time that the logger has got to. That's the end, unless its clock has gone back.
 pub fn ScaleLog.latest(self) -> Int? { @progress.map((_, scale) => scale.reached).max() }
 
-// What the yard's clock showed, in the zone of the log's last line.
+// What the yard's clock showed, in the zone of the last reading that was written.
 pub fn ScaleLog.local_time(self, second: Int) -> Moment {
   Moment.from_seconds(second) + @utc_offset
 }

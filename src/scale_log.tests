@@ -1,5 +1,11 @@
+import ./yard_file
+
+fn empty_log() -> ScaleLog {
+  ScaleLog.new(yard_file.parse("feed in\nproduct out\nbelt a from in to out takes 5s scale A"))
+}
+
 fn log_of(text: Str) -> ScaleLog {
-  var log = ScaleLog.new()
+  var log = empty_log()
   _ = log.add_lines(text, Moment.epoch())
   log
 }
@@ -38,7 +44,7 @@ test "a damaged line is counted, and gives no reading" {
 
 test "a half-written line waits for its end" {
   text = "1970-01-01 00:00:10,A,203.4\n1970-01-01 00:00:20,A,198.0\n"
-  var log = ScaleLog.new()
+  var log = empty_log()
   used = log.add_lines(text.bytes[..each(0..=text.size)], Moment.epoch())
   _ = log.add_lines(text.bytes[used..], Moment.epoch())
   expect log == log_of(text)
@@ -64,7 +70,7 @@ test "looking back doesn't use what was logged later" {
 }
 
 test "any bytes can follow the start of a line" (bytes: List<u8>, kept: u8) {
-  var log = ScaleLog.new()
+  var log = empty_log()
   text = concat(["1970-01-01T00:00:01+01:00,A,1".first_bytes(kept), bytes, "\n"])
   expect log.add_lines(text, Moment.epoch()) == text.size
 }

@@ -17,7 +17,7 @@ pub fn log_of(site: Yard, last: Size, reading: fn(Size, Int) -> F64?) -> ScaleLo
     }
   }
 
-  var log = ScaleLog.new()
+  var log = ScaleLog.new(site)
   _ = log.add_lines(text, Moment.from_seconds(start_second + last))
   log
 }

@@ -86,7 +86,7 @@ test "a stuck scale that's alone on its line is found, whether the other line ru
   })
 
   truth = simulation.with_stop(moving, seven - 905, each(0, 1200))
-  log = simulation.read_log(simulation.write_log(site, truth, 1, (scale, second, tons) => {
+  log = simulation.read_log(site, simulation.write_log(site, truth, 1, (scale, second, tons) => {
     if second >= seven { none } else if scale == "S7" { 80.3 } else { tons }
   }))
 
@@ -191,7 +191,7 @@ test "one line's stop changes nothing of another's flows, or of what's found of 
       if scale == bad { gain * tons } else { tons }
     })
 
-    Report.new(site, simulation.read_log(text), start_second + 3599)
+    Report.new(site, simulation.read_log(site, text), start_second + 3599)
   })
 
   last = min(reports[0].settled_at, reports[1].settled_at)

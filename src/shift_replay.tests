@@ -24,7 +24,7 @@ fn lines_of(log: ScaleLog, start: Int, end: Int) -> List<Text> {
 }
 
 fn opened_at(site: Yard, log: ScaleLog, last: Int) -> App {
-  var app = open(site, ScaleLog.new())
+  var app = open(site, ScaleLog.new(site))
   add_lines(edit app, lines_of(log, 0, last + 1))
   app
 }
@@ -52,7 +52,7 @@ test "a log that's followed in pieces, or looked back on, shows what it would if
 test "lines that come late, and a log that's replaced, are taken in" {
   site = simulation.example_yard()
   whole = logged(site, steady(site, at(9)), (_, _) => 1.0)
-  var app = open(site, ScaleLog.new())
+  var app = open(site, ScaleLog.new(site))
   add_lines(edit app, lines_of(whole, 0, at(7)) + lines_of(whole, at(7, 30), at(9)))
   columns(edit app).0.check("rubble", 500, 31)
 
@@ -83,7 +83,7 @@ fn drawn(edit rng: random.Rng) -> (Yard, ScaleLog, Int) {
   (bad, dead) = ("S{rng.below(site.belts.size)}", "S{rng.below(site.belts.size)}")
   (wrong, silent, gap) =
     (rng.below(last_second), rng.below(last_second), rng.between(100, last_second))
-  log = simulation.read_log(simulation.write_log(site, truth, 1, (scale, second, tons) => {
+  log = simulation.read_log(site, simulation.write_log(site, truth, 1, (scale, second, tons) => {
     if gap <= second < gap + 400 or (scale == dead and silent <= second < silent + 1500) {
       return none
     }

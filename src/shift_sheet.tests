@@ -22,7 +22,7 @@ fn Day.new(edit rng: random.Rng) -> Day {
 
   (wrong, silent, gap) = (drawn_span(edit rng), drawn_span(edit rng), drawn_span(edit rng))
   (bad, dead) = ("S{rng.below(site.belts.size)}", "S{rng.below(site.belts.size)}")
-  log = simulation.read_log(simulation.write_log(site, truth, 1, (scale, second, tons) => {
+  log = simulation.read_log(site, simulation.write_log(site, truth, 1, (scale, second, tons) => {
     if gap.start <= second < gap.end { return none }
     if scale == dead and silent.start <= second < silent.end { return none }
     if scale == bad and wrong.start <= second < wrong.end { 1.4 * tons } else { tons }
@@ -99,7 +99,7 @@ test "with good scales, the tons and lost time are near the truth, and no scale 
     stood += length
   }
 
-  log = simulation.read_log(simulation.write_log(site, truth, 1, (_, _, tons) => tons))
+  log = simulation.read_log(site, simulation.write_log(site, truth, 1, (_, _, tons) => tons))
   (start, end) = (1200, last_second - 1200)
   sheet = Day { site, truth, log, gap: Span { start: 0, end: 0 } }.sheet(start, end)
   expect sheet.scales == [] and sheet.lost[0].stops == stops

@@ -88,8 +88,8 @@ pub fn write_log(
   text
 }
 
-pub fn read_log(text: Str) -> ScaleLog {
-  var log = ScaleLog.new()
+pub fn read_log(site: Yard, text: Str) -> ScaleLog {
+  var log = ScaleLog.new(site)
   _ = log.add_lines(text, Moment.from_seconds(start_second))
   log
 }

@@ -29,7 +29,7 @@ fn timeline_at(minute: Int, logged: fn(Str, Size, Int) -> F64?, lag: Int = 0) ->
     }
   }
 
-  Timeline.new(site, simulation.read_log(text))
+  Timeline.new(site, simulation.read_log(site, text))
 }
 
 data Stop { minutes: Int }
@@ -285,7 +285,7 @@ test "a stop is seen by a logger that writes twice a second" {
     }
   }
 
-  position = Timeline.new(site, simulation.read_log(text))
+  position = Timeline.new(site, simulation.read_log(site, text))
   expect alerts(position) == []
   check_figures(stop, position)
 }

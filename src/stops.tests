@@ -27,7 +27,7 @@ fn log_of(rows: [Str], lag: Int = 0) -> ScaleLog {
     }
   }
 
-  simulation.read_log(text)
+  simulation.read_log(line(), text)
 }
 
 fn found(rows: [Str], lag: Int = 0) -> List<(Int, Int)> {

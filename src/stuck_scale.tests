@@ -43,7 +43,7 @@ test "a yard that has run empty doesn't sell what a stuck scale reads" {
     gravel_setting(belt, if second < 1800 { simulation.surging_feed(second) } else { 0.0 })
   })
 
-  log = simulation.read_log(simulation.write_log(site, truth, 1, (scale, _, tons) => {
+  log = simulation.read_log(site, simulation.write_log(site, truth, 1, (scale, _, tons) => {
     if scale == "S3" { 190.0 } else { tons }
   }))
 
@@ -120,7 +120,10 @@ test "a good scale on a thin belt isn't called stuck for logging whole tons" {
     else => 0.02
   })
 
-  log = simulation.read_log(simulation.write_log(site, truth, 1, (_, _, tons) => tons.round()))
+  log = simulation.read_log(
+    site,
+    simulation.write_log(site, truth, 1, (_, _, tons) => tons.round()),
+  )
   expect alert_texts(site, Report.new(site, log, start_second + 1490)) == []
 }
 

@@ -10,7 +10,8 @@ fn lines_at(minutes: [Int]) -> Text {
 }
 
 fn timeline_of(text: Str) -> Timeline {
-  Timeline.new(simulation.example_yard(), simulation.read_log(text))
+  site = simulation.example_yard()
+  Timeline.new(site, simulation.read_log(site, text))
 }
 
 fn Timeline.position(self) -> (Int?, Mode) {
@@ -19,7 +20,7 @@ fn Timeline.position(self) -> (Int?, Mode) {
 
 fn Timeline.replace_log(edit self, minutes: [Int]) {
   @update_log((edit log) => {
-    log = simulation.read_log(lines_at(minutes))
+    log = simulation.read_log(simulation.example_yard(), lines_at(minutes))
     true
   })
 }
@@ -153,8 +154,9 @@ test "once a clock that was ahead has been put right, the screen keeps up with t
   wrong_from = 10 * rng.below(20)
   wrong_until = wrong_from + 10 * rng.between(1, [1, 20][rng.below(2)])
   only = names.get(rng.below(6))
-  site = yard_file.parse("feed in\nproduct out\nbelt a from in to out takes 5s scale S1")
-  var timeline = Timeline.new(site, ScaleLog.new())
+  belts = names.map(name => "belt {name} from in to out takes 5s scale {name}")
+  site = yard_file.parse("feed in\nproduct out\n{belts.join("\n")}")
+  var timeline = Timeline.new(site, ScaleLog.new(site))
   for second in 0..500 by 10 {
     lines = names.map(scale => {
       is_wrong = wrong_from <= second < wrong_until and (only else scale) == scale

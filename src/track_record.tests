@@ -42,7 +42,7 @@ test "each mark is what the screen said at the end of it" {
   site = simulation.example_yard()
   stopped = simulation.with_stop(steady_rates(), 1105, 1500)
   log = each(
-    simulation.read_log(demo.log_text()),
+    simulation.read_log(site, demo.log_text()),
     scales.wavering_log(site, stopped, 10, (scale, _) => if scale == "S2" { 1.3 } else { 1.0 }),
   )
 

@@ -10,7 +10,8 @@ const left = "\x1b[D"
 const right = "\x1b[C"
 
 fn app_with(log: Str) -> App {
-  App { timeline: Timeline.new(simulation.example_yard(), simulation.read_log(log)) }
+  site = simulation.example_yard()
+  App { timeline: Timeline.new(site, simulation.read_log(site, log)) }
 }
 
 fn render(edit session: ui.Session, edit app: App) -> Text {
@@ -89,8 +90,9 @@ test "none of the gravel yard's scales can be checked" {
 }
 
 test "alerts that don't fit are on the scales' page, with nothing that a terminal would obey" {
-  var app = app_with("2027-01-04 06:00:00,S9\x1b[2J,1\n"), session = ui.Session.new((80, 24))
-  expect render(edit session, edit app).contains("and 5 more: press 3")
+  var app = app_with("2027-01-04 06:00:00,S1,1\n2027-01-04 06:00:00,S9\x1b[2J,1\n")
+  var session = ui.Session.new((80, 24))
+  expect render(edit session, edit app).contains("and 4 more: press 3")
   session.send_keys("3")
   screen = render(edit session, edit app)
   expect screen.contains("In the log, but on no belt: S9") and not screen.contains("\x1b")
