@@ -1,7 +1,9 @@
 // The logger's clock is put back, and not every scale logs again.
+import random
 import ./logger { Entry }
 import ./shift_cases { at, screen }
-import ./simulation
+import ./simulation { start_second }
+import ./view { App }
 
 test "the screen follows the clock, and calls the scale that didn't log again silent" {
   site = simulation.example_yard()
@@ -21,4 +23,66 @@ test "the screen follows the clock, and calls the scale that didn't log again si
     "S4 on oversize is silent",
     "The log's clock went back from 2027-01-05 07:59:50, so figures may be mixed",
   ]
+}
+
+const names = ["S1", "S2", "S3", "S4", "S5", "S6"]
+
+fn silent_scales(app: App) -> List<Text> {
+  latest = app.timeline.shown?.latest else panic("the log has readings")
+  latest.scales.filter(scale => scale.condition() is :silent).map(scale => scale.name)
+}
+
+// From one to so many of the scales, in order.
+fn drawn_names(edit rng: random.Rng, most: Int) -> List<Text> {
+  var drawn = names.map(name => "{name}")
+  rng.shuffle(edit drawn)
+  drawn[..rng.between(1, most)].sorted()
+}
+
+test "however far back it's put, the screen has the logger's time and knows who's logging" {
+  var rng = random.new(each(0..40))
+  site = simulation.example_yard()
+  ahead = rng.between(20, [200, 2000, 40 * 3600][rng.below(3)])
+  put_back = 10 * rng.between(60, 120)
+  wrong_from = [0, 10 * rng.below(60)][rng.below(2)]
+
+  // Up to half of the scales are lost, at once or after one more reading.
+  (lost, lost_from) = (drawn_names(edit rng, 3), put_back + 10 * rng.below(2))
+  entries = logger.steady(put_back + 900)
+    .filter(entry => entry.second < lost_from or not lost.has(entry.scale))
+  lines = entries.map(entry => {
+    is_wrong = wrong_from <= entry.second < put_back
+    Entry { ..entry, second: entry.second + if is_wrong { ahead } else { 0 } }.line()
+  })
+
+  var app = logger.open(site, ""), written = 0
+  for second in [-10, 10, 20, 120, 10 * rng.between(13, 89), 900].map(since => put_back + since) {
+    end = entries.partition_point(entry => entry.second <= second)
+    logger.append(edit app, lines[written..end].join(""))
+    written = end
+    var afresh = logger.open(site, lines[..end].join(""))
+    expect screen(edit app) == screen(edit afresh)
+    expect second < put_back or app.timeline.shown?.second == start_second + second
+    expect second < put_back + 120 or silent_scales(app) == lost
+  }
+}
+
+test "nor does the screen stick at a stray time that was a scale's last" {
+  all = logger.steady(1800)
+  stray = Entry { second: each(2000, 24 * 3600), scale: "S4", tons: 60.0 }
+  cut = all.partition_point(entry => entry.second < 900)
+  entries = all[..cut] + [stray] + all[cut..].filter(entry => entry.scale != "S4")
+  app = logger.open(simulation.example_yard(), logger.text(entries))
+  expect app.timeline.shown?.second == start_second + 1800 and silent_scales(app) == ["S4"]
+}
+
+test "lines that a few scales send late, or again, aren't a clock going back" {
+  var rng = random.new(each(0..20))
+  late = drawn_names(edit rng, 2)
+  (first, is_repeat) = (rng.below(1000), rng.chance(0.5))
+  all = logger.steady(1800)
+  held_up = all.filter(entry => late.has(entry.scale) and first <= entry.second < first + 300)
+  in_time = all.filter(entry => is_repeat or not held_up.has(entry))
+  app = logger.open(simulation.example_yard(), logger.text(in_time + held_up))
+  expect app.timeline.shown?.second == start_second + 1800 and logger.alerts(app) == []
 }
