@@ -86,3 +86,14 @@ test "lines that a few scales send late, or again, aren't a clock going back" {
   app = logger.open(simulation.example_yard(), logger.text(in_time + held_up))
   expect app.timeline.shown?.second == start_second + 1800 and logger.alerts(app) == []
 }
+
+test "a scale isn't silent because all the others have sent late lines since its last" {
+  all = logger.steady(1810).filter(entry => entry.scale != "S4" or entry.second <= 1800)
+  (held_up, last) = (
+    all.filter(entry => entry.scale != "S4" and 600 <= entry.second < 900),
+    all.filter(entry => entry.second == 1810),
+  )
+  in_time = all.filter(entry => not held_up.has(entry) and not last.has(entry))
+  app = logger.open(simulation.example_yard(), logger.text(in_time + held_up + last))
+  expect app.timeline.shown?.second == start_second + 1810 and logger.alerts(app) == []
+}

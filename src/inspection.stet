@@ -129,7 +129,7 @@ fn Trace.new(log: ScaleLog, standing: Stops, scale: Scale, last: Int, timeout: S
     covered: rates[period_seconds..].count(rate => rate is not none),
     rates,
     overrun: runs.sum(run => max(run.end - max(run.start, unread_from), 0)),
-    is_silent: log.between(scale.name, last - timeout, last + 1).is_empty(),
+    is_silent: log.is_silent(scale.name, last, timeout),
     phantom_load: phantom_load(log, standing, scale, first, last),
     level: F64(readings.sum()) / F64(max(readings.size, 1)),
     usual_step: median(steps) else 0.0,

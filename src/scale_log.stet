@@ -1,5 +1,6 @@
 // The belt scales' log, whose lines look like `2027-01-08 06:00:10,S1,203.4`.
 import time
+import ./logger_clock { LoggerClock, Position }
 import ./yard { Yard }
 
 // A flow, in kilograms per hour. An empty belt can read a little below zero, and the largest belts
@@ -23,14 +24,6 @@ pub data Skipped { count: Int, line_number: Int, damage: Damage }
 
 data Entry { scale: Str, reading: Reading, utc_offset: Duration }
 
-// The second of a scale's last line, and of its last that was later than the one before.
-data Progress { written: Int, reached: Int }
-
-fn Progress.add(edit self, second: Int) {
-  if second > @written { @reached = second }
-  @written = second
-}
-
 // A time with no zone is taken as UTC, so an honest one can be some hours ahead of the clock.
 const clock_slack = 48h
 
@@ -43,18 +36,25 @@ pub type ScaleLog {
   pub readonly strangers: Set<Text> = Set(),
   // How many lines were damaged, and the last of them.
   pub readonly skipped: Skipped? = none,
-  progress: Map<Text, Progress> = Map(),
+  clock: LoggerClock,
+  position: Position = Position {},
   line_count: Int = 0,
   utc_offset: Duration = 0s,
   changed_from: Int = Int.min_value(),
 }
 
 pub fn ScaleLog.new(site: Yard) -> ScaleLog {
-  ScaleLog { scales: Set.of(site.belts.filter_map(belt => belt.scale?.name)) }
+  ScaleLog {
+    scales: Set.of(site.belts.filter_map(belt => belt.scale?.name)),
+    clock: LoggerClock.new(site.timeout_seconds),
+  }
 }
 
 // Forgets every line.
-pub fn ScaleLog.clear(edit self) { self = ScaleLog { scales: @scales } }
+pub fn ScaleLog.clear(edit self) {
+  @clock.clear()
+  self = ScaleLog { scales: @scales, clock: @clock }
+}
 
 // Adds each line that has its line end, and returns how many bytes those take. The rest may be half
 // written, and "20" could be the start of "203.4".
@@ -85,7 +85,18 @@ pub fn ScaleLog.add_lines(edit self, bytes: [u8], now: Moment) -> Size {
   for line in bytes[..end].split('\n') { @add_line(line, now) }
 
   @put_in_order()
+  @follow_clock()
   end + 1
+}
+
+fn ScaleLog.follow_clock(edit self) {
+  before = replace(edit @position, @clock.position())
+
+  // That can change which scales count as silent, at times whose readings are as they were.
+  if @position.unheard_since != before.unheard_since { @changed_from = Int.min_value() }
+  if not @position.unheard_since.is_empty() and before.latest is some(latest) {
+    @changed_from = min(@changed_from, latest + 1)
+  }
 }
 
 spec fn ScaleLog.holds(self, name: Str, reading: Reading) -> Bool {
@@ -154,7 +165,7 @@ fn ScaleLog.add_line(edit self, line: [u8], now: Moment) {
 
   @readings.get_or_insert(entry.scale, []).push(entry.reading)
   second = entry.reading.second
-  @progress.get_or_insert(entry.scale, Progress { written: second, reached: second }).add(second)
+  @clock.add(entry.scale, second, @line_count)
   @utc_offset = entry.utc_offset
   @changed_from = min(@changed_from, second)
 }
@@ -288,7 +299,16 @@ pub fn ScaleLog.start(self) -> Int? { @first_from(Int.min_value()) }
 pub fn ScaleLog.end(self) -> Int? { @last_by(Int.max_value()) }
 
 // The time that the logger has got to. That's the end, unless its clock has gone back.
-pub fn ScaleLog.latest(self) -> Int? { @progress.map((_, scale) => scale.reached).max() }
+pub fn ScaleLog.latest(self) -> Int? { @position.latest }
+
+// Whether a scale had logged nothing for over `timeout` by the second `last`. What it logged before
+// the clock went back doesn't speak for the time that the logger has been through again.
+pub fn ScaleLog.is_silent(self, scale: Str, last: Int, timeout: Size) -> Bool {
+  @between(scale, last - timeout, last + 1).is_empty()
+    or (@position.unheard_since.get(scale) is some(since)
+      and @latest() is some(latest)
+      and since + timeout < last <= latest)
+}
 
 // What the yard's clock showed, in the zone of the last reading that was written.
 pub fn ScaleLog.local_time(self, second: Int) -> Moment {
