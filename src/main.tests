@@ -4,6 +4,8 @@ import system { FakeDisk, FakeEnv, FakeLog, FakeStdin, FakeStdout }
 import tasks
 import unix { FakeTerminal }
 import extra/tui
+import ./logger { Entry }
+import ./shift_cases { at }
 
 fn yard_disk() -> FakeDisk {
   var disk = FakeDisk.new()
@@ -82,6 +84,33 @@ test "whatever the logger writes, either the screen moves on or it says that it 
   )
   screen = screen_after_lines(3, minute => line.replace("N", "{minute + 2}"))
   expect screen.contains("00:04:00 latest") != screen.contains("Nothing new in the log for 3 min")
+}
+
+test "a corrected log of the same length is taken in within ten seconds" {
+  (is_moved, is_added_to) = (each(true, false), each(false, true))
+  all = logger.steady(at(9))
+  wrong = all.map(entry => {
+    is_wrong = entry.scale == "S1" and at(7) <= entry.second < at(8)
+    Entry { ..entry, tons: if is_wrong { 999.9 } else { entry.tons } }
+  })
+
+  io.save("yard", simulation.example_text)
+  io.save("log", logger.text(wrong))
+  run_as_written()
+  Stdin.after(1s, "4")
+  Stdin.after(15s, "q")
+  _ = tasks.all(
+    () => { expect main() == 0 },
+    () => {
+      expect screen_after(2500ms).contains("565 t + 51 min unknown")
+      mended = logger.text(all)
+      if is_moved { io.save("log", mended) } else { io.open_to_write("log").write_at(0, mended) }
+      if is_added_to { io.append_lines("log", "2027-01-04 09:00:10,S1,199.000\n") }
+      screen = screen_after(10s)
+      expect screen.contains("rubble      60{if is_added_to { 1 } else { 0 }} t  ")
+      expect screen.contains("spoil        60 t") and not screen.contains("set aside")
+    },
+  )
 }
 
 test "the demo replays by itself" {
