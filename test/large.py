@@ -77,3 +77,12 @@ with running() as press:
     press(b"4", rb"240 t.*999759 t behind", seconds=2)
     # Each arrow may take as long as a tick of the replay. Ctrl-L draws the whole title again.
     press(b"\x1b[D" * 30 + b"\x0c", rb"23:29:50", seconds=4.5)
+
+    # A line of the first day is written over, and then the log grows.
+    with open("scales.csv", "r+b") as log:
+        log.seek(1_000_000)
+        log.readline()
+        log.write(b"X")
+        log.seek(0, os.SEEK_END)
+        log.write(b"2020-01-08 00:00:00,S0,30.00\n")
+    press(b"", rb"Skipped", seconds=10)
