@@ -1,6 +1,7 @@
 // Decides how far each scale can be trusted, ten minutes of running at a time.
 import sorted
 import ./cross_check { Average, Judgment, Verdict }
+import ./freezing
 import ./ledger
 import ./network { Weighing }
 import ./scale_log { ScaleLog, trickle }
@@ -81,7 +82,11 @@ pub fn inspect(site: Yard, log: ScaleLog, periods: [Period]) -> Inspection {
   var findings: List<Finding?> = List.filled(traces.size, none), ties = List<List<Size>>()
   for period in periods {
     belts = period.line.belts
-    own = inspect_line(period.line, traces)
+    own = inspect_line(
+      period.line,
+      traces,
+      freezing.stuck_rates(period.line.site, log, period.last),
+    )
     for at, finding in own.findings { findings[belts[at]] = finding }
     for tie in own.ties { ties.push(tie.map(at => belts[at])) }
   }
@@ -89,9 +94,17 @@ pub fn inspect(site: Yard, log: ScaleLog, periods: [Period]) -> Inspection {
   Inspection { findings, ties }
 }
 
-// Takes the whole yard's traces, and answers for the line's own belts.
-fn inspect_line(line: Line, traces: [Trace?]) -> Inspection {
-  faults = line.belts.map(belt => own_fault(line, traces, belt))
+// Takes the whole yard's traces, and answers for the line's own belts. If it's frozen, `frozen` has
+// the readings that they're stuck at.
+fn inspect_line(line: Line, traces: [Trace?], frozen: List<Int?>?) -> Inspection {
+  faults = List.filled_by(line.belts.size, at => {
+    if frozen?.get(at) is some(some(rate)) {
+      some(Condition.stuck(rate))
+    } else {
+      own_fault(line, traces, line.belts[at])
+    }
+  })
+
   working = List.filled_by(faults.size, at => {
     is_broken = faults[at] is some(fault) and fault.is_set_aside()
 

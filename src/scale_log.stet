@@ -281,6 +281,33 @@ pub fn ScaleLog.reading_by(self, scale: Str, second: Int) -> Reading? {
   all.get(all.partition_point(each => each.second <= second) - 1)
 }
 
+// A scale has read nothing but `rate` since this second, and has logged it for so many.
+pub data Repeat { rate: Rate, since: Int, seconds: Int = 0 }
+
+// How long a scale had been repeating its reading by `last`. A silence doesn't end that, or count
+// toward it. This looks back no further once it has found `enough` seconds.
+pub fn ScaleLog.repeat(
+  self,
+  scale: Str,
+  last: Int,
+  timeout: Size,
+  enough: Int = Int.max_value(),
+) -> Repeat? {
+  all = try @readings.get(scale)
+  logged = all[..all.partition_point(each => each.second <= last)]
+  newest = try logged.last()
+  var found = Repeat { rate: newest.rate, since: newest.second }
+  for reading in reverse logged {
+    gap = found.since - reading.second
+    if gap == 0 { continue }
+    if reading.rate != found.rate or found.seconds >= enough { break }
+    if gap <= timeout { found.seconds += gap }
+    found.since = reading.second
+  }
+
+  found
+}
+
 // The time of the last reading that's no later than `second`.
 pub fn ScaleLog.last_by(self, second: Int) -> Int? {
   @readings

@@ -13,6 +13,13 @@ const enough_changes = 20
 // scale's last digit.
 const rounding_margin = 2.0
 
+// Noise is looked for in so many readings, or in fewer if every one of those is a change.
+pub const noise_readings = 30
+const fewest_noise_readings = 10
+
+// Steps that have shrunk by this factor are dying away.
+const dying_factor = 3
+
 // Readings are in kg/h, and no list of them is empty. `own` shows a load, and `is_whole_period` is
 // whether it goes back the full ten minutes.
 pub fn is_stuck(own: [Int], others: [List<Int>], is_whole_period: Bool) -> Bool {
@@ -58,6 +65,36 @@ fn waver(readings: [Int]) -> F64 {
 
   swings.sorted_by(swing => -swing).get(enough_swings - 1) else 0.0
 }
+
+// Whether readings kept going up and down right to their end. A pause that echoes around a loop
+// does so too, but it leaves more of them alone, and it dies away.
+pub fn ends_noisy(logged: [Int]) -> Bool {
+  // The logger may write each of a scale's readings several times.
+  repeats = logged.chunks_by(rate => rate).map(run => run.size)
+  pace = repeats[..repeats.size - 1].last_items(noise_readings).min() else return false
+  readings =
+    logged.reversed().chunks(pace).map(run => run[0]).first_items(noise_readings + 1).reversed()
+
+  steps = step_sizes(readings)
+  latest = steps.last_items(steps.size.ceil_div(3))
+  if steps.is_empty() or dying_factor * median(latest) <= median(steps) { return false }
+
+  fewest = readings.last_items(fewest_noise_readings + 1)
+  (turns_enough(readings)
+      and 4 * steps.size >= 3 * readings[1..].count(rate => F64(rate) > trickle))
+    or (turns_enough(fewest) and step_sizes(fewest).size == fewest_noise_readings)
+}
+
+fn turns_enough(readings: [Int]) -> Bool { turning_points(readings).size > enough_swings }
+
+// How far each reading is from the one before, if it differs.
+fn step_sizes(readings: [Int]) -> List<Int> {
+  List
+    .filled_by(readings.size - 1, at => (readings[at + 1] - readings[at]).abs())
+    .filter(step => step > 0)
+}
+
+fn median(values: [Int]) -> Int { values.sorted()[values.size / 2] }
 
 // The first reading, the last, and each at which they turn from rising to falling, or back.
 fn turning_points(readings: [Int]) -> List<Int> {

@@ -2,6 +2,7 @@
 //
 // They're judged at every tenth minute of the clock, just as the screen judged them then, and that
 // holds for the time since they were last judged. So it doesn't depend on when the shifts change.
+import ./freezing
 import ./inspection { Finding, period_seconds }
 import ./report
 import ./scale_log { ScaleLog }
@@ -43,7 +44,7 @@ pub fn Round.new(site: Yard, standing: [Stops], span: Span) -> Round {
 // The marks are in order, and cover the round. No later reading is looked at.
 pub fn Round.marks(self, site: Yard, lines: [Line], log: ScaleLog) -> List<Mark> {
   var marks = List<Mark>(), start = @span.start
-  for last in @judged_at(site, log) {
+  for last in @judged_at(site, lines, log) {
     standing = @standing.map(each => each.within(Int.min_value(), last))
     findings = report.findings_at(site, lines, log, standing, last)
     marks.push(Mark { span: Span { start, end: last + 1 }, findings })
@@ -54,8 +55,9 @@ pub fn Round.marks(self, site: Yard, lines: [Line], log: ScaleLog) -> List<Mark>
 }
 
 // A silence says nothing of the readings before it, so the scales are also judged as one begins.
-// Scales that fall silent within a timeout of each other are judged together.
-fn Round.judged_at(self, site: Yard, log: ScaleLog) -> List<Int> {
+// Scales that fall silent within a timeout of each other are judged together. Nor does a freeze
+// show once it has ended, so they're judged in its last second too.
+fn Round.judged_at(self, site: Yard, lines: [Line], log: ScaleLog) -> List<Int> {
   timeout = site.timeout_seconds
   var last_readings = List<Int>()
   for belt in site.belts {
@@ -72,7 +74,11 @@ fn Round.judged_at(self, site: Yard, log: ScaleLog) -> List<Int> {
     if second + timeout < seconds[seconds.size - 1] { seconds.push(second) }
   }
 
-  seconds.reversed()
+  for line in lines {
+    if freezing.thaw(line.site, log, @span) is some(second) { seconds.push_unique(second) }
+  }
+
+  seconds.sorted()
 }
 
 // This is none if the belt had no scale in use.
