@@ -1,8 +1,11 @@
 // The example yard, with belts that take a long time.
+import random
 import ./logger { Entry }
+import ./report { Report }
+import ./scale_log { ScaleLog }
 import ./shift_cases { at, columns }
 import ./simulation { start_second }
-import ./yard { Yard }
+import ./yard { Belt, Scale, Yard }
 import ./yard_file
 
 fn with_through(travel: Str) -> Yard {
@@ -42,5 +45,80 @@ test "pauses that travel along it get no scale named" {
   for second in at(6, 1)..=at(9) by 60 {
     app.timeline.replay_from(start_second + second)
     expect (second, logger.alerts(app)) == (second, [])
+  }
+}
+
+// One or two of the belts on the way to the fine sieve take up to an hour and a half, and may have
+// gained or lost a scale. It also returns how long the first load takes to get all the way.
+fn drawn_yard(edit rng: random.Rng) -> (Yard, Int) {
+  site = simulation.example_yard()
+  var belts = copy site.belts
+  for _ in 0..rng.between(1, 2) {
+    edit belt = belts[[2, 3, 5, 5][rng.below(4)]]
+    travel_seconds =
+      rng.between(200, if belt.name == "crushed" { 900 } else { [700, 2000, 5400][rng.below(3)] })
+    scale = match belt.name {
+      "through" => if rng.chance(0.3) { some(Scale { name: "S7", tolerance: 0.02 }) } else { none }
+      "crushed" => if rng.chance(0.5) { belt.scale } else { none }
+      else => belt.scale
+    }
+
+    belt = Belt { ..belt, travel_seconds, scale }
+  }
+
+  (Yard.new(site.places, belts, site.timeout_seconds), belts.sum(belt => belt.travel_seconds))
+}
+
+// Readings have 1% noise.
+fn drawn_entries(edit rng: random.Rng, site: Yard, truth: [List<Int>]) -> List<Entry> {
+  logger.entries(site, truth, [10, 30][rng.below(2)], 0.0)
+    .map(entry => Entry { ..entry, tons: entry.tons * (1.0 + 0.01 * rng.normal()) })
+}
+
+fn named_scales(site: Yard, log: ScaleLog, second: Int) -> List<Text> {
+  scales = Report.new(site, log, start_second + second).scales
+  scales.filter(scale => scale.condition().needs_attention()).map(scale => scale.name)
+}
+
+test "however long the belts before it take, a bad scale on a product is named" {
+  var rng = random.new(each(0..60))
+  (site, way) = drawn_yard(edit rng)
+  swell = [0.0, 0.05, 0.3][rng.below(3)]
+  truth = simulation.run(site, way + 4000, (belt, second) => {
+    simulation.example_setting(belt, 200.0 * (1.0 + swell * (F64(second) / 150.0).sin()), 0.25)
+  })
+
+  (bad, gain) = [("S5", 0.0), ("S6", 0.0), ("S5", 1.2), ("S6", 1.5)][rng.below(4)]
+  start = way + rng.below(1000)
+  log = simulation.read_log(
+    site,
+    logger.text(misread(drawn_entries(edit rng, site, truth), bad, start, gain)),
+  )
+  for second in [start + 660, rng.between(start + 660, way + 3999), way + 3999] {
+    expect (second, named_scales(site, log, second)) == (second, ["S5", "S6"])
+  }
+}
+
+test "however long they take, no good scale is named when the feed changes or the yard stands" {
+  var rng = random.new(each(0..60))
+  (site, way) = drawn_yard(edit rng)
+  var feed = List<F64>()
+  while feed.size < way + 4000 {
+    tons = if rng.chance(0.35) { 0.0 } else { 40.0 + 260.0 * rng.float() }
+    feed.grow_by(rng.between(60, [600, 3000][rng.below(2)]), tons)
+  }
+
+  // The stop comes while the first belts are loaded, so that it can be seen.
+  stop = rng.between(200, way + 3000)
+  for second in stop - 200..stop + 100 { feed[second] = max(feed[second], 100.0) }
+  moving = simulation.run(site, feed.size, (belt, second) => {
+    simulation.example_setting(belt, feed[second], 0.25)
+  })
+
+  truth = simulation.with_stop(moving, stop, rng.between(100, 900) * rng.below(2))
+  log = simulation.read_log(site, logger.text(drawn_entries(edit rng, site, truth)))
+  for _ in 0..6 {
+    second = rng.between(300, way + 3999)
+    expect (second, named_scales(site, log, second)) == (second, [])
   }
 }
