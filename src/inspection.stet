@@ -11,7 +11,6 @@ import ./windows { Leads, Window }
 import ./yard { Line, Scale, Yard }
 
 pub const period_seconds = 600
-const trace_seconds = 2 * period_seconds
 
 // The standard deviation of what a scale reads for an empty belt, in kg/h.
 pub const zero_error = 300.0
@@ -49,7 +48,7 @@ pub data Finding { condition: Condition, variance: F64 }
 // What one scale did in a period. Amounts are in kg/h.
 data Trace {
   readings: List<Int>,
-  // The rate in each running second. It begins a period early, for what was already on the belt.
+  // The rate in each running second. It begins early, for what was already on its way.
   rates: List<Int?>,
   // How many of the period's seconds have a rate.
   covered: Size,
@@ -59,6 +58,8 @@ data Trace {
   is_silent: Bool,
   phantom_load: Int?,
   level: F64,
+  // The distance from its lowest load to its highest, among those that may still be on their way.
+  swing: F64,
   usual_step: F64,
   tolerance: F64,
 }
@@ -69,13 +70,19 @@ pub data Period { line: read Line, standing: read Stops, last: Int }
 // A finding for each belt that has a scale, and the belts of each group of suspects that's in use.
 pub data Inspection { findings: List<Finding?>, ties: List<List<Size>> }
 
+// How many running seconds before a period bear on it.
+pub fn lookback_seconds(site: Yard) -> Size { max(windows.longest_way(site), period_seconds) }
+
 // Inspects a period of each of the yard's lines.
 pub fn inspect(site: Yard, log: ScaleLog, periods: [Period]) -> Inspection {
   var traces: List<Trace?> = List.filled(site.belts.size, none)
   for period in periods {
+    // Nothing is to be had from before the log.
+    logged = period.last - (log.start() else period.last)
+    lookback = min(lookback_seconds(period.line.site), max(logged, period_seconds))
     for at in period.line.belts {
       scale = site.belts[at].scale else continue
-      traces[at] = Trace.new(log, period.standing, scale, period.last, site.timeout_seconds)
+      traces[at] = Trace.new(log, period, lookback, scale)
     }
   }
 
@@ -110,7 +117,7 @@ fn inspect_line(line: Line, traces: [Trace?], frozen: List<Int?>?) -> Inspection
 
     // One that came back during a stop has nothing to compare until the belts move.
     own = traces[line.belts[at]]
-    if is_broken or own?.resumed() == trace_seconds { none } else { own }
+    if is_broken or own?.rates.last() is some(none) { none } else { own }
   })
 
   Judgment { verdicts, ties } = compare(line.site, working)
@@ -126,7 +133,9 @@ fn inspect_line(line: Line, traces: [Trace?], frozen: List<Int?>?) -> Inspection
   Inspection { findings, ties }
 }
 
-fn Trace.new(log: ScaleLog, standing: Stops, scale: Scale, last: Int, timeout: Size) -> Trace {
+fn Trace.new(log: ScaleLog, period: Period, lookback: Size, scale: Scale) -> Trace {
+  (standing, last, timeout) = (period.standing, period.last, period.line.site.timeout_seconds)
+
   // The last reading before the period bears on its first seconds.
   runs = standing.runs(last, period_seconds)
   first = runs[0].start
@@ -137,9 +146,18 @@ fn Trace.new(log: ScaleLog, standing: Stops, scale: Scale, last: Int, timeout: S
 
   var steps = List<F64>()
   for at in 1..readings.size { steps.push(F64((readings[at] - readings[at - 1]).abs())) }
-  rates = standing.rates(log, scale.name, last, trace_seconds, timeout)
+  rates = standing.rates(log, scale.name, last, lookback + period_seconds, timeout)
+
+  // Within a period, a change has reached the scales further on. On a longer way, it may not have.
+  on_the_way = if lookback > period_seconds {
+    standing.readings(log, scale.name, last, rates.size).map(each => Int(each.rate))
+  } else {
+    readings
+  }
+
   Trace {
-    covered: rates[period_seconds..].count(rate => rate is not none),
+    swing: range(smoothed(on_the_way)),
+    covered: rates[lookback..].count(rate => rate is not none),
     rates,
     overrun: runs.sum(run => max(run.end - max(run.start, unread_from), 0)),
     is_silent: log.is_silent(scale.name, last, timeout),
@@ -219,7 +237,7 @@ fn has_enough_readings(seen: Trace?) -> Bool {
 // fades takes large steps too, between slow readings, but they lead one way.
 fn Trace.zigzags(self) -> Bool {
   var turns = 0
-  for at, smooth in @smoothed() {
+  for at, smooth in smoothed(@readings) {
     if F64((@readings[at] - smooth).abs()) > jumpy_fraction / 2.0 * @level { turns += 1 }
   }
 
@@ -230,22 +248,20 @@ fn Trace.is_running(self) -> Bool { @readings.size >= enough_readings and @level
 fn Trace.jumpiness(self) -> F64 { @usual_step / @level }
 
 // The readings without their lone spikes.
-fn Trace.smoothed(self) -> List<Int> {
-  var smooth = copy @readings
-  for at in 1..@readings.size - 1 { smooth[at] = @readings[at - 1..at + 2].sorted()[1] }
+fn smoothed(readings: [Int]) -> List<Int> {
+  var smooth = copy readings
+  for at in 1..readings.size - 1 { smooth[at] = readings[at - 1..at + 2].sorted()[1] }
   smooth
 }
-
-// The distance from the lowest of those to the highest.
-fn Trace.swing(self) -> F64 { range(@smoothed()) }
 
 fn range(rates: [Int]) -> F64 {
   (some(lowest), some(highest)) = (rates.min(), rates.max()) else return 0.0
   F64(highest - lowest)
 }
 
-// For each belt, its scale if that's still trusted, and what's been found so far.
-type Comparison { working: List<Trace?>, found: Judgment }
+// For each belt, its scale if that's still trusted, and what's been found so far. Every trace has
+// `seconds` rates.
+type Comparison { working: List<Trace?>, seconds: Size, found: Judgment }
 
 // Compares the seconds from `start` up to, but not including, `end`. `change` is given a belt and
 // its window, and returns how much its flow may have changed.
@@ -259,7 +275,10 @@ fn Comparison.judge(
 ) {
   judged = cross_check.judge(site, @averages(site, leads, start, end, change), belt => {
     var following = copy leads
-    later = start + try following.follow(site, @is_weighed(), site.belts[belt])
+    earlier_by = try following.follow(site, @is_weighed(), site.belts[belt])
+
+    // This keeps to the same readings, unless that would leave too few of them.
+    later = if earlier_by > windows.long_way { start } else { start + earlier_by }
     if later < end { @averages(site, following, later, end, change) } else { none }
   })
 
@@ -275,18 +294,21 @@ fn Comparison.judge(
 fn compare(site: Yard, take working: List<Trace?>) -> Judgment {
   found = Judgment { verdicts: List.filled(working.size, Verdict.unchecked) }
   logged_since = working.filter_map(each => each?.resumed()).min() else return found
-  swing = largest(site, working.map(each => each?.swing()))
+  swing = largest(site, working.map(each => each?.swing))
   level = largest(site, working.map(each => each?.level))
   is_unsteady = swing > unsteady_fraction * level
-  var comparison = Comparison { working, found }
-  if is_unsteady { comparison.follow_material(site, max(swing, level)) }
+  seconds = working.filter_map(each => each?.rates.size)[0]
+  var comparison = Comparison { working, seconds, found }
+  if is_unsteady or comparison.leads(site).is_long() {
+    comparison.follow_material(site, max(swing, level))
+  }
 
   // Only the same seconds everywhere can take in every scale's latest reading.
   leads = Leads.zero(site)
-  for start in comparison_starts(site, comparison.working, leads) {
+  for start in comparison.starts(site, leads) {
     // With no scale to say so, a belt's flow may have changed as much as any in the yard did. And
     // while nothing was being logged, it may have been empty.
-    comparison.judge(site, leads, start, trace_seconds, (_, window) => {
+    comparison.judge(site, leads, start, seconds, (_, window) => {
       if window.delivery < logged_since { max(swing, level) } else { swing }
     })
   }
@@ -295,14 +317,14 @@ fn compare(site: Yard, take working: List<Trace?>) -> Judgment {
   comparison.found
 }
 
-// While the feed changes, what may have built up on an unweighed belt can hide a fault, or spread
-// the blame for it. Following the material along such belts leaves no such doubt.
+// If an unweighed belt is long or the feed changes, what may have built up on it can hide a fault,
+// or spread the blame for it. Following the material along such belts leaves no such doubt.
 fn Comparison.follow_material(edit self, site: Yard, yard_change: F64) {
   leads = @leads(site)
   if leads == Leads.zero(site) { return }
-  for start in comparison_starts(site, @working, leads) {
+  for start in @starts(site, leads) {
     changes = @changes(site, yard_change)
-    @judge(site, leads, start, trace_seconds, (at, _) => changes[at])
+    @judge(site, leads, start, @seconds, (at, _) => changes[at])
   }
 }
 
@@ -311,7 +333,7 @@ fn Comparison.look_between_jumps(edit self, site: Yard, yard_change: F64) {
   leads = @leads(site)
   changes = @changes(site, yard_change)
   ends = List.filled_by((period_seconds - stretch_seconds) / stretch_step + 1, steps => {
-    trace_seconds - steps * stretch_step
+    @seconds - steps * stretch_step
   })
 
   clearest = ends.max_by(end => {
@@ -360,17 +382,19 @@ fn Comparison.averages(
 
 // The positions from which a belt's delivery is known without a break, as well as its loading. It's
 // worth giving up half of the seconds to compare more scales at once.
-fn comparison_starts(site: Yard, working: [Trace?], leads: Leads) -> List<Int> {
+fn Comparison.starts(self, site: Yard, leads: Leads) -> List<Int> {
   var waiting = List<Int>(), starts = List<Int>()
   for at, belt in site.belts {
-    resumed = working[at]?.resumed() else continue
+    resumed = @working[at]?.resumed() else continue
     delivering = resumed - leads.window(belt, 0, 0).earlier_start()
-    waiting.push(max(if delivering < trace_seconds { delivering } else { resumed }, period_seconds))
+    waiting.push(
+      max(if delivering < @seconds { delivering } else { resumed }, @seconds - period_seconds)
+    )
   }
 
   var limit = 0
   for start in waiting.sorted() {
-    if start <= limit { _ = starts.pop() } else { limit = (start + trace_seconds) / 2 }
+    if start <= limit { _ = starts.pop() } else { limit = (start + @seconds) / 2 }
     starts.push(start)
   }
 
@@ -436,14 +460,14 @@ fn average(working: Trace?, window: Window, yard_change: F64) -> Average {
 fn Trace.timing_variance(self, start: Int, end: Int, yard_change: F64) -> F64 {
   gap = @covered.ceil_div(max(@readings.size - 1, 1))
   var squares = 0.0
-  for second in max(start, gap)..min(end + gap, trace_seconds) {
+  for second in max(start, gap)..min(end + gap, @rates.size) {
     (some(before), some(after)) = (@rates[second - gap], @rates[second]) else continue
     squares += min(F64((after - before).abs()), yard_change).powi(2)
   }
 
   // A jump at a random moment of a gap has a variance of (jump × gap)² / 12, and adds two thirds of
   // jump² × gap to the squares. One since the latest reading counts as three standard deviations.
-  missed = min(range(@readings), yard_change) * F64(max(end - (trace_seconds - @overrun), 0))
+  missed = min(range(@readings), yard_change) * F64(max(end - (@rates.size - @overrun), 0))
   squares * F64(gap) / 8.0 + (missed / 3.0).powi(2)
 }
 

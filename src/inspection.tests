@@ -16,7 +16,7 @@ fn troubles(site: Yard, log: ScaleLog, second: Int) -> List<(Text, Condition)> {
   var found = List<(Text, Condition)>()
   last = simulation.start_second + second
   lines = site.lines()
-  standing = stops.find(site, log, last, trace_seconds, (_, _) => true)
+  standing = stops.find(site, log, last, 2 * period_seconds, (_, _) => true)
   for at, finding in inspect(site, log, [Period { line: lines[0], standing, last }]).findings {
     if finding?.condition is some(condition) and condition.needs_attention() {
       found.push((site.belts[at].name, condition))

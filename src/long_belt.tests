@@ -70,8 +70,13 @@ fn drawn_yard(edit rng: random.Rng) -> (Yard, Int) {
 }
 
 // Readings have 1% noise.
-fn drawn_entries(edit rng: random.Rng, site: Yard, truth: [List<Int>]) -> List<Entry> {
-  logger.entries(site, truth, [10, 30][rng.below(2)], 0.0)
+fn drawn_entries(
+  edit rng: random.Rng,
+  site: Yard,
+  truth: [List<Int>],
+  interval: Int,
+) -> List<Entry> {
+  logger.entries(site, truth, interval, 0.0)
     .map(entry => Entry { ..entry, tons: entry.tons * (1.0 + 0.01 * rng.normal()) })
 }
 
@@ -89,13 +94,16 @@ test "however long the belts before it take, a bad scale on a product is named" 
   })
 
   (bad, gain) = [("S5", 0.0), ("S6", 0.0), ("S5", 1.2), ("S6", 1.5)][rng.below(4)]
-  start = way + rng.below(1000)
+  (start, interval) = (way + rng.below(1000), [10, 30][rng.below(2)])
   log = simulation.read_log(
     site,
-    logger.text(misread(drawn_entries(edit rng, site, truth), bad, start, gain)),
+    logger.text(misread(drawn_entries(edit rng, site, truth, interval), bad, start, gain)),
   )
   for second in [start + 660, rng.between(start + 660, way + 3999), way + 3999] {
-    expect (second, named_scales(site, log, second)) == (second, ["S5", "S6"])
+    // Only a scale on `crushed` can clear those before it.
+    named = named_scales(site, log, second)
+      .filter(name => site.belts[3].scale is not none or name is not "S2" | "S4")
+    expect (second, named) == (second, ["S5", "S6"])
   }
 }
 
@@ -108,17 +116,36 @@ test "however long they take, no good scale is named when the feed changes or th
     feed.grow_by(rng.between(60, [600, 3000][rng.below(2)]), tons)
   }
 
-  // The stop comes while the first belts are loaded, so that it can be seen.
+  // The stop comes while the first belts are loaded, and further apart than the readings, so that
+  // it can be seen.
   stop = rng.between(200, way + 3000)
   for second in stop - 200..stop + 100 { feed[second] = max(feed[second], 100.0) }
   moving = simulation.run(site, feed.size, (belt, second) => {
     simulation.example_setting(belt, feed[second], 0.25)
   })
 
-  truth = simulation.with_stop(moving, stop, rng.between(100, 900) * rng.below(2))
-  log = simulation.read_log(site, logger.text(drawn_entries(edit rng, site, truth)))
+  (interval, length) = [(30, 0), (10, 0), (10, rng.between(100, 900))][rng.below(3)]
+  truth = simulation.with_stop(moving, stop, length)
+  log = simulation.read_log(site, logger.text(drawn_entries(edit rng, site, truth, interval)))
   for _ in 0..6 {
     second = rng.between(300, way + 3999)
     expect (second, named_scales(site, log, second)) == (second, [])
   }
+}
+
+test "a scale before it that's bad for a while is named, and those beyond it only as it changes" {
+  site = with_through(each("5m", "30m"))
+  (bad, gain) = each(("S2", 1.3), ("S3", 0.0), ("S4", 2.0))
+  good = logger.entries(site, shift_cases.steady(site, at(9)))
+  mended = good.partition_point(entry => entry.second < at(8))
+  entries = misread(good[..mended], bad, at(7), gain) + good[mended..]
+  log = simulation.read_log(site, logger.text(entries))
+  var beyond = 0
+  for second in at(7, 5)..=at(8, 45) by 300 {
+    named = named_scales(site, log, second)
+    if named.has("S5") { beyond += 1 }
+    expect named.has(bad) or (second > at(8) and named.is_empty())
+  }
+
+  expect beyond <= 1 and named_scales(site, log, at(8, 45)) == []
 }

@@ -54,7 +54,13 @@ data Trust { findings: List<List<Finding?>>, period_ends: List<List<Int>> }
 
 fn Trust.new(site: Yard, lines: [Line], log: ScaleLog, last: Int) -> Trust {
   standing = lines.map(line => {
-    stops.find(line.site, log, last, hour + period_seconds + site.timeout_seconds, (_, _) => true)
+    stops.find(
+      line.site,
+      log,
+      last,
+      hour + inspection.lookback_seconds(line.site) + site.timeout_seconds,
+      (_, _) => true,
+    )
   })
 
   Trust.judge(site, lines, log, standing, last, periods)

@@ -30,7 +30,9 @@ pub fn spans(first: Int, last: Int) -> List<Span> {
 }
 
 // How many running seconds before a round bear on it.
-pub fn lead_seconds(site: Yard) -> Size { 2 * (period_seconds + site.timeout_seconds) }
+pub fn lead_seconds(site: Yard) -> Size {
+  period_seconds + inspection.lookback_seconds(site) + 2 * site.timeout_seconds
+}
 
 pub fn Round.new(site: Yard, standing: [Stops], span: Span) -> Round {
   Round {

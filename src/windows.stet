@@ -4,26 +4,43 @@
 // a belt, that belt delivers just what it was loaded with, however the feed has changed.
 import ./yard { Belt, Yard }
 
+// A way that takes longer than this holds too much for its ends to be compared at the same time.
+pub const long_way = 150
+
 // For each place, how many seconds early its balance is taken.
 pub type Leads { seconds: List<Int> }
 
 pub fn Leads.zero(site: Yard) -> Leads { Leads { seconds: List.filled(site.places.size, 0) } }
 
 // These follow the unweighed belts from one junction on to another. Of several that leave a
-// junction, they follow the longest way.
+// junction, they follow the longest way. All that comes before a long way is taken early with it.
 pub fn Leads.along_unweighed(site: Yard, is_weighed: [Bool]) -> Leads {
   var seconds = List.filled(site.places.size, 0)
   for place in reverse site.flow_order {
     if site.places[place].kind is not :junction { continue }
     for at, belt in site.belts {
-      if belt.from != place or is_weighed[at] { continue }
-      if site.places[belt.to].kind is :junction and not site.is_return(belt) {
+      if belt.from != place or site.places[belt.to].kind is not :junction or site.is_return(belt) {
+        continue
+      }
+
+      if not is_weighed[at] {
         seconds[place] = max(seconds[place], seconds[belt.to] + belt.travel_seconds)
+      } else if seconds[belt.to] > long_way {
+        seconds[place] = max(seconds[place], seconds[belt.to])
       }
     }
   }
 
   Leads { seconds }
+}
+
+pub fn Leads.is_long(self) -> Bool { @seconds.any(lead => lead > long_way) }
+
+// The most seconds that a load may have to be followed back from a junction, whichever scales work.
+pub fn longest_way(site: Yard) -> Int {
+  leads = Leads.along_unweighed(site, List.filled(site.belts.size, false))
+  onward = site.belts.filter(belt => site.places[belt.to].kind is :junction)
+  onward.map(belt => belt.travel_seconds + leads.seconds[belt.to]).max() else 0
 }
 
 // Makes these follow one more belt, by taking one of its ends earlier, along with the junctions
