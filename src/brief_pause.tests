@@ -1,0 +1,60 @@
+// The feed pauses for less than the time between readings, so only some scales see it.
+import ./logger { Entry }
+import ./shift_cases { at, columns }
+import ./simulation { start_second }
+import ./view { App }
+
+// The example yard until 09:00, with no feed for so many seconds from `start`.
+fn paused(start: Int, length: Int, interval: Int) -> List<Entry> {
+  site = simulation.example_yard()
+  truth = simulation.run(site, at(9) + 1, (belt, second) => {
+    simulation.example_setting(
+      belt,
+      if start <= second < start + length { 0.0 } else { 200.0 },
+      0.25,
+    )
+  })
+
+  logger.entries(site, truth, interval)
+}
+
+fn open(entries: [Entry]) -> App { logger.open(simulation.example_yard(), logger.text(entries)) }
+
+fn alerts_at(edit app: App, second: Int) -> List<Text> {
+  app.timeline.replay_from(start_second + second)
+  logger.alerts(app)
+}
+
+fn check_unnoticed(entries: [Entry]) {
+  var app = open(entries)
+  expect columns(edit app).0.scales() == []
+  for second in at(8)..=at(8, 20) by 60 {
+    expect (second, alerts_at(edit app, second)) == (second, [])
+  }
+}
+
+test "a few seconds' pause names no scale, with readings 30 s apart" {
+  check_unnoticed(paused(at(8, 2) + 6 * each(0..5), each(5, 10, 20), 30))
+}
+
+test "nor does it with readings a minute apart" { check_unnoticed(paused(at(8, 2) + 12, 10, 60)) }
+
+test "a scale that reads high is still named before the pause, through it and after it" {
+  var app = open(paused(at(8, 2) + 12, 10, 30).map(entry => {
+    Entry { ..entry, tons: if entry.scale == "S5" { 1.15 * entry.tons } else { entry.tons } }
+  }))
+
+  for second in at(8)..=at(8, 20) by 60 {
+    expect (second, alerts_at(edit app, second))
+      == (second, ["S5 or S6 is off, so they're set aside"])
+  }
+}
+
+test "one wild reading still isn't sold" {
+  var app = open(logger.steady(at(15)).map(entry => {
+    is_wild = entry.scale == "S5" and entry.second == at(8, 9) + 40
+    Entry { ..entry, tons: if is_wild { 9999.0 } else { entry.tons } }
+  }))
+
+  columns(edit app).1.check("saleable", 1434)
+}
