@@ -58,3 +58,16 @@ test "one wild reading still isn't sold" {
 
   columns(edit app).1.check("saleable", 1434)
 }
+
+test "a scale's own dropout passes for a pause, but not if it keeps dropping out" {
+  (interval, period, is_named) = each((30, 7200, false), (30, 120, true), (10, 60, true))
+  var app = open(paused(0, 0, interval).map(entry => {
+    is_dropped = entry.scale == "S2" and entry.second % period == 0
+    Entry { ..entry, tons: if is_dropped { 0.0 } else { entry.tons } }
+  }))
+
+  for second in at(8)..=at(8, 12) by 60 {
+    found = alerts_at(edit app, second)
+    expect (second, found.any(text => text.contains("S2"))) == (second, is_named)
+  }
+}

@@ -305,3 +305,43 @@ test "whenever a scale goes wrong or is mended, no good scale is named in its pl
     }
   }
 }
+
+// An ordinary shift at 200 t/h, but for up to three pauses in the five minutes from `first`. Each
+// is shorter than the time between readings, though some scales may log more often.
+fn Shift.with_brief_pauses(edit rng: random.Rng, interval: Int, first: Int) -> Shift {
+  var shift = Shift.ordinary(edit rng, interval), feed = List.filled(shift_end + 1, 200.0)
+  for _ in 0..rng.between(1, 3) {
+    start = first + rng.below(300)
+    for second in start..start + rng.between(1, interval - 1) { feed[second] = 0.0 }
+  }
+
+  is_mixed = rng.chance(0.2)
+  for edit timing in shift.timing {
+    if is_mixed and rng.chance(0.5) { timing = (10, rng.below(10)) }
+  }
+
+  Shift { ..shift, feeds: shift.feeds.map(_ => feed) }
+}
+
+test "pauses that are shorter than the time between readings name no scale, in any yard" {
+  var rng = random.new(each(0..150))
+  shift = Shift.with_brief_pauses(edit rng, [15, 30, 30, 60][rng.below(4)], 1800)
+  truth = shift.run()
+  for last in [rng.between(1800, 2100), rng.between(2100, 2400), rng.between(2400, 2800)] {
+    expect (last, named_scales(shift.report(truth, last))) == (last, [])
+  }
+}
+
+test "such pauses don't hide a scale that's far out" {
+  var rng = random.new(each(0..60))
+  shift = Shift.with_brief_pauses(edit rng, [10, 30][rng.below(2)], 1800)
+  weighed =
+    List.filled_by(shift.feeds.size, at => at).filter(at => shift.site.belts[at].scale is not none)
+  (bad, percent) = (weighed[rng.below(weighed.size)], [-100, -60, 100][rng.below(3)])
+  if not named_scales(shift.report(shift.misread(bad, percent / 4), 1790)).has(bad) { return }
+
+  readings = shift.misread(bad, percent)
+  for last in [rng.between(1800, 2100), rng.between(2100, 2400), rng.between(2400, 2800)] {
+    expect named_scales(shift.report(readings, last)).has(bad)
+  }
+}
