@@ -60,7 +60,7 @@ test "one wild reading still isn't sold" {
 }
 
 test "a scale's own dropout passes for a pause, but not if it keeps dropping out" {
-  (interval, period, is_named) = each((30, 7200, false), (30, 120, true), (10, 60, true))
+  (interval, period, is_named) = each((30, 7200, false), (30, 150, true), (10, 60, true))
   var app = open(paused(0, 0, interval).map(entry => {
     is_dropped = entry.scale == "S2" and entry.second % period == 0
     Entry { ..entry, tons: if is_dropped { 0.0 } else { entry.tons } }

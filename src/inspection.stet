@@ -1,6 +1,7 @@
 // Decides how far each scale can be trusted, ten minutes of running at a time.
 import sorted
 import ./cross_check { Average, Judgment, Verdict }
+import ./dips { Dips, Sighting }
 import ./freezing
 import ./ledger
 import ./network { Weighing }
@@ -22,6 +23,7 @@ const enough_readings = 5
 // many times as large as the others'.
 const jumpy_fraction = 0.2
 const jumpy_factor = 4.0
+const few_dips = 4
 
 // The scales get a closer look if the yard's flows changed by over this fraction of their level.
 const unsteady_fraction = 0.2
@@ -226,7 +228,23 @@ fn running_fault(line: Line, traces: [Trace?], belt: Size) -> Condition? {
 
   usual = try median(jumpiness)
   is_jumpy = own.jumpiness() > max(jumpy_fraction, jumpy_factor * usual) and own.zigzags()
-  if is_jumpy { :jumpy } else { none }
+  if is_jumpy and not saw_pauses(line, traces, belt) { :jumpy } else { none }
+}
+
+// With slow readings, a few brief pauses are enough to make a zigzag. But then it's no more than a
+// few readings that dip, and another scale has some too.
+fn saw_pauses(line: Line, traces: [Trace?], belt: Size) -> Bool {
+  dipping = line.belts.filter(at => traces[at] is some(seen) and 1 <= seen.lone_dips() <= few_dips)
+  dipping.has(belt) and dipping.size > 1
+}
+
+fn Trace.lone_dips(self) -> Size {
+  var count = 0
+  for at, smooth in smoothed(@readings) {
+    if F64(smooth - @readings[at]) > max(jumpy_fraction * @level, trickle) { count += 1 }
+  }
+
+  count
 }
 
 fn has_enough_readings(seen: Trace?) -> Bool {
@@ -261,7 +279,13 @@ fn range(rates: [Int]) -> F64 {
 
 // For each belt, its scale if that's still trusted, and what's been found so far. Every trace has
 // `seconds` rates.
-type Comparison { working: List<Trace?>, seconds: Size, found: Judgment }
+type Comparison {
+  working: List<Trace?>,
+  seconds: Size,
+  dips: List<Dips?>,
+  slowest_gap: Int,
+  found: Judgment,
+}
 
 // Compares the seconds from `start` up to, but not including, `end`. `change` is given a belt and
 // its window, and returns how much its flow may have changed.
@@ -298,7 +322,10 @@ fn compare(site: Yard, take working: List<Trace?>) -> Judgment {
   level = largest(site, working.map(each => each?.level))
   is_unsteady = swing > unsteady_fraction * level
   seconds = working.filter_map(each => each?.rates.size)[0]
-  var comparison = Comparison { working, seconds, found }
+  slowest_gap = working.filter_map(each => each?.gap()).max() else panic("one is working")
+  seen_dips = working.map(each => each?.dips(slowest_gap))
+  has_dips = seen_dips.any(each => each?.is_empty() == false)
+  var comparison = Comparison { working, seconds, dips: seen_dips, slowest_gap, found }
   if is_unsteady or comparison.leads(site).is_long() {
     comparison.follow_material(site, max(swing, level))
   }
@@ -313,7 +340,7 @@ fn compare(site: Yard, take working: List<Trace?>) -> Judgment {
     })
   }
 
-  if is_unsteady { comparison.look_between_jumps(site, max(swing, level)) }
+  if is_unsteady or has_dips { comparison.look_between_jumps(site, max(swing, level)) }
   comparison.found
 }
 
@@ -374,10 +401,33 @@ fn Comparison.averages(
   end: Int,
   change: fn(Size, Window) -> F64,
 ) -> List<Average> {
+  spans = site.belts.map(belt => leads.window(belt, start, end))
+  sightings = @sightings(site, spans)
   List.filled_by(site.belts.size, at => {
-    window = leads.window(site.belts[at], start, end)
-    average(@working[at], window, change(at, window))
+    // A scale that logs more often misses less.
+    missed = @working[at].map(seen => {
+      dips.doubt(sightings, max(seen.level, 0.0), @slowest_gap) * F64(seen.gap())
+        / F64(@slowest_gap)
+    })
+
+    average(@working[at], spans[at], change(at, spans[at]), missed else 0.0)
   })
+}
+
+// The dips that the trusted scales saw in their belts' windows.
+fn Comparison.sightings(self, site: Yard, spans: [Window]) -> List<Sighting> {
+  var found = List<Sighting>()
+  for at, window in spans {
+    (some(seen), some(own)) = (@working[at], @dips[at]) else continue
+
+    // What a belt delivers to a pile isn't compared with anything.
+    is_to_pile = site.places[site.belts[at].to].kind.is_pile
+    first = if is_to_pile { window.loading } else { window.earlier_start() }
+    end = window.later_start() + window.seconds
+    if own.during(first, end, seen.level) is some(sighting) { found.push(sighting) }
+  }
+
+  found
 }
 
 // The positions from which a belt's delivery is known without a break, as well as its loading. It's
@@ -419,7 +469,8 @@ fn largest(site: Yard, amounts: [F64?]) -> F64 {
   max(single, max(feeds, piles))
 }
 
-fn average(working: Trace?, window: Window, yard_change: F64) -> Average {
+// `missed` is how far out a brief pause may have put the sum of the scale's rates.
+fn average(working: Trace?, window: Window, yard_change: F64, missed: F64) -> Average {
   Window { loading, delivery, seconds } = window
   (early, late) = (window.earlier_start(), window.later_start())
   on_belt = min(F64(late - early) / F64(seconds), 1.0)
@@ -444,7 +495,7 @@ fn average(working: Trace?, window: Window, yard_change: F64) -> Average {
   }
 
   timing = seen.timing_variance(loading, loading + seconds, yard_change)
-  variance = seen.variance(load, count) + timing / squared_seconds
+  variance = seen.variance(load, count) + max(timing, missed.powi(2)) / squared_seconds
 
   // A scale may have changed just before the period, where the yard's change doesn't take it in.
   Average {
@@ -458,7 +509,7 @@ fn average(working: Trace?, window: Window, yard_change: F64) -> Average {
 // between two readings. A lone spike is taken for a real change only as far as the
 // yard's flows really did change.
 fn Trace.timing_variance(self, start: Int, end: Int, yard_change: F64) -> F64 {
-  gap = @covered.ceil_div(max(@readings.size - 1, 1))
+  gap = @gap()
   var squares = 0.0
   for second in max(start, gap)..min(end + gap, @rates.size) {
     (some(before), some(after)) = (@rates[second - gap], @rates[second]) else continue
@@ -470,6 +521,11 @@ fn Trace.timing_variance(self, start: Int, end: Int, yard_change: F64) -> F64 {
   missed = min(range(@readings), yard_change) * F64(max(end - (@rates.size - @overrun), 0))
   squares * F64(gap) / 8.0 + (missed / 3.0).powi(2)
 }
+
+// The usual time between its readings.
+fn Trace.gap(self) -> Int { @covered.ceil_div(max(@readings.size - 1, 1)) }
+
+fn Trace.dips(self, gap: Int) -> Dips { Dips.new(@rates, @rates.size - 1 - @overrun, gap) }
 
 fn Trace.mean(self, start: Int, end: Int) -> Int? {
   (try ledger.total(@rates, start, end)) / (end - start)
