@@ -23,6 +23,8 @@ const enough_readings = 5
 // many times as large as the others'.
 const jumpy_fraction = 0.2
 const jumpy_factor = 4.0
+
+// A few brief pauses can make this many of a scale's readings dip.
 const few_dips = 4
 
 // The scales get a closer look if the yard's flows changed by over this fraction of their level.
