@@ -1,10 +1,5 @@
 # Notes
 
-## Open question
-- How should a shift compare with its target when some of its saleable is unknown? A plain "257 t
-  behind" would pass that time off as nothing made, against rule 13. So the line gives only the worst
-  that it could be, as "up to 257 t behind" or "at least 30 t ahead", under the unknown minutes.
-
 ## Rules that must always hold
 1. What arrives at a junction is what leaves it, once each belt's travel time is allowed for.
    Standing isn't travel time, and what stood on the belts is neither lost nor counted twice.
@@ -14,7 +9,7 @@
 5. I'm not sent to mend a good scale just because the yard started, stopped or surged, whether
    loaded or empty, or because the feed paused or started. Nor am I sent to mend a good scale in
    place of a bad one, and a bad scale is still found. All this holds within README.md's limits,
-   under "When the yard stops" and "When the feed changes".
+   under "When the yard stops", "When the feed changes" and "When scales go wrong".
 6. A half-written or unreadable line of the log never becomes a reading.
 7. The log is CSV lines of time, scale and tons per hour.
 8. Junctions store nothing, so a surge bin that's filling looks like scales that disagree.
@@ -29,6 +24,9 @@
 13. Time whose flow is unknown is always shown as unknown, never filled in or passed off as nothing
     made.
 14. A target changes no other figure or alert, on any page.
+15. A log that's being followed shows the figures that a fresh start on it would, within README.md's
+    limits under "Following the log".
+16. A scale that's on no belt changes no time, figure or other alert.
 
 ## Other rules
 - Figures are averages over five minutes, or over as little as one if that makes more of them known.
@@ -47,6 +45,7 @@
 - A scale is set aside if it's silent, if it disagrees with the others by 3.5 standard deviations, or
   if it's stuck: at one reading above 2 t/h for ten minutes while the others' readings keep
   going up and down by enough to move its last digit twice, or their belts are running empty.
+- A frozen line's scales are stuck too. README.md has that rule, and its ten minutes go by the clock.
 - For stuck and jumpy scales, "the others" include other lines' scales, each in its own running
   time. One of those that has read zero counts only for a scale that's alone on its line.
 - A scale is also set aside if it reads above 2 t/h for most of the last ten minutes of its line's
@@ -54,9 +53,11 @@
 - Suspects are far off if each would have to be out by 20% of what it should read. For less, they're
   set aside only if the whole yard's saleable and every loop's share can be worked out without them.
   So if one of those is unknown anyway, they stay in use.
-- While the flows change by over a fifth, a disagreement in the clearest two and a half minutes of
-  the ten is enough.
-- A jumpy scale is reported, and counts for less. Its readings have to go up and down by turns.
+- While the flows change by over a fifth, or dip, a disagreement in the clearest two and a half
+  minutes of the ten is enough.
+- A jumpy scale is reported, and counts for less. Its readings have to go up and down by turns. If
+  no more than four of them dip, and another scale of its line has up to four dips too, that's the
+  feed pausing.
 - A return belt is the one that closes a loop. A loop's share is of all that enters its junction.
 - If fresh material joins a loop at several junctions, the loop starts at the one that's furthest
   from its way out to a product. In a tie, that's the one that the description names first.
@@ -80,7 +81,8 @@
   are still being added.
 - Of a scale's readings in the same second, only the last one written counts.
 - "Latest" is the time that the logger has got to. If its clock goes back, the screen follows after
-  two readings, and there's an alert until the clock has caught up.
+  two readings, and there's an alert until the clock has caught up. Until then a scale that hasn't
+  logged again is silent, even at times for which it has readings from before.
 - Looking back uses only what had been logged by then, and skips times when nothing was logged.
 
 ## Shifts
@@ -111,7 +113,8 @@
 - What's due is the target spread evenly over the shift, up to where the figures end. That holds too
   just after a change, while they haven't reached the old shift's end. Lost time doesn't lower it.
 - The difference is taken before rounding, and rounded as the tons are. If that's 0, it's "on target".
-- If none of a shift's saleable is known, how it compares is "unknown".
+- If some of a shift's saleable is unknown, the line gives the worst that it could be: "up to N t
+  behind", "at least on target" or "at least N t ahead". If none of it is known, it's "unknown".
 - Behind is on red and ahead is in green. "Up to … behind" has no color, since it may not be behind.
 - The tiles make way for a target's line as for any other. If page 4 is then just one row short, so
   does the row of keys at the bottom.

@@ -1,5 +1,8 @@
 # Reviews
 
+Bugs 1, 2, 4, 6 and 7 below have been fixed, and a frozen logger is now found. README.md gives the
+other findings as limits.
+
 ## 2027-01-09, at 5d4d946
 
 I ran the built program on a terminal, with logs from a simulator of my own. I tried stops, gaps,
