@@ -4,6 +4,8 @@ import ./logger { Entry }
 import ./shift_cases { at, columns }
 import ./simulation { start_second }
 import ./view { App }
+import ./helpers/truths
+import ./helpers/yards
 
 // From the second `start` up to, but not including, `end`, each scale repeats its last reading.
 fn frozen(entries: [Entry], start: Int, end: Int) -> List<Entry> {
@@ -42,7 +44,7 @@ test "once true readings are back, so are the figures" {
 
 test "a steady yard whose scales have no noise isn't frozen" {
   site = simulation.example_yard()
-  var app = open(logger.entries(site, shift_cases.steady(site, at(15)), noise: 0.0))
+  var app = open(logger.entries(site, truths.steady(site, at(15)), noise: 0.0))
   for second in at(6, 10)..=at(15) by 60 {
     if second > at(7) and second % 600 != 0 { continue }
     app.timeline.replay_from(start_second + second)
@@ -116,8 +118,8 @@ test "a freeze is found across a gap, in repeated readings, and soon after anoth
 }
 
 test "a line freezes by itself, without its silent scales, and its empty ones aren't stuck" {
-  site = shift_cases.example_with("feed pile\nbelt loadout from pile to sand takes 9s scale S7")
-  all = logger.entries(site, shift_cases.steady(site, 3000))
+  site = yards.example_with("feed pile\nbelt loadout from pile to sand takes 9s scale S7")
+  all = logger.entries(site, truths.steady(site, 3000))
   other_line = all.filter(entry => entry.scale == "S7")
   entries = frozen(all.filter(entry => entry.scale != "S7"), 1800, 4000)
     .filter(entry => entry.scale != "S1" or entry.second < 2700)

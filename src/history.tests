@@ -1,10 +1,11 @@
 import random
 import ./ledger
-import ./random_yards
 import ./report { Report }
 import ./scales
 import ./simulation { start_second }
 import ./yard_file
+import ./helpers/truths
+import ./helpers/yards
 
 fn fresh(site: Yard, log: ScaleLog, since: Int, last: Int) -> History {
   var archive = Archive.new()
@@ -17,14 +18,9 @@ fn rates_of(site: Yard, log: ScaleLog, last: Int, figure: Size) -> List<F64?> {
     .flat_map(each => each.rates[figure].map(rate => rate.map(known => F64(known) / 1000.0)))
 }
 
-fn steady_rates(seconds: Size) -> List<List<Int>> {
-  site = simulation.example_yard()
-  simulation.run(site, seconds, (belt, _) => simulation.example_setting(belt, 200.0, 0.25))
-}
-
 test "a steady yard's figures are the same in every second, with no seam between blocks" {
   site = simulation.example_yard()
-  log = scales.wavering_log(site, steady_rates(3601), 10, (_, _) => 1.0)
+  log = scales.wavering_log(site, truths.steady(site, 3600), 10, (_, _) => 1.0)
   for figure, tons in [180.0, 117.0, 63.0, 20.0, 200.0, 60.0] {
     rates = rates_of(site, log, 3600, figure)
     expect rates.size == 3601
@@ -35,7 +31,7 @@ test "a steady yard's figures are the same in every second, with no seam between
 test "a belt that's deduced from further on is known across a stop, once the line has run again" {
   site = yard_file.parse(simulation.example_text.replace("scale S2", ""))
   length = each(100, 1000, 20_000)
-  truth = simulation.with_stop(steady_rates(2400), 1195, length)
+  truth = simulation.with_stop(truths.steady(site, 2399), 1195, length)
   log = scales.wavering_log(site, truth, 10, (_, _) => 1.0)
   spoil = 3
   waiting = rates_of(site, log, 1195 + length - 10, spoil)
@@ -67,8 +63,8 @@ test "a product is known if it's all that's left of a known total" {
 
 test "in yards of every shape, just what the screen knows is known, and it's what the screen says" {
   var rng = random.new(each(0..60))
-  site = random_yards.random_yard(edit rng)
-  moving = random_yards.true_rates(site, 3000, rng.below(3000))
+  site = yards.drawn(edit rng)
+  moving = truths.with_pause(site, 3000, rng.below(3000))
   truth = simulation.with_stop(moving, rng.between(900, 2000), 200 * rng.below(3))
   log = simulation.read_log(site, simulation.write_log(site, truth, 1, (_, _, tons) => tons))
   history = fresh(site, log, start_second, start_second + 2999)

@@ -2,12 +2,11 @@ import random
 import system { FakeDisk }
 import time
 import ./yard_file
+import ./helpers/yards
 
 with Fs, Disk, FileInfo, FileControl = FakeDisk.new()
 
-fn empty_log() -> ScaleLog {
-  ScaleLog.new(yard_file.parse("feed in\nproduct out\nbelt a from in to out takes 5s scale A"))
-}
+fn empty_log() -> ScaleLog { ScaleLog.new(yard_file.parse(yards.one_belt)) }
 
 // The rates that have been read, after the file has held each of these in turn.
 fn rates_after(versions: [Str]) -> List<Int> {

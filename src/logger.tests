@@ -4,6 +4,7 @@ import ./shift_cases
 import ./simulation { start_second }
 import ./view { App }
 import ./yard { Yard }
+import ./helpers/truths
 
 // Seconds count from 06:00.
 pub data Entry { second: Int, scale: Text, tons: F64 }
@@ -37,7 +38,7 @@ pub fn entries(
 // The example yard, running steadily up to the second `last`.
 pub fn steady(last: Int) -> List<Entry> {
   site = simulation.example_yard()
-  entries(site, shift_cases.steady(site, last))
+  entries(site, truths.steady(site, last))
 }
 
 pub fn open(site: Yard, log: Str) -> App { shift_cases.open(site, simulation.read_log(site, log)) }

@@ -7,6 +7,7 @@ import ./shift_cases { at, columns }
 import ./simulation { start_second }
 import ./yard { Belt, Scale, Yard }
 import ./yard_file
+import ./helpers/truths
 
 fn with_through(travel: Str) -> Yard {
   yard_file.parse(simulation.example_text.replace("takes 12s", "takes {travel}"))
@@ -23,7 +24,7 @@ fn misread(entries: [Entry], scale: Str, start: Int, gain: F64) -> List<Entry> {
 test "a dead scale is found beyond a long unweighed belt" {
   (travel, found_by, true_tons) = each(("11m", at(10, 25), 1401), ("30m", at(10, 45), 1344))
   site = with_through(travel)
-  entries = misread(logger.entries(site, shift_cases.steady(site, at(15))), "S5", at(10), 0.0)
+  entries = misread(logger.entries(site, truths.steady(site, at(15))), "S5", at(10), 0.0)
   var app = logger.open(site, logger.text(entries))
   (tons, unknown_minutes) = columns(edit app).1.figure("saleable")
   expect true_tons - 15 - 3 * unknown_minutes <= tons <= true_tons + 15
@@ -136,7 +137,7 @@ test "however long they take, no good scale is named when the feed changes or th
 test "a scale before it that's bad for a while is named, and those beyond it only as it changes" {
   site = with_through(each("5m", "30m"))
   (bad, gain) = each(("S2", 1.3), ("S3", 0.0), ("S4", 2.0))
-  good = logger.entries(site, shift_cases.steady(site, at(9)))
+  good = logger.entries(site, truths.steady(site, at(9)))
   mended = good.partition_point(entry => entry.second < at(8))
   entries = misread(good[..mended], bad, at(7), gain) + good[mended..]
   log = simulation.read_log(site, logger.text(entries))

@@ -1,14 +1,10 @@
 // Page 4, for the example yard when it stands or has no feed.
 import ./scales
-import ./shift_cases { at, columns, logged, open, steady }
+import ./shift_cases { at, columns, logged, open }
 import ./simulation { example_text }
 import ./yard_file
-
-const loadout = """
-  feed stock
-  product lorry
-  belt loadout from stock to lorry takes 30s scale S7
-  """
+import ./helpers/truths
+import ./helpers/yards
 
 // The example's belts stand loaded for so many seconds from `start`, in a log that ends at `last`.
 fn with_stop(moving: [List<Int>], start: Size, seconds: Size, last: Size) -> List<List<Int>> {
@@ -18,8 +14,8 @@ fn with_stop(moving: [List<Int>], start: Size, seconds: Size, last: Size) -> Lis
 }
 
 test "a stop across a change gives each shift its minutes, and counts where it began" {
-  site = yard_file.parse("{example_text}{loadout}")
-  truth = with_stop(steady(site, at(15)), at(13, 50) + 5, 1800, at(15))
+  site = yard_file.parse("{example_text}{yards.loadout}")
+  truth = with_stop(truths.steady(site, at(15)), at(13, 50) + 5, 1800, at(15))
   var app = open(site, logged(site, truth, (_, _) => 1.0))
   (late, early) = columns(edit app)
   early.check("saleable", 2044)
@@ -65,7 +61,7 @@ test "a line isn't without feed while one of its feeds runs, or is unknown" {
 test "a stop that began long before both shifts is still a stop, with nothing unknown" {
   site = simulation.example_yard()
   last = at(24 + 15)
-  truth = with_stop(steady(site, 7200), at(7) + 5, last - at(7) - 1805, last)
+  truth = with_stop(truths.steady(site, 7200), at(7) + 5, last - at(7) - 1805, last)
   var app = open(site, logged(site, truth, (_, _) => 1.0))
   (late, early) = columns(edit app)
   early.check_lost("infeed", "480 min, 0 stops")
@@ -82,7 +78,7 @@ test "a stop counts once, though the log has a gap in it or misses its beginning
     (-1, at(9, 40), "20 min, 0 stops"),
   )
   site = simulation.example_yard()
-  truth = with_stop(steady(site, at(11)), at(9) + 5, 3600, at(11))
+  truth = with_stop(truths.steady(site, at(11)), at(9) + 5, 3600, at(11))
   log = logged(site, truth, (_, second) => if gap_start < second < gap_end { none } else { 1.0 })
   var app = open(site, log)
   columns(edit app).0.check_lost("infeed", stood)

@@ -6,10 +6,11 @@ import unix { FakeTerminal }
 import extra/tui
 import ./logger { Entry }
 import ./shift_cases { at }
+import ./helpers/yards
 
 fn yard_disk() -> FakeDisk {
   var disk = FakeDisk.new()
-  disk.files["yard"] = copy "feed in\nproduct out\nbelt a from in to out takes 5s scale A".bytes
+  disk.files["yard"] = copy yards.one_belt.bytes
   disk.files["log"] = copy "1970-01-01 00:00:00,A,123\n1970-01-01 00:01:00,A,123\n".bytes
   disk
 }

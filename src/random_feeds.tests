@@ -1,13 +1,13 @@
 // Made-up yards of every shape, whose feeds come and go while the belts run on.
 import random
 import ./alerts
-import ./random_yards
 import ./recirculation
 import ./report { Report }
 import ./scale_log { ScaleLog }
 import ./scales
 import ./simulation { start_second }
 import ./yard { Place, Yard }
+import ./helpers/yards
 
 // A shift's last second.
 const shift_end = 3000
@@ -39,7 +39,7 @@ fn Shift.new(edit rng: random.Rng, take site: Yard) -> Shift {
 }
 
 fn any_yard(edit rng: random.Rng) -> Yard {
-  if rng.chance(0.3) { simulation.example_yard() } else { random_yards.random_yard(edit rng) }
+  if rng.chance(0.3) { simulation.example_yard() } else { yards.drawn(edit rng) }
 }
 
 fn random_interval(edit rng: random.Rng) -> Int { [5, 10, 15, 30, 30, 60][rng.below(6)] }

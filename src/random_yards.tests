@@ -6,68 +6,15 @@ import ./simulation
 import ./stops
 import ./timeline { Timeline }
 import ./view { App, Page }
-import ./yard { Yard }
-import ./yard_file
-
-// A chain of junctions, with extra feeds, bypasses, return belts and piles anywhere along it.
-pub fn random_yard(edit rng: random.Rng, longest_travel: Int = 90) -> Yard {
-  count = rng.between(1, 5)
-  junctions = List.filled_by(count, at => "j{at}")
-  var ends: List<(Text, Text)> = [("in", "j0"), (junctions[count - 1], "out"), ("j0", "tip")]
-  for at in 1..count { ends.push((junctions[at - 1], junctions[at])) }
-  for _ in 0..rng.below(6) {
-    from = junctions.get(rng.below(count + 1)) else "in"
-    to = junctions.get(rng.below(count + 1)) else "out"
-    ends.push((from, to))
-  }
-
-  var text = "feed in\nproduct out\nwaste tip\njunction {junctions.join(" ")}\n"
-  for at, (from, to) in ends {
-    scale = if at == 0 or rng.chance(0.65) { "scale S{at}" } else { "" }
-    text.add("belt b{at} from {from} to {to} takes {rng.between(1, longest_travel)}s {scale}\n")
-  }
-
-  yard_file.parse(text)
-}
-
-// Each junction splits its load evenly, and the feed stops for five minutes.
-pub fn true_rates(site: Yard, seconds: Size, stop: Int) -> List<List<Int>> {
-  simulation.run(site, seconds, (name, second) => {
-    belt = site.belts.first_where(each => each.name == name) else panic("it's one of the belts")
-    if site.places[belt.from].kind is :junction {
-      return 1.0 / F64(site.belts.count(other => other.from == belt.from))
-    }
-
-    if stop <= second < stop + 300 { 0.0 } else { simulation.surging_feed(second) }
-  })
-}
-
-// `edges` is how many starts and stops can add to one average's error.
-pub fn check_good_scales(site: Yard, truth: [List<Int>], seed: Int, edges: Int) -> Timeline {
-  log = simulation.read_log(site, simulation.write_log(site, truth, seed, (_, _, tons) => tons))
-  position = Timeline.new(site, log)
-  expect position.alerts() == []
-
-  latest = position.shown?.latest else panic("the log has readings")
-  end = latest.settled_at - simulation.start_second + 1
-  peak = F64(truth.filter_map(rates => rates.max()).max() else 0) / 1000.0
-  for belt, rates in truth {
-    flow = latest.flow(belt) else continue
-    seconds = latest.current.seconds
-    actual = F64(rates[end - seconds..end].sum()) / F64(seconds) / 1000.0
-
-    // Scales are good to 2%, and a start or a stop can fall anywhere in the 10 s between readings.
-    expect (flow - actual).abs() <= (0.02 + 5.0 * F64(edges) / F64(seconds)) * peak
-  }
-
-  position
-}
+import ./helpers/yards
+import ./helpers/truths
+import ./helpers/good_scales
 
 fn check_yard(seed: Int) {
   var rng = random.new(seed)
-  site = random_yard(edit rng)
-  truth = true_rates(site, rng.between(1, 2000), rng.below(3000))
-  var app = App { timeline: check_good_scales(site, truth, seed, 1) }
+  site = yards.drawn(edit rng)
+  truth = truths.with_pause(site, rng.between(1, 2000), rng.below(3000))
+  var app = App { timeline: good_scales.check(site, truth, seed, 1) }
   for page in Page.all {
     app.page = page
     var session = ui.Session.new((80, 60))
@@ -85,10 +32,10 @@ test "every weighed belt has a figure, and saleable is near the truth whatever i
   var totals_alone = 0
   for seed in 0..150 {
     var rng = random.new(seed)
-    site = random_yard(edit rng)
-    truth = true_rates(site, 1500, rng.below(3000))
+    site = yards.drawn(edit rng)
+    truth = truths.with_pause(site, 1500, rng.below(3000))
     latest =
-      check_good_scales(site, truth, seed, 1).shown?.latest else panic("the log has readings")
+      good_scales.check(site, truth, seed, 1).shown?.latest else panic("the log has readings")
     end = latest.settled_at - simulation.start_second + 1
     var sold = 0, is_split_known = true
     for at, belt in site.belts {
@@ -116,7 +63,7 @@ test "short logs and lone pulses raise no false alerts" { check_yard(each(18, 12
 test "a yard that runs empty and fills again is never taken to be standing" {
   var rng = random.new(each(0..300))
   is_example = rng.chance(0.5)
-  site = if is_example { simulation.example_yard() } else { random_yard(edit rng) }
+  site = if is_example { simulation.example_yard() } else { yards.drawn(edit rng) }
   pause = rng.between(200, 900)
   oversize = rng.float().powi(3)
   truth = if is_example {
@@ -125,7 +72,7 @@ test "a yard that runs empty and fills again is never taken to be standing" {
       simulation.example_setting(belt, feed, oversize)
     })
   } else {
-    true_rates(site, 1500, pause)
+    truths.with_pause(site, 1500, pause)
   }
 
   log = simulation.read_log(site, simulation.write_log(site, truth, 1, (_, second, tons) => {
@@ -135,21 +82,13 @@ test "a yard that runs empty and fills again is never taken to be standing" {
   expect stops.find(site, log, simulation.start_second + 1499, 1500, (_, _) => true).spans == []
 }
 
-// Whether readings 10 s apart can tell a stop from running empty: material takes at least that
-// long from the first feed's scale to another.
-pub fn shows_stops(site: Yard) -> Bool {
-  site.belts[0].travel_seconds >= 10
-    and site.belts.any(belt => belt.scale is not none and site.places[belt.from].kind is :junction)
-}
-
 fn check_stops(seed: Int) {
   var rng = random.new(seed)
-  var site = random_yard(edit rng)
-  while not shows_stops(site) { site = random_yard(edit rng) }
+  site = yards.drawn_to_show_stops(edit rng)
 
   // The log ends in the last stop or within ten minutes of it. Each stop is a quarter of a minute
   // to two hours long, and the later ones may follow a mere jog of the belts.
-  moving = true_rates(site, 3000, 3000)
+  moving = truths.with_pause(site, 3000, 3000)
   var truth = copy moving, at = rng.between(900, 1500), end = 0
   count = rng.between(1, 3)
   for _ in 0..count {
@@ -159,12 +98,12 @@ fn check_stops(seed: Int) {
     at += length + rng.between(20, [60, 400][rng.below(2)])
   }
 
-  position = check_good_scales(site, truth.map(rates => copy rates[..end]), seed, 2 * count)
+  position = good_scales.check(site, truth.map(rates => copy rates[..end]), seed, 2 * count)
   seen = position.shown else panic("the log has readings")
   expect seen.loops.all(found => found.swollen_from is none)
 
   // A stop hides nothing that the same scales show of a yard that never stops.
-  unstopped = check_good_scales(site, moving, seed, 0).shown else panic("the log has readings")
+  unstopped = good_scales.check(site, moving, seed, 0).shown else panic("the log has readings")
   for belt in 0..site.belts.size {
     expect (seen.latest.flow(belt) is none) == (unstopped.latest.flow(belt) is none)
   }
@@ -176,8 +115,8 @@ test "whenever the belts stand, and for however long, the flows are true and the
 
 test "when scales fail, the figures are as recent as if the yard had never had them" {
   var rng = random.new(each(0..120))
-  site = random_yard(edit rng, longest_travel: 300)
-  truth = true_rates(site, 3601, 3601)
+  site = yards.drawn(edit rng, longest_travel: 300)
+  truth = truths.with_pause(site, 3601, 3601)
   failing = site.belts.filter_map(belt => belt.scale?.name).filter(_ => rng.chance(0.4))
   ends = [0, rng.between(2400, 3500)].map(failed_at => {
     text = simulation.write_log(site, truth, 1, (scale, second, tons) => {
@@ -193,8 +132,12 @@ test "when scales fail, the figures are as recent as if the yard had never had t
 // As if the scales were read several times a second, or the times had lost their seconds.
 test "only a scale's last reading in each second counts" {
   var rng = random.new(each(0..40))
-  site = random_yard(edit rng)
-  truth = simulation.with_stop(true_rates(site, 1200, rng.below(1200)), rng.between(600, 1100), 120)
+  site = yards.drawn(edit rng)
+  truth = simulation.with_stop(
+    truths.with_pause(site, 1200, rng.below(1200)),
+    rng.between(600, 1100),
+    120,
+  )
   plain = simulation.write_log(site, truth, 1, (_, _, tons) => tons)
   var crowded = ""
   for line in plain.lines()[1..] {

@@ -1,8 +1,7 @@
 import ./yard_file
+import ./helpers/yards
 
-fn empty_log() -> ScaleLog {
-  ScaleLog.new(yard_file.parse("feed in\nproduct out\nbelt a from in to out takes 5s scale A"))
-}
+fn empty_log() -> ScaleLog { ScaleLog.new(yard_file.parse(yards.one_belt)) }
 
 fn log_of(text: Str) -> ScaleLog {
   var log = empty_log()

@@ -1,19 +1,15 @@
 // A yard has several lines, and some stand loaded while the others run on.
 import random
 import ./ledger { Ledger }
-import ./random_yards
 import ./report { Report }
-import ./simulation { example_text, start_second }
 import ./scales
+import ./simulation { example_text, start_second }
 import ./timeline { Snapshot, Timeline }
 import ./yard { Belt, Place, Scale, Yard }
 import ./yard_file
-
-const loadout = """
-  feed stock
-  product lorry
-  belt loadout from stock to lorry takes 30s scale S7
-  """
+import ./helpers/good_scales
+import ./helpers/truths
+import ./helpers/yards
 
 const wash_line = """
   feed stock
@@ -50,7 +46,7 @@ fn alerts(position: Timeline) -> List<Text> { position.alerts().map(alert => ale
 
 test "one line stands for twenty minutes, and the other's tons are still sold" {
   (second_line, is_crushing_stopped, sold_in_stop) =
-    each((loadout, true, 80.0), (wash_line, true, 80.0), (wash_line, false, 180.0))
+    each((yards.loadout, true, 80.0), (wash_line, true, 80.0), (wash_line, false, 180.0))
   var position = morning(second_line, is_crushing_stopped)
   for minute in 0..=30 {
     position.replay_from(start_second + seven + 60 * minute)
@@ -80,11 +76,8 @@ test "a line that only takes out waste sells nothing, whether or not it's weighe
 }
 
 test "a stuck scale that's alone on its line is found, whether the other line runs or stands" {
-  site = yard_file.parse("{example_text}{loadout}\n")
-  moving = simulation.run(site, seven, (belt, _) => {
-    if belt == "loadout" { 80.0 } else { simulation.example_setting(belt, 200.0, 0.25) }
-  })
-
+  site = yard_file.parse("{example_text}{yards.loadout}\n")
+  moving = truths.steady(site, seven - 1)
   truth = simulation.with_stop(moving, seven - 905, each(0, 1200))
   log = simulation.read_log(site, simulation.write_log(site, truth, 1, (scale, second, tons) => {
     if second >= seven { none } else if scale == "S7" { 80.3 } else { tons }
@@ -108,9 +101,7 @@ test "a belt that keeps stopping doesn't get another line's steady scales called
 fn drawn_yard(edit rng: random.Rng, parts: Int) -> Yard {
   var places = List<Place>(), belts = List<Belt>()
   for number in 0..parts {
-    var part = random_yards.random_yard(edit rng)
-    while not random_yards.shows_stops(part) { part = random_yards.random_yard(edit rng) }
-
+    part = yards.drawn_to_show_stops(edit rng)
     positions = part.places.map(place => {
       name = if place.kind is :junction { "{number}{place.name}" } else { place.name }
       places.push_unique(Place { ..place, name })
@@ -151,12 +142,12 @@ test "whichever lines stand, and whenever, the figures are true and there are no
   var rng = random.new(seed)
   parts = rng.between(2, 3)
   site = drawn_yard(edit rng, parts)
-  var truth = random_yards.true_rates(site, 3600, 3600)
+  var truth = truths.with_pause(site, 3600, 3600)
   for part in 0..parts {
     if part == 0 or rng.chance(0.5) { truth = with_drawn_stop(edit rng, site, truth, part) }
   }
 
-  seen = snapshot(random_yards.check_good_scales(site, truth, seed, 2))
+  seen = snapshot(good_scales.check(site, truth, seed, 2))
   expect seen.loops.all(found => found.swollen_from is none)
 
   // Saleable is what all the lines sold in the same seconds of the clock.
@@ -181,7 +172,7 @@ fn loads_until(made: Report, seconds: [Ledger], belt: Size, last: Int) -> List<I
 test "one line's stop changes nothing of another's flows, or of what's found of its scales" {
   var rng = random.new(each(0..60))
   site = drawn_yard(edit rng, 2)
-  moving = random_yards.true_rates(site, 3600, rng.below(6000))
+  moving = truths.with_pause(site, 3600, rng.below(6000))
   stopped = with_drawn_stop(edit rng, site, moving, 0)
 
   // The line that runs on may have a bad scale.

@@ -6,22 +6,10 @@ import ./simulation
 import ./timeline { Timeline }
 import ./view { App }
 import ./yard { Yard }
-import ./yard_file
+import ./helpers/truths
 
 // In seconds from 06:00.
 pub fn at(hour: Int, minute: Int = 0) -> Int { 3600 * (hour - 6) + 60 * minute }
-
-// The example yard, with these lines in place of its shifts.
-pub fn example_with(shift_lines: Str) -> Yard {
-  yard_file.parse("{simulation.example_text.cut_text("shift early").0}{shift_lines}")
-}
-
-// The example's true rates up to the second `last`. A loadout belt carries 80 t/h.
-pub fn steady(site: Yard, last: Int) -> List<List<Int>> {
-  simulation.run(site, last + 1, (belt, _) => {
-    if belt == "loadout" { 80.0 } else { simulation.example_setting(belt, 200.0, 0.25) }
-  })
-}
 
 // Readings are 10 s apart, and 0.5% high and low by turns. `gain` is given a scale and the second,
 // and returns what to multiply that by, or none if nothing is logged.
@@ -40,7 +28,7 @@ pub fn open(site: Yard, take log: ScaleLog) -> App {
 // The example yard, running steadily until 15:00.
 pub fn steady_day(gain: fn(Str, Int) -> F64?) -> App {
   site = simulation.example_yard()
-  open(site, logged(site, steady(site, at(15)), gain))
+  open(site, logged(site, truths.steady(site, at(15)), gain))
 }
 
 // What 80 columns by 24 rows show after these keys.

@@ -1,15 +1,17 @@
-import ./shift_cases { at, columns, example_with, logged, open, screen, steady, steady_day }
+import ./shift_cases { at, columns, logged, open, screen, steady_day }
 import ./simulation { example_text }
 import ./yard_file
+import ./helpers/truths
+import ./helpers/yards
 
 const names = ["saleable", "road-base", "sand", "spoil", "rubble", "crusher"]
 
 test "a steady day's tons are added up by shift, in whatever order the shifts are given" {
   site = each(
     simulation.example_yard(),
-    example_with("shift night 22:00\nshift late 14:00\nshift early 06:00"),
+    yards.example_with("shift night 22:00\nshift late 14:00\nshift early 06:00"),
   )
-  var app = open(site, logged(site, steady(site, at(15)), (_, _) => 1.0))
+  var app = open(site, logged(site, truths.steady(site, at(15)), (_, _) => 1.0))
   (late, early) = columns(edit app, "14")
   expect late.rows[..2] == ["late 2027-01-04 14:00–22:00", "Tons to 15:00:00"]
   expect early.rows[..9].map(row => row.cut(' ').0).join(" ")
@@ -57,7 +59,7 @@ test "saleable is complete while its products aren't" {
 
 test "a shift can run past midnight, and with none there's one for the whole day" {
   site = simulation.example_yard()
-  log = logged(site, steady(site, at(24 + 7)), (_, _) => 1.0)
+  log = logged(site, truths.steady(site, at(24 + 7)), (_, _) => 1.0)
   var app = open(site, log)
   (early, night) = columns(edit app)
   expect night.rows[0] == "night 2027-01-04 22:00–06:00"
@@ -67,7 +69,7 @@ test "a shift can run past midnight, and with none there's one for the whole day
   early.check("saleable", 180)
   early.check("rubble", 200)
 
-  app = open(example_with(""), log)
+  app = open(yards.example_with(""), log)
   (today, yesterday) = columns(edit app)
   expect yesterday.rows[0] == "day 2027-01-04 00:00–00:00"
   expect today.rows[0] == "day 2027-01-05 00:00–00:00"
@@ -77,7 +79,7 @@ test "a shift can run past midnight, and with none there's one for the whole day
 
 test "a shift ends where the figures do, and isn't said to have made nothing before they reach it" {
   site = yard_file.parse(example_text.replace("scale S2", ""))
-  var app = open(site, logged(site, steady(site, at(14) + 10), (_, _) => 1.0))
+  var app = open(site, logged(site, truths.steady(site, at(14) + 10), (_, _) => 1.0))
   (late, early) = columns(edit app)
   expect screen(edit app).contains("average to 13:59:45") and early.rows[1] == "Tons to 13:59:45"
   expect names.all(name => late.after(name) == "unknown")

@@ -1,14 +1,15 @@
 // Page 4 depends only on what had been logged by the moment that's shown.
 import random
 import time
-import ./random_yards
 import ./scale_log { ScaleLog }
-import ./shift_cases { add_lines, at, columns, logged, open, screen, steady }
+import ./shift_cases { add_lines, at, columns, logged, open, screen }
 import ./shifts { Shift }
 import ./simulation { start_second }
 import ./timeline { Timeline }
 import ./view { App }
 import ./yard { Yard }
+import ./helpers/truths
+import ./helpers/yards
 
 // The lines of a log from the second `start` up to, but not including, `end`, in order of time.
 fn lines_of(log: ScaleLog, start: Int, end: Int) -> List<Text> {
@@ -31,7 +32,7 @@ fn opened_at(site: Yard, log: ScaleLog, last: Int) -> App {
 
 test "a log that's followed in pieces, or looked back on, shows what it would if opened then" {
   site = simulation.example_yard()
-  whole = logged(site, steady(site, at(15)), (scale, second) => {
+  whole = logged(site, truths.steady(site, at(15)), (scale, second) => {
     if scale == "S2" and at(8) <= second < at(10) { 1.3 } else { 1.0 }
   })
 
@@ -51,7 +52,7 @@ test "a log that's followed in pieces, or looked back on, shows what it would if
 
 test "lines that come late, and a log that's replaced, are taken in" {
   site = simulation.example_yard()
-  whole = logged(site, steady(site, at(9)), (_, _) => 1.0)
+  whole = logged(site, truths.steady(site, at(9)), (_, _) => 1.0)
   var app = open(site, ScaleLog.new(site))
   add_lines(edit app, lines_of(whole, 0, at(7)) + lines_of(whole, at(7, 30), at(9)))
   columns(edit app).0.check("rubble", 500, 31)
@@ -61,7 +62,12 @@ test "lines that come late, and a log that's replaced, are taken in" {
   add_lines(edit app, lines_of(whole, at(7), at(7, 30)) + lines_of(whole, at(9), at(9) + 1))
   columns(edit app, "4").0.check("rubble", 600)
   app.timeline.update_log((edit log) => {
-    log = logged(site, steady(site, at(9)), (_, second) => if second < at(7) { 0.5 } else { 1.0 })
+    log = logged(site, truths.steady(site, at(9)), (_, second) => if second < at(7) {
+      0.5
+    } else {
+      1.0
+    })
+
     true
   })
 
@@ -73,12 +79,12 @@ const last_second = 3 * 3600
 // A drawn yard with short shifts, and a log in which it stands, and scales go wrong and fall
 // silent. It also returns the second by which the last stop had ended.
 fn drawn(edit rng: random.Rng) -> (Yard, ScaleLog, Int) {
-  plain = random_yards.random_yard(edit rng, [90, 300][rng.below(2)])
+  plain = yards.drawn(edit rng, [90, 300][rng.below(2)])
   minutes = Set.of(List.filled_by(3, _ => 360 + rng.below(120)))
   named = minutes.map(minute => Shift { name: "{minute}", starts_at: 60 * minute })
   site = Yard.new(plain.places, plain.belts, plain.timeout_seconds, named)
   (stop, length) = (rng.between(900, 5000), rng.below([300, 3000][rng.below(2)]))
-  moving = random_yards.true_rates(site, last_second + 1, rng.below(last_second))
+  moving = truths.with_pause(site, last_second + 1, rng.below(last_second))
   truth = simulation.with_stop(moving, stop, length).map(rates => copy rates[..last_second + 1])
   (bad, dead) = ("S{rng.below(site.belts.size)}", "S{rng.below(site.belts.size)}")
   (wrong, silent, gap) =

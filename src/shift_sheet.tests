@@ -1,8 +1,9 @@
 import random
 import ./history { Archive }
-import ./random_yards
 import ./report { Report }
 import ./simulation { start_second }
+import ./helpers/truths
+import ./helpers/yards
 
 const hours = 4
 const last_second = hours * 3600
@@ -12,8 +13,8 @@ const last_second = hours * 3600
 data Day { site: Yard, truth: List<List<Int>>, log: ScaleLog, gap: Span }
 
 fn Day.new(edit rng: random.Rng) -> Day {
-  site = random_yards.random_yard(edit rng)
-  var truth = random_yards.true_rates(site, last_second + 1, rng.below(last_second))
+  site = yards.drawn(edit rng)
+  var truth = truths.with_pause(site, last_second + 1, rng.below(last_second))
   for _ in 0..rng.below(4) {
     length = rng.between(20, [300, 5000][rng.below(2)])
     truth = simulation.with_stop(truth, rng.between(600, last_second), length)
@@ -85,11 +86,10 @@ test "time with no readings isn't lost time" {
 
 test "with good scales, the tons and lost time are near the truth, and no scale is named" {
   var rng = random.new(each(0..40))
-  var site = random_yards.random_yard(edit rng)
-  while not random_yards.shows_stops(site) { site = random_yards.random_yard(edit rng) }
+  site = yards.drawn_to_show_stops(edit rng)
 
   // The feed pauses for five minutes, and later the yard stands a few times.
-  var truth = random_yards.true_rates(site, last_second + 1, rng.between(1800, 3000))
+  var truth = truths.with_pause(site, last_second + 1, rng.between(1800, 3000))
   var stop = 4000, stood = 0
   stops = rng.below(4)
   for _ in 0..stops {

@@ -1,14 +1,16 @@
 // Page 4, for the example yard when its shifts have targets.
-import ./shift_cases { Column, at, columns, example_with, logged, open, screen, steady }
+import ./shift_cases { Column, at, columns, logged, open, screen }
 import ./simulation { example_text }
 import ./view { App }
 import ./yard_file
+import ./helpers/truths
+import ./helpers/yards
 
 const two_targets = "shift early 06:00 target 1600\nshift late 14:00 target 1200\nshift night 22:00"
 
 fn running_until(last: Int, shift_lines: Str = two_targets) -> App {
-  site = example_with(shift_lines)
-  open(site, logged(site, steady(site, last), (_, _) => 1.0))
+  site = yards.example_with(shift_lines)
+  open(site, logged(site, truths.steady(site, last), (_, _) => 1.0))
 }
 
 // The row under saleable is the target's. Its tons, which go in place of N, may be out by 2.
@@ -33,8 +35,8 @@ test "a shift that has sold what's due is on target" {
 }
 
 test "standing doesn't lower what's due" {
-  site = example_with(two_targets)
-  truth = simulation.with_stop(steady(site, at(14, 30)), at(13, 50) + 5, 1800)
+  site = yards.example_with(two_targets)
+  truth = simulation.with_stop(truths.steady(site, at(14, 30)), at(13, 50) + 5, 1800)
   var app = open(site, logged(site, truth, (_, _) => 1.0))
   (late, early) = columns(edit app)
   check_target(early, "target 1600 t, N t behind", 196)
@@ -42,7 +44,7 @@ test "standing doesn't lower what's due" {
 }
 
 test "nor does running without feed, and what goes around doesn't count toward a target" {
-  site = example_with(two_targets)
+  site = yards.example_with(two_targets)
   truth = simulation.run(site, at(15) + 1, (belt, second) => {
     feed = if at(9) <= second < at(9, 30) { 0.0 } else { 200.0 }
     simulation.example_setting(belt, feed, if second < at(10) { 0.25 } else { 0.5 })
@@ -79,8 +81,8 @@ test "a lone shift's target is spread over the whole day" {
 }
 
 test "unknown time isn't held against a shift as nothing made" {
-  site = example_with("{two_targets} target 900")
-  var app = open(site, logged(site, steady(site, at(15)), (_, second) => {
+  site = yards.example_with("{two_targets} target 900")
+  var app = open(site, logged(site, truths.steady(site, at(15)), (_, second) => {
     if at(9) < second < at(9, 30) or at(14, 20) < second < at(14, 25) { none } else { 1.0 }
   }))
 
@@ -93,8 +95,8 @@ test "unknown time isn't held against a shift as nothing made" {
 }
 
 test "unknown products don't matter while saleable is known" {
-  site = example_with(two_targets)
-  var app = open(site, logged(site, steady(site, at(15)), (scale, second) => {
+  site = yards.example_with(two_targets)
+  var app = open(site, logged(site, truths.steady(site, at(15)), (scale, second) => {
     if scale is "S5" | "S6" and at(9) < second < at(10) { none } else { 1.0 }
   }))
 
@@ -109,7 +111,7 @@ test "nothing is due for time that the figures haven't reached, even after a cha
       .replace("06:00", "13:00 target 450000")
       .replace("14:00", "14:00 target 1200")
   )
-  var app = open(site, logged(site, steady(site, at(14) + 10), (_, _) => 1.0))
+  var app = open(site, logged(site, truths.steady(site, at(14) + 10), (_, _) => 1.0))
   (late, early) = columns(edit app)
   expect early.rows[1] == "Tons to 13:59:45" and late.rows[3] == "target 1200 t, unknown"
   check_target(early, "target 450000 t, N t behind", 125 * 3586 - 179)
@@ -117,8 +119,8 @@ test "nothing is due for time that the figures haven't reached, even after a cha
 
 // By turns, every scale is silent, and three end up so. S3 is in a compromise too.
 fn bad_day(shift_lines: Str) -> App {
-  site = example_with(shift_lines)
-  open(site, logged(site, steady(site, at(15)), (scale, second) => {
+  site = yards.example_with(shift_lines)
+  open(site, logged(site, truths.steady(site, at(15)), (scale, second) => {
     is_silent = second / 1800 == (scale[1..].to_int() else 0)
       or (second > at(14, 50) and scale is "S1" | "S5" | "S6")
       or at(11) < second < at(11, 5)

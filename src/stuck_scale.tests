@@ -1,46 +1,22 @@
 // A scale that keeps giving one reading, in a yard where nothing else says what it should read.
 import random
 import ./alerts
-import ./random_yards
 import ./report { Report }
 import ./scales
 import ./simulation { start_second }
 import ./yard { Yard }
 import ./yard_file
-
-// Only S3 tells gravel from steel.
-pub fn gravel_yard() -> Yard {
-  yard_file.parse("""
-    feed rubble
-    junction crusher sieve
-    product gravel
-    waste scrap
-    belt infeed from rubble to crusher takes 20s scale S1
-    belt crushed from crusher to sieve takes 42s
-    belt steel from crusher to scrap takes 5s
-    belt oversize from sieve to crusher takes 1m10s scale S2
-    belt sold from sieve to gravel takes 30s scale S3
-    """)
-}
-
-pub fn gravel_setting(belt: Str, feed: F64) -> F64 {
-  match belt {
-    "infeed" => feed
-    "crushed" => 0.98
-    "steel" => 0.02
-    "oversize" => 0.25
-    else => 0.75
-  }
-}
+import ./helpers/truths
+import ./helpers/yards
 
 fn alert_texts(site: Yard, latest: Report) -> List<Text> {
   alerts.about_yard(site, latest).map(alert => alert.text)
 }
 
 test "a yard that has run empty doesn't sell what a stuck scale reads" {
-  site = gravel_yard()
+  site = yards.gravel()
   truth = simulation.run(site, 4000, (belt, second) => {
-    gravel_setting(belt, if second < 1800 { simulation.surging_feed(second) } else { 0.0 })
+    yards.gravel_setting(belt, if second < 1800 { simulation.surging_feed(second) } else { 0.0 })
   })
 
   log = simulation.read_log(site, simulation.write_log(site, truth, 1, (scale, _, tons) => {
@@ -57,25 +33,14 @@ test "a yard that has run empty doesn't sell what a stuck scale reads" {
 // A yard of any shape with two scales or more, and its true rates. Its feed goes on and off for
 // anything from a minute to half an hour, and its junctions split their loads evenly.
 fn drawn_morning(edit rng: random.Rng, seconds: Size) -> (Yard, List<List<Int>>) {
-  var site = random_yards.random_yard(edit rng), is_fed = List<Bool>()
-  while site.belts.count(belt => belt.scale is not none) < 2 {
-    site = random_yards.random_yard(edit rng)
-  }
+  var site = yards.drawn(edit rng), is_fed = List<Bool>()
+  while site.belts.count(belt => belt.scale is not none) < 2 { site = yards.drawn(edit rng) }
 
   while is_fed.size < seconds {
     is_fed.grow_by(rng.between(60, [300, 1800][rng.below(2)]), rng.chance(0.5))
   }
 
-  truth = simulation.run(site, seconds, (name, second) => {
-    belt = site.belts.first_where(each => each.name == name) else panic("it's one of the belts")
-    if site.places[belt.from].kind is :junction {
-      return 1.0 / F64(site.belts.count(other => other.from == belt.from))
-    }
-
-    if is_fed[second] { simulation.surging_feed(second) } else { 0.0 }
-  })
-
-  (site, truth)
+  (site, truths.split_evenly(site, seconds, second => is_fed[second]))
 }
 
 test "a stuck scale is set aside whatever the feed does, even if the logger repeats readings" {
@@ -129,7 +94,7 @@ test "a good scale on a thin belt isn't called stuck for logging whole tons" {
 
 test "no good scale is called stuck, however thin its belt and however its readings are rounded" {
   var rng = random.new(each(0..350))
-  site = random_yards.random_yard(edit rng)
+  site = yards.drawn(edit rng)
   weights = site.belts.map(_ => 0.01 + rng.float().powi(3))
   var totals = List.filled(site.places.size, 0.0)
   for at, belt in site.belts { totals[belt.from] += weights[at] }

@@ -1,6 +1,5 @@
 // One of several scales is a little off, and nothing says which.
 import random
-import ./random_yards
 import ./recirculation
 import ./report { Report }
 import ./scales
@@ -8,6 +7,8 @@ import ./simulation { example_text, start_second }
 import ./timeline { Snapshot, Timeline }
 import ./yard { Belt, Yard }
 import ./yard_file
+import ./helpers/truths
+import ./helpers/yards
 
 const coarse = 6
 const fines = 7
@@ -15,10 +16,7 @@ const fines = 7
 // The yard at 07:00, if the scales named in `high` have read 15% high all morning.
 fn morning(description: Str, high: Str) -> Timeline {
   site = yard_file.parse(description)
-  truth = simulation.run(site, 3601, (belt, _) => {
-    if belt == "loadout" { 80.0 } else { simulation.example_setting(belt, 200.0, 0.25) }
-  })
-
+  truth = truths.steady(site, 3600)
   log = scales.wavering_log(site, truth, 10, (scale, _) => {
     if high.contains(scale) { 1.15 } else { 1.0 }
   })
@@ -51,8 +49,8 @@ test "they stay in use if the loop can't be" {
 
 test "saleable is the whole yard's, so they stay in use if another line leaves it unknown" {
   (scale, outcome) = each(("scale S7", "they're set aside"), ("", "the figures are a compromise"))
-  loadout = "feed stock\nbelt loadout from stock to sand takes 30s {scale}"
-  expect alerts(morning("{example_text}{loadout}", "S5")) == ["S5 or S6 is off, so {outcome}"]
+  to_sand = "feed stock\nbelt loadout from stock to sand takes 30s {scale}"
+  expect alerts(morning("{example_text}{to_sand}", "S5")) == ["S5 or S6 is off, so {outcome}"]
 }
 
 test "of two groups of suspects, only the one that isn't needed is set aside" {
@@ -94,8 +92,8 @@ test "in any yard, suspects are set aside just if the main figures would be show
   var spared = 0, in_use = 0
   for seed in 0..150 {
     var rng = random.new(seed)
-    site = random_yards.random_yard(edit rng)
-    truth = random_yards.true_rates(site, 2401, 2401)
+    site = yards.drawn(edit rng)
+    truth = truths.with_pause(site, 2401, 2401)
     bad = "S{rng.below(site.belts.size)}"
     log = scales.wavering_log(site, truth, 10, (scale, _) => if scale == bad { 1.15 } else { 1.0 })
     suspects = Report.new(site, log, start_second + 2400).scales

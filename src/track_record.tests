@@ -3,6 +3,7 @@ import ./report { Report }
 import ./scales
 import ./simulation { start_second }
 import ./stops
+import ./helpers/truths
 
 const lumps = 2
 const coarse = 6
@@ -16,15 +17,11 @@ fn marks_of(log: ScaleLog, minutes: Int) -> List<Mark> {
     .flat_map(span => Round.new(site, standing, span).marks(site, site.lines(), log))
 }
 
-fn steady_rates() -> List<List<Int>> {
-  site = simulation.example_yard()
-  simulation.run(site, 3601, (belt, _) => simulation.example_setting(belt, 200.0, 0.25))
-}
-
 // An hour's log. `gain` is given a belt and the minute, and is none while its scale is silent.
 fn log_with(gain: fn(Size, Int) -> F64?) -> ScaleLog {
-  truth = steady_rates()
-  scales.log_of(simulation.example_yard(), 3600, (belt, second) => {
+  site = simulation.example_yard()
+  truth = truths.steady(site, 3600)
+  scales.log_of(site, 3600, (belt, second) => {
     if second % 10 != 0 { return none }
     F64(truth[belt][second]) / 1000.0 * try gain(belt, second / 60)
   })
@@ -40,7 +37,7 @@ fn minutes(first: Int, end: Int) -> List<Int> { List.filled_by(end - first, at =
 
 test "each mark is what the screen said at the end of it" {
   site = simulation.example_yard()
-  stopped = simulation.with_stop(steady_rates(), 1105, 1500)
+  stopped = simulation.with_stop(truths.steady(site, 3600), 1105, 1500)
   log = each(
     simulation.read_log(site, demo.log_text()),
     scales.wavering_log(site, stopped, 10, (scale, _) => if scale == "S2" { 1.3 } else { 1.0 }),

@@ -2,9 +2,9 @@
 import ./demo
 import ./scales
 import ./simulation
-import ./stuck_scale
 import ./yard { Yard }
 import ./yard_file
+import ./helpers/yards
 
 const left = "\x1b[D"
 const right = "\x1b[C"
@@ -85,7 +85,7 @@ test "the diagram says which scale can't be checked, and makes room for a longer
 }
 
 test "none of the gravel yard's scales can be checked" {
-  rows = unchecked_rows(stuck_scale.gravel_yard(), belt => stuck_scale.gravel_setting(belt, 200.0))
+  rows = unchecked_rows(yards.gravel(), belt => yards.gravel_setting(belt, 200.0))
   expect rows.size == 3 and ["S1", "S2", "S3"].all(name => rows.any(row => row.contains(name)))
 }
 

@@ -1,5 +1,5 @@
 import random
-import ./random_yards
+import ./helpers/yards
 
 fn return_belts(site: Yard) -> List<Text> {
   site.belts.filter(belt => site.is_return(belt)).map(belt => belt.name).sorted()
@@ -7,7 +7,7 @@ fn return_belts(site: Yard) -> List<Text> {
 
 test "the order in which belts are described has no say in which are return belts" {
   var rng = random.new(each(0..2000))
-  site = random_yards.random_yard(edit rng)
+  site = yards.drawn(edit rng)
   var belts = copy site.belts
   rng.shuffle(edit belts)
   expect return_belts(Yard.new(site.places, belts, 90)) == return_belts(site)
