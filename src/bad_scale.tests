@@ -1,10 +1,10 @@
 // The example yard has one bad scale all morning, while its feed of 200 t/h keeps pausing.
 import ./inspection { Period }
 import ./scale_log { ScaleLog }
-import ./scales
 import ./simulation { start_second }
 import ./stops
 import ./timeline { Timeline }
+import ./helpers/logs
 
 // In seconds from 06:00.
 const seven = 3600
@@ -20,7 +20,7 @@ fn Morning.log(self) -> ScaleLog {
     simulation.example_setting(belt, feed, 0.25)
   })
 
-  scales.log_of(site, eight - 1, (belt, second) => {
+  logs.chosen(site, eight - 1, (belt, second) => {
     if second % @interval != 0 { return none }
     gain = if site.belts[belt].scale?.name == @scale { @gain } else { 1.0 }
     F64(truth[belt][second]) / 1000.0 * gain

@@ -1,11 +1,12 @@
 // The feed pauses for less than the time between readings, so only some scales see it.
-import ./logger { Entry }
-import ./shift_cases { at, columns }
+import ./logger
+import ./shift_cases { columns }
 import ./simulation { start_second }
 import ./view { App }
+import ./helpers/logs { Record, at }
 
 // The example yard until 09:00, with no feed for so many seconds from `start`.
-fn paused(start: Int, length: Int, interval: Int) -> List<Entry> {
+fn paused(start: Int, length: Int, interval: Int) -> List<Record> {
   site = simulation.example_yard()
   truth = simulation.run(site, at(9) + 1, (belt, second) => {
     simulation.example_setting(
@@ -15,18 +16,18 @@ fn paused(start: Int, length: Int, interval: Int) -> List<Entry> {
     )
   })
 
-  logger.entries(site, truth, interval)
+  logs.wavering_records(site, truth, interval)
 }
 
-fn open(entries: [Entry]) -> App { logger.open(simulation.example_yard(), logger.text(entries)) }
+fn open(records: [Record]) -> App { logger.open(simulation.example_yard(), logs.text(records)) }
 
 fn alerts_at(edit app: App, second: Int) -> List<Text> {
   app.timeline.replay_from(start_second + second)
   logger.alerts(app)
 }
 
-fn check_unnoticed(entries: [Entry]) {
-  var app = open(entries)
+fn check_unnoticed(records: [Record]) {
+  var app = open(records)
   expect columns(edit app).0.scales() == []
   for second in at(8)..=at(8, 20) by 60 {
     expect (second, alerts_at(edit app, second)) == (second, [])
@@ -40,10 +41,8 @@ test "a few seconds' pause names no scale, with readings 30 s apart" {
 test "nor does it with readings a minute apart" { check_unnoticed(paused(at(8, 2) + 12, 10, 60)) }
 
 test "a scale that reads high is still named before the pause, through it and after it" {
-  var app = open(paused(at(8, 2) + 12, 10, 30).map(entry => {
-    Entry { ..entry, tons: if entry.scale == "S5" { 1.15 * entry.tons } else { entry.tons } }
-  }))
-
+  good = paused(at(8, 2) + 12, 10, 30)
+  var app = open(logs.misread(good, (scale, _) => if scale == "S5" { 1.15 } else { 1.0 }))
   for second in at(8)..=at(8, 20) by 60 {
     expect (second, alerts_at(edit app, second))
       == (second, ["S5 or S6 is off, so they're set aside"])
@@ -51,9 +50,9 @@ test "a scale that reads high is still named before the pause, through it and af
 }
 
 test "one wild reading still isn't sold" {
-  var app = open(logger.steady(at(15)).map(entry => {
-    is_wild = entry.scale == "S5" and entry.second == at(8, 9) + 40
-    Entry { ..entry, tons: if is_wild { 9999.0 } else { entry.tons } }
+  var app = open(logs.steady_records(at(15)).map(record => {
+    is_wild = record.scale == "S5" and record.second == at(8, 9) + 40
+    Record { ..record, tons: if is_wild { 9999.0 } else { record.tons } }
   }))
 
   columns(edit app).1.check("saleable", 1434)
@@ -61,9 +60,9 @@ test "one wild reading still isn't sold" {
 
 test "a scale's own dropout passes for a pause, but not if it keeps dropping out" {
   (interval, period, is_named) = each((30, 7200, false), (30, 150, true), (10, 60, true))
-  var app = open(paused(0, 0, interval).map(entry => {
-    is_dropped = entry.scale == "S2" and entry.second % period == 0
-    Entry { ..entry, tons: if is_dropped { 0.0 } else { entry.tons } }
+  var app = open(paused(0, 0, interval).map(record => {
+    is_dropped = record.scale == "S2" and record.second % period == 0
+    Record { ..record, tons: if is_dropped { 0.0 } else { record.tons } }
   }))
 
   for second in at(8)..=at(8, 12) by 60 {

@@ -1,16 +1,17 @@
 // The logger's clock is put back, and not every scale logs again.
 import random
-import ./logger { Entry }
-import ./shift_cases { at, screen }
+import ./logger
+import ./shift_cases { screen }
 import ./simulation { start_second }
 import ./view { App }
+import ./helpers/logs { Record, at }
 
 test "the screen follows the clock, and calls the scale that didn't log again silent" {
   site = simulation.example_yard()
-  all = logger.steady(at(9))
-  ahead = all.filter(entry => entry.second < at(8))
-  before = logger.text(ahead.map(entry => Entry { ..entry, second: entry.second + 24 * 3600 }))
-  after = logger.text(all[ahead.size..].filter(entry => entry.scale != "S4"))
+  all = logs.steady_records(at(9))
+  ahead = all.filter(record => record.second < at(8))
+  before = logs.text(ahead.map(record => Record { ..record, second: record.second + 24 * 3600 }))
+  after = logs.text(all[ahead.size..].filter(record => record.scale != "S4"))
   is_open = each(false, true)
   var app = logger.open(site, if is_open { before } else { before + after })
   if is_open {
@@ -48,16 +49,16 @@ test "however far back it's put, the screen has the logger's time and knows who'
 
   // Up to half of the scales are lost, at once or after one more reading.
   (lost, lost_from) = (drawn_names(edit rng, 3), put_back + 10 * rng.below(2))
-  entries = logger.steady(put_back + 900)
-    .filter(entry => entry.second < lost_from or not lost.has(entry.scale))
-  lines = entries.map(entry => {
-    is_wrong = wrong_from <= entry.second < put_back
-    Entry { ..entry, second: entry.second + if is_wrong { ahead } else { 0 } }.line()
+  records = logs.steady_records(put_back + 900)
+    .filter(record => record.second < lost_from or not lost.has(record.scale))
+  lines = records.map(record => {
+    is_wrong = wrong_from <= record.second < put_back
+    Record { ..record, second: record.second + if is_wrong { ahead } else { 0 } }.line()
   })
 
   var app = logger.open(site, ""), written = 0
   for second in [-10, 10, 20, 120, 10 * rng.between(13, 89), 900].map(since => put_back + since) {
-    end = entries.partition_point(entry => entry.second <= second)
+    end = records.partition_point(record => record.second <= second)
     logger.append(edit app, lines[written..end].join(""))
     written = end
     var afresh = logger.open(site, lines[..end].join(""))
@@ -68,11 +69,11 @@ test "however far back it's put, the screen has the logger's time and knows who'
 }
 
 test "nor does the screen stick at a stray time that was a scale's last" {
-  all = logger.steady(1800)
-  stray = Entry { second: each(2000, 24 * 3600), scale: "S4", tons: 60.0 }
-  cut = all.partition_point(entry => entry.second < 900)
-  entries = all[..cut] + [stray] + all[cut..].filter(entry => entry.scale != "S4")
-  app = logger.open(simulation.example_yard(), logger.text(entries))
+  all = logs.steady_records(1800)
+  stray = Record { second: each(2000, 24 * 3600), scale: "S4", tons: 60.0 }
+  cut = all.partition_point(record => record.second < 900)
+  records = all[..cut] + [stray] + all[cut..].filter(record => record.scale != "S4")
+  app = logger.open(simulation.example_yard(), logs.text(records))
   expect app.timeline.shown?.second == start_second + 1800 and silent_scales(app) == ["S4"]
 }
 
@@ -80,20 +81,20 @@ test "lines that a few scales send late, or again, aren't a clock going back" {
   var rng = random.new(each(0..20))
   late = drawn_names(edit rng, 2)
   (first, is_repeat) = (rng.below(1000), rng.chance(0.5))
-  all = logger.steady(1800)
-  held_up = all.filter(entry => late.has(entry.scale) and first <= entry.second < first + 300)
-  in_time = all.filter(entry => is_repeat or not held_up.has(entry))
-  app = logger.open(simulation.example_yard(), logger.text(in_time + held_up))
+  all = logs.steady_records(1800)
+  held_up = all.filter(record => late.has(record.scale) and first <= record.second < first + 300)
+  in_time = all.filter(record => is_repeat or not held_up.has(record))
+  app = logger.open(simulation.example_yard(), logs.text(in_time + held_up))
   expect app.timeline.shown?.second == start_second + 1800 and logger.alerts(app) == []
 }
 
 test "a scale isn't silent because all the others have sent late lines since its last" {
-  all = logger.steady(1810).filter(entry => entry.scale != "S4" or entry.second <= 1800)
+  all = logs.steady_records(1810).filter(record => record.scale != "S4" or record.second <= 1800)
   (held_up, last) = (
-    all.filter(entry => entry.scale != "S4" and 600 <= entry.second < 900),
-    all.filter(entry => entry.second == 1810),
+    all.filter(record => record.scale != "S4" and 600 <= record.second < 900),
+    all.filter(record => record.second == 1810),
   )
-  in_time = all.filter(entry => not held_up.has(entry) and not last.has(entry))
-  app = logger.open(simulation.example_yard(), logger.text(in_time + held_up + last))
+  in_time = all.filter(record => not held_up.has(record) and not last.has(record))
+  app = logger.open(simulation.example_yard(), logs.text(in_time + held_up + last))
   expect app.timeline.shown?.second == start_second + 1810 and logger.alerts(app) == []
 }

@@ -2,10 +2,10 @@
 import random
 import ./recirculation { Loop }
 import ./report { Report }
-import ./scales
 import ./simulation { start_second }
 import ./yard { Yard }
 import ./yard_file
+import ./helpers/logs
 
 const clogs_at = 2400
 const shift_end = 3400
@@ -78,7 +78,7 @@ fn true_rates(site: Yard, feed: fn(Int) -> F64, oversize: fn(Int) -> F64) -> Lis
 fn loop_at(site: Yard, truth: [List<Int>], interval: Int, last: Size) -> Loop {
   // Without a little noise, a steady feed's scale would pass for stuck.
   var rng = random.new(1)
-  log = scales.log_of(site, last, (belt, second) => {
+  log = logs.chosen(site, last, (belt, second) => {
     if second % interval != 0 { return none }
     F64(truth[belt][second]) / 1000.0 * (1.0 + 0.005 * rng.normal())
   })

@@ -1,22 +1,23 @@
 // The logger goes on writing each scale's last value, with new times.
 import random
-import ./logger { Entry }
-import ./shift_cases { at, columns }
+import ./logger
+import ./shift_cases { columns }
 import ./simulation { start_second }
 import ./view { App }
+import ./helpers/logs { Record, at }
 import ./helpers/truths
 import ./helpers/yards
 
 // From the second `start` up to, but not including, `end`, each scale repeats its last reading.
-fn frozen(entries: [Entry], start: Int, end: Int) -> List<Entry> {
+fn frozen(records: [Record], start: Int, end: Int) -> List<Record> {
   var held = Map<Text, F64>()
-  entries.map(entry => {
-    if not (start <= entry.second < end) { held[entry.scale] = entry.tons }
-    Entry { ..entry, tons: held.get(entry.scale) else entry.tons }
+  records.map(record => {
+    if not (start <= record.second < end) { held[record.scale] = record.tons }
+    Record { ..record, tons: held.get(record.scale) else record.tons }
   })
 }
 
-fn open(entries: [Entry]) -> App { logger.open(simulation.example_yard(), logger.text(entries)) }
+fn open(records: [Record]) -> App { logger.open(simulation.example_yard(), logs.text(records)) }
 
 fn stuck_scales(app: App) -> List<Text> {
   latest = app.timeline.shown?.latest else panic("the log has readings")
@@ -24,7 +25,7 @@ fn stuck_scales(app: App) -> List<Text> {
 }
 
 test "a frozen logger's scales are stuck, and sell nothing" {
-  var app = open(frozen(logger.steady(at(15)), at(10), at(16)))
+  var app = open(frozen(logs.steady_records(at(15)), at(10), at(16)))
   (late, early) = columns(edit app)
   (tons, unknown_minutes) = early.figure("saleable")
   expect (tons - 713).abs() <= 31 and 229 <= unknown_minutes <= 251
@@ -38,13 +39,13 @@ test "a frozen logger's scales are stuck, and sell nothing" {
 }
 
 test "once true readings are back, so are the figures" {
-  app = open(frozen(logger.steady(at(11, 15)), at(10), at(11)))
+  app = open(frozen(logs.steady_records(at(11, 15)), at(10), at(11)))
   expect logger.alerts(app) == [] and logger.saleable(app) == 180
 }
 
 test "a steady yard whose scales have no noise isn't frozen" {
   site = simulation.example_yard()
-  var app = open(logger.entries(site, truths.steady(site, at(15)), noise: 0.0))
+  var app = open(logs.wavering_records(site, truths.steady(site, at(15)), waver: 0.0))
   for second in at(6, 10)..=at(15) by 60 {
     if second > at(7) and second % 600 != 0 { continue }
     app.timeline.replay_from(start_second + second)
@@ -62,10 +63,10 @@ fn drawn_truth(edit rng: random.Rng, last: Int) -> List<List<Int>> {
 }
 
 // Readings are rounded to a step that's drawn, and `noise` is their standard deviation.
-fn drawn_entries(edit rng: random.Rng, truth: [List<Int>], noise: F64) -> List<Entry> {
+fn drawn_records(edit rng: random.Rng, truth: [List<Int>], noise: F64) -> List<Record> {
   (interval, step) = ([5, 10, 30, 60][rng.below(4)], [0.001, 0.1, 1.0][rng.below(3)])
-  logger.entries(simulation.example_yard(), truth, interval, 0.0).map(entry => {
-    Entry { ..entry, tons: (entry.tons * (1.0 + noise * rng.normal()) / step).round() * step }
+  logs.wavering_records(simulation.example_yard(), truth, interval, 0.0).map(record => {
+    Record { ..record, tons: (record.tons * (1.0 + noise * rng.normal()) / step).round() * step }
   })
 }
 
@@ -74,7 +75,7 @@ test "however long a freeze lasts, at most ten minutes of it are sold, and no mo
   start = rng.between(3000, 3600)
   end = start + rng.between(700, [1500, 9000][rng.below(2)])
   truth = drawn_truth(edit rng, end + 600)
-  var app = open(frozen(drawn_entries(edit rng, truth, 0.01), start, end))
+  var app = open(frozen(drawn_records(edit rng, truth, 0.01), start, end))
   app.timeline.add_up_shifts()
   unknown = app.timeline.sheets[0].totals[0].unknown_seconds
   expect end - start - 660 <= unknown <= end - start + 120
@@ -93,37 +94,37 @@ test "however long a freeze lasts, at most ten minutes of it are sold, and no mo
 test "scales that have no noise aren't frozen, whatever the feed did before it settled" {
   var rng = random.new(each(0..60))
   truth = drawn_truth(edit rng, 5000)
-  expect logger.alerts(open(drawn_entries(edit rng, truth, 0.0))) == []
+  expect logger.alerts(open(drawn_records(edit rng, truth, 0.0))) == []
 }
 
 test "an idle yard isn't frozen, and nor is one that comes back from a gap as it was" {
-  all = logger.steady(3000)
-  entries = each(
-    all.map(entry => if entry.second < 1800 { entry } else { Entry { ..entry, tons: 0.3 } }),
-    all.filter(entry => entry.second <= 1800 or entry.second == 3000),
+  all = logs.steady_records(3000)
+  records = each(
+    all.map(record => if record.second < 1800 { record } else { Record { ..record, tons: 0.3 } }),
+    all.filter(record => record.second <= 1800 or record.second == 3000),
   )
-  expect stuck_scales(open(entries)) == []
+  expect stuck_scales(open(records)) == []
 }
 
 test "a freeze is found across a gap, in repeated readings, and soon after another" {
-  all = frozen(logger.steady(6000), 3000, 7000)
-  entries = each(
-    all.filter(entry => not (4000 < entry.second < 5900)),
-    all.filter(entry => entry.second % 30 == 0).flat_map(entry => {
-      [0, 10, 20].map(later => Entry { ..entry, second: entry.second + later })
+  all = frozen(logs.steady_records(6000), 3000, 7000)
+  records = each(
+    all.filter(record => not (4000 < record.second < 5900)),
+    all.filter(record => record.second % 30 == 0).flat_map(record => {
+      [0, 10, 20].map(later => Record { ..record, second: record.second + later })
     }),
     frozen(all, 1800, 2850),
   )
-  expect stuck_scales(open(entries)).size == 6
+  expect stuck_scales(open(records)).size == 6
 }
 
 test "a line freezes by itself, without its silent scales, and its empty ones aren't stuck" {
   site = yards.example_with("feed pile\nbelt loadout from pile to sand takes 9s scale S7")
-  all = logger.entries(site, truths.steady(site, 3000))
-  other_line = all.filter(entry => entry.scale == "S7")
-  entries = frozen(all.filter(entry => entry.scale != "S7"), 1800, 4000)
-    .filter(entry => entry.scale != "S1" or entry.second < 2700)
-    .map(entry => if entry.scale == "S6" { Entry { ..entry, tons: 1.0 } } else { entry })
-  expect stuck_scales(logger.open(site, logger.text(entries + other_line)))
+  all = logs.wavering_records(site, truths.steady(site, 3000))
+  other_line = all.filter(record => record.scale == "S7")
+  records = frozen(all.filter(record => record.scale != "S7"), 1800, 4000)
+    .filter(record => record.scale != "S1" or record.second < 2700)
+    .map(record => if record.scale == "S6" { Record { ..record, tons: 1.0 } } else { record })
+  expect stuck_scales(logger.open(site, logs.text(records + other_line)))
     == ["S2", "S3", "S4", "S5"]
 }

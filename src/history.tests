@@ -1,9 +1,9 @@
 import random
 import ./ledger
 import ./report { Report }
-import ./scales
 import ./simulation { start_second }
 import ./yard_file
+import ./helpers/logs
 import ./helpers/truths
 import ./helpers/yards
 
@@ -20,7 +20,7 @@ fn rates_of(site: Yard, log: ScaleLog, last: Int, figure: Size) -> List<F64?> {
 
 test "a steady yard's figures are the same in every second, with no seam between blocks" {
   site = simulation.example_yard()
-  log = scales.wavering_log(site, truths.steady(site, 3600), 10, (_, _) => 1.0)
+  log = logs.wavering(site, truths.steady(site, 3600))
   for figure, tons in [180.0, 117.0, 63.0, 20.0, 200.0, 60.0] {
     rates = rates_of(site, log, 3600, figure)
     expect rates.size == 3601
@@ -32,7 +32,7 @@ test "a belt that's deduced from further on is known across a stop, once the lin
   site = yard_file.parse(simulation.example_text.replace("scale S2", ""))
   length = each(100, 1000, 20_000)
   truth = simulation.with_stop(truths.steady(site, 2399), 1195, length)
-  log = scales.wavering_log(site, truth, 10, (_, _) => 1.0)
+  log = logs.wavering(site, truth)
   spoil = 3
   waiting = rates_of(site, log, 1195 + length - 10, spoil)
 
@@ -52,7 +52,7 @@ test "a product is known if it's all that's left of a known total" {
     belt c from sieve to gravel takes 10s
     belt d from sieve to sand takes 10s {each("scale D", "")}
     """)
-  log = scales.log_of(site, 600, (belt, _) => if belt == 0 { 100.0 } else { 30.0 })
+  log = logs.chosen(site, 600, (belt, _) => if belt == 0 { 100.0 } else { 30.0 })
   rates = List.filled_by(4, figure => rates_of(site, log, 600, figure)[300])
   if site.belts[3].scale is none {
     expect rates == [100.0, none, none, 100.0]
@@ -103,7 +103,7 @@ test "over many blocks, what's fed is what's sold or thrown away" {
   oversize = each(0.25, 0.6)
   truth =
     simulation.run(site, 5 * 3600, (belt, _) => simulation.example_setting(belt, 200.0, oversize))
-  log = scales.wavering_log(site, truth, 10, (scale, _) => if scale == "S3" { 1.15 } else { 1.0 })
+  log = logs.with_gain(site, truth, (scale, _) => if scale == "S3" { 1.15 } else { 1.0 })
   tons = [0, 3, 4].map(figure => {
     rates_of(site, log, 5 * 3600 - 10, figure)[3600..4 * 3600]
         .sum(rate => rate else panic("it's known"))

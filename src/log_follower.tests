@@ -1,16 +1,13 @@
 import random
 import system { FakeDisk }
 import time
-import ./yard_file
-import ./helpers/yards
+import ./helpers/logs
 
 with Fs, Disk, FileInfo, FileControl = FakeDisk.new()
 
-fn empty_log() -> ScaleLog { ScaleLog.new(yard_file.parse(yards.one_belt)) }
-
 // The rates that have been read, after the file has held each of these in turn.
 fn rates_after(versions: [Str]) -> List<Int> {
-  var follower = Follower.new(), log = empty_log()
+  var follower = Follower.new(), log = logs.empty()
   for text in versions {
     Fs.files["log"] = copy text.bytes
     _ = follower.catch_up("log", edit log, Moment.epoch())
@@ -44,7 +41,7 @@ test "whatever is done to the file, five looks later the log is what a fresh sta
   var rng = random.new(each(0..40))
   padding = [0, 1000, 20_000][rng.below(3)]
   var lines = List.filled_by(rng.between(20, 150), second => padded_line(second, 100, padding))
-  var follower = Follower.new(), log = empty_log()
+  var follower = Follower.new(), log = logs.empty()
   for round in 0..5 {
     at = rng.below(lines.size)
     match rng.below(5) {
@@ -70,7 +67,7 @@ test "whatever is done to the file, five looks later the log is what a fresh sta
       _ = follower.catch_up("log", edit log, Moment.epoch())
     }
 
-    var afresh = empty_log()
+    var afresh = logs.empty()
     _ = afresh.add_lines(lines.join(""), Moment.epoch())
     is_same = log == afresh
     expect is_same
@@ -79,7 +76,7 @@ test "whatever is done to the file, five looks later the log is what a fresh sta
 
 test "a log that has only grown isn't read again, even if it's a new copy" {
   var text = List.filled_by(100, second => padded_line(second, 100, 20_000)).join("")
-  var follower = Follower.new(), log = empty_log()
+  var follower = Follower.new(), log = logs.empty()
   for second in 100..110 {
     text.add(padded_line(second, 100, 20_000))
     if second % 3 == 0 { io.save("log", text) } else { Fs.files["log"] = copy text.bytes }

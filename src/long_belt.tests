@@ -1,12 +1,13 @@
 // The example yard, with belts that take a long time.
 import random
-import ./logger { Entry }
+import ./logger
 import ./report { Report }
 import ./scale_log { ScaleLog }
-import ./shift_cases { at, columns }
+import ./shift_cases { columns }
 import ./simulation { start_second }
 import ./yard { Belt, Scale, Yard }
 import ./yard_file
+import ./helpers/logs { Record, at }
 import ./helpers/truths
 
 fn with_through(travel: Str) -> Yard {
@@ -14,18 +15,20 @@ fn with_through(travel: Str) -> Yard {
 }
 
 // From the second `start`, one scale reads so many times its load.
-fn misread(entries: [Entry], scale: Str, start: Int, gain: F64) -> List<Entry> {
-  entries.map(entry => {
-    is_wrong = entry.scale == scale and entry.second >= start
-    Entry { ..entry, tons: if is_wrong { gain * entry.tons } else { entry.tons } }
+fn misread_from(records: [Record], scale: Str, start: Int, gain: F64) -> List<Record> {
+  logs.misread(records, (name, second) => if name == scale and second >= start {
+    gain
+  } else {
+    1.0
   })
 }
 
 test "a dead scale is found beyond a long unweighed belt" {
   (travel, found_by, true_tons) = each(("11m", at(10, 25), 1401), ("30m", at(10, 45), 1344))
   site = with_through(travel)
-  entries = misread(logger.entries(site, truths.steady(site, at(15))), "S5", at(10), 0.0)
-  var app = logger.open(site, logger.text(entries))
+  records =
+    misread_from(logs.wavering_records(site, truths.steady(site, at(15))), "S5", at(10), 0.0)
+  var app = logger.open(site, logs.text(records))
   (tons, unknown_minutes) = columns(edit app).1.figure("saleable")
   expect true_tons - 15 - 3 * unknown_minutes <= tons <= true_tons + 15
 
@@ -42,7 +45,7 @@ test "pauses that travel along it get no scale named" {
     simulation.example_setting(belt, if second % 600 is 120..=239 { 0.0 } else { 200.0 }, 0.25)
   })
 
-  var app = logger.open(site, logger.text(logger.entries(site, truth)))
+  var app = logger.open(site, logs.text(logs.wavering_records(site, truth)))
   for second in at(6, 1)..=at(9) by 60 {
     app.timeline.replay_from(start_second + second)
     expect (second, logger.alerts(app)) == (second, [])
@@ -71,14 +74,14 @@ fn drawn_yard(edit rng: random.Rng) -> (Yard, Int) {
 }
 
 // Readings have 1% noise.
-fn drawn_entries(
+fn drawn_records(
   edit rng: random.Rng,
   site: Yard,
   truth: [List<Int>],
   interval: Int,
-) -> List<Entry> {
-  logger.entries(site, truth, interval, 0.0)
-    .map(entry => Entry { ..entry, tons: entry.tons * (1.0 + 0.01 * rng.normal()) })
+) -> List<Record> {
+  logs.wavering_records(site, truth, interval, 0.0)
+    .map(record => Record { ..record, tons: record.tons * (1.0 + 0.01 * rng.normal()) })
 }
 
 fn named_scales(site: Yard, log: ScaleLog, second: Int) -> List<Text> {
@@ -98,7 +101,7 @@ test "however long the belts before it take, a bad scale on a product is named" 
   (start, interval) = (way + rng.below(1000), [10, 30][rng.below(2)])
   log = simulation.read_log(
     site,
-    logger.text(misread(drawn_entries(edit rng, site, truth, interval), bad, start, gain)),
+    logs.text(misread_from(drawn_records(edit rng, site, truth, interval), bad, start, gain)),
   )
   for second in [start + 660, rng.between(start + 660, way + 3999), way + 3999] {
     // Only a scale on `crushed` can clear those before it.
@@ -127,7 +130,7 @@ test "however long they take, no good scale is named when the feed changes or th
 
   (interval, length) = [(30, 0), (10, 0), (10, rng.between(100, 900))][rng.below(3)]
   truth = simulation.with_stop(moving, stop, length)
-  log = simulation.read_log(site, logger.text(drawn_entries(edit rng, site, truth, interval)))
+  log = simulation.read_log(site, logs.text(drawn_records(edit rng, site, truth, interval)))
   for _ in 0..6 {
     second = rng.between(300, way + 3999)
     expect (second, named_scales(site, log, second)) == (second, [])
@@ -137,10 +140,10 @@ test "however long they take, no good scale is named when the feed changes or th
 test "a scale before it that's bad for a while is named, and those beyond it only as it changes" {
   site = with_through(each("5m", "30m"))
   (bad, gain) = each(("S2", 1.3), ("S3", 0.0), ("S4", 2.0))
-  good = logger.entries(site, truths.steady(site, at(9)))
-  mended = good.partition_point(entry => entry.second < at(8))
-  entries = misread(good[..mended], bad, at(7), gain) + good[mended..]
-  log = simulation.read_log(site, logger.text(entries))
+  good = logs.wavering_records(site, truths.steady(site, at(9)))
+  mended = good.partition_point(record => record.second < at(8))
+  records = misread_from(good[..mended], bad, at(7), gain) + good[mended..]
+  log = simulation.read_log(site, logs.text(records))
   var beyond = 0
   for second in at(7, 5)..=at(8, 45) by 300 {
     named = named_scales(site, log, second)

@@ -1,8 +1,8 @@
 // Page 4, for the example yard when it stands or has no feed.
-import ./scales
-import ./shift_cases { at, columns, logged, open }
+import ./shift_cases { columns, open }
 import ./simulation { example_text }
 import ./yard_file
+import ./helpers/logs { at }
 import ./helpers/truths
 import ./helpers/yards
 
@@ -16,7 +16,7 @@ fn with_stop(moving: [List<Int>], start: Size, seconds: Size, last: Size) -> Lis
 test "a stop across a change gives each shift its minutes, and counts where it began" {
   site = yard_file.parse("{example_text}{yards.loadout}")
   truth = with_stop(truths.steady(site, at(15)), at(13, 50) + 5, 1800, at(15))
-  var app = open(site, logged(site, truth, (_, _) => 1.0))
+  var app = open(site, logs.wavering(site, truth))
   (late, early) = columns(edit app)
   early.check("saleable", 2044)
   early.check("lorry", 640)
@@ -34,7 +34,7 @@ test "running without feed isn't a stop, and what goes around isn't sold" {
     simulation.example_setting(belt, feed, if second < at(10) { 0.25 } else { 0.5 })
   })
 
-  var app = open(site, logged(site, truth, (_, _) => 1.0))
+  var app = open(site, logs.wavering(site, truth))
   (late, early) = columns(edit app)
   early.check("saleable", 1340)
   early.check("rubble", 1500)
@@ -54,7 +54,7 @@ test "a line isn't without feed while one of its feeds runs, or is unknown" {
     belt b from in to mill takes 5s {scale}
     belt c from mill to out takes 5s
     """)
-  var app = open(site, scales.log_of(site, 1200, (belt, _) => F64(belt * tons)))
+  var app = open(site, logs.chosen(site, 1200, (belt, _) => F64(belt * tons)))
   columns(edit app).0.check_lost("a", "0 min, 0 stops", minutes)
 }
 
@@ -62,7 +62,7 @@ test "a stop that began long before both shifts is still a stop, with nothing un
   site = simulation.example_yard()
   last = at(24 + 15)
   truth = with_stop(truths.steady(site, 7200), at(7) + 5, last - at(7) - 1805, last)
-  var app = open(site, logged(site, truth, (_, _) => 1.0))
+  var app = open(site, logs.wavering(site, truth))
   (late, early) = columns(edit app)
   early.check_lost("infeed", "480 min, 0 stops")
   late.check_lost("infeed", "30 min, 0 stops")
@@ -79,7 +79,12 @@ test "a stop counts once, though the log has a gap in it or misses its beginning
   )
   site = simulation.example_yard()
   truth = with_stop(truths.steady(site, at(11)), at(9) + 5, 3600, at(11))
-  log = logged(site, truth, (_, second) => if gap_start < second < gap_end { none } else { 1.0 })
+  log = logs.with_gain(site, truth, (_, second) => if gap_start < second < gap_end {
+    none
+  } else {
+    1.0
+  })
+
   var app = open(site, log)
   columns(edit app).0.check_lost("infeed", stood)
 }

@@ -4,8 +4,7 @@ import system { FakeDisk, FakeEnv, FakeLog, FakeStdin, FakeStdout }
 import tasks
 import unix { FakeTerminal }
 import extra/tui
-import ./logger { Entry }
-import ./shift_cases { at }
+import ./helpers/logs { Record, at }
 import ./helpers/yards
 
 fn yard_disk() -> FakeDisk {
@@ -89,14 +88,14 @@ test "whatever the logger writes, either the screen moves on or it says that it 
 
 test "a corrected log of the same length is taken in within ten seconds" {
   (is_moved, is_added_to) = (each(true, false), each(false, true))
-  all = logger.steady(at(9))
-  wrong = all.map(entry => {
-    is_wrong = entry.scale == "S1" and at(7) <= entry.second < at(8)
-    Entry { ..entry, tons: if is_wrong { 999.9 } else { entry.tons } }
+  all = logs.steady_records(at(9))
+  wrong = all.map(record => {
+    is_wrong = record.scale == "S1" and at(7) <= record.second < at(8)
+    Record { ..record, tons: if is_wrong { 999.9 } else { record.tons } }
   })
 
   io.save("yard", simulation.example_text)
-  io.save("log", logger.text(wrong))
+  io.save("log", logs.text(wrong))
   run_as_written()
   Stdin.after(1s, "4")
   Stdin.after(15s, "q")
@@ -104,7 +103,7 @@ test "a corrected log of the same length is taken in within ten seconds" {
     () => { expect main() == 0 },
     () => {
       expect screen_after(2500ms).contains("565 t + 51 min unknown")
-      mended = logger.text(all)
+      mended = logs.text(all)
       if is_moved { io.save("log", mended) } else { io.open_to_write("log").write_at(0, mended) }
       if is_added_to { io.append_lines("log", "2027-01-04 09:00:10,S1,199.000\n") }
       screen = screen_after(10s)

@@ -1,9 +1,9 @@
 // The example yard, with exact scales, starts empty at 06:00. Its feed changes, and its belts run
 // on.
 import ./look
-import ./scales
 import ./simulation
 import ./timeline { Snapshot, Timeline }
+import ./helpers/logs
 
 const infeed = 0
 const dirt = 1
@@ -31,7 +31,7 @@ fn Morning.until(self, end: Int) -> Timeline {
     simulation.example_setting(belt, feed, if second < seven { 0.25 } else { @oversize })
   })
 
-  log = scales.log_of(site, seven + end, (belt, second) => {
+  log = logs.chosen(site, seven + end, (belt, second) => {
     if second % @interval != 0 { return none }
     wobble = if second / @interval % 2 == 0 { @s1_wobble } else { -@s1_wobble }
     gain = if belt == infeed { @s1_gain * (1.0 + wobble) } else { 1.0 }

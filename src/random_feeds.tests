@@ -4,9 +4,9 @@ import ./alerts
 import ./recirculation
 import ./report { Report }
 import ./scale_log { ScaleLog }
-import ./scales
 import ./simulation { start_second }
 import ./yard { Place, Yard }
+import ./helpers/logs
 import ./helpers/yards
 
 // A shift's last second.
@@ -70,7 +70,7 @@ fn Shift.run(self) -> List<List<Int>> {
 // What had been logged by the second `last`.
 fn Shift.log(self, truth: [List<Int>], last: Size) -> ScaleLog {
   var rng = random.new(1)
-  scales.log_of(@site, last, (belt, second) => {
+  logs.chosen(@site, last, (belt, second) => {
     (interval, first) = @timing[belt]
     if second % interval != first { return none }
     F64(truth[belt][second]) / 1000.0 * (1.0 + @noise * rng.normal())

@@ -1,10 +1,7 @@
-import ./yard_file
-import ./helpers/yards
-
-fn empty_log() -> ScaleLog { ScaleLog.new(yard_file.parse(yards.one_belt)) }
+import ./helpers/logs
 
 fn log_of(text: Str) -> ScaleLog {
-  var log = empty_log()
+  var log = logs.empty()
   _ = log.add_lines(text, Moment.epoch())
   log
 }
@@ -43,7 +40,7 @@ test "a damaged line is counted, and gives no reading" {
 
 test "a half-written line waits for its end" {
   text = "1970-01-01 00:00:10,A,203.4\n1970-01-01 00:00:20,A,198.0\n"
-  var log = empty_log()
+  var log = logs.empty()
   used = log.add_lines(text.bytes[..each(0..=text.size)], Moment.epoch())
   _ = log.add_lines(text.bytes[used..], Moment.epoch())
   expect log == log_of(text)
@@ -69,7 +66,7 @@ test "looking back doesn't use what was logged later" {
 }
 
 test "any bytes can follow the start of a line" (bytes: List<u8>, kept: u8) {
-  var log = empty_log()
+  var log = logs.empty()
   text = concat(["1970-01-01T00:00:01+01:00,A,1".first_bytes(kept), bytes, "\n"])
   expect log.add_lines(text, Moment.epoch()) == text.size
 }

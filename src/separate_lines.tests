@@ -2,12 +2,12 @@
 import random
 import ./ledger { Ledger }
 import ./report { Report }
-import ./scales
 import ./simulation { example_text, start_second }
 import ./timeline { Snapshot, Timeline }
 import ./yard { Belt, Place, Scale, Yard }
 import ./yard_file
 import ./helpers/good_scales
+import ./helpers/logs
 import ./helpers/truths
 import ./helpers/yards
 
@@ -38,7 +38,7 @@ fn morning(second_line: Str, is_crushing_stopped: Bool) -> Timeline {
     if stands { copy stopped[at][..moving[at].size] } else { moving[at] }
   })
 
-  Timeline.new(site, scales.wavering_log(site, truth, 10, (_, _) => 1.0))
+  Timeline.new(site, logs.wavering(site, truth))
 }
 
 fn snapshot(position: Timeline) -> Snapshot { position.shown else panic("the log has readings") }
@@ -71,7 +71,7 @@ test "a line that only takes out waste sells nothing, whether or not it's weighe
     belt sold from in to out takes 30s scale A
     belt tipped from in to tip takes 30s {each("", "scale B")}
     """)
-  log = scales.wavering_log(site, List.filled(2, List.filled(601, 80_000)), 10, (_, _) => 1.0)
+  log = logs.wavering(site, List.filled(2, List.filled(601, 80_000)))
   expect snapshot(Timeline.new(site, log)).latest.saleable()?.round() == 80.0
 }
 
@@ -88,7 +88,7 @@ test "a stuck scale that's alone on its line is found, whether the other line ru
 
 test "a belt that keeps stopping doesn't get another line's steady scales called stuck" {
   site = yard_file.parse("{wash_line}\nbelt loadout from stock to washed takes 30s scale S9")
-  log = scales.log_of(site, seven, (belt, second) => {
+  log = logs.chosen(site, seven, (belt, second) => {
     is_standing = site.belts[belt].name == "loadout" and second % 200 < 60
     if second % 10 != 0 { none } else if is_standing { 0.0 } else { 80.0 }
   })

@@ -1,25 +1,12 @@
 // The example yard from 06:00 on 4 January 2027, and what page 4 says of it.
 import extra/term_ui as ui
 import ./scale_log { ScaleLog }
-import ./scales
 import ./simulation
 import ./timeline { Timeline }
 import ./view { App }
 import ./yard { Yard }
+import ./helpers/logs { at }
 import ./helpers/truths
-
-// In seconds from 06:00.
-pub fn at(hour: Int, minute: Int = 0) -> Int { 3600 * (hour - 6) + 60 * minute }
-
-// Readings are 10 s apart, and 0.5% high and low by turns. `gain` is given a scale and the second,
-// and returns what to multiply that by, or none if nothing is logged.
-pub fn logged(site: Yard, truth: [List<Int>], gain: fn(Str, Int) -> F64?) -> ScaleLog {
-  scales.log_of(site, truth[0].size - 1, (belt, second) => {
-    if second % 10 != 0 { return none }
-    waver = if second % 20 == 0 { 1.005 } else { 0.995 }
-    F64(truth[belt][second]) / 1000.0 * waver * try gain(try site.belts[belt].scale?.name, second)
-  })
-}
 
 pub fn open(site: Yard, take log: ScaleLog) -> App {
   App { timeline: Timeline.new(site, log), page: :shift }
@@ -28,7 +15,7 @@ pub fn open(site: Yard, take log: ScaleLog) -> App {
 // The example yard, running steadily until 15:00.
 pub fn steady_day(gain: fn(Str, Int) -> F64?) -> App {
   site = simulation.example_yard()
-  open(site, logged(site, truths.steady(site, at(15)), gain))
+  open(site, logs.with_gain(site, truths.steady(site, at(15)), gain))
 }
 
 // What 80 columns by 24 rows show after these keys.

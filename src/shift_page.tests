@@ -1,6 +1,7 @@
-import ./shift_cases { at, columns, logged, open, screen, steady_day }
+import ./shift_cases { columns, open, screen, steady_day }
 import ./simulation { example_text }
 import ./yard_file
+import ./helpers/logs { at }
 import ./helpers/truths
 import ./helpers/yards
 
@@ -11,7 +12,7 @@ test "a steady day's tons are added up by shift, in whatever order the shifts ar
     simulation.example_yard(),
     yards.example_with("shift night 22:00\nshift late 14:00\nshift early 06:00"),
   )
-  var app = open(site, logged(site, truths.steady(site, at(15)), (_, _) => 1.0))
+  var app = open(site, logs.wavering(site, truths.steady(site, at(15))))
   (late, early) = columns(edit app, "14")
   expect late.rows[..2] == ["late 2027-01-04 14:00–22:00", "Tons to 15:00:00"]
   expect early.rows[..9].map(row => row.cut(' ').0).join(" ")
@@ -59,7 +60,7 @@ test "saleable is complete while its products aren't" {
 
 test "a shift can run past midnight, and with none there's one for the whole day" {
   site = simulation.example_yard()
-  log = logged(site, truths.steady(site, at(24 + 7)), (_, _) => 1.0)
+  log = logs.wavering(site, truths.steady(site, at(24 + 7)))
   var app = open(site, log)
   (early, night) = columns(edit app)
   expect night.rows[0] == "night 2027-01-04 22:00–06:00"
@@ -79,7 +80,7 @@ test "a shift can run past midnight, and with none there's one for the whole day
 
 test "a shift ends where the figures do, and isn't said to have made nothing before they reach it" {
   site = yard_file.parse(example_text.replace("scale S2", ""))
-  var app = open(site, logged(site, truths.steady(site, at(14) + 10), (_, _) => 1.0))
+  var app = open(site, logs.wavering(site, truths.steady(site, at(14) + 10)))
   (late, early) = columns(edit app)
   expect screen(edit app).contains("average to 13:59:45") and early.rows[1] == "Tons to 13:59:45"
   expect names.all(name => late.after(name) == "unknown")
@@ -94,7 +95,7 @@ test "a change of zone moves every shift to the new clock, and loses no tons" {
     shift late 14:00
     shift night 22:00
     """)
-  var app = open(site, logged(site, [List.filled(at(15) + 1, 60_000)], (_, _) => 1.0))
+  var app = open(site, logs.wavering(site, [List.filled(at(15) + 1, 60_000)]))
   columns(edit app).1.check("saleable", 480)
   shift_cases.add_lines(edit app, ["2027-01-04T16:00:10+01:00,A,60"])
   (late, early) = columns(edit app)
@@ -114,7 +115,7 @@ test "any timeout will do, and a belt may take no time, or hours" {
     belt b from mill to out takes 5s scale B
     timeout {timeout}
     """)
-  var app = open(site, logged(site, List.filled(2, List.filled(3600, 60_000)), (_, _) => 1.0))
+  var app = open(site, logs.wavering(site, List.filled(2, List.filled(3600, 60_000))))
   expect screen(edit app).contains("day  2027-01-04 00:00–00:00")
 }
 
@@ -124,7 +125,7 @@ test "a larger yard's page scrolls" {
   })
 
   site = yard_file.parse("feed in\n{belts.join("")}")
-  var app = open(site, logged(site, List.filled(30, List.filled(601, 60_000)), (_, _) => 1.0))
+  var app = open(site, logs.wavering(site, List.filled(30, List.filled(601, 60_000))))
   expect not screen(edit app).contains("p29") and screen(edit app, "\x1b[6~").contains("p29")
 }
 

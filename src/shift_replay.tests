@@ -2,12 +2,13 @@
 import random
 import time
 import ./scale_log { ScaleLog }
-import ./shift_cases { add_lines, at, columns, logged, open, screen }
+import ./shift_cases { add_lines, columns, open, screen }
 import ./shifts { Shift }
 import ./simulation { start_second }
 import ./timeline { Timeline }
 import ./view { App }
 import ./yard { Yard }
+import ./helpers/logs { at }
 import ./helpers/truths
 import ./helpers/yards
 
@@ -32,7 +33,7 @@ fn opened_at(site: Yard, log: ScaleLog, last: Int) -> App {
 
 test "a log that's followed in pieces, or looked back on, shows what it would if opened then" {
   site = simulation.example_yard()
-  whole = logged(site, truths.steady(site, at(15)), (scale, second) => {
+  whole = logs.with_gain(site, truths.steady(site, at(15)), (scale, second) => {
     if scale == "S2" and at(8) <= second < at(10) { 1.3 } else { 1.0 }
   })
 
@@ -52,7 +53,7 @@ test "a log that's followed in pieces, or looked back on, shows what it would if
 
 test "lines that come late, and a log that's replaced, are taken in" {
   site = simulation.example_yard()
-  whole = logged(site, truths.steady(site, at(9)), (_, _) => 1.0)
+  whole = logs.wavering(site, truths.steady(site, at(9)))
   var app = open(site, ScaleLog.new(site))
   add_lines(edit app, lines_of(whole, 0, at(7)) + lines_of(whole, at(7, 30), at(9)))
   columns(edit app).0.check("rubble", 500, 31)
@@ -62,7 +63,7 @@ test "lines that come late, and a log that's replaced, are taken in" {
   add_lines(edit app, lines_of(whole, at(7), at(7, 30)) + lines_of(whole, at(9), at(9) + 1))
   columns(edit app, "4").0.check("rubble", 600)
   app.timeline.update_log((edit log) => {
-    log = logged(site, truths.steady(site, at(9)), (_, second) => if second < at(7) {
+    log = logs.with_gain(site, truths.steady(site, at(9)), (_, second) => if second < at(7) {
       0.5
     } else {
       1.0

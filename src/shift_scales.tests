@@ -1,7 +1,7 @@
 // Page 4, for the example yard when its scales go wrong.
-import ./scales
-import ./shift_cases { Column, at, columns, open, screen, steady_day }
+import ./shift_cases { Column, columns, open, screen, steady_day }
 import ./simulation
+import ./helpers/logs { at }
 import ./helpers/truths
 
 fn minutes_of(column: Column, words: Str) -> Int {
@@ -46,7 +46,7 @@ test "scales in a compromise are named, and stay in use" {
 test "a gap in the whole log names no scale, even if the scales take turns" {
   site = simulation.example_yard()
   truth = truths.steady(site, at(9))
-  log = scales.log_of(site, at(9), (belt, second) => {
+  log = logs.chosen(site, at(9), (belt, second) => {
     if second % 60 != 7 * belt or at(7) < second < at(8) { return none }
     F64(truth[belt][second]) / 1000.0
   })

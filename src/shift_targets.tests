@@ -1,8 +1,9 @@
 // Page 4, for the example yard when its shifts have targets.
-import ./shift_cases { Column, at, columns, logged, open, screen }
+import ./shift_cases { Column, columns, open, screen }
 import ./simulation { example_text }
 import ./view { App }
 import ./yard_file
+import ./helpers/logs { at }
 import ./helpers/truths
 import ./helpers/yards
 
@@ -10,7 +11,7 @@ const two_targets = "shift early 06:00 target 1600\nshift late 14:00 target 1200
 
 fn running_until(last: Int, shift_lines: Str = two_targets) -> App {
   site = yards.example_with(shift_lines)
-  open(site, logged(site, truths.steady(site, last), (_, _) => 1.0))
+  open(site, logs.wavering(site, truths.steady(site, last)))
 }
 
 // The row under saleable is the target's. Its tons, which go in place of N, may be out by 2.
@@ -37,7 +38,7 @@ test "a shift that has sold what's due is on target" {
 test "standing doesn't lower what's due" {
   site = yards.example_with(two_targets)
   truth = simulation.with_stop(truths.steady(site, at(14, 30)), at(13, 50) + 5, 1800)
-  var app = open(site, logged(site, truth, (_, _) => 1.0))
+  var app = open(site, logs.wavering(site, truth))
   (late, early) = columns(edit app)
   check_target(early, "target 1600 t, N t behind", 196)
   check_target(late, "target 1200 t, N t behind", 30)
@@ -50,7 +51,7 @@ test "nor does running without feed, and what goes around doesn't count toward a
     simulation.example_setting(belt, feed, if second < at(10) { 0.25 } else { 0.5 })
   })
 
-  var app = open(site, logged(site, truth, (_, _) => 1.0))
+  var app = open(site, logs.wavering(site, truth))
   (late, early) = columns(edit app)
   check_target(early, "target 1600 t, N t behind", 260)
   check_target(late, "target 1200 t, N t ahead", 30)
@@ -82,7 +83,7 @@ test "a lone shift's target is spread over the whole day" {
 
 test "unknown time isn't held against a shift as nothing made" {
   site = yards.example_with("{two_targets} target 900")
-  var app = open(site, logged(site, truths.steady(site, at(15)), (_, second) => {
+  var app = open(site, logs.with_gain(site, truths.steady(site, at(15)), (_, second) => {
     if at(9) < second < at(9, 30) or at(14, 20) < second < at(14, 25) { none } else { 1.0 }
   }))
 
@@ -96,7 +97,7 @@ test "unknown time isn't held against a shift as nothing made" {
 
 test "unknown products don't matter while saleable is known" {
   site = yards.example_with(two_targets)
-  var app = open(site, logged(site, truths.steady(site, at(15)), (scale, second) => {
+  var app = open(site, logs.with_gain(site, truths.steady(site, at(15)), (scale, second) => {
     if scale is "S5" | "S6" and at(9) < second < at(10) { none } else { 1.0 }
   }))
 
@@ -111,7 +112,7 @@ test "nothing is due for time that the figures haven't reached, even after a cha
       .replace("06:00", "13:00 target 450000")
       .replace("14:00", "14:00 target 1200")
   )
-  var app = open(site, logged(site, truths.steady(site, at(14) + 10), (_, _) => 1.0))
+  var app = open(site, logs.wavering(site, truths.steady(site, at(14) + 10)))
   (late, early) = columns(edit app)
   expect early.rows[1] == "Tons to 13:59:45" and late.rows[3] == "target 1200 t, unknown"
   check_target(early, "target 450000 t, N t behind", 125 * 3586 - 179)
@@ -120,7 +121,7 @@ test "nothing is due for time that the figures haven't reached, even after a cha
 // By turns, every scale is silent, and three end up so. S3 is in a compromise too.
 fn bad_day(shift_lines: Str) -> App {
   site = yards.example_with(shift_lines)
-  open(site, logged(site, truths.steady(site, at(15)), (scale, second) => {
+  open(site, logs.with_gain(site, truths.steady(site, at(15)), (scale, second) => {
     is_silent = second / 1800 == (scale[1..].to_int() else 0)
       or (second > at(14, 50) and scale is "S1" | "S5" | "S6")
       or at(11) < second < at(11, 5)

@@ -1,8 +1,8 @@
 // The example yard, with exact scales, stops at 07:00 with its belts loaded.
-import time
 import ./junction_page
 import ./simulation { start_second }
 import ./timeline { Snapshot, Timeline }
+import ./helpers/logs { Record }
 
 // Each belt's flow while the yard runs, in t/h.
 const running = [200.0, 20.0, 180.0, 240.0, 60.0, 180.0, 117.0, 63.0]
@@ -18,18 +18,15 @@ const seven = 3600
 // belt's readings come `lag` seconds before those of the one above it, within their 10 s.
 fn timeline_at(minute: Int, logged: fn(Str, Size, Int) -> F64?, lag: Int = 0) -> Timeline {
   site = simulation.example_yard()
-  var text = ""
-  for tick in 0..=seven + 60 * minute by 10 {
-    for at, belt in site.belts {
-      scale = belt.scale else continue
-      second = tick - lag * at % 10
-      tons = logged(scale.name, at, second) else continue
-      moment = Moment.from_seconds(start_second + second)
-      text.add("{time.date(moment)} {time.time_of_day(moment)},{scale.name},{tons.to_fixed(1)}\n")
-    }
-  }
+  ticks = logs.chosen_records(site, seven + 60 * minute, (belt, tick) => {
+    if tick % 10 != 0 { return none }
+    logged(try site.belts[belt].scale?.name, belt, tick - lag * belt % 10)
+  })
 
-  Timeline.new(site, simulation.read_log(site, text))
+  Timeline.new(site, logs.in_tenths(site, ticks.map(record => {
+    belt = site.belts.find_where(each => each.scale?.name == record.scale) else panic("it logged")
+    Record { ..record, second: record.second - lag * belt % 10 }
+  })))
 }
 
 data Stop { minutes: Int }
@@ -273,19 +270,18 @@ test "a stop is seen by a logger that writes twice a second" {
   // It stops and starts between the two readings of a second.
   stop = Stop { minutes: 4 }
   site = simulation.example_yard()
-  var text = ""
-  for second in half_past_six..=seven + 60 * each(1, 3, 6) {
-    moment = Moment.from_seconds(start_second + second)
-    for (fraction, share) in [(".0", stop.share(second - 1)), (".5", stop.share(second))] {
-      for at, belt in site.belts {
-        scale = belt.scale else continue
-        stamp = "{time.date(moment)} {time.time_of_day(moment)}{fraction}"
-        text.add("{stamp},{scale.name},{running[at] * share}\n")
-      }
-    }
-  }
+  records = logs.chosen_records(site, seven + 60 * each(1, 3, 6), (belt, second) => {
+    if second < half_past_six { none } else { running[belt] }
+  })
 
-  position = Timeline.new(site, simulation.read_log(site, text))
+  twice = records.chunks_by(record => record.second).flat_map(together => {
+    second = together[0].second
+    [(".0", stop.share(second - 1)), (".5", stop.share(second))].flat_map(((fraction, share)) => {
+      together.map(record => Record { ..record, fraction, tons: record.tons * share })
+    })
+  })
+
+  position = Timeline.new(site, logs.in_tenths(site, twice))
   expect alerts(position) == []
   check_figures(stop, position)
 }

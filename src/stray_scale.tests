@@ -2,20 +2,19 @@
 import random
 import time
 import ./logger
-import ./shift_cases { at, screen }
+import ./shift_cases { screen }
 import ./simulation { start_second }
+import ./helpers/logs { at }
 
 const named = "In the log, but on no belt: S9"
 
 test "a later line from a scale that's on no belt doesn't move the screen" {
   (stray, after) =
     each(("2027-01-05 08:00:00,S9,10\n", at(7, 30)), ("2027-01-04 09:05:10,S9,200\n", at(9)))
-  all = logger.steady(at(9))
-  cut = all.partition_point(entry => entry.second <= after)
-  var app = logger.open(
-    simulation.example_yard(),
-    logger.text(all[..cut]) + stray + logger.text(all[cut..]),
-  )
+  all = logs.steady_records(at(9))
+  cut = all.partition_point(record => record.second <= after)
+  var app =
+    logger.open(simulation.example_yard(), logs.text(all[..cut]) + stray + logs.text(all[cut..]))
   expect screen(edit app).contains("2027-01-04 09:00:00 latest")
   expect logger.saleable(app) == 180 and logger.alerts(app) == [named]
 }
@@ -39,9 +38,9 @@ test "wherever I look, such lines change nothing but the alert that names their 
   var rng = random.new(each(0..30))
   site = simulation.example_yard()
   gap = rng.between(100, 1500)
-  lines = logger.steady(1800)
-    .filter(entry => not (gap <= entry.second < gap + 200))
-    .map(entry => entry.line())
+  lines = logs.steady_records(1800)
+    .filter(record => not (gap <= record.second < gap + 200))
+    .map(record => record.line())
   var mixed = copy lines
   for stray in drawn_strays(edit rng) {
     mixed.insert(if rng.chance(0.3) { mixed.size } else { rng.below(mixed.size) }, stray)

@@ -2,10 +2,10 @@
 import random
 import ./alerts
 import ./report { Report }
-import ./scales
 import ./simulation { start_second }
 import ./yard { Yard }
 import ./yard_file
+import ./helpers/logs
 import ./helpers/truths
 import ./helpers/yards
 
@@ -53,7 +53,7 @@ test "a stuck scale is set aside whatever the feed does, even if the logger repe
   // The scales take a new reading every 10 s, and the logger may ask more often than that.
   interval = [2, 5, 10][rng.below(3)]
   var shown = List.filled(truth.size, 0.0)
-  log = scales.log_of(site, 2999, (belt, second) => {
+  log = logs.chosen(site, 2999, (belt, second) => {
     if second % 10 == 0 {
       shown[belt] = F64(truth[belt][second]) / 1000.0 * (1.0 + 0.01 * rng.normal())
     }
@@ -108,7 +108,7 @@ test "no good scale is called stuck, however thin its belt and however its readi
   })
 
   steps = site.belts.map(_ => [0.1, 0.5, 1.0, 1.0][rng.below(4)])
-  log = scales.log_of(site, 2999, (belt, second) => {
+  log = logs.chosen(site, 2999, (belt, second) => {
     if second % 10 != 0 { return none }
     tons = F64(truth[belt][second]) / 1000.0 * (1.0 + noise * rng.normal())
     (tons / steps[belt]).round() * steps[belt]

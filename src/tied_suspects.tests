@@ -2,11 +2,11 @@
 import random
 import ./recirculation
 import ./report { Report }
-import ./scales
 import ./simulation { example_text, start_second }
 import ./timeline { Snapshot, Timeline }
 import ./yard { Belt, Yard }
 import ./yard_file
+import ./helpers/logs
 import ./helpers/truths
 import ./helpers/yards
 
@@ -17,7 +17,7 @@ const fines = 7
 fn morning(description: Str, high: Str) -> Timeline {
   site = yard_file.parse(description)
   truth = truths.steady(site, 3600)
-  log = scales.wavering_log(site, truth, 10, (scale, _) => {
+  log = logs.with_gain(site, truth, (scale, _) => {
     if high.contains(scale) { 1.15 } else { 1.0 }
   })
 
@@ -66,11 +66,7 @@ test "of two groups of suspects, only the one that isn't needed is set aside" {
     belt f from three to out takes 10s scale F
     """)
   truth = [200, 200, 100, 100, 80, 80].map(tons => List.filled(1801, 1000 * tons))
-  log = scales.wavering_log(site, truth, 10, (scale, _) => if scale is "C" | "F" {
-    1.15
-  } else {
-    1.0
-  })
+  log = logs.with_gain(site, truth, (scale, _) => if scale is "C" | "F" { 1.15 } else { 1.0 })
 
   expect alerts(Timeline.new(site, log))
     == ["C or D is off, so they're set aside", "E or F is off, so the figures are a compromise"]
@@ -83,7 +79,7 @@ fn has_main_figures(site: Yard, truth: [List<Int>], without: [Size]) -> Bool {
   })
 
   bare = Yard.new(site.places, belts, site.timeout_seconds)
-  made = Report.new(bare, scales.wavering_log(bare, truth, 10, (_, _) => 1.0), start_second + 2400)
+  made = Report.new(bare, logs.wavering(bare, truth), start_second + 2400)
   made.saleable() is not none
     and recirculation.loops(bare, made).all(found => found.mix is not none)
 }
@@ -95,7 +91,7 @@ test "in any yard, suspects are set aside just if the main figures would be show
     site = yards.drawn(edit rng)
     truth = truths.with_pause(site, 2401, 2401)
     bad = "S{rng.below(site.belts.size)}"
-    log = scales.wavering_log(site, truth, 10, (scale, _) => if scale == bad { 1.15 } else { 1.0 })
+    log = logs.with_gain(site, truth, (scale, _) => if scale == bad { 1.15 } else { 1.0 })
     suspects = Report.new(site, log, start_second + 2400).scales
       .filter(scale => scale.condition() is :checked(:suspect(:in_use | :spared)))
     if suspects.is_empty() { continue }

@@ -1,9 +1,9 @@
 import random
 import time
 import ./demo
-import ./scales
 import ./simulation { start_second }
 import ./yard_file
+import ./helpers/logs
 
 fn lines_at(minutes: [Int]) -> Text {
   minutes.map(minute => "2027-01-04 06:{minute.zero_pad(2)}:00,S1,200\n").join("")
@@ -120,7 +120,7 @@ test "looking back to just after a stop works with a belt that's shorter than th
     belt b from j to k takes 5s scale B
     belt c from k to out takes 5s scale C
     """)
-  log = scales.log_of(site, 700, (belt, second) => {
+  log = logs.chosen(site, 700, (belt, second) => {
     if second % 30 != [0, 20, 10][belt] { none } else if second < 600 { 200.0 } else { 0.0 }
   })
 

@@ -1,8 +1,8 @@
 import ./demo
 import ./report { Report }
-import ./scales
 import ./simulation { start_second }
 import ./stops
+import ./helpers/logs
 import ./helpers/truths
 
 const lumps = 2
@@ -21,7 +21,7 @@ fn marks_of(log: ScaleLog, minutes: Int) -> List<Mark> {
 fn log_with(gain: fn(Size, Int) -> F64?) -> ScaleLog {
   site = simulation.example_yard()
   truth = truths.steady(site, 3600)
-  scales.log_of(site, 3600, (belt, second) => {
+  logs.chosen(site, 3600, (belt, second) => {
     if second % 10 != 0 { return none }
     F64(truth[belt][second]) / 1000.0 * try gain(belt, second / 60)
   })
@@ -40,7 +40,7 @@ test "each mark is what the screen said at the end of it" {
   stopped = simulation.with_stop(truths.steady(site, 3600), 1105, 1500)
   log = each(
     simulation.read_log(site, demo.log_text()),
-    scales.wavering_log(site, stopped, 10, (scale, _) => if scale == "S2" { 1.3 } else { 1.0 }),
+    logs.with_gain(site, stopped, (scale, _) => if scale == "S2" { 1.3 } else { 1.0 }),
   )
 
   var start = start_second

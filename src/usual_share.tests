@@ -1,9 +1,9 @@
 // The description states what share of the crusher's load usually comes back to it.
 import ./look
-import ./scales
 import ./simulation { example_text, start_second }
 import ./timeline { Timeline }
 import ./yard_file
+import ./helpers/logs
 
 // The example yard until so many minutes past six. `settings` is given the second, and returns the
 // feed and what the top sieve returns.
@@ -14,7 +14,7 @@ fn morning(usual: Str, minutes: Int, interval: Int, settings: fn(Int) -> (F64, F
     simulation.example_setting(belt, feed, oversize)
   })
 
-  Timeline.new(site, scales.wavering_log(site, truth, interval, (_, _) => 1.0))
+  Timeline.new(site, logs.wavering(site, truth, interval))
 }
 
 fn summary_at(edit position: Timeline, minute: Int) -> Text {
@@ -95,6 +95,6 @@ test "what a grizzly sends past the crusher counts toward the share, as it does 
     else => 1.0 - oversize
   })
 
-  var position = Timeline.new(site, scales.wavering_log(site, truth, 10, (_, _) => 1.0))
+  var position = Timeline.new(site, logs.wavering(site, truth))
   expect summary_at(edit position, 30).ends_with(summary)
 }

@@ -1,9 +1,9 @@
 // A Session runs the view with no terminal.
 import ./demo
-import ./scales
 import ./simulation
 import ./yard { Yard }
 import ./yard_file
+import ./helpers/logs
 import ./helpers/yards
 
 const left = "\x1b[D"
@@ -63,9 +63,7 @@ test "the scales' page shows when a scale went wrong" {
 // The rows of the screen at 07:15 that say "unchecked", after a steady morning with good scales.
 fn unchecked_rows(site: Yard, setting: fn(Str) -> F64) -> List<Text> {
   truth = simulation.run(site, 4501, (belt, _) => setting(belt))
-  var app = App {
-    timeline: Timeline.new(site, scales.wavering_log(site, truth, 10, (_, _) => 1.0)),
-  }
+  var app = App { timeline: Timeline.new(site, logs.wavering(site, truth)) }
 
   var session = ui.Session.new((80, 24))
   expect app.timeline.alerts() == []

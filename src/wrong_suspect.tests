@@ -1,7 +1,7 @@
 // A scale goes wrong, or is mended, partway through the morning.
-import ./scales
 import ./simulation { start_second }
 import ./timeline { Timeline }
+import ./helpers/logs
 
 // In seconds from 06:00.
 const half_past_seven = 5400
@@ -12,9 +12,9 @@ test "when S3 starts to read high while the feed keeps pausing, no other is name
     simulation.example_setting(belt, if second % 600 is 120..=239 { 0.0 } else { 200.0 }, 0.25)
   })
 
-  log = scales.wavering_log(site, truth, each(10, 30), (scale, second) => {
+  log = logs.with_gain(site, truth, (scale, second) => {
     if scale == "S3" and second >= half_past_seven { 1.15 } else { 1.0 }
-  })
+  }, interval: each(10, 30))
 
   var position = Timeline.new(site, log)
   for minute in 0..=15 {
