@@ -5,6 +5,7 @@ import ./simulation { start_second }
 import ./stops
 import ./timeline { Timeline }
 import ./helpers/logs
+import ./helpers/screens { alerts, snapshot }
 
 // In seconds from 06:00.
 const seven = 3600
@@ -58,7 +59,7 @@ test "a product's scale that reads 15% high gets the same alert, whether or not 
   first = seven + 900 * each(0..4)
   for second in first..first + 900 by 60 {
     position.replay_from(start_second + second)
-    expect position.alerts().map(alert => alert.text) == ["S5 or S6 is off, so they're set aside"]
+    expect alerts(position) == ["S5 or S6 is off, so they're set aside"]
   }
 }
 
@@ -90,7 +91,7 @@ test "a scale that the others outvote is set aside, and saleable is right throug
   var position = Timeline.new(simulation.example_yard(), morning.log()), sold = 0.0
   for second in [seven, seven + 300] {
     position.replay_from(start_second + second)
-    latest = position.shown?.latest else panic("the log has readings")
+    latest = snapshot(position).latest
     expect latest.scales[1].condition().is_set_aside()
     sold += (latest.saleable() else panic("the products are weighed")) / 2.0
   }

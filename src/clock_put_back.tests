@@ -1,10 +1,9 @@
 // The logger's clock is put back, and not every scale logs again.
 import random
-import ./logger
-import ./shift_cases { screen }
 import ./simulation { start_second }
 import ./view { App }
 import ./helpers/logs { Record, at }
+import ./helpers/screens { add_lines, alerts, open_example, open_text, saleable, screen, snapshot }
 
 test "the screen follows the clock, and calls the scale that didn't log again silent" {
   site = simulation.example_yard()
@@ -13,14 +12,14 @@ test "the screen follows the clock, and calls the scale that didn't log again si
   before = logs.text(ahead.map(record => Record { ..record, second: record.second + 24 * 3600 }))
   after = logs.text(all[ahead.size..].filter(record => record.scale != "S4"))
   is_open = each(false, true)
-  var app = logger.open(site, if is_open { before } else { before + after })
+  var app = open_text(site, if is_open { before } else { before + after })
   if is_open {
     _ = screen(edit app)
-    logger.append(edit app, after)
+    add_lines(edit app, after.lines())
   }
 
-  expect screen(edit app).contains("2027-01-04 09:00:00 latest") and logger.saleable(app) == 180
-  expect logger.alerts(app) == [
+  expect screen(edit app).contains("2027-01-04 09:00:00 latest") and saleable(app.timeline) == 180
+  expect alerts(app.timeline) == [
     "S4 on oversize is silent",
     "The log's clock went back from 2027-01-05 07:59:50, so figures may be mixed",
   ]
@@ -29,8 +28,7 @@ test "the screen follows the clock, and calls the scale that didn't log again si
 const names = ["S1", "S2", "S3", "S4", "S5", "S6"]
 
 fn silent_scales(app: App) -> List<Text> {
-  latest = app.timeline.shown?.latest else panic("the log has readings")
-  latest.scales.filter(scale => scale.condition() is :silent).map(scale => scale.name)
+  screens.scales_where(snapshot(app.timeline).latest, condition => condition is :silent)
 }
 
 // From one to so many of the scales, in order.
@@ -56,12 +54,12 @@ test "however far back it's put, the screen has the logger's time and knows who'
     Record { ..record, second: record.second + if is_wrong { ahead } else { 0 } }.line()
   })
 
-  var app = logger.open(site, ""), written = 0
+  var app = open_text(site, ""), written = 0
   for second in [-10, 10, 20, 120, 10 * rng.between(13, 89), 900].map(since => put_back + since) {
     end = records.partition_point(record => record.second <= second)
-    logger.append(edit app, lines[written..end].join(""))
+    add_lines(edit app, lines[written..end].join("").lines())
     written = end
-    var afresh = logger.open(site, lines[..end].join(""))
+    var afresh = open_text(site, lines[..end].join(""))
     expect screen(edit app) == screen(edit afresh)
     expect second < put_back or app.timeline.shown?.second == start_second + second
     expect second < put_back + 120 or silent_scales(app) == lost
@@ -73,7 +71,7 @@ test "nor does the screen stick at a stray time that was a scale's last" {
   stray = Record { second: each(2000, 24 * 3600), scale: "S4", tons: 60.0 }
   cut = all.partition_point(record => record.second < 900)
   records = all[..cut] + [stray] + all[cut..].filter(record => record.scale != "S4")
-  app = logger.open(simulation.example_yard(), logs.text(records))
+  app = open_example(records)
   expect app.timeline.shown?.second == start_second + 1800 and silent_scales(app) == ["S4"]
 }
 
@@ -84,8 +82,8 @@ test "lines that a few scales send late, or again, aren't a clock going back" {
   all = logs.steady_records(1800)
   held_up = all.filter(record => late.has(record.scale) and first <= record.second < first + 300)
   in_time = all.filter(record => is_repeat or not held_up.has(record))
-  app = logger.open(simulation.example_yard(), logs.text(in_time + held_up))
-  expect app.timeline.shown?.second == start_second + 1800 and logger.alerts(app) == []
+  app = open_example(in_time + held_up)
+  expect app.timeline.shown?.second == start_second + 1800 and alerts(app.timeline) == []
 }
 
 test "a scale isn't silent because all the others have sent late lines since its last" {
@@ -95,6 +93,6 @@ test "a scale isn't silent because all the others have sent late lines since its
     all.filter(record => record.second == 1810),
   )
   in_time = all.filter(record => not held_up.has(record) and not last.has(record))
-  app = logger.open(simulation.example_yard(), logs.text(in_time + held_up + last))
-  expect app.timeline.shown?.second == start_second + 1810 and logger.alerts(app) == []
+  app = open_example(in_time + held_up + last)
+  expect app.timeline.shown?.second == start_second + 1810 and alerts(app.timeline) == []
 }

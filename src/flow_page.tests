@@ -1,12 +1,13 @@
 import ./demo
 import ./simulation
 import ./timeline { Timeline }
+import ./helpers/screens
 
 fn page_at(minute: Int) -> List<Text> {
   site = simulation.example_yard()
   var position = Timeline.new(site, simulation.read_log(site, demo.log_text()))
   position.replay_from(simulation.start_second + 60 * minute)
-  snapshot = position.shown else panic("the demo has readings")
+  snapshot = screens.snapshot(position)
   lines(position.site, snapshot, 80, 14).map(line => line.map(part => part.text).join(""))
 }
 

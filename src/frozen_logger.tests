@@ -1,10 +1,10 @@
 // The logger goes on writing each scale's last value, with new times.
 import random
-import ./logger
-import ./shift_cases { columns }
 import ./simulation { start_second }
 import ./view { App }
 import ./helpers/logs { Record, at }
+import ./helpers/page_four { columns }
+import ./helpers/screens { alerts, open_example, open_text, saleable, snapshot }
 import ./helpers/truths
 import ./helpers/yards
 
@@ -17,15 +17,12 @@ fn frozen(records: [Record], start: Int, end: Int) -> List<Record> {
   })
 }
 
-fn open(records: [Record]) -> App { logger.open(simulation.example_yard(), logs.text(records)) }
-
 fn stuck_scales(app: App) -> List<Text> {
-  latest = app.timeline.shown?.latest else panic("the log has readings")
-  latest.scales.filter(scale => scale.condition() is :stuck(_)).map(scale => scale.name)
+  screens.scales_where(snapshot(app.timeline).latest, condition => condition is :stuck(_))
 }
 
 test "a frozen logger's scales are stuck, and sell nothing" {
-  var app = open(frozen(logs.steady_records(at(15)), at(10), at(16)))
+  var app = open_example(frozen(logs.steady_records(at(15)), at(10), at(16)))
   (late, early) = columns(edit app)
   (tons, unknown_minutes) = early.figure("saleable")
   expect (tons - 713).abs() <= 31 and 229 <= unknown_minutes <= 251
@@ -33,23 +30,23 @@ test "a frozen logger's scales are stuck, and sell nothing" {
 
   for second in at(10, 11)..=at(15) by 60 {
     app.timeline.replay_from(start_second + second)
-    expect stuck_scales(app).size == 6 and logger.saleable(app) is none
-    expect logger.alerts(app)[0] == "S1 on infeed is stuck at 199.0 t/h, and is set aside"
+    expect stuck_scales(app).size == 6 and saleable(app.timeline) is none
+    expect alerts(app.timeline)[0] == "S1 on infeed is stuck at 199.0 t/h, and is set aside"
   }
 }
 
 test "once true readings are back, so are the figures" {
-  app = open(frozen(logs.steady_records(at(11, 15)), at(10), at(11)))
-  expect logger.alerts(app) == [] and logger.saleable(app) == 180
+  app = open_example(frozen(logs.steady_records(at(11, 15)), at(10), at(11)))
+  expect alerts(app.timeline) == [] and saleable(app.timeline) == 180
 }
 
 test "a steady yard whose scales have no noise isn't frozen" {
   site = simulation.example_yard()
-  var app = open(logs.wavering_records(site, truths.steady(site, at(15)), waver: 0.0))
+  var app = open_example(logs.wavering_records(site, truths.steady(site, at(15)), waver: 0.0))
   for second in at(6, 10)..=at(15) by 60 {
     if second > at(7) and second % 600 != 0 { continue }
     app.timeline.replay_from(start_second + second)
-    expect (second, logger.alerts(app)) == (second, [])
+    expect (second, alerts(app.timeline)) == (second, [])
   }
 }
 
@@ -75,7 +72,7 @@ test "however long a freeze lasts, at most ten minutes of it are sold, and no mo
   start = rng.between(3000, 3600)
   end = start + rng.between(700, [1500, 9000][rng.below(2)])
   truth = drawn_truth(edit rng, end + 600)
-  var app = open(frozen(drawn_records(edit rng, truth, 0.01), start, end))
+  var app = open_example(frozen(drawn_records(edit rng, truth, 0.01), start, end))
   app.timeline.add_up_shifts()
   unknown = app.timeline.sheets[0].totals[0].unknown_seconds
   expect end - start - 660 <= unknown <= end - start + 120
@@ -83,7 +80,7 @@ test "however long a freeze lasts, at most ten minutes of it are sold, and no mo
 
   for second in [start + 660, rng.between(start + 660, end - 1), end - 1] {
     app.timeline.replay_from(start_second + second)
-    expect stuck_scales(app).size == 6 and logger.saleable(app) is none
+    expect stuck_scales(app).size == 6 and saleable(app.timeline) is none
   }
 
   app.timeline.replay_from(start_second + start + 470)
@@ -94,7 +91,7 @@ test "however long a freeze lasts, at most ten minutes of it are sold, and no mo
 test "scales that have no noise aren't frozen, whatever the feed did before it settled" {
   var rng = random.new(each(0..60))
   truth = drawn_truth(edit rng, 5000)
-  expect logger.alerts(open(drawn_records(edit rng, truth, 0.0))) == []
+  expect alerts(open_example(drawn_records(edit rng, truth, 0.0)).timeline) == []
 }
 
 test "an idle yard isn't frozen, and nor is one that comes back from a gap as it was" {
@@ -103,7 +100,7 @@ test "an idle yard isn't frozen, and nor is one that comes back from a gap as it
     all.map(record => if record.second < 1800 { record } else { Record { ..record, tons: 0.3 } }),
     all.filter(record => record.second <= 1800 or record.second == 3000),
   )
-  expect stuck_scales(open(records)) == []
+  expect stuck_scales(open_example(records)) == []
 }
 
 test "a freeze is found across a gap, in repeated readings, and soon after another" {
@@ -115,7 +112,7 @@ test "a freeze is found across a gap, in repeated readings, and soon after anoth
     }),
     frozen(all, 1800, 2850),
   )
-  expect stuck_scales(open(records)).size == 6
+  expect stuck_scales(open_example(records)).size == 6
 }
 
 test "a line freezes by itself, without its silent scales, and its empty ones aren't stuck" {
@@ -125,6 +122,5 @@ test "a line freezes by itself, without its silent scales, and its empty ones ar
   records = frozen(all.filter(record => record.scale != "S7"), 1800, 4000)
     .filter(record => record.scale != "S1" or record.second < 2700)
     .map(record => if record.scale == "S6" { Record { ..record, tons: 1.0 } } else { record })
-  expect stuck_scales(logger.open(site, logs.text(records + other_line)))
-    == ["S2", "S3", "S4", "S5"]
+  expect stuck_scales(open_text(site, logs.text(records + other_line))) == ["S2", "S3", "S4", "S5"]
 }

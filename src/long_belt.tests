@@ -1,13 +1,12 @@
 // The example yard, with belts that take a long time.
 import random
-import ./logger
 import ./report { Report }
-import ./scale_log { ScaleLog }
-import ./shift_cases { columns }
 import ./simulation { start_second }
 import ./yard { Belt, Scale, Yard }
 import ./yard_file
 import ./helpers/logs { Record, at }
+import ./helpers/page_four { columns }
+import ./helpers/screens { alerts, named_scales, open_text, saleable }
 import ./helpers/truths
 
 fn with_through(travel: Str) -> Yard {
@@ -28,14 +27,14 @@ test "a dead scale is found beyond a long unweighed belt" {
   site = with_through(travel)
   records =
     misread_from(logs.wavering_records(site, truths.steady(site, at(15))), "S5", at(10), 0.0)
-  var app = logger.open(site, logs.text(records))
+  var app = open_text(site, logs.text(records))
   (tons, unknown_minutes) = columns(edit app).1.figure("saleable")
   expect true_tons - 15 - 3 * unknown_minutes <= tons <= true_tons + 15
 
   for second in found_by..=at(15) by 60 {
     app.timeline.replay_from(start_second + second)
-    expect (second, logger.alerts(app)) == (second, ["S5 or S6 is far off, so they're set aside"])
-    expect (second, logger.saleable(app)) == (second, 180)
+    expect (second, alerts(app.timeline)) == (second, ["S5 or S6 is far off, so they're set aside"])
+    expect (second, saleable(app.timeline)) == (second, 180)
   }
 }
 
@@ -45,10 +44,10 @@ test "pauses that travel along it get no scale named" {
     simulation.example_setting(belt, if second % 600 is 120..=239 { 0.0 } else { 200.0 }, 0.25)
   })
 
-  var app = logger.open(site, logs.text(logs.wavering_records(site, truth)))
+  var app = open_text(site, logs.text(logs.wavering_records(site, truth)))
   for second in at(6, 1)..=at(9) by 60 {
     app.timeline.replay_from(start_second + second)
-    expect (second, logger.alerts(app)) == (second, [])
+    expect (second, alerts(app.timeline)) == (second, [])
   }
 }
 
@@ -84,11 +83,6 @@ fn drawn_records(
     .map(record => Record { ..record, tons: record.tons * (1.0 + 0.01 * rng.normal()) })
 }
 
-fn named_scales(site: Yard, log: ScaleLog, second: Int) -> List<Text> {
-  scales = Report.new(site, log, start_second + second).scales
-  scales.filter(scale => scale.condition().needs_attention()).map(scale => scale.name)
-}
-
 test "however long the belts before it take, a bad scale on a product is named" {
   var rng = random.new(each(0..60))
   (site, way) = drawn_yard(edit rng)
@@ -105,7 +99,7 @@ test "however long the belts before it take, a bad scale on a product is named" 
   )
   for second in [start + 660, rng.between(start + 660, way + 3999), way + 3999] {
     // Only a scale on `crushed` can clear those before it.
-    named = named_scales(site, log, second)
+    named = named_scales(Report.new(site, log, start_second + second))
       .filter(name => site.belts[3].scale is not none or name is not "S2" | "S4")
     expect (second, named) == (second, ["S5", "S6"])
   }
@@ -133,7 +127,7 @@ test "however long they take, no good scale is named when the feed changes or th
   log = simulation.read_log(site, logs.text(drawn_records(edit rng, site, truth, interval)))
   for _ in 0..6 {
     second = rng.between(300, way + 3999)
-    expect (second, named_scales(site, log, second)) == (second, [])
+    expect (second, named_scales(Report.new(site, log, start_second + second))) == (second, [])
   }
 }
 
@@ -146,10 +140,10 @@ test "a scale before it that's bad for a while is named, and those beyond it onl
   log = simulation.read_log(site, logs.text(records))
   var beyond = 0
   for second in at(7, 5)..=at(8, 45) by 300 {
-    named = named_scales(site, log, second)
+    named = named_scales(Report.new(site, log, start_second + second))
     if named.has("S5") { beyond += 1 }
     expect named.has(bad) or (second > at(8) and named.is_empty())
   }
 
-  expect beyond <= 1 and named_scales(site, log, at(8, 45)) == []
+  expect beyond <= 1 and named_scales(Report.new(site, log, start_second + at(8, 45))) == []
 }

@@ -1,8 +1,9 @@
 // Page 4, for the example yard when it stands or has no feed.
-import ./shift_cases { columns, open }
 import ./simulation { example_text }
 import ./yard_file
 import ./helpers/logs { at }
+import ./helpers/page_four { columns }
+import ./helpers/screens { open }
 import ./helpers/truths
 import ./helpers/yards
 

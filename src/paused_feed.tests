@@ -1,9 +1,9 @@
 // The example yard, with exact scales, starts empty at 06:00. Its feed changes, and its belts run
 // on.
-import ./look
 import ./simulation
-import ./timeline { Snapshot, Timeline }
+import ./timeline { Timeline }
 import ./helpers/logs
+import ./helpers/screens { alerts, loop_summary, snapshot }
 
 const infeed = 0
 const dirt = 1
@@ -41,13 +41,7 @@ fn Morning.until(self, end: Int) -> Timeline {
   Timeline.new(site, log)
 }
 
-fn snapshot(position: Timeline) -> Snapshot { position.shown else panic("the log has readings") }
-fn alerts(position: Timeline) -> List<Text> { position.alerts().map(alert => alert.text) }
 fn dirt_figure(position: Timeline) -> Text? { snapshot(position).latest.flow(dirt)?.to_fixed(1) }
-
-fn loop_summary(position: Timeline) -> Text {
-  look.loop_summary(snapshot(position).loops[0]).map(run => run.text).join("")
-}
 
 fn is_swelling(position: Timeline) -> Bool { loop_summary(position).contains("SWELLING") }
 

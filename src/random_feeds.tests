@@ -7,6 +7,7 @@ import ./scale_log { ScaleLog }
 import ./simulation { start_second }
 import ./yard { Place, Yard }
 import ./helpers/logs
+import ./helpers/screens { named_scales }
 import ./helpers/yards
 
 // A shift's last second.
@@ -212,10 +213,6 @@ test "nor is one with a usual share, whatever the feeds were when that was taken
   }
 }
 
-fn named_scales(latest: Report) -> List<Size> {
-  latest.scales.filter(scale => scale.condition().needs_attention()).map(scale => scale.belt)
-}
-
 // A shift within the limits that README.md gives for judging scales: readings have some noise and
 // are at most 30 s apart, and no belt takes over three times as much as another at its junction.
 fn Shift.ordinary(edit rng: random.Rng, interval: Int) -> Shift {
@@ -243,13 +240,11 @@ test "a bad scale that a steady feed gives away is also named while the feed kee
   var rng = random.new(each(0..100))
   drawn = Shift.ordinary(edit rng, 10)
   steady = Shift { ..drawn, feeds: drawn.feeds.map(_ => List.filled(shift_end + 1, 200.0)) }
-  weighed =
-    List.filled_by(drawn.feeds.size, at => at).filter(at => drawn.site.belts[at].scale is not none)
-  bad = weighed[rng.below(weighed.size)]
+  (bad, name) = yards.drawn_scale(edit rng, drawn.site)
   percent = [-100, -30, 30, 100][rng.below(4)]
 
   // Pauses take away up to a third of the evidence, so half of the fault has to show without them.
-  if not named_scales(steady.report(steady.misread(bad, percent / 2), shift_end)).has(bad) {
+  if not named_scales(steady.report(steady.misread(bad, percent / 2), shift_end)).has(name) {
     return
   }
 
@@ -259,7 +254,7 @@ test "a bad scale that a steady feed gives away is also named while the feed kee
   readings = paused.misread(bad, percent)
   for _ in 0..4 {
     latest = paused.report(readings, rng.between(1200, shift_end))
-    expect named_scales(latest).has(bad)
+    expect named_scales(latest).has(name)
 
     // A good scale is only ever named beside it, as one that can't be told from it.
     for scale in latest.scales {
@@ -281,9 +276,7 @@ test "whenever a scale goes wrong or is mended, no good scale is named in its pl
   (cycle, pause) = (rng.between(450, 900), rng.between(30, 150) * rng.below(2))
   feed = List.filled_by(shift_end + 1, second => if second % cycle < pause { 0.0 } else { 200.0 })
   shift = if rng.chance(0.3) { drawn } else { Shift { ..drawn, feeds: drawn.feeds.map(_ => feed) } }
-  weighed =
-    List.filled_by(drawn.feeds.size, at => at).filter(at => drawn.site.belts[at].scale is not none)
-  bad = weighed[rng.below(weighed.size)]
+  (bad, name) = yards.drawn_scale(edit rng, drawn.site)
 
   var readings = shift.run()
   (good, wrong) =
@@ -299,7 +292,7 @@ test "whenever a scale goes wrong or is mended, no good scale is named in its pl
   for age in [rng.below(70), rng.between(70, 140), rng.between(140, 540), rng.between(540, 660)] {
     latest = shift.report(readings, change + age)
     named = named_scales(latest)
-    expect named.is_empty() or named.has(bad)
+    expect named.is_empty() or named.has(name)
     for scale in latest.scales {
       expect scale.belt == bad or scale.condition() is :checked(:agrees | :unchecked | :suspect(_))
     }
@@ -335,13 +328,12 @@ test "pauses that are shorter than the time between readings name no scale, in a
 test "such pauses don't hide a scale that's far out" {
   var rng = random.new(each(0..60))
   shift = Shift.with_brief_pauses(edit rng, [10, 30][rng.below(2)], 1800)
-  weighed =
-    List.filled_by(shift.feeds.size, at => at).filter(at => shift.site.belts[at].scale is not none)
-  (bad, percent) = (weighed[rng.below(weighed.size)], [-100, -60, 100][rng.below(3)])
-  if not named_scales(shift.report(shift.misread(bad, percent / 4), 1790)).has(bad) { return }
+  (bad, name) = yards.drawn_scale(edit rng, shift.site)
+  percent = [-100, -60, 100][rng.below(3)]
+  if not named_scales(shift.report(shift.misread(bad, percent / 4), 1790)).has(name) { return }
 
   readings = shift.misread(bad, percent)
   for last in [rng.between(1800, 2100), rng.between(2100, 2400), rng.between(2400, 2800)] {
-    expect named_scales(shift.report(readings, last)).has(bad)
+    expect named_scales(shift.report(readings, last)).has(name)
   }
 }

@@ -6,9 +6,10 @@ import ./simulation
 import ./stops
 import ./timeline { Timeline }
 import ./view { App, Page }
-import ./helpers/yards
-import ./helpers/truths
 import ./helpers/good_scales
+import ./helpers/screens { snapshot }
+import ./helpers/truths
+import ./helpers/yards
 
 fn check_yard(seed: Int) {
   var rng = random.new(seed)
@@ -34,8 +35,7 @@ test "every weighed belt has a figure, and saleable is near the truth whatever i
     var rng = random.new(seed)
     site = yards.drawn(edit rng)
     truth = truths.with_pause(site, 1500, rng.below(3000))
-    latest =
-      good_scales.check(site, truth, seed, 1).shown?.latest else panic("the log has readings")
+    latest = snapshot(good_scales.check(site, truth, seed, 1)).latest
     end = latest.settled_at - simulation.start_second + 1
     var sold = 0, is_split_known = true
     for at, belt in site.belts {
@@ -99,11 +99,11 @@ fn check_stops(seed: Int) {
   }
 
   position = good_scales.check(site, truth.map(rates => copy rates[..end]), seed, 2 * count)
-  seen = position.shown else panic("the log has readings")
+  seen = snapshot(position)
   expect seen.loops.all(found => found.swollen_from is none)
 
   // A stop hides nothing that the same scales show of a yard that never stops.
-  unstopped = good_scales.check(site, moving, seed, 0).shown else panic("the log has readings")
+  unstopped = snapshot(good_scales.check(site, moving, seed, 0))
   for belt in 0..site.belts.size {
     expect (seen.latest.flow(belt) is none) == (unstopped.latest.flow(belt) is none)
   }

@@ -3,11 +3,12 @@ import random
 import ./ledger { Ledger }
 import ./report { Report }
 import ./simulation { example_text, start_second }
-import ./timeline { Snapshot, Timeline }
+import ./timeline { Timeline }
 import ./yard { Belt, Place, Scale, Yard }
 import ./yard_file
 import ./helpers/good_scales
 import ./helpers/logs
+import ./helpers/screens { alerts, snapshot }
 import ./helpers/truths
 import ./helpers/yards
 
@@ -40,9 +41,6 @@ fn morning(second_line: Str, is_crushing_stopped: Bool) -> Timeline {
 
   Timeline.new(site, logs.wavering(site, truth))
 }
-
-fn snapshot(position: Timeline) -> Snapshot { position.shown else panic("the log has readings") }
-fn alerts(position: Timeline) -> List<Text> { position.alerts().map(alert => alert.text) }
 
 test "one line stands for twenty minutes, and the other's tons are still sold" {
   (second_line, is_crushing_stopped, sold_in_stop) =

@@ -1,7 +1,8 @@
-import ./shift_cases { columns, open, screen, steady_day }
 import ./simulation { example_text }
 import ./yard_file
 import ./helpers/logs { at }
+import ./helpers/page_four { columns, steady_day }
+import ./helpers/screens { add_lines, open, screen }
 import ./helpers/truths
 import ./helpers/yards
 
@@ -97,7 +98,7 @@ test "a change of zone moves every shift to the new clock, and loses no tons" {
     """)
   var app = open(site, logs.wavering(site, [List.filled(at(15) + 1, 60_000)]))
   columns(edit app).1.check("saleable", 480)
-  shift_cases.add_lines(edit app, ["2027-01-04T16:00:10+01:00,A,60"])
+  add_lines(edit app, ["2027-01-04T16:00:10+01:00,A,60"])
   (late, early) = columns(edit app)
   expect late.rows[..2] == ["late 2027-01-04 14:00–22:00", "Tons to 16:00:10"]
   late.check("saleable", 120)

@@ -2,13 +2,14 @@
 import random
 import time
 import ./scale_log { ScaleLog }
-import ./shift_cases { add_lines, columns, open, screen }
 import ./shifts { Shift }
 import ./simulation { start_second }
 import ./timeline { Timeline }
 import ./view { App }
 import ./yard { Yard }
 import ./helpers/logs { at }
+import ./helpers/page_four { Column, columns }
+import ./helpers/screens { add_lines, open, screen }
 import ./helpers/truths
 import ./helpers/yards
 
@@ -37,7 +38,7 @@ test "a log that's followed in pieces, or looked back on, shows what it would if
     if scale == "S2" and at(8) <= second < at(10) { 1.3 } else { 1.0 }
   })
 
-  var app = opened_at(site, whole, at(7)), reached = at(7), earlies = List<shift_cases.Column>()
+  var app = opened_at(site, whole, at(7)), reached = at(7), earlies = List<Column>()
   for last in [at(8, 3), at(9, 59), at(10, 4), at(14), at(14, 30), at(14, 47), at(15)] {
     _ = screen(edit app)
     add_lines(edit app, lines_of(whole, reached + 1, last + 1))
@@ -119,7 +120,7 @@ test "however I get to a moment, its shifts are exactly those of a log that ends
       }
     }
 
-    moment = app.timeline.shown?.second else panic("the log has readings")
+    moment = screens.snapshot(app.timeline).second
     var afresh = opened_at(site, whole, moment - start_second)
     afresh.timeline.replay_from(moment)
     afresh.timeline.add_up_shifts()

@@ -1,7 +1,8 @@
 // Page 4, for the example yard when its scales go wrong.
-import ./shift_cases { Column, columns, open, screen, steady_day }
 import ./simulation
 import ./helpers/logs { at }
+import ./helpers/page_four { Column, columns, steady_day }
+import ./helpers/screens { open, screen }
 import ./helpers/truths
 
 fn minutes_of(column: Column, words: Str) -> Int {

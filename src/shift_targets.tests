@@ -1,9 +1,10 @@
 // Page 4, for the example yard when its shifts have targets.
-import ./shift_cases { Column, columns, open, screen }
 import ./simulation { example_text }
 import ./view { App }
 import ./yard_file
 import ./helpers/logs { at }
+import ./helpers/page_four { Column, columns }
+import ./helpers/screens { open, screen }
 import ./helpers/truths
 import ./helpers/yards
 

@@ -3,6 +3,7 @@ import ./junction_page
 import ./simulation { start_second }
 import ./timeline { Snapshot, Timeline }
 import ./helpers/logs { Record }
+import ./helpers/screens { alerts, snapshot }
 
 // Each belt's flow while the yard runs, in t/h.
 const running = [200.0, 20.0, 180.0, 240.0, 60.0, 180.0, 117.0, 63.0]
@@ -50,9 +51,6 @@ fn Stop.is_right(self, seen: Snapshot, figure: F64?, tons: F64, slack: F64 = 8.0
   moved = List.filled_by(seconds, age => @share(last - age)).sum()
   figure is some(known) and (known - tons * moved / F64(seconds)).abs() <= slack
 }
-
-fn snapshot(position: Timeline) -> Snapshot { position.shown else panic("the log has readings") }
-fn alerts(position: Timeline) -> List<Text> { position.alerts().map(alert => alert.text) }
 
 fn check_figures(stop: Stop, position: Timeline) {
   seen = snapshot(position)

@@ -1,10 +1,9 @@
 // The log has lines from a scale that's on no belt.
 import random
 import time
-import ./logger
-import ./shift_cases { screen }
 import ./simulation { start_second }
 import ./helpers/logs { at }
+import ./helpers/screens { alerts, open_text, saleable, screen }
 
 const named = "In the log, but on no belt: S9"
 
@@ -14,13 +13,13 @@ test "a later line from a scale that's on no belt doesn't move the screen" {
   all = logs.steady_records(at(9))
   cut = all.partition_point(record => record.second <= after)
   var app =
-    logger.open(simulation.example_yard(), logs.text(all[..cut]) + stray + logs.text(all[cut..]))
+    open_text(simulation.example_yard(), logs.text(all[..cut]) + stray + logs.text(all[cut..]))
   expect screen(edit app).contains("2027-01-04 09:00:00 latest")
-  expect logger.saleable(app) == 180 and logger.alerts(app) == [named]
+  expect saleable(app.timeline) == 180 and alerts(app.timeline) == [named]
 }
 
 test "a log with nothing else still names it" {
-  var app = logger.open(simulation.example_yard(), "2027-01-05 08:00:00,S9,10\n")
+  var app = open_text(simulation.example_yard(), "2027-01-05 08:00:00, S9, 10\n")
   expect screen(edit app).contains(named)
 }
 
@@ -46,11 +45,11 @@ test "wherever I look, such lines change nothing but the alert that names their 
     mixed.insert(if rng.chance(0.3) { mixed.size } else { rng.below(mixed.size) }, stray)
   }
 
-  var plain = logger.open(site, lines.join("")), other = logger.open(site, mixed.join(""))
+  var plain = open_text(site, lines.join("")), other = open_text(site, mixed.join(""))
   for key in ["l", "[", "[", "b", "]", "]", "]"] {
     (expected, shown) = (screen(edit plain, key), screen(edit other, key))
     expect shown.lines()[0] == expected.lines()[0]
-    expect logger.alerts(other) == logger.alerts(plain) + [named]
+    expect alerts(other.timeline) == alerts(plain.timeline) + [named]
     is_same = other.timeline.shown == plain.timeline.shown
       and other.timeline.sheets == plain.timeline.sheets
     expect is_same

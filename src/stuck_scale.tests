@@ -46,8 +46,7 @@ fn drawn_morning(edit rng: random.Rng, seconds: Size) -> (Yard, List<List<Int>>)
 test "a stuck scale is set aside whatever the feed does, even if the logger repeats readings" {
   var rng = random.new(each(0..100))
   (site, truth) = drawn_morning(edit rng, 3000)
-  weighed = List.filled_by(truth.size, at => at).filter(at => site.belts[at].scale is not none)
-  bad = weighed[rng.below(weighed.size)]
+  (bad, _) = yards.drawn_scale(edit rng, site)
   stuck_at = 50.0 + 250.0 * rng.float()
 
   // The scales take a new reading every 10 s, and the logger may ask more often than that.

@@ -3,10 +3,11 @@ import random
 import ./recirculation
 import ./report { Report }
 import ./simulation { example_text, start_second }
-import ./timeline { Snapshot, Timeline }
+import ./timeline { Timeline }
 import ./yard { Belt, Yard }
 import ./yard_file
 import ./helpers/logs
+import ./helpers/screens { alerts, snapshot }
 import ./helpers/truths
 import ./helpers/yards
 
@@ -23,9 +24,6 @@ fn morning(description: Str, high: Str) -> Timeline {
 
   Timeline.new(site, log)
 }
-
-fn snapshot(position: Timeline) -> Snapshot { position.shown else panic("the log has readings") }
-fn alerts(position: Timeline) -> List<Text> { position.alerts().map(alert => alert.text) }
 
 fn is_about(figure: F64?, tons: F64) -> Bool {
   figure is some(known) and (known - tons).abs() <= 1.0

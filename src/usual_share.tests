@@ -1,9 +1,9 @@
 // The description states what share of the crusher's load usually comes back to it.
-import ./look
 import ./simulation { example_text, start_second }
 import ./timeline { Timeline }
 import ./yard_file
 import ./helpers/logs
+import ./helpers/screens
 
 // The example yard until so many minutes past six. `settings` is given the second, and returns the
 // feed and what the top sieve returns.
@@ -19,8 +19,7 @@ fn morning(usual: Str, minutes: Int, interval: Int, settings: fn(Int) -> (F64, F
 
 fn summary_at(edit position: Timeline, minute: Int) -> Text {
   position.replay_from(start_second + 60 * minute)
-  seen = position.shown else panic("the log has readings")
-  look.loop_summary(seen.loops[0]).map(run => run.text).join("")
+  screens.loop_summary(position)
 }
 
 // It returns 20% until 07:00, and that rises evenly to 50% at 12:00.

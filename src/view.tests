@@ -4,15 +4,13 @@ import ./simulation
 import ./yard { Yard }
 import ./yard_file
 import ./helpers/logs
+import ./helpers/screens
 import ./helpers/yards
 
 const left = "\x1b[D"
 const right = "\x1b[C"
 
-fn app_with(log: Str) -> App {
-  site = simulation.example_yard()
-  App { timeline: Timeline.new(site, simulation.read_log(site, log)) }
-}
+fn app_with(log: Str) -> App { screens.open_text(simulation.example_yard(), log, :flow) }
 
 fn render(edit session: ui.Session, edit app: App) -> Text {
   session.render((edit provider) => with ui.View = edit provider { show(edit app) }).text()
@@ -20,9 +18,8 @@ fn render(edit session: ui.Session, edit app: App) -> Text {
 
 // The screen after these keys are typed at the end of the demo's log.
 fn screen_after(keys: Str) -> Text {
-  var app = app_with(demo.log_text()), session = ui.Session.new((80, 24))
-  session.send_keys(keys)
-  render(edit session, edit app)
+  var app = app_with(demo.log_text())
+  screens.screen(edit app, keys)
 }
 
 test "the screen shows production, the swelling loop and the scale that needs attention" {
@@ -63,11 +60,9 @@ test "the scales' page shows when a scale went wrong" {
 // The rows of the screen at 07:15 that say "unchecked", after a steady morning with good scales.
 fn unchecked_rows(site: Yard, setting: fn(Str) -> F64) -> List<Text> {
   truth = simulation.run(site, 4501, (belt, _) => setting(belt))
-  var app = App { timeline: Timeline.new(site, logs.wavering(site, truth)) }
-
-  var session = ui.Session.new((80, 24))
+  var app = screens.open(site, logs.wavering(site, truth), :flow)
   expect app.timeline.alerts() == []
-  render(edit session, edit app)
+  screens.screen(edit app)
     .lines()
     .filter(line => line.contains("unchecked"))
     .map(line => line.trim_end())

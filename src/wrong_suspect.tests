@@ -2,6 +2,7 @@
 import ./simulation { start_second }
 import ./timeline { Timeline }
 import ./helpers/logs
+import ./helpers/screens { alerts }
 
 // In seconds from 06:00.
 const half_past_seven = 5400
@@ -19,7 +20,7 @@ test "when S3 starts to read high while the feed keeps pausing, no other is name
   var position = Timeline.new(site, log)
   for minute in 0..=15 {
     position.replay_from(start_second + half_past_seven + 60 * minute)
-    texts = position.alerts().map(alert => alert.text)
+    texts = alerts(position)
     expect (minute, texts.filter(text => not text.contains("S3"))) == (minute, [])
     expect minute < 8 or not texts.is_empty()
   }

@@ -1,9 +1,5 @@
 import random
-import ./helpers/yards
-
-fn return_belts(site: Yard) -> List<Text> {
-  site.belts.filter(belt => site.is_return(belt)).map(belt => belt.name).sorted()
-}
+import ./helpers/yards { return_belts }
 
 test "the order in which belts are described has no say in which are return belts" {
   var rng = random.new(each(0..2000))

@@ -1,3 +1,5 @@
+import ./helpers/yards { return_belts }
+
 const example: Str = embed "../examples/yard.txt"
 const places = "feed in\njunction mill\nproduct out\n"
 const line = places + "belt a from in to mill takes 5s scale A\nbelt b from mill to out takes 5s\n"
@@ -5,11 +7,6 @@ const line = places + "belt a from in to mill takes 5s scale A\nbelt b from mill
 fn mistake_in(text: Str) -> Text {
   _ = parse(text) catch mistake { return mistake.message }
   "no mistake"
-}
-
-fn return_belts(text: Str) -> List<Text> {
-  parsed = parse(text)
-  parsed.belts.filter(belt => parsed.is_return(belt)).map(belt => belt.name)
 }
 
 test "a belt has its ends, its travel time and its scale" {
@@ -38,21 +35,21 @@ test "a slow logger can be given longer" {
 }
 
 test "each loop has one return belt, however many belts lead back" {
-  expect return_belts(line).is_empty()
-  expect return_belts(example) == ["oversize"]
-  expect return_belts(line + "belt again from mill to mill takes 9s") == ["again"]
+  expect return_belts(parse(line)).is_empty()
+  expect return_belts(parse(example)) == ["oversize"]
+  expect return_belts(parse(line + "belt again from mill to mill takes 9s")) == ["again"]
   long_way = """
     junction sieve corner
     belt c from mill to sieve takes 1s
     belt d from sieve to corner takes 1s
     belt e from corner to mill takes 1s
     """
-  expect return_belts(line + long_way) == ["e"]
+  expect return_belts(parse(line + long_way)) == ["e"]
 }
 
 test "a bypass isn't a return belt" {
   bypass = "junction side\nbelt c from in to side takes 1s\nbelt d from side to mill takes 1s"
-  expect return_belts(line + bypass).is_empty()
+  expect return_belts(parse(line + bypass)).is_empty()
 }
 
 test "a mistake on a line is reported with its number" {

@@ -78,3 +78,17 @@ fn shows_stops(site: Yard) -> Bool {
   site.belts[0].travel_seconds >= 10
     and site.belts.any(belt => belt.scale is not none and site.places[belt.from].kind is :junction)
 }
+
+// The belt and the name of one of the yard's scales.
+pub fn drawn_scale(edit rng: random.Rng, site: Yard) -> (Size, Text) {
+  var scales = List<(Size, Text)>()
+  for at, belt in site.belts {
+    if belt.scale is some(scale) { scales.push((at, scale.name)) }
+  }
+
+  scales[rng.below(scales.size)]
+}
+
+pub fn return_belts(site: Yard) -> List<Text> {
+  site.belts.filter(belt => site.is_return(belt)).map(belt => belt.name).sorted()
+}

@@ -1,28 +1,14 @@
-// The example yard from 06:00 on 4 January 2027, and what page 4 says of it.
-import extra/term_ui as ui
-import ./scale_log { ScaleLog }
-import ./simulation
-import ./timeline { Timeline }
-import ./view { App }
-import ./yard { Yard }
-import ./helpers/logs { at }
-import ./helpers/truths
+// Reads the shifts' columns back from page 4.
+import ../simulation
+import ../view { App }
+import ./logs { at }
+import ./screens { open, screen }
+import ./truths
 
-pub fn open(site: Yard, take log: ScaleLog) -> App {
-  App { timeline: Timeline.new(site, log), page: :shift }
-}
-
-// The example yard, running steadily until 15:00.
+// The example yard, running steadily until 15:00. `gain` is as for `logs.misread`.
 pub fn steady_day(gain: fn(Str, Int) -> F64?) -> App {
   site = simulation.example_yard()
   open(site, logs.with_gain(site, truths.steady(site, at(15)), gain))
-}
-
-// What 80 columns by 24 rows show after these keys.
-pub fn screen(edit app: App, keys: Str = "") -> Text {
-  var session = ui.Session.new((80, 24))
-  session.send_keys(keys)
-  session.render((edit provider) => with ui.View = edit provider { view.show(edit app) }).text()
 }
 
 // A shift's rows, from its heading down, with single spaces between words.
@@ -74,12 +60,3 @@ pub fn Column.check_lost(self, line: Str, stood: Str, unfed_minutes: Int = 0) {
 
 // The rows that name a scale.
 pub fn Column.scales(self) -> List<Text> { @rows.filter(row => row.starts_with("S")) }
-
-pub fn add_lines(edit app: App, lines: [Str]) {
-  app.timeline.update_log((edit log) => {
-    log.add_lines(
-      lines.map(line => "{line}\n").join(""),
-      Moment.from_seconds(simulation.start_second),
-    ) > 0
-  })
-}
