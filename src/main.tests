@@ -86,6 +86,25 @@ test "whatever the logger writes, either the screen moves on or it says that it 
   expect screen.contains("00:04:00 latest") != screen.contains("Nothing new in the log for 3 min")
 }
 
+test "a quiet log is only pointed out while the screen follows it" {
+  site = yard_file.parse(yards.one_belt)
+  io.save("yard", "{yards.one_belt}\ntimeout 2s")
+  io.save("log", logs.text(logs.chosen_records(site, 120, (_, _) => 100.0)))
+  run_as_written()
+  Stdin.after(5500ms, "b")
+  Stdin.after(11s, "l")
+  Stdin.after(17s, "q")
+  _ = tasks.all(
+    () => { expect main() == 0 },
+    () => {
+      expect screen_after(5s).contains("Nothing new in the log for 0 min")
+      paused = screen_after(5500ms)
+      expect paused.contains("06:00:00 paused") and not paused.contains("Nothing new")
+      expect screen_after(5500ms).contains("Nothing new in the log for 0 min")
+    },
+  )
+}
+
 test "a corrected log of the same length is taken in within ten seconds" {
   (is_moved, is_added_to) = (each(true, false), each(false, true))
   all = logs.steady_records(at(9))
@@ -156,4 +175,15 @@ test "it says why it can't start" {
 test "a yard needs a log" {
   Env.arguments = ["yard"]
   expect main() == 2
+}
+
+test "it takes a yard and a log, or one of the demo's options" {
+  match each(0..3) {
+    0 => Env.arguments = []
+    1 => Env.arguments = ["--demo", "--demo-log"]
+    else => Env.arguments = ["--demo", "yard", "log"]
+  }
+
+  expect main() == 2 and Stdout.out.is_empty()
+  expect Log.lines.any(line => line.contains("give a YARD and a LOG, or try --demo"))
 }

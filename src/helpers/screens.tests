@@ -36,6 +36,9 @@ pub fn screen(edit app: App, keys: Str = "", rows: Size = 24) -> Text {
   session.render((edit provider) => with ui.View = edit provider { view.show(edit app) }).text()
 }
 
+// A screen's rows, with single spaces between words.
+pub fn rows_of(shown: Str) -> List<Text> { shown.lines().map(row => row.words().list().join(" ")) }
+
 pub fn snapshot(position: Timeline) -> Snapshot {
   position.shown else panic("the log has readings")
 }
