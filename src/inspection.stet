@@ -1,9 +1,9 @@
 // Decides how far each scale can be trusted, ten minutes of running at a time.
-import sorted
 import ./cross_check { Average, Judgment, Verdict }
 import ./dips { Dips, Sighting }
 import ./freezing
 import ./ledger
+import ./medians
 import ./network { Weighing }
 import ./scale_log { ScaleLog, trickle }
 import ./sticking
@@ -167,7 +167,7 @@ fn Trace.new(log: ScaleLog, period: Period, lookback: Size, scale: Scale) -> Tra
     is_silent: log.is_silent(scale.name, last, timeout),
     phantom_load: phantom_load(log, standing, scale, first, last),
     level: F64(readings.sum()) / F64(max(readings.size, 1)),
-    usual_step: median(steps) else 0.0,
+    usual_step: medians.midway(steps) else 0.0,
     tolerance: scale.tolerance,
     readings,
   }
@@ -180,7 +180,7 @@ fn phantom_load(log: ScaleLog, standing: Stops, scale: Scale, first: Int, last: 
     end = min(stop.end, last + 1)
     readings = log.between(scale.name, max(stop.start, end - period_seconds), end)
     if readings.size < enough_readings { continue }
-    usual = readings.map(each => Int(each.rate)).sorted()[(readings.size - 1) / 2]
+    usual = try medians.lower(readings.map(each => Int(each.rate)))
     if F64(usual) > trickle { return usual }
   }
 
@@ -192,8 +192,6 @@ fn phantom_load(log: ScaleLog, standing: Stops, scale: Scale, first: Int, last: 
 fn Trace.variance(self, level: F64, count: F64) -> F64 {
   (@tolerance / 2.0 * level).powi(2) + @usual_step.powi(2) / max(count, 1.0) + zero_error.powi(2)
 }
-
-fn median(values: [F64]) -> F64? { (try sorted.quantiles(values, [0.5]))[0] }
 
 // A fault that shows without any balancing.
 fn own_fault(line: Line, traces: [Trace?], belt: Size) -> Condition? {
@@ -228,7 +226,7 @@ fn running_fault(line: Line, traces: [Trace?], belt: Size) -> Condition? {
     return :stuck(own.readings[0])
   }
 
-  usual = try median(jumpiness)
+  usual = try medians.midway(jumpiness)
   is_jumpy = own.jumpiness() > max(jumpy_fraction, jumpy_factor * usual) and own.zigzags()
   if is_jumpy and not saw_pauses(line, traces, belt) { :jumpy } else { none }
 }

@@ -2,7 +2,7 @@
 // two readings. README.md gives the rule.
 //
 // Seconds are the running seconds of the flows, and amounts are like a ledger's.
-import sorted
+import ./medians
 import ./network { Weighing }
 import ./scale_log { Reading, trickle }
 import ./yard { Belt, Yard }
@@ -47,7 +47,7 @@ pub fn Steps.new(
 
   loaded = steps.filter(step => F64(min(step.before.rate, step.after.rate)) > trickle)
   fractions = loaded.map(step => F64(step.size()) / F64(step.higher()))
-  usual = sorted.quantiles(fractions, [0.5]).map(medians => medians[0]) else 0.0
+  usual = medians.midway(fractions) else 0.0
   since = weighings.find_last_where(each => each is none).map(gap => gap + 1) else 0
   Steps {
     steps,

@@ -1,5 +1,6 @@
 // How much is going around each loop again, and whether that's swelling.
 import ./ledger { Ledger }
+import ./medians
 import ./report { LineReport, Report }
 import ./scale_log { trickle }
 import ./splits { Lean, Splits }
@@ -112,7 +113,7 @@ fn swelling(
   }))
 
   usual = site.places[junction].usual_share
-    else return if has_risen { median(shares) } else { none }
+    else return if has_risen { usual_share(shares) } else { none }
 
   // A stated share doesn't say how the feeds were mixed, or what the unknown belts carried. So they
   // only count once the hour has shown that the junctions really do send more back.
@@ -127,8 +128,8 @@ fn swelling(
 }
 
 fn is_above_median(now: Span, earlier: [Span], share: fn(Span, Lean) -> F64?) -> Bool {
-  median(earlier.filter_map(span => share(span, :likely))) is some(usual)
-    and median(earlier.filter_map(span => share(span, :high))) is some(usual_at_most)
+  usual_share(earlier.filter_map(span => share(span, :likely))) is some(usual)
+    and usual_share(earlier.filter_map(span => share(span, :high))) is some(usual_at_most)
     and is_above(usual, usual_at_most, lean => share(now, lean))
 }
 
@@ -140,7 +141,6 @@ fn is_above(usual: F64, usual_at_most: F64, share: fn(Lean) -> F64?) -> Bool {
     and least > usual_at_most
 }
 
-fn median(shares: [F64]) -> F64? {
-  if shares.size < enough_spans { return none }
-  shares.sorted_by(share => share)[(shares.size - 1) / 2]
+fn usual_share(shares: [F64]) -> F64? {
+  if shares.size < enough_spans { none } else { medians.lower(shares) }
 }

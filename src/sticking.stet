@@ -1,5 +1,5 @@
 // Tells a scale that's stuck from one whose load is steady, by what the others read meanwhile.
-import sorted
+import ./medians
 import ./scale_log { trickle }
 
 // A load that fills and fades, or pauses once, makes no more than two swings.
@@ -26,9 +26,9 @@ pub fn is_stuck(own: [Int], others: [List<Int>], is_whole_period: Bool) -> Bool 
   if others.is_empty() or own.any(rate => rate != own[0]) { return false }
 
   loaded = others.filter(readings => not is_running_empty(readings))
-  if sorted.quantiles(loaded.map(readings => waver(readings)), [0.5]) is some(medians) {
+  if medians.midway(loaded.map(readings => waver(readings))) is some(usual) {
     // A thin load can waver as much as the others without moving its scale's last digit.
-    medians[0] * F64(own[0]) >= rounding_margin * F64(resolution(own))
+    usual * F64(own[0]) >= rounding_margin * F64(resolution(own))
   } else {
     // The rest of the yard is empty. In a new log, that may be because the load is on its way.
     is_whole_period
@@ -38,7 +38,7 @@ pub fn is_stuck(own: [Int], others: [List<Int>], is_whole_period: Bool) -> Bool 
 // Whether a belt was empty for most of the time, or its load faded right through it.
 fn is_running_empty(readings: [Int]) -> Bool {
   middle = readings.size / 2
-  F64(readings.sorted()[middle]) <= trickle
+  (medians.upper(readings) is some(usual) and F64(usual) <= trickle)
     or readings[0] > 2 * readings[middle] > 4 * readings[readings.size - 1]
 }
 
@@ -77,7 +77,8 @@ pub fn ends_noisy(logged: [Int]) -> Bool {
 
   steps = step_sizes(readings)
   latest = steps.last_items(steps.size.ceil_div(3))
-  if steps.is_empty() or dying_factor * median(latest) <= median(steps) { return false }
+  (some(usual), some(lately)) = (medians.upper(steps), medians.upper(latest)) else return false
+  if dying_factor * lately <= usual { return false }
 
   fewest = readings.last_items(fewest_noise_readings + 1)
   (turns_enough(readings)
@@ -93,8 +94,6 @@ fn step_sizes(readings: [Int]) -> List<Int> {
     .filled_by(readings.size - 1, at => (readings[at + 1] - readings[at]).abs())
     .filter(step => step > 0)
 }
-
-fn median(values: [Int]) -> Int { values.sorted()[values.size / 2] }
 
 // The first reading, the last, and each at which they turn from rising to falling, or back.
 fn turning_points(readings: [Int]) -> List<Int> {
