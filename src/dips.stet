@@ -1,7 +1,12 @@
 // How far out the scales can be, if a pause was so brief that some caught it and others didn't.
 // README.md gives the rule.
 //
+// Dips are looked for in two ways. `Dips` measures what they took from each second's rate, for
+// comparing the scales. `has_a_few` counts the readings that dipped, so that a pause isn't taken
+// for a jumpy scale.
+//
 // Rates are in kg/h, and an amount is a sum of each second's rate.
+import ./medians
 import ./scale_log { trickle }
 
 // A dip has to take over this fraction of the load.
@@ -9,6 +14,9 @@ const dip_fraction = 0.2
 
 // Junctions and loops spread a pause out, so it may have taken this many times what a dip shows.
 const spread_factor = 3.0
+
+// A few brief pauses can make this many of a scale's readings dip.
+const few_dips = 4
 
 // `load` is the rate that it dipped from.
 data Dip { second: Int, depth: Int, load: Int }
@@ -59,4 +67,15 @@ pub fn doubt(sightings: [Sighting], level: F64, gap: Int) -> F64 {
 
   shares = sightings.map(seen => seen.amount * min(level / seen.level, 1.0))
   max(one_pause.max() else 0.0, shares.sorted_by(share => -share).get(1) else 0.0)
+}
+
+// Whether some of a scale's readings dip below both of their neighbors, but no more than brief
+// pauses would explain. `level` is their average.
+pub fn has_a_few(readings: [Int], level: F64) -> Bool {
+  var count = 0
+  for at, smooth in medians.smoothed(readings) {
+    if F64(smooth - readings[at]) > max(dip_fraction * level, trickle) { count += 1 }
+  }
+
+  1 <= count <= few_dips
 }

@@ -24,9 +24,6 @@ const enough_readings = 5
 const jumpy_fraction = 0.2
 const jumpy_factor = 4.0
 
-// A few brief pauses can make this many of a scale's readings dip.
-const few_dips = 4
-
 // The scales get a closer look if the yard's flows changed by over this fraction of their level.
 const unsteady_fraction = 0.2
 
@@ -160,7 +157,7 @@ fn Trace.new(log: ScaleLog, period: Period, lookback: Size, scale: Scale) -> Tra
   }
 
   Trace {
-    swing: range(smoothed(on_the_way)),
+    swing: range(medians.smoothed(on_the_way)),
     covered: rates[lookback..].count(rate => rate is not none),
     rates,
     overrun: runs.sum(run => max(run.end - max(run.start, unread_from), 0)),
@@ -228,23 +225,14 @@ fn running_fault(line: Line, traces: [Trace?], belt: Size) -> Condition? {
 
   usual = try medians.midway(jumpiness)
   is_jumpy = own.jumpiness() > max(jumpy_fraction, jumpy_factor * usual) and own.zigzags()
-  if is_jumpy and not saw_pauses(line, traces, belt) { :jumpy } else { none }
-}
+  if not is_jumpy { return none }
 
-// With slow readings, a few brief pauses are enough to make a zigzag. But then it's no more than a
-// few readings that dip, and another scale has some too.
-fn saw_pauses(line: Line, traces: [Trace?], belt: Size) -> Bool {
-  dipping = line.belts.filter(at => traces[at] is some(seen) and 1 <= seen.lone_dips() <= few_dips)
-  dipping.has(belt) and dipping.size > 1
-}
+  // With slow readings, a few brief pauses are enough to make a zigzag.
+  pausing = line.belts.filter(at => {
+    traces[at] is some(seen) and dips.has_a_few(seen.readings, seen.level)
+  })
 
-fn Trace.lone_dips(self) -> Size {
-  var count = 0
-  for at, smooth in smoothed(@readings) {
-    if F64(smooth - @readings[at]) > max(jumpy_fraction * @level, trickle) { count += 1 }
-  }
-
-  count
+  if pausing.has(belt) and pausing.size > 1 { none } else { :jumpy }
 }
 
 fn has_enough_readings(seen: Trace?) -> Bool {
@@ -255,7 +243,7 @@ fn has_enough_readings(seen: Trace?) -> Bool {
 // fades takes large steps too, between slow readings, but they lead one way.
 fn Trace.zigzags(self) -> Bool {
   var turns = 0
-  for at, smooth in smoothed(@readings) {
+  for at, smooth in medians.smoothed(@readings) {
     if F64((@readings[at] - smooth).abs()) > jumpy_fraction / 2.0 * @level { turns += 1 }
   }
 
@@ -264,13 +252,6 @@ fn Trace.zigzags(self) -> Bool {
 
 fn Trace.is_running(self) -> Bool { @readings.size >= enough_readings and @level > trickle }
 fn Trace.jumpiness(self) -> F64 { @usual_step / @level }
-
-// The readings without their lone spikes.
-fn smoothed(readings: [Int]) -> List<Int> {
-  var smooth = copy readings
-  for at in 1..readings.size - 1 { smooth[at] = readings[at - 1..at + 2].sorted()[1] }
-  smooth
-}
 
 fn range(rates: [Int]) -> F64 {
   (some(lowest), some(highest)) = (rates.min(), rates.max()) else return 0.0
