@@ -1,7 +1,8 @@
 // What the foreman should look into, in his words.
 import time
 import ./cross_check { Handling }
-import ./inspection { Condition }
+import ./findings { Condition }
+import ./inspection
 import ./report { Report, ScaleReport }
 import ./scale_log { Reading, ScaleLog, trickle }
 import ./yard { Yard }

@@ -1,9 +1,10 @@
 // The example yard has one bad scale all morning, while its feed of 200 t/h keeps pausing.
-import ./inspection { Period }
+import ./inspection
 import ./scale_log { ScaleLog }
 import ./simulation { start_second }
 import ./stops
 import ./timeline { Timeline }
+import ./traces { Period }
 import ./helpers/logs
 import ./helpers/screens { alerts, snapshot }
 

@@ -2,7 +2,8 @@
 import unicode
 import extra/tui { Style }
 import ./diagram { Cell, Diagram }
-import ./inspection { Condition }
+import ./findings { Condition }
+import ./inspection
 import ./look { Line, run }
 import ./timeline { Snapshot }
 import ./yard { Belt, Yard }

@@ -1,5 +1,7 @@
 import random
+import ./findings { Condition }
 import ./simulation
+import ./stops
 import ./yard { Belt }
 
 fn log_with(seed: Int, fault: fn(Str, Int, F64) -> F64?) -> ScaleLog {

@@ -3,7 +3,8 @@ import time
 import unicode
 import extra/tui { Run, Style }
 import ./alerts { Alert }
-import ./inspection { Condition }
+import ./findings { Condition }
+import ./inspection
 import ./recirculation { Loop }
 import ./scale_log { trickle }
 

@@ -1,11 +1,13 @@
 // How the yard stood at one moment, going by the hour of the log before it.
+import ./findings { Condition, Finding }
 import ./flows { Flows }
-import ./inspection { Condition, Finding, Inspection, Period, period_seconds }
+import ./inspection { Inspection }
 import ./jumps { Jumps, Steps }
 import ./ledger { Ledger }
 import ./network { Weighing }
 import ./scale_log { Reading, ScaleLog }
 import ./stops { Stops }
+import ./traces { Period, period_seconds }
 import ./yard { Belt, Line, Yard }
 
 const periods = 6
@@ -58,7 +60,7 @@ fn Trust.new(site: Yard, lines: [Line], log: ScaleLog, last: Int) -> Trust {
       line.site,
       log,
       last,
-      hour + inspection.lookback_seconds(line.site) + site.timeout_seconds,
+      hour + traces.lookback_seconds(line.site) + site.timeout_seconds,
       (_, _) => true,
     )
   })

@@ -1,7 +1,8 @@
 // Each scale's reading and its last hour, and then every alert.
 import unicode
 import ./alerts { Alert }
-import ./inspection { Condition }
+import ./findings { Condition }
+import ./inspection
 import ./look { Line, run }
 import ./report { Report }
 import ./yard { Yard }

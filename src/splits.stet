@@ -2,8 +2,8 @@
 // those parts stayed as they are.
 //
 // All that leaves a junction does so at once, so no change in the feed can alter the parts.
-import ./inspection { zero_error }
 import ./report { LineReport }
+import ./scale_errors { zero_error }
 import ./scale_log { trickle }
 import ./stops { Span }
 import ./yard { Yard }

@@ -2,11 +2,12 @@
 //
 // They're judged at every tenth minute of the clock, just as the screen judged them then, and that
 // holds for the time since they were last judged. So it doesn't depend on when the shifts change.
+import ./findings { Finding }
 import ./freezing
-import ./inspection { Finding, period_seconds }
 import ./report
 import ./scale_log { ScaleLog }
 import ./stops { Span, Stops }
+import ./traces { period_seconds }
 import ./yard { Line, Yard }
 
 pub const round_seconds = period_seconds
@@ -31,7 +32,7 @@ pub fn spans(first: Int, last: Int) -> List<Span> {
 
 // How many running seconds before a round bear on it.
 pub fn lead_seconds(site: Yard) -> Size {
-  period_seconds + inspection.lookback_seconds(site) + 2 * site.timeout_seconds
+  period_seconds + traces.lookback_seconds(site) + 2 * site.timeout_seconds
 }
 
 pub fn Round.new(site: Yard, standing: [Stops], span: Span) -> Round {

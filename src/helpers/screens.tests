@@ -1,6 +1,6 @@
 // Opens the program on a log, and reads back what it shows.
 import extra/term_ui as ui
-import ../inspection { Condition }
+import ../findings { Condition }
 import ../look
 import ../report { Report }
 import ../scale_log { ScaleLog }
