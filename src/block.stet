@@ -40,7 +40,7 @@ pub data Block {
 
 // How many running seconds on either side of a block bear on a line's flows. A belt is deduced by
 // way of the others that aren't weighed, and then one that is.
-pub fn margin_seconds(line: Yard, is_weighed: fn(Size) -> Bool) -> Size {
+fn margin_seconds(line: Yard, is_weighed: fn(Size) -> Bool) -> Size {
   var unweighed = 0, longest = 0
   for at, belt in line.belts {
     if is_weighed(at) {
@@ -53,52 +53,42 @@ pub fn margin_seconds(line: Yard, is_weighed: fn(Size) -> Bool) -> Size {
   min(unweighed + longest + fading_seconds, longest_lead)
 }
 
+// That's the margin if no scale works.
+pub fn widest_margin(line: Yard) -> Size { margin_seconds(line, _ => false) }
+
 // Goes by what was logged by the second `now`.
 pub fn Basis.new(lines: [Line], standing: [Stops], marks: [Mark], span: Span, now: Int) -> Basis {
-  widest = Basis.with_margins(
-    lines,
-    standing,
-    marks,
-    span,
-    now,
-    line => margin_seconds(line.site, _ => false),
-  )
-  Basis.with_margins(lines, standing, widest.marks, span, now, line => {
-    margin_seconds(
-      line.site,
-      at => widest.marks.all(mark => mark.variance(line.belts[at]) is not none),
-    )
+  timeout = lines[0].site.timeout_seconds
+
+  // A margin depends on which scales are in use throughout it. So they're chosen over the widest
+  // that it could be, which keeps them in use throughout the narrower one that they allow.
+  widest = List.filled_by(lines.size, at => {
+    Window.new(lines[at].site, standing[at], span, widest_margin(lines[at].site), now)
   })
+
+  nearby = marks_during(marks, spans_used(span, widest, timeout))
+  windows = List.filled_by(lines.size, at => {
+    line = lines[at]
+    margin = margin_seconds(line.site, belt => {
+      nearby.all(mark => mark.variance(line.belts[belt]) is not none)
+    })
+
+    Window.new(line.site, standing[at], span, margin, now)
+  })
+
+  var last = min(span.end - 1 + round_seconds, now)
+  for window in windows { last = max(last, window.last) }
+  Basis { span, last, windows, marks: marks_during(nearby, spans_used(span, windows, timeout)) }
 }
 
-fn Basis.with_margins(
-  lines: [Line],
-  standing: [Stops],
-  marks: [Mark],
-  span: Span,
-  now: Int,
-  margin: fn(Line) -> Size,
-) -> Basis {
-  windows = List.filled_by(
-    lines.size,
-    at => Window.new(lines[at].site, standing[at], span, margin(lines[at]), now),
-  )
-  var used: List<Span> = [span], last = min(span.end - 1 + round_seconds, now)
-  for window in windows {
-    used.append(window.runs())
-    last = max(last, window.last)
-  }
+// The seconds whose readings bear on a block. Those include the reading before each run.
+fn spans_used(span: Span, windows: [Window], timeout: Size) -> List<Span> {
+  runs = [span] + windows.flat_map(window => window.runs())
+  runs.map(run => Span { ..run, start: run.start - timeout })
+}
 
-  // The reading before a run bears on it too.
-  timeout = lines[0].site.timeout_seconds
-  Basis {
-    span,
-    last,
-    windows,
-    marks: marks.filter(mark => {
-      used.any(run => mark.span.start < run.end and run.start - timeout < mark.span.end)
-    }),
-  }
+fn marks_during(marks: [Mark], spans: [Span]) -> List<Mark> {
+  marks.filter(mark => spans.any(span => mark.span.overlap(span) > 0))
 }
 
 fn Window.new(line: Yard, standing: Stops, span: Span, margin: Size, now: Int) -> Window {

@@ -85,7 +85,7 @@ fn Archive.judge(
       .recall(rounds, round => round.span, round => round.marks(site, lines, log))
       .flat_map(each => each)
     heeded = lines.map(line => {
-      count = block.margin_seconds(line.site, _ => false) + site.timeout_seconds
+      count = block.widest_margin(line.site) + site.timeout_seconds
       stops.search(line.site, log, first, last, count, (belt, second) => {
         track_record.variance(marks, line.belts[belt], second) is not none
       }, oldest: from)
