@@ -48,14 +48,15 @@ fn Archive.keep_only(edit self, kept: Span) {
 pub fn Archive.history(edit self, site: Yard, log: ScaleLog, since: Int, last: Int) -> History {
   first = max(since, beginning(log, last))
   lines = site.lines()
-  (marks, standing) = @judge(site, lines, log, track_record.round_start(first), last)
+  Survey { from, marks, standing, .. } =
+    @full_survey(site, lines, log, track_record.round_start(first), last)
   bases = track_record.spans(first, last).map(span => Basis.new(lines, standing, marks, span, last))
   blocks = @blocks.recall(
     bases,
     basis => Span { start: basis.span.start, end: basis.last + 1 },
     basis => Frozen.of(Block.new(site, lines, log, basis)),
   )
-  @keep_only(Span { start: marks[0].span.start - kept_seconds, end: last + kept_seconds })
+  @keep_only(Span { start: from - kept_seconds, end: last + kept_seconds })
   History { standing, blocks }
 }
 
@@ -64,38 +65,71 @@ fn beginning(log: ScaleLog, last: Int) -> Int {
   track_record.round_start((log.start() else last) - block.settling_seconds)
 }
 
-// Returns what was found of the scales, and the stops that those in use show. Both go back as far
-// as the blocks from `first` need, and that includes the beginning of any stop that they reach.
-fn Archive.judge(
+// What was found of the scales from the second `from`, and the stops that those in use show.
+data Survey {
+  from: Int,
+  marks: List<Mark>,
+  standing: List<Stops>,
+  // If those stops depend on readings that haven't been judged, how far back any stop does.
+  reach: Int?,
+}
+
+// Goes back as far as the blocks from `first` need. That's to the beginning of any stop that they
+// reach, which only shows once the scales have been judged, so it may take several tries.
+fn Archive.full_survey(
   edit self,
   site: Yard,
   lines: [Line],
   log: ScaleLog,
   first: Int,
   last: Int,
-) -> (List<Mark>, List<Stops>) {
-  lead = track_record.lead_seconds(site)
+) -> Survey {
   oldest = beginning(log, last)
-  var from = max(track_record.round_start(first - 2 * lead), oldest)
+  var wanted = first - 2 * track_record.lead_seconds(site)
   loop {
-    logged = lines.map(line => stops.search(line.site, log, from, last, lead, (_, _) => true))
-    unjudged = logged.map(found => found.standing)
-    rounds = track_record.spans(from, last).map(span => Round.new(site, unjudged, span))
-    marks = @marks
-      .recall(rounds, round => round.span, round => round.marks(site, lines, log))
-      .flat_map(each => each)
-    heeded = lines.map(line => {
-      count = block.widest_margin(line.site) + site.timeout_seconds
-      stops.search(line.site, log, first, last, count, (belt, second) => {
-        track_record.variance(marks, line.belts[belt], second) is not none
-      }, oldest: from)
+    from = max(track_record.round_start(wanted), oldest)
+    tried = @survey_since(from, site, lines, log, first, last)
+    reach = tried.reach else return tried
+    if from == oldest { return tried }
+
+    // Looking at least twice as far back each time keeps the tries few.
+    looked_back = first - from
+    wanted = min(reach, first - 2 * looked_back)
+  }
+}
+
+// The scales are judged on running time, so that takes the stops that all of them show. The figures
+// then need the stops again, without the scales that were set aside.
+fn Archive.survey_since(
+  edit self,
+  from: Int,
+  site: Yard,
+  lines: [Line],
+  log: ScaleLog,
+  first: Int,
+  last: Int,
+) -> Survey {
+  lead = track_record.lead_seconds(site)
+  by_all = lines.map(line => stops.search(line.site, log, from, last, lead, (_, _) => true))
+  unjudged = by_all.map(found => found.standing)
+  rounds = track_record.spans(from, last).map(span => Round.new(site, unjudged, span))
+  marks = @marks
+    .recall(rounds, round => round.span, round => round.marks(site, lines, log))
+    .flat_map(each => each)
+
+  // No scale has a say before it was first judged, so there's no use in looking further back.
+  by_trusted = lines.map(line => {
+    count = block.widest_margin(line.site) + site.timeout_seconds
+    stops.search_since(from, line.site, log, first, last, count, (belt, second) => {
+      track_record.variance(marks, line.belts[belt], second) is not none
     })
+  })
 
-    if heeded.all(found => found.reach >= from) or from == oldest {
-      return (marks, heeded.map(found => found.standing))
-    }
-
-    further = (logged + heeded).map(found => found.reach).min() else panic("a yard has belts")
-    from = max(track_record.round_start(min(further, from - (first - from))), oldest)
+  is_enough = by_trusted.all(found => found.reach >= from)
+  Survey {
+    from,
+    marks,
+    standing: by_trusted.map(found => found.standing),
+    reach: if is_enough { none } else { (by_all + by_trusted).map(found => found.reach).min() },
   }
 }

@@ -50,11 +50,12 @@ pub fn find(
   search(site, log, last + 1, last, count, has_say).standing
 }
 
-// No reading from before the second `reach` bears on the stops that were asked for.
-pub data Search { standing: Stops, reach: Int }
+// `reach` is the first second whose readings bear on the stops that were asked for. `is_complete`
+// is whether they all began late enough to be seen whole.
+pub data Search { standing: Stops, reach: Int, is_complete: Bool }
 
 // Like `find`, but for every second from `first`, and the last `count` running seconds before it.
-// Given `oldest`, it looks back just that far, and the caller has to check the reach.
+// Only its beginning shows whether a lull is a stop, so this looks back as far as that takes.
 pub fn search(
   site: Yard,
   log: ScaleLog,
@@ -62,33 +63,47 @@ pub fn search(
   last: Int,
   count: Size,
   has_say: fn(Size, Int) -> Bool,
-  oldest: Int? = none,
 ) -> Search {
   claim before changes_between(_, heeded, _, _) { heeded.has_only(site, has_say) }
   claim before Stops.consider(_, _, heeded, _, _) { heeded.has_only(site, has_say) }
 
-  // Only its beginning shows whether a lull is a stop, however long ago that was.
-  margin = 2 * site.timeout_seconds
-  var from = oldest else (first - 1 - count - 2 * margin)
-
-  // That's judged by a few readings of the scales further back, from one travel time earlier.
-  lead = site.belts.sum(belt => belt.travel_seconds) + 4 * site.timeout_seconds
+  var from = first - 1 - count - 2 * margin_seconds(site)
   loop {
-    heeded = log.excerpt(site, from - lead, last, has_say)
-    changes = changes_between(site, heeded, from, last)
-    lulls = find_lulls(site, changes, last)
-    var stops = Stops { spans: [] }
-    for lull in lulls { stops.consider(site, heeded, changes, lull) }
-
-    needed = stops.runs(first - 1, count)[0].start
-    earliest = min(needed, lulls.first_where(lull => lull.end >= needed)?.start else needed)
-    if earliest - margin > from or oldest is not none or log.last_by(from - 1) is none {
-      return Search { standing: stops, reach: earliest - margin - lead }
-    }
-
+    found = search_since(from, site, log, first, last, count, has_say)
+    if found.is_complete or log.last_by(from - 1) is none { return found }
     from -= last - from
   }
 }
+
+// Like `search`, but it only looks for lulls from the second `from` on.
+pub fn search_since(
+  from: Int,
+  site: Yard,
+  log: ScaleLog,
+  first: Int,
+  last: Int,
+  count: Size,
+  has_say: fn(Size, Int) -> Bool,
+) -> Search {
+  claim before changes_between(_, heeded, _, _) { heeded.has_only(site, has_say) }
+  claim before Stops.consider(_, _, heeded, _, _) { heeded.has_only(site, has_say) }
+
+  // A lull is judged by a few readings of the scales further back, from one travel time earlier.
+  upstream_seconds = site.belts.sum(belt => belt.travel_seconds) + 4 * site.timeout_seconds
+  heeded = log.excerpt(site, from - upstream_seconds, last, has_say)
+  changes = changes_between(site, heeded, from, last)
+  lulls = find_lulls(site, changes, last)
+  var stops = Stops { spans: [] }
+  for lull in lulls { stops.consider(site, heeded, changes, lull) }
+
+  needed = stops.runs(first - 1, count)[0].start
+  earliest = min(needed, lulls.first_where(lull => lull.end >= needed)?.start else needed)
+  seen_from = earliest - margin_seconds(site)
+  Search { standing: stops, reach: seen_from - upstream_seconds, is_complete: seen_from > from }
+}
+
+// Every scale that's logging has been read twice in this long before a lull.
+fn margin_seconds(site: Yard) -> Size { 2 * site.timeout_seconds }
 
 type Signal = silent | empty | loaded
 
