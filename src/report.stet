@@ -1,17 +1,14 @@
 // How the yard stood at one moment, going by the hour of the log before it.
-import ./findings { Condition, Finding }
+import ./findings { Condition }
 import ./flows { Flows }
-import ./inspection { Inspection }
+import ./judging { hour }
 import ./jumps { Jumps, Steps }
 import ./ledger { Ledger }
-import ./network { Weighing }
 import ./scale_log { Reading, ScaleLog }
 import ./stops { Stops }
-import ./traces { Period, period_seconds }
+import ./trust { Trust }
 import ./yard { Belt, Line, Yard }
 
-const periods = 6
-const hour = periods * period_seconds
 const average_minutes = 5
 
 pub data ScaleReport {
@@ -50,136 +47,6 @@ pub type LineReport {
   is_weighed: List<List<Bool>>,
 }
 
-// What was found of each belt's scale in each period of running, and for each belt, the last second
-// of each of its line's periods.
-data Trust { findings: List<List<Finding?>>, period_ends: List<List<Int>> }
-
-fn Trust.new(site: Yard, lines: [Line], log: ScaleLog, last: Int) -> Trust {
-  standing = lines.map(line => {
-    stops.find(
-      line.site,
-      log,
-      last,
-      hour + traces.lookback_seconds(line.site) + site.timeout_seconds,
-      (_, _) => true,
-    )
-  })
-
-  Trust.judge(site, lines, log, standing, last, periods)
-}
-
-// What the screen said of each belt's scale in the second `last`, given each line's stops by then.
-pub fn findings_at(
-  site: Yard,
-  lines: [Line],
-  log: ScaleLog,
-  standing: [Stops],
-  last: Int,
-) -> List<Finding?> {
-  Trust.judge(site, lines, log, standing, last, 1).findings[0]
-}
-
-// Covers so many periods.
-fn Trust.judge(
-  site: Yard,
-  lines: [Line],
-  log: ScaleLog,
-  standing: [Stops],
-  last: Int,
-  count: Size,
-) -> Trust {
-  var inspected = List<Inspection>(), period_ends = List.filled(site.belts.size, List<Int>())
-  for periods_ago in reverse 0..count {
-    var each_line = List<Period>()
-    for at, line in lines {
-      end = standing[at].runs(last, periods_ago * period_seconds)[0].start - 1
-      each_line.push(Period { line, standing: standing[at], last: end })
-      for belt in line.belts { period_ends[belt].push(end) }
-    }
-
-    inspected.push(inspection.inspect(site, log, each_line))
-  }
-
-  var trust = Trust { findings: inspected.map(each => each.findings), period_ends }
-  for period, each in inspected {
-    for tie in each.ties { trust.spare(lines, period, tie) }
-  }
-
-  trust
-}
-
-// Sets aside the suspects on these belts, if saleable and every loop's share can be worked out from
-// the other scales that were in use at the end of their period.
-fn Trust.spare(edit self, lines: [Line], period: Size, suspects: [Size]) {
-  end = @period_ends[suspects[0]][period]
-  for line in lines {
-    is_weighed = line.belts.map(belt => @has_say(belt, end) and not suspects.has(belt))
-    if not shows_main_figures(line.site, is_weighed) { return }
-  }
-
-  for belt in suspects {
-    if edit @findings[period][belt] is some(found) { found.condition = :checked(:suspect(:spared)) }
-  }
-}
-
-fn shows_main_figures(site: Yard, is_weighed: [Bool]) -> Bool {
-  is_known = flows.knowable(site, hour, is_weighed)
-  is_known[site.belts.size]
-    and every at, belt in site.belts { is_known[at] or not site.starts_loop(belt.to) }
-}
-
-// This is none if the belt had no scale in use in that second.
-fn Trust.variance(self, belt: Size, second: Int) -> F64? {
-  found = try @findings[@period_ends[belt].partition_point(end => end < second)][belt]
-  if found.condition.is_set_aside() { none } else { found.variance }
-}
-
-fn Trust.weighing(self, belt: Size, second: Int, rate: Int?) -> Weighing? {
-  // A belt counts as unweighed while its scale is set aside.
-  claim if result is some(weighing) { @is_in_use(belt, second) and rate == weighing.flow }
-
-  Weighing { flow: try rate, variance: try @variance(belt, second) }
-}
-
-fn Trust.has_say(self, belt: Size, second: Int) -> Bool {
-  claim if result { @is_in_use(belt, second) }
-
-  @variance(belt, second) is not none
-}
-
-// Whether a second is in a period in which a belt's scale wasn't set aside.
-spec fn Trust.is_in_use(self, belt: Size, second: Int) -> Bool {
-  ends = @period_ends.get(belt) else return false
-  any period, found in @findings {
-    (period == 0 or (ends.get(period - 1) is some(before) and before < second))
-      and second <= (ends.get(period) else second)
-      and found.get(belt) is some(some(finding))
-      and not finding.condition.is_set_aside()
-  }
-}
-
-// The stops are found again, since the scales that have been set aside have no say in the figures.
-fn Trust.stops(self, lines: [Line], log: ScaleLog, last: Int) -> List<Stops> {
-  claim every found in result {
-    any Trust.line_stops(asked, _, _, _) returned own { identical(asked, self) and own == found }
-  }
-
-  var standing = List<Stops>()
-  for line in lines { standing.push(@line_stops(line, log, last)) }
-  standing
-}
-
-fn Trust.line_stops(self, line: Line, log: ScaleLog, last: Int) -> Stops {
-  claim before stops.changes_between(_, heeded, _, _) {
-    heeded.has_only(
-      line.site,
-      (at, second) => line.belts.get(at) is some(belt) and @is_in_use(belt, second),
-    )
-  }
-
-  stops.find(line.site, log, last, hour, (at, second) => @has_say(line.belts[at], second))
-}
-
 pub fn Report.new(site: Yard, log: ScaleLog, last: Int) -> Report {
   // The figures come from a log that has nothing of a scale while it was set aside, going by the
   // same findings that the foreman is shown.
@@ -187,48 +54,54 @@ pub fn Report.new(site: Yard, log: ScaleLog, last: Int) -> Report {
     heeded.has_only(site, (belt, second) => trust.is_in_use(belt, second))
       and identical(result.lines, figures.lines)
       and identical(result.current, figures.current)
-      and trust.is_shown_by(site, result.scales)
+      and trust.is_unbroken()
+      and is_shown_by(trust, site, result.scales)
   }
 
   // So do the stops that they allow for.
   claim before Figures.new(_, _, _, trust, standing, _) {
-    any Trust.stops(asked, _, _, _) returned found { identical(asked, trust) and found == standing }
+    any Trust.stops(asked, _, _, _, _) returned found {
+      identical(asked, trust) and found == standing
+    }
   }
 
   lines = site.lines()
-  trust = Trust.new(site, lines, log, last)
-  standing = trust.stops(lines, log, last)
+  trust = judging.last_hour(site, lines, log, last)
+
+  // The stops are found again, since the scales that have been set aside have no say in them.
+  standing = trust.stops(lines, log, last, hour)
   first_run =
     standing.map(each => each.runs(last, hour)[0].start).min() else panic("a yard has belts")
   from = first_run - site.timeout_seconds
   heeded = log.excerpt(site, from, last, (belt, second) => trust.has_say(belt, second))
   figures = Figures.new(site, lines, heeded, trust, standing, last)
-  scales = trust.scale_reports(site, log, last, figures)
+  scales = scale_reports(trust, site, log, last, figures)
   Figures { current, lines: by_line, settled } = take figures
   Report { current, settled_at: last - hour + settled, scales, lines: by_line, settled }
 }
 
 // Whether every scale has a report, with what was found of it in each period.
-spec fn Trust.is_shown_by(self, site: Yard, scales: [ScaleReport]) -> Bool {
+spec fn is_shown_by(trust: Trust, site: Yard, scales: [ScaleReport]) -> Bool {
   every at, belt in site.belts {
-    belt.scale is none or any shown in scales { @is_report_of(shown, at, belt) }
+    belt.scale is none or any shown in scales { is_report_of(trust, shown, at, belt) }
   }
 }
 
-spec fn Trust.is_report_of(self, shown: ScaleReport, at: Int, belt: Belt) -> Bool {
+spec fn is_report_of(trust: Trust, shown: ScaleReport, at: Int, belt: Belt) -> Bool {
   shown.belt == at
     and belt.scale?.name == shown.name
-    and shown.history == @findings.filter_map(period => (period.get(at) else none)?.condition)
+    and trust.marks.get(at) is some(marks)
+    and shown.history == marks.map(mark => mark.finding.condition)
 }
 
-fn Trust.scale_reports(
-  self,
+fn scale_reports(
+  trust: Trust,
   site: Yard,
   log: ScaleLog,
   last: Int,
   figures: Figures,
 ) -> List<ScaleReport> {
-  claim @is_shown_by(site, result)
+  claim is_shown_by(trust, site, result)
 
   (current, settled) = (figures.current, figures.settled)
   var scales = List<ScaleReport>()
@@ -239,7 +112,7 @@ fn Trust.scale_reports(
       belt: at,
       name: scale.name,
       reading: current.tons_per_hour(ledger.total(rates, settled - current.seconds, settled)),
-      history: @findings.filter_map(period => period[at]?.condition),
+      history: trust.marks[at].map(mark => mark.finding.condition),
     })
   }
 
@@ -275,12 +148,7 @@ fn LineReport.new(
   first = last + 1 - hour
   timeout = site.timeout_seconds
   running = standing.runs(last, hour).flat_map(run => run.seconds())
-  weighings = List.filled_by(site.belts.size, belt => {
-    scale = site.belts[belt].scale else return List<Weighing?>.filled(hour, none)
-    rates = standing.rates(log, scale.name, last, hour, timeout)
-    List.filled_by(hour, at => trust.weighing(line.belts[belt], running[at], rates[at]))
-  })
-
+  weighings = trust.weighings(line, log, standing, last, running)
   steps = List.filled_by(site.belts.size, belt => {
     var used = List<Reading>()
     if site.belts[belt].scale is some(scale) {
@@ -290,7 +158,7 @@ fn LineReport.new(
       }
     }
 
-    is_jumpy = trust.findings[periods - 1][line.belts[belt]]?.condition == :jumpy
+    is_jumpy = trust.finding(line.belts[belt], last)?.condition == :jumpy
     Steps.new(used, weighings[belt], timeout, is_jumpy)
   })
 
@@ -303,7 +171,7 @@ fn LineReport.new(
   run_by =
     List.filled_by(hour + 1, at => Int(running.partition_point(second => second < first + at)))
   is_weighed = List.filled_by(site.belts.size, belt => List.filled_by(hour, at => {
-    trust.weighing(line.belts[belt], first + at, readings[belt][at]) is not none
+    readings[belt][at] is not none and trust.has_say(line.belts[belt], first + at)
   }))
 
   LineReport { line, adjusted, jumps: Jumps { belts: steps }, run_by, is_weighed }

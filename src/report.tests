@@ -1,4 +1,6 @@
+import ./judging { periods }
 import ./simulation { start_second }
+import ./traces { period_seconds }
 import ./yard_file
 
 const last = 4000

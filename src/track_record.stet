@@ -4,7 +4,7 @@
 // holds for the time since they were last judged. So it doesn't depend on when the shifts change.
 import ./findings { Finding }
 import ./freezing
-import ./report
+import ./judging
 import ./scale_log { ScaleLog }
 import ./stops { Span, Stops }
 import ./traces { period_seconds }
@@ -49,8 +49,9 @@ pub fn Round.marks(self, site: Yard, lines: [Line], log: ScaleLog) -> List<Mark>
   var marks = List<Mark>(), start = @span.start
   for last in @judged_at(site, lines, log) {
     standing = @standing.map(each => each.within(Int.min_value(), last))
-    findings = report.findings_at(site, lines, log, standing, last)
-    marks.push(Mark { span: Span { start, end: last + 1 }, findings })
+    span = Span { start, end: last + 1 }
+    judged = judging.judge(site, lines, log, standing, span, 1)
+    marks.push(Mark { span, findings: judged.marks.map(own => own.first()?.finding) })
     start = last + 1
   }
 

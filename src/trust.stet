@@ -1,0 +1,105 @@
+// When each scale had a say in the figures, and how much of one. Every page goes by this.
+import ./findings { Finding }
+import ./network { Weighing }
+import ./scale_log { ScaleLog }
+import ./stops { Span, Stops }
+import ./yard { Line, Yard }
+
+// What was found of a scale in the last second of a span, which holds for all of it.
+pub data Mark { span: Span, finding: Finding }
+
+// Each belt's marks, in order. A belt with no scale has none, and a scale has no say in a second
+// that they leave out.
+pub data Trust { marks: List<List<Mark>> }
+
+pub fn Trust.empty(site: Yard) -> Trust {
+  Trust { marks: List.filled(site.belts.size, List<Mark>()) }
+}
+
+// Whether each of a scale's marks starts where the one before it ends.
+pub spec fn Trust.is_unbroken(self) -> Bool {
+  every own in @marks {
+    every at in 1..own.size { own[at].span.start == own[at - 1].span.end }
+  }
+}
+
+// Whether a second is in a span in which a belt's scale wasn't set aside.
+pub spec fn Trust.is_in_use(self, belt: Size, second: Int) -> Bool {
+  own = @marks.get(belt) else return false
+  any mark in own {
+    mark.span.start <= second < mark.span.end and not mark.finding.condition.is_set_aside()
+  }
+}
+
+pub fn Trust.finding(self, belt: Size, second: Int) -> Finding? {
+  own = @marks[belt]
+  mark = try own.get(own.partition_point(each => each.span.end <= second))
+  if mark.span.has(second) { mark.finding } else { none }
+}
+
+// This is none if the belt had no scale in use in that second.
+fn Trust.variance(self, belt: Size, second: Int) -> F64? {
+  claim if result is not none { @is_in_use(belt, second) }
+
+  found = try @finding(belt, second)
+  if found.condition.is_set_aside() { none } else { found.variance }
+}
+
+pub fn Trust.has_say(self, belt: Size, second: Int) -> Bool {
+  claim if result { @is_in_use(belt, second) }
+
+  @variance(belt, second) is not none
+}
+
+fn Trust.weighing(self, belt: Size, second: Int, rate: Int?) -> Weighing? {
+  claim if result is some(weighing) { @is_in_use(belt, second) and rate == weighing.flow }
+
+  Weighing { flow: try rate, variance: try @variance(belt, second) }
+}
+
+// For each of a line's belts, what it weighed in each of the `running` seconds. Those are the
+// line's last by the second `last`. `heeded` has only readings that have a say.
+pub fn Trust.weighings(
+  self,
+  line: Line,
+  heeded: ScaleLog,
+  standing: Stops,
+  last: Int,
+  running: [Int],
+) -> List<List<Weighing?>> {
+  // A belt counts as unweighed while its scale is set aside.
+  claim every belt, row in result {
+    every at, weighing in row {
+      weighing is none or @is_in_use(line.belts[belt], running[at])
+    }
+  }
+
+  site = line.site
+  List.filled_by(site.belts.size, belt => {
+    scale = site.belts[belt].scale else return List<Weighing?>.filled(running.size, none)
+    rates = standing.rates(heeded, scale.name, last, running.size, site.timeout_seconds)
+    List.filled_by(running.size, at => @weighing(line.belts[belt], running[at], rates[at]))
+  })
+}
+
+// Each line's stops among its last `count` running seconds, going only by the scales in use.
+pub fn Trust.stops(self, lines: [Line], log: ScaleLog, last: Int, count: Size) -> List<Stops> {
+  claim every found in result {
+    any Trust.line_stops(asked, _, _, _, _) returned own { identical(asked, self) and own == found }
+  }
+
+  var standing = List<Stops>()
+  for line in lines { standing.push(@line_stops(line, log, last, count)) }
+  standing
+}
+
+fn Trust.line_stops(self, line: Line, log: ScaleLog, last: Int, count: Size) -> Stops {
+  claim before stops.changes_between(_, heeded, _, _) {
+    heeded.has_only(
+      line.site,
+      (at, second) => line.belts.get(at) is some(belt) and @is_in_use(belt, second),
+    )
+  }
+
+  stops.find(line.site, log, last, count, (at, second) => @has_say(line.belts[at], second))
+}
