@@ -8,7 +8,8 @@ import ./ledger
 import ./network { Weighing }
 import ./scale_log { ScaleLog, trickle }
 import ./stops { Span, Stops }
-import ./track_record { Mark, round_seconds }
+import ./track_record { round_seconds }
+import ./trust { Trust }
 import ./yard { Line, Yard }
 
 // Once a line has run for this long from a block's start, no later reading bears on the block.
@@ -25,7 +26,7 @@ const fading_seconds = 600
 data Window { standing: Stops, last: Int, seconds: Size }
 
 // All that a block is worked out from, but for the log up to the second `last`.
-pub data Basis { span: Span, last: Int, windows: List<Window>, marks: List<Mark> }
+pub data Basis { span: Span, last: Int, windows: List<Window>, trust: Trust }
 
 // Each inner list has an item for each second.
 pub data Block {
@@ -57,7 +58,7 @@ fn margin_seconds(line: Yard, is_weighed: fn(Size) -> Bool) -> Size {
 pub fn widest_margin(line: Yard) -> Size { margin_seconds(line, _ => false) }
 
 // Goes by what was logged by the second `now`.
-pub fn Basis.new(lines: [Line], standing: [Stops], marks: [Mark], span: Span, now: Int) -> Basis {
+pub fn Basis.new(lines: [Line], standing: [Stops], trust: Trust, span: Span, now: Int) -> Basis {
   timeout = lines[0].site.timeout_seconds
 
   // A margin depends on which scales are in use throughout it. So they're chosen over the widest
@@ -66,29 +67,22 @@ pub fn Basis.new(lines: [Line], standing: [Stops], marks: [Mark], span: Span, no
     Window.new(lines[at].site, standing[at], span, widest_margin(lines[at].site), now)
   })
 
-  nearby = marks_during(marks, spans_used(span, widest, timeout))
+  nearby = trust.during(spans_used(span, widest, timeout))
   windows = List.filled_by(lines.size, at => {
     line = lines[at]
-    margin = margin_seconds(line.site, belt => {
-      nearby.all(mark => mark.variance(line.belts[belt]) is not none)
-    })
-
+    margin = margin_seconds(line.site, belt => nearby.always_has_say(line.belts[belt]))
     Window.new(line.site, standing[at], span, margin, now)
   })
 
   var last = min(span.end - 1 + round_seconds, now)
   for window in windows { last = max(last, window.last) }
-  Basis { span, last, windows, marks: marks_during(nearby, spans_used(span, windows, timeout)) }
+  Basis { span, last, windows, trust: nearby.during(spans_used(span, windows, timeout)) }
 }
 
 // The seconds whose readings bear on a block. Those include the reading before each run.
 fn spans_used(span: Span, windows: [Window], timeout: Size) -> List<Span> {
   runs = [span] + windows.flat_map(window => window.runs())
   runs.map(run => Span { ..run, start: run.start - timeout })
-}
-
-fn marks_during(marks: [Mark], spans: [Span]) -> List<Mark> {
-  marks.filter(mark => spans.any(span => mark.span.overlap(span) > 0))
 }
 
 fn Window.new(line: Yard, standing: Stops, span: Span, margin: Size, now: Int) -> Window {
@@ -134,7 +128,7 @@ pub fn Block.new(site: Yard, lines: [Line], log: ScaleLog, basis: Basis) -> Bloc
 
   doubts = List.filled_by(site.belts.size, belt => {
     if site.belts[belt].scale is none { return List<Doubt?>() }
-    span.seconds().map(second => logged.doubt(basis.marks, belt, second))
+    span.seconds().map(second => logged.doubt(basis.trust, belt, second))
   })
 
   Block { span, rates, is_unfed, doubts }
@@ -197,36 +191,28 @@ fn Basis.weighings(
   // A belt counts as unweighed while its scale is set aside.
   claim every belt, row in result {
     every at, weighing in row {
-      weighing is none or track_record.is_in_use(@marks, line.belts[belt], running[at])
+      weighing is none or @trust.is_in_use(line.belts[belt], running[at])
     }
   }
 
   // Nor is a reading from then joined to the others.
   claim before Stops.rates(_, heeded, _, _, _, _) {
     heeded.has_only(line.site, (at, second) => {
-      line.belts.get(at) is some(belt) and track_record.is_in_use(@marks, belt, second)
+      line.belts.get(at) is some(belt) and @trust.is_in_use(belt, second)
     })
   }
 
-  site = line.site
-  timeout = site.timeout_seconds
-  heeded = log.excerpt(site, running[0] - timeout, window.last, (belt, second) => {
-    track_record.variance(@marks, line.belts[belt], second) is not none
+  from = running[0] - line.site.timeout_seconds
+  heeded = log.excerpt(line.site, from, window.last, (belt, second) => {
+    @trust.has_say(line.belts[belt], second)
   })
 
-  List.filled_by(site.belts.size, belt => {
-    scale = site.belts[belt].scale else return List<Weighing?>.filled(window.seconds, none)
-    rates = window.standing.rates(heeded, scale.name, window.last, window.seconds, timeout)
-    List.filled_by(window.seconds, at => Weighing {
-      flow: try rates[at],
-      variance: try track_record.variance(@marks, line.belts[belt], running[at]),
-    })
-  })
+  @trust.weighings(line, heeded, window.standing, window.last, running)
 }
 
 // For each second of the clock, which of a line's belts had a working scale.
 fn Basis.weighed_belts(self, line: Line, logged: Coverage) -> List<List<Bool>> {
   @span.seconds().map(second => line.belts.map(belt => {
-    logged.has(belt, second) and track_record.variance(@marks, belt, second) is not none
+    logged.has(belt, second) and @trust.has_say(belt, second)
   }))
 }

@@ -1,7 +1,8 @@
 // Which scales were logging in each second of a round, and which of them couldn't be relied on.
 import ./scale_log { ScaleLog }
 import ./stops { Span }
-import ./track_record { Mark, round_seconds }
+import ./track_record { round_seconds }
+import ./trust { Trust }
 import ./yard { Yard }
 
 pub type Doubt = set_aside | compromise
@@ -32,13 +33,12 @@ fn Coverage.is_logger_going(self, second: Int) -> Bool {
 }
 
 // The belt has a scale.
-pub fn Coverage.doubt(self, marks: [Mark], belt: Size, second: Int) -> Doubt? {
+pub fn Coverage.doubt(self, trust: Trust, belt: Size, second: Int) -> Doubt? {
   if not @has(belt, second) {
     return if @is_logger_going(second) { :set_aside } else { none }
   }
 
-  mark = track_record.mark_at(marks, second) else panic("the marks cover the round")
-  found = mark.findings[belt] else panic("every scale is judged")
+  found = trust.finding(belt, second) else panic("every scale's marks cover the round")
   if found.condition.is_set_aside() { return :set_aside }
   if found.condition is :checked(:suspect(:in_use)) { :compromise } else { none }
 }

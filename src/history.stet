@@ -3,7 +3,8 @@ import ./block { Basis, Block }
 import ./memo { Memo }
 import ./scale_log { ScaleLog }
 import ./stops { Span, Stops }
-import ./track_record { Mark, Round }
+import ./track_record { Round }
+import ./trust { Trust }
 import ./yard { Line, Yard }
 
 // Each line's stops, and the blocks in order. Nothing is known of a second that's in no block.
@@ -31,9 +32,9 @@ pub spec fn rate_in(past: History, figure: Size, second: Int) -> Int? {
 const kept_seconds = 24 * 3600
 
 // The work that's been done for one yard. It only saves time, and has no bearing on any answer.
-pub type Archive { marks: Memo<Round, List<Mark>>, blocks: Memo<Basis, Frozen<Block>> }
+pub type Archive { rounds: Memo<Round, Trust>, blocks: Memo<Basis, Frozen<Block>> }
 
-pub fn Archive.new() -> Archive { Archive { marks: Memo.new(), blocks: Memo.new() } }
+pub fn Archive.new() -> Archive { Archive { rounds: Memo.new(), blocks: Memo.new() } }
 
 // The log has changed from this second on.
 pub fn Archive.forget_from(edit self, second: Int) {
@@ -41,16 +42,16 @@ pub fn Archive.forget_from(edit self, second: Int) {
 }
 
 fn Archive.keep_only(edit self, kept: Span) {
-  @marks.keep_only(kept)
+  @rounds.keep_only(kept)
   @blocks.keep_only(kept)
 }
 
 pub fn Archive.history(edit self, site: Yard, log: ScaleLog, since: Int, last: Int) -> History {
   first = max(since, beginning(log, last))
   lines = site.lines()
-  Survey { from, marks, standing, .. } =
+  Survey { from, trust, standing, .. } =
     @full_survey(site, lines, log, track_record.round_start(first), last)
-  bases = track_record.spans(first, last).map(span => Basis.new(lines, standing, marks, span, last))
+  bases = track_record.spans(first, last).map(span => Basis.new(lines, standing, trust, span, last))
   blocks = @blocks.recall(
     bases,
     basis => Span { start: basis.span.start, end: basis.last + 1 },
@@ -68,7 +69,7 @@ fn beginning(log: ScaleLog, last: Int) -> Int {
 // What was found of the scales from the second `from`, and the stops that those in use show.
 data Survey {
   from: Int,
-  marks: List<Mark>,
+  trust: Trust,
   standing: List<Stops>,
   // If those stops depend on readings that haven't been judged, how far back any stop does.
   reach: Int?,
@@ -113,22 +114,27 @@ fn Archive.survey_since(
   by_all = lines.map(line => stops.search(line.site, log, from, last, lead, (_, _) => true))
   unjudged = by_all.map(found => found.standing)
   rounds = track_record.spans(from, last).map(span => Round.new(site, unjudged, span))
-  marks = @marks
-    .recall(rounds, round => round.span, round => round.marks(site, lines, log))
-    .flat_map(each => each)
+  var trust = Trust.empty(site)
+  for judged in @rounds.recall(
+    rounds,
+    round => round.span,
+    round => round.judge(site, lines, log),
+  ) {
+    trust.append(judged)
+  }
 
   // No scale has a say before it was first judged, so there's no use in looking further back.
   by_trusted = lines.map(line => {
     count = block.widest_margin(line.site) + site.timeout_seconds
     stops.search_since(from, line.site, log, first, last, count, (belt, second) => {
-      track_record.variance(marks, line.belts[belt], second) is not none
+      trust.has_say(line.belts[belt], second)
     })
   })
 
   is_enough = by_trusted.all(found => found.reach >= from)
   Survey {
     from,
-    marks,
+    trust,
     standing: by_trusted.map(found => found.standing),
     reach: if is_enough { none } else { (by_all + by_trusted).map(found => found.reach).min() },
   }

@@ -2,18 +2,15 @@
 //
 // They're judged at every tenth minute of the clock, just as the screen judged them then, and that
 // holds for the time since they were last judged. So it doesn't depend on when the shifts change.
-import ./findings { Finding }
 import ./freezing
 import ./judging
 import ./scale_log { ScaleLog }
 import ./stops { Span, Stops }
 import ./traces { period_seconds }
+import ./trust { Trust }
 import ./yard { Line, Yard }
 
 pub const round_seconds = period_seconds
-
-// What was found of each belt's scale in the last second of a span.
-pub data Mark { span: Span, findings: List<Finding?> }
 
 // Ten minutes of the clock, or as much as has gone by, and each line's stops that bear on them.
 pub data Round { span: Span, standing: List<Stops> }
@@ -44,18 +41,16 @@ pub fn Round.new(site: Yard, standing: [Stops], span: Span) -> Round {
   }
 }
 
-// The marks are in order, and cover the round. No later reading is looked at.
-pub fn Round.marks(self, site: Yard, lines: [Line], log: ScaleLog) -> List<Mark> {
-  var marks = List<Mark>(), start = @span.start
+// Each scale's marks cover the round. No later reading is looked at.
+pub fn Round.judge(self, site: Yard, lines: [Line], log: ScaleLog) -> Trust {
+  var judged = Trust.empty(site), start = @span.start
   for last in @judged_at(site, lines, log) {
     standing = @standing.map(each => each.within(Int.min_value(), last))
-    span = Span { start, end: last + 1 }
-    judged = judging.judge(site, lines, log, standing, span, 1)
-    marks.push(Mark { span, findings: judged.marks.map(own => own.first()?.finding) })
+    judged.append(judging.judge(site, lines, log, standing, Span { start, end: last + 1 }, 1))
     start = last + 1
   }
 
-  marks
+  judged
 }
 
 // A silence says nothing of the readings before it, so the scales are also judged as one begins.
@@ -83,31 +78,4 @@ fn Round.judged_at(self, site: Yard, lines: [Line], log: ScaleLog) -> List<Int> 
   }
 
   seconds.sorted()
-}
-
-// This is none if the belt had no scale in use.
-pub fn Mark.variance(self, belt: Size) -> F64? {
-  found = try @findings[belt]
-  if found.condition.is_set_aside() { none } else { found.variance }
-}
-
-// The marks are in order, and may leave that second out.
-pub fn mark_at(marks: [Mark], second: Int) -> read Mark? {
-  mark = try marks.get(marks.partition_point(each => each.span.end <= second))
-  if mark.span.has(second) { mark } else { none }
-}
-
-// This is none if the belt had no scale in use in that second.
-pub fn variance(marks: [Mark], belt: Size, second: Int) -> F64? {
-  claim if result is not none { is_in_use(marks, belt, second) }
-
-  (try mark_at(marks, second)).variance(belt)
-}
-
-pub spec fn is_in_use(marks: [Mark], belt: Size, second: Int) -> Bool {
-  any mark in marks {
-    mark.span.start <= second < mark.span.end
-      and mark.findings.get(belt) is some(some(found))
-      and not found.condition.is_set_aside()
-  }
 }

@@ -16,6 +16,32 @@ pub fn Trust.empty(site: Yard) -> Trust {
   Trust { marks: List.filled(site.belts.size, List<Mark>()) }
 }
 
+pub fn Trust.append(edit self, later: Trust) {
+  for belt, own in later.marks { @marks[belt].extend(own) }
+}
+
+// Just the marks that overlap one of these spans, of which there's at least one.
+pub fn Trust.during(self, spans: [Span]) -> Trust {
+  (some(start), some(end)) = (
+    spans.map(span => span.start).min(),
+    spans.map(span => span.end).max(),
+  ) else panic("there's a span")
+  Trust {
+    marks: @marks.map(own => {
+      later = own[own.partition_point(mark => mark.span.end <= start)..]
+      later[..later.partition_point(mark => mark.span.start < end)].filter(
+        mark => spans.any(span => mark.span.overlap(span) > 0)
+      )
+    }),
+  }
+}
+
+// Whether a belt has a scale, which none of its marks sets aside.
+pub fn Trust.always_has_say(self, belt: Size) -> Bool {
+  own = @marks[belt]
+  not own.is_empty() and own.all(mark => not mark.finding.condition.is_set_aside())
+}
+
 // Whether each of a scale's marks starts where the one before it ends.
 pub spec fn Trust.is_unbroken(self) -> Bool {
   every own in @marks {
