@@ -2,16 +2,17 @@
 import time
 import extra/term_ui as ui
 import extra/tui { Style }
+import ./alerts { Alert }
 import ./flow_page
 import ./junction_page
 import ./look { Line, run }
 import ./recirculation
 import ./scale_page
+import ./screen_fit { Fit, max_alert_rows }
 import ./shift_page
 import ./timeline { Mode, Snapshot, Timeline }
 
 const replay_tick = 150ms
-const max_alerts = 3
 
 const help_text = """
   ← →    a minute back or on        1  the flow diagram
@@ -54,67 +55,56 @@ table mode_label(mode: Mode) -> Str {
 pub fn show(edit app: App) {
   if app.page is :shift { app.timeline.add_up_shifts() }
   ui.with_size((columns, rows) => {
+    found_alerts = app.timeline.alerts()
+    shifts = shift_lines(app)
+    fit = if shifts.is_empty() {
+      Fit.usual(rows)
+    } else {
+      has_target = app.timeline.sheets.any(sheet => sheet.turn.target is not none)
+      Fit.for_shifts(rows, longest(shifts), has_target, alert_rows(app, found_alerts))
+    }
+
     title_bar(app)
     if app.timeline.shown is some(snapshot) {
-      tile_rows = if rows >= 32 { 7 } else { 5 }
+      if fit.tile_rows is some(height) { tiles(app.timeline, snapshot, height) }
 
-      // Room is kept for alerts, so that the diagram doesn't change shape when one comes.
-      page_rows = rows - tile_rows - max_alerts - 2
-
-      // The tiles make way for a shift's column that needs their room.
-      if app.page is not :shift
-          or shift_lines(app.timeline).all(column => column.size <= page_rows) {
-        ui.row(height: :fixed(tile_rows), () => {
-          production_tile(app.timeline, snapshot)
-          loop_tile(app.timeline, snapshot)
-        })
+      site = app.timeline.site
+      match app.page {
+        :flow => page(app.page, flow_page.lines(site, snapshot, columns, fit.page_rows))
+        :junctions => page(app.page, junction_page.lines(site, snapshot))
+        :scales => page(app.page, scale_page.lines(site, snapshot.latest, found_alerts))
+        :shift => shift_columns(shifts)
+        :help => page(app.page, help_text.lines().map(help_line))
       }
-
-      page(app, snapshot, columns, page_rows)
     } else {
       ui.text("The log has no readings yet. A line should look like 2027-01-08 06:00:10,S1,203.4")
       ui.spacer()
     }
 
-    alert_list(app)
-    if not needs_footer_row(app, rows) { footer(app.page) }
+    alert_list(app, found_alerts)
+    if fit.has_keys { footer(app.page) }
   })
 
   handle_keys(edit app)
 }
 
-fn page(app: App, snapshot: Snapshot, columns: Size, rows: Int) {
-  site = app.timeline.site
-  lines: List<Line> = match app.page {
-    :flow => flow_page.lines(site, snapshot, columns, rows)
-    :junctions => junction_page.lines(site, snapshot)
-    :scales => scale_page.lines(site, snapshot.latest, app.timeline.alerts())
-    :shift => return shift_columns(shift_lines(app.timeline))
-    :help => help_text.lines().map(help_line)
-  }
-
-  ui.scroll_list(app.page.name, lines.size, at => {
-    ui.styled_text(lines[at], wraps: app.page is not :flow)
+fn page(current: Page, lines: [Line]) {
+  ui.scroll_list(current.name, lines.size, at => {
+    ui.styled_text(lines[at], wraps: current is not :flow)
   })
 }
 
-fn shift_lines(position: Timeline) -> List<List<Line>> {
+// A column for each shift. There are none unless page 4 is showing a log that has readings.
+fn shift_lines(app: App) -> List<List<Line>> {
+  if app.page is not :shift { return [] }
+  position = app.timeline
   position.sheets.map(sheet => shift_page.lines(position.site, position.log, sheet))
 }
 
-// Whether a target's row leaves page 4 just one short of fitting.
-fn needs_footer_row(app: App, rows: Size) -> Bool {
-  if app.page is not :shift or app.timeline.sheets.all(sheet => sheet.turn.target is none) {
-    return false
-  }
-
-  trouble_rows = if app.log_trouble is none { 0 } else { 1 }
-  below_title = rows - 1 - trouble_rows - min(app.timeline.alerts().size, max_alerts)
-  shift_lines(app.timeline).map(column => column.size).max() == below_title
-}
+fn longest(columns: [List<Line>]) -> Size { columns.map(column => column.size).max() else 0 }
 
 fn shift_columns(columns: [List<Line>]) {
-  ui.scroll_list(Page.shift.name, columns.map(column => column.size).max() else 0, at => {
+  ui.scroll_list(Page.shift.name, longest(columns), at => {
     ui.row(gap: 2, () => {
       for column in columns { ui.styled_text(column.get(at) else [], width: :fill) }
     })
@@ -165,6 +155,13 @@ fn title_bar(app: App) {
   })
 }
 
+fn tiles(position: Timeline, snapshot: Snapshot, height: Size) {
+  ui.row(height: :fixed(height), () => {
+    production_tile(position, snapshot)
+    loop_tile(position, snapshot)
+  })
+}
+
 fn production_tile(position: Timeline, snapshot: Snapshot) {
   latest = snapshot.latest
   until = look.clock(position.log.local_time(latest.settled_at))
@@ -201,13 +198,17 @@ fn tile(title: Str, take summary: Line, trend: [F64?], style: Style) {
   })
 }
 
-fn alert_list(app: App) {
+// How many rows `alert_list` takes on page 4.
+fn alert_rows(app: App, all: [Alert]) -> Size {
+  (if app.log_trouble is none { 0 } else { 1 }) + min(all.size, max_alert_rows)
+}
+
+fn alert_list(app: App, all: [Alert]) {
   if app.log_trouble is some(trouble) { ui.label("✗ {trouble}", style: look.serious) }
 
   if app.page is :scales and app.timeline.shown is not none { return }  // That page has them all.
 
-  all = app.timeline.alerts()
-  listed = if all.size > max_alerts { max_alerts - 1 } else { all.size }
+  listed = if all.size > max_alert_rows { max_alert_rows - 1 } else { all.size }
   for alert in all[..listed] { ui.styled_text(look.alert(alert), wraps: false) }
   if listed < all.size {
     ui.label("  and {all.size - listed} more: press 3", style: look.warning)
