@@ -4,7 +4,7 @@ import extra/tui { Style }
 import ./diagram { Cell, Diagram }
 import ./findings { Condition }
 import ./inspection
-import ./look { Line, run }
+import ./look { ScreenRow, run }
 import ./timeline { Snapshot }
 import ./yard { Belt, Yard }
 
@@ -20,28 +20,28 @@ const least_name_width = 2
 // In columns. `top` is the flow that fills a side view.
 data Measures { name: Size, side_view: Size, destination: Size, top: F64 }
 
-// The diagram is spaced out if it would still fit in `rows`.
-pub fn lines(site: Yard, snapshot: Snapshot, columns: Size, rows: Int) -> List<Line> {
+// The diagram is spaced out if it would still fit in `height` rows.
+pub fn rows(site: Yard, snapshot: Snapshot, columns: Size, height: Int) -> List<ScreenRow> {
   roomy = Diagram.new(site, true)
-  drawn = if roomy.rows.size < rows { roomy } else { Diagram.new(site, false) }
+  drawn = if roomy.rows.size < height { roomy } else { Diagram.new(site, false) }
   gutter = drawn.cells[0].size + 3
   measures = measure(site, snapshot, columns - gutter)
 
   heading = "t/h".pad_start(gutter + measures.name + flow_width) + " on the belt"
-  var page: List<Line> = [[run(heading, look.muted)]]
+  var page: List<ScreenRow> = [[run(heading, look.muted)]]
   for at, row in drawn.rows {
     cells = drawn.cells[at]
-    var line = lanes(site, snapshot, cells)
+    var runs = lanes(site, snapshot, cells)
     match row {
-      :gap => if cells[cells.size - 1].links != 0 { line[cells.size - 1] = run("▼") }
-      :belt(belt) => line.append(belt_details(site, snapshot, belt, measures))
+      :gap => if cells[cells.size - 1].links != 0 { runs[cells.size - 1] = run("▼") }
+      :belt(belt) => runs.append(belt_details(site, snapshot, belt, measures))
       :place(place) => {
-        if cells[cells.size - 2].links != 0 { line[cells.size - 2].text = "▶" }
-        line[cells.size - 1] = look.place(site.places[place].name)
+        if cells[cells.size - 2].links != 0 { runs[cells.size - 2].text = "▶" }
+        runs[cells.size - 1] = look.place(site.places[place].name)
       }
     }
 
-    page.push(line)
+    page.push(runs)
   }
 
   page
@@ -60,24 +60,24 @@ fn measure(site: Yard, snapshot: Snapshot, columns: Int) -> Measures {
 }
 
 // A run for each cell. A return belt's lane thickens as more goes around.
-fn lanes(site: Yard, snapshot: Snapshot, cells: [Cell]) -> Line {
-  var line = cells.map(cell => run(cell.glyph()))
+fn lanes(site: Yard, snapshot: Snapshot, cells: [Cell]) -> ScreenRow {
+  var runs = cells.map(cell => run(cell.glyph()))
   for column, cell in cells {
     belt = site.belts[cell.belt else continue]
     style = belt_style(site, snapshot, belt)
-    line[column].style = style
+    runs[column].style = style
     if cell.links != (diagram.up | diagram.down) or not site.is_return(belt) { continue }
 
     mix = snapshot.loop_at(belt.to)?.mix else continue
     thickness =
       (8.0 * mix.share() / share_per_column).round().to_int_clamped(1, 8 * diagram.lane_width - 4)
     for offset in 0..thickness.ceil_div(8) {
-      line[column + offset] =
+      runs[column + offset] =
         run(if offset < thickness / 8 { "█" } else { eighths[thickness % 8] }, style)
     }
   }
 
-  line
+  runs
 }
 
 fn belt_style(site: Yard, snapshot: Snapshot, belt: Belt) -> Style {
@@ -92,7 +92,7 @@ fn destination_label(site: Yard, belt: Belt) -> Text {
   "{if site.is_return(belt) { "↺" } else { "▶" }} {site.places[belt.to].name}"
 }
 
-fn belt_details(site: Yard, snapshot: Snapshot, at: Size, measures: Measures) -> Line {
+fn belt_details(site: Yard, snapshot: Snapshot, at: Size, measures: Measures) -> ScreenRow {
   belt = site.belts[at]
   flow = snapshot.latest.flow(at)
   style = if flow is none { look.muted } else { belt_style(site, snapshot, belt) }

@@ -8,7 +8,7 @@ fn page_at(minute: Int) -> List<Text> {
   var position = Timeline.new(site, simulation.read_log(site, demo.log_text()))
   position.replay_from(simulation.start_second + 60 * minute)
   snapshot = screens.snapshot(position)
-  lines(position.site, snapshot, 80, 14).map(line => line.map(part => part.text).join(""))
+  rows(position.site, snapshot, 80, 14).map(row => row.map(part => part.text).join(""))
 }
 
 fn row_of(page: [Text], belt: Str) -> Text {

@@ -1,12 +1,12 @@
 // Each junction's balance sheet.
 import ./ledger
-import ./look { Line, run }
+import ./look { ScreenRow, run }
 import ./timeline { Snapshot }
 import ./yard { Yard }
 
-pub fn lines(site: Yard, snapshot: Snapshot) -> List<Line> {
+pub fn rows(site: Yard, snapshot: Snapshot) -> List<ScreenRow> {
   heading = "In t/h. What a belt brings in was loaded onto it one travel time earlier."
-  var page: List<Line> = [[run(heading, look.muted)]]
+  var page: List<ScreenRow> = [[run(heading, look.muted)]]
   for place in site.flow_order {
     if site.places[place].kind is :junction { page.append(balance_sheet(site, snapshot, place)) }
   }
@@ -14,7 +14,7 @@ pub fn lines(site: Yard, snapshot: Snapshot) -> List<Line> {
   page
 }
 
-fn balance_sheet(site: Yard, snapshot: Snapshot, junction: Size) -> List<Line> {
+fn balance_sheet(site: Yard, snapshot: Snapshot, junction: Size) -> List<ScreenRow> {
   totals = snapshot.latest.current
   var incoming = List<Text>(), outgoing = List<Text>()
   for at, entry in totals.entries {
@@ -28,7 +28,7 @@ fn balance_sheet(site: Yard, snapshot: Snapshot, junction: Size) -> List<Line> {
     }
   }
 
-  var title: Line = [look.place(site.places[junction].name)]
+  var title: ScreenRow = [look.place(site.places[junction].name)]
   if snapshot.loop_at(junction) is some(found) {
     title.push(run(" going around again: "))
     title.append(look.loop_summary(found))
@@ -41,6 +41,6 @@ fn balance_sheet(site: Yard, snapshot: Snapshot, junction: Size) -> List<Line> {
   ]
 }
 
-fn side(label: Str, total: F64?, terms: [Text]) -> Line {
+fn side(label: Str, total: F64?, terms: [Text]) -> ScreenRow {
   [run("  {label}"), run(look.tons(total).pad_start(8), look.strong), run(" = {terms.join(" + ")}")]
 }

@@ -31,17 +31,18 @@ pub fn loop_style(found: Loop) -> Style {
 
 pub fn widest(names: [Text]) -> Size { names.map(name => unicode.display_width(name)).max() else 0 }
 
-pub type Line = List<Run>
+// One row of the screen.
+pub type ScreenRow = List<Run>
 
 pub fn run(take text: Text, style: Style = plain) -> Run { Run { text, style } }
 
 pub fn place(name: Str) -> Run { run(" {name} ", Style { reverse: true, bold: true }) }
 
-pub fn alert(found: Alert) -> Line {
+pub fn alert(found: Alert) -> ScreenRow {
   [if found.is_serious { run("✗ {found.text}", serious) } else { run("! {found.text}", warning) }]
 }
 
-pub fn loop_summary(found: Loop) -> Line {
+pub fn loop_summary(found: Loop) -> ScreenRow {
   flow = run(tons_per_hour(found.flow), loop_style(found))
   mix = found.mix else return [flow]
   usual = found.swollen_from else return [flow, run("  {percent(mix.share())} of its load")]

@@ -3,7 +3,7 @@ import time
 import unicode
 import extra/tui { Style }
 import ./figures { Figure }
-import ./look { Line, run }
+import ./look { ScreenRow, run }
 import ./scale_log { ScaleLog }
 import ./shift_sheet { DoubtedScale, Sheet, Total, amount_per_ton }
 import ./shifts { Target }
@@ -13,19 +13,19 @@ import ./yard { Yard }
 // The room for "unknown", or for 99,999 tons.
 const tons_width = 7
 
-pub fn lines(site: Yard, log: ScaleLog, sheet: Sheet) -> List<Line> {
+pub fn rows(site: Yard, log: ScaleLog, sheet: Sheet) -> List<ScreenRow> {
   (start, end) = (log.local_time(sheet.turn.start), log.local_time(sheet.turn.end))
   times = " {time.date(start)} {hours_and_minutes(start)}–{hours_and_minutes(end)}"
-  column: List<Line> = [[look.place(sheet.turn.name), run(times, look.strong)]]
+  column: List<ScreenRow> = [[look.place(sheet.turn.name), run(times, look.strong)]]
   column + tons(site, log, sheet) + lost_time(site, sheet) + sheet.scales.map(doubted)
 }
 
 fn hours_and_minutes(moment: Moment) -> Text { look.clock(moment).first_bytes(5) }
 
-fn tons(site: Yard, log: ScaleLog, sheet: Sheet) -> List<Line> {
+fn tons(site: Yard, log: ScaleLog, sheet: Sheet) -> List<ScreenRow> {
   is_partial = sheet.span.start < sheet.span.end < sheet.turn.end
   until = if is_partial { " to {look.clock(log.local_time(sheet.span.end - 1))}" } else { "" }
-  var column: List<Line> = [[run("Tons{until}", look.muted)]]
+  var column: List<ScreenRow> = [[run("Tons{until}", look.muted)]]
 
   shown = figures.all(site)
   names = shown.map(figure => name(site, figure))
@@ -44,7 +44,7 @@ fn tons(site: Yard, log: ScaleLog, sheet: Sheet) -> List<Line> {
     column.push([run(" {unicode.pad_end(names[at], width)} {tons_text(sheet.totals[at])}", style)])
     if figure is :saleable and sheet.turn.target is some(target) {
       lead = targets.lead(target, sheet.turn.end - sheet.turn.start, sheet.totals[at])
-      column.push(target_line(target, lead))
+      column.push(target_row(target, lead))
     }
   }
 
@@ -70,7 +70,7 @@ fn tons_text(total: Total) -> Text {
   "{known} + {total.unknown_seconds.ceil_div(60)} min unknown"
 }
 
-fn target_line(target: Target, lead: Lead) -> Line {
+fn target_row(target: Target, lead: Lead) -> ScreenRow {
   [run(" target {target} t, "), run(lead_text(lead), lead_style(lead))]
 }
 
@@ -101,8 +101,8 @@ fn lead_style(lead: Lead) -> Style {
   }
 }
 
-fn lost_time(site: Yard, sheet: Sheet) -> List<Line> {
-  var column: List<Line> = [[run("Lost time", look.muted)]]
+fn lost_time(site: Yard, sheet: Sheet) -> List<ScreenRow> {
+  var column: List<ScreenRow> = [[run("Lost time", look.muted)]]
   for lost in sheet.lost {
     line = site.belts[lost.first_belt].name
     stops = lost.stops.with_noun("stop", "stops")
@@ -113,7 +113,7 @@ fn lost_time(site: Yard, sheet: Sheet) -> List<Line> {
   column
 }
 
-fn doubted(scale: DoubtedScale) -> Line {
+fn doubted(scale: DoubtedScale) -> ScreenRow {
   var parts = List<Text>()
   for (words, seconds) in [
     ("set aside", scale.set_aside_seconds),

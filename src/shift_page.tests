@@ -151,5 +151,5 @@ test "behind stands out from ahead even without color, and only if it's certain"
     (Lead.at_least(1), "at least 1 t ahead", Style { color: :green }),
     (Lead.unknown, "unknown", Style {}),
   )
-  expect target_line(1600, lead) == [run(" target 1600 t, "), run(text, style)]
+  expect target_row(1600, lead) == [run(" target 1600 t, "), run(text, style)]
 }

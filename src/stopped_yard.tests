@@ -58,8 +58,8 @@ fn check_figures(stop: Stop, position: Timeline) {
   for belt, tons in running { expect stop.is_right(seen, seen.latest.flow(belt), tons) }
   expect seen.loops.all(each => each.swollen_from is none)
 
-  totals = junction_page.lines(position.site, seen).filter_map(line => {
-    if line[0].text.trim() is "in" | "out" { line[1].text.trim().to_float() } else { none }
+  totals = junction_page.rows(position.site, seen).filter_map(row => {
+    if row[0].text.trim() is "in" | "out" { row[1].text.trim().to_float() } else { none }
   })
 
   expect totals.size == 8 and totals.chunks(2).all(pair => pair[0] == pair[1])

@@ -5,7 +5,7 @@ import extra/tui { Style }
 import ./alerts { Alert }
 import ./flow_page
 import ./junction_page
-import ./look { Line, run }
+import ./look { ScreenRow, run }
 import ./recirculation
 import ./scale_page
 import ./screen_fit { Fit, max_alert_rows }
@@ -56,7 +56,7 @@ pub fn show(edit app: App) {
   if app.page is :shift { app.timeline.add_up_shifts() }
   ui.with_size((columns, rows) => {
     found_alerts = app.timeline.alerts()
-    shifts = shift_lines(app)
+    shifts = shift_rows(app)
     fit = if shifts.is_empty() {
       Fit.usual(rows)
     } else {
@@ -70,11 +70,11 @@ pub fn show(edit app: App) {
 
       site = app.timeline.site
       match app.page {
-        :flow => page(app.page, flow_page.lines(site, snapshot, columns, fit.page_rows))
-        :junctions => page(app.page, junction_page.lines(site, snapshot))
-        :scales => page(app.page, scale_page.lines(site, snapshot.latest, found_alerts))
+        :flow => page(app.page, flow_page.rows(site, snapshot, columns, fit.page_rows))
+        :junctions => page(app.page, junction_page.rows(site, snapshot))
+        :scales => page(app.page, scale_page.rows(site, snapshot.latest, found_alerts))
         :shift => shift_columns(shifts)
-        :help => page(app.page, help_text.lines().map(help_line))
+        :help => page(app.page, help_text.lines().map(help_row))
       }
     } else {
       ui.text("The log has no readings yet. A line should look like 2027-01-08 06:00:10,S1,203.4")
@@ -88,22 +88,22 @@ pub fn show(edit app: App) {
   handle_keys(edit app)
 }
 
-fn page(current: Page, lines: [Line]) {
-  ui.scroll_list(current.name, lines.size, at => {
-    ui.styled_text(lines[at], wraps: current is not :flow)
+fn page(current: Page, rows: [ScreenRow]) {
+  ui.scroll_list(current.name, rows.size, at => {
+    ui.styled_text(rows[at], wraps: current is not :flow)
   })
 }
 
 // A column for each shift. There are none unless page 4 is showing a log that has readings.
-fn shift_lines(app: App) -> List<List<Line>> {
+fn shift_rows(app: App) -> List<List<ScreenRow>> {
   if app.page is not :shift { return [] }
   position = app.timeline
-  position.sheets.map(sheet => shift_page.lines(position.site, position.log, sheet))
+  position.sheets.map(sheet => shift_page.rows(position.site, position.log, sheet))
 }
 
-fn longest(columns: [List<Line>]) -> Size { columns.map(column => column.size).max() else 0 }
+fn longest(columns: [List<ScreenRow>]) -> Size { columns.map(column => column.size).max() else 0 }
 
-fn shift_columns(columns: [List<Line>]) {
+fn shift_columns(columns: [List<ScreenRow>]) {
   ui.scroll_list(Page.shift.name, longest(columns), at => {
     ui.row(gap: 2, () => {
       for column in columns { ui.styled_text(column.get(at) else [], width: :fill) }
@@ -111,13 +111,13 @@ fn shift_columns(columns: [List<Line>]) {
   })
 }
 
-fn help_line(text: Str) -> Line { [run(" {text}")] }
+fn help_row(text: Str) -> ScreenRow { [run(" {text}")] }
 
 fn footer(current: Page) {
-  var line =
+  var row =
     Page.all.map(each => run(" {each.key} {each.name} ", Style { reverse: each == current }))
-  line.push(run(" ←→ time  space replay  q quit", look.muted))
-  ui.styled_text(line, wraps: false)
+  row.push(run(" ←→ time  space replay  q quit", look.muted))
+  ui.styled_text(row, wraps: false)
 }
 
 fn handle_keys(edit app: App) {
@@ -165,7 +165,7 @@ fn tiles(position: Timeline, snapshot: Snapshot, height: Size) {
 fn production_tile(position: Timeline, snapshot: Snapshot) {
   latest = snapshot.latest
   until = look.clock(position.log.local_time(latest.settled_at))
-  summary: Line = [
+  summary: ScreenRow = [
     run(look.tons_per_hour(latest.saleable()), look.saleable),
     run("  {latest.current.seconds / 60} min average to {until}", look.muted),
   ]
@@ -187,7 +187,7 @@ fn loop_tile(position: Timeline, snapshot: Snapshot) {
 }
 
 // A figure above a chart of its last hour.
-fn tile(title: Str, take summary: Line, trend: [F64?], style: Style) {
+fn tile(title: Str, take summary: ScreenRow, trend: [F64?], style: Style) {
   ui.panel(title, width: :fill, () => {
     ui.styled_text(summary, wraps: false)
     ui.canvas((edit frame) => {
