@@ -16,17 +16,17 @@ import ./yard { Line, Yard }
 pub const settling_seconds = 1800
 
 // The screen's figures don't look further back either.
-const longest_lead = 3600
+const longest_margin = 3600
 
 // An adjustment spreads along the belts and around the loops, and has all but faded after this
 // long.
 const fading_seconds = 600
 
 // A line's last so many running seconds by `last`, which are balanced together.
-data Window { standing: Stops, last: Int, seconds: Size }
+data Batch { standing: Stops, last: Int, seconds: Size }
 
 // All that a block is worked out from, but for the log up to the second `last`.
-pub data Basis { span: Span, last: Int, windows: List<Window>, trust: Trust }
+pub data Basis { span: Span, last: Int, batches: List<Batch>, trust: Trust }
 
 // Each inner list has an item for each second.
 pub data Block {
@@ -51,7 +51,7 @@ fn margin_seconds(line: Yard, is_weighed: fn(Size) -> Bool) -> Size {
     }
   }
 
-  min(unweighed + longest + fading_seconds, longest_lead)
+  min(unweighed + longest + fading_seconds, longest_margin)
 }
 
 // That's the margin if no scale works.
@@ -64,28 +64,28 @@ pub fn Basis.new(lines: [Line], standing: [Stops], trust: Trust, span: Span, now
   // A margin depends on which scales are in use throughout it. So they're chosen over the widest
   // that it could be, which keeps them in use throughout the narrower one that they allow.
   widest = List.filled_by(lines.size, at => {
-    Window.new(lines[at].site, standing[at], span, widest_margin(lines[at].site), now)
+    Batch.new(lines[at].site, standing[at], span, widest_margin(lines[at].site), now)
   })
 
   nearby = trust.during(spans_used(span, widest, timeout))
-  windows = List.filled_by(lines.size, at => {
+  batches = List.filled_by(lines.size, at => {
     line = lines[at]
     margin = margin_seconds(line.site, belt => nearby.always_has_say(line.belts[belt]))
-    Window.new(line.site, standing[at], span, margin, now)
+    Batch.new(line.site, standing[at], span, margin, now)
   })
 
   var last = min(span.end - 1 + round_seconds, now)
-  for window in windows { last = max(last, window.last) }
-  Basis { span, last, windows, trust: nearby.during(spans_used(span, windows, timeout)) }
+  for batch in batches { last = max(last, batch.last) }
+  Basis { span, last, batches, trust: nearby.during(spans_used(span, batches, timeout)) }
 }
 
 // The seconds whose readings bear on a block. Those include the reading before each run.
-fn spans_used(span: Span, windows: [Window], timeout: Size) -> List<Span> {
-  runs = [span] + windows.flat_map(window => window.runs())
+fn spans_used(span: Span, batches: [Batch], timeout: Size) -> List<Span> {
+  runs = [span] + batches.flat_map(batch => batch.runs())
   runs.map(run => Span { ..run, start: run.start - timeout })
 }
 
-fn Window.new(line: Yard, standing: Stops, span: Span, margin: Size, now: Int) -> Window {
+fn Batch.new(line: Yard, standing: Stops, span: Span, margin: Size, now: Int) -> Batch {
   end = if standing.running_seconds(span) == 0 {
     span.end
   } else {
@@ -97,10 +97,10 @@ fn Window.new(line: Yard, standing: Stops, span: Span, margin: Size, now: Int) -
   seconds = margin + standing.running_seconds(Span { start: span.start, end })
   runs = standing.runs(end - 1, seconds)
   last = runs[runs.size - 1].end - 1
-  Window { standing: standing.within(runs[0].start - line.timeout_seconds, last), last, seconds }
+  Batch { standing: standing.within(runs[0].start - line.timeout_seconds, last), last, seconds }
 }
 
-fn Window.runs(self) -> List<Span> { @standing.runs(@last, @seconds) }
+fn Batch.runs(self) -> List<Span> { @standing.runs(@last, @seconds) }
 
 pub fn Block.new(site: Yard, lines: [Line], log: ScaleLog, basis: Basis) -> Block {
   span = basis.span
@@ -109,10 +109,10 @@ pub fn Block.new(site: Yard, lines: [Line], log: ScaleLog, basis: Basis) -> Bloc
   var rates = List.filled(shown.size, List<Int?>.filled(span.end - span.start, 0))
   var is_unfed = List<List<Bool>>()
   for number, line in lines {
-    window = basis.windows[number]
+    batch = basis.batches[number]
     weighed = basis.weighed_belts(line, logged)
-    rows = basis.line_rates(line, log, window, weighed)
-    runs = window.runs()
+    rows = basis.line_rates(line, log, batch, weighed)
+    runs = batch.runs()
     is_unfed.push(List.filled_by(weighed.size, at => {
       runs.any(run => run.has(span.start + at))
         and weighed[at].has(true)
@@ -147,12 +147,12 @@ fn Basis.line_rates(
   self,
   line: Line,
   log: ScaleLog,
-  window: Window,
+  batch: Batch,
   weighed: [List<Bool>],
 ) -> List<List<Int?>> {
-  running = window.runs().flat_map(run => run.seconds())
-  weighings = @weighings(line, log, window, running)
-  adjusted = flows.reconcile(line.site, window.seconds, weighings)
+  running = batch.runs().flat_map(run => run.seconds())
+  weighings = @weighings(line, log, batch, running)
+  adjusted = flows.reconcile(line.site, batch.seconds, weighings)
 
   var rows = List.filled(line.belts.size + 1, List<Int?>())
   var stood: (Size, List<Bool>, Standstill)? = none
@@ -185,7 +185,7 @@ fn Basis.weighings(
   self,
   line: Line,
   log: ScaleLog,
-  window: Window,
+  batch: Batch,
   running: [Int],
 ) -> List<List<Weighing?>> {
   // A belt counts as unweighed while its scale is set aside.
@@ -203,11 +203,11 @@ fn Basis.weighings(
   }
 
   from = running[0] - line.site.timeout_seconds
-  heeded = log.excerpt(line.site, from, window.last, (belt, second) => {
+  heeded = log.excerpt(line.site, from, batch.last, (belt, second) => {
     @trust.has_say(line.belts[belt], second)
   })
 
-  @trust.weighings(line, heeded, window.standing, window.last, running)
+  @trust.weighings(line, heeded, batch.standing, batch.last, running)
 }
 
 // For each second of the clock, which of a line's belts had a working scale.

@@ -9,7 +9,7 @@ import ./cross_check { Average, Judgment, Verdict }
 import ./dips { Dips, Sighting }
 import ./scale_errors { zero_error }
 import ./traces { Trace, period_seconds }
-import ./windows { Leads, Window }
+import ./windows { Offsets, Window }
 import ./yard { Yard }
 
 // A line is unsteady if its flows changed by over this fraction of their level.
@@ -71,7 +71,7 @@ fn Comparison.passes(self, site: Yard) -> List<Pass> {
     // If an unweighed belt is long or the feed changes, what may have built up on it can hide a
     // fault, or spread the blame for it. Following the material leaves no such doubt, so this is
     // first.
-    :same_material => is_unsteady or @leads(site).is_long()
+    :same_material => is_unsteady or @offsets(site).is_long()
     // Only the same seconds everywhere can take in every scale's latest reading.
     :same_seconds => true
     // With slow readings, jumps and dips leave too much in doubt, but the time between doesn't.
@@ -80,40 +80,40 @@ fn Comparison.passes(self, site: Yard) -> List<Pass> {
 }
 
 fn Comparison.judge_same_material(edit self, site: Yard) {
-  leads = @leads(site)
+  offsets = @offsets(site)
 
   // With no belt to follow, this would be the pass over the same seconds.
-  if leads == Leads.zero(site) { return }
-  for start in @starts(site, leads) {
+  if offsets == Offsets.zero(site) { return }
+  for start in @starts(site, offsets) {
     changes = @changes(site)
-    @judge(site, leads, start, @seconds, (at, _) => changes[at])
+    @judge(site, offsets, start, @seconds, (at, _) => changes[at])
   }
 }
 
 fn Comparison.judge_same_seconds(edit self, site: Yard) {
-  leads = Leads.zero(site)
+  offsets = Offsets.zero(site)
   (logged_since, swing, widest) = (@logged_since, @swing, @widest_change())
-  for start in @starts(site, leads) {
+  for start in @starts(site, offsets) {
     // With no scale to say so, a belt's flow may have changed as much as any on the line did. And
     // while nothing was being logged, it may have been empty.
-    @judge(site, leads, start, @seconds, (_, window) => {
+    @judge(site, offsets, start, @seconds, (_, window) => {
       if window.delivery < logged_since { widest } else { swing }
     })
   }
 }
 
 fn Comparison.judge_clearest_stretch(edit self, site: Yard) {
-  leads = @leads(site)
+  offsets = @offsets(site)
   changes = @changes(site)
   ends = List.filled_by((period_seconds - stretch_seconds) / stretch_step + 1, steps => {
     @seconds - steps * stretch_step
   })
 
   clearest = ends.max_by(end => {
-    clarity(@averages(site, leads, end - stretch_seconds, end, (at, _) => changes[at]))
+    clarity(@averages(site, offsets, end - stretch_seconds, end, (at, _) => changes[at]))
   }) else panic("a period has a stretch")
 
-  @judge(site, leads, clearest - stretch_seconds, clearest, (at, _) => changes[at])
+  @judge(site, offsets, clearest - stretch_seconds, clearest, (at, _) => changes[at])
 }
 
 // Compares the seconds from `start` up to, but not including, `end`. `change` is given a belt and
@@ -121,13 +121,13 @@ fn Comparison.judge_clearest_stretch(edit self, site: Yard) {
 fn Comparison.judge(
   edit self,
   site: Yard,
-  leads: Leads,
+  offsets: Offsets,
   start: Int,
   end: Int,
   change: fn(Size, Window) -> F64,
 ) {
-  judged = cross_check.judge(site, @averages(site, leads, start, end, change), belt => {
-    var following = copy leads
+  judged = cross_check.judge(site, @averages(site, offsets, start, end, change), belt => {
+    var following = copy offsets
     earlier_by = try following.follow(site, @is_weighed(), site.belts[belt])
 
     // This keeps to the same readings, unless that would leave too few of them.
@@ -155,7 +155,7 @@ fn clarity(averages: [Average]) -> F64 {
 }
 
 fn Comparison.is_weighed(self) -> List<Bool> { @working.map(each => each is not none) }
-fn Comparison.leads(self, site: Yard) -> Leads { Leads.along_unweighed(site, @is_weighed()) }
+fn Comparison.offsets(self, site: Yard) -> Offsets { Offsets.along_unweighed(site, @is_weighed()) }
 
 // How much each belt's flow may have changed, for a pass that follows the material.
 fn Comparison.changes(self, site: Yard) -> List<F64> {
@@ -171,12 +171,12 @@ fn Comparison.widest_change(self) -> F64 { max(@swing, @level) }
 fn Comparison.averages(
   self,
   site: Yard,
-  leads: Leads,
+  offsets: Offsets,
   start: Int,
   end: Int,
   change: fn(Size, Window) -> F64,
 ) -> List<Average> {
-  spans = site.belts.map(belt => leads.window(belt, start, end))
+  spans = site.belts.map(belt => offsets.window(belt, start, end))
   sightings = @sightings(site, spans)
   List.filled_by(site.belts.size, at => {
     // A scale that logs more often misses less.
@@ -209,11 +209,11 @@ fn Comparison.sightings(self, site: Yard, spans: [Window]) -> List<Sighting> {
 // Scales can only be compared over seconds that they all cover. So those that have been logging the
 // longest are judged first, and then again with each that has come back from a silence. It's worth
 // giving up half of the seconds to compare more scales at once.
-fn Comparison.starts(self, site: Yard, leads: Leads) -> List<Int> {
+fn Comparison.starts(self, site: Yard, offsets: Offsets) -> List<Int> {
   var waiting = List<Int>(), starts = List<Int>()
   for at, belt in site.belts {
     resumed = @working[at]?.resumed() else continue
-    delivering = resumed - leads.window(belt, 0, 0).earlier_start()
+    delivering = resumed - offsets.window(belt, 0, 0).earlier_start()
     waiting.push(
       max(if delivering < @seconds { delivering } else { resumed }, @seconds - period_seconds)
     )

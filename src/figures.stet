@@ -1,4 +1,4 @@
-// The flows that are added up for a shift.
+// The flows that page 4 adds up for a shift.
 import ./yard { Belt, Kind, Yard }
 
 // `ends` is what a feed gave, or what a pile got. `around` is what went back to a junction.

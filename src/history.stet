@@ -86,7 +86,7 @@ fn Archive.full_survey(
   last: Int,
 ) -> Survey {
   oldest = beginning(log, last)
-  var wanted = first - 2 * track_record.lead_seconds(site)
+  var wanted = first - 2 * track_record.lookback_seconds(site)
   loop {
     from = max(track_record.round_start(wanted), oldest)
     tried = @survey_since(from, site, lines, log, first, last)
@@ -110,8 +110,8 @@ fn Archive.survey_since(
   first: Int,
   last: Int,
 ) -> Survey {
-  lead = track_record.lead_seconds(site)
-  by_all = lines.map(line => stops.search(line.site, log, from, last, lead, (_, _) => true))
+  lookback = track_record.lookback_seconds(site)
+  by_all = lines.map(line => stops.search(line.site, log, from, last, lookback, (_, _) => true))
   unjudged = by_all.map(found => found.standing)
   rounds = track_record.spans(from, last).map(span => Round.new(site, unjudged, span))
   var trust = Trust.empty(site)

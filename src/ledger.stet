@@ -1,4 +1,5 @@
-// What each belt carried over some seconds. Every adjusted flow on the screen comes from a Ledger.
+// What each belt carried over some seconds. The averages on pages 1 to 3, and the tiles' charts,
+// come from Ledgers. The side views show Flows second by second, and page 4 adds up Blocks.
 part proofs/ledger
 
 import ./flows { Flows, Standstill }

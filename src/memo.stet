@@ -3,12 +3,12 @@ import parallel
 import ./stops { Span }
 
 // `span` runs from the start of the round to the end of the readings that were looked at.
-data Entry<K, V> { span: Span, key: K, value: V }
+data Answer<K, V> { span: Span, key: K, value: V }
 
 // A key has all that its value is worked out from, but for the log.
-pub type Memo<K, V> { entries: Map<Int, Entry<K, V>> }
+pub type Memo<K, V> { answers: Map<Int, Answer<K, V>> }
 
-pub fn Memo.new<K, V>() -> Memo<K, V> { Memo { entries: Map() } }
+pub fn Memo.new<K, V>() -> Memo<K, V> { Memo { answers: Map() } }
 
 // Returns each key's value. No two keys are for the same round.
 pub fn Memo.recall<K: Equal + Copy, V: Copy + Owned>(
@@ -20,16 +20,16 @@ pub fn Memo.recall<K: Equal + Copy, V: Copy + Owned>(
   from keys
 
   missing =
-    keys.filter(key => not (@entries.get(span_of(key).start) is some(entry) and entry.key == key))
+    keys.filter(key => not (@answers.get(span_of(key).start) is some(answer) and answer.key == key))
   for at, value in take parallel.map(missing, key => work_out(key)) {
     span = span_of(missing[at])
-    @entries[span.start] = Entry { span, key: missing[at], value }
+    @answers[span.start] = Answer { span, key: missing[at], value }
   }
 
-  keys.map(key => @entries.get(span_of(key).start)?.value else panic("it's been worked out"))
+  keys.map(key => @answers.get(span_of(key).start)?.value else panic("it's been worked out"))
 }
 
 // Forgets whatever isn't wholly within this span.
 pub fn Memo.keep_only<K, V>(edit self, kept: Span) {
-  @entries.retain((_, entry) => kept.start <= entry.span.start and entry.span.end <= kept.end)
+  @answers.retain((_, answer) => kept.start <= answer.span.start and answer.span.end <= kept.end)
 }

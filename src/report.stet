@@ -50,16 +50,16 @@ pub type LineReport {
 pub fn Report.new(site: Yard, log: ScaleLog, last: Int) -> Report {
   // The figures come from a log that has nothing of a scale while it was set aside, going by the
   // same findings that the foreman is shown.
-  claim any Figures.new(_, _, heeded, trust, _, _) returned figures {
+  claim any Balanced.new(_, _, heeded, trust, _, _) returned balanced {
     heeded.has_only(site, (belt, second) => trust.is_in_use(belt, second))
-      and identical(result.lines, figures.lines)
-      and identical(result.current, figures.current)
+      and identical(result.lines, balanced.lines)
+      and identical(result.current, balanced.current)
       and trust.is_unbroken()
       and is_shown_by(trust, site, result.scales)
   }
 
   // So do the stops that they allow for.
-  claim before Figures.new(_, _, _, trust, standing, _) {
+  claim before Balanced.new(_, _, _, trust, standing, _) {
     any Trust.stops(asked, _, _, _, _) returned found {
       identical(asked, trust) and found == standing
     }
@@ -74,9 +74,9 @@ pub fn Report.new(site: Yard, log: ScaleLog, last: Int) -> Report {
     standing.map(each => each.runs(last, hour)[0].start).min() else panic("a yard has belts")
   from = first_run - site.timeout_seconds
   heeded = log.excerpt(site, from, last, (belt, second) => trust.has_say(belt, second))
-  figures = Figures.new(site, lines, heeded, trust, standing, last)
-  scales = scale_reports(trust, site, log, last, figures)
-  Figures { current, lines: by_line, settled } = take figures
+  balanced = Balanced.new(site, lines, heeded, trust, standing, last)
+  scales = scale_reports(trust, site, log, last, balanced)
+  Balanced { current, lines: by_line, settled } = take balanced
   Report { current, settled_at: last - hour + settled, scales, lines: by_line, settled }
 }
 
@@ -99,11 +99,11 @@ fn scale_reports(
   site: Yard,
   log: ScaleLog,
   last: Int,
-  figures: Figures,
+  balanced: Balanced,
 ) -> List<ScaleReport> {
   claim is_shown_by(trust, site, result)
 
-  (current, settled) = (figures.current, figures.settled)
+  (current, settled) = (balanced.current, balanced.settled)
   var scales = List<ScaleReport>()
   for at, belt in site.belts {
     scale = belt.scale else continue
@@ -120,21 +120,21 @@ fn scale_reports(
 }
 
 // All of a report that's worked out by balancing.
-data Figures { current: Ledger, lines: List<LineReport>, settled: Size }
+data Balanced { current: Ledger, lines: List<LineReport>, settled: Size }
 
-fn Figures.new(
+fn Balanced.new(
   site: Yard,
   lines: [Line],
   log: ScaleLog,
   trust: Trust,
   standing: [Stops],
   last: Int,
-) -> Figures {
+) -> Balanced {
   by_line =
     List.filled_by(lines.size, at => LineReport.new(lines[at], log, trust, standing[at], last))
   settled = settled_seconds(by_line)
   current = best_known(seconds => clock_ledger(site, by_line, settled - seconds, settled))
-  Figures { current, lines: by_line, settled }
+  Balanced { current, lines: by_line, settled }
 }
 
 fn LineReport.new(

@@ -22,7 +22,8 @@ pub table Damage | message: Str {
 
 pub data Skipped { count: Int, line_number: Int, damage: Damage }
 
-data Entry { scale: Str, reading: Reading, utc_offset: Duration }
+// What one readable line says.
+data Parsed { scale: Str, reading: Reading, utc_offset: Duration }
 
 // A time with no zone is taken as UTC, so an honest one can be some hours ahead of the clock.
 const clock_slack = 48h
@@ -105,13 +106,13 @@ spec fn ScaleLog.holds(self, name: Str, reading: Reading) -> Bool {
 
 spec fn says(line: [u8], now: Moment, name: Str, reading: Reading) -> Bool {
   line.size <= 1 << 48
-    and parse_entry(line, now) returns entry
-    and entry.scale == name
-    and entry.reading == reading
+    and parse_line(line, now) returns parsed
+    and parsed.scale == name
+    and parsed.reading == reading
 }
 
 spec fn is_damaged(line: [u8], now: Moment) -> Bool {
-  line.size <= 1 << 48 and not is_ignored(line, 1) and parse_entry(line, now) fails _
+  line.size <= 1 << 48 and not is_ignored(line, 1) and parse_line(line, now) fails _
 }
 
 fn ScaleLog.put_in_order(edit self) {
@@ -142,7 +143,7 @@ fn ScaleLog.add_line(edit self, line: [u8], now: Moment) {
   }
 
   // An unreadable line is counted, to be reported.
-  claim if not is_ignored(line, @line_count) and parse_entry(line, now) fails _ {
+  claim if not is_ignored(line, @line_count) and parse_line(line, now) fails _ {
     @skipped is some(skipped)
       and skipped.count == (old @skipped?.count else 0) + 1
       and skipped.line_number == @line_count
@@ -153,20 +154,20 @@ fn ScaleLog.add_line(edit self, line: [u8], now: Moment) {
   @line_count += 1
   if is_ignored(line, @line_count) { return }
 
-  entry = parse_entry(line, now) catch damage {
+  parsed = parse_line(line, now) catch damage {
     @skipped = Skipped { count: (@skipped?.count else 0) + 1, line_number: @line_count, damage }
     return
   }
 
-  if not @scales.has(entry.scale) {
-    _ = @strangers.add(entry.scale)
+  if not @scales.has(parsed.scale) {
+    _ = @strangers.add(parsed.scale)
     return
   }
 
-  @readings.get_or_insert(entry.scale, []).push(entry.reading)
-  second = entry.reading.second
-  @clock.add(entry.scale, second, @line_count)
-  @utc_offset = entry.utc_offset
+  @readings.get_or_insert(parsed.scale, []).push(parsed.reading)
+  second = parsed.reading.second
+  @clock.add(parsed.scale, second, @line_count)
+  @utc_offset = parsed.utc_offset
   @changed_from = min(@changed_from, second)
 }
 
@@ -182,7 +183,7 @@ fn is_ignored(line: [u8], line_number: Int) -> Bool {
 
 fn without_byte_order_mark(line: [u8]) -> [u8] { line.strip_prefix("\u{feff}") else line }
 
-fn parse_entry(line: [u8], now: Moment) -> Entry {
+fn parse_line(line: [u8], now: Moment) -> Parsed {
   text = without_byte_order_mark(line).utf8() else fail Damage.fields
   fields = text.split(',').list()
   [stamp, scale, amount] = fields else fail Damage.fields
@@ -191,7 +192,7 @@ fn parse_entry(line: [u8], now: Moment) -> Entry {
   (moment, utc_offset) = parse_time(unquoted(stamp)) else fail Damage.time
   if moment > now + clock_slack { fail Damage.future }
   rate = parse_rate(unquoted(amount)) else fail Damage.rate
-  Entry { scale: name, reading: Reading { second: moment.seconds(), rate }, utc_offset }
+  Parsed { scale: name, reading: Reading { second: moment.seconds(), rate }, utc_offset }
 }
 
 // A lone quote is left in, since the field may have been cut short.

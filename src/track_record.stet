@@ -28,7 +28,7 @@ pub fn spans(first: Int, last: Int) -> List<Span> {
 }
 
 // How many running seconds before a round bear on it.
-pub fn lead_seconds(site: Yard) -> Size {
+pub fn lookback_seconds(site: Yard) -> Size {
   period_seconds + traces.lookback_seconds(site) + 2 * site.timeout_seconds
 }
 
@@ -36,7 +36,7 @@ pub fn Round.new(site: Yard, standing: [Stops], span: Span) -> Round {
   Round {
     span,
     standing: standing.map(each => {
-      each.within(each.runs(span.start - 1, lead_seconds(site))[0].start, span.end - 1)
+      each.within(each.runs(span.start - 1, lookback_seconds(site))[0].start, span.end - 1)
     }),
   }
 }

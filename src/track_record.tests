@@ -12,7 +12,7 @@ const coarse = 6
 fn trust_in(log: ScaleLog, minutes: Int) -> Trust {
   site = simulation.example_yard()
   last = start_second + 60 * minutes
-  standing = [stops.find(site, log, last, 60 * minutes + lead_seconds(site), (_, _) => true)]
+  standing = [stops.find(site, log, last, 60 * minutes + lookback_seconds(site), (_, _) => true)]
   var judged = Trust.empty(site)
   for span in spans(start_second, last) {
     judged.append(Round.new(site, standing, span).judge(site, site.lines(), log))

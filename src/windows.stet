@@ -8,13 +8,13 @@ import ./yard { Belt, Yard }
 pub const long_way = 150
 
 // For each place, how many seconds early its balance is taken.
-pub type Leads { seconds: List<Int> }
+pub type Offsets { seconds: List<Int> }
 
-pub fn Leads.zero(site: Yard) -> Leads { Leads { seconds: List.filled(site.places.size, 0) } }
+pub fn Offsets.zero(site: Yard) -> Offsets { Offsets { seconds: List.filled(site.places.size, 0) } }
 
 // These follow the unweighed belts from one junction on to another. Of several that leave a
 // junction, they follow the longest way. All that comes before a long way is taken early with it.
-pub fn Leads.along_unweighed(site: Yard, is_weighed: [Bool]) -> Leads {
+pub fn Offsets.along_unweighed(site: Yard, is_weighed: [Bool]) -> Offsets {
   var seconds = List.filled(site.places.size, 0)
   for place in reverse site.flow_order {
     if site.places[place].kind is not :junction { continue }
@@ -31,21 +31,21 @@ pub fn Leads.along_unweighed(site: Yard, is_weighed: [Bool]) -> Leads {
     }
   }
 
-  Leads { seconds }
+  Offsets { seconds }
 }
 
-pub fn Leads.is_long(self) -> Bool { @seconds.any(lead => lead > long_way) }
+pub fn Offsets.is_long(self) -> Bool { @seconds.any(offset => offset > long_way) }
 
 // The most seconds that a load may have to be followed back from a junction, whichever scales work.
 pub fn longest_way(site: Yard) -> Int {
-  leads = Leads.along_unweighed(site, List.filled(site.belts.size, false))
+  offsets = Offsets.along_unweighed(site, List.filled(site.belts.size, false))
   onward = site.belts.filter(belt => site.places[belt.to].kind is :junction)
-  onward.map(belt => belt.travel_seconds + leads.seconds[belt.to]).max() else 0
+  onward.map(belt => belt.travel_seconds + offsets.seconds[belt.to]).max() else 0
 }
 
 // Makes these follow one more belt, by taking one of its ends earlier, along with the junctions
 // that unweighed belts join to that end. Returns by how many seconds, or none if it can't be done.
-pub fn Leads.follow(edit self, site: Yard, is_weighed: [Bool], belt: Belt) -> Int? {
+pub fn Offsets.follow(edit self, site: Yard, is_weighed: [Bool], belt: Belt) -> Int? {
   short_by = @seconds[belt.to] + belt.travel_seconds - @seconds[belt.from]
   (earlier, other) = if short_by > 0 { (belt.from, belt.to) } else { (belt.to, belt.from) }
   var moved = Set<Size>(), waiting: List<Size> = [earlier]
@@ -67,7 +67,7 @@ pub fn Leads.follow(edit self, site: Yard, is_weighed: [Bool], belt: Belt) -> In
 // what its far end took in was loaded from the second `delivery`.
 pub data Window { loading: Int, delivery: Int, seconds: Int }
 
-pub fn Leads.window(self, belt: Belt, start: Int, end: Int) -> Window {
+pub fn Offsets.window(self, belt: Belt, start: Int, end: Int) -> Window {
   Window {
     loading: start - @seconds[belt.from],
     delivery: start - @seconds[belt.to] - belt.travel_seconds,
