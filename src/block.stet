@@ -59,19 +59,19 @@ pub fn widest_margin(line: Yard) -> Size { margin_seconds(line, _ => false) }
 
 // Goes by what was logged by the second `now`.
 pub fn Basis.new(lines: [Line], standing: [Stops], trust: Trust, span: Span, now: Int) -> Basis {
-  timeout = lines[0].site.timeout_seconds
+  timeout = lines[0].as_yard.timeout_seconds
 
   // A margin depends on which scales are in use throughout it. So they're chosen over the widest
   // that it could be, which keeps them in use throughout the narrower one that they allow.
   widest = List.filled_by(lines.size, at => {
-    Batch.new(lines[at].site, standing[at], span, widest_margin(lines[at].site), now)
+    Batch.new(lines[at].as_yard, standing[at], span, widest_margin(lines[at].as_yard), now)
   })
 
   nearby = trust.during(spans_used(span, widest, timeout))
   batches = List.filled_by(lines.size, at => {
     line = lines[at]
-    margin = margin_seconds(line.site, belt => nearby.always_has_say(line.belts[belt]))
-    Batch.new(line.site, standing[at], span, margin, now)
+    margin = margin_seconds(line.as_yard, belt => nearby.always_has_say(line.positions[belt]))
+    Batch.new(line.as_yard, standing[at], span, margin, now)
   })
 
   var last = min(span.end - 1 + round_seconds, now)
@@ -116,11 +116,11 @@ pub fn Block.new(site: Yard, lines: [Line], log: ScaleLog, basis: Basis) -> Bloc
     is_unfed.push(List.filled_by(weighed.size, at => {
       runs.any(run => run.has(span.start + at))
         and weighed[at].has(true)
-        and has_no_feed(line.site, rows, at)
+        and has_no_feed(line.as_yard, rows, at)
     }))
 
     for at, figure in shown {
-      for second, part in figure.rates(line.site, rows) {
+      for second, part in figure.rates(line.as_yard, rows) {
         rates[at][second] = ledger.plus(rates[at][second], part)
       }
     }
@@ -152,16 +152,16 @@ fn Basis.line_rates(
 ) -> List<List<Int?>> {
   running = batch.runs().flat_map(run => run.seconds())
   weighings = @weighings(line, log, batch, running)
-  adjusted = flows.reconcile(line.site, batch.seconds, weighings)
+  adjusted = flows.reconcile(line.as_yard, batch.seconds, weighings)
 
-  var rows = List.filled(line.belts.size + 1, List<Int?>())
+  var rows = List.filled(line.positions.size + 1, List<Int?>())
   var stood: (Size, List<Bool>, Standstill)? = none
   for at, is_weighed in weighed {
     second = @span.start + at
     ran = running.partition_point(each => each < second)
     if running.get(ran) == second {
       for belt, rates in adjusted.loaded { rows[belt].push(rates[ran]) }
-      rows[line.belts.size].push(adjusted.products[ran])
+      rows[line.positions.size].push(adjusted.products[ran])
       continue
     }
 
@@ -171,7 +171,7 @@ fn Basis.line_rates(
 
     (_, _, still) = stood else panic("it was just set")
     for belt, is_known in still.is_belt_known { rows[belt].push(nil_if(is_known)) }
-    rows[line.belts.size].push(nil_if(still.are_products_known))
+    rows[line.positions.size].push(nil_if(still.are_products_known))
   }
 
   rows
@@ -191,20 +191,20 @@ fn Basis.weighings(
   // A belt counts as unweighed while its scale is set aside.
   claim every belt, row in result {
     every at, weighing in row {
-      weighing is none or @trust.is_in_use(line.belts[belt], running[at])
+      weighing is none or @trust.is_in_use(line.positions[belt], running[at])
     }
   }
 
   // Nor is a reading from then joined to the others.
   claim before Stops.rates(_, heeded, _, _, _, _) {
-    heeded.has_only(line.site, (at, second) => {
-      line.belts.get(at) is some(belt) and @trust.is_in_use(belt, second)
+    heeded.has_only(line.as_yard, (at, second) => {
+      line.positions.get(at) is some(belt) and @trust.is_in_use(belt, second)
     })
   }
 
-  from = running[0] - line.site.timeout_seconds
-  heeded = log.excerpt(line.site, from, batch.last, (belt, second) => {
-    @trust.has_say(line.belts[belt], second)
+  from = running[0] - line.as_yard.timeout_seconds
+  heeded = log.excerpt(line.as_yard, from, batch.last, (belt, second) => {
+    @trust.has_say(line.positions[belt], second)
   })
 
   @trust.weighings(line, heeded, batch.standing, batch.last, running)
@@ -212,7 +212,7 @@ fn Basis.weighings(
 
 // For each second of the clock, which of a line's belts had a working scale.
 fn Basis.weighed_belts(self, line: Line, logged: Coverage) -> List<List<Bool>> {
-  @span.seconds().map(second => line.belts.map(belt => {
+  @span.seconds().map(second => line.positions.map(belt => {
     logged.has(belt, second) and @trust.has_say(belt, second)
   }))
 }

@@ -39,14 +39,14 @@ data Trial { belt: Size, misfit: F64, reading: Int, expected: Int }
 // `following` is given a belt, and returns averages that follow the material along it, if there are
 // any.
 pub fn judge(
-  site: Yard,
+  line: Yard,
   take averages: List<Average>,
   following: fn(Size) -> List<Average>?,
 ) -> Judgment {
   var verdicts = List.filled(averages.size, Verdict.unchecked), ties = List<List<Size>>()
   loop {
-    (misfit, _) = fit(site, averages)
-    trials = leave_each_out(site, averages)
+    (misfit, _) = fit(line, averages)
+    trials = leave_each_out(line, averages)
     best = trials.min_by(trial => trial.misfit) else return Judgment { verdicts, ties }
     if misfit - best.misfit < significant_misfit {
       for trial in trials {
@@ -60,7 +60,7 @@ pub fn judge(
     var suspects = tied.map(trial => trial.belt)
     for belt, average in averages {
       if average.loaded is none or suspects.has(belt) { continue }
-      if could_be_instead(site, averages, belt, best, () => following(belt)) { suspects.push(belt) }
+      if could_be_instead(line, averages, belt, best, () => following(belt)) { suspects.push(belt) }
     }
 
     if suspects.size == 1 {
@@ -86,7 +86,7 @@ fn Average.distrust(edit self) {
 // wrong, or been mended, gets that wrong too, and so only one end of its belt is out of balance.
 // It's cleared if the disagreement is still there with nothing of it believed.
 fn could_be_instead(
-  site: Yard,
+  line: Yard,
   averages: [Average],
   belt: Size,
   blamed: Trial,
@@ -94,7 +94,7 @@ fn could_be_instead(
 ) -> Bool {
   var others = copy averages
   others[belt].distrust()
-  if fit(site, others).0 > blamed.misfit + tied_misfit { return false }
+  if fit(line, others).0 > blamed.misfit + tied_misfit { return false }
 
   // That leaves a lot in doubt while the feed changes, which following the material doesn't.
   var followed = following() else return true
@@ -102,22 +102,22 @@ fn could_be_instead(
     if others[at].loaded is none and average.loaded is not none { average.distrust() }
   }
 
-  (misfit, _) = fit(site, followed)
+  (misfit, _) = fit(line, followed)
   followed[blamed.belt].loaded = none
-  misfit - fit(site, followed).0 <= tied_misfit
+  misfit - fit(line, followed).0 <= tied_misfit
 }
 
 fn Trial.is_gross(self) -> Bool {
   F64((@reading - @expected).abs()) >= gross_error * F64(@expected)
 }
 
-fn leave_each_out(site: Yard, averages: [Average]) -> List<Trial> {
+fn leave_each_out(line: Yard, averages: [Average]) -> List<Trial> {
   var trials = List<Trial>()
   for belt, average in averages {
     weighing = average.loaded else continue
     var others = copy averages
     others[belt].loaded = none
-    (misfit, flows) = fit(site, others)
+    (misfit, flows) = fit(line, others)
     if flows[belt] is some(expected) {
       trials.push(Trial { belt, misfit, reading: weighing.flow, expected })
     }
@@ -127,24 +127,24 @@ fn leave_each_out(site: Yard, averages: [Average]) -> List<Trial> {
 }
 
 // Returns the misfit, and the adjusted flows, which begin with each belt's.
-fn fit(site: Yard, averages: [Average]) -> (F64, List<Int?>) {
+fn fit(line: Yard, averages: [Average]) -> (F64, List<Int?>) {
   var edges = List<Edge>()
-  for at, belt in site.belts {
+  for at, belt in line.belts {
     edges.push(Edge { from: belt.from + 1, to: belt.to + 1, weighing: averages[at].loaded })
   }
 
   // What's building up on a belt hasn't reached its far end.
-  for at, belt in site.belts {
+  for at, belt in line.belts {
     edges.push(Edge { from: belt.to + 1, to: outside, weighing: averages[at].build_up })
   }
 
-  for at, place in site.places {
+  for at, place in line.places {
     if place.kind is not :junction {
       edges.push(Edge { from: at + 1, to: outside, weighing: none })
     }
   }
 
-  flows = network.reconcile(site.places.size + 1, edges)
+  flows = network.reconcile(line.places.size + 1, edges)
   var misfit = 0.0
   for at, edge in edges {
     weighing = edge.weighing else continue

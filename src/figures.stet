@@ -20,11 +20,11 @@ pub fn all(site: Yard) -> List<Figure> {
   found
 }
 
-fn Figure.counts(self, site: Yard, belt: Belt) -> Bool {
+fn Figure.counts(self, line: Yard, belt: Belt) -> Bool {
   match self {
-    :saleable => site.is_saleable(belt)
+    :saleable => line.is_saleable(belt)
     :ends(place) => belt.from == place or belt.to == place
-    :around(junction) => belt.to == junction and site.is_return(belt)
+    :around(junction) => belt.to == junction and line.is_return(belt)
   }
 }
 

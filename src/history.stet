@@ -111,7 +111,7 @@ fn Archive.survey_since(
   last: Int,
 ) -> Survey {
   lookback = track_record.lookback_seconds(site)
-  by_all = lines.map(line => stops.search(line.site, log, from, last, lookback, (_, _) => true))
+  by_all = lines.map(line => stops.search(line.as_yard, log, from, last, lookback, (_, _) => true))
   unjudged = by_all.map(found => found.standing)
   rounds = track_record.spans(from, last).map(span => Round.new(site, unjudged, span))
   var trust = Trust.empty(site)
@@ -125,9 +125,9 @@ fn Archive.survey_since(
 
   // No scale has a say before it was first judged, so there's no use in looking further back.
   by_trusted = lines.map(line => {
-    count = block.widest_margin(line.site) + site.timeout_seconds
-    stops.search_since(from, line.site, log, first, last, count, (belt, second) => {
-      trust.has_say(line.belts[belt], second)
+    count = block.widest_margin(line.as_yard) + site.timeout_seconds
+    stops.search_since(from, line.as_yard, log, first, last, count, (belt, second) => {
+      trust.has_say(line.positions[belt], second)
     })
   })
 

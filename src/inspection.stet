@@ -21,8 +21,8 @@ pub fn inspect(site: Yard, log: ScaleLog, periods: [Period]) -> Inspection {
   for period in periods {
     // Nothing is to be had from before the log.
     logged = period.last - (log.start() else period.last)
-    lookback = min(traces.lookback_seconds(period.line.site), max(logged, period_seconds))
-    for at in period.line.belts {
+    lookback = min(traces.lookback_seconds(period.line.as_yard), max(logged, period_seconds))
+    for at in period.line.positions {
       scale = site.belts[at].scale else continue
       traced[at] = Trace.new(log, period, lookback, scale)
     }
@@ -30,11 +30,11 @@ pub fn inspect(site: Yard, log: ScaleLog, periods: [Period]) -> Inspection {
 
   var findings: List<Finding?> = List.filled(traced.size, none), ties = List<List<Size>>()
   for period in periods {
-    belts = period.line.belts
+    belts = period.line.positions
     own = inspect_line(
       period.line,
       traced,
-      freezing.stuck_rates(period.line.site, log, period.last),
+      freezing.stuck_rates(period.line.as_yard, log, period.last),
     )
     for at, finding in own.findings { findings[belts[at]] = finding }
     for tie in own.ties { ties.push(tie.map(at => belts[at])) }
@@ -46,11 +46,11 @@ pub fn inspect(site: Yard, log: ScaleLog, periods: [Period]) -> Inspection {
 // Takes the whole yard's traces, and answers for the line's own belts. If it's frozen, `frozen` has
 // the readings that they're stuck at.
 fn inspect_line(line: Line, traced: [Trace?], frozen: List<Int?>?) -> Inspection {
-  faults = List.filled_by(line.belts.size, at => {
+  faults = List.filled_by(line.positions.size, at => {
     if frozen?.get(at) is some(some(rate)) {
       some(Condition.stuck(rate))
     } else {
-      own_faults.find(line, traced, line.belts[at])
+      own_faults.find(line, traced, line.positions[at])
     }
   })
 
@@ -58,15 +58,15 @@ fn inspect_line(line: Line, traced: [Trace?], frozen: List<Int?>?) -> Inspection
     is_broken = faults[at] is some(fault) and fault.is_set_aside()
 
     // One that came back during a stop has nothing to compare until the belts move.
-    own = traced[line.belts[at]]
+    own = traced[line.positions[at]]
     if is_broken or own?.rates.last() is some(none) { none } else { own }
   })
 
-  Judgment { verdicts, ties } = comparison.compare(line.site, working)
+  Judgment { verdicts, ties } = comparison.compare(line.as_yard, working)
   findings = List.filled_by(faults.size, at => {
     checked = Condition.checked(verdicts[at])
     condition = if checked.needs_attention() { checked } else { faults[at] else checked }
-    traced[line.belts[at]].map(seen => Finding {
+    traced[line.positions[at]].map(seen => Finding {
       condition,
       variance: scale_errors.noise_variance(seen, seen.level, F64(seen.readings.size)),
     })

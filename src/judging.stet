@@ -18,8 +18,8 @@ pub fn last_hour(site: Yard, lines: [Line], log: ScaleLog, last: Int) -> Trust {
   claim result.is_unbroken()
 
   standing = lines.map(line => {
-    count = hour + traces.lookback_seconds(line.site) + site.timeout_seconds
-    stops.find(line.site, log, last, count, (_, _) => true)
+    count = hour + traces.lookback_seconds(line.as_yard) + site.timeout_seconds
+    stops.find(line.as_yard, log, last, count, (_, _) => true)
   })
 
   judge(site, lines, log, standing, Span { start: Int.min_value(), end: last + 1 }, periods)
@@ -64,7 +64,7 @@ pub fn judge(
 fn add_marks(edit judged: Trust, period: Period, found: [Finding?], since: Int) {
   claim if (old judged).is_unbroken() { judged.is_unbroken() }
 
-  for belt in period.line.belts {
+  for belt in period.line.positions {
     finding = found[belt] else continue
     start = judged.marks[belt].last()?.span.end else since
     judged.marks[belt].push(Mark { span: Span { start, end: period.last + 1 }, finding })
@@ -81,8 +81,8 @@ fn spare(edit judged: Trust, lines: [Line], tie: Tie) {
 
   last = judged.marks[tie.belts[0]][tie.period].span.end - 1
   for line in lines {
-    is_weighed = line.belts.map(belt => judged.has_say(belt, last) and not tie.belts.has(belt))
-    if not shows_main_figures(line.site, is_weighed) { return }
+    is_weighed = line.positions.map(belt => judged.has_say(belt, last) and not tie.belts.has(belt))
+    if not shows_main_figures(line.as_yard, is_weighed) { return }
   }
 
   for belt in tie.belts {
@@ -90,8 +90,8 @@ fn spare(edit judged: Trust, lines: [Line], tie: Tie) {
   }
 }
 
-fn shows_main_figures(site: Yard, is_weighed: [Bool]) -> Bool {
-  is_known = flows.knowable(site, hour, is_weighed)
-  is_known[site.belts.size]
-    and every at, belt in site.belts { is_known[at] or not site.starts_loop(belt.to) }
+fn shows_main_figures(line: Yard, is_weighed: [Bool]) -> Bool {
+  is_known = flows.knowable(line, hour, is_weighed)
+  is_known[line.belts.size]
+    and every at, belt in line.belts { is_known[at] or not line.starts_loop(belt.to) }
 }

@@ -94,8 +94,8 @@ pub data Jumps { belts: List<Steps> }
 data Source { belt: Size, delay: Int }
 
 // The most that jumps could have taken from what a belt was loaded with in these seconds.
-pub fn Jumps.allowance(self, site: Yard, belt: Size, start: Int, end: Int) -> Int {
-  (sources, _) = @sources_around(site, belt, ends(site.belts[belt]), start)
+pub fn Jumps.allowance(self, line: Yard, belt: Size, start: Int, end: Int) -> Int {
+  (sources, _) = @sources_around(line, belt, ends(line.belts[belt]), start)
 
   // A jumpy scale's steps are no sign that the feed changed, unless another bears them out.
   is_borne_out = @jumped(sources.filter(source => not @belts[source.belt].is_jumpy), start, end) > 0
@@ -107,13 +107,13 @@ pub fn Jumps.allowance(self, site: Yard, belt: Size, start: Int, end: Int) -> In
 
 // How far out those tons could be either way, going only by the belt's own scale. A belt that's
 // deduced goes by the scales at whichever of its ends tells more.
-pub fn Jumps.doubt(self, site: Yard, belt: Size, start: Int, end: Int) -> Int {
+pub fn Jumps.doubt(self, line: Yard, belt: Size, start: Int, end: Int) -> Int {
   if @is_weighed(belt, start) { return @doubt_from([Source { belt, delay: 0 }], start, end) }
 
-  both = ends(site.belts[belt])
-  (around, _) = @sources_around(site, belt, both, start)
+  both = ends(line.belts[belt])
+  (around, _) = @sources_around(line, belt, both, start)
   sides = both.filter_map(side => {
-    (sources, is_enclosed) = @sources_around(site, belt, [side], start)
+    (sources, is_enclosed) = @sources_around(line, belt, [side], start)
     if not is_enclosed { return none }
 
     // The latest load may not have got to these scales yet.
@@ -145,20 +145,20 @@ fn ends(belt: Belt) -> List<End> {
 // returns whether scales cover every other way in or out.
 fn Jumps.sources_around(
   self,
-  site: Yard,
+  line: Yard,
   belt: Size,
   take waiting: List<End>,
   start: Int,
 ) -> (List<Source>, Bool) {
   var sources = List<Source>(), seen = Set<Size>(), is_enclosed = true
   while waiting.pop() is some(End { place, delay }) {
-    if site.places[place].kind is not :junction {
+    if line.places[place].kind is not :junction {
       is_enclosed = false
       continue
     }
 
     if not seen.add(place) { continue }
-    for at, other in site.belts {
+    for at, other in line.belts {
       if other.from == place {
         sources.push(Source { belt: at, delay })
         if at != belt and not @is_weighed(at, start + delay) {

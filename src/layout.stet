@@ -1,4 +1,4 @@
-// Unrolls the yard into a network that has a node for each junction in each second. What's loaded
+// Unrolls a line into a network that has a node for each junction in each second. What's loaded
 // onto a belt in one second is an edge to the second in which it falls off the other end.
 part proofs/layout
 
@@ -9,29 +9,29 @@ import ./yard { Yard }
 // Returns each belt's flow in each second, and then that of all the products together. `weighings`
 // has a list for each belt, with an item for each of the seconds.
 pub fn reconcile(
-  site: Yard,
+  line: Yard,
   travel: Travel,
   seconds: Size,
   weighings: [List<Weighing?>],
 ) -> List<List<Int?>> {
-  claim result.size == site.belts.size + 1 and every rates in result { rates.size == seconds }
+  claim result.size == line.belts.size + 1 and every rates in result { rates.size == seconds }
   claim any all: Loads {
-    all.balances(site, travel, seconds) and every row, rates in result { all.fills_in(row, rates) }
+    all.balances(line, travel, seconds) and every row, rates in result { all.fills_in(row, rates) }
   }
 
   claim every row, rates in result {
     every second, rate in rates {
-      (rate is not none) == loads.is_determined(site, travel, seconds, weighings, row, second)
+      (rate is not none) == loads.is_determined(line, travel, seconds, weighings, row, second)
     }
   }
 
-  layout = Layout.new(site, travel, seconds)
+  layout = Layout.new(line, travel, seconds)
   edges = layout.edges(weighings)
   flows = network.reconcile(1 + seconds * layout.station_count, edges)
   rows = List.filled_by(layout.routes.size, at => copy flows[at * seconds..(at + 1) * seconds])
-  proof rows_balance(site, travel, layout, weighings, edges, flows, rows)
-  proof known_rows_are_determined(site, travel, layout, weighings, edges, flows, rows)
-  proof unknown_rows_are_not(site, travel, layout, weighings, edges, flows, rows)
+  proof rows_balance(line, travel, layout, weighings, edges, flows, rows)
+  proof known_rows_are_determined(line, travel, layout, weighings, edges, flows, rows)
+  proof unknown_rows_are_not(line, travel, layout, weighings, edges, flows, rows)
   rows
 }
 
@@ -41,14 +41,14 @@ data Route { from: Size?, to: Size?, delay: Size }
 // Each junction is a station. One more stands for all the products, and the last route leaves it.
 data Layout { station_count: Size, routes: List<Route>, seconds: Size }
 
-fn Layout.new(site: Yard, travel: Travel, seconds: Size) -> Layout {
-  claim result.lays_out(site, travel) and result.seconds == seconds
+fn Layout.new(line: Yard, travel: Travel, seconds: Size) -> Layout {
+  claim result.lays_out(line, travel) and result.seconds == seconds
 
   products: Size = 0
   var stations = List<Size?>(), station_count: Size = 1
-  for at, place in site.places {
-    invariant stations.size == at and station_count == 1 + junctions_before(site, at)
-    invariant every earlier, station in stations { number(station) == station_of(site, earlier) }
+  for at, place in line.places {
+    invariant stations.size == at and station_count == 1 + junctions_before(line, at)
+    invariant every earlier, station in stations { number(station) == station_of(line, earlier) }
 
     match place.kind {
       :feed | :waste => stations.push(none)
@@ -61,10 +61,10 @@ fn Layout.new(site: Yard, travel: Travel, seconds: Size) -> Layout {
   }
 
   // Product counts from when it's loaded onto its last belt.
-  var routes = site.belts.map(belt => Route {
+  var routes = line.belts.map(belt => Route {
     from: stations[belt.from],
     to: stations[belt.to],
-    delay: if travel is :instant or site.is_saleable(belt) { 0 } else { belt.travel_seconds },
+    delay: if travel is :instant or line.is_saleable(belt) { 0 } else { belt.travel_seconds },
   })
 
   routes.push(Route { from: products, to: none, delay: 0 })

@@ -53,13 +53,13 @@ spec fn loaded_at(entries: [Entry], place: Int) -> Int {
 // stood for in that time.
 pub fn Ledger.new(flows: Flows, start: Int, end: Int, stood: Standstill? = none) -> Ledger {
   require start <= end <= flows.products.size, end - start + (stood?.seconds else 0) > 0
-  claim result.kinds == flows.site.places.map(place => place.kind)
-  claim result.entries.size == flows.site.belts.size
+  claim result.kinds == flows.line.places.map(place => place.kind)
+  claim result.entries.size == flows.line.belts.size
 
   // A belt delivers what it was loaded with one travel time earlier. Standing adds time but no
   // tons, and never makes a belt known.
   claim result.seconds == end - start + (stood?.seconds else 0)
-  claim every at, belt in flows.site.belts {
+  claim every at, belt in flows.line.belts {
     entry = result.entries[at]
     travel = belt.travel_seconds
     entry.from == belt.from
@@ -78,9 +78,9 @@ pub fn Ledger.new(flows: Flows, start: Int, end: Int, stood: Standstill? = none)
     is_total(result.products, flows.products, start, end)
   }
 
-  site = flows.site
-  entries = List.filled_by(site.belts.size, at => {
-    belt = site.belts[at]
+  line = flows.line
+  entries = List.filled_by(line.belts.size, at => {
+    belt = line.belts[at]
     if stood is some(still) and not still.is_belt_known[at] {
       return Entry { from: belt.from, to: belt.to, loaded: none, delivered: none }
     }
@@ -93,7 +93,7 @@ pub fn Ledger.new(flows: Flows, start: Int, end: Int, stood: Standstill? = none)
     }
   })
 
-  kinds = site.places.map(place => place.kind)
+  kinds = line.places.map(place => place.kind)
   products = if stood?.are_products_known == false {
     none
   } else {

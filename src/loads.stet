@@ -24,30 +24,30 @@ pub spec fn Loads.rate(self, row: Int, second: Int) -> Int {
 
 // What a belt drops at a place in one second, less what it takes from there. It drops what it was
 // loaded with one travel time earlier.
-pub spec fn Loads.gain(self, site: Yard, travel: Travel, at: Int, place: Int, second: Int) -> Int {
-  belt = site.belts.get(at) else return 0
+pub spec fn Loads.gain(self, line: Yard, travel: Travel, at: Int, place: Int, second: Int) -> Int {
+  belt = line.belts.get(at) else return 0
   (if belt.to == place { @rate(at, second - travel.seconds(belt)) } else { 0 })
     - (if belt.from == place { @rate(at, second) } else { 0 })
 }
 
-pub spec fn Loads.surplus(self, site: Yard, travel: Travel, place: Int, second: Int) -> Int {
-  range_list(0, site.belts.size).sum(at => @gain(site, travel, at, place, second))
+pub spec fn Loads.surplus(self, line: Yard, travel: Travel, place: Int, second: Int) -> Int {
+  range_list(0, line.belts.size).sum(at => @gain(line, travel, at, place, second))
 }
 
-pub spec fn ends_at_product(site: Yard, at: Int) -> Bool {
-  site.belts.get(at) is some(belt) and site.places.get(belt.to)?.kind == :product
+pub spec fn ends_at_product(line: Yard, at: Int) -> Bool {
+  line.belts.get(at) is some(belt) and line.places.get(belt.to)?.kind == :product
 }
 
-pub spec fn Loads.sold(self, site: Yard, second: Int) -> Int {
-  range_list(0, site.belts.size)
-    .sum(at => if ends_at_product(site, at) { @rate(at, second) } else { 0 })
+pub spec fn Loads.sold(self, line: Yard, second: Int) -> Int {
+  range_list(0, line.belts.size)
+    .sum(at => if ends_at_product(line, at) { @rate(at, second) } else { 0 })
 }
 
 // In each of these seconds, no junction gains or loses anything, and the last row is what was sold.
-pub spec fn Loads.balances(self, site: Yard, travel: Travel, seconds: Int) -> Bool {
+pub spec fn Loads.balances(self, line: Yard, travel: Travel, seconds: Int) -> Bool {
   every second in 0..seconds {
-    @rate(site.belts.size, second) == @sold(site, second) and every at, place in site.places {
-      place.kind is not :junction or @surplus(site, travel, at, second) == 0
+    @rate(line.belts.size, second) == @sold(line, second) and every at, place in line.places {
+      place.kind is not :junction or @surplus(line, travel, at, second) == 0
     }
   }
 }
@@ -59,12 +59,12 @@ pub spec fn is_weighed_in(weighings: [List<Weighing?>], belt: Int, second: Int) 
 // Whether this much more could have gone through the yard, in balance, with no scale noticing.
 pub spec fn Loads.is_unseen(
   self,
-  site: Yard,
+  line: Yard,
   travel: Travel,
   seconds: Int,
   weighings: [List<Weighing?>],
 ) -> Bool {
-  @balances(site, travel, seconds) and every at in 0..site.belts.size {
+  @balances(line, travel, seconds) and every at in 0..line.belts.size {
     every second in 0..seconds {
       not is_weighed_in(weighings, at, second) or @rate(at, second) == 0
     }
@@ -73,7 +73,7 @@ pub spec fn Loads.is_unseen(
 
 // Whether the weighings leave only one rate that a row can have had in a second.
 pub spec fn is_determined(
-  site: Yard,
+  line: Yard,
   travel: Travel,
   seconds: Int,
   weighings: [List<Weighing?>],
@@ -81,15 +81,15 @@ pub spec fn is_determined(
   second: Int,
 ) -> Bool {
   every extra: Loads {
-    not extra.is_unseen(site, travel, seconds, weighings) or extra.rate(row, second) == 0
+    not extra.is_unseen(line, travel, seconds, weighings) or extra.rate(row, second) == 0
   }
 }
 
 // The same for a steady flow, with scales on these belts.
-pub spec fn is_determined_if_steady(site: Yard, is_weighed: [Bool], row: Int) -> Bool {
+pub spec fn is_determined_if_steady(line: Yard, is_weighed: [Bool], row: Int) -> Bool {
   every extra: Loads {
-    not extra.balances(site, :instant, 1)
-      or (any at in 0..site.belts.size { is_weighed.get(at) == true and extra.rate(at, 0) != 0 })
+    not extra.balances(line, :instant, 1)
+      or (any at in 0..line.belts.size { is_weighed.get(at) == true and extra.rate(at, 0) != 0 })
       or extra.rate(row, 0) == 0
   }
 }

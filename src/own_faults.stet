@@ -31,13 +31,13 @@ fn running_fault(line: Line, traced: [Trace?], belt: Size) -> Condition? {
 
   // Another line's scale shows how a working one behaves. But if it read zero, that may have been a
   // stop that was never found, so it only counts when this line has nothing better.
-  is_alone = line.belts.all(at => at == belt or not has_enough_readings(traced[at]))
+  is_alone = line.positions.all(at => at == belt or not has_enough_readings(traced[at]))
   var others = List<List<Int>>(), jumpinesses = List<F64>()
   for at, other in traced {
     seen = other else continue
     if at == belt or not has_enough_readings(other) { continue }
     was_empty = seen.readings.any(rate => F64(rate) <= trickle)
-    if was_empty and not is_alone and not line.belts.has(at) { continue }
+    if was_empty and not is_alone and not line.positions.has(at) { continue }
     others.push(seen.readings)
     if is_running(seen) { jumpinesses.push(jumpiness(seen)) }
   }
@@ -51,7 +51,7 @@ fn running_fault(line: Line, traced: [Trace?], belt: Size) -> Condition? {
   if not is_jumpy { return none }
 
   // With slow readings, a few brief pauses are enough to make a zigzag.
-  pausing = line.belts.filter(at => {
+  pausing = line.positions.filter(at => {
     traced[at] is some(seen) and dips.has_a_few(seen.readings, seen.level)
   })
 

@@ -41,7 +41,7 @@ pub fn loops(site: Yard, latest: Report) -> List<Loop> {
 
 // `current` is the whole yard's.
 fn loops_on(site: Yard, latest: LineReport, current: Ledger) -> List<Loop> {
-  line = latest.line.site
+  line = latest.line.as_yard
   junctions = Set.of(line.belts.filter(belt => line.is_return(belt)).map(belt => belt.to))
   if junctions.is_empty() { return [] }
 
@@ -73,12 +73,12 @@ pub fn return_flow(site: Yard, totals: Ledger, junction: Size) -> F64? {
 }
 
 // This is none if a belt is unknown, or the junction is idle.
-pub fn mix_at(site: Yard, totals: Ledger, junction: Size) -> Mix? {
+pub fn mix_at(scope: Yard, totals: Ledger, junction: Size) -> Mix? {
   var mix = Mix { returned: 0.0, fresh: 0.0 }
-  for at, belt in site.belts {
+  for at, belt in scope.belts {
     if belt.to != junction { continue }
     tons = try totals.tons_per_hour(totals.entries[at].delivered)
-    if site.is_return(belt) { mix.returned += tons } else { mix.fresh += tons }
+    if scope.is_return(belt) { mix.returned += tons } else { mix.fresh += tons }
   }
 
   if is_flowing(mix.returned + mix.fresh) { mix } else { none }
@@ -87,7 +87,7 @@ pub fn mix_at(site: Yard, totals: Ledger, junction: Size) -> Mix? {
 fn is_flowing(tons_per_hour: F64) -> Bool { tons_per_hour * 1000.0 > trickle }
 
 fn swelling(
-  site: Yard,
+  line: Yard,
   latest: LineReport,
   parts: Splits,
   spans: [Ledger],
@@ -97,7 +97,7 @@ fn swelling(
   end = latest.adjusted.settled
   var shares = List<F64>(), earlier = List<Span>()
   for at, totals in spans {
-    if mix_at(site, totals, junction) is some(mix) and is_flowing(mix.fresh) {
+    if mix_at(line, totals, junction) is some(mix) and is_flowing(mix.fresh) {
       shares.push(mix.share())
       earlier.push(parts.span(junction, end - (spans.size - 1 - at) * span_seconds))
     }
@@ -107,21 +107,21 @@ fn swelling(
   var recent: List<Span> = [parts.span(junction, end)]
   if end - recent[0].start > stale_seconds { recent.push(Span { start: end - span_seconds, end }) }
 
-  circuit = parts.circuit(site, junction)
+  circuit = parts.circuit(line, junction)
   has_risen = recent.all(now => is_above_median(now, earlier, (span, lean) => {
-    parts.settled_share(site, latest, circuit, span, lean)
+    parts.settled_share(line, latest, circuit, span, lean)
   }))
 
-  usual = site.places[junction].usual_share
+  usual = line.places[junction].usual_share
     else return if has_risen { usual_share(shares) } else { none }
 
   // A stated share doesn't say how the feeds were mixed, or what the unknown belts carried. So they
   // only count once the hour has shown that the junctions really do send more back.
   can_count_all = has_risen and shown.share() >= usual + swollen_share
   is_swollen = recent.all(now => is_above(usual, usual, lean => if can_count_all {
-    parts.settled_share(site, latest, circuit, now, lean)
+    parts.settled_share(line, latest, circuit, now, lean)
   } else {
-    parts.least_share(site, latest, circuit, now, lean)
+    parts.least_share(line, latest, circuit, now, lean)
   }))
 
   if is_swollen { usual } else { none }

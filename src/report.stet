@@ -33,7 +33,7 @@ pub type Report {
 }
 
 // Each line stands by itself, and so has running seconds of its own. Belts are known here by their
-// positions in `line.site`.
+// positions in `line.as_yard`.
 pub type LineReport {
   pub readonly line: Line,
   // The flows of the last hour of running, which reaches further back than an hour of the clock if
@@ -144,34 +144,34 @@ fn LineReport.new(
   standing: Stops,
   last: Int,
 ) -> LineReport {
-  site = line.site
+  belts = line.as_yard.belts
   first = last + 1 - hour
-  timeout = site.timeout_seconds
+  timeout = line.as_yard.timeout_seconds
   running = standing.runs(last, hour).flat_map(run => run.seconds())
   weighings = trust.weighings(line, log, standing, last, running)
-  steps = List.filled_by(site.belts.size, belt => {
+  steps = List.filled_by(belts.size, belt => {
     var used = List<Reading>()
-    if site.belts[belt].scale is some(scale) {
+    if belts[belt].scale is some(scale) {
       for reading in standing.readings(log, scale.name, last, hour) {
         ran = running.partition_point(second => second < reading.second)
         if weighings[belt][ran] is not none { used.push(Reading { ..reading, second: ran }) }
       }
     }
 
-    is_jumpy = trust.finding(line.belts[belt], last)?.condition == :jumpy
+    is_jumpy = trust.finding(line.positions[belt], last)?.condition == :jumpy
     Steps.new(used, weighings[belt], timeout, is_jumpy)
   })
 
-  readings = site.belts.map(belt => {
+  readings = belts.map(belt => {
     scale = belt.scale else return List<Int?>.filled(hour, none)
     log.rates(scale.name, first, last, timeout)
   })
 
-  adjusted = flows.reconcile(site, hour, weighings)
+  adjusted = flows.reconcile(line.as_yard, hour, weighings)
   run_by =
     List.filled_by(hour + 1, at => Int(running.partition_point(second => second < first + at)))
-  is_weighed = List.filled_by(site.belts.size, belt => List.filled_by(hour, at => {
-    readings[belt][at] is not none and trust.has_say(line.belts[belt], first + at)
+  is_weighed = List.filled_by(belts.size, belt => List.filled_by(hour, at => {
+    readings[belt][at] is not none and trust.has_say(line.positions[belt], first + at)
   }))
 
   LineReport { line, adjusted, jumps: Jumps { belts: steps }, run_by, is_weighed }
@@ -194,7 +194,7 @@ fn LineReport.is_complete_by(self, end: Size) -> Bool {
 // Covers the seconds of the clock's hour from `start` up to, but not including, `end`.
 fn clock_ledger(site: Yard, lines: [LineReport], start: Int, end: Int) -> Ledger {
   var totals = Ledger.empty(site, end - start)
-  for each in lines { totals.add(each.line.belts, each.ledger(start, end)) }
+  for each in lines { totals.add(each.line.positions, each.ledger(start, end)) }
   totals
 }
 
@@ -255,7 +255,7 @@ pub fn Report.highest_flow(self, belt: Size) -> F64? {
   (line, at) = @locate(belt)
   own = @lines[line]
   (start, end) = (own.run_by[@settled - @current.seconds], own.run_by[@settled])
-  @current.tons_per_hour(amount + own.jumps.allowance(own.line.site, at, start, end))
+  @current.tons_per_hour(amount + own.jumps.allowance(own.line.as_yard, at, start, end))
 }
 
 // The flow that was loaded this many running seconds before the last that's complete.
@@ -269,7 +269,7 @@ pub fn Report.flow_at_age(self, belt: Size, age: Size) -> F64? {
 // Which line a belt is on, and its position there.
 fn Report.locate(self, belt: Size) -> (Size, Size) {
   for number, each in @lines {
-    if each.line.belts.find(belt) is some(at) { return (number, at) }
+    if each.line.positions.find(belt) is some(at) { return (number, at) }
   }
 
   panic("every belt is on a line")

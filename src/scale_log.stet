@@ -44,10 +44,10 @@ pub type ScaleLog {
   changed_from: Int = Int.min_value(),
 }
 
-pub fn ScaleLog.new(site: Yard) -> ScaleLog {
+pub fn ScaleLog.new(scope: Yard) -> ScaleLog {
   ScaleLog {
-    scales: Set.of(site.belts.filter_map(belt => belt.scale?.name)),
-    clock: LoggerClock.new(site.timeout_seconds),
+    scales: Set.of(scope.belts.filter_map(belt => belt.scale?.name)),
+    clock: LoggerClock.new(scope.timeout_seconds),
   }
 }
 
@@ -230,15 +230,15 @@ pub fn ScaleLog.between(self, scale: Str, from: Int, to: Int) -> List<Reading> {
 // belt and the second of one of its scale's readings.
 pub fn ScaleLog.excerpt(
   self,
-  site: Yard,
+  scope: Yard,
   from: Int,
   last: Int,
   has_say: fn(Size, Int) -> Bool,
 ) -> ScaleLog {
-  claim result.has_only(site, has_say)
+  claim result.has_only(scope, has_say)
 
-  var heeded = ScaleLog.new(site)
-  for at, belt in site.belts {
+  var heeded = ScaleLog.new(scope)
+  for at, belt in scope.belts {
     scale = belt.scale else continue
     heeded.readings[scale.name] =
       @between(scale.name, from, last + 1).filter(reading => has_say(at, reading.second))
@@ -248,9 +248,9 @@ pub fn ScaleLog.excerpt(
 }
 
 // Whether every reading was logged by a scale that had a say then.
-pub spec fn ScaleLog.has_only(self, site: Yard, has_say: fn(Size, Int) -> Bool) -> Bool {
+pub spec fn ScaleLog.has_only(self, scope: Yard, has_say: fn(Size, Int) -> Bool) -> Bool {
   every name, readings in @readings {
-    any at, belt in site.belts {
+    any at, belt in scope.belts {
       belt.scale?.name == name and every reading in readings { has_say(at, reading.second) }
     }
   }

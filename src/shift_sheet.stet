@@ -42,10 +42,10 @@ pub fn Sheet.new(site: Yard, log: ScaleLog, past: History, take turn: Turn, end:
   lost = List.filled_by(lines.size, at => {
     stops = past.standing[at].spans
     LostTime {
-      first_belt: lines[at].belts[0],
+      first_belt: lines[at].positions[0],
       stood_seconds: stops.sum(stop => stop.overlap(span)),
       stops: stops.count(
-        stop => span.has(stop.start) and was_loaded(lines[at].site, log, stop.start)
+        stop => span.has(stop.start) and was_loaded(lines[at].as_yard, log, stop.start)
       ),
       unfed_seconds: past.blocks.sum(each => {
         during(each.is_unfed[at], each.span.start, span).count(is_unfed => is_unfed)

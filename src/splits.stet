@@ -47,29 +47,29 @@ fn Load.is_ample(self, span: Span) -> Bool {
   known.max() is some(peak) and F64(peak) > trickle and known.sum() >= ample_seconds * peak
 }
 
-pub fn Splits.new(site: Yard, latest: LineReport) -> Splits {
+pub fn Splits.new(line: Yard, latest: LineReport) -> Splits {
   seconds = latest.adjusted.settled
   empty = Load { rates: List.filled(seconds, 0) }
   var taken = latest.adjusted.loaded.map(rates => copy rates[..seconds])
-  var loads = List.filled(site.places.size, empty)
-  for place in site.flow_order {
-    if site.places[place].kind is not :junction { continue }
+  var loads = List.filled(line.places.size, empty)
+  for place in line.flow_order {
+    if line.places[place].kind is not :junction { continue }
     edit load = loads[place]
-    for at, belt in site.belts {
+    for at, belt in line.belts {
       if belt.to == place { load.add(at, taken[at], belt.travel_seconds) }
     }
 
     if is_known(load.rates) {
       // An unknown belt that's the only way to its junction is taken to carry the whole load. The
       // part of the next known belt makes up for that.
-      for at, belt in site.belts {
-        if belt.from != place or site.belts.count(other => other.to == belt.to) > 1 { continue }
+      for at, belt in line.belts {
+        if belt.from != place or line.belts.count(other => other.to == belt.to) > 1 { continue }
         for second, edit rate in taken[at] { rate = rate else load.rates[second] }
       }
     } else {
       // The known belts that leave can still be set against each other.
       load = empty
-      for at, belt in site.belts {
+      for at, belt in line.belts {
         if belt.from != place { continue }
         if is_known(taken[at]) {
           load.add(at, taken[at], 0)
@@ -103,13 +103,13 @@ pub fn Splits.span(self, junction: Size, end: Size) -> Span {
 // Which way to take what the scales leave in doubt.
 pub type Lean = low | likely | high
 
-fn Splits.part(self, site: Yard, latest: LineReport, belt: Size, span: Span, lean: Lean) -> F64? {
+fn Splits.part(self, line: Yard, latest: LineReport, belt: Size, span: Span, lean: Lean) -> F64? {
   // Material is taken to go on along an unknown belt, but never to come back on one.
   if not is_known(@taken[belt]) {
-    return if site.is_return(site.belts[belt]) { 0.0 } else { 1.0 }
+    return if line.is_return(line.belts[belt]) { 0.0 } else { 1.0 }
   }
 
-  load = @loads[site.belts[belt].from]
+  load = @loads[line.belts[belt].from]
   var taken = 0, all = 0, seconds = 0
   for second in span.start..span.end {
     (some(rate), some(whole)) = (@taken[belt][second], load.rates[second]) else continue
@@ -132,8 +132,8 @@ fn Splits.part(self, site: Yard, latest: LineReport, belt: Size, span: Span, lea
     is_known(latest.adjusted.loaded[each][..span.end]) and not jumps.is_weighed(each, span.start)
   })
 
-  doubt = F64(jumps.doubt(site, belt, span.start, span.end))
-    + likely * F64(deduced.sum(each => jumps.doubt(site, each, span.start, span.end)))
+  doubt = F64(jumps.doubt(line, belt, span.start, span.end))
+    + likely * F64(deduced.sum(each => jumps.doubt(line, each, span.start, span.end)))
     + zero_error * F64(seconds)
   (if lean is :low { likely - doubt / total } else { likely + doubt / total }).clamp(0.0, 1.0)
 }
@@ -148,14 +148,14 @@ pub type Circuit {
   feeds: List<F64>,
 }
 
-pub fn Splits.circuit(self, site: Yard, junction: Size) -> Circuit {
-  closing = site.belts.find_where(belt => belt.to == junction and site.is_return(belt))
+pub fn Splits.circuit(self, line: Yard, junction: Size) -> Circuit {
+  closing = line.belts.find_where(belt => belt.to == junction and line.is_return(belt))
     else panic("the junction has a return belt")
-  onward = site.travel_from(closing)
-  var belts = List<Size>(), entries = List<Size>(), feeds = List.filled(site.places.size, 0.0)
-  for place in site.flow_order {
-    for at, belt in site.belts {
-      if belt.from != place or onward[belt.to] is none or site.travel_from(at)[junction] is none {
+  onward = line.travel_from(closing)
+  var belts = List<Size>(), entries = List<Size>(), feeds = List.filled(line.places.size, 0.0)
+  for place in line.flow_order {
+    for at, belt in line.belts {
+      if belt.from != place or onward[belt.to] is none or line.travel_from(at)[junction] is none {
         continue
       }
 
@@ -175,22 +175,22 @@ pub fn Splits.circuit(self, site: Yard, junction: Size) -> Circuit {
 // The share that a loop would settle at with the parts of this span, on the hour's average feed.
 pub fn Splits.settled_share(
   self,
-  site: Yard,
+  line: Yard,
   latest: LineReport,
   circuit: Circuit,
   span: Span,
   lean: Lean,
 ) -> F64? {
   var parts = List<F64>()
-  for belt in circuit.belts { parts.push(try @part(site, latest, belt, span, lean)) }
-  circuit.share(site, parts, circuit.feeds)
+  for belt in circuit.belts { parts.push(try @part(line, latest, belt, span, lean)) }
+  circuit.share(line, parts, circuit.feeds)
 }
 
 // Like `settled_share`, which is only good for setting one span against another. This is the least
 // that the share could be, whichever feeds run and whatever the unknown belts carry.
 pub fn Splits.least_share(
   self,
-  site: Yard,
+  line: Yard,
   latest: LineReport,
   circuit: Circuit,
   span: Span,
@@ -198,60 +198,60 @@ pub fn Splits.least_share(
 ) -> F64? {
   var parts = List<F64>()
   for belt in circuit.belts {
-    load = @loads[site.belts[belt].from]
+    load = @loads[line.belts[belt].from]
     is_sure = is_known(@taken[belt]) and load.is_whole and load.is_ample(span)
-    parts.push(if is_sure { try @part(site, latest, belt, span, lean) } else { 0.0 })
+    parts.push(if is_sure { try @part(line, latest, belt, span, lean) } else { 0.0 })
   }
 
-  if @shared_out(site, latest, circuit, span, lean) is some(feeds)
-      and circuit.share(site, parts, feeds) is some(share) {
+  if @shared_out(line, latest, circuit, span, lean) is some(feeds)
+      and circuit.share(line, parts, feeds) is some(share) {
     return share
   }
 
   // What joins further on comes back without having been fresh here, and so only adds to the share.
-  var feeds = List.filled(site.places.size, 0.0)
+  var feeds = List.filled(line.places.size, 0.0)
   feeds[circuit.junction] = 1.0
-  circuit.share(site, parts, feeds)
+  circuit.share(line, parts, feeds)
 }
 
 // If one junction shares out all that enters a circuit, the part that it sends to each place. The
 // feed can't change those either.
 fn Splits.shared_out(
   self,
-  site: Yard,
+  line: Yard,
   latest: LineReport,
   circuit: Circuit,
   span: Span,
   lean: Lean,
 ) -> List<F64>? {
-  source = site.belts[circuit.entries[0]].from
-  if site.places[source].kind is not :junction { return none }
+  source = line.belts[circuit.entries[0]].from
+  if line.places[source].kind is not :junction { return none }
 
-  var feeds = List.filled(site.places.size, 0.0)
+  var feeds = List.filled(line.places.size, 0.0)
   for at in circuit.entries {
-    belt = site.belts[at]
+    belt = line.belts[at]
     if belt.from != source or not is_known(@taken[at]) { return none }
     is_direct = belt.to == circuit.junction
-    feeds[belt.to] += try @part(site, latest, at, span, if is_direct { :likely } else { lean })
+    feeds[belt.to] += try @part(line, latest, at, span, if is_direct { :likely } else { lean })
   }
 
   feeds
 }
 
 // The share that it settles at, given a part for each of its belts and a feed for each place.
-fn Circuit.share(self, site: Yard, parts: [F64], feeds: [F64]) -> F64? {
+fn Circuit.share(self, line: Yard, parts: [F64], feeds: [F64]) -> F64? {
   var loads = copy feeds, carried = List.filled(parts.size, 0.0)
   for _ in 0..laps {
     for at, belt in @belts {
-      rate = parts[at] * loads[site.belts[belt].from]
-      loads[site.belts[belt].to] += rate - carried[at]
+      rate = parts[at] * loads[line.belts[belt].from]
+      loads[line.belts[belt].to] += rate - carried[at]
       carried[at] = rate
     }
   }
 
   var returned = 0.0
   for at, belt in @belts {
-    if site.belts[belt].to == @junction and site.is_return(site.belts[belt]) {
+    if line.belts[belt].to == @junction and line.is_return(line.belts[belt]) {
       returned += carried[at]
     }
   }

@@ -1,5 +1,5 @@
 // When a line stood still, and the scales' log with those times taken out. Each line stands by
-// itself, so `site` is just one of them.
+// itself.
 //
 // A standing belt keeps its load, so only running seconds are travel time. README.md gives the rule
 // that tells a standing yard from an empty one.
@@ -37,17 +37,17 @@ pub type Stops { pub readonly spans: List<Span> }
 // Going by what was logged by `last`, finds the stops among its last `count` running seconds.
 // `has_say` is given a belt and the second of one of its scale's readings.
 pub fn find(
-  site: Yard,
+  line: Yard,
   log: ScaleLog,
   last: Int,
   count: Size,
   has_say: fn(Size, Int) -> Bool,
 ) -> Stops {
   // A reading that has no say is never looked at.
-  claim before changes_between(_, heeded, _, _) { heeded.has_only(site, has_say) }
-  claim before Stops.consider(_, _, heeded, _, _) { heeded.has_only(site, has_say) }
+  claim before changes_between(_, heeded, _, _) { heeded.has_only(line, has_say) }
+  claim before Stops.consider(_, _, heeded, _, _) { heeded.has_only(line, has_say) }
 
-  search(site, log, last + 1, last, count, has_say).standing
+  search(line, log, last + 1, last, count, has_say).standing
 }
 
 // `reach` is the first second whose readings bear on the stops that were asked for. `is_complete`
@@ -57,19 +57,19 @@ pub data Search { standing: Stops, reach: Int, is_complete: Bool }
 // Like `find`, but for every second from `first`, and the last `count` running seconds before it.
 // Only its beginning shows whether a lull is a stop, so this looks back as far as that takes.
 pub fn search(
-  site: Yard,
+  line: Yard,
   log: ScaleLog,
   first: Int,
   last: Int,
   count: Size,
   has_say: fn(Size, Int) -> Bool,
 ) -> Search {
-  claim before changes_between(_, heeded, _, _) { heeded.has_only(site, has_say) }
-  claim before Stops.consider(_, _, heeded, _, _) { heeded.has_only(site, has_say) }
+  claim before changes_between(_, heeded, _, _) { heeded.has_only(line, has_say) }
+  claim before Stops.consider(_, _, heeded, _, _) { heeded.has_only(line, has_say) }
 
-  var from = first - 1 - count - 2 * margin_seconds(site)
+  var from = first - 1 - count - 2 * margin_seconds(line)
   loop {
-    found = search_since(from, site, log, first, last, count, has_say)
+    found = search_since(from, line, log, first, last, count, has_say)
     if found.is_complete or log.last_by(from - 1) is none { return found }
     from -= last - from
   }
@@ -78,32 +78,32 @@ pub fn search(
 // Like `search`, but it only looks for lulls from the second `from` on.
 pub fn search_since(
   from: Int,
-  site: Yard,
+  line: Yard,
   log: ScaleLog,
   first: Int,
   last: Int,
   count: Size,
   has_say: fn(Size, Int) -> Bool,
 ) -> Search {
-  claim before changes_between(_, heeded, _, _) { heeded.has_only(site, has_say) }
-  claim before Stops.consider(_, _, heeded, _, _) { heeded.has_only(site, has_say) }
+  claim before changes_between(_, heeded, _, _) { heeded.has_only(line, has_say) }
+  claim before Stops.consider(_, _, heeded, _, _) { heeded.has_only(line, has_say) }
 
   // A lull is judged by a few readings of the scales further back, from one travel time earlier.
-  upstream_seconds = site.belts.sum(belt => belt.travel_seconds) + 4 * site.timeout_seconds
-  heeded = log.excerpt(site, from - upstream_seconds, last, has_say)
-  changes = changes_between(site, heeded, from, last)
-  lulls = find_lulls(site, changes, last)
+  upstream_seconds = line.belts.sum(belt => belt.travel_seconds) + 4 * line.timeout_seconds
+  heeded = log.excerpt(line, from - upstream_seconds, last, has_say)
+  changes = changes_between(line, heeded, from, last)
+  lulls = find_lulls(line, changes, last)
   var stops = Stops { spans: [] }
-  for lull in lulls { stops.consider(site, heeded, changes, lull) }
+  for lull in lulls { stops.consider(line, heeded, changes, lull) }
 
   needed = stops.runs(first - 1, count)[0].start
   earliest = min(needed, lulls.first_where(lull => lull.end >= needed)?.start else needed)
-  seen_from = earliest - margin_seconds(site)
+  seen_from = earliest - margin_seconds(line)
   Search { standing: stops, reach: seen_from - upstream_seconds, is_complete: seen_from > from }
 }
 
 // Every scale that's logging has been read twice in this long before a lull.
-fn margin_seconds(site: Yard) -> Size { 2 * site.timeout_seconds }
+fn margin_seconds(line: Yard) -> Size { 2 * line.timeout_seconds }
 
 type Signal = silent | empty | loaded
 
@@ -112,14 +112,14 @@ data Change { belt: Size, previous: Int, second: Int, was: Signal, now: Signal }
 
 fn Change.gap(self) -> Size { @second - @previous }
 
-fn Change.scale(self, site: Yard) -> Str {
-  site.belts[@belt].scale?.name else panic("only a scale has changes")
+fn Change.scale(self, line: Yard) -> Str {
+  line.belts[@belt].scale?.name else panic("only a scale has changes")
 }
 
 // Every scale's changes, in order of time.
-fn changes_between(site: Yard, log: ScaleLog, from: Int, last: Int) -> List<Change> {
+fn changes_between(line: Yard, log: ScaleLog, from: Int, last: Int) -> List<Change> {
   var changes = List<Change>()
-  for at, belt in site.belts {
+  for at, belt in line.belts {
     scale = belt.scale else continue
     readings = log.between(scale.name, from, last + 1)
     var was = Signal.silent, previous = from
@@ -133,7 +133,7 @@ fn changes_between(site: Yard, log: ScaleLog, from: Int, last: Int) -> List<Chan
       previous = reading.second
 
       // A scale that turns out to have gone silent says nothing of the time since its last reading.
-      overdue = previous + site.timeout_seconds + 1
+      overdue = previous + line.timeout_seconds + 1
       if overdue < (readings.get(position + 1)?.second else last + 1) {
         changes.push(Change { belt: at, previous, second: previous + 1, was, now: :silent })
         was = :silent
@@ -149,8 +149,8 @@ fn changes_between(site: Yard, log: ScaleLog, from: Int, last: Int) -> List<Chan
 // `first_load` is when one of them first said otherwise.
 data Lull { start: Int, end: Int, first_load: Int? = none }
 
-fn find_lulls(site: Yard, changes: [Change], last: Int) -> List<Lull> {
-  var signals = List.filled(site.belts.size, Signal.silent), lulls = List<Lull>()
+fn find_lulls(line: Yard, changes: [Change], last: Int) -> List<Lull> {
+  var signals = List.filled(line.belts.size, Signal.silent), lulls = List<Lull>()
   var open: Lull? = none
   for batch in changes.chunks_by(change => change.second) {
     second = batch[0].second
@@ -172,18 +172,18 @@ fn find_lulls(site: Yard, changes: [Change], last: Int) -> List<Lull> {
 }
 
 // Adds a lull if it's a stop. Those before it have been considered.
-fn Stops.consider(edit self, site: Yard, log: ScaleLog, changes: [Change], lull: Lull) {
-  falls = together(site, changes, lull.start, :loaded, :empty)
-  rises = together(site, changes, lull.end, :empty, :loaded)
+fn Stops.consider(edit self, line: Yard, log: ScaleLog, changes: [Change], lull: Lull) {
+  falls = together(line, changes, lull.start, :loaded, :empty)
+  rises = together(line, changes, lull.end, :empty, :loaded)
   is_stop = if falls.is_empty() {
     // The lull's beginning wasn't logged. No scale is outvoted here, since its load could be what
     // reached the others.
     rises.first() is some(earliest)
       and earliest.second <= (lull.first_load else lull.end)
-      and not too_soon(site, rises).is_empty()
+      and not too_soon(line, rises).is_empty()
   } else {
     reach = falls.map(fall => fall.gap()).max() else 0
-    too_soon(site, falls).any(fall => @load_due(site, log, fall, reach) > clear_load)
+    too_soon(line, falls).any(fall => @load_due(line, log, fall, reach) > clear_load)
   }
 
   if not is_stop { return }
@@ -199,8 +199,8 @@ fn during(changes: [Change], first: Int, last: Int) -> [Change] {
 }
 
 // The changes of one kind that may have happened at the same moment as one logged in `second`.
-fn together(site: Yard, changes: [Change], second: Int, was: Signal, now: Signal) -> List<Change> {
-  nearby = during(changes, second - site.timeout_seconds, second + site.timeout_seconds)
+fn together(line: Yard, changes: [Change], second: Int, was: Signal, now: Signal) -> List<Change> {
+  nearby = during(changes, second - line.timeout_seconds, second + line.timeout_seconds)
     .filter(change => change.was == was and change.now == now)
   logged = nearby.first_where(change => change.second == second) else return []
   nearby.filter(change => change.previous < second and change.second > logged.previous)
@@ -215,11 +215,11 @@ fn midway(changes: [Change]) -> Int? {
 
 // On moving belts, a change takes a travel time to get from one scale to the next. These came
 // sooner than that after another of them.
-fn too_soon(site: Yard, changes: [Change]) -> List<Change> {
-  travel = changes.map(change => site.travel_from(change.belt))
+fn too_soon(line: Yard, changes: [Change]) -> List<Change> {
+  travel = changes.map(change => line.travel_from(change.belt))
   changes.filter(change => any at, upstream in changes {
     upstream.belt != change.belt
-      and travel[at][site.belts[change.belt].from] is some(seconds)
+      and travel[at][line.belts[change.belt].from] is some(seconds)
       and change.second <= upstream.previous + seconds
   })
 }
@@ -227,12 +227,12 @@ fn too_soon(site: Yard, changes: [Change]) -> List<Change> {
 // In kg/h, what a scale should have read when it fell, had the belts been moving. That's its
 // earlier load, less whatever fraction the scales before it had lost one travel time earlier.
 // `reach` is the time between readings.
-fn Stops.load_due(self, site: Yard, log: ScaleLog, fall: Change, reach: Size) -> F64 {
+fn Stops.load_due(self, line: Yard, log: ScaleLog, fall: Change, reach: Size) -> F64 {
   var earlier = 0, due = 0, was_logged = false
-  for at, belt in site.belts {
+  for at, belt in line.belts {
     if at == fall.belt { continue }
     scale = belt.scale else continue
-    travel = site.travel_from(at)[site.belts[fall.belt].from] else continue
+    travel = line.travel_from(at)[line.belts[fall.belt].from] else continue
     loaded_at = @runs(fall.second - 1, travel)[0].start
     weighed = @readings(log, scale.name, loaded_at + reach - 1, 4 * reach)
       .map(reading => max(Int(reading.rate), 0))
@@ -242,7 +242,7 @@ fn Stops.load_due(self, site: Yard, log: ScaleLog, fall: Change, reach: Size) ->
   }
 
   // The last reading before a stop may cover some of it.
-  carried = log.between(fall.scale(site), fall.previous - reach, fall.previous + 1)
+  carried = log.between(fall.scale(line), fall.previous - reach, fall.previous + 1)
       .map(reading => Int(reading.rate))
       .max()
     else panic("it fell from a reading")

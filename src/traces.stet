@@ -16,7 +16,7 @@ pub const enough_readings = 5
 pub data Period { line: read Line, standing: read Stops, last: Int }
 
 // How many running seconds before a period bear on it.
-pub fn lookback_seconds(site: Yard) -> Size { max(windows.longest_way(site), period_seconds) }
+pub fn lookback_seconds(scope: Yard) -> Size { max(windows.longest_way(scope), period_seconds) }
 
 // What one scale did in a period. Amounts are in kg/h.
 pub data Trace {
@@ -38,7 +38,7 @@ pub data Trace {
 }
 
 pub fn Trace.new(log: ScaleLog, period: Period, lookback: Size, scale: Scale) -> Trace {
-  (standing, last, timeout) = (period.standing, period.last, period.line.site.timeout_seconds)
+  (standing, last, timeout) = (period.standing, period.last, period.line.as_yard.timeout_seconds)
 
   // The last reading before the period bears on its first seconds.
   runs = standing.runs(last, period_seconds)

@@ -74,7 +74,7 @@ fn Round.judged_at(self, site: Yard, lines: [Line], log: ScaleLog) -> List<Int> 
   }
 
   for line in lines {
-    if freezing.thaw(line.site, log, @span) is some(second) { seconds.push_unique(second) }
+    if freezing.thaw(line.as_yard, log, @span) is some(second) { seconds.push_unique(second) }
   }
 
   seconds.sorted()

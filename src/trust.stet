@@ -96,15 +96,15 @@ pub fn Trust.weighings(
   // A belt counts as unweighed while its scale is set aside.
   claim every belt, row in result {
     every at, weighing in row {
-      weighing is none or @is_in_use(line.belts[belt], running[at])
+      weighing is none or @is_in_use(line.positions[belt], running[at])
     }
   }
 
-  site = line.site
-  List.filled_by(site.belts.size, belt => {
-    scale = site.belts[belt].scale else return List<Weighing?>.filled(running.size, none)
-    rates = standing.rates(heeded, scale.name, last, running.size, site.timeout_seconds)
-    List.filled_by(running.size, at => @weighing(line.belts[belt], running[at], rates[at]))
+  (belts, timeout) = (line.as_yard.belts, line.as_yard.timeout_seconds)
+  List.filled_by(belts.size, belt => {
+    scale = belts[belt].scale else return List<Weighing?>.filled(running.size, none)
+    rates = standing.rates(heeded, scale.name, last, running.size, timeout)
+    List.filled_by(running.size, at => @weighing(line.positions[belt], running[at], rates[at]))
   })
 }
 
@@ -122,10 +122,10 @@ pub fn Trust.stops(self, lines: [Line], log: ScaleLog, last: Int, count: Size) -
 fn Trust.line_stops(self, line: Line, log: ScaleLog, last: Int, count: Size) -> Stops {
   claim before stops.changes_between(_, heeded, _, _) {
     heeded.has_only(
-      line.site,
-      (at, second) => line.belts.get(at) is some(belt) and @is_in_use(belt, second),
+      line.as_yard,
+      (at, second) => line.positions.get(at) is some(belt) and @is_in_use(belt, second),
     )
   }
 
-  stops.find(line.site, log, last, count, (at, second) => @has_say(line.belts[at], second))
+  stops.find(line.as_yard, log, last, count, (at, second) => @has_say(line.positions[at], second))
 }

@@ -10,16 +10,18 @@ pub const long_way = 150
 // For each place, how many seconds early its balance is taken.
 pub type Offsets { seconds: List<Int> }
 
-pub fn Offsets.zero(site: Yard) -> Offsets { Offsets { seconds: List.filled(site.places.size, 0) } }
+pub fn Offsets.zero(line: Yard) -> Offsets { Offsets { seconds: List.filled(line.places.size, 0) } }
 
 // These follow the unweighed belts from one junction on to another. Of several that leave a
 // junction, they follow the longest way. All that comes before a long way is taken early with it.
-pub fn Offsets.along_unweighed(site: Yard, is_weighed: [Bool]) -> Offsets {
-  var seconds = List.filled(site.places.size, 0)
-  for place in reverse site.flow_order {
-    if site.places[place].kind is not :junction { continue }
-    for at, belt in site.belts {
-      if belt.from != place or site.places[belt.to].kind is not :junction or site.is_return(belt) {
+pub fn Offsets.along_unweighed(scope: Yard, is_weighed: [Bool]) -> Offsets {
+  var seconds = List.filled(scope.places.size, 0)
+  for place in reverse scope.flow_order {
+    if scope.places[place].kind is not :junction { continue }
+    for at, belt in scope.belts {
+      if belt.from != place
+          or scope.places[belt.to].kind is not :junction
+          or scope.is_return(belt) {
         continue
       }
 
@@ -37,21 +39,21 @@ pub fn Offsets.along_unweighed(site: Yard, is_weighed: [Bool]) -> Offsets {
 pub fn Offsets.is_long(self) -> Bool { @seconds.any(offset => offset > long_way) }
 
 // The most seconds that a load may have to be followed back from a junction, whichever scales work.
-pub fn longest_way(site: Yard) -> Int {
-  offsets = Offsets.along_unweighed(site, List.filled(site.belts.size, false))
-  onward = site.belts.filter(belt => site.places[belt.to].kind is :junction)
+pub fn longest_way(scope: Yard) -> Int {
+  offsets = Offsets.along_unweighed(scope, List.filled(scope.belts.size, false))
+  onward = scope.belts.filter(belt => scope.places[belt.to].kind is :junction)
   onward.map(belt => belt.travel_seconds + offsets.seconds[belt.to]).max() else 0
 }
 
 // Makes these follow one more belt, by taking one of its ends earlier, along with the junctions
 // that unweighed belts join to that end. Returns by how many seconds, or none if it can't be done.
-pub fn Offsets.follow(edit self, site: Yard, is_weighed: [Bool], belt: Belt) -> Int? {
+pub fn Offsets.follow(edit self, line: Yard, is_weighed: [Bool], belt: Belt) -> Int? {
   short_by = @seconds[belt.to] + belt.travel_seconds - @seconds[belt.from]
   (earlier, other) = if short_by > 0 { (belt.from, belt.to) } else { (belt.to, belt.from) }
   var moved = Set<Size>(), waiting: List<Size> = [earlier]
   while waiting.pop() is some(place) {
-    if site.places[place].kind is not :junction or not moved.add(place) { continue }
-    for at, joining in site.belts {
+    if line.places[place].kind is not :junction or not moved.add(place) { continue }
+    for at, joining in line.belts {
       if is_weighed[at] { continue }
       if joining.from == place { waiting.push(joining.to) }
       if joining.to == place { waiting.push(joining.from) }

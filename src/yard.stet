@@ -1,4 +1,8 @@
 // The yard's places, and the belts between them. Both are known by their positions in its lists.
+//
+// A Yard can also stand for just one of the yard's lines. So throughout the program, a Yard called
+// `site` is the whole yard, one called `line` is a single line, and one called `scope` may be
+// either.
 import graph
 import ./shifts { Shift, whole_day }
 
@@ -172,25 +176,25 @@ pub fn Yard.travel_from(self, first: Size) -> List<Int?> {
 pub type Line {
   // The line as a yard of its own. So that places keep their positions, the other lines' junctions
   // are left in as waste piles that nothing reaches.
-  pub readonly site: Yard,
+  pub readonly as_yard: Yard,
   // The position of each of its belts in the whole yard.
-  pub readonly belts: List<Size>,
+  pub readonly positions: List<Size>,
 }
 
 pub fn Yard.lines(self) -> List<Line> {
   // Every belt is on just one line, as it is in the yard.
   claim every belt in 0..@belts.size {
-    any line in result { line.belts.has(belt) }
+    any line in result { line.positions.has(belt) }
   }
 
   claim every number, line in result {
-    every belt in line.belts {
-      every other in 0..number { not result[other].belts.has(belt) }
+    every belt in line.positions {
+      every other in 0..number { not result[other].positions.has(belt) }
     }
   }
 
   claim every line in result {
-    identical(line.site.belts, line.belts.map(belt => @belts[belt]))
+    identical(line.as_yard.belts, line.positions.map(belt => @belts[belt]))
   }
 
   // The belts are numbered first, and then the places.
@@ -215,5 +219,5 @@ fn Yard.line_of(self, take positions: List<Size>) -> Line {
     if is_elsewhere { Place { name: place.name, kind: :waste } } else { place }
   })
 
-  Line { site: Yard { ..self, places, belts }, belts: positions }
+  Line { as_yard: Yard { ..self, places, belts }, positions: positions }
 }

@@ -163,6 +163,6 @@ test "belts are on one line if they meet at a junction, and not if they share a 
     belt f from one to three takes 1s
     belt g from in to out takes 1s
     """)
-  expect parsed.lines().map(each => each.site.belts.map(belt => belt.name).join(""))
+  expect parsed.lines().map(each => each.as_yard.belts.map(belt => belt.name).join(""))
     == ["adf", "be", "c", "g"]
 }

@@ -9,17 +9,17 @@ spec fn number(station: Size?) -> Int {
   if station is some(at) { at } else { -1 }
 }
 
-spec fn junctions_before(site: Yard, place: Int) -> Int {
+spec fn junctions_before(line: Yard, place: Int) -> Int {
   claim result >= 0
 
   if place <= 0 { return 0 }
-  junctions_before(site, place - 1)
-    + if site.places.get(place - 1)?.kind == :junction { 1 } else { 0 }
+  junctions_before(line, place - 1)
+    + if line.places.get(place - 1)?.kind == :junction { 1 } else { 0 }
 }
 
-spec fn station_of(site: Yard, place: Int) -> Int {
-  match site.places.get(place)?.kind {
-    some(:junction) => 1 + junctions_before(site, place)
+spec fn station_of(line: Yard, place: Int) -> Int {
+  match line.places.get(place)?.kind {
+    some(:junction) => 1 + junctions_before(line, place)
     some(:product) => 0
     else => -1
   }
@@ -37,16 +37,16 @@ spec fn Layout.delay(self, row: Int) -> Int {
   if @routes.get(row) is some(route) { route.delay } else { 0 }
 }
 
-spec fn Layout.lays_out(self, site: Yard, travel: Travel) -> Bool {
-  last = site.belts.size
-  @station_count == 1 + junctions_before(site, site.places.size)
+spec fn Layout.lays_out(self, line: Yard, travel: Travel) -> Bool {
+  last = line.belts.size
+  @station_count == 1 + junctions_before(line, line.places.size)
     and @routes.size == last + 1
     and @from(last) == 0
     and @to(last) == -1
-    and every at, belt in site.belts {
-      @from(at) == station_of(site, belt.from)
-        and @to(at) == station_of(site, belt.to)
-        and @delay(at) == if loads.ends_at_product(site, at) { 0 } else { travel.seconds(belt) }
+    and every at, belt in line.belts {
+      @from(at) == station_of(line, belt.from)
+        and @to(at) == station_of(line, belt.to)
+        and @delay(at) == if loads.ends_at_product(line, at) { 0 } else { travel.seconds(belt) }
     }
 }
 
@@ -67,86 +67,86 @@ spec fn Layout.balances(self, all: Loads) -> Bool {
 }
 
 proof fn junction_is_station(
-  site: Yard,
+  line: Yard,
   travel: Travel,
   layout: Layout,
   all: Loads,
   place: Int,
   second: Int,
 ) {
-  require layout.lays_out(site, travel), site.places.get(place)?.kind == :junction
-  claim 1 <= station_of(site, place) < layout.station_count
-  claim layout.surplus(all, layout.routes.size, station_of(site, place), second)
-    == all.surplus(site, travel, place, second)
+  require layout.lays_out(line, travel), line.places.get(place)?.kind == :junction
+  claim 1 <= station_of(line, place) < layout.station_count
+  claim layout.surplus(all, layout.routes.size, station_of(line, place), second)
+    == all.surplus(line, travel, place, second)
 
-  station = station_of(site, place)
-  prove every at in 0..site.belts.size {
-    layout.gain(all, at, station, second) == all.gain(site, travel, at, place, second)
+  station = station_of(line, place)
+  prove every at in 0..line.belts.size {
+    layout.gain(all, at, station, second) == all.gain(line, travel, at, place, second)
   }
 }
 
-proof fn products_are_station(site: Yard, travel: Travel, layout: Layout, all: Loads, second: Int) {
-  require layout.lays_out(site, travel)
+proof fn products_are_station(line: Yard, travel: Travel, layout: Layout, all: Loads, second: Int) {
+  require layout.lays_out(line, travel)
   claim layout.surplus(all, layout.routes.size, 0, second)
-    == all.sold(site, second) - all.rate(site.belts.size, second)
+    == all.sold(line, second) - all.rate(line.belts.size, second)
 
-  prove every at in 0..site.belts.size {
+  prove every at in 0..line.belts.size {
     layout.gain(all, at, 0, second)
-      == if loads.ends_at_product(site, at) { all.rate(at, second) } else { 0 }
+      == if loads.ends_at_product(line, at) { all.rate(at, second) } else { 0 }
   }
 }
 
 proof fn each_station_is_a_junction(
-  site: Yard,
+  line: Yard,
   travel: Travel,
   layout: Layout,
   all: Loads,
   places: Int,
   second: Int,
 ) {
-  require layout.lays_out(site, travel), all.balances(site, travel, layout.seconds)
-  require 0 <= places <= site.places.size, 0 <= second < layout.seconds
-  claim every station in 0..1 + junctions_before(site, places) {
+  require layout.lays_out(line, travel), all.balances(line, travel, layout.seconds)
+  require 0 <= places <= line.places.size, 0 <= second < layout.seconds
+  claim every station in 0..1 + junctions_before(line, places) {
     layout.surplus(all, layout.routes.size, station, second) == 0
   }
 
   if places == 0 {
-    products_are_station(site, travel, layout, all, second)
+    products_are_station(line, travel, layout, all, second)
   } else {
-    each_station_is_a_junction(site, travel, layout, all, places - 1, second)
-    if site.places[places - 1].kind is :junction {
-      junction_is_station(site, travel, layout, all, places - 1, second)
+    each_station_is_a_junction(line, travel, layout, all, places - 1, second)
+    if line.places[places - 1].kind is :junction {
+      junction_is_station(line, travel, layout, all, places - 1, second)
     }
   }
 }
 
-proof fn stations_balance_like_yard(site: Yard, travel: Travel, layout: Layout, all: Loads) {
-  require layout.lays_out(site, travel)
-  claim layout.balances(all) == all.balances(site, travel, layout.seconds)
+proof fn stations_balance_like_yard(line: Yard, travel: Travel, layout: Layout, all: Loads) {
+  require layout.lays_out(line, travel)
+  claim layout.balances(all) == all.balances(line, travel, layout.seconds)
 
-  if all.balances(site, travel, layout.seconds) {
+  if all.balances(line, travel, layout.seconds) {
     prove every second in 0..layout.seconds {
       every station in 0..layout.station_count {
         layout.surplus(all, layout.routes.size, station, second) == 0
       }
     } by {
-      each_station_is_a_junction(site, travel, layout, all, site.places.size, second)
+      each_station_is_a_junction(line, travel, layout, all, line.places.size, second)
     }
   }
 
   if layout.balances(all) {
     prove every second in 0..layout.seconds {
-      all.rate(site.belts.size, second) == all.sold(site, second)
+      all.rate(line.belts.size, second) == all.sold(line, second)
     } by {
-      products_are_station(site, travel, layout, all, second)
+      products_are_station(line, travel, layout, all, second)
     }
 
     prove every second in 0..layout.seconds {
-      every at, place in site.places {
-        if place.kind is :junction { all.surplus(site, travel, at, second) == 0 }
+      every at, place in line.places {
+        if place.kind is :junction { all.surplus(line, travel, at, second) == 0 }
       }
     } by {
-      junction_is_station(site, travel, layout, all, at, second)
+      junction_is_station(line, travel, layout, all, at, second)
     }
   }
 }
@@ -429,21 +429,21 @@ proof fn early_edges_miss_scales(both: Unrolled, rows: Int) {
   if rows > 0 { early_edges_miss_scales(both, rows - 1) }
 }
 
-proof fn network_is_like_yard(site: Yard, travel: Travel, both: Unrolled) {
+proof fn network_is_like_yard(line: Yard, travel: Travel, both: Unrolled) {
   spec layout = both.layout
 
-  require layout.lays_out(site, travel), layout.unrolls_to(both.edges, both.weighings)
+  require layout.lays_out(line, travel), layout.unrolls_to(both.edges, both.weighings)
   require layout.matches(both.all, both.amounts)
 
   claim both.is_faithful()
   claim both.amounts.balances(layout.node_count(), both.edges)
-    == both.all.balances(site, travel, layout.seconds)
+    == both.all.balances(line, travel, layout.seconds)
   claim both.amounts.is_unseen(layout.node_count(), both.edges)
-    == both.all.is_unseen(site, travel, layout.seconds, both.weighings)
+    == both.all.is_unseen(line, travel, layout.seconds, both.weighings)
 
   nodes_balance_like_stations(both)
-  stations_balance_like_yard(site, travel, layout, both.all)
-  if both.all.is_unseen(site, travel, layout.seconds, both.weighings) {
+  stations_balance_like_yard(line, travel, layout, both.all)
+  if both.all.is_unseen(line, travel, layout.seconds, both.weighings) {
     loading_misses_scales(both, layout.routes.size)
     early_edges_miss_scales(both, layout.routes.size)
   }
@@ -459,7 +459,7 @@ spec fn Layout.are_rows_of(self, rows: [List<Int?>], flows: [Int?]) -> Bool {
 }
 
 proof fn rows_balance(
-  site: Yard,
+  line: Yard,
   travel: Travel,
   layout: Layout,
   weighings: [List<Weighing?>],
@@ -467,7 +467,7 @@ proof fn rows_balance(
   flows: [Int?],
   rows: [List<Int?>],
 ) {
-  require layout.lays_out(site, travel),
+  require layout.lays_out(line, travel),
     layout.unrolls_to(edges, weighings),
     layout.are_rows_of(rows, flows)
   require any amounts: Amounts {
@@ -475,7 +475,7 @@ proof fn rows_balance(
   }
 
   spec can_be_filled = any all: Loads {
-    all.balances(site, travel, layout.seconds)
+    all.balances(line, travel, layout.seconds)
       and every row, rates in rows { all.fills_in(row, rates) }
   }
 
@@ -485,12 +485,12 @@ proof fn rows_balance(
     if amounts.balances(layout.node_count(), edges) and amounts.fills_in(flows) { can_be_filled }
   } by {
     both = Unrolled { layout, weighings, edges, all: layout.loads_of(amounts), amounts }
-    network_is_like_yard(site, travel, both)
+    network_is_like_yard(line, travel, both)
   }
 }
 
 proof fn known_rows_are_determined(
-  site: Yard,
+  line: Yard,
   travel: Travel,
   layout: Layout,
   weighings: [List<Weighing?>],
@@ -498,7 +498,7 @@ proof fn known_rows_are_determined(
   flows: [Int?],
   rows: [List<Int?>],
 ) {
-  require layout.lays_out(site, travel),
+  require layout.lays_out(line, travel),
     layout.unrolls_to(edges, weighings),
     layout.are_rows_of(rows, flows)
   require every amounts: Amounts {
@@ -509,12 +509,12 @@ proof fn known_rows_are_determined(
 
   claim every row, rates in rows {
     every second, rate in rates {
-      rate is none or loads.is_determined(site, travel, layout.seconds, weighings, row, second)
+      rate is none or loads.is_determined(line, travel, layout.seconds, weighings, row, second)
     }
   }
 
   prove every all: Loads {
-    if all.is_unseen(site, travel, layout.seconds, weighings) {
+    if all.is_unseen(line, travel, layout.seconds, weighings) {
       every row, rates in rows {
         every second, rate in rates { rate is none or all.rate(row, second) == 0 }
       }
@@ -528,12 +528,12 @@ proof fn known_rows_are_determined(
       amounts: layout.amounts_of(all, layout.routes.size),
     }
 
-    network_is_like_yard(site, travel, both)
+    network_is_like_yard(line, travel, both)
   }
 }
 
 proof fn unknown_rows_are_not(
-  site: Yard,
+  line: Yard,
   travel: Travel,
   layout: Layout,
   weighings: [List<Weighing?>],
@@ -541,7 +541,7 @@ proof fn unknown_rows_are_not(
   flows: [Int?],
   rows: [List<Int?>],
 ) {
-  require layout.lays_out(site, travel),
+  require layout.lays_out(line, travel),
     layout.unrolls_to(edges, weighings),
     layout.are_rows_of(rows, flows)
   require any amounts: Amounts {
@@ -552,7 +552,7 @@ proof fn unknown_rows_are_not(
   spec can_vary = every row, rates in rows {
     every second, rate in rates {
       rate is not none
-        or not loads.is_determined(site, travel, layout.seconds, weighings, row, second)
+        or not loads.is_determined(line, travel, layout.seconds, weighings, row, second)
     }
   }
 
@@ -565,6 +565,6 @@ proof fn unknown_rows_are_not(
     }
   } by {
     both = Unrolled { layout, weighings, edges, all: layout.loads_of(amounts), amounts }
-    network_is_like_yard(site, travel, both)
+    network_is_like_yard(line, travel, both)
   }
 }

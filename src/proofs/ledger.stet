@@ -5,8 +5,8 @@ spec fn carried(all: Loads, row: Int, start: Int, end: Int) -> Int {
   range_list(start, end).sum(second => all.rate(row, second))
 }
 
-spec fn tally_of(all: Loads, site: Yard, at: Int, start: Int, end: Int) -> Tally {
-  belt = site.belts.get(at) else return Tally { from: 0, to: 0, loaded: 0, delivered: 0 }
+spec fn tally_of(all: Loads, line: Yard, at: Int, start: Int, end: Int) -> Tally {
+  belt = line.belts.get(at) else return Tally { from: 0, to: 0, loaded: 0, delivered: 0 }
   Tally {
     from: belt.from,
     to: belt.to,
@@ -16,60 +16,60 @@ spec fn tally_of(all: Loads, site: Yard, at: Int, start: Int, end: Int) -> Tally
 }
 
 // The books of the first so many belts.
-spec fn books_of(all: Loads, site: Yard, count: Int, start: Int, end: Int) -> Books {
-  Books { tallies: range_list(0, count).map(at => tally_of(all, site, at, start, end)) }
+spec fn books_of(all: Loads, line: Yard, count: Int, start: Int, end: Int) -> Books {
+  Books { tallies: range_list(0, count).map(at => tally_of(all, line, at, start, end)) }
 }
 
 proof fn one_more_second(
   all: Loads,
-  site: Yard,
+  line: Yard,
   kinds: [Kind],
   count: Int,
   place: Int,
   start: Int,
   end: Int,
 ) {
-  require 0 <= count <= site.belts.size, start <= end, kinds == site.places.map(each => each.kind)
+  require 0 <= count <= line.belts.size, start <= end, kinds == line.places.map(each => each.kind)
 
-  spec before = books_of(all, site, count, start, end).tallies
-  spec after = books_of(all, site, count, start, end + 1).tallies
+  spec before = books_of(all, line, count, start, end).tallies
+  spec after = books_of(all, line, count, start, end + 1).tallies
   claim surplus(after, place) - surplus(before, place)
-    == range_list(0, count).sum(at => all.gain(site, :timed, at, place, end))
+    == range_list(0, count).sum(at => all.gain(line, :timed, at, place, end))
   claim sent_to(after, kinds, :product) - sent_to(before, kinds, :product)
     == range_list(0, count)
-      .sum(at => if loads.ends_at_product(site, at) { all.rate(at, end) } else { 0 })
+      .sum(at => if loads.ends_at_product(line, at) { all.rate(at, end) } else { 0 })
 
   if count > 0 {
-    one_more_second(all, site, kinds, count - 1, place, start, end)
+    one_more_second(all, line, kinds, count - 1, place, start, end)
     prove before
-      == books_of(all, site, count - 1, start, end).tallies
-        + [tally_of(all, site, count - 1, start, end)]
+      == books_of(all, line, count - 1, start, end).tallies
+        + [tally_of(all, line, count - 1, start, end)]
     prove after
-      == books_of(all, site, count - 1, start, end + 1).tallies
-        + [tally_of(all, site, count - 1, start, end + 1)]
+      == books_of(all, line, count - 1, start, end + 1).tallies
+        + [tally_of(all, line, count - 1, start, end + 1)]
   }
 }
 
 proof fn seconds_add_up(
   all: Loads,
-  site: Yard,
+  line: Yard,
   kinds: [Kind],
   seconds: Int,
   place: Int,
   start: Int,
   end: Int,
 ) {
-  require all.balances(site, :timed, seconds), 0 <= start <= end <= seconds
-  require kinds == site.places.map(each => each.kind)
+  require all.balances(line, :timed, seconds), 0 <= start <= end <= seconds
+  require kinds == line.places.map(each => each.kind)
   decreases end - start
 
-  spec tallies = books_of(all, site, site.belts.size, start, end).tallies
+  spec tallies = books_of(all, line, line.belts.size, start, end).tallies
   claim if kinds.get(place) == :junction { surplus(tallies, place) == 0 }
-  claim sent_to(tallies, kinds, :product) == carried(all, site.belts.size, start, end)
+  claim sent_to(tallies, kinds, :product) == carried(all, line.belts.size, start, end)
 
   if end > start {
-    seconds_add_up(all, site, kinds, seconds, place, start, end - 1)
-    one_more_second(all, site, kinds, site.belts.size, place, start, end - 1)
+    seconds_add_up(all, line, kinds, seconds, place, start, end - 1)
+    one_more_second(all, line, kinds, line.belts.size, place, start, end - 1)
   } else {
     prove every tally in tallies { tally.loaded == 0 and tally.delivered == 0 }
   }
@@ -125,11 +125,11 @@ proof fn totals_balance(
   kinds: [Kind],
   products: Int?,
 ) {
-  spec site = adjusted.site
+  spec line = adjusted.line
 
-  require start <= end <= adjusted.products.size, kinds == site.places.map(place => place.kind)
-  require entries.size == site.belts.size
-  require every at, belt in site.belts {
+  require start <= end <= adjusted.products.size, kinds == line.places.map(place => place.kind)
+  require entries.size == line.belts.size
+  require every at, belt in line.belts {
     entry = entries[at]
     travel = belt.travel_seconds
     entry.from == belt.from
@@ -145,16 +145,16 @@ proof fn totals_balance(
   claim holds
 
   prove every all: Loads {
-    if flows.is_part_of(all, site, adjusted.loaded, adjusted.products) { holds }
+    if flows.is_part_of(all, line, adjusted.loaded, adjusted.products) { holds }
   } by {
     // Nothing is known of a time that starts before the first second, so any books will do for it.
     (first, last) = (max(start, 0), max(end, 0))
-    books = books_of(all, site, site.belts.size, first, last)
+    books = books_of(all, line, line.belts.size, first, last)
     prove every at, entry in entries {
       (entry.loaded is none or entry.loaded == books.tallies[at].loaded)
         and (entry.delivered is none or entry.delivered == books.tallies[at].delivered)
     } by {
-      travel = site.belts[at].travel_seconds
+      travel = line.belts[at].travel_seconds
       known_rates_add_up(all, at, adjusted.loaded[at], start, end)
       known_rates_add_up(all, at, adjusted.loaded[at], start - travel, end - travel)
     }
@@ -162,12 +162,12 @@ proof fn totals_balance(
     prove every place, kind in kinds {
       kind is not :junction or (surplus(books.tallies, place) == 0 and balances_at(entries, place))
     } by {
-      seconds_add_up(all, site, kinds, adjusted.products.size, place, first, last)
+      seconds_add_up(all, line, kinds, adjusted.products.size, place, first, last)
       known_sides_agree(entries, books.tallies, place)
     }
 
-    seconds_add_up(all, site, kinds, adjusted.products.size, 0, first, last)
-    known_rates_add_up(all, site.belts.size, adjusted.products, start, end)
+    seconds_add_up(all, line, kinds, adjusted.products.size, 0, first, last)
+    known_rates_add_up(all, line.belts.size, adjusted.products, start, end)
   }
 }
 
