@@ -2,7 +2,6 @@
 import time
 import ./cross_check { Handling }
 import ./findings { Condition }
-import ./inspection
 import ./report { Report, ScaleReport }
 import ./scale_log { Reading, ScaleLog, trickle }
 import ./yard { Yard }

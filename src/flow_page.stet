@@ -3,7 +3,6 @@ import unicode
 import extra/tui { Style }
 import ./diagram { Cell, Diagram }
 import ./findings { Condition }
-import ./inspection
 import ./look { ScreenRow, run }
 import ./timeline { Snapshot }
 import ./yard { Belt, Yard }

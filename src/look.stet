@@ -4,7 +4,6 @@ import unicode
 import extra/tui { Run, Style }
 import ./alerts { Alert }
 import ./findings { Condition }
-import ./inspection
 import ./recirculation { Loop }
 import ./scale_log { trickle }
 

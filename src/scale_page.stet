@@ -2,7 +2,6 @@
 import unicode
 import ./alerts { Alert }
 import ./findings { Condition }
-import ./inspection
 import ./look { ScreenRow, run }
 import ./report { Report }
 import ./yard { Yard }
