@@ -100,5 +100,3 @@ These are the ones that neither SPEC.md nor README.md gives.
   Its minutes are to the nearest, and at least 1.
 - The difference from a target is taken before rounding, and rounded as the tons are.
 - "Up to … behind" has no color, since the shift may not be behind.
-- The tiles at the top make way for page 4 when it needs their room. If it has a target's line and
-  is then just one row short, so does the row of keys at the bottom.
