@@ -139,6 +139,7 @@ fn forget_carried_rates(
 
   var is_deducible = List<Bool>()
   for second in 0..seconds {
+    // The seconds before this one are done, and the rest are as they were.
     invariant are_kept_until(line, weighings, old rates, rates, second)
     invariant every row, follows in is_deducible {
       follows == loads.is_determined_if_steady(line, weighed_belts(weighings, second - 1), row)

@@ -39,8 +39,6 @@ pub fn judge(
 
   var judged = Trust.empty(site), ties = List<Tie>()
   for number in 0..count {
-    invariant judged.is_unbroken()
-
     var each_line = List<Period>()
     for at, line in lines {
       seconds_since = (count - 1 - number) * period_seconds

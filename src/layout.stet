@@ -83,6 +83,7 @@ fn Layout.edges(self, weighings: [List<Weighing?>]) -> List<Edge> {
 
   var edges = List<Edge>()
   for at, route in @routes {
+    // Each route's edges follow those of the route before, and adding an edge disturbs no other.
     invariant edges.size == @first_edge(at)
     invariant every row in 0..at { @has_loading(edges, weighings, row, @seconds) }
 

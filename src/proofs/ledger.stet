@@ -154,6 +154,7 @@ proof fn totals_balance(
       (entry.loaded is none or entry.loaded == books.tallies[at].loaded)
         and (entry.delivered is none or entry.delivered == books.tallies[at].delivered)
     } by {
+      // What a belt was loaded with adds up, and so does what it delivered.
       travel = line.belts[at].travel_seconds
       known_rates_add_up(all, at, adjusted.loaded[at], start, end)
       known_rates_add_up(all, at, adjusted.loaded[at], start - travel, end - travel)
@@ -167,6 +168,8 @@ proof fn totals_balance(
     }
 
     seconds_add_up(all, line, kinds, adjusted.products.size, 0, first, last)
+
+    // The products' total is one more row.
     known_rates_add_up(all, line.belts.size, adjusted.products, start, end)
   }
 }
